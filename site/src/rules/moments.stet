@@ -1,0 +1,41 @@
+// Time is counted in whole minutes. An instant is the same all over the world, and a local time is
+// what one place's wall clock and calendar show.
+
+pub const minutes_per_hour = 60
+pub const minutes_per_day = 1440
+
+// Minutes since the start of 1970 in UTC.
+pub type Instant = Int
+
+// Days since 1 January 1970.
+pub type Day = Int
+
+pub type MinuteOfDay = Int where 0 <= it < minutes_per_day
+
+pub data LocalTime { day: Day, minute: MinuteOfDay }
+
+// How many minutes a clock is ahead of UTC. No clock on Earth is more than 14 hours from it.
+pub type Offset = Int where -840 <= it <= 840
+
+// A stretch of time, which includes `from` and stops short of `until`.
+pub data Span { from: Instant, until: Instant }
+
+pub fn Span.has(self, instant: Instant) -> Bool { @from <= instant < @until }
+
+pub fn Span.minutes(self) -> Int { @until - @from }
+
+pub fn Span.overlaps(self, other: Span) -> Bool {
+  max(@from, other.from) < min(@until, other.until)
+}
+
+pub fn local_time(instant: Instant, offset: Offset) -> LocalTime {
+  claim result.day * minutes_per_day + result.minute == instant + offset
+
+  shifted = instant + offset
+  LocalTime { day: shifted.floor_div(minutes_per_day), minute: shifted.floor_mod(minutes_per_day) }
+}
+
+// When a clock with this offset would show this time.
+pub fn LocalTime.instant(self, offset: Offset) -> Instant {
+  @day * minutes_per_day + @minute - offset
+}
