@@ -1,0 +1,78 @@
+// A place's working week and holidays, all in its own local time.
+import ./dates { Weekday, first_day, is_in_range, last_day, weekday_of }
+import ./moments { Day, LocalTime, MinuteOfDay, minutes_per_day }
+
+// Both times count from the midnight before the shift opens, so a night shift closes after 24:00.
+pub data Shift { weekday: Weekday, opens: MinuteOfDay, closes: Int, line: Int }
+  where opens < closes <= opens + minutes_per_day
+
+pub data Holiday { name: Text, line: Int }
+
+pub data Calendar { shifts: List<Shift> = [], holidays: Map<Day, Holiday> = Map() }
+
+// Whether the day would be worked if it weren't a holiday.
+pub fn Calendar.usually_works(self, day: Day) -> Bool {
+  @shifts.any(shift => shift.weekday == weekday_of(day))
+}
+
+pub fn Calendar.is_working_day(self, day: Day) -> Bool {
+  @usually_works(day) and not @holidays.has(day)
+}
+
+// A night shift belongs to the day that it opens on, so it's that day's holiday that cancels it.
+pub fn Calendar.is_open(self, time: LocalTime) -> Bool {
+  @is_on_shift(time.day, time.minute) or @is_on_shift(time.day - 1, time.minute + minutes_per_day)
+}
+
+fn Calendar.is_on_shift(self, day: Day, minute: Int) -> Bool {
+  not @holidays.has(day)
+    and @shifts.any(
+      shift => shift.weekday == weekday_of(day) and shift.opens <= minute < shift.closes
+    )
+}
+
+pub table Direction | sign: Int {
+  forward           | 1
+  back              | -1
+}
+
+// The working day that's `count` of them away from `start`, which is never counted itself. It's
+// none if the notepad's years run out first.
+pub fn Calendar.count_working_days(self, start: Day, count: Int, direction: Direction) -> Day? {
+  require count > 0 and is_in_range(start)
+  claim if result is some(day) {
+    is_in_range(day) and @is_working_day(day) and @worked_on_way(start, day, direction) == count
+  }
+
+  claim if result is none {
+    @worked_on_way(start, if direction == :forward { last_day } else { first_day }, direction)
+      < count
+  }
+
+  // A deadline never lands on a holiday, or on a day of the week when nobody's in.
+  claim if result is some(day) {
+    not @holidays.has(day) and any shift in @shifts { shift.weekday == weekday_of(day) }
+  }
+
+  var day = start, counted = 0
+  while is_in_range(day + direction.sign) {
+    invariant is_in_range(day) and (day - start) * direction.sign >= 0
+    invariant counted < count and counted == @worked_on_way(start, day, direction)
+
+    day += direction.sign
+    if @is_working_day(day) { counted += 1 }
+    if counted == count { return day }
+  }
+
+  none
+}
+
+// How many working days are met on the way from `start` to `end`, including `end`.
+spec fn Calendar.worked_on_way(self, start: Day, end: Day, direction: Direction) -> Int {
+  match direction {
+    :forward => range_list(start + 1, end + 1).count(day => is_day(day) and @is_working_day(day))
+    :back => range_list(end, start).count(day => is_day(day) and @is_working_day(day))
+  }
+}
+
+spec fn is_day(number: Int) -> Bool { first_day <= number <= last_day }

@@ -1,0 +1,80 @@
+// Weekdays, dates, and the rules by which a day comes round each year.
+import time { Date }
+import ./moments { Day }
+
+// The notepad answers for these years.
+pub const first_year = 1970
+pub const last_year = 2099
+pub const first_day: Day = 0
+pub const last_day: Day = 47_481
+
+pub table Weekday | title: Str {
+  monday          | "Monday"
+  tuesday         | "Tuesday"
+  wednesday       | "Wednesday"
+  thursday        | "Thursday"
+  friday          | "Friday"
+  saturday        | "Saturday"
+  sunday          | "Sunday"
+}
+
+pub fn is_in_range(day: Day) -> Bool { first_day <= day <= last_day }
+
+// Day 0 was a Thursday.
+pub fn weekday_of(day: Day) -> Weekday { Weekday.all[(day.floor_mod(7) + 3) % 7] }
+
+pub fn on_or_after(day: Day, weekday: Weekday) -> Day {
+  claim weekday_of(result) == weekday and day <= result < day + 7
+
+  day + (Int(weekday) - Int(weekday_of(day))).floor_mod(7)
+}
+
+pub fn monday_of(day: Day) -> Day { on_or_after(day - 6, :monday) }
+
+pub fn date_of(day: Day) -> Date { Date.from_day_number(day) }
+
+pub fn day_of(year: Int, month: Int, day: Int) -> Day? { Date.of(year, month, day)?.day_number() }
+
+pub type YearlyDay =
+  | fixed(month: Int, day: Int)
+  | nth(count: Int, weekday: Weekday, month: Int)
+  | last(weekday: Weekday, month: Int)
+  | easter(days_after: Int)
+
+// This is none in a year that has no such day, as for 29 February.
+pub fn YearlyDay.in_year(self, year: Int) -> Day? {
+  match self {
+    :fixed(month, day) => day_of(year, month, day)
+    :nth(count, weekday, month) => on_or_after(try day_of(year, month, 7 * count - 6), weekday)
+    :last(weekday, month) =>
+      on_or_after(try day_of(year, month, time.days_in_month(year, month) - 6), weekday)
+    :easter(days_after) => (try easter_sunday(year)) + days_after
+  }
+}
+
+// A date as someone wrote it. Without a year, it comes round every year.
+pub data DateRule { yearly: YearlyDay, year: Int? = none }
+
+// Every day that the rule gives. That includes a year on each side of the notepad's range, since a
+// season or a holiday can run over New Year.
+pub fn DateRule.days(self) -> List<Day> {
+  var days = List<Day>()
+  for year in (@year else first_year - 1)..=(@year else last_year + 1) {
+    if @yearly.in_year(year) is some(day) { days.push(day) }
+  }
+
+  days
+}
+
+pub fn DateRule.first_from(self, start: Day) -> Day? { @days().first_where(day => day >= start) }
+
+// Western Easter is the Sunday after the church's spring full moon. This is Lichtenberg's form of
+// Gauss's formula for that moon.
+fn easter_sunday(year: Int) -> Day? {
+  century = year / 100
+  moon_shift = 15 + (3 * century + 3) / 4 - (8 * century + 13) / 25
+  lunar_year = year % 19
+  moon_age = (19 * lunar_year + moon_shift) % 30
+  full_moon = (try day_of(year, 3, 21)) + moon_age - (moon_age + lunar_year / 11) / 29
+  on_or_after(full_moon + 1, :sunday)
+}
