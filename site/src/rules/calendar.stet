@@ -31,6 +31,31 @@ fn Calendar.is_on_shift(self, day: Day, minute: Int) -> Bool {
     )
 }
 
+// The next minute of the day at which the doors might open or close, or else its end.
+pub fn Calendar.next_edge(self, after: LocalTime) -> Int {
+  claim after.minute < result <= minutes_per_day
+  claim every minute: MinuteOfDay {
+    if after.minute <= minute < result {
+      @is_open(LocalTime { day: after.day, minute }) == @is_open(after)
+    }
+  }
+
+  var edge = minutes_per_day
+  for index, shift in @shifts {
+    invariant after.minute < edge <= minutes_per_day
+    invariant every seen in @shifts[..index] {
+      not (after.minute < seen.opens < edge) and not (after.minute < seen.closing_minute() < edge)
+    }
+
+    if after.minute < shift.opens < edge { edge = shift.opens }
+    if after.minute < shift.closing_minute() < edge { edge = shift.closing_minute() }
+  }
+
+  edge
+}
+
+fn Shift.closing_minute(self) -> MinuteOfDay { @closes % minutes_per_day }
+
 pub table Direction | sign: Int {
   forward           | 1
   back              | -1

@@ -21,18 +21,44 @@ pub fn WallClock.local(self, instant: Instant) -> LocalTime {
 // Finds when the clock shows a local time, and never chooses between two answers.
 pub fn WallClock.find(self, time: LocalTime) -> Occurrence {
   claim match result {
-    :once(only) => @shows(only, time) and every t: Int {
+    :once(only) => @shows(only, time) and every t: Instant {
       if @shows(t, time) { t == only }
     }
-    :skipped => every t: Int { not @shows(t, time) }
-    :repeated(earlier, later) => earlier < later and @shows(earlier, time) and @shows(later, time)
+    :skipped => every t: Instant { not @shows(t, time) }
+    :repeated(earlier, later) => earlier < later
+      and @shows(earlier, time)
+      and @shows(later, time)
+      and every t: Instant {
+        if @shows(t, time) { earlier <= t <= later }
+      }
   }
 
   // The clock can only show the time under one of its own offsets, so each of them is tried.
-  found = @offsets().map(offset => time.instant(offset)).filter(t => @local(t) == time)
+  found =
+    @offsets().filter_map(offset => Instant.of(time.instant(offset))).filter(t => @local(t) == time)
   earlier = found.min() else return :skipped
   later = found.max() else return :skipped
   if earlier == later { :once(earlier) } else { :repeated(earlier, later) }
+}
+
+// The next instant at which the offset might change, or `limit` if that comes first.
+pub fn WallClock.next_edge(self, after: Instant, limit: Instant) -> Instant {
+  require after < limit
+  claim after < result <= limit
+  claim every t in after..result { @offset_at(t) == @offset_at(after) }
+
+  var edge = limit
+  for index, season in @seasons {
+    invariant after < edge <= limit
+    invariant every seen in @seasons[..index] {
+      not (after < seen.span.from < edge) and not (after < seen.span.until < edge)
+    }
+
+    if after < season.span.from < edge { edge = season.span.from }
+    if after < season.span.until < edge { edge = season.span.until }
+  }
+
+  edge
 }
 
 // Every offset that the clock ever has, once each.
@@ -59,4 +85,6 @@ pub proof fn round_trip(clock: WallClock, instant: Instant) {
     :skipped => false
     :repeated(earlier, later) => earlier <= instant <= later
   }
+
+  prove clock.shows(instant, clock.local(instant))
 }

@@ -4,8 +4,9 @@
 pub const minutes_per_hour = 60
 pub const minutes_per_day = 1440
 
-// Minutes since the start of 1970 in UTC.
-pub type Instant = Int
+// Minutes since the start of 1970 in UTC. The limit is some 19,000 years, far past any date that
+// can be typed, and lets the prover see that reading a clock can't overflow.
+pub type Instant = Int where -10_000_000_000 <= it <= 10_000_000_000
 
 // Days since 1 January 1970.
 pub type Day = Int
@@ -36,6 +37,4 @@ pub fn local_time(instant: Instant, offset: Offset) -> LocalTime {
 }
 
 // When a clock with this offset would show this time.
-pub fn LocalTime.instant(self, offset: Offset) -> Instant {
-  @day * minutes_per_day + @minute - offset
-}
+pub fn LocalTime.instant(self, offset: Offset) -> Int { @day * minutes_per_day + @minute - offset }

@@ -1,0 +1,20 @@
+// An office is a clock and a calendar, which between them say when it's open.
+import ./calendar { Calendar }
+import ./clock { WallClock }
+import ./moments { Instant }
+
+pub data Office { name: Text, clock: WallClock, calendar: Calendar = Calendar {} }
+
+pub fn Office.has_hours(self) -> Bool { not @calendar.shifts.is_empty() }
+
+pub fn Office.is_open(self, instant: Instant) -> Bool { @calendar.is_open(@clock.local(instant)) }
+
+// The next instant at which the office might open or close, or `limit` if that comes first.
+pub fn Office.next_edge(self, after: Instant, limit: Instant) -> Instant {
+  require after < limit
+  claim after < result <= limit
+  claim every t in after..result { @is_open(t) == @is_open(after) }
+
+  time = @clock.local(after)
+  @clock.next_edge(after, min(limit, after + @calendar.next_edge(time) - time.minute))
+}

@@ -1,0 +1,108 @@
+// Where working hours really overlap. The searches jump from one opening, closing or clock change
+// to the next, and their claims say that this misses no minute.
+import ./moments { Instant, Span }
+import ./office { Office }
+
+pub fn are_all_open(offices: [Office], instant: Instant) -> Bool {
+  offices.all(office => office.is_open(instant))
+}
+
+// Each unbroken stretch of `window` in which all the offices are open, in order.
+pub fn shared_spans(offices: [Office], window: Span) -> List<Span> {
+  claim every t in window.from..window.until {
+    are_all_open(offices, t) == (any span in result { span.has(t) })
+  }
+
+  claim every span in result { window.from <= span.from < span.until <= window.until }
+  claim every i in 1..result.size { result[i - 1].until < result[i].from }
+
+  var spans = List<Span>(), from = window.from
+  while from < window.until {
+    invariant from == window.from or window.from < from <= window.until
+    invariant every t in window.from..from {
+      are_all_open(offices, t) == (any span in spans { span.has(t) })
+    }
+
+    invariant every span in spans { window.from <= span.from < span.until <= from }
+    invariant every span in spans {
+      span.until == window.until or not are_all_open(offices, span.until)
+    }
+
+    invariant every i in 1..spans.size { spans[i - 1].until < spans[i].from }
+
+    until = end_of_stretch(offices, from, window.until)
+    if are_all_open(offices, from) { spans.push(Span { from, until }) }
+    from = until
+  }
+
+  spans
+}
+
+// The earliest start, within `window`, of so many minutes in a row when all the offices are open.
+pub fn first_shared(offices: [Office], window: Span, minutes: Int) -> Instant? {
+  require minutes > 0
+  claim if result is some(start) {
+    window.from <= start and start + minutes <= window.until and stay_open(offices, start, minutes)
+  }
+
+  claim every start in window.from..(result else window.until) {
+    start + minutes > window.until or not stay_open(offices, start, minutes)
+  }
+
+  var from = window.from
+  while from < window.until {
+    invariant window.from <= from
+    invariant every start in window.from..from {
+      start + minutes > window.until or not stay_open(offices, start, minutes)
+    }
+
+    until = end_of_stretch(offices, from, window.until)
+    if are_all_open(offices, from) and until - from >= minutes { return from }
+    from = until
+  }
+
+  none
+}
+
+spec fn stay_open(offices: [Office], start: Instant, minutes: Int) -> Bool {
+  every t: Instant {
+    if start <= t < start + minutes { are_all_open(offices, t) }
+  }
+}
+
+// When the offices next begin or cease to be all open, or `limit` if that comes first.
+fn end_of_stretch(offices: [Office], from: Instant, limit: Instant) -> Instant {
+  require from < limit
+  claim from < result <= limit
+  claim every t in from..result { are_all_open(offices, t) == are_all_open(offices, from) }
+  claim result == limit or are_all_open(offices, result) != are_all_open(offices, from)
+
+  were_open = are_all_open(offices, from)
+  var until = from
+  while until < limit and are_all_open(offices, until) == were_open {
+    invariant from <= until <= limit
+    invariant every t in from..until { are_all_open(offices, t) == were_open }
+
+    until = next_edge(offices, until, limit)
+  }
+
+  until
+}
+
+fn next_edge(offices: [Office], after: Instant, limit: Instant) -> Instant {
+  require after < limit
+  claim after < result <= limit
+  claim every t in after..result { are_all_open(offices, t) == are_all_open(offices, after) }
+
+  var edge = limit
+  for index, office in offices {
+    invariant after < edge <= limit
+    invariant every seen in offices[..index] {
+      every t in after..edge { seen.is_open(t) == seen.is_open(after) }
+    }
+
+    edge = office.next_edge(after, edge)
+  }
+
+  edge
+}

@@ -1,0 +1,42 @@
+import ./calendar { Calendar, Holiday, Shift }
+import ./clock { Season, WallClock }
+import ./dates { Weekday }
+import ./moments { Offset }
+
+// Day 4 is a Monday.
+fn utc(day: Int, hour: Int) -> Instant { day * 1440 + hour * 60 }
+
+fn nine_to_five(offset: Offset) -> Office {
+  shifts = Weekday.all[..5].map(weekday => Shift { weekday, opens: 540, closes: 1020, line: 2 })
+  Office { name: "", clock: WallClock { standard: offset, line: 1 }, calendar: Calendar { shifts } }
+}
+
+const week = Span { from: utc(3, 12), until: utc(10, 12) }
+
+test "across the date line, two five-day weeks share only four days" {
+  expect shared_spans([nine_to_five(780), nine_to_five(-600)], week)
+    == [4, 5, 6, 7].map(day => Span { from: utc(day, 20), until: utc(day + 1, 3) })
+}
+
+test "a holiday on either side removes that day's overlap" {
+  var honolulu = nine_to_five(-600)
+  honolulu.calendar.holidays[4] = Holiday { name: "Regatta", line: 3 }
+  expect first_shared([nine_to_five(780), honolulu], week, 60) == utc(5, 20)
+}
+
+test "a meeting has to fit before the first office closes" {
+  offices = [nine_to_five(780), nine_to_five(-600)]
+  expect first_shared(offices, Span { ..week, from: utc(5, 2) }, 60) == utc(5, 2)
+  expect first_shared(offices, Span { ..week, from: utc(5, 2) + 1 }, 60) == utc(5, 20)
+  expect first_shared(offices, week, 421) is none
+}
+
+test "a clock change in the middle of a shift shortens it" {
+  var office = nine_to_five(0)
+  office.clock.seasons.push(Season { span: Span { ..week, from: utc(4, 12) }, offset: 60, line: 3 })
+  expect shared_spans([office], week)[0] == Span { from: utc(4, 9), until: utc(4, 16) }
+}
+
+test "offices that only touch share nothing" {
+  expect shared_spans([nine_to_five(0), nine_to_five(480)], week).is_empty()
+}
