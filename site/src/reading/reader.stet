@@ -1,0 +1,80 @@
+// A cursor over a line's tokens. Each `eat` moves past what it finds, and otherwise stays put.
+import ./tokens { Token, tokens_of }
+
+// Why a line can't be read, in a sentence for the person who typed it.
+pub data Unreadable { message: Text }
+
+pub fn unreadable(message: Str) -> Unreadable { Unreadable { message } }
+
+pub type Reader { line: Text, tokens: List<Token>, pub position: Size = 0 }
+
+// Comments are left out, and so is any token whose key is in `ignored`.
+pub fn Reader.new(line: Str, ignored: [Str] = []) -> Reader {
+  tokens = tokens_of(line).filter(token => token.kind != :comment and not ignored.has(token.key))
+  Reader { line, tokens }
+}
+
+pub fn Reader.is_done(self) -> Bool { @position >= @tokens.size }
+
+// The key of a token that's still to come. It's empty for a note, and past the end of the line.
+pub fn Reader.peek(self, ahead: Size = 0) -> Text {
+  token = @tokens.get(@position + ahead) else return ""
+  if token.kind == :note { "" } else { token.key }
+}
+
+// Eats the first of the choices that's there. A choice can have several words.
+pub fn Reader.eat(edit self, choices: [Str]) -> ignorable Bool {
+  for choice in choices {
+    words = choice.words().list()
+    if @is_at(words) {
+      @position += words.size
+      return true
+    }
+  }
+
+  false
+}
+
+fn Reader.is_at(self, words: [Str]) -> Bool {
+  for ahead, word in words {
+    if @peek(ahead: ahead) != word { return false }
+  }
+
+  not words.is_empty()
+}
+
+pub fn Reader.eat_number(edit self) -> Int? {
+  number = try @peek().to_int()
+  @position += 1
+  number
+}
+
+pub fn Reader.eat_note(edit self) -> Text? {
+  token = try @tokens.get(@position)
+  if token.kind != :note { return none }
+  @position += 1
+  token.key
+}
+
+// Runs `read`, and goes back to where it began if that finds nothing.
+pub fn Reader.attempt<T>(edit self, read_part: fn(edit Reader) -> T? fails Unreadable) -> T? {
+  start = @position
+  found = read_part(edit self)
+  if found is none { @position = start }
+  found
+}
+
+// What was typed, from the token at `start` up to the last one eaten.
+pub fn Reader.typed_since(self, start: Size) -> Text {
+  if start >= @position { return "" }
+  @line[@tokens[start].start..@tokens[@position - 1].end]
+}
+
+pub fn Reader.expected(self, what: Str) -> Unreadable {
+  token = @tokens.get(@position) else return unreadable("The line ends where it needs {what}.")
+  unreadable("Expected {what}, but found “{@line[token.start..token.end]}”.")
+}
+
+pub fn Reader.finish(self) {
+  if not @is_done() { fail @expected("the end of the line") }
+}

@@ -1,0 +1,32 @@
+import ./reader { Unreadable }
+
+fn time_in(text: Str) -> Int {
+  var reader = Reader(text)
+  read_time(edit reader)
+}
+
+fn offset_in(text: Str) -> Int {
+  var reader = Reader(text)
+  read_offset(edit reader)
+}
+
+fn duration_in(text: Str) -> Int? {
+  var reader = Reader(text)
+  eat_duration(edit reader)
+}
+
+expect time_in(each("noon", "12pm", "12:00")) == 720
+expect time_in(each("12:05 a.m.", "0:05", "00:05")) == 5
+expect time_in(each("9:30PM", "21:30")) == 1290
+expect time_in("24:00") == 1440
+
+expect time_in(each("9", "13pm", "0am", "24:01", "9:60", "9:5", "midnight", "")) fails Unreadable {
+  ..,
+}
+
+expect offset_in("UTC") == 0 and offset_in("utc+5:45") == 345 and offset_in("GMT−9:30") == -570
+expect offset_in(each("UTC+14:01", "UTC+0530", "UTC+5.5", "UTC+", "+13")) fails Unreadable { .. }
+
+expect duration_in(each("90 minutes", "1h30m", "an hour and thirty minutes")) == 90
+expect duration_in("forty-five min") == 45 and duration_in("half an hour") == 30
+expect duration_in("2 days") is none
