@@ -32,6 +32,9 @@ pub fn tokens_of(line: Str) -> List<Token> {
   tokens
 }
 
+// What a place's name is compared by, so that "sao  paulo" is "São Paulo".
+pub fn place_key(name: Str) -> Text { tokens_of(name).map(token => token.key).join(" ") }
+
 fn kind_begun_by(first: Char) -> Kind {
   match first {
     '#' => :comment

@@ -1,0 +1,137 @@
+// Builds the offices from the lines at the top of the notepad.
+import ../rules/calendar { Holiday, Shift }
+import ../rules/clock { Season, WallClock }
+import ../rules/dates { DateRule, last_day }
+import ../rules/moments { Day, Offset, Span, minutes_per_day }
+import ../rules/office { Office }
+import ./reader { unreadable }
+import ./statements { Change, Closure, Statement, read_statement }
+import ./tokens { place_key }
+
+// A line that has a problem is left out as a whole.
+pub data Problem { key line: Int, message: Text }
+
+// The first office is home.
+pub data Setup { offices: List<Office> = [], problems: List<Problem> = [] }
+
+const days_per_leap_year = 366
+
+pub fn read_setup(text: Str) -> Setup {
+  var setup = Setup {}, numbered = List<(Int, Statement)>()
+  for index, line in text.lines() {
+    found = read_statement(line) catch e {
+      setup.problems.push(Problem { line: index + 1, message: e.message })
+      continue
+    }
+
+    if found is some(statement) { numbered.push((index + 1, statement)) }
+  }
+
+  // A place exists once it has an offset, and its other lines may stand above that one.
+  numbered.sort_by(((_, statement)) => statement.fact is not :standard(_))
+  for (line, statement) in numbered {
+    setup.apply(statement, line) catch e {
+      setup.problems.push(Problem { line, message: e.message })
+    }
+  }
+
+  setup.problems.sort_by(problem => problem.line)
+  setup
+}
+
+pub fn Setup.find(self, place: Str) -> Size? {
+  wanted = place_key(place)
+  @offices.find_where(office => place_key(office.name) == wanted)
+}
+
+fn Setup.apply(edit self, statement: Statement, line: Int) {
+  name = statement.place
+  index = @find(name) else {
+    :standard(standard) = statement.fact
+      else fail unreadable("{name} has no clock yet. Add a line such as “{name} is UTC+12”.")
+    @offices.push(Office { name, clock: WallClock { standard, line } })
+    return
+  }
+
+  edit office = @offices[index]
+  match statement.fact {
+    :standard(_) => fail unreadable(
+      "Line {office.clock.line} already gives {office.name} an offset. A change needs “from” and a date."
+    )
+    :season(offset, start, end) => add_seasons(edit office.clock, offset, start, end, line)
+    :works(week) => office.calendar.shifts += week.map(hours => Shift {
+      weekday: hours.weekday,
+      opens: hours.opens,
+      closes: hours.closes,
+      line,
+    })
+    :closes(closures) => for (day, holiday) in holidays_of(closures, line) {
+      if not office.calendar.holidays.has(day) { office.calendar.holidays[day] = holiday }
+    }
+  }
+}
+
+fn add_seasons(edit clock: WallClock, offset: Offset, start: Change, end: Change?, line: Int) {
+  var seasons = copy clock.seasons
+  for span in season_spans(clock.standard, offset, start, end) {
+    if span.minutes() <= 0 { fail unreadable("This season doesn’t end after it starts.") }
+    if seasons.first_where(season => season.span.overlaps(span)) is some(other) {
+      fail unreadable(
+        "This overlaps a season on line {other.line}, so the clock would have two offsets."
+      )
+    }
+
+    seasons.push(Season { span, offset, line })
+  }
+
+  clock.seasons = seasons
+}
+
+// A season starts by the standard clock, and ends by its own.
+fn season_spans(standard: Offset, offset: Offset, start: Change, end: Change?) -> List<Span> {
+  ranges = if end is some(change) {
+    ranges_between(start.date, change.date)
+  } else {
+    for_good(start.date)
+  }
+
+  ranges.map(((first, last)) => Span {
+    from: first * minutes_per_day + start.time - standard,
+    until: last * minutes_per_day + (end?.time else 0) - offset,
+  })
+}
+
+fn for_good(start: DateRule) -> List<(Day, Day)> {
+  if start.year is none {
+    fail unreadable(
+      "Say when this season ends with “to”, or give a year if the change is for good."
+    )
+  }
+
+  start.days().map(first => (first, last_day + days_per_leap_year))
+}
+
+fn holidays_of(closures: [Closure], line: Int) -> List<(Day, Holiday)> {
+  var holidays = List<(Day, Holiday)>()
+  for closure in closures {
+    for (first, last) in ranges_between(closure.first, closure.last) {
+      for day in first..=last { holidays.push((day, Holiday { name: closure.name, line })) }
+    }
+  }
+
+  holidays
+}
+
+// Pairs each start with the end that follows it. A year on either date makes that the only pair.
+fn ranges_between(start: DateRule, end: DateRule) -> List<(Day, Day)> {
+  ends = end.days()
+  ranges = start.days()
+    .filter_map(first => ends.first_where(day => day >= first).map(last => (first, last)))
+  latest = ranges.last() else fail unreadable("These dates end before they start.")
+  if end.year is not none { return [latest] }
+  if ranges.any(((first, last)) => last - first > 2 * days_per_leap_year) {
+    fail unreadable("Most years have no 29 February, so end on the 28th, or give a year.")
+  }
+
+  ranges
+}

@@ -1,0 +1,42 @@
+import ../rules/dates { date_of, day_of }
+
+fn utc(year: Int, month: Int, day: Int, hour: Int) -> Int {
+  (day_of(year, month, day) else panic("that's a date")) * 1440 + hour * 60
+}
+
+fn problem_lines(text: Str) -> List<Int> { read_setup(text).problems.map(problem => problem.line) }
+
+test "a place's lines can come in any order and any case" {
+  setup = read_setup("sao paulo works Mon 9:00-17:00\n\nSão Paulo is UTC-3\nApia is UTC+13")
+  expect setup.problems.is_empty()
+  expect setup.offices.map(office => office.name) == ["São Paulo", "Apia"]
+  expect setup.offices[0].clock.line == 3 and setup.offices[0].calendar.shifts[0].line == 1
+}
+
+test "a southern summer runs over New Year, and ends by the summer clock" {
+  setup = read_setup("A is UTC+12\nA is UTC+13 from last Sun of Sep 2:00 to first Sun of Apr 3:00")
+  summer = Span { from: utc(2026, 9, 26, 14), until: utc(2027, 4, 3, 14) }
+  expect setup.offices[0].clock.seasons.has(Season { span: summer, offset: 780, line: 2 })
+}
+
+test "a closure with a year on either end happens once" {
+  dates = each("31 Dec 2027 to 1 Jan", "31 Dec to 1 Jan 2028")
+  holidays = read_setup("A is UTC\nA closes {dates}").offices[0].calendar.holidays
+  expect holidays.keys().map(day => "{date_of(day)}") == ["2027-12-31", "2028-01-01"]
+}
+
+test "a line that contradicts another, or itself, is reported and left out whole" {
+  sound = "A is UTC\nA is UTC+1 from 1 Mar 1:00 to 1 Oct 2:00"
+  line = each(
+    "A is UTC+2",
+    "B closes 1 Jan",
+    "A is UTC+2 from 1 Sep 1:00 to 1 Nov 2:00",
+    "A is UTC+2 from 1 Nov 1:00",
+    "A is UTC+2 from 1 Nov 1:00 to 1 Nov 2:00",
+    "A closes 1 May, 2 Jan 2028 to 1 Jan 2028",
+    "A closes 20 Feb to 29 Feb",
+    "A opens",
+  )
+  expect problem_lines("{sound}\n{line}") == [3]
+  expect read_setup("{sound}\n{line}").offices == read_setup(sound).offices
+}
