@@ -70,9 +70,14 @@ pub fn Reader.typed_since(self, start: Size) -> Text {
   @line[@tokens[start].start..@tokens[@position - 1].end]
 }
 
+pub fn Reader.next_as_typed(self) -> Text {
+  token = @tokens.get(@position) else return ""
+  @line[token.start..token.end]
+}
+
 pub fn Reader.expected(self, what: Str) -> Unreadable {
-  token = @tokens.get(@position) else return unreadable("The line ends where it needs {what}.")
-  unreadable("Expected {what}, but found “{@line[token.start..token.end]}”.")
+  if @is_done() { return unreadable("The line ends where it needs {what}.") }
+  unreadable("Expected {what}, but found “{@next_as_typed()}”.")
 }
 
 pub fn Reader.finish(self) {

@@ -1,0 +1,206 @@
+// Reads a phrase that names a time, such as "two working days after Friday noon in Honolulu".
+import ../rules/calendar { Direction }
+import ../rules/dates { DateRule, Weekday }
+import ./days { eat_date, eat_weekday }
+import ./places { Place, Places }
+import ./reader { Reader, Unreadable, unreadable }
+import ./times { ClockTime, eat_count, eat_count_of, eat_duration, eat_time }
+
+pub type DayWords =
+  | from_today(days: Int)
+  | coming(Weekday)
+  | next(Weekday)
+  | last(Weekday)
+  | in_week(weekday: Weekday, weeks: Int)
+  | date(date: DateRule, weekday: Weekday?)
+
+pub table DayPart | from: ClockTime | until: ClockTime {
+  whole           | 0               | 1440
+  morning         | 360             | 720
+  afternoon       | 720             | 1080
+  evening         | 1080            | 1440
+}
+
+pub type TimeWords = at(ClockTime) | during(DayPart) | opening | closing
+
+pub type Unit = minutes | days | working_days
+
+// A move with a place is made on that place's clock and calendar.
+pub data Move { count: Int, unit: Unit, direction: Direction = :forward, place: Place? = none }
+
+// "That" is the answer on the line above.
+pub type Origin = now | that
+
+pub data Phrase {
+  origin: Origin? = none,
+  place: Place? = none,
+  day: DayWords? = none,
+  time: TimeWords? = none,
+  moves: List<Move> = [],  // These are in the order that they're made.
+  shown_in: Place? = none,
+}
+
+const fillers: [Str] = ["at", "on", "by", "the", "what", "when", "time", "is", "it"]
+
+// Reads the rest of the line, whose parts can come in any order.
+pub fn read_phrase(edit reader: Reader, places: Places) -> Phrase {
+  var phrase = Phrase {}
+  while not reader.is_done() {
+    if phrase.eat_move(edit reader, places) or phrase.eat_place(edit reader, places) { continue }
+    if not phrase.eat_when(edit reader) and not reader.eat(fillers) { fail puzzled(edit reader) }
+  }
+
+  if phrase == Phrase {} { fail reader.expected("a day or a time") }
+  if phrase.origin is not none and phrase.day is not none { fail named_twice("days") }
+  if phrase.origin == :now and phrase.time is not none { fail named_twice("times") }
+  phrase
+}
+
+fn puzzled(edit reader: Reader) -> Unreadable {
+  wants_place = reader.eat(["in", "to"])
+  if reader.is_done() { return reader.expected("a place") }
+  if reader.peek().to_int() is some(number) {
+    return unreadable("What is “{number}”? Write a time as 9am or 9:00, and a length as 3 days.")
+  }
+
+  if wants_place { return unknown_place(reader) }
+  unreadable("“{reader.next_as_typed()}” isn’t a word or a place that the notepad knows.")
+}
+
+pub fn unknown_place(reader: Reader) -> Unreadable {
+  if reader.is_done() { return reader.expected("a place") }
+  unreadable("“{reader.next_as_typed()}” isn’t one of your offices. You can add it at the top.")
+}
+
+fn named_twice(things: Str) -> Unreadable { unreadable("This line names two {things}.") }
+
+fn set_once<T>(edit part: T?, take value: T, things: Str) {
+  if part is not none { fail named_twice(things) }
+  part = value
+}
+
+// The first place is where the phrase is read, and a second is where its answer is shown.
+fn Phrase.eat_place(edit self, edit reader: Reader, places: Places) -> Bool {
+  target = places.eat_after(edit reader, ["to"])
+  place =
+    target else places.eat_after(edit reader, ["in"]) else places.eat(edit reader) else return false
+  if target is none and @place is none {
+    @place = place
+  } else {
+    set_once(edit @shown_in, place, "places to show the answer in")
+  }
+
+  true
+}
+
+fn Phrase.eat_when(edit self, edit reader: Reader) -> Bool {
+  if Origin.from_name(reader.peek()) is some(origin) {
+    reader.position += 1
+    set_once(edit @origin, origin, "times")
+  } else if eat_time_words(edit reader) is some(time) {
+    set_once(edit @time, time, "times")
+  } else {
+    set_once(edit @day, eat_day_words(edit reader) else return false, "days")
+  }
+
+  true
+}
+
+fn eat_time_words(edit reader: Reader) -> TimeWords? {
+  if reader.eat(["opening", "open", "start of business"]) { return :opening }
+  if reader.eat(["close of business", "closing", "close", "cob"]) { return :closing }
+  for part in DayPart.all[1..] {
+    if reader.eat([part.name, "this {part.name}"]) { return :during(part) }
+  }
+
+  :at(try eat_time(edit reader))
+}
+
+fn eat_day_words(edit reader: Reader) -> DayWords? {
+  if reader.eat(["today"]) { return :from_today(0) }
+  if reader.eat(["tomorrow"]) { return :from_today(1) }
+  if reader.eat(["yesterday"]) { return :from_today(-1) }
+  if eat_date(edit reader) is some(date) { return :date(date, none) }
+
+  reader.attempt(rest => {
+    if rest.eat(["next"]) { return DayWords.next(try eat_weekday(edit rest)) }
+    if rest.eat(["last"]) { return DayWords.last(try eat_weekday(edit rest)) }
+    rest.eat(["this"])
+    weekday = try eat_weekday(edit rest)
+    if eat_week(edit rest) is some(weeks) { return DayWords.in_week(weekday, weeks) }
+    if eat_date(edit rest) is some(date) { return DayWords.date(date, weekday) }
+    DayWords.coming(weekday)
+  })
+}
+
+// Gives how many weeks the one that's named is from this one.
+pub fn eat_week(edit reader: Reader) -> Int? {
+  if reader.eat(["last week"]) { return -1 }
+  if reader.eat(["this week"]) { return 0 }
+  if reader.eat(["next week"]) { 1 } else { none }
+}
+
+// In "2 hours before 3 days after Friday", the move that's nearest to Friday is made first.
+fn Phrase.eat_move(edit self, edit reader: Reader, places: Places) -> Bool {
+  if reader.attempt(rest => eat_signed_move(edit rest, places)) is some(move) {
+    @moves.push(move)
+    return true
+  }
+
+  amount = eat_amount(edit reader, places) else return false
+  match reader.peek() {
+    "after" | "from" => @moves.insert(0, amount)
+    "before" => @moves.insert(0, amount.reversed())
+    "later" => @moves.push(amount)
+    "ago" | "earlier" => @moves.push(amount.reversed())
+    else => fail reader.expected("“after”, “before” or “ago”")
+  }
+
+  reader.position += 1
+  true
+}
+
+fn Move.reversed(self) -> Move { Move { ..self, direction: :back } }
+
+fn eat_signed_move(edit reader: Reader, places: Places) -> Move? {
+  if reader.eat(["in", "plus", "+"]) { return eat_amount(edit reader, places) }
+  if reader.eat(["minus", "-"]) { return eat_amount(edit reader, places)?.reversed() }
+
+  direction: Direction = if reader.eat(["next"]) {
+    :forward
+  } else if reader.eat(["previous"]) {
+    :back
+  } else {
+    return none
+  }
+
+  if not reader.eat(working_day_words) { return none }
+  Move { count: 1, unit: :working_days, direction, place: places.eat_after(edit reader, ["in"]) }
+}
+
+const working_day_words: [Str] = [
+  "working days", "working day", "business days", "business day", "workdays", "workday",
+]
+
+// Reads "90 minutes", "2 weeks", "two Auckland working days" or "two working days in Auckland".
+fn eat_amount(edit reader: Reader, places: Places) -> Move? {
+  amount = if eat_duration(edit reader) is some(count) {
+    Move { count, unit: :minutes }
+  } else if eat_count_of(edit reader, ["days", "day"]) is some(count) {
+    Move { count, unit: :days }
+  } else if eat_count_of(edit reader, ["weeks", "week"]) is some(count) {
+    Move { count: 7 * count, unit: :days }
+  } else {
+    try reader.attempt(rest => eat_working_days(edit rest, places))
+  }
+
+  Move { ..amount, place: amount.place else places.eat_after(edit reader, ["in"]) }
+}
+
+fn eat_working_days(edit reader: Reader, places: Places) -> Move? {
+  count = try eat_count(edit reader)
+  place = places.eat(edit reader)
+  if not reader.eat(working_day_words) { return none }
+  if count == 0 { fail unreadable("Count at least one working day.") }
+  Move { count, unit: :working_days, place }
+}

@@ -1,0 +1,33 @@
+// Finds the names of places in a line.
+import ../rules/office { Office }
+import ./reader { Reader }
+import ./tokens { place_key }
+
+// An office's position in the list of offices.
+pub type Place = Size
+
+pub const home: Place = 0
+
+pub type Places { keys: List<Text> }
+
+pub fn Places.new(offices: [Office]) -> Places {
+  Places { keys: offices.map(office => place_key(office.name)) }
+}
+
+// Takes the longest name that fits, so that "Auckland Airport" isn't read as "Auckland".
+pub fn Places.eat(self, edit reader: Reader) -> Place? {
+  start = reader.position
+  var best: Place? = none, end = start
+  for place, name in @keys {
+    reader.position = start
+    if reader.eat([name]) and reader.position > end { (best, end) = (some(place), reader.position) }
+  }
+
+  reader.position = end
+  best
+}
+
+// Eats a place only if one of these words leads up to it.
+pub fn Places.eat_after(self, edit reader: Reader, words: [Str]) -> Place? {
+  reader.attempt(rest => if rest.eat(words) { @eat(edit rest) } else { none })
+}
