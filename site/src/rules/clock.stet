@@ -1,5 +1,5 @@
 // A place's clock, which converts between instants and local times.
-import ./moments { Instant, LocalTime, Offset, Span, local_time, minutes_per_day }
+import ./moments { Day, Instant, LocalTime, Offset, Span, local_time, minutes_per_day }
 
 // One stretch, such as a single summer, in which a clock is off its standard offset. Here and
 // elsewhere, `line` is the number of the notepad's line that says so.
@@ -59,6 +59,62 @@ pub fn WallClock.next_edge(self, after: Instant, limit: Instant) -> Instant {
   }
 
   edge
+}
+
+// When the clock shows part of a day, whose ends are given in minutes from its midnight. A clock
+// change can make that shorter or longer, split it in two or remove it.
+pub fn WallClock.spans_showing(self, day: Day, from: Int, until: Int) -> List<Span> {
+  midnight = day * minutes_per_day
+  limit = midnight + until + minutes_per_day
+  var spans = List<Span>(), start: Instant = midnight + from - minutes_per_day
+  while start < limit {
+    (end, offset) = (@next_edge(start, limit), @offset_at(start))
+    span = Span {
+      from: max(start, midnight + from - offset),
+      until: min(end, midnight + until - offset),
+    }
+
+    start = end
+    if span.minutes() <= 0 { continue }
+    if spans.last()?.until == span.from {
+      spans[spans.size - 1].until = span.until
+    } else {
+      spans.push(span)
+    }
+  }
+
+  spans
+}
+
+pub data ClockChange { at: Instant, before: Offset, after: Offset }
+
+// The changes from the start of the window to its end, including both, in order.
+pub fn WallClock.changes_in(self, window: Span) -> List<ClockChange> {
+  var changes = List<ClockChange>(), at = window.from
+  while at <= window.until {
+    (before, after) = (@offset_at(at - 1), @offset_at(at))
+    if before != after { changes.push(ClockChange { at, before, after }) }
+    at = @next_edge(at, window.until + 1)
+  }
+
+  changes
+}
+
+// The change that jumps forward or back over a local time.
+pub fn WallClock.change_over(self, time: LocalTime) -> ClockChange? {
+  nearby = Span {
+    from: time.instant(0) - minutes_per_day,
+    until: time.instant(0) + minutes_per_day,
+  }
+
+  @changes_in(nearby).first_where(
+    change => (time.instant(change.before) < change.at) != (time.instant(change.after) < change.at)
+  )
+}
+
+// The lines that set this clock at any time in the span.
+pub fn WallClock.lines_during(self, span: Span) -> List<Int> {
+  [@line] + @seasons.filter(season => season.span.overlaps(span)).map(season => season.line)
 }
 
 // Every offset that the clock ever has, once each.

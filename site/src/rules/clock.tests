@@ -26,3 +26,18 @@ test "going back repeats exactly one hour" {
   expect southern.find(LocalTime { day: 20, minute: 179 }) == :repeated(end - 1, end + 59)
   expect southern.find(LocalTime { day: 20, minute: 180 }) == :once(end + 60)
 }
+
+test "the days of a change last 23 and 25 hours" {
+  expect [9, 10, 20].map(day => southern.spans_showing(day, 0, 1440).map(span => span.minutes()))
+    == [[1440], [1380], [1500]]
+}
+
+test "part of a skipped hour never shows, and part of a repeated one shows twice" {
+  expect southern.spans_showing(10, 130, 140).is_empty()
+  expect southern.spans_showing(20, 130, 140).map(span => span.from - summer.until) == [-50, 10]
+}
+
+test "a time is skipped or repeated just when a change jumps over it" (minute: u8) {
+  time = LocalTime { day: each(10, 20), minute }
+  expect (southern.change_over(time) is none) == (southern.find(time) is :once(_))
+}

@@ -21,6 +21,8 @@ pub type Offset = Int where -840 <= it <= 840
 // A stretch of time, which includes `from` and stops short of `until`.
 pub data Span { from: Instant, until: Instant }
 
+pub fn minute_at(instant: Instant) -> Span { Span { from: instant, until: instant + 1 } }
+
 pub fn Span.has(self, instant: Instant) -> Bool { @from <= instant < @until }
 
 pub fn Span.minutes(self) -> Int { @until - @from }

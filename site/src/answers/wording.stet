@@ -1,0 +1,90 @@
+// How days, times and lengths are written. A weekday is always spelled out.
+import time
+import ../rules/clock { ClockChange, WallClock }
+import ../rules/dates { date_of, weekday_of }
+import ../rules/moments {
+  Day, LocalTime, Offset, Span, local_time, minutes_per_day, minutes_per_hour,
+}
+
+pub fn time_text(minute: Int) -> Text {
+  "{(minute / minutes_per_hour).zero_pad(2)}:{(minute % minutes_per_hour).zero_pad(2)}"
+}
+
+// "Friday 8 Jan"
+pub fn day_text(day: Day) -> Text {
+  date = date_of(day)
+  "{weekday_of(day).title} {date.day} {time.month_names[date.month - 1][..3]}"
+}
+
+// "Friday 8 January 2027"
+pub fn long_day_text(day: Day) -> Text {
+  date = date_of(day)
+  "{weekday_of(day).title} {date.day} {time.month_names[date.month - 1]} {date.year}"
+}
+
+// "Friday 8 Jan, 12:00"
+pub fn local_text(local: LocalTime) -> Text { "{day_text(local.day)}, {time_text(local.minute)}" }
+
+// "09:00–10:00", or "23:00 to Sunday 01:00" if it runs into another day.
+pub fn hours_text(clock: WallClock, span: Span) -> Text {
+  // The end is read from the last minute, in case the day ends or the clock changes right then.
+  (first, last) = (clock.local(span.from), clock.local(span.until - 1))
+  (from, until) = (time_text(first.minute), time_text(last.minute + 1))
+  if first.day == last.day {
+    "{from}–{until}"
+  } else {
+    "{from} to {weekday_of(last.day).title} {until}"
+  }
+}
+
+// "Friday 8 Jan, 09:00–10:00"
+pub fn span_text(clock: WallClock, span: Span) -> Text {
+  "{day_text(clock.local(span.from).day)}, {hours_text(clock, span)}"
+}
+
+// "UTC+13" or "UTC−9:30"
+pub fn offset_text(offset: Offset) -> Text {
+  if offset == 0 { return "UTC" }
+  (hours, minutes) = (offset.abs() / minutes_per_hour, offset.abs() % minutes_per_hour)
+  sign = if offset < 0 { "−" } else { "+" }
+  if minutes == 0 { "UTC{sign}{hours}" } else { "UTC{sign}{hours}:{minutes.zero_pad(2)}" }
+}
+
+// "1 hour 30 minutes"
+pub fn duration_text(total: Int) -> Text {
+  hours = (total / minutes_per_hour).with_noun("hour", "hours")
+  minutes = (total % minutes_per_hour).with_noun("minute", "minutes")
+  if total < minutes_per_hour { return minutes }
+  if total % minutes_per_hour == 0 { hours } else { "{hours} {minutes}" }
+}
+
+// "forward from 02:00 to 03:00"
+pub fn change_text(change: ClockChange) -> Text {
+  (before, after) = (local_time(change.at, change.before), local_time(change.at, change.after))
+  way = if change.after > change.before { "forward" } else { "back" }
+  if (change.after - change.before).abs() > minutes_per_day / 2 {
+    return "{way} from {local_text(before)} to {local_text(after)}"
+  }
+
+  "{way} from {time_text(before.minute)} to {time_text(after.minute)}"
+}
+
+// "Apia, Auckland and Honolulu"
+pub fn list_text(items: [Text]) -> Text {
+  if items.size < 2 { return items.join("") }
+  "{items[..items.size - 1].join(", ")} and {items[items.size - 1]}"
+}
+
+expect local_text(LocalTime { day: 20_826, minute: 545 }) == "Friday 8 Jan, 09:05"
+expect long_day_text(20_826) == "Friday 8 January 2027"
+
+expect hours_text(WallClock { standard: 0, line: 1 }, Span { from: 1380, until: 1440 })
+  == "23:00–24:00"
+
+expect hours_text(WallClock { standard: 30, line: 1 }, Span { from: 1380, until: 1440 })
+  == "23:30 to Friday 00:30"
+
+expect offset_text(0) == "UTC" and offset_text(780) == "UTC+13" and offset_text(-30) == "UTC−0:30"
+expect [0, 60, 121].map(duration_text) == ["0 minutes", "1 hour", "2 hours 1 minute"]
+expect change_text(ClockChange { at: 60, before: 60, after: 0 }) == "back from 02:00 to 01:00"
+expect list_text(["A"]) == "A" and list_text(["A", "B", "C"]) == "A, B and C"
