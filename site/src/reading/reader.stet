@@ -56,7 +56,14 @@ pub fn Reader.eat_note(edit self) -> Text? {
   token.key
 }
 
-// Runs `read`, and goes back to where it began if that finds nothing.
+// Removes the notes, wherever in the line they stand.
+pub fn Reader.take_notes(edit self) -> List<Text> {
+  notes = @tokens.filter(token => token.kind == :note).map(token => token.key)
+  @tokens.retain(token => token.kind != :note)
+  notes
+}
+
+// Runs `read_part`, and goes back to where it began if that finds nothing.
 pub fn Reader.attempt<T>(edit self, read_part: fn(edit Reader) -> T? fails Unreadable) -> T? {
   start = @position
   found = read_part(edit self)

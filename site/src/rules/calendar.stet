@@ -10,6 +10,10 @@ pub data Holiday { name: Text, line: Int }
 
 pub data Calendar { shifts: List<Shift> = [], holidays: Map<Day, Holiday> = Map() }
 
+pub fn Calendar.shifts_on(self, day: Day) -> List<Shift> {
+  @shifts.filter(shift => shift.weekday == weekday_of(day))
+}
+
 // Whether the day would be worked if it weren't a holiday.
 pub fn Calendar.usually_works(self, day: Day) -> Bool {
   @shifts.any(shift => shift.weekday == weekday_of(day))

@@ -1,0 +1,55 @@
+// What the notepad says about a line, and why.
+import ../reading/places { Place }
+import ../rules/clock { ClockChange }
+import ../rules/moments { Day, Instant, LocalTime, Span }
+import ../rules/office { Office }
+import ./wording { day_text, list_text }
+
+pub type Outcome =
+  | moment(Instant)
+  | whole_day(Span)
+  | stretch(Span)
+  | skipped(time: LocalTime, change: ClockChange)
+  | repeated(time: LocalTime, change: ClockChange, earlier: Instant, later: Instant)
+
+// One step of the reasoning, with the numbers of the top lines that it relies on.
+pub data Reason { text: Text, lines: List<Int> }
+
+pub fn Reason.new(text: Str, lines: [Int]) -> Reason { Reason { text, lines: in_order(lines) } }
+
+// The outcome is told in the time of `place`, and `involved` has every place that played a part.
+pub data Answer { outcome: Outcome, place: Place, involved: List<Place>, reasons: List<Reason> }
+
+pub fn Answer.is_flagged(self) -> Bool { @outcome is :skipped(_, _) | :repeated(_, _, _, _) }
+
+pub fn Answer.lines_used(self) -> List<Int> { in_order(@reasons.flat_map(reason => reason.lines)) }
+
+pub fn in_order(lines: [Int]) -> List<Int> {
+  var distinct = List<Int>()
+  for line in lines.sorted() {
+    if distinct.last() != line { distinct.push(line) }
+  }
+
+  distinct
+}
+
+// Why a line that could be read has no answer.
+pub data Unanswerable { message: Text }
+
+pub fn unanswerable(message: Str) -> Unanswerable { Unanswerable { message } }
+
+const most_holidays_listed = 4
+
+// Says which of these days were passed over as the office's holidays, if any were.
+pub fn holiday_reasons(office: Office, days: [Day]) -> List<Reason> {
+  closed = days.filter(day => office.calendar.holidays.has(day))
+  if closed.is_empty() { return [] }
+  listed = closed[..min(closed.size, most_holidays_listed)]
+  var names = listed.map(day => "{day_text(day)} ({office.calendar.holidays[day].name})")
+  if closed.size > listed.size {
+    names.push((closed.size - listed.size).with_noun("more day", "more days"))
+  }
+
+  lines = closed.map(day => office.calendar.holidays[day].line)
+  [Reason("Pass over {list_text(names)}, when {office.name} is closed.", lines)]
+}

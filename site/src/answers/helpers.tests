@@ -1,0 +1,46 @@
+import time
+import ../reading/setup { read_setup }
+import ../rules/moments { Instant }
+import ./replies { Reply, reply_to_all }
+import ./summary { summary_of }
+
+pub const pacific = """
+  Apia is UTC+13
+  Apia works Mon-Fri 8:00-16:30
+  Apia closes 1 Jun (Independence Day)
+  Auckland is UTC+12
+  Auckland is UTC+13 from last Sun of Sep 2:00 to first Sun of Apr 3:00
+  Auckland works Mon-Fri 9:00-17:00
+  Auckland closes 6 Feb (Waitangi Day), Good Friday, Easter Monday
+  Honolulu is UTC-10
+  Honolulu works Mon-Fri 8:00-17:00
+  Honolulu closes third Mon of Jan (King Day)
+  Riyadh is UTC+3
+  Riyadh works Sun-Thu 8:00-16:00
+  Niue is UTC-11
+  """
+
+pub fn utc(text: Str) -> Instant {
+  (time.parse("{text}:00Z") else panic("that's a time")).ms() / 60_000
+}
+
+// It's Friday 09:30 in Apia, and Thursday 10:30 in Honolulu.
+pub const usual_now = "2027-01-07T20:30"
+
+pub fn last_reply(lines: Str, rules: Str = pacific, now: Str = usual_now) -> Reply {
+  reply_to_all(lines, read_setup(rules).offices, utc(now)).last() else :blank
+}
+
+// What the notepad says about the last of the lines.
+pub fn ask(lines: Str, rules: Str = pacific, now: Str = usual_now) -> Text {
+  match last_reply(lines, rules: rules, now: now) {
+    :blank => ""
+    :refused(message) => message
+    :answered(answer) => {
+      office = copy read_setup(rules).offices[answer.place]
+      "{office.name}: {summary_of(answer.outcome, office.clock)}"
+    }
+  }
+}
+
+pub fn lines_used(lines: Str) -> List<Int> { last_reply(lines).answer()?.lines_used() else [] }

@@ -1,0 +1,145 @@
+// Follows a phrase from its starting point through each of its moves, and notes the reasons.
+import ../reading/phrases { DayWords, Move, Phrase }
+import ../reading/places { Place, home }
+import ../rules/dates { date_of, monday_of, on_or_after, weekday_of }
+import ../rules/moments { Day, Instant, minute_at }
+import ../rules/office { Office }
+import ./answer { Answer, Outcome, holiday_reasons, unanswerable }
+import ./positions { Choice, Flagged, Position, check_range, out_of_range }
+import ./wording { day_text, duration_text, list_text, local_text, long_day_text }
+
+// `above` is the answer that "that" refers to.
+pub data Context { offices: [Office], now: Instant, above: Answer? = none }
+
+// The phrase is read in `usual_place` if it doesn't name one.
+pub fn answer_phrase(
+  phrase: Phrase,
+  choices: [Choice],
+  context: Context,
+  usual_place: Place = home,
+) -> Answer {
+  var position = starting_position(phrase, choices, context, usual_place)
+  outcome = follow(phrase, edit position) catch Flagged(flagged) { flagged.outcome }
+  position.answer(outcome)
+}
+
+fn starting_position(
+  phrase: Phrase,
+  choices: [Choice],
+  context: Context,
+  usual_place: Place,
+) -> Position {
+  if phrase.origin == :that {
+    above = context.above else fail unanswerable("“That” needs an answer on the line above.")
+    return Position.of_answer(above, context.offices, choices)
+  }
+
+  place = phrase.place else phrase.moves.filter_map(move => move.place).first() else usual_place
+  var position = Position(context.offices, place, context.now, choices)
+  if phrase.day is some(:date(date, _)) and date.year is not none { return position }
+  office = context.offices[place]
+  position.note(
+    "It’s now {local_text(office.clock.local(context.now))} in {office.name}.",
+    office.clock.lines_during(minute_at(context.now)),
+  )
+  position
+}
+
+fn follow(phrase: Phrase, edit position: Position) -> Outcome {
+  if phrase.place is some(place) { position.go_to(place) }
+  if phrase.day is some(words) {
+    position.set_time(phrase.time else :during(:whole))
+    position.set_day(day_meant(words, position.day()))
+
+    // A day and time that were both written are flagged even if the answer lies on another day.
+    if phrase.time is some(:at(_)) and not phrase.moves.is_empty() { position.confirm() }
+  } else if phrase.time is some(time) {
+    position.set_time(time)
+  }
+
+  for move in phrase.moves {
+    if place_of(move, phrase) is some(place) { position.go_to(place) }
+    match move.unit {
+      :minutes => move_minutes(move, edit position)
+      :days => move_days(move, edit position)
+      :working_days => move_working_days(move, edit position)
+    }
+  }
+
+  if phrase.shown_in is some(place) { position.go_to(place) }
+  position.outcome()
+}
+
+// Working days follow the place that's named, even if it's only named as where to show the answer.
+fn place_of(move: Move, phrase: Phrase) -> Place? {
+  names_no_other = phrase.place is none and phrase.moves.all(other => other.place is none)
+  if move.unit == :working_days and names_no_other { phrase.shown_in } else { move.place }
+}
+
+fn day_meant(words: DayWords, today: Day) -> Day {
+  match words {
+    :from_today(days) => today + days
+    :coming(weekday) => on_or_after(today, weekday)
+    :next(weekday) => on_or_after(today + 1, weekday)
+    :last(weekday) => on_or_after(today - 7, weekday)
+    :in_week(weekday, weeks) => on_or_after(monday_of(today) + 7 * weeks, weekday)
+    :date(date, weekday) => {
+      found = if date.year is none { date.first_from(today) } else { date.days().first() }
+      day = found else fail unanswerable("That date doesn’t come round again.")
+      if weekday is some(written) and written != weekday_of(day) {
+        fail unanswerable(
+          "In {date_of(day).year} that date is a {weekday_of(day).title}, not a {written.title}."
+        )
+      }
+
+      day
+    }
+  }
+}
+
+fn way_of(move: Move) -> Str {
+  if move.direction == :forward { "later" } else { "earlier" }
+}
+
+// Hours and minutes are time that passes, whatever the clock does meanwhile.
+fn move_minutes(move: Move, edit position: Position) {
+  position.set_instant(
+    position.instant() + move.count * move.direction.sign,
+    "{duration_text(move.count)} {way_of(move)}",
+  )
+}
+
+// Days keep the time on the clock, however long they last.
+fn move_days(move: Move, edit position: Position) {
+  position.set_day(position.day() + move.count * move.direction.sign)
+  position.note(
+    "{move.count.with_noun("day", "days")} {way_of(move)} is {day_text(position.day())}.",
+    [],
+  )
+}
+
+// A longer count only gives the day that it ends on.
+const most_days_listed = 5
+
+fn move_working_days(move: Move, edit position: Position) {
+  office = position.office_with_hours()
+  calendar = office.calendar
+  start = position.day()
+  check_range(start)
+  end = calendar.count_working_days(start, move.count, move.direction) else fail out_of_range()
+  position.set_day(end)
+
+  passed = List.filled_by((end - start).abs(), step => start + (step + 1) * move.direction.sign)
+  counted = passed.filter(day => calendar.is_working_day(day))
+  ending = if counted.size <= most_days_listed {
+    list_text(counted.map(day_text))
+  } else {
+    "the last is {long_day_text(end)}"
+  }
+
+  position.note(
+    "Count {move.count.with_noun("working day", "working days")} {move.direction.name} on {office.name}’s calendar: {ending}.",
+    counted.flat_map(day => calendar.shifts_on(day).map(shift => shift.line)),
+  )
+  position.reasons += holiday_reasons(office, passed.filter(day => calendar.usually_works(day)))
+}

@@ -1,0 +1,123 @@
+import ./helpers { ask, last_reply, lines_used }
+
+test "Monday morning in Apia is Sunday in Honolulu" {
+  expect ask("Monday 9am to Honolulu") == "Honolulu: Sunday 10 Jan, 10:00"
+  expect ask("Monday morning") == "Apia: Monday 11 Jan, 06:00–12:00"
+  expect ask("What time is it in Honolulu?") == "Honolulu: Thursday 7 Jan, 10:30"
+}
+
+test "a day is counted from today in the place that's named" {
+  expect ask("tomorrow") == "Apia: Saturday 9 Jan"
+  expect ask("tomorrow in Honolulu") == "Honolulu: Friday 8 Jan"
+  expect ask("Friday") == "Apia: Friday 8 Jan"
+  expect ask("next Friday") == "Apia: Friday 15 Jan"
+  expect ask("next Friday in Honolulu") == "Honolulu: Friday 8 Jan"
+  expect ask("last Friday") == "Apia: Friday 1 Jan"
+  expect ask("Sunday next week") == "Apia: Sunday 17 Jan"
+  expect ask("7 Jan in Honolulu") == "Honolulu: Thursday 7 Jan"
+  expect ask("Thursday 7 Jan") == "In 2028 that date is a Friday, not a Thursday."
+}
+
+test "working days follow the calendar of the place that's named" {
+  expect ask("two working days after Friday noon in Honolulu") == "Honolulu: Tuesday 12 Jan, 12:00"
+  expect ask("two working days after 15 Jan noon") == "Apia: Tuesday 19 Jan, 12:00"
+  expect ask("two working days after 15 Jan noon in Honolulu")
+    == "Honolulu: Wednesday 20 Jan, 12:00"
+  expect ask("two working days in Honolulu after 15 Jan") == "Honolulu: Wednesday 20 Jan"
+  expect ask("two working days after 15 Jan noon in Riyadh") == "Riyadh: Monday 18 Jan, 12:00"
+  expect ask("a working day before 30 March in Auckland") == "Auckland: Thursday 25 Mar"
+}
+
+test "working days can be counted in one place from a time in another" {
+  // Saturday noon in Apia is Friday 13:00 in Honolulu, before its long weekend.
+  expect ask("1 Honolulu working day after 16 Jan noon in Apia")
+    == "Honolulu: Tuesday 19 Jan, 13:00"
+  expect ask("1 working day after 16 Jan noon to Honolulu") == "Honolulu: Tuesday 19 Jan, 13:00"
+  expect ask("1 working day after 16 Jan noon in Apia to Honolulu")
+    == "Honolulu: Sunday 17 Jan, 13:00"
+}
+
+test "closing time and the end of a day move along with the day" {
+  expect ask("1 working day after Friday 24:00") == "Apia: Tuesday 12 Jan, 00:00"
+  expect ask("close of business 1 working day after Saturday") == "Apia: Monday 11 Jan, 16:30"
+  expect ask("opening next working day in Riyadh") == "Riyadh: Sunday 10 Jan, 08:00"
+  expect ask("opening tomorrow") == "Apia doesn’t open on Saturday 9 Jan."
+}
+
+test "over a clock change, a day keeps the time and 24 hours don't" {
+  expect ask("3 April noon in Auckland + 1 day") == "Auckland: Sunday 4 Apr, 12:00"
+  expect ask("3 April noon in Auckland + 24 hours") == "Auckland: Sunday 4 Apr, 11:00"
+  expect ask("90 minutes ago") == "Apia: Friday 8 Jan, 08:00"
+}
+
+test "a skipped time is flagged, whether it's written, started from or landed on" {
+  line = each(
+    "26 Sep 2:30 in Auckland",
+    "26 Sep 2:30 in Auckland (later)",
+    "26 Sep 2:30 in Auckland to Apia",
+    "2 days after 26 Sep 2:30 in Auckland",
+    "a week after 19 Sep 2:30 in Auckland",
+  )
+  expect ask(line) == "Auckland: 02:30 never happens"
+}
+
+test "a repeated time is flagged until the line says which is meant" {
+  expect ask("4 April 2:30 in Auckland to Apia") == "Auckland: 02:30 happens twice"
+  expect ask("4 April 2:30 in Auckland to Apia (earlier)") == "Apia: Sunday 4 Apr, 02:30"
+  expect ask("4 April 2:30 (Later) in Auckland to Apia") == "Apia: Sunday 4 Apr, 03:30"
+
+  // This lands on the next year's repeated hour, which needs a choice of its own.
+  expect ask("52 weeks after 4 April 2:30 in Auckland (later)") == "Auckland: 02:30 happens twice"
+}
+
+test "the present is never in doubt, even in a repeated hour" {
+  expect ask("now in Auckland to Apia", now: "2027-04-03T14:30") == "Apia: Sunday 4 Apr, 03:30"
+}
+
+test "the day that Samoa skipped is flagged" {
+  rules = "Apia is UTC-10\nApia is UTC+14 from 30 Dec 2011 0:00"
+  expect ask("30 Dec 2011 noon", rules: rules) == "Apia: 12:00 never happens"
+  expect ask("30 Dec 2011", rules: rules) == "Apia: 00:00 never happens"
+  expect ask("29 Dec 2011 23:59 + 1 minute", rules: rules) == "Apia: Saturday 31 Dec, 00:00"
+}
+
+test "“that” goes on from the line above, but not from one that's in doubt" {
+  expect ask("Friday noon in Honolulu\n\n# then\n2 hours after that")
+    == "Honolulu: Friday 8 Jan, 14:00"
+  expect ask("Monday in Honolulu\nthat at 9am") == "Honolulu: Monday 11 Jan, 09:00"
+  expect ask("Monday in Honolulu\nthat in Apia")
+    == "This needs a time of day, such as noon or 9:00."
+  expect ask("4 April 2:30 in Auckland\nthat")
+    == "“That” needs the line above to have one clear time."
+  expect ask("noon\nnonsense\nthat") == "“That” needs an answer on the line above."
+}
+
+test "a line that can't be answered says why" {
+  expect ask("noon in Oslo") == "“Oslo” isn’t one of your offices. You can add it at the top."
+  expect ask("next working day in Niue").starts_with("Niue has no working hours.")
+  expect ask("Oslo is UTC+1") == "This line describes an office, so it belongs at the top."
+  expect ask("noon", rules: "") == "Add an office at the top first."
+  expect ask("in 99999999 {each("hours", "weeks", "working days")}")
+    == "That falls outside the notepad’s years, 1970 to 2099."
+}
+
+test "an answer names the lines that it used, and no others" {
+  expect lines_used("two working days after Friday noon in Honolulu") == [8, 9]
+  expect lines_used("two working days after 15 Jan noon in Honolulu\nthat in Apia") == [1, 8, 9, 10]
+  expect lines_used("1 July 2027 noon in Auckland") == [4]
+
+  // Waitangi Day is a Saturday that year, so it makes no difference.
+  expect lines_used("1 working day after 5 Feb 2027 in Auckland") == [4, 5, 6]
+}
+
+test "the reasons tell the whole story" {
+  answer = last_reply("two working days after 15 Jan noon in Honolulu to Apia").answer()
+  expect answer?.reasons.map(reason => reason.text) == [
+    "It’s now Thursday 7 Jan, 10:30 in Honolulu.",
+    "On Friday 15 Jan, 12:00, Honolulu is at UTC−10.",
+    "Count 2 working days forward on Honolulu’s calendar: Tuesday 19 Jan and Wednesday 20 Jan.",
+    "Pass over Monday 18 Jan (King Day), when Honolulu is closed.",
+    "On Wednesday 20 Jan, 12:00, Honolulu is at UTC−10.",
+    "At that moment, it’s Thursday 21 Jan, 11:00 in Apia, at UTC+13.",
+  ]
+}
