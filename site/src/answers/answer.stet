@@ -9,8 +9,19 @@ pub type Outcome =
   | moment(Instant)
   | whole_day(Span)
   | stretch(Span)
+  | shared(spans: List<Span>, window: Span)
   | skipped(time: LocalTime, change: ClockChange)
   | repeated(time: LocalTime, change: ClockChange, earlier: Instant, later: Instant)
+
+// From the first instant that the outcome is about to the last.
+pub fn Outcome.extent(self) -> Span {
+  match self {
+    :moment(instant) => Span { from: instant, until: instant }
+    :whole_day(span) | :stretch(span) | :shared(_, span) => span
+    :skipped(_, change) => Span { from: change.at, until: change.at }
+    :repeated(_, _, earlier, later) => Span { from: earlier, until: later }
+  }
+}
 
 // One step of the reasoning, with the numbers of the top lines that it relies on.
 pub data Reason { text: Text, lines: List<Int> }

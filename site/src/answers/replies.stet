@@ -2,10 +2,12 @@
 import ../reading/phrases { read_phrase }
 import ../reading/places { Places }
 import ../reading/reader { Reader, Unreadable, unreadable }
+import ../reading/sharing { read_sharing }
 import ../reading/statements { read_statement }
 import ../rules/moments { Instant }
 import ../rules/office { Office }
 import ./answer { Answer, Unanswerable, unanswerable }
+import ./meetings { answer_sharing }
 import ./positions { Choice }
 import ./walk { Context, answer_phrase }
 
@@ -43,6 +45,10 @@ fn reply_to(line: Str, places: Places, context: Context) -> Reply {
   }
 
   if context.offices.is_empty() { fail unanswerable("Add an office at the top first.") }
+
+  if read_sharing(edit reader, places) is some(sharing) {
+    return :answered(answer_sharing(sharing, choices, context))
+  }
 
   :answered(answer_phrase(read_phrase(edit reader, places), choices, context))
 }

@@ -19,6 +19,10 @@ pub fn answer_phrase(
   usual_place: Place = home,
 ) -> Answer {
   var position = starting_position(phrase, choices, context, usual_place)
+  if phrase == Phrase { origin: :that } and context.above is some(above) {
+    return position.answer(above.outcome)
+  }
+
   outcome = follow(phrase, edit position) catch Flagged(flagged) { flagged.outcome }
   position.answer(outcome)
 }

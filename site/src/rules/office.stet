@@ -1,13 +1,18 @@
 // An office is a clock and a calendar, which between them say when it's open.
 import ./calendar { Calendar }
 import ./clock { WallClock }
-import ./moments { Instant }
+import ./moments { Day, Instant, Span }
 
 pub data Office { name: Text, clock: WallClock, calendar: Calendar = Calendar {} }
 
 pub fn Office.has_hours(self) -> Bool { not @calendar.shifts.is_empty() }
 
 pub fn Office.is_open(self, instant: Instant) -> Bool { @calendar.is_open(@clock.local(instant)) }
+
+// When the shifts that open on a day would run, if it weren't a holiday.
+pub fn Office.usual_hours(self, day: Day) -> List<Span> {
+  @calendar.shifts_on(day).flat_map(shift => @clock.spans_showing(day, shift.opens, shift.closes))
+}
 
 // The next instant at which the office might open or close, or `limit` if that comes first.
 pub fn Office.next_edge(self, after: Instant, limit: Instant) -> Instant {

@@ -1,0 +1,145 @@
+// Answers a question about shared working hours.
+import ../reading/phrases { Phrase }
+import ../reading/places { Place }
+import ../reading/sharing { Period, Sharing }
+import ../rules/calendar { Calendar }
+import ../rules/moments { Day, Span, minutes_per_day }
+import ../rules/office { Office }
+import ../rules/overlap { first_shared, shared_spans }
+import ./answer { Answer, Outcome, Reason, holiday_reasons, unanswerable }
+import ./positions { Choice, check_has_hours }
+import ./walk { Context, answer_phrase }
+import ./wording { duration_text, list_text, local_text, offset_text }
+
+// With no end given, a meeting is looked for through every season, and a list covers a week.
+const days_searched = 366
+const days_listed = 7
+
+pub fn answer_sharing(sharing: Sharing, choices: [Choice], context: Context) -> Answer {
+  party = if sharing.places.is_empty() {
+    places_with_hours(context.offices)
+  } else {
+    sharing.places
+  }
+
+  place = party.first() else fail unanswerable("No office has working hours yet.")
+
+  start = answer_phrase(phrase_of(sharing.period), choices, context, usual_place: place)
+  if start.is_flagged() { return start }
+
+  offices = party.map(member => context.offices[member])
+  for office in offices { check_has_hours(office) }
+  window = window_of(sharing, start.outcome, offices[0])
+  outcome = search(offices, window, sharing.minutes)
+  searched = if outcome is :stretch(meeting) {
+    Span { ..window, until: meeting.until }
+  } else {
+    window
+  }
+
+  Answer {
+    outcome,
+    place,
+    involved: party,
+    reasons: start.reasons + reasons_for(offices, searched, sharing.minutes),
+  }
+}
+
+pub fn places_with_hours(offices: [Office]) -> List<Place> {
+  var places = List<Place>()
+  for place, office in offices {
+    if office.has_hours() { places.push(place) }
+  }
+
+  places
+}
+
+// What says when the period starts.
+fn phrase_of(period: Period) -> Phrase {
+  match period {
+    :ahead => Phrase { origin: :now }
+    :week(weeks) => Phrase { day: :in_week(:monday, weeks) }
+    :on(phrase) | :from(phrase) | :after(phrase) => phrase
+  }
+}
+
+fn window_of(sharing: Sharing, start: Outcome, host: Office) -> Span {
+  named = start.extent()
+  length = minutes_per_day * if sharing.minutes is none { days_listed } else { days_searched }
+  match sharing.period {
+    :on(_) if start is :moment(_) =>
+      fail unanswerable("To start looking at a time, put “after” before it.")
+    :on(_) => named
+    :ahead | :from(_) => Span { from: named.from, until: named.from + length }
+    :after(_) => Span { from: named.until, until: named.until + length }
+    :week(_) => {
+      week = host.clock.spans_showing(host.clock.local(named.from).day, 0, 7 * minutes_per_day)
+      Span { from: named.from, until: week[week.size - 1].until }
+    }
+  }
+}
+
+fn search(offices: [Office], window: Span, wanted: Int?) -> Outcome {
+  minutes = wanted else return :shared(shared_spans(offices, window), window)
+  from = first_shared(offices, window, minutes) else return :shared([], window)
+  :stretch(Span { from, until: from + minutes })
+}
+
+fn reasons_for(offices: [Office], searched: Span, minutes: Int?) -> List<Reason> {
+  wanted = if minutes is some(length) {
+    "{duration_text(length)} in a row"
+  } else {
+    "every stretch"
+  }
+
+  var reasons: List<Reason> = [
+    Reason(
+      "Line up the clocks: {list_text(offices.map(office => offsets_text(office, searched)))}.",
+      offices.flat_map(office => office.clock.lines_during(searched)),
+    ),
+    Reason(
+      "Look for {wanted} within the working hours of {names_of(offices)}.",
+      offices.flat_map(hours_lines),
+    ),
+  ]
+
+  // A holiday only counts as used if it spoils a stretch that would otherwise have done.
+  usual = shared_spans(offices.map(without_holidays), searched)
+    .filter(span => span.minutes() >= (minutes else 1))
+  for office in offices {
+    reasons += holiday_reasons(office, holidays_spoiling(office, usual))
+  }
+
+  reasons
+}
+
+fn names_of(offices: [Office]) -> Text { list_text(offices.map(office => office.name)) }
+
+fn hours_lines(office: Office) -> List<Int> { office.calendar.shifts.map(shift => shift.line) }
+
+fn offsets_text(office: Office, span: Span) -> Text {
+  later = office.clock.changes_in(Span { from: span.from + 1, until: span.until - 1 })
+  offsets = [office.clock.offset_at(span.from)] + later.map(change => change.after)
+  "{office.name} at {offsets.map(offset_text).join(" then ")}"
+}
+
+fn without_holidays(office: Office) -> Office {
+  Office {
+    name: office.name,
+    clock: office.clock,
+    calendar: Calendar { shifts: office.calendar.shifts },
+  }
+}
+
+fn holidays_spoiling(office: Office, spans: [Span]) -> List<Day> {
+  var days = List<Day>()
+  for span in spans {
+    // A night shift may have opened on the day before.
+    for day in office.clock.local(span.from).day - 1..=office.clock.local(span.until).day {
+      if not office.calendar.holidays.has(day) or days.has(day) { continue }
+      if office.usual_hours(day).any(hours => hours.overlaps(span)) { days.push(day) }
+    }
+  }
+
+  days
+}

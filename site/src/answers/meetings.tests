@@ -1,0 +1,51 @@
+import ./helpers { ask, lines_used }
+
+test "the next shared hour starts when the later office opens, or now if both are open" {
+  expect ask("next shared hour with Auckland", now: "2027-01-07T19:15")
+    == "Apia: Friday 8 Jan, 09:00–10:00"
+  expect ask("next shared hour with Auckland") == "Apia: Friday 8 Jan, 09:30–10:30"
+}
+
+test "Apia's Monday is no use for Honolulu, and nor is a holiday there" {
+  expect ask("next shared hour with Honolulu after today") == "Apia: Tuesday 12 Jan, 08:00–09:00"
+  expect ask("shared hours with Honolulu on Monday") == "Apia: No shared time"
+  expect ask("next shared hour with Honolulu from 18 Jan") == "Apia: Wednesday 20 Jan, 08:00–09:00"
+}
+
+test "the overlap moves with the seasons" {
+  expect ask("overlap with Auckland on 1 April") == "Apia: Thursday 1 Apr, 09:00–16:30"
+  expect ask("overlap with Auckland on 5 April") == "Apia: Monday 5 Apr, 10:00–16:30"
+  expect ask("next shared 7 hours with Auckland from 5 April") == "Apia: Monday 27 Sep, 09:00–16:00"
+}
+
+test "a week's shared hours are added up" {
+  expect ask("shared hours with Honolulu next week") == "Apia: 32 hours in 4 stretches"
+  expect ask("shared hours with Auckland, and Honolulu this week")
+    == "Apia: 28 hours in 4 stretches"
+}
+
+test "“between” leaves home out, and answers in the first place" {
+  expect ask("next two shared hours between Honolulu and Auckland after Thursday 3:01pm")
+    == "Honolulu: Monday 11 Jan, 10:00–12:00"
+}
+
+test "“after that” finds the following slot" {
+  expect ask("next shared half hour with Auckland\nnext shared 90 min with Auckland after that")
+    == "Apia: Friday 8 Jan, 10:00–11:30"
+}
+
+test "a search that can't be made, or finds nothing, says so" {
+  expect ask(each("next shared hour", "next shared hour with everyone")) == "Apia: No shared time"
+  expect ask("next shared hour with Niue").starts_with("Niue has no working hours.")
+  expect ask("next shared hour with Auckland and Oslo")
+    .starts_with("“Oslo” isn’t one of your offices.")
+  expect ask("next shared hour with") == "The line ends where it needs a place."
+  expect ask("next shared hour with Honolulu after 26 Sep 2:30 in Auckland")
+    == "Auckland: 02:30 never happens"
+}
+
+test "a holiday is only said to be used if it was in the way" {
+  expect lines_used("next shared hour with Honolulu from 18 Jan") == [1, 2, 8, 9, 10]
+  expect lines_used("next shared hour with Honolulu from 20 Jan") == [1, 2, 8, 9]
+  expect lines_used("next shared hour with Riyadh") == [1, 2, 11, 12]
+}

@@ -1,0 +1,68 @@
+// Reads a question about shared working hours, such as "next shared hour with Auckland".
+import ../rules/moments { minutes_per_hour }
+import ./phrases { Phrase, eat_week, read_phrase, unknown_place }
+import ./places { Place, Places, home }
+import ./reader { Reader, unreadable }
+import ./times { eat_count_of, eat_duration }
+
+pub type Period = ahead | week(from_this: Int) | on(Phrase) | from(Phrase) | after(Phrase)
+
+pub data Sharing {
+  minutes: Int?,        // With no length, the question asks for every shared stretch.
+  places: List<Place>,  // This is empty if the question is about everyone.
+  period: Period,
+}
+
+// This is none if the line asks something else.
+pub fn read_sharing(edit reader: Reader, places: Places) -> Sharing? {
+  minutes: Int? = if reader.eat(["shared hours", "shared time", "overlap"]) {
+    none
+  } else {
+    some(try reader.attempt(rest => eat_meeting_length(edit rest)))
+  }
+
+  if minutes == 0 { fail unreadable("Ask for at least one minute.") }
+
+  named = read_party(edit reader, places)
+  Sharing { minutes, places: named, period: read_period(edit reader, places) }
+}
+
+// Reads "next shared hour", "next shared 90 minutes" or "next two shared hours".
+fn eat_meeting_length(edit reader: Reader) -> Int? {
+  reader.eat(["when is the", "the"])
+  reader.eat(["next", "first"])
+  if eat_count_of(edit reader, ["shared hours", "shared hour"]) is some(hours) {
+    return hours * minutes_per_hour
+  }
+
+  if eat_count_of(edit reader, ["shared minutes"]) is some(minutes) { return minutes }
+  if not reader.eat(["shared"]) { return none }
+  if reader.eat(["hour"]) { return minutes_per_hour }
+  eat_duration(edit reader) else fail reader.expected("a length such as “hour” or “90 minutes”")
+}
+
+// "With" includes home, and "between" doesn't.
+fn read_party(edit reader: Reader, places: Places) -> List<Place> {
+  includes_home = reader.eat(["with"])
+  if not includes_home and not reader.eat(["between", "for"]) { return [] }
+  if reader.eat(["everyone", "everybody", "all offices", "all"]) { return [] }
+
+  var party: List<Place> = if includes_home { [home] } else { [] }
+  var is_name_due = true
+  while places.eat(edit reader) is some(place) {
+    if not party.has(place) { party.push(place) }
+    is_name_due = reader.eat(["and", "&"])
+  }
+
+  if is_name_due { fail unknown_place(reader) }
+  party
+}
+
+fn read_period(edit reader: Reader, places: Places) -> Period {
+  if reader.is_done() { return :ahead }
+  if reader.eat(["from"]) { return :from(read_phrase(edit reader, places)) }
+  if reader.eat(["after"]) { return :after(read_phrase(edit reader, places)) }
+  weeks = eat_week(edit reader) else return :on(read_phrase(edit reader, places))
+  reader.finish()
+  :week(weeks)
+}
