@@ -1,0 +1,38 @@
+// The notepad's state. Only its two texts are saved, and everything else is worked out from them.
+import json { Json }
+import storage
+import ./answers/replies { reply_to_all }
+import ./reading/places { Places }
+import ./reading/setup { read_setup }
+import ./rules/moments { Instant }
+import ./sample { sample_questions, sample_rules }
+
+data Notes { rules: Text, questions: Text }
+Notes is Json
+
+const sample_notes = Notes { rules: sample_rules, questions: sample_questions }
+const ms_per_minute = 60_000
+
+live notes = storage.slot("notes", sample_notes)
+pub live rules = @notes.value.rules
+pub live questions = @notes.value.questions
+
+pub var now = this_minute()
+
+pub live setup = read_setup(@rules)
+pub live places = Places(@setup.offices)
+pub live replies = reply_to_all(@questions, @setup.offices, @now)
+
+pub fn set_rules(text: Str) { @notes.change(it => it.rules = text) }
+
+pub fn set_questions(text: Str) { @notes.change(it => it.questions = text) }
+
+fn this_minute() -> Instant { Clock.now().ms().floor_div(ms_per_minute) }
+
+// The clock is read every few seconds, so that the page soon catches up after a laptop has slept.
+task keep_time {
+  loop {
+    await sleep(5s)
+    @now = this_minute()
+  }
+}

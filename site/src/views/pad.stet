@@ -1,0 +1,42 @@
+// A text to edit, with something beside each line. A textarea with clear text lies over a colored
+// copy that wraps in the same way, so typing, pasting and undo are all the browser's own.
+import ../notepad
+import ../reading/coloring { pieces_of }
+import ../reading/places { Place }
+
+// style.css has this many colors for places.
+const place_colors = 6
+
+pub fn color_of(place: Place) -> Int { place % place_colors }
+
+pub view Pad(text: Str, on.edit: Text, beside: view(Int), ...textarea) {
+  <div class="pad">
+    <textarea
+      ...
+      spellcheck="false"
+      autocapitalize="off"
+      autocomplete="off"
+      value={text}
+      on.input={on.edit(value)}
+    ></textarea>
+    for index, line in text.split('\n').list() key index {
+      <div class="pad-line">
+        <ColoredLine line={line}/>
+        beside(index)
+      </div>
+    }
+  </div>
+}
+
+pub view ColoredLine(line: Str) {
+  <span class="ink" aria-hidden="true">
+    for index, piece in pieces_of(line, notepad.places) key index {
+      match piece.ink {
+        :plain => "{piece.text}"
+        :place(place) => <span class="ink-place place-{color_of(place)}">{piece.text}</span>
+        :value => <span class="ink-value">{piece.text}</span>
+        :remark => <span class="ink-remark">{piece.text}</span>
+      }
+    }
+  </span>
+}

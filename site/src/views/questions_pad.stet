@@ -1,0 +1,53 @@
+// The questions, each with its answer beside it.
+import icons { Icon }
+import ../answers/answer { Answer }
+import ../answers/replies { Reply }
+import ../answers/summary { summary_of }
+import ../notepad
+import ../rules/dates { date_of }
+import ./pad { Pad, color_of }
+
+pub view QuestionsPad() {
+  <section class="questions" aria-labelledby="questions-title">
+    <header>
+      <h2 id="questions-title">"Questions"</h2>
+      <p>"One to a line. Click an answer to see what it used."</p>
+    </header>
+    <Pad
+      id="questions"
+      aria-label="Question lines"
+      text={notepad.questions}
+      on.edit={notepad.set_questions(value)}
+    >
+      view beside(index) {
+        <ReplyButton reply={notepad.replies.get(index) else :blank}/>
+      }
+    </Pad>
+  </section>
+}
+
+view ReplyButton(reply: Reply) {
+  if reply == :blank { return }
+  <button type="button" class="plain reply">
+    match reply {
+      :blank => {}
+      :refused(message) => <small class="refusal">{message}</small>
+      :answered(answer) => <Summary answer={answer}/>
+    }
+  </button>
+}
+
+view Summary(answer: Answer) {
+  office = notepad.setup.offices.get(answer.place) else return
+  year = date_of(office.clock.local(answer.outcome.extent().from).day).year
+  this_year = date_of(office.clock.local(notepad.now).day).year
+
+  <strong class.flag={answer.is_flagged()}>
+    if answer.is_flagged() { <Icon name={icons.flag}/> }
+    {summary_of(answer.outcome, office.clock)}
+  </strong>
+  <small class="ink-place place-{color_of(answer.place)}">
+    {office.name}
+    if year != this_year { ", {year}" }
+  </small>
+}
