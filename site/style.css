@@ -8,7 +8,7 @@
   --paper: light-dark(#fbf7ee, #1c1b19);
   --ruling: light-dark(#e8e0cf, #32302b);
   --margin-line: light-dark(#e9a99d, #6b3a33);
-  --highlighter: light-dark(#fdeeb3, #423818);
+  --highlighter: light-dark(rgb(255 209 102 / 0.32), rgb(255 209 102 / 0.15));
   --gold: #ffd166;
   --flag: light-dark(#b3361c, #ff9d85);
 }
@@ -21,6 +21,11 @@
 .place-5 { --place: light-dark(#0b6a94, #7bd8f7) }
 
 body { background: var(--paper) }
+
+@media screen and (width >= 62rem) {
+  .desk { display: grid; grid-template-columns: minmax(0, min(51%, 44rem)) minmax(0, 1fr) }
+  .panel { position: sticky; top: 0; height: 100dvh; overflow-y: auto }
+}
 
 /* The paper */
 
@@ -41,7 +46,7 @@ body { background: var(--paper) }
 }
 
 .paper header p { color: var(--muted-foreground); font-size: 0.8125rem }
-.paper h2 { font-size: 1.15rem }
+.paper h2 { font: 700 1.25rem / 1 var(--font-heading) }
 .masthead h1 { font-size: 1.75rem; line-height: 1.1 }
 .masthead hgroup { margin-right: auto }
 
@@ -100,6 +105,9 @@ body { background: var(--paper) }
   color: var(--muted-foreground);
 }
 
+.line-number.used { color: var(--foreground); font-weight: 700 }
+.pad-line:has(.used, [aria-current="true"]) { background: var(--highlighter) }
+
 .line-number.faulty { color: var(--flag); font-weight: 700 }
 .pad-line:has(.faulty) .ink { text-decoration: underline wavy var(--flag) 1px; text-underline-offset: 3px }
 
@@ -145,3 +153,53 @@ body { background: var(--paper) }
   .reply { z-index: 2; inset: auto 0 -0.5rem 0; flex-direction: row; align-items: center; justify-content: start; gap: 0.5rem; width: auto; height: 1.5rem; padding-left: var(--gutter); text-align: left }
   .reply .refusal { -webkit-line-clamp: 1 }
 }
+
+/* The chosen answer */
+
+.panel {
+  --sea: #0b2233;
+  --muted-foreground: #9fb6c6;
+  display: flex;
+  flex-direction: column;
+  gap: 1.1rem;
+  padding: 1.25rem clamp(1rem, 2.5vw, 2.25rem) 2rem;
+  outline: 0;
+  color: #eef5f9;
+  background: linear-gradient(#0e2f45, var(--sea) 22rem);
+  print-color-adjust: exact;
+}
+
+.panel hgroup { overflow-wrap: anywhere }
+.panel h2 { margin-top: 0.3rem; font: 700 clamp(1.6rem, 2.5vw, 2.25rem) / 1.15 var(--font-heading) }
+.panel h2 small { display: inline-block; font-size: 0.56em; font-weight: 400; letter-spacing: 0 }
+.panel h3 { font-size: 0.6875rem; letter-spacing: 0.08em; text-transform: uppercase; color: var(--muted-foreground) }
+.panel .asked { font: 0.8125rem / 1.4 var(--font-typed) }
+.panel .verdict { margin-top: 0.4rem; font-size: 0.9375rem; color: inherit }
+
+.choices button { border-color: var(--flag); color: var(--flag); background: none }
+
+.working ol { margin: 0.4rem 0 0; padding-left: 1.3rem; font-size: 0.875rem }
+.working li { margin: 0.2rem 0 }
+.working li::marker { color: var(--muted-foreground) }
+.working .line-button { margin-left: 0.35rem }
+
+.used-lines ul { margin: 0.5rem 0 0; padding: 0; list-style: none }
+.used-lines li { display: flex; align-items: baseline; gap: 0.6rem; margin: 0.3rem 0; font: 0.8125rem / 1.4 var(--font-typed) }
+.used-lines .ink { min-width: 0 }
+
+.line-button {
+  display: inline-block;
+  flex: none;
+  width: auto;
+  min-width: 1.5rem;
+  min-height: 0;
+  padding: 0 0.25rem;
+  border-radius: 0.25rem;
+  font: 0.6875rem / 1.15rem var(--font-typed);
+  text-align: center;
+  color: var(--gold);
+  background: rgb(255 209 102 / 0.14);
+  cursor: pointer;
+}
+
+.line-button:hover { background: rgb(255 209 102 / 0.3) }

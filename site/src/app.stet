@@ -1,3 +1,4 @@
+import ./views/answer_panel { AnswerPanel }
 import ./views/questions_pad { QuestionsPad }
 import ./views/rules_pad { RulesPad }
 
@@ -13,5 +14,6 @@ view Page() {
       <RulesPad/>
       <QuestionsPad/>
     </div>
+    <AnswerPanel/>
   </main>
 }

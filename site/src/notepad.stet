@@ -1,7 +1,9 @@
 // The notepad's state. Only its two texts are saved, and everything else is worked out from them.
 import json { Json }
 import storage
-import ./answers/replies { reply_to_all }
+import ./answers/positions { Choice }
+import ./answers/replies { Reply, reply_to_all }
+import ./reading/editing { line_at, with_note }
 import ./reading/places { Places }
 import ./reading/setup { read_setup }
 import ./rules/moments { Instant }
@@ -22,6 +24,17 @@ pub var now = this_minute()
 pub live setup = read_setup(@rules)
 pub live places = Places(@setup.offices)
 pub live replies = reply_to_all(@questions, @setup.offices, @now)
+
+// The question that's shown in full, counting from 0. An edit may leave this past the last line.
+pub var chosen = 0
+pub live chosen_question = line_at(@questions, @chosen)
+pub live chosen_reply = @replies.get(@chosen) else Reply.blank
+pub live lines_used: List<Int> = @chosen_reply.answer()?.lines_used() else []
+
+pub fn choose(index: Int) { @chosen = index }
+
+// Writes into the chosen question which of a repeated time's two instants it means.
+pub fn settle(choice: Choice) { set_questions(with_note(@questions, @chosen, choice.name)) }
 
 pub fn set_rules(text: Str) { @notes.change(it => it.rules = text) }
 

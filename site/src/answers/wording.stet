@@ -42,6 +42,16 @@ pub fn span_text(clock: WallClock, span: Span) -> Text {
   "{day_text(clock.local(span.from).day)}, {hours_text(clock, span)}"
 }
 
+// "Friday 8 January 2027", and the last day too if that's another.
+pub fn days_text(clock: WallClock, span: Span) -> Text {
+  (first, last) = (clock.local(span.from).day, clock.local(span.until - 1).day)
+  if first == last {
+    long_day_text(first)
+  } else {
+    "{long_day_text(first)} to {long_day_text(last)}"
+  }
+}
+
 // "UTC+13" or "UTC−9:30"
 pub fn offset_text(offset: Offset) -> Text {
   if offset == 0 { return "UTC" }

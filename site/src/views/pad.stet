@@ -1,5 +1,6 @@
 // A text to edit, with something beside each line. A textarea with clear text lies over a colored
 // copy that wraps in the same way, so typing, pasting and undo are all the browser's own.
+import browser
 import ../notepad
 import ../reading/coloring { pieces_of }
 import ../reading/places { Place }
@@ -9,7 +10,13 @@ const place_colors = 6
 
 pub fn color_of(place: Place) -> Int { place % place_colors }
 
-pub view Pad(text: Str, on.edit: Text, beside: view(Int), ...textarea) {
+// `on.visit` is given the index of the line that the caret has gone to.
+pub view Pad(text: Str, on.edit: Text, on.visit: Int, beside: view(Int), ...textarea) {
+  fn follow_caret(handle: EventHandle) {
+    field = browser.event_of(handle)?.target?.as<HTMLTextAreaElement>() else return
+    on.visit(String.slice(field.value, 0, field.selection_start).count("\n"))
+  }
+
   <div class="pad">
     <textarea
       ...
@@ -17,19 +24,24 @@ pub view Pad(text: Str, on.edit: Text, beside: view(Int), ...textarea) {
       autocapitalize="off"
       autocomplete="off"
       value={text}
-      on.input={on.edit(value)}
+      on.input={
+        on.edit(value)
+        follow_caret(event.handle)
+      }
+      on.click={follow_caret(event.handle)}
+      on.keyup={follow_caret(event.handle)}
     ></textarea>
     for index, line in text.split('\n').list() key index {
       <div class="pad-line">
-        <ColoredLine line={line}/>
+        <ColoredLine line={line} aria-hidden="true"/>
         beside(index)
       </div>
     }
   </div>
 }
 
-pub view ColoredLine(line: Str) {
-  <span class="ink" aria-hidden="true">
+pub view ColoredLine(line: Str, ...span) {
+  <span class="ink" ...>
     for index, piece in pieces_of(line, notepad.places) key index {
       match piece.ink {
         :plain => "{piece.text}"

@@ -18,17 +18,35 @@ pub view QuestionsPad() {
       aria-label="Question lines"
       text={notepad.questions}
       on.edit={notepad.set_questions(value)}
+      on.visit={notepad.choose(value)}
     >
       view beside(index) {
-        <ReplyButton reply={notepad.replies.get(index) else :blank}/>
+        <ReplyButton index={index} reply={notepad.replies.get(index) else :blank}/>
       }
     </Pad>
   </section>
 }
 
-view ReplyButton(reply: Reply) {
+// This is where style.css puts the answer under the paper.
+const one_column = "(width < 62rem)"
+
+fn show_answer(index: Int) {
+  notepad.choose(index)
+  if Window.matches_media(one_column) {
+    Window.scroll_to("answer")
+  } else {
+    Window.scroll("answer", 0, 0)
+  }
+}
+
+view ReplyButton(index: Int, reply: Reply) {
   if reply == :blank { return }
-  <button type="button" class="plain reply">
+  <button
+    type="button"
+    class="plain reply"
+    aria-current={index == notepad.chosen}
+    on.click={show_answer(index)}
+  >
     match reply {
       :blank => {}
       :refused(message) => <small class="refusal">{message}</small>

@@ -28,5 +28,12 @@ pub view RulesPad() {
 view LineNumber(line: Int) {
   live is_faulty = notepad.setup.problems.any(problem => problem.line == line)
 
-  <span class="line-number" class.faulty={@is_faulty} aria-hidden="true">"{line}"</span>
+  <span
+    class="line-number"
+    class.faulty={@is_faulty}
+    class.used={notepad.lines_used.has(line)}
+    aria-hidden="true"
+  >
+    "{line}"
+  </span>
 }

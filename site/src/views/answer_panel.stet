@@ -1,0 +1,71 @@
+// The chosen line's answer in full.
+import icons { Icon }
+import ../answers/answer { Answer }
+import ../answers/positions { Choice }
+import ../answers/summary { summary_of }
+import ../answers/wording { change_text, days_text, long_day_text, offset_text, time_text }
+import ../notepad
+import ../rules/dates { date_of }
+import ../rules/moments { Instant }
+import ../rules/office { Office }
+import ./pad { color_of }
+import ./working { Working }
+
+pub view AnswerPanel() {
+  <section id="answer" class="dark panel" aria-label="The chosen answer" tabindex="-1">
+    match notepad.chosen_reply {
+      :blank => <hgroup>
+        <p class="asked">"Type a question, or click an answer."</p>
+        <h2>"Right now"</h2>
+      </hgroup>
+      :refused(message) => <hgroup>
+        <p class="asked">{notepad.chosen_question}</p>
+        <h2>"No answer yet"</h2>
+        <p class="verdict">{message}</p>
+      </hgroup>
+      :answered(answer) => <Headline answer={answer}/>
+    }
+    if not notepad.setup.problems.is_empty() {
+      <p class="alert warning caution">
+        "This may be wrong, since it leaves out {notepad.setup.problems.size.with_noun("faulty line", "faulty lines")} at the top."
+      </p>
+    }
+    if notepad.chosen_reply is :answered(answer) { <Working answer={answer}/> }
+  </section>
+}
+
+view Headline(answer: Answer) {
+  office = notepad.setup.offices.get(answer.place) else return
+  year = date_of(office.clock.local(answer.outcome.extent().from).day).year
+
+  <hgroup>
+    <p class="asked">{notepad.chosen_question}</p>
+    <h2 class.flag={answer.is_flagged()}>
+      if answer.is_flagged() { <Icon name={icons.flag}/> }
+      "{summary_of(answer.outcome, office.clock)} "
+      <small class="ink-place place-{color_of(answer.place)}">"in {office.name}, {year}"</small>
+    </h2>
+    match answer.outcome {
+      :skipped(time, change) => <p class="verdict">
+        "Clocks go {change_text(change)}, so {long_day_text(time.day)} has no {time_text(time.minute)}. Choose another time."
+      </p>
+      :repeated(time, change, _, _) => <p class="verdict">
+        "Clocks go {change_text(change)}, so {long_day_text(time.day)} has two of them. Which do you mean?"
+      </p>
+      :shared(_, window) => <p class="verdict">"This covers {days_text(office.clock, window)}."</p>
+      else => {}
+    }
+  </hgroup>
+  if answer.outcome is :repeated(_, _, earlier, later) {
+    <div class="row choices">
+      <ChoiceButton choice={:earlier} office={office} instant={earlier}/>
+      <ChoiceButton choice={:later} office={office} instant={later}/>
+    </div>
+  }
+}
+
+view ChoiceButton(choice: Choice, office: Office, instant: Instant) {
+  <button type="button" class="small" on.click={notepad.settle(choice)}>
+    "The {choice.name}, at {offset_text(office.clock.offset_at(instant))}"
+  </button>
+}

@@ -1,0 +1,56 @@
+import test_tabs { css, open_tab }
+import ../sample { sample_rules }
+
+with test_tabs
+
+test "clicking an answer shows the lines that it used, at the top and beside it" {
+  tab = open_tab("/")
+  expect tab.texts(css(".line-number.used")) == ["8", "9"]
+  tab.click(css(".reply strong", text: "Tuesday 23 Mar"))
+  expect tab.texts(css(".panel h2")) == ["Tuesday 23 Mar in Auckland, 2027"]
+  expect tab.texts(css(".line-number.used")) == ["4", "5", "6", "7"]
+  expect tab.texts(css(".used-lines .ink")).join("\n") == sample_rules.lines()[3..7].join("\n")
+  expect tab.is_visible("Pass over Friday 26 Mar (Good Friday), when Auckland is closed.")
+
+  tab.click(css(".used-lines button", text: "7"))
+  expect tab.is_focused("Office lines")
+}
+
+test "the answer follows the line that's being typed" {
+  tab = open_tab("/")
+  tab.type("Question lines", "now # é😀\nnoon in Seattle")
+  expect tab.texts(css(".panel h2")) == ["Monday 1 Mar, 12:00 in Seattle, 2027"]
+  tab.type("Question lines", "now\nnoon in Seat")
+  expect tab.texts(css(".verdict"))
+    == ["“Seat” isn’t one of your offices. You can add it at the top."]
+  expect tab.count(css(".line-number.used")) == 0
+  tab.type("Question lines", "")
+  expect tab.texts(css(".panel h2")) == ["Right now"]
+}
+
+test "a repeated time asks which is meant, and writes the choice into the line" {
+  tab = open_tab("/")
+  tab.type("Question lines", "4 April 2:30 in Auckland to Apia # backup")
+  expect tab.texts(css(".choices button")) == ["The earlier, at UTC+13", "The later, at UTC+12"]
+  tab.click("The later, at UTC+12")
+  expect tab.value("Question lines") == "4 April 2:30 in Auckland to Apia (later) # backup"
+  expect tab.texts(css(".panel h2")) == ["Sunday 4 Apr, 03:30 in Apia, 2027"]
+}
+
+test "a skipped time is explained, and nothing is offered in its place" {
+  tab = open_tab("/")
+  tab.click(css(".reply strong", text: "02:30 never happens"))
+  expect tab.texts(css(".verdict")) == [
+    "Clocks go forward from 02:00 to 03:00, so Sunday 14 March 2027 has no 02:30. Choose another time.",
+  ]
+  expect tab.count(css(".choices button")) == 0
+  expect tab.texts(css(".line-number.used")) == ["11", "12"]
+}
+
+test "an answer warns that a faulty line was left out" {
+  tab = open_tab("/")
+  expect tab.count(css(".caution")) == 0
+  tab.type("Office lines", "{sample_rules}\nHonolooloo closes 8 Mar")
+  expect tab.texts(css(".caution"))
+    == ["This may be wrong, since it leaves out 1 faulty line at the top."]
+}
