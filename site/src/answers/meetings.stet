@@ -37,11 +37,13 @@ pub fn answer_sharing(sharing: Sharing, choices: [Choice], context: Context) -> 
     window
   }
 
+  // A week is found by way of its Monday, which the reader needn't hear about.
+  opening = if sharing.period is :week(_) { start.reasons[..1] } else { start.reasons[..] }
   Answer {
     outcome,
     place,
     involved: party,
-    reasons: start.reasons + reasons_for(offices, searched, sharing.minutes),
+    reasons: opening + reasons_for(offices, searched, sharing.minutes),
   }
 }
 

@@ -4,14 +4,21 @@ import ../answers/answer { Answer }
 import ../answers/positions { Choice }
 import ../answers/summary { summary_of }
 import ../answers/wording { change_text, days_text, long_day_text, offset_text, time_text }
+import ../drawing/marks { marks_of }
 import ../notepad
+import ../reading/places { home }
 import ../rules/dates { date_of }
 import ../rules/moments { Instant }
 import ../rules/office { Office }
+import ./chart { Chart }
 import ./pad { color_of }
 import ./working { Working }
 
 pub view AnswerPanel() {
+  // While a line has no answer, the strips show the present.
+  live drawn = notepad.chosen_reply.answer()
+    else Answer { outcome: :moment(notepad.now), place: home, involved: [], reasons: [] }
+
   <section id="answer" class="dark panel" aria-label="The chosen answer" tabindex="-1">
     match notepad.chosen_reply {
       :blank => <hgroup>
@@ -30,6 +37,9 @@ pub view AnswerPanel() {
         "This may be wrong, since it leaves out {notepad.setup.problems.size.with_noun("faulty line", "faulty lines")} at the top."
       </p>
     }
+    if not notepad.setup.offices.is_empty() {
+      <Chart key={notepad.chosen_question} answer={@drawn} offices={notepad.setup.offices}/>
+    }
     if notepad.chosen_reply is :answered(answer) { <Working answer={answer}/> }
   </section>
 }
@@ -43,7 +53,9 @@ view Headline(answer: Answer) {
     <h2 class.flag={answer.is_flagged()}>
       if answer.is_flagged() { <Icon name={icons.flag}/> }
       "{summary_of(answer.outcome, office.clock)} "
-      <small class="ink-place place-{color_of(answer.place)}">"in {office.name}, {year}"</small>
+      if answer.outcome is not :shared(_, _) or marks_of(answer.outcome).size == 1 {
+        <small class="ink-place place-{color_of(answer.place)}">"in {office.name}, {year}"</small>
+      }
     </h2>
     match answer.outcome {
       :skipped(time, change) => <p class="verdict">
@@ -52,7 +64,9 @@ view Headline(answer: Answer) {
       :repeated(time, change, _, _) => <p class="verdict">
         "Clocks go {change_text(change)}, so {long_day_text(time.day)} has two of them. Which do you mean?"
       </p>
-      :shared(_, window) => <p class="verdict">"This covers {days_text(office.clock, window)}."</p>
+      :shared(_, window) => <p class="verdict">
+        "This covers {days_text(office.clock, window)} in {office.name}."
+      </p>
       else => {}
     }
   </hgroup>

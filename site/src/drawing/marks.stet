@@ -1,0 +1,64 @@
+// How an answer appears on the strips.
+import ../answers/answer { Answer, Outcome }
+import ../answers/meetings { places_with_hours }
+import ../answers/summary { summary_of }
+import ../answers/wording { day_text, local_text, time_text }
+import ../reading/places { Place, home }
+import ../rules/moments { Span }
+import ../rules/office { Office }
+import ./strips { Zoom }
+
+// A span that's empty is drawn as a line.
+pub fn marks_of(outcome: Outcome) -> List<Span> {
+  match outcome {
+    :shared(spans, _) => spans
+    :repeated(_, _, earlier, later) => [earlier, later].map(at => Span { from: at, until: at })
+    else => [outcome.extent()]
+  }
+}
+
+pub fn usual_zoom(answer: Answer) -> Zoom {
+  if answer.is_flagged() { return :day }
+  if answer.outcome.extent().minutes() > Zoom.three_days.minutes() { :week } else { :three_days }
+}
+
+// Whose overlap is drawn at first. That's the places in the question, with home if there's only
+// one, or else everyone.
+pub fn usually_compared(answer: Answer, offices: [Office]) -> List<Place> {
+  everyone = places_with_hours(offices)
+  named = everyone.filter(place => answer.involved.has(place))
+  with_home = everyone.filter(place => answer.involved.has(place) or place == home)
+  if named.size > 1 { named } else if with_home.size > 1 { with_home } else { everyone }
+}
+
+// The answer as it reads in one of the offices.
+pub fn reading_in(office: Office, place: Place, answer: Answer) -> Text {
+  clock = office.clock
+  match answer.outcome {
+    :skipped(time, _) | :repeated(time, _, _, _) if place == answer.place =>
+      "{day_text(time.day)}, {summary_of(answer.outcome, clock)}"
+    :skipped(_, change) => "{local_text(clock.local(change.at))} at the change"
+    :repeated(_, _, earlier, later) => {
+      (first, second) = (clock.local(earlier), clock.local(later))
+      other = if first.day == second.day { time_text(second.minute) } else { local_text(second) }
+      "{local_text(first)} or {other}"
+    }
+    :shared(spans, _) if spans.size > 1 => {
+      (first, last) = (clock.local(spans[0].from), clock.local(spans[spans.size - 1].until - 1))
+      if first.day == last.day {
+        day_text(first.day)
+      } else {
+        "{day_text(first.day)} to {day_text(last.day)}"
+      }
+    }
+    else => summary_of(answer.outcome, clock)
+  }
+}
+
+// Says how an office's date differs from that of the answer's own place, as the answer begins.
+pub fn day_gap(offices: [Office], place: Place, answer: Answer) -> Text? {
+  at = (try marks_of(answer.outcome).first()).from
+  gap = offices[place].clock.local(at).day - offices[answer.place].clock.local(at).day
+  if gap == 0 or answer.is_flagged() { return none }
+  "{gap.abs().with_noun("day", "days")} {if gap > 0 { "ahead" } else { "behind" }}"
+}

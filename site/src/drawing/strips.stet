@@ -1,0 +1,77 @@
+// What goes on an office's day strip. All the strips cover the same window of time.
+import ../rules/clock { ClockChange }
+import ../rules/moments { Day, Instant, Span, minutes_per_day, minutes_per_hour }
+import ../rules/office { Office }
+import ../rules/overlap { shared_spans }
+
+// A week is drawn with half a day to spare on each side.
+pub table Zoom | title: Str | days: Int | hours_per_tick: Int {
+  day          | "Day"      | 1         | 3
+  three_days   | "3 days"   | 3         | 6
+  week         | "Week"     | 8         | 12
+}
+
+pub fn Zoom.minutes(self) -> Int { @days * minutes_per_day }
+
+// Centers the subject, or shows its start if it doesn't fit, and then moves on by `pan` minutes.
+pub fn window_around(subject: Span, zoom: Zoom, pan: Int) -> Span {
+  from = subject.from - max(zoom.minutes() - subject.minutes(), 0) / 2 + pan
+  Span { from, until: from + zoom.minutes() }
+}
+
+// How far across the window an instant is, from 0 to 100.
+pub fn percent_across(window: Span, instant: Instant) -> F64 {
+  100.0 * F64(instant.clamp(window.from, window.until) - window.from) / F64(window.minutes())
+}
+
+pub data DayCell { day: Day, span: Span, holiday: Text? }
+
+pub data Tick { at: Instant, hour: Int }
+
+pub data Strip {
+  days: List<DayCell>,
+  ticks: List<Tick>,
+  open: List<Span>,
+  changes: List<ClockChange>,
+}
+
+// A span may stick out of the window, so that its label can give its true ends.
+pub fn strip_of(office: Office, window: Span, zoom: Zoom) -> Strip {
+  clock = office.clock
+  var days = List<DayCell>(), ticks = List<Tick>()
+  for day in clock.local(window.from).day - 1..=clock.local(window.until).day + 1 {
+    for span in clock.spans_showing(day, 0, minutes_per_day) {
+      days.push(DayCell { day, span, holiday: office.calendar.holidays.get(day)?.name })
+    }
+
+    ticks += ticks_on(office, day, zoom)
+  }
+
+  Strip {
+    days: days.filter(cell => cell.span.overlaps(window)),
+    ticks: ticks.filter(tick => window.from < tick.at < window.until),
+    open: open_spans([office], window),
+    changes: clock.changes_in(window),
+  }
+}
+
+// The stretches in which all the offices are open, for as far as two days outside the window.
+pub fn open_spans(offices: [Office], window: Span) -> List<Span> {
+  margin = 2 * minutes_per_day
+  shared_spans(offices, Span { from: window.from - margin, until: window.until + margin })
+    .filter(span => span.overlaps(window))
+}
+
+// An hour that's skipped has no tick, and one that's repeated has two.
+fn ticks_on(office: Office, day: Day, zoom: Zoom) -> List<Tick> {
+  var ticks = List<Tick>()
+  for step in 1..24 / zoom.hours_per_tick {
+    hour = step * zoom.hours_per_tick
+    minute = hour * minutes_per_hour
+    for span in office.clock.spans_showing(day, minute, minute + 1) {
+      ticks.push(Tick { at: span.from, hour })
+    }
+  }
+
+  ticks
+}

@@ -1,0 +1,63 @@
+import test_tabs { BrowserTab, css, open_tab }
+
+with test_tabs
+
+// Where something is drawn, in hours from the left of a strip that covers so many.
+fn hours_across(tab: BrowserTab, selector: Str, hours: Int) -> List<Text> {
+  style = tab.attribute(css(selector), "style") else ""
+  percents =
+    style.words().list().filter_map(word => word.trim_suffix(";").strip_suffix("%")?.to_float())
+  percents.map(percent => (percent * F64(hours) / 100.0).to_fixed(1))
+}
+
+test "every office reads the answer on its own weekday" {
+  tab = open_tab("/")
+  tab.type("Question lines", "8 March 9am")
+  expect tab.texts(css(".reading"))
+    == ["Monday 8 Mar, 09:00", "Monday 8 Mar, 09:00", "Sunday 7 Mar, 10:00", "Sunday 7 Mar, 12:00"]
+  expect tab.texts(css(".offset")) == ["UTC+13", "UTC+13", "UTC−10", "UTC−8"]
+  expect tab.texts(css(".day-gap")) == ["1 day behind", "1 day behind"]
+}
+
+test "days, working hours, the overlap and the answer are drawn where they fall" {
+  tab = open_tab("/")
+
+  // The strips start 36 hours earlier: Saturday 21:00 in Apia, and Saturday 00:00 in Seattle.
+  tab.type("Question lines", "8 March 9am to Seattle")
+  expect tab.count(css(".place-3 .day")) == 3 and tab.count(css(".place-0 .open")) == 2
+  expect hours_across(tab, ".place-0 .day:nth-child(2)", 72) == ["3.0", "24.0"]
+  expect tab.texts(css(".place-3 .day-name")) == ["Saturday 6", "Sunday 7", "Monday 8"]
+  expect hours_across(tab, ".place-3 .open", 72) == ["57.0", "8.0"]
+  expect tab.texts(css(".place-3 .open")) == ["09:00–17:00"]
+  expect hours_across(tab, ".place-0 .shared", 72) == ["59.0", "6.0"]
+  expect tab.count(css(".place-1 .shared")) == 0
+  expect hours_across(tab, ".place-2 .mark", 72) == ["36.0"]
+  expect tab.texts(css(".overlap strong")) == ["6 hours"]
+  expect tab.texts(css(".overlap li span"))
+    == ["Apia Tuesday 9 Mar, 08:00–14:00", "Seattle Monday 8 Mar, 11:00–17:00"]
+}
+
+test "a holiday is named on its own office's strip, and has no working hours" {
+  tab = open_tab("/")
+  tab.type("Question lines", "26 March in Honolulu")
+  expect tab.texts(css(".place-2 .holiday-name")) == ["Kūhiō Day"]
+  expect hours_across(tab, ".place-2 .holiday", 72) == ["24.0", "24.0"]
+  expect hours_across(tab, ".place-2 .open", 72) == ["8.0", "9.0"]
+  expect tab.texts(css(".place-0 .reading")) == ["Friday 26 Mar, 23:00 to Saturday 23:00"]
+}
+
+test "both instants of a repeated time are drawn" {
+  tab = open_tab("/")
+  tab.type("Question lines", "4 April 2:30 in Auckland")
+  expect tab.count(css(".place-0 .doubtful")) == 2
+  expect tab.texts(css(".place-2 .reading")) == ["Saturday 3 Apr, 03:30 or 04:30"]
+  expect tab.texts(css(".change")) == ["Clocks go back from 03:00 to 02:00"]
+}
+
+test "with no question the strips show the present, and with no offices there are none" {
+  tab = open_tab("/")
+  tab.type("Question lines", "")
+  expect tab.texts(css(".place-2 .reading")) == ["Sunday 28 Feb, 23:00"]
+  tab.type("Office lines", "")
+  expect tab.count(css(".strip")) == 0
+}
