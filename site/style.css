@@ -208,6 +208,9 @@ body { background: var(--paper) }
 
 .office { margin-bottom: 0.45rem }
 .office header { display: flex; flex-wrap: wrap; align-items: baseline; gap: 0 0.6rem; margin-bottom: 0.3rem; font-size: 0.9375rem }
+.office label { display: flex; align-items: center; align-self: center; gap: 0.45rem; font-size: inherit; font-weight: 700 }
+.office input { --primary: var(--place); --primary-foreground: var(--sea); accent-color: var(--place); margin: 0 }
+.office .line-button { margin-left: -0.35rem; min-width: 1.15rem; color: var(--muted-foreground); background: rgb(255 255 255 / 0.07) }
 .office small { font-size: 0.6875rem; color: var(--muted-foreground) }
 .office .day-gap { padding: 0.05rem 0.5rem; border-radius: 1rem; color: inherit; background: rgb(255 255 255 / 0.12) }
 .reading { margin-left: auto; font-weight: 600; font-variant-numeric: tabular-nums }
@@ -221,6 +224,8 @@ body { background: var(--paper) }
   font-size: 0.6875rem;
   white-space: nowrap;
   user-select: none;
+  cursor: crosshair;
+  touch-action: pan-y;
 }
 
 .strip > * { position: absolute; top: 0; bottom: var(--ticks); pointer-events: none }
@@ -267,6 +272,14 @@ body { background: var(--paper) }
 .strip .point { z-index: 0; top: 0; min-width: 0; margin-left: -1px; border-left: 2px solid; outline: 1px solid var(--sea); color: #fff }
 .strip .point::before { content: ""; position: absolute; top: -4px; left: -5px; width: 8px; height: 8px; border-radius: 50%; background: currentcolor }
 .strip .doubtful { border-left-style: dashed; outline: 0; color: var(--flag) }
+
+.probe { z-index: 3; border-left: 1px solid #fff }
+.probe .pin-label { padding: 0 0.5rem; border-radius: 1rem; font-weight: 700; color: var(--sea); background: #fff }
+
+.controls { --gap: 0.5rem }
+.controls .segmented { background: rgb(255 255 255 / 0.08) }
+.controls button { min-height: 1.6rem; padding-block: 0; font-size: 0.75rem }
+.controls [aria-pressed="true"] { color: #fff; background: rgb(255 255 255 / 0.18) }
 
 .chart footer { display: flex; flex-wrap: wrap; align-items: center; justify-content: space-between; gap: 0.5rem 1rem }
 .legend { display: flex; gap: 0.9rem; margin: 0; padding: 0; list-style: none; font-size: 0.75rem; color: var(--muted-foreground) }

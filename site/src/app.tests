@@ -1,6 +1,5 @@
 // A page test begins on 1 March 2027, when it's Monday 22:00 in Apia and Sunday 23:00 in Honolulu.
 import test_tabs { css, open_tab, wait }
-import ./sample { sample_rules }
 
 with test_tabs
 
@@ -25,7 +24,7 @@ test "editing a line at the top changes the answers, and both texts outlast a re
   tab = open_tab("/")
   tab.type("Question lines", "next working day in Honolulu")
   expect tab.texts(css(".reply strong")) == ["Monday 1 Mar, 23:00"]
-  tab.type("Office lines", "{sample_rules}\nHonolulu closes 1 Mar")
+  tab.paste("Office lines", "\nHonolulu closes 1 Mar")
   expect tab.texts(css(".reply strong")) == ["Tuesday 2 Mar, 23:00"]
   tab.reload()
   expect tab.texts(css(".reply strong")) == ["Tuesday 2 Mar, 23:00"]

@@ -13,6 +13,9 @@ pub table Zoom | title: Str | days: Int | hours_per_tick: Int {
 
 pub fn Zoom.minutes(self) -> Int { @days * minutes_per_day }
 
+// How far one press moves the strips.
+pub fn Zoom.step(self) -> Int { @minutes() / 2 }
+
 // Centers the subject, or shows its start if it doesn't fit, and then moves on by `pan` minutes.
 pub fn window_around(subject: Span, zoom: Zoom, pan: Int) -> Span {
   from = subject.from - max(zoom.minutes() - subject.minutes(), 0) / 2 + pan
@@ -22,6 +25,14 @@ pub fn window_around(subject: Span, zoom: Zoom, pan: Int) -> Span {
 // How far across the window an instant is, from 0 to 100.
 pub fn percent_across(window: Span, instant: Instant) -> F64 {
   100.0 * F64(instant.clamp(window.from, window.until) - window.from) / F64(window.minutes())
+}
+
+const quarter_hour = 15
+
+// The quarter hour that's nearest to a point some share of the way across the window.
+pub fn instant_across(window: Span, share: F64) -> Instant {
+  exact = window.from + (share * F64(window.minutes())).to_int_clamped(0, window.minutes())
+  (exact + quarter_hour / 2).floor_div(quarter_hour) * quarter_hour
 }
 
 pub data DayCell { day: Day, span: Span, holiday: Text? }

@@ -50,7 +50,7 @@ test "a skipped time is explained, and nothing is offered in its place" {
 test "an answer warns that a faulty line was left out" {
   tab = open_tab("/")
   expect tab.count(css(".caution")) == 0
-  tab.type("Office lines", "{sample_rules}\nHonolooloo closes 8 Mar")
+  tab.paste("Office lines", "\nHonolooloo closes 8 Mar")
   expect tab.texts(css(".caution"))
     == ["This may be wrong, since it leaves out 1 faulty line at the top."]
 }

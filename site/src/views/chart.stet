@@ -1,33 +1,64 @@
 // An answer on parallel day strips, with the hours that the offices share.
+import icons { Icon }
 import ../answers/answer { Answer }
-import ../answers/wording { duration_text, list_text, offset_text, span_text, time_text }
+import ../answers/meetings { places_with_hours }
+import ../answers/wording { local_text, offset_text }
 import ../drawing/marks { day_gap, marks_of, reading_in, usual_zoom, usually_compared }
-import ../drawing/strips { Zoom, open_spans, window_around }
+import ../drawing/strips { Zoom, instant_across, open_spans, window_around }
 import ../notepad
 import ../reading/places { Place }
-import ../rules/moments { Span }
+import ../rules/moments { Span, minute_at }
 import ../rules/office { Office }
 import ./day_strip { Band, DayStrip, Pin }
 import ./pad { color_of }
+import ./shared_list { SharedList }
+import ./working { LineButton }
 
 pub view Chart(answer: Answer, offices: [Office]) {
-  live zoom = usual_zoom(answer)
-  live window = window_around(answer.outcome.extent(), @zoom, 0)
-  live compared = usually_compared(answer, offices)
+  var chosen_zoom: Zoom? = none
+  var pan = 0
+
+  // The boxes that the person has changed go by name, since an edit can reorder the offices.
+  var ticked = Map<Text, Bool>()
+
+  // How far across the strips the pointer is, from 0 to 1.
+  var pointer: F64? = none
+
+  live zoom = @chosen_zoom else usual_zoom(answer)
+  live window = window_around(answer.outcome.extent(), @zoom, @pan)
+  live usual = usually_compared(answer, offices)
+  live compared = places_with_hours(offices)
+    .filter(place => @ticked.get(offices[place].name) else @usual.has(place))
   live shared: List<Span> = if @compared.size < 2 {
     []
   } else {
     open_spans(@compared.map(place => offices[place]), @window)
   }
 
+  live probe = @pointer.map(share => instant_across(@window, share))
+
   <section class="chart" aria-label="Day strips">
     for place, office in offices key place {
       <div class="office place-{color_of(place)}">
         <header>
-          <strong class="ink-place">{office.name}</strong>
+          <label class="ink-place">
+            <input
+              type="checkbox"
+              aria-label="Compare {office.name}"
+              disabled={not office.has_hours()}
+              checked={@compared.has(place)}
+              on.change={@ticked[office.name] = checked}
+            />
+            {office.name}
+          </label>
           <Reading answer={answer} offices={offices} place={place}/>
         </header>
-        <div class="strip" aria-hidden="true">
+        <div
+          class="strip"
+          aria-hidden="true"
+          on.pointermove={@pointer = event.x / event.width}
+          on.pointerleave={@pointer = none}
+        >
           <DayStrip office={office} window={@window} zoom={@zoom}/>
           if @compared.has(place) {
             for span in @shared key span.from {
@@ -36,18 +67,55 @@ pub view Chart(answer: Answer, offices: [Office]) {
           }
           <Pin class="now" at={notepad.now} window={@window}/>
           <Marks answer={answer} window={@window}/>
+          if @probe is some(at) {
+            <Pin class="probe" at={at} window={@window} label={local_text(office.clock.local(at))}/>
+          }
         </div>
       </div>
     }
-    <footer><Legend/></footer>
+    <footer>
+      <Legend/>
+      <Controls zoom={@zoom} pan={edit @pan} on.zoom={@chosen_zoom = value}/>
+    </footer>
   </section>
   <SharedList offices={offices} compared={@compared} spans={@shared}/>
+}
+
+view Controls(zoom: Zoom, edit pan: Int, on.zoom: Zoom) {
+  <div class="row controls">
+    <div class="segmented" role="group" aria-label="Move the strips">
+      <button type="button" aria-label="Earlier" on.click={@pan -= zoom.step()}>
+        <Icon name={icons.chevron_left}/>
+      </button>
+      <button
+        type="button"
+        aria-label="Back to the answer"
+        disabled={@pan == 0}
+        on.click={@pan = 0}
+      >
+        <Icon name={icons.locate_fixed}/>
+      </button>
+      <button type="button" aria-label="Later" on.click={@pan += zoom.step()}>
+        <Icon name={icons.chevron_right}/>
+      </button>
+    </div>
+    <div class="segmented" role="group" aria-label="Length of the strips">
+      for choice in Zoom.all {
+        <button type="button" aria-pressed={choice == zoom} on.click={on.zoom(choice)}>
+          {choice.title}
+        </button>
+      }
+    </div>
+  </div>
 }
 
 view Reading(answer: Answer, offices: [Office], place: Place) {
   office = offices.get(place) else return
 
-  <small class="offset">{offset_text(office.clock.offset_at(answer.outcome.extent().from))}</small>
+  start = (marks_of(answer.outcome).first() else answer.outcome.extent()).from
+
+  <small class="offset">{offset_text(office.clock.offset_at(start))}</small>
+  for line in office.clock.lines_during(minute_at(start)) { <LineButton line={line}/> }
   if day_gap(offices, place, answer) is some(gap) { <small class="day-gap">{gap}</small> }
   <span class="reading">{reading_in(office, place, answer)}</span>
 }
@@ -69,32 +137,4 @@ view Legend() {
     <li class="key-shared">"Shared"</li>
     <li class="key-now">"Now"</li>
   </ul>
-}
-
-view SharedList(offices: [Office], compared: [Place], spans: [Span]) {
-  <section class="overlap">
-    <h3>"Shared hours on these strips"</h3>
-    if compared.size < 2 {
-      <p>"An overlap takes two ticked offices that have working hours."</p>
-    } else if spans.is_empty() {
-      <p>
-        "{list_text(compared.map(place => offices[place].name))} aren’t open together on these days."
-      </p>
-    }
-    <ul>
-      for span in spans key span.from {
-        <li>
-          <strong>{duration_text(span.minutes())}</strong>
-          <div>
-            for place in compared {
-              <span>
-                <small class="ink-place place-{color_of(place)}">"{offices[place].name} "</small>
-                {span_text(offices[place].clock, span)}
-              </span>
-            }
-          </div>
-        </li>
-      }
-    </ul>
-  </section>
 }

@@ -61,3 +61,51 @@ test "with no question the strips show the present, and with no offices there ar
   tab.type("Office lines", "")
   expect tab.count(css(".strip")) == 0
 }
+
+test "each strip names the lines that set its clock" {
+  tab = open_tab("/")
+  expect tab.texts(css(".office .line-button")) == ["1", "4", "5", "8", "11"]
+}
+
+test "ticking offices changes whose overlap is drawn, until another answer is chosen" {
+  tab = open_tab("/")
+  expect tab.texts(css(".overlap strong")) == ["8 hours", "8 hours", "8 hours"]
+  tab.click("Compare Seattle")
+  tab.click("Compare Auckland")
+  expect tab.texts(css(".overlap strong")) == ["5 hours", "5 hours", "5 hours"]
+  for name in ["Apia", "Auckland", "Seattle"] { tab.click("Compare {name}") }
+  expect tab.texts(css(".overlap p"))
+    == ["An overlap takes two ticked offices that have working hours."]
+  tab.click(css(".reply strong", text: "24 hours in 4 stretches"))
+  expect tab.texts(css(".overlap strong")) == ["6 hours", "6 hours", "6 hours", "6 hours"]
+}
+
+test "the strips can be shortened, moved and brought back" {
+  tab = open_tab("/")
+  in_apia = css(".overlap li span:first-child")
+  tab.click("Day")
+  expect tab.texts(in_apia) == ["Apia Wednesday 10 Mar, 08:00–16:00"]
+  tab.click("Later")
+  tab.click("Later")
+  expect tab.texts(in_apia) == ["Apia Thursday 11 Mar, 08:00–16:00"]
+  tab.click("Back to the answer")
+  tab.click("Earlier")
+
+  // Both stretches run off the strips, and are still given in full.
+  expect tab.texts(in_apia)
+    == ["Apia Tuesday 9 Mar, 08:00–16:00", "Apia Wednesday 10 Mar, 08:00–16:00"]
+}
+
+test "pointing at a strip reads that moment in every office" {
+  tab = open_tab("/")
+  strip = css(".place-0 .strip")
+  tab.point_at(strip, tab.bounding_box(strip).width / 4.0, 10.0)
+  expect tab.texts(css(".probe")) == [
+    "Tuesday 9 Mar, 17:00",
+    "Tuesday 9 Mar, 17:00",
+    "Monday 8 Mar, 18:00",
+    "Monday 8 Mar, 20:00",
+  ]
+  tab.hover(css("h1"))
+  expect tab.count(css(".probe")) == 0
+}

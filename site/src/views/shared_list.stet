@@ -1,0 +1,34 @@
+// The gold bars of the strips in words, as each of the offices reads them.
+import ../answers/wording { duration_text, list_text, span_text }
+import ../reading/places { Place }
+import ../rules/moments { Span }
+import ../rules/office { Office }
+import ./pad { color_of }
+
+pub view SharedList(offices: [Office], compared: [Place], spans: [Span]) {
+  <section class="overlap">
+    <h3>"Shared hours on these strips"</h3>
+    if compared.size < 2 {
+      <p>"An overlap takes two ticked offices that have working hours."</p>
+    } else if spans.is_empty() {
+      <p>
+        "{list_text(compared.map(place => offices[place].name))} aren’t open together on these days."
+      </p>
+    }
+    <ul>
+      for span in spans key span.from {
+        <li>
+          <strong>{duration_text(span.minutes())}</strong>
+          <div>
+            for place in compared {
+              <span>
+                <small class="ink-place place-{color_of(place)}">"{offices[place].name} "</small>
+                {span_text(offices[place].clock, span)}
+              </span>
+            }
+          </div>
+        </li>
+      }
+    </ul>
+  </section>
+}
