@@ -96,6 +96,9 @@ body { background: var(--paper) }
 
 .rules .pad { --type-size: 0.8125rem; --line: 1.3125rem }
 
+.add-office { margin-left: auto }
+.add-office input { width: 9.5rem; min-height: 1.9rem; padding-block: 0; font-size: 0.8125rem }
+
 .line-number {
   position: absolute;
   inset: 0 auto auto 0;

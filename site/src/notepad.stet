@@ -3,7 +3,7 @@ import json { Json }
 import storage
 import ./answers/positions { Choice }
 import ./answers/replies { Reply, reply_to_all }
-import ./reading/editing { line_at, with_note }
+import ./reading/editing { line_at, with_lines_added, with_note }
 import ./reading/places { Places }
 import ./reading/setup { read_setup }
 import ./rules/moments { Instant }
@@ -35,6 +35,8 @@ pub fn choose(index: Int) { @chosen = index }
 
 // Writes into the chosen question which of a repeated time's two instants it means.
 pub fn settle(choice: Choice) { set_questions(with_note(@questions, @chosen, choice.name)) }
+
+pub fn add_rules(lines: Str) { set_rules(with_lines_added(@rules, lines)) }
 
 pub fn set_rules(text: Str) { @notes.change(it => it.rules = text) }
 

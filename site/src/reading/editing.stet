@@ -8,6 +8,10 @@ pub fn through_line(text: Str, index: Size) -> Text {
   lines[..min(index + 1, lines.size)].join("\n")
 }
 
+pub fn with_lines_added(text: Str, lines: Str) -> Text {
+  if text.is_blank() { lines } else { "{text.trim_end()}\n{lines}" }
+}
+
 // The note goes at the end of the line, but before a comment or an open parenthesis, which would
 // swallow it.
 pub fn with_note(text: Str, index: Int, note: Str) -> Text {
@@ -23,6 +27,7 @@ pub fn with_note(text: Str, index: Int, note: Str) -> Text {
 }
 
 expect line_at("a\nb", 1) == "b" and line_at("a", 1) == ""
+expect with_lines_added("a\n\n", "b") == "a\nb" and with_lines_added("", "b") == "b"
 expect through_line("a\nb\nc", 1) == "a\nb"
 expect with_note("a\nb (later) \nc", 1, "earlier") == "a\nb (later) (earlier)\nc"
 expect with_note("a # why", 0, "later") == "a (later) # why"

@@ -1,4 +1,7 @@
 // The lines at the top, which describe the offices.
+import widgets/combobox { Combobox }
+import ../answers/wording { offset_text }
+import ../cities { cities_to_add }
 import ../notepad
 import ./pad { Pad }
 
@@ -7,6 +10,7 @@ pub view RulesPad() {
     <header>
       <h2 id="rules-title">"Offices"</h2>
       <p>"Clocks, hours and holidays. The first place is home."</p>
+      <AddOffice/>
     </header>
     <Pad
       id="rules"
@@ -23,6 +27,30 @@ pub view RulesPad() {
       }
     </ul>
   </section>
+}
+
+view AddOffice() {
+  var search = ""
+
+  <div class="add-office">
+    <Combobox
+      aria-label="Add a city"
+      placeholder="Add a city…"
+      mode={:auto_highlight}
+      text={@search}
+      options={cities_to_add(@search, notepad.setup)}
+      no_options="There’s no such city to add, but you can type the lines for any place."
+      on.input={@search = value}
+      on.pick={
+        notepad.add_rules(value.lines())
+        @search = ""
+      }
+    >
+      view row(city) {
+        "{city.title} " <small class="muted">{offset_text(city.standard)}</small>
+      }
+    </Combobox>
+  </div>
 }
 
 view LineNumber(line: Int) {
