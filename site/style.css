@@ -37,7 +37,7 @@ body { background: var(--paper) }
   background: linear-gradient(var(--margin-line) 0 0) calc(var(--gutter) - 0.7rem) 0 / 1px 100% no-repeat;
 }
 
-.paper header {
+.masthead, .paper section > header {
   display: flex;
   flex-wrap: wrap;
   align-items: center;
@@ -299,3 +299,26 @@ body { background: var(--paper) }
 .overlap li + li { border-top: 1px solid rgb(255 255 255 / 0.08) }
 .overlap li div { display: grid; grid-template-columns: repeat(auto-fill, minmax(min(15rem, 100%), 1fr)) }
 .overlap strong { color: var(--gold) }
+
+/* The guide */
+
+.guide { width: min(52rem, 100vw - 1.5rem); max-width: none }
+.guide header { display: flex; align-items: center; justify-content: space-between }
+.guide h3 { margin: 1rem 0 0.3rem }
+.guide h3 small { font-weight: 400 }
+
+.guide .example {
+  display: grid;
+  grid-template-columns: repeat(auto-fit, minmax(min(20rem, 100%), 1fr));
+  gap: 0 1rem;
+  align-items: baseline;
+  width: 100%;
+  margin: 0;
+  padding: 0.35rem 0;
+  border-top: 1px solid var(--ruling);
+  border-radius: 0;
+  text-align: left;
+}
+
+.guide button.example:hover { background: var(--highlighter); cursor: pointer }
+.example .ink { font: 0.8125rem / 1.4 var(--font-typed); color: var(--foreground) }

@@ -1,16 +1,12 @@
 import ./views/answer_panel { AnswerPanel }
+import ./views/masthead { Masthead }
 import ./views/questions_pad { QuestionsPad }
 import ./views/rules_pad { RulesPad }
 
 view Page() {
   <main class="desk">
     <div class="paper">
-      <header class="masthead">
-        <hgroup>
-          <h1>"Date Line Notepad"</h1>
-          <p>"For when it’s Monday here and still Sunday there."</p>
-        </hgroup>
-      </header>
+      <Masthead/>
       <RulesPad/>
       <QuestionsPad/>
     </div>

@@ -55,3 +55,14 @@ test "mistakes are explained where they're made" {
     == ["Line 2 is left out. Expected a time such as 9:00 or 5pm, but found “9”."]
   expect tab.texts(css(".reply")) == ["“Fryday” isn’t a word or a place that the notepad knows."]
 }
+
+test "starting over asks first" {
+  tab = open_tab("/")
+  tab.type("Question lines", "noon")
+  tab.click("Start over")
+  tab.click("Cancel")
+  expect tab.value("Question lines") == "noon"
+  tab.click("Start over")
+  tab.click("Replace them")
+  expect tab.count(css(".reply")) == 8
+}

@@ -36,6 +36,17 @@ pub fn choose(index: Int) { @chosen = index }
 // Writes into the chosen question which of a repeated time's two instants it means.
 pub fn settle(choice: Choice) { set_questions(with_note(@questions, @chosen, choice.name)) }
 
+pub fn add_question(line: Str) {
+  text = with_lines_added(@questions, line)
+  set_questions("{text}\n")
+  @chosen = text.count("\n")
+}
+
+pub fn restore_sample() {
+  @notes.set(sample_notes)
+  @chosen = 0
+}
+
 pub fn add_rules(lines: Str) { set_rules(with_lines_added(@rules, lines)) }
 
 pub fn set_rules(text: Str) { @notes.change(it => it.rules = text) }

@@ -1,0 +1,24 @@
+import test_tabs { css, open_tab, role }
+import ../answers/helpers { usual_now, utc }
+import ../answers/replies { reply_to_all }
+import ../reading/setup { read_setup }
+import ../sample { sample_rules }
+
+test "every example in the guide works" {
+  expect read_setup(example_rules.map(example => example.line).join("\n")).problems.is_empty()
+  questions = example_questions("Auckland", "Honolulu").map(example => example.line).join("\n")
+  for reply in reply_to_all(questions, read_setup(sample_rules).offices, utc(usual_now)) {
+    expect reply is :answered(_)
+  }
+}
+
+test "clicking an example asks it about the person's own offices" with test_tabs {
+  tab = open_tab("/")
+  tab.type("Office lines", "Suva is UTC+12\nSuva works Mon 9am-5pm")
+  tab.type("Question lines", "now\n")
+  tab.click("What can I type?")
+  tab.click(css(".example .ink", text: "Friday 3pm in Suva"))
+  expect tab.count(role(:dialog)) == 0
+  expect tab.value("Question lines") == "now\nFriday 3pm in Suva\n"
+  expect tab.texts(css(".panel h2")) == ["Friday 5 Mar, 15:00 in Suva, 2027"]
+}
