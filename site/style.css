@@ -24,7 +24,7 @@ body { background: var(--paper) }
 
 @media screen and (width >= 62rem) {
   .desk { display: grid; grid-template-columns: minmax(0, min(51%, 44rem)) minmax(0, 1fr) }
-  .panel { position: sticky; top: 0; height: 100dvh; overflow-y: auto }
+  .desk .panel { position: sticky; top: 0; height: 100dvh; overflow-y: auto }
 }
 
 /* The paper */
@@ -162,6 +162,7 @@ body { background: var(--paper) }
 .panel {
   --sea: #0b2233;
   --muted-foreground: #9fb6c6;
+  position: relative;
   display: flex;
   flex-direction: column;
   gap: 1.1rem;
@@ -176,7 +177,8 @@ body { background: var(--paper) }
 .panel h2 { margin-top: 0.3rem; font: 700 clamp(1.6rem, 2.5vw, 2.25rem) / 1.15 var(--font-heading) }
 .panel h2 small { display: inline-block; font-size: 0.56em; font-weight: 400; letter-spacing: 0 }
 .panel h3 { font-size: 0.6875rem; letter-spacing: 0.08em; text-transform: uppercase; color: var(--muted-foreground) }
-.panel .asked { font: 0.8125rem / 1.4 var(--font-typed) }
+.panel .copy { position: absolute; top: 0.9rem; right: clamp(0.4rem, 2vw, 1.6rem) }
+.panel .asked { padding-right: 5rem; font: 0.8125rem / 1.4 var(--font-typed) }
 .panel .verdict { margin-top: 0.4rem; font-size: 0.9375rem; color: inherit }
 
 .choices button { color: var(--sea); background: var(--flag) }

@@ -1,3 +1,4 @@
+import widgets/toasts
 import ./views/answer_panel { AnswerPanel }
 import ./views/masthead { Masthead }
 import ./views/questions_pad { QuestionsPad }
@@ -12,4 +13,5 @@ view Page() {
     </div>
     <AnswerPanel/>
   </main>
+  <toasts.ToastList/>
 }

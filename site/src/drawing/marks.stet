@@ -2,7 +2,7 @@
 import ../answers/answer { Answer, Outcome }
 import ../answers/meetings { places_with_hours }
 import ../answers/summary { summary_of }
-import ../answers/wording { day_text, local_text, time_text }
+import ../answers/wording { day_text, local_text, span_text, time_text }
 import ../reading/places { Place, home }
 import ../rules/moments { Span }
 import ../rules/office { Office }
@@ -53,6 +53,22 @@ pub fn reading_in(office: Office, place: Place, answer: Answer) -> Text {
     }
     else => summary_of(answer.outcome, clock)
   }
+}
+
+// The answer for an email, with a line for each office.
+pub fn text_to_copy(answer: Answer, offices: [Office]) -> Text {
+  var lines = List<Text>()
+  for place, office in offices {
+    reading = if answer.outcome is :shared(spans, _) and spans.size > 1 {
+      spans.map(span => span_text(office.clock, span)).join("; ")
+    } else {
+      reading_in(office, place, answer)
+    }
+
+    lines.push("{office.name}: {reading}")
+  }
+
+  lines.join("\n")
 }
 
 // Says how an office's date differs from that of the answer's own place, as the answer begins.

@@ -1,10 +1,11 @@
 // The chosen line's answer in full.
 import icons { Icon }
+import widgets/toasts
 import ../answers/answer { Answer }
 import ../answers/positions { Choice }
 import ../answers/summary { summary_of }
 import ../answers/wording { change_text, days_text, long_day_text, offset_text, time_text }
-import ../drawing/marks { marks_of }
+import ../drawing/marks { marks_of, text_to_copy }
 import ../notepad
 import ../reading/places { home }
 import ../rules/dates { date_of }
@@ -44,6 +45,16 @@ pub view AnswerPanel() {
   </section>
 }
 
+action copy_answer(answer: Answer) {
+  skip if running
+
+  if await Clipboard.write(text_to_copy(answer, notepad.setup.offices)) {
+    toasts.show("Copied, with a line for each office.", kind: :success)
+  } else {
+    toasts.show("This browser wouldn’t copy it.", kind: :error)
+  }
+}
+
 view Headline(answer: Answer) {
   office = notepad.setup.offices.get(answer.place) else return
   year = date_of(office.clock.local(answer.outcome.extent().from).day).year
@@ -70,6 +81,9 @@ view Headline(answer: Answer) {
       else => {}
     }
   </hgroup>
+  <button type="button" class="small ghost copy" on.click={copy_answer(answer)}>
+    <Icon name={icons.clipboard}/>"Copy"
+  </button>
   if answer.outcome is :repeated(_, _, earlier, later) {
     <div class="row choices">
       <ChoiceButton choice={:earlier} office={office} instant={earlier}/>

@@ -54,3 +54,18 @@ test "an answer warns that a faulty line was left out" {
   expect tab.texts(css(".caution"))
     == ["This may be wrong, since it leaves out 1 faulty line at the top."]
 }
+
+test "copying gives a line for each office, with every stretch in it" {
+  tab = open_tab("/")
+  tab.click("Copy")
+  expect tab.copied() == """
+    Apia: Wednesday 10 Mar, 11:00
+    Auckland: Wednesday 10 Mar, 11:00
+    Honolulu: Tuesday 9 Mar, 12:00
+    Seattle: Tuesday 9 Mar, 14:00
+    """
+  tab.type("Office lines", "Suva is UTC+12\nSuva works Tue-Wed 9am-5pm")
+  tab.type("Question lines", "shared hours")
+  tab.click("Copy")
+  expect tab.copied() == "Suva: Tuesday 2 Mar, 09:00–17:00; Wednesday 3 Mar, 09:00–17:00"
+}
