@@ -24,6 +24,7 @@ body { background: var(--paper) }
 
 @media screen and (width >= 62rem) {
   .desk { display: grid; grid-template-columns: minmax(0, min(51%, 44rem)) minmax(0, 1fr) }
+  .desk .back { display: none }
   .desk .panel { position: sticky; top: 0; height: 100dvh; overflow-y: auto }
 }
 
@@ -45,7 +46,13 @@ body { background: var(--paper) }
   padding: 0.9rem 1rem 0.4rem var(--gutter);
 }
 
-.paper header p { color: var(--muted-foreground); font-size: 0.8125rem }
+@media (width < 36rem) {
+  .paper { --gutter: 2.25rem }
+  .paper section > header p { order: 1; width: 100% }
+  .office .reading { width: 100%; margin-left: 0 }
+}
+
+.paper header p { margin: 0; color: var(--muted-foreground); font-size: 0.8125rem }
 .paper h2 { font: 700 1.25rem / 1 var(--font-heading) }
 .masthead h1 { font-size: 1.75rem; line-height: 1.1 }
 .masthead hgroup { margin-right: auto }
@@ -119,6 +126,7 @@ body { background: var(--paper) }
 
 /* The questions */
 
+.questions header button { margin-left: auto }
 .questions .pad { --type-size: 0.8125rem; --line: 2.5rem; --beside: 14.5rem }
 .questions .pad-line { box-shadow: inset 0 1px var(--ruling) }
 .questions .pad-line:last-child .ink:empty::before { content: "Type a question…"; color: var(--muted-foreground) }
@@ -150,10 +158,41 @@ body { background: var(--paper) }
 .flag svg { display: inline; width: 0.9em; height: 0.9em; margin-right: 0.35em; vertical-align: -0.08em }
 
 /* Where there's no room beside a question, its answer goes in the space between the lines. */
-@container (width < 34rem) {
-  .questions .pad { --line: 3.25rem; --beside: 0.5rem }
-  .questions .pad-line { box-shadow: none }
-  .reply { z-index: 2; inset: auto 0 -0.5rem 0; flex-direction: row; align-items: center; justify-content: start; gap: 0.5rem; width: auto; height: 1.5rem; padding-left: var(--gutter); text-align: left }
+@container (width < 40rem) {
+  .questions .pad {
+    --type-size: 0.9375rem;
+    --line: 3.25rem;
+    --beside: 0.5rem;
+    font-family: var(--font-sans);
+    font-kerning: none;
+    isolation: isolate;
+  }
+
+  .questions .pad .pad-line { box-shadow: none; background: none }
+
+  .questions .pad-line::before {
+    content: "";
+    position: absolute;
+    z-index: -1;
+    inset: 0.65rem 0 -0.65rem;
+    border-top: 1px solid var(--ruling);
+  }
+
+  .questions .pad-line:has([aria-current="true"])::before { background: var(--highlighter) }
+
+  .reply {
+    z-index: 2;
+    inset: auto 0 -0.5rem 0;
+    flex-direction: row;
+    align-items: center;
+    justify-content: start;
+    gap: 0.5rem;
+    width: auto;
+    height: 1.5rem;
+    padding-left: var(--gutter);
+    text-align: left;
+  }
+
   .reply .refusal { -webkit-line-clamp: 1 }
 }
 
@@ -177,6 +216,7 @@ body { background: var(--paper) }
 .panel h2 { margin-top: 0.3rem; font: 700 clamp(1.6rem, 2.5vw, 2.25rem) / 1.15 var(--font-heading) }
 .panel h2 small { display: inline-block; font-size: 0.56em; font-weight: 400; letter-spacing: 0 }
 .panel h3 { font-size: 0.6875rem; letter-spacing: 0.08em; text-transform: uppercase; color: var(--muted-foreground) }
+.panel .back { align-self: start; margin: -0.35rem 0 -0.6rem -0.6rem }
 .panel .copy { position: absolute; top: 0.9rem; right: clamp(0.4rem, 2vw, 1.6rem) }
 .panel .asked { padding-right: 5rem; font: 0.8125rem / 1.4 var(--font-typed) }
 .panel .verdict { margin-top: 0.4rem; font-size: 0.9375rem; color: inherit }
@@ -214,7 +254,8 @@ body { background: var(--paper) }
 .office { margin-bottom: 0.45rem }
 .office header { display: flex; flex-wrap: wrap; align-items: baseline; gap: 0 0.6rem; margin-bottom: 0.3rem; font-size: 0.9375rem }
 .office label { display: flex; align-items: center; align-self: center; gap: 0.45rem; font-size: inherit; font-weight: 700 }
-.office input { --primary: var(--place); --primary-foreground: var(--sea); accent-color: var(--place); margin: 0 }
+.office input { margin: 0 }
+.office input:not(:checked) { background: none }
 .office .line-button { margin-left: -0.35rem; min-width: 1.15rem; color: var(--muted-foreground); background: rgb(255 255 255 / 0.07) }
 .office small { font-size: 0.6875rem; color: var(--muted-foreground) }
 .office .day-gap { padding: 0.05rem 0.5rem; border-radius: 1rem; color: inherit; background: rgb(255 255 255 / 0.12) }

@@ -66,3 +66,8 @@ test "starting over asks first" {
   tab.click("Replace them")
   expect tab.count(css(".reply")) == 8
 }
+
+test "random clicking and typing never breaks the page" {
+  set_time_limit(120s)
+  open_tab("/").run_random_steps(60)
+}

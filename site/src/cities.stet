@@ -71,8 +71,10 @@ pub fn City.lines(self) -> Text {
 
 fn typed_offset(offset: Offset) -> Text { offset_text(offset).replace("−", "-") }
 
+// Those that begin with the search come first.
 pub fn cities_to_add(search: Str, setup: Setup) -> List<City> {
-  City.all.filter(
-    city => place_key(city.title).contains(place_key(search)) and setup.find(city.title) is none
-  )
+  wanted = place_key(search)
+  City.all
+    .filter(city => place_key(city.title).contains(wanted) and setup.find(city.title) is none)
+    .sorted_by(city => not place_key(city.title).starts_with(wanted))
 }

@@ -36,4 +36,8 @@ test "so do the sample's" {
 }
 
 expect cities_to_add(" SAO ", Setup {}) == [:sao_paulo]
+
+expect cities_to_add("ba", Setup {}).first() == :brisbane
+  and cities_to_add("s", Setup {}).first() == :sao_paulo
+
 expect cities_to_add("nuku'a", Setup {}) == [:nukualofa]

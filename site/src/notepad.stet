@@ -42,6 +42,12 @@ pub fn add_question(line: Str) {
   @chosen = text.count("\n")
 }
 
+pub fn add_blank_question() {
+  text = with_lines_added(@questions, "")
+  set_questions(text)
+  @chosen = text.count("\n")
+}
+
 pub fn restore_sample() {
   @notes.set(sample_notes)
   @chosen = 0

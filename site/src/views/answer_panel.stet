@@ -21,6 +21,9 @@ pub view AnswerPanel() {
     else Answer { outcome: :moment(notepad.now), place: home, involved: [], reasons: [] }
 
   <section id="answer" class="dark panel" aria-label="The chosen answer" tabindex="-1">
+    <button type="button" class="small ghost back" on.click={Window.scroll_to("questions-title")}>
+      <Icon name={icons.arrow_up}/>"Back to the questions"
+    </button>
     match notepad.chosen_reply {
       :blank => <hgroup>
         <p class="asked">"Type a question, or click an answer."</p>

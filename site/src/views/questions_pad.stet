@@ -7,11 +7,21 @@ import ../notepad
 import ../rules/dates { date_of }
 import ./pad { Pad, color_of }
 
+fn begin_question() {
+  notepad.add_blank_question()
+  Window.focus("questions")
+  Window.place_caret("questions", notepad.questions)
+  Window.scroll_into_view("questions-end")
+}
+
 pub view QuestionsPad() {
   <section class="questions" aria-labelledby="questions-title">
     <header>
       <h2 id="questions-title">"Questions"</h2>
       <p>"One to a line. Click an answer to see what it used."</p>
+      <button type="button" class="small primary" on.click={begin_question()}>
+        "New question"
+      </button>
     </header>
     <Pad
       id="questions"
@@ -24,6 +34,7 @@ pub view QuestionsPad() {
         <ReplyButton index={index} reply={notepad.replies.get(index) else :blank}/>
       }
     </Pad>
+    <div id="questions-end"></div>
   </section>
 }
 

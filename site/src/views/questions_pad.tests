@@ -1,0 +1,34 @@
+import test_tabs { css, open_tab }
+
+with test_tabs
+
+test "“New question” goes to one empty line, however often it's pressed" {
+  tab = open_tab("/")
+  tab.type("Question lines", "noon")
+  tab.click("New question")
+  tab.click("New question")
+  for key in ["n", "o", "w"] { tab.press(key) }
+  expect tab.value("Question lines") == "noon\nnow"
+  expect tab.texts(css(".asked")) == ["now"]
+}
+
+test "clicking in a line or moving to it shows its answer" {
+  tab = open_tab("/")
+  line_height = tab.bounding_box(css(".questions .pad-line:last-child")).height
+  tab.point_at("Question lines", 30.0, 2.5 * line_height)
+  tab.pointer_down()
+  tab.pointer_up()
+  expect tab.texts(css(".asked")) == ["next shared hour with Auckland"]
+  tab.press("down")
+  expect tab.texts(css(".asked")) == ["Monday 9am to Honolulu"]
+}
+
+test "on a phone, everything fits, and an answer is one tap from its question" {
+  tab = open_tab("/")
+  tab.resize(360, 700)
+  tab.click(css(".reply strong", text: "24 hours in 4 stretches"))
+  expect not tab.overflows_horizontally(css("html"))
+  expect 0.0 <= tab.bounding_box(css(".panel h2")).y < 200.0
+  tab.click("Back to the questions")
+  expect tab.bounding_box(css("#questions-title")).y.abs() < 100.0
+}
