@@ -94,6 +94,11 @@ fn next_edge(offices: [Office], after: Instant, limit: Instant) -> Instant {
   claim after < result <= limit
   claim every t in after..result { are_all_open(offices, t) == are_all_open(offices, after) }
 
+  // While one office stays closed, it doesn't matter what the others do.
+  for office in offices {
+    if not office.is_open(after) { return office.next_edge(after, limit) }
+  }
+
   var edge = limit
   for index, office in offices {
     invariant after < edge <= limit
