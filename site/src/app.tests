@@ -53,7 +53,7 @@ test "mistakes are explained where they're made" {
   expect tab.texts(css(".line-number.faulty")) == ["2"]
   expect tab.texts(css(".problems li"))
     == ["Line 2 is left out. Expected a time such as 9:00 or 5pm, but found “9”."]
-  expect tab.texts(css(".reply")) == ["“Fryday” isn’t a word or a place that the notepad knows."]
+  expect tab.texts(css(".reply")) == ["The notepad can’t make sense of “Fryday” here."]
 }
 
 test "starting over asks first" {

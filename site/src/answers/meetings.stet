@@ -7,7 +7,7 @@ import ../rules/moments { Day, Span, minutes_per_day }
 import ../rules/office { Office }
 import ../rules/overlap { first_shared, shared_spans }
 import ./answer { Answer, Outcome, Reason, holiday_reasons, unanswerable }
-import ./positions { Choice, check_has_hours }
+import ./positions { Choice, check_has_hours, check_range }
 import ./walk { Context, answer_phrase }
 import ./wording { duration_text, list_text, local_text, offset_text }
 
@@ -36,6 +36,8 @@ pub fn answer_sharing(sharing: Sharing, choices: [Choice], context: Context) -> 
   } else {
     window
   }
+
+  check_range(offices[0].clock.local(searched.until - 1).day)
 
   // A week is found by way of its Monday, which the reader needn't hear about.
   opening = if sharing.period is :week(_) { start.reasons[..1] } else { start.reasons[..] }
@@ -70,7 +72,7 @@ fn window_of(sharing: Sharing, start: Outcome, host: Office) -> Span {
   length = minutes_per_day * if sharing.minutes is none { days_listed } else { days_searched }
   match sharing.period {
     :on(_) if start is :moment(_) =>
-      fail unanswerable("To start looking at a time, put “after” before it.")
+      fail unanswerable("Put “with” before an office, or “after” before a time.")
     :on(_) => named
     :ahead | :from(_) => Span { from: named.from, until: named.from + length }
     :after(_) => Span { from: named.until, until: named.until + length }

@@ -29,6 +29,8 @@ test "“between” leaves home out, and answers in the first place" {
     == "Honolulu: Monday 11 Jan, 10:00–12:00"
 }
 
+expect ask("next shared hour Auckland Monday") == "Apia: Monday 11 Jan, 09:00–10:00"
+
 test "“after that” finds the following slot" {
   expect ask("next shared half hour with Auckland\nnext shared 90 min with Auckland after that")
     == "Apia: Friday 8 Jan, 10:00–11:30"
@@ -39,6 +41,8 @@ test "a search that can't be made, or finds nothing, says so" {
   expect ask("next shared hour with Niue").starts_with("Niue has no working hours.")
   expect ask("next shared hour with Auckland and Oslo")
     .starts_with("“Oslo” isn’t one of your offices.")
+  expect ask("next shared hour with Auckland after 31 Dec 2099").starts_with("That falls outside")
+  expect ask("next shared hour in Auckland").starts_with("Put “with” before an office")
   expect ask("next shared hour with") == "The line ends where it needs a place."
   expect ask("next shared hour with Honolulu after 26 Sep 2:30 in Auckland")
     == "Auckland: 02:30 never happens"

@@ -38,7 +38,7 @@ fn starting_position(
     return Position.of_answer(above, context.offices, choices)
   }
 
-  place = phrase.place else phrase.moves.filter_map(move => move.place).first() else usual_place
+  place = phrase.first_place() else usual_place
   var position = Position(context.offices, place, context.now, choices)
   if phrase.day is some(:date(date, _)) and date.year is not none { return position }
   office = context.offices[place]
@@ -50,7 +50,7 @@ fn starting_position(
 }
 
 fn follow(phrase: Phrase, edit position: Position) -> Outcome {
-  if phrase.place is some(place) { position.go_to(place) }
+  if phrase.first_place() is some(place) { position.go_to(place) }
   if phrase.day is some(words) {
     position.set_time(phrase.time else :during(:whole))
     position.set_day(day_meant(words, position.day()))

@@ -37,6 +37,18 @@ test "working days can be counted in one place from a time in another" {
     == "Honolulu: Sunday 17 Jan, 13:00"
 }
 
+test "a single day needs no number" {
+  expect ask("the day after tomorrow") == "Apia: Sunday 10 Jan"
+  expect ask("next working day after 15 Jan in Honolulu") == "Honolulu: Tuesday 19 Jan"
+  expect ask("the working day before Easter in Auckland") == "Auckland: Thursday 25 Mar"
+  expect ask("previous working day at noon in Riyadh") == "Riyadh: Wednesday 6 Jan, 12:00"
+}
+
+test "working days from “that” follow a place that's named later in the line" {
+  expect ask("16 Jan noon\nthat + 1 working day + 1 hour in Honolulu")
+    == "Honolulu: Tuesday 19 Jan, 14:00"
+}
+
 test "closing time and the end of a day move along with the day" {
   expect ask("1 working day after Friday 24:00") == "Apia: Tuesday 12 Jan, 00:00"
   expect ask("close of business 1 working day after Saturday") == "Apia: Monday 11 Jan, 16:30"

@@ -40,6 +40,11 @@ pub data Phrase {
   shown_in: Place? = none,
 }
 
+// Where the phrase's day and time are read, if it says.
+pub fn Phrase.first_place(self) -> Place? {
+  @place else @moves.filter_map(move => move.place).first()
+}
+
 const fillers: [Str] = ["at", "on", "by", "the", "what", "when", "time", "is", "it"]
 
 // Reads the rest of the line, whose parts can come in any order.
@@ -64,7 +69,7 @@ fn puzzled(edit reader: Reader) -> Unreadable {
   }
 
   if wants_place { return unknown_place(reader) }
-  unreadable("“{reader.next_as_typed()}” isn’t a word or a place that the notepad knows.")
+  unreadable("The notepad can’t make sense of “{reader.next_as_typed()}” here.")
 }
 
 pub fn unknown_place(reader: Reader) -> Unreadable {
@@ -108,7 +113,10 @@ fn Phrase.eat_when(edit self, edit reader: Reader) -> Bool {
 
 fn eat_time_words(edit reader: Reader) -> TimeWords? {
   if reader.eat(["opening", "open", "start of business"]) { return :opening }
-  if reader.eat(["close of business", "closing", "close", "cob"]) { return :closing }
+  if reader.eat(["close of business", "end of business", "closing", "close", "cob"]) {
+    return :closing
+  }
+
   for part in DayPart.all[1..] {
     if reader.eat([part.name, "this {part.name}"]) { return :during(part) }
   }
@@ -147,6 +155,12 @@ fn Phrase.eat_move(edit self, edit reader: Reader, places: Places) -> Bool {
     return true
   }
 
+  if reader.attempt(rest => eat_nearest_working_day(edit rest, places)) is some(move) {
+    is_leading = reader.eat([if move.direction == :forward { "after" } else { "before" }])
+    @moves.insert(if is_leading { 0 } else { @moves.size }, move)
+    return true
+  }
+
   amount = eat_amount(edit reader, places) else return false
   match reader.peek() {
     "after" | "from" => @moves.insert(0, amount)
@@ -164,8 +178,10 @@ fn Move.reversed(self) -> Move { Move { ..self, direction: :back } }
 
 fn eat_signed_move(edit reader: Reader, places: Places) -> Move? {
   if reader.eat(["in", "plus", "+"]) { return eat_amount(edit reader, places) }
-  if reader.eat(["minus", "-"]) { return eat_amount(edit reader, places)?.reversed() }
+  if reader.eat(["minus", "-"]) { eat_amount(edit reader, places)?.reversed() } else { none }
+}
 
+fn eat_nearest_working_day(edit reader: Reader, places: Places) -> Move? {
   direction: Direction = if reader.eat(["next"]) {
     :forward
   } else if reader.eat(["previous"]) {
@@ -190,6 +206,8 @@ fn eat_amount(edit reader: Reader, places: Places) -> Move? {
     Move { count, unit: :days }
   } else if eat_count_of(edit reader, ["weeks", "week"]) is some(count) {
     Move { count: 7 * count, unit: :days }
+  } else if reader.eat(["day"]) {
+    Move { count: 1, unit: :days }
   } else {
     try reader.attempt(rest => eat_working_days(edit rest, places))
   }
@@ -198,6 +216,7 @@ fn eat_amount(edit reader: Reader, places: Places) -> Move? {
 }
 
 fn eat_working_days(edit reader: Reader, places: Places) -> Move? {
+  if reader.eat(["working day", "business day"]) { return Move { count: 1, unit: :working_days } }
   count = try eat_count(edit reader)
   place = places.eat(edit reader)
   if not reader.eat(working_day_words) { return none }

@@ -27,6 +27,8 @@ pub fn Places.eat(self, edit reader: Reader) -> Place? {
   best
 }
 
+pub fn Places.is_next(self, take reader: Reader) -> Bool { @eat(edit reader) is not none }
+
 // Eats a place only if one of these words leads up to it.
 pub fn Places.eat_after(self, edit reader: Reader, words: [Str]) -> Place? {
   reader.attempt(rest => if rest.eat(words) { @eat(edit rest) } else { none })

@@ -41,9 +41,9 @@ fn eat_meeting_length(edit reader: Reader) -> Int? {
   eat_duration(edit reader) else fail reader.expected("a length such as “hour” or “90 minutes”")
 }
 
-// "With" includes home, and "between" doesn't.
+// "Between" and "for" leave home out. "With", or a name by itself, includes it.
 fn read_party(edit reader: Reader, places: Places) -> List<Place> {
-  includes_home = reader.eat(["with"])
+  includes_home = reader.eat(["with"]) or places.is_next(reader)
   if not includes_home and not reader.eat(["between", "for"]) { return [] }
   if reader.eat(["everyone", "everybody", "all offices", "all"]) { return [] }
 
