@@ -33,6 +33,7 @@ pub view AnswerPanel() {
         <p class="asked">{notepad.chosen_question}</p>
         <h2>"No answer yet"</h2>
         <p class="verdict">{message}</p>
+        <p>"Meanwhile, the strips show the present."</p>
       </hgroup>
       :answered(answer) => <Headline answer={answer}/>
     }

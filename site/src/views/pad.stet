@@ -11,7 +11,15 @@ const place_colors = 6
 pub fn color_of(place: Place) -> Int { place % place_colors }
 
 // `on.visit` is given the index of the line that the caret has gone to.
-pub view Pad(text: Str, on.edit: Text, on.visit: Int, beside: view(Int), ...textarea) {
+pub view Pad(
+  id: HtmlName,
+  label: Str,
+  placeholder: Str = "",
+  text: Str,
+  on.edit: Text,
+  on.visit: Int,
+  beside: view(Int),
+) {
   fn follow_caret(handle: EventHandle) {
     field = browser.event_of(handle)?.target?.as<HTMLTextAreaElement>() else return
     on.visit(String.slice(field.value, 0, field.selection_start).count("\n"))
@@ -19,7 +27,9 @@ pub view Pad(text: Str, on.edit: Text, on.visit: Int, beside: view(Int), ...text
 
   <div class="pad">
     <textarea
-      ...
+      id={id}
+      aria-label={label}
+      placeholder={placeholder}
       spellcheck="false"
       autocapitalize="off"
       autocomplete="off"

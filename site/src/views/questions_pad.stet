@@ -25,7 +25,7 @@ pub view QuestionsPad() {
     </header>
     <Pad
       id="questions"
-      aria-label="Question lines"
+      label="Question lines"
       text={notepad.questions}
       on.edit={notepad.set_questions(value)}
       on.visit={notepad.choose(value)}

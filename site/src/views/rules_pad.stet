@@ -14,7 +14,7 @@ pub view RulesPad() {
     </header>
     <Pad
       id="rules"
-      aria-label="Office lines"
+      label="Office lines"
       placeholder="Apia is UTC+13"
       text={notepad.rules}
       on.edit={notepad.set_rules(value)}
