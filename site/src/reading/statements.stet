@@ -35,8 +35,9 @@ pub fn read_statement(line: Str) -> Statement? {
     )
   }
 
-  if place.has('(') {
-    fail unreadable("A place’s name can’t have parentheses in it.")
+  // A question ignores these, so it could never match such a name.
+  if place.has('(') or place.has(',') or place.has('?') {
+    fail unreadable("A place’s name can’t have a comma, a question mark or parentheses in it.")
   }
 
   fact: Fact = if reader.eat(["works"]) {

@@ -40,6 +40,7 @@ test "a half-written or doubtful line is refused" {
   line = each(
     "Apia",
     "is UTC+1",
+    "Apia, Samoa is UTC+13",
     "Apia is",
     "Apia is UTC 13",
     "Apia is UTC+14 from 1 Oct",
