@@ -10,6 +10,10 @@ const place_colors = 6
 
 pub fn color_of(place: Place) -> Int { place % place_colors }
 
+fn caret_line(field: HTMLTextAreaElement) -> Int {
+  String.slice(field.value, 0, field.selection_start).count("\n")
+}
+
 // `on.visit` is given the index of the line that the caret has gone to.
 pub view Pad(
   id: HtmlName,
@@ -20,9 +24,10 @@ pub view Pad(
   on.visit: Int,
   beside: view(Int),
 ) {
-  fn follow_caret(handle: EventHandle) {
-    field = browser.event_of(handle)?.target?.as<HTMLTextAreaElement>() else return
-    on.visit(String.slice(field.value, 0, field.selection_start).count("\n"))
+  // A click's event doesn't say where the caret went, so the field itself is asked.
+  fn follow_caret(field: HTMLTextAreaElement) {
+    field.on_click(_ => on.visit(caret_line(field)))
+    field.on_keyup(_ => on.visit(caret_line(field)))
   }
 
   <div class="pad">
@@ -36,10 +41,9 @@ pub view Pad(
       value={text}
       on.input={
         on.edit(value)
-        follow_caret(event.handle)
+        if event.selection is some((caret, _)) { on.visit(value.first_bytes(caret).count("\n")) }
       }
-      on.click={follow_caret(event.handle)}
-      on.keyup={follow_caret(event.handle)}
+      on.mount={follow_caret(element)}
     ></textarea>
     for index, line in text.split('\n').list() key index {
       <div class="pad-line">
