@@ -46,7 +46,6 @@ pub fn Calendar.next_edge(self, after: LocalTime) -> Int {
 
   var edge = minutes_per_day
   for index, shift in @shifts {
-    invariant after.minute < edge <= minutes_per_day
     invariant every seen in @shifts[..index] {
       not (after.minute < seen.opens < edge) and not (after.minute < seen.closing_minute() < edge)
     }

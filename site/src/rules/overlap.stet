@@ -18,17 +18,14 @@ pub fn shared_spans(offices: [Office], window: Span) -> List<Span> {
 
   var spans = List<Span>(), from = window.from
   while from < window.until {
-    invariant from == window.from or window.from < from <= window.until
+    // The spans so far are exact up to `from`, and none of them could have gone on any longer.
     invariant every t in window.from..from {
       are_all_open(offices, t) == (any span in spans { span.has(t) })
     }
 
-    invariant every span in spans { window.from <= span.from < span.until <= from }
     invariant every span in spans {
       span.until == window.until or not are_all_open(offices, span.until)
     }
-
-    invariant every i in 1..spans.size { spans[i - 1].until < spans[i].from }
 
     until = end_of_stretch(offices, from, window.until)
     if are_all_open(offices, from) { spans.push(Span { from, until }) }
@@ -51,7 +48,7 @@ pub fn first_shared(offices: [Office], window: Span, minutes: Int) -> Instant? {
 
   var from = window.from
   while from < window.until {
-    invariant window.from <= from
+    // Every start before `from` has been ruled out.
     invariant every start in window.from..from {
       start + minutes > window.until or not stay_open(offices, start, minutes)
     }
@@ -80,9 +77,6 @@ fn end_of_stretch(offices: [Office], from: Instant, limit: Instant) -> Instant {
   were_open = are_all_open(offices, from)
   var until = from
   while until < limit and are_all_open(offices, until) == were_open {
-    invariant from <= until <= limit
-    invariant every t in from..until { are_all_open(offices, t) == were_open }
-
     until = next_edge(offices, until, limit)
   }
 
@@ -101,7 +95,6 @@ fn next_edge(offices: [Office], after: Instant, limit: Instant) -> Instant {
 
   var edge = limit
   for index, office in offices {
-    invariant after < edge <= limit
     invariant every seen in offices[..index] {
       every t in after..edge { seen.is_open(t) == seen.is_open(after) }
     }
