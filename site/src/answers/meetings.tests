@@ -1,4 +1,4 @@
-import ./helpers { ask, lines_used }
+import ./helpers { ask, last_reply, lines_used, pacific }
 
 test "the next shared hour starts when the later office opens, or now if both are open" {
   expect ask("next shared hour with Auckland", now: "2027-01-07T19:15")
@@ -52,4 +52,12 @@ test "a holiday is only said to be used if it was in the way" {
   expect lines_used("next shared hour with Honolulu from 18 Jan") == [1, 2, 8, 9, 10]
   expect lines_used("next shared hour with Honolulu from 20 Jan") == [1, 2, 8, 9]
   expect lines_used("next shared hour with Riyadh") == [1, 2, 11, 12]
+}
+
+test "a holiday is used if it cancels a night shift that would have run into the next day" {
+  // Manila's Monday night shift meets Apia's Tuesday morning, from 03:00 in Manila.
+  rules = "{pacific}\nManila is UTC+8\nManila works Mon 22:00-6:00 overnight\nManila closes 11 Jan"
+  line = "next shared hour with Manila"
+  expect ask(line, rules: rules) == "Apia: Tuesday 19 Jan, 08:00–09:00"
+  expect last_reply(line, rules: rules).answer()?.lines_used() == [1, 2, 14, 15, 16]
 }

@@ -133,3 +133,9 @@ test "the reasons tell the whole story" {
     "At that moment, it’s Thursday 21 Jan, 11:00 in Apia, at UTC+13.",
   ]
 }
+
+test "a day opens with its first shift and closes with its last, even after midnight" {
+  rules = "Manila is UTC+8\nManila works Mon 22:00-6:00 overnight, 9:00-12:00"
+  expect ask("Monday opening", rules: rules) == "Manila: Monday 11 Jan, 09:00"
+  expect ask("Monday closing", rules: rules) == "Manila: Tuesday 12 Jan, 06:00"
+}

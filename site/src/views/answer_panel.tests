@@ -14,6 +14,8 @@ test "clicking an answer shows the lines that it used, at the top and beside it"
 
   tab.click(css(".used-lines button", text: "7"))
   expect tab.is_focused("Office lines")
+  tab.press("s")
+  expect tab.value("Office lines").contains("Easter Mondays\n")
 }
 
 test "the answer follows the line that's being typed" {

@@ -109,3 +109,26 @@ test "pointing at a strip reads that moment in every office" {
   tab.hover(css("h1"))
   expect tab.count(css(".probe")) == 0
 }
+
+test "the offices west of the date line are a day ahead of Honolulu" {
+  expect open_tab("/").texts(css(".day-gap")) == ["1 day ahead", "1 day ahead"]
+}
+
+test "every stretch of a week's answer is marked, from its first day to its last" {
+  tab = open_tab("/")
+  tab.click(css(".reply strong", text: "24 hours in 4 stretches"))
+  expect tab.count(css(".place-0 .mark")) == 4
+
+  // The strips start at noon on Sunday in Apia, and the last stretch at 08:00 on Friday.
+  expect hours_across(tab, ".place-0 .mark:last-child", 192) == ["116.0", "6.0"]
+  expect tab.texts(css(".place-3 .reading")) == ["Monday 8 Mar to Thursday 11 Mar"]
+}
+
+test "the hours and the present are marked where they fall" {
+  tab = open_tab("/")
+  tab.type("Question lines", "1pm")
+  tab.click("Day")
+  expect tab.texts(css(".place-0 .tick")) == ["03", "06", "09", "12", "15", "18", "21"]
+  expect hours_across(tab, ".place-0 .open + .tick", 24) == ["2.0"]
+  expect hours_across(tab, ".place-0 .now", 24) == ["21.0"]
+}
