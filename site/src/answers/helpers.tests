@@ -1,6 +1,8 @@
 import time
 import ../reading/setup { read_setup }
 import ../rules/moments { Instant }
+import ../sample { sample_rules }
+import ./answer { Answer }
 import ./replies { Reply, reply_to_all }
 import ./summary { summary_of }
 
@@ -44,3 +46,13 @@ pub fn ask(lines: Str, rules: Str = pacific, now: Str = usual_now) -> Text {
 }
 
 pub fn lines_used(lines: Str) -> List<Int> { last_reply(lines).answer()?.lines_used() else [] }
+
+// It's Friday 8 January at 15:00 in Apia, and Thursday 16:00 in Honolulu.
+pub const friday_afternoon = "2027-01-08T02:00"
+
+// These two ask the sample's offices on that afternoon.
+pub fn ask_sample(lines: Str) -> Text { ask(lines, rules: sample_rules, now: friday_afternoon) }
+
+pub fn sample_answer(lines: Str) -> Answer {
+  last_reply(lines, rules: sample_rules, now: friday_afternoon).answer() else panic("it has an answer")
+}

@@ -1,4 +1,4 @@
-import ./helpers { ask, last_reply, lines_used, pacific }
+import ./helpers { ask, ask_sample, last_reply, lines_used, pacific, sample_answer }
 
 test "the next shared hour starts when the later office opens, or now if both are open" {
   expect ask("next shared hour with Auckland", now: "2027-01-07T19:15")
@@ -60,4 +60,66 @@ test "a holiday is used if it cancels a night shift that would have run into the
   line = "next shared hour with Manila"
   expect ask(line, rules: rules) == "Apia: Tuesday 19 Jan, 08:00–09:00"
   expect last_reply(line, rules: rules).answer()?.lines_used() == [1, 2, 14, 15, 16]
+}
+
+test "the next slot in a period that has begun starts no sooner than now" {
+  period = each(
+    "today",
+    "this week",
+    "on Friday",
+    "after 10am",
+    "from yesterday",
+    "from 1 Jan 2020",
+    "after first Monday of Jan 2027",
+  )
+  expect ask_sample("{each("next shared hour", "shared hour")} with Auckland {period}")
+    == "Apia: Friday 8 Jan, 15:00–16:00"
+}
+
+test "a slot has to fit in what's left of its period" {
+  expect ask_sample("next shared 90 minutes with Auckland this week")
+    == "Apia: Friday 8 Jan, 15:00–16:30"
+  expect ask_sample("next shared 2 hours with Auckland this week") == "Apia: No shared time"
+  expect ask_sample("next shared 2 hours with Auckland from today")
+    == "Apia: Monday 11 Jan, 09:00–11:00"
+  expect ask_sample("next shared hour with Auckland this morning") == "Apia: No shared time"
+}
+
+fn working_says(period: Str, words: Str) -> Bool {
+  sample_answer("next shared hour with Auckland {period}").reasons
+    .any(reason => reason.text.contains(words))
+}
+
+test "the working says when the period is wholly or partly over" {
+  for period in ["this morning", "last week", "on 4 Jan 2027"] {
+    expect working_says(period, "The period is over")
+  }
+
+  for period in ["today", "this week", "after 14:59", "from 1 Jan 2020"] {
+    expect working_says(period, "The period is partly over")
+  }
+
+  for period in ["", "from 15:00", "tomorrow"] { expect not working_says(period, "The period is") }
+}
+
+test "“first” and a list cover the whole period, past or not" {
+  expect ask_sample("{each("first", "when is the first")} shared hour with Auckland this week")
+    == "Apia: Monday 4 Jan, 09:00–10:00"
+  expect ask_sample("shared hours with Auckland this week")
+    == "Apia: 37 hours 30 minutes in 5 stretches"
+}
+
+test "a starting time that's skipped or repeated is flagged, even in the past" {
+  expect ask_sample("next shared hour with Auckland after 27 Sep 2026 2:30 in Auckland")
+    == "Auckland: 02:30 never happens"
+  expect ask_sample("next shared hour with Auckland from 5 April 2026 2:30 in Auckland")
+    == "Auckland: 02:30 happens twice"
+}
+
+test "a holiday that has gone by isn't in the way of the next slot" {
+  expect sample_answer("first shared hour with Auckland from 1 Jan 2027").lines_used()
+    == [1, 2, 3, 4, 5, 6]
+  expect sample_answer("next shared hour with Auckland from 1 Jan 2027").lines_used()
+    == [1, 2, 4, 5, 6]
+  expect not sample_answer("next shared hour with Auckland on 1 Jan 2027").lines_used().has(3)
 }
