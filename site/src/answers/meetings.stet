@@ -16,6 +16,11 @@ const days_searched = 366
 const days_listed = 7
 
 pub fn answer_sharing(sharing: Sharing, choices: [Choice], context: Context) -> Answer {
+  // However the period is named, the next slot is never one that has already begun.
+  claim if succeeds and sharing.wanted is :next(_) and result.outcome is :stretch(slot) {
+    slot.from >= context.now
+  }
+
   party = if sharing.places.is_empty() {
     places_with_hours(context.offices)
   } else {
@@ -30,7 +35,7 @@ pub fn answer_sharing(sharing: Sharing, choices: [Choice], context: Context) -> 
   offices = party.map(member => context.offices[member])
   for office in offices { check_has_hours(office) }
   window = window_of(sharing, start.outcome, offices[0])
-  outcome = search(offices, window, sharing.minutes)
+  outcome = search(offices, window, sharing.wanted.minutes())
   searched = if outcome is :stretch(meeting) {
     Span { ..window, until: meeting.until }
   } else {
@@ -45,7 +50,7 @@ pub fn answer_sharing(sharing: Sharing, choices: [Choice], context: Context) -> 
     outcome,
     place,
     involved: party,
-    reasons: opening + reasons_for(offices, searched, sharing.minutes),
+    reasons: opening + reasons_for(offices, searched, sharing.wanted.minutes()),
   }
 }
 
@@ -69,7 +74,8 @@ fn phrase_of(period: Period) -> Phrase {
 
 fn window_of(sharing: Sharing, start: Outcome, host: Office) -> Span {
   named = start.extent()
-  length = minutes_per_day * if sharing.minutes is none { days_listed } else { days_searched }
+  length = minutes_per_day
+    * if sharing.wanted == :every_stretch { days_listed } else { days_searched }
   match sharing.period {
     :on(_) if start is :moment(_) =>
       fail unanswerable("Put “with” before an office, or “after” before a time.")

@@ -1,4 +1,6 @@
-import ./helpers { ask, ask_sample, last_reply, lines_used, pacific, sample_answer }
+import ../reading/setup { read_setup }
+import ./helpers { ask, ask_sample, last_reply, lines_used, pacific, sample_answer, utc }
+import ./replies { reply_to_all }
 
 test "the next shared hour starts when the later office opens, or now if both are open" {
   expect ask("next shared hour with Auckland", now: "2027-01-07T19:15")
@@ -122,4 +124,68 @@ test "a holiday that has gone by isn't in the way of the next slot" {
   expect sample_answer("next shared hour with Auckland from 1 Jan 2027").lines_used()
     == [1, 2, 4, 5, 6]
   expect not sample_answer("next shared hour with Auckland on 1 Jan 2027").lines_used().has(3)
+}
+
+// A slow model of Apia and Honolulu, which counts minutes from the start of Monday 11 January in
+// Apia. They share its Tuesday to Friday from 8:00 to 16:00, apart from King Day on its 19th.
+const model_monday = "2027-01-10T11:00"
+const model_week = 7 * 1440
+
+fn model_is_shared(minute: Int) -> Bool {
+  day = minute.floor_div(1440)
+  day.floor_mod(7) is 1..=4 and day != 8 and 480 <= minute.floor_mod(1440) < 960
+}
+
+// A length that doesn't fit in three weeks never will.
+fn model_slot(from: Int, until: Int?, length: Int) -> Int? {
+  var in_a_row = 0
+  for minute in from..(until else (from + 3 * model_week)) {
+    in_a_row = if model_is_shared(minute) { in_a_row + 1 } else { 0 }
+    if in_a_row == length { return minute + 1 - length }
+  }
+
+  none
+}
+
+// Each way to name a period, with its start and any end.
+fn model_periods(now: Int) -> List<(Text, Int, Int?)> {
+  (today, monday) = (now - now % 1440, now - now % model_week)
+  [
+    ("", now, none),
+    ("today", today, today + 1440),
+    ("yesterday", today - 1440, today),
+    ("this morning", today + 360, today + 720),
+    ("on 20 Jan 2027", 9 * 1440, 10 * 1440),
+    ("on 13 Jan 2027 in Honolulu", 3 * 1440 - 60, 4 * 1440 - 60),
+    ("last week", monday - model_week, monday),
+    ("this week", monday, monday + model_week),
+    ("next week", monday + model_week, monday + 2 * model_week),
+    ("from today", today, none),
+    ("from 6 Jan 2020", -366 * model_week, none),
+    ("from 3 hours ago", now - 180, none),
+    ("after 10am", today + 600, none),
+    ("after yesterday", today, none),
+  ]
+}
+
+type Length = Int where 1 <= it <= 500
+
+test "a slot is the earliest that fits in its period, and only the first can be in the past" (
+  day: u8,
+  minute: u16,
+  length: Length,
+) {
+  offices = read_setup(pacific).offices
+  (zero, now) = (utc(model_monday), Int(day) % 14 * 1440 + (600 + Int(minute)) % 1440)
+  for (words, from, until) in model_periods(now) {
+    for (which, soonest) in [("next", max(from, now)), ("first", from)] {
+      line = "{which} shared {length} minutes with Honolulu {words}"
+      outcome = reply_to_all(line, offices, zero + now)[0].answer()?.outcome
+      if model_slot(soonest, until, length) is some(start) {
+        expect outcome == :stretch(Span { from: zero + start, until: zero + start + length })
+      } else {
+        expect outcome is some(:shared([], _))
+      }
+    }
+  }
 }

@@ -7,30 +7,45 @@ import ./times { eat_count_of, eat_duration }
 
 pub type Period = ahead | week(from_this: Int) | on(Phrase) | from(Phrase) | after(Phrase)
 
+// The next slot is one that can still be booked, and the first may have gone by.
+pub type Wanted = every_stretch | next(minutes: Int) | first(minutes: Int)
+
+pub fn Wanted.minutes(self) -> Int? {
+  match self {
+    :every_stretch => none
+    :next(minutes) | :first(minutes) => minutes
+  }
+}
+
 pub data Sharing {
-  minutes: Int?,        // With no length, the question asks for every shared stretch.
+  wanted: Wanted,
   places: List<Place>,  // This is empty if the question is about everyone.
   period: Period,
 }
 
 // This is none if the line asks something else.
 pub fn read_sharing(edit reader: Reader, places: Places) -> Sharing? {
-  minutes: Int? = if reader.eat(["shared hours", "shared time", "overlap"]) {
-    none
+  wanted: Wanted = if reader.eat(["shared hours", "shared time", "overlap"]) {
+    :every_stretch
   } else {
-    some(try reader.attempt(rest => eat_meeting_length(edit rest)))
+    try reader.attempt(rest => eat_slot(edit rest))
   }
 
-  if minutes == 0 { fail unreadable("Ask for at least one minute.") }
+  if wanted.minutes() == 0 { fail unreadable("Ask for at least one minute.") }
 
   named = read_party(edit reader, places)
-  Sharing { minutes, places: named, period: read_period(edit reader, places) }
+  Sharing { wanted, places: named, period: read_period(edit reader, places) }
 }
 
-// Reads "next shared hour", "next shared 90 minutes" or "next two shared hours".
-fn eat_meeting_length(edit reader: Reader) -> Int? {
+// Reads "next shared hour", "shared 90 minutes" or "the first two shared hours".
+fn eat_slot(edit reader: Reader) -> Wanted? {
   reader.eat(["when is the", "the"])
-  reader.eat(["next", "first"])
+  if reader.eat(["first"]) { return :first(try eat_meeting_length(edit reader)) }
+  reader.eat(["next"])
+  :next(try eat_meeting_length(edit reader))
+}
+
+fn eat_meeting_length(edit reader: Reader) -> Int? {
   if eat_count_of(edit reader, ["shared hours", "shared hour"]) is some(hours) {
     return hours * minutes_per_hour
   }
