@@ -51,13 +51,19 @@ weekly days off, and only fails if the years 1970 to 2099 run out. Choosing that
 phrase is only tested.
 
 **Shared hours are real.** It's proved that the shared stretches of a period hold exactly those
-minutes when all the chosen offices are open, and that the "next shared" slot is the earliest one
-that fits, and is found if the period has one. Choosing the period and drawing the result are only
+minutes when all the chosen offices are open. Choosing the period and drawing the result are only
 tested.
 
-The claims are in `site/src/rules`, and cover calls that return. They take three small definitions
-as given, which are only tested: a clock's offset at an instant, which days are working days, and
-whether an office is open at a local time. These are only tested too:
+**The next shared slot never starts before now, and no earlier one from now on fits in its period.**
+It's proved that it starts no sooner than this minute, however the period is named. It's also proved
+that the search gives the earliest such slot in the period that it's given, and only finds none if
+none fits. Turning words into that period is only tested, against a slow model, and so is a "first"
+slot.
+
+The claims are in `site/src/rules` and `site/src/answers/meetings.stet`, and cover calls that
+return. They take three small definitions as given, which are only tested: a clock's offset at an
+instant, which days are working days, and whether an office is open at a local time. These are only
+tested too:
 
 - Reading the lines, and turning dates and yearly rules into days. The clocks of the sample and the
   forty cities are compared with the IANA database, for 2027 to 2036.
@@ -76,8 +82,13 @@ whether an office is open at a local time. These are only tested too:
 - A day with no time is the whole day. Morning, afternoon and evening start at 6:00, 12:00 and
   18:00. Such a stretch grows or shrinks with a clock change, and is flagged only if it vanishes.
 - "Midnight", "3/4", a bare "9" and a weekday that doesn't match its date are refused.
-- A shared hour can start this minute, and is looked for up to 366 days ahead. "Shared hours" covers
-  seven days unless it names a period. With no places named, both are about every office with hours.
+- A shared slot can start this minute. If none fits in what's left of its period, the answer is "No
+  shared time", and the working says when the period is wholly or partly over. Only "first shared
+  hour" and a list of "shared hours" cover the whole period, past or not. A starting time that's
+  skipped or repeated is flagged even in the past.
+- If a period has no end, a slot is looked for through 366 days from where the search starts, so
+  "next shared hour from 1 Jan 2020" looks a year ahead from now. A list covers seven days. With no
+  places named, both are about every office with hours.
 - A holiday on a weekend isn't moved, so add the day that's observed. Easter is the Western one.
 - A season counts as used if it's in force at a time that the working looks at, which includes now.
   A holiday counts if it was in the way. Each strip has the numbers of the lines that set its clock.

@@ -54,5 +54,6 @@ pub const friday_afternoon = "2027-01-08T02:00"
 pub fn ask_sample(lines: Str) -> Text { ask(lines, rules: sample_rules, now: friday_afternoon) }
 
 pub fn sample_answer(lines: Str) -> Answer {
-  last_reply(lines, rules: sample_rules, now: friday_afternoon).answer() else panic("it has an answer")
+  last_reply(lines, rules: sample_rules, now: friday_afternoon).answer()
+    else panic("it has an answer")
 }

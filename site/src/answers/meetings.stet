@@ -1,11 +1,11 @@
 // Answers a question about shared working hours.
 import ../reading/phrases { Phrase }
 import ../reading/places { Place }
-import ../reading/sharing { Period, Sharing }
+import ../reading/sharing { Period, Sharing, Wanted }
 import ../rules/calendar { Calendar }
-import ../rules/moments { Day, Span, minutes_per_day }
+import ../rules/moments { Day, Instant, Span, minute_at, minutes_per_day }
 import ../rules/office { Office }
-import ../rules/overlap { first_shared, shared_spans }
+import ../rules/overlap { first_shared, shared_spans, stay_open }
 import ./answer { Answer, Outcome, Reason, holiday_reasons, unanswerable }
 import ./positions { Choice, check_has_hours, check_range }
 import ./walk { Context, answer_phrase }
@@ -34,8 +34,9 @@ pub fn answer_sharing(sharing: Sharing, choices: [Choice], context: Context) -> 
 
   offices = party.map(member => context.offices[member])
   for office in offices { check_has_hours(office) }
-  window = window_of(sharing, start.outcome, offices[0])
-  outcome = search(offices, window, sharing.wanted.minutes())
+  period = span_of_period(sharing, start.outcome, offices[0], context.now)
+  window = part_to_search(period, sharing.wanted, context.now)
+  outcome = search(offices, period, sharing.wanted, context.now)
   searched = if outcome is :stretch(meeting) {
     Span { ..window, until: meeting.until }
   } else {
@@ -46,12 +47,15 @@ pub fn answer_sharing(sharing: Sharing, choices: [Choice], context: Context) -> 
 
   // A week is found by way of its Monday, which the reader needn't hear about.
   opening = if sharing.period is :week(_) { start.reasons[..1] } else { start.reasons[..] }
-  Answer {
-    outcome,
-    place,
-    involved: party,
-    reasons: opening + reasons_for(offices, searched, sharing.wanted.minutes()),
+  var reasons: List<Reason> = opening
+  if window.minutes() == 0 {
+    reasons.push(wholly_over(offices, period))
+  } else {
+    if window != period { reasons.push(partly_over(offices[0], context.now)) }
+    reasons += reasons_for(offices, searched, sharing.wanted.minutes())
   }
+
+  Answer { outcome, place, involved: party, reasons }
 }
 
 pub fn places_with_hours(offices: [Office]) -> List<Place> {
@@ -72,16 +76,14 @@ fn phrase_of(period: Period) -> Phrase {
   }
 }
 
-fn window_of(sharing: Sharing, start: Outcome, host: Office) -> Span {
+fn span_of_period(sharing: Sharing, start: Outcome, host: Office, now: Instant) -> Span {
   named = start.extent()
-  length = minutes_per_day
-    * if sharing.wanted == :every_stretch { days_listed } else { days_searched }
   match sharing.period {
     :on(_) if start is :moment(_) =>
       fail unanswerable("Put “with” before an office, or “after” before a time.")
     :on(_) => named
-    :ahead | :from(_) => Span { from: named.from, until: named.from + length }
-    :after(_) => Span { from: named.until, until: named.until + length }
+    :ahead | :from(_) => open_ended(named.from, sharing.wanted, now)
+    :after(_) => open_ended(named.until, sharing.wanted, now)
     :week(_) => {
       week = host.clock.spans_showing(host.clock.local(named.from).day, 0, 7 * minutes_per_day)
       Span { from: named.from, until: week[week.size - 1].until }
@@ -89,10 +91,68 @@ fn window_of(sharing: Sharing, start: Outcome, host: Office) -> Span {
   }
 }
 
-fn search(offices: [Office], window: Span, wanted: Int?) -> Outcome {
-  minutes = wanted else return :shared(shared_spans(offices, window), window)
+// The days are counted from where the search starts, so a period that began long ago isn't over.
+fn open_ended(from: Instant, wanted: Wanted, now: Instant) -> Span {
+  days = if wanted == :every_stretch { days_listed } else { days_searched }
+  Span { from, until: soonest_start(from, wanted, now) + days * minutes_per_day }
+}
+
+fn soonest_start(from: Instant, wanted: Wanted, now: Instant) -> Instant {
+  if wanted is :next(_) { max(from, now) } else { from }
+}
+
+// This has no minutes in it if the period is over.
+fn part_to_search(period: Span, wanted: Wanted, now: Instant) -> Span {
+  Span { ..period, from: min(soonest_start(period.from, wanted, now), period.until) }
+}
+
+fn search(offices: [Office], period: Span, wanted: Wanted, now: Instant) -> Outcome {
+  // The next slot is the earliest that can be booked, and is found if there is one.
+  claim if wanted is :next(length) {
+    match result {
+      :stretch(slot) => slot.until == slot.from + length
+        and can_book(offices, period, now, slot.from, length)
+        and every start: Instant {
+          if start < slot.from { not can_book(offices, period, now, start, length) }
+        }
+      :shared([], _) => every start: Instant { not can_book(offices, period, now, start, length) }
+      else => false
+    }
+  }
+
+  window = part_to_search(period, wanted, now)
+  if window.minutes() == 0 { return :shared([], period) }
+  minutes = wanted.minutes() else return :shared(shared_spans(offices, window), window)
   from = first_shared(offices, window, minutes) else return :shared([], window)
   :stretch(Span { from, until: from + minutes })
+}
+
+spec fn can_book(
+  offices: [Office],
+  period: Span,
+  now: Instant,
+  start: Instant,
+  minutes: Int,
+) -> Bool {
+  now <= start
+    and period.from <= start
+    and start + minutes <= period.until
+    and stay_open(offices, start, minutes)
+}
+
+fn partly_over(host: Office, now: Instant) -> Reason {
+  Reason(
+    "The period is partly over, so start from now, {local_text(host.clock.local(now))} in {host.name}.",
+    host.clock.lines_during(minute_at(now)),
+  )
+}
+
+fn wholly_over(offices: [Office], period: Span) -> Reason {
+  Reason(
+    "The period is over, so no working hours are left in it for {names_of(offices)}.",
+    offices[0].clock.lines_during(period)
+      + offices.flat_map(office => [office.clock.line] + hours_lines(office)),
+  )
 }
 
 fn reasons_for(offices: [Office], searched: Span, minutes: Int?) -> List<Reason> {

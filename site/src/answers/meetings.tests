@@ -45,6 +45,7 @@ test "a search that can't be made, or finds nothing, says so" {
     .starts_with("“Oslo” isn’t one of your offices.")
   expect ask("next shared hour with Auckland after 31 Dec 2099").starts_with("That falls outside")
   expect ask("next shared hour in Auckland").starts_with("Put “with” before an office")
+  expect ask("next shared 0 minutes") == "Ask for at least one minute."
   expect ask("next shared hour with") == "The line ends where it needs a place."
   expect ask("next shared hour with Honolulu after 26 Sep 2:30 in Auckland")
     == "Auckland: 02:30 never happens"
@@ -124,6 +125,13 @@ test "a holiday that has gone by isn't in the way of the next slot" {
   expect sample_answer("next shared hour with Auckland from 1 Jan 2027").lines_used()
     == [1, 2, 4, 5, 6]
   expect not sample_answer("next shared hour with Auckland on 1 Jan 2027").lines_used().has(3)
+}
+
+test "“No shared time” covers what's left of the period, or all of one that's over" {
+  expect sample_answer("next shared 2 hours with Auckland this week").outcome.extent()
+    == Span { from: utc("2027-01-08T02:00"), until: utc("2027-01-10T11:00") }
+  expect sample_answer("next shared hour with Auckland this morning").outcome.extent()
+    == Span { from: utc("2027-01-07T17:00"), until: utc("2027-01-07T23:00") }
 }
 
 // A slow model of Apia and Honolulu, which counts minutes from the start of Monday 11 January in

@@ -2,7 +2,7 @@
 import ../reading/setup { read_setup }
 import ../rules/dates { date_of }
 import ./answer { Outcome }
-import ./helpers { last_reply, pacific, utc }
+import ./helpers { last_reply, pacific, usual_now, utc }
 import ./wording { time_text }
 
 type City = apia | auckland | honolulu | riyadh
@@ -17,12 +17,20 @@ table Landmark | start: Str {
   spring       | "2027-09-25T14:00"
 }
 
-type Shape = conversion | hours | days | working_days_on | working_days_back | meeting | overlap
+type Shape =
+  | conversion
+  | hours
+  | days
+  | working_days_on
+  | working_days_back
+  | meeting
+  | meeting_on_a_day
+  | overlap
 
 fn written(minutes: Int) -> Text { "{date_of(minutes / 1440)} {time_text(minutes % 1440)}" }
 
-fn outcome_of(line: Str, rules: Str = pacific) -> Outcome? {
-  last_reply(line, rules: rules).answer()?.outcome
+fn outcome_of(line: Str, rules: Str = pacific, now: Str = usual_now) -> Outcome? {
+  last_reply(line, rules: rules, now: now).answer()?.outcome
 }
 
 test "a time that's converted and then typed back in is the same minute" (
@@ -53,6 +61,7 @@ fn question(shape: Shape, count: Count, start: Str, other: City) -> Text {
     :working_days_on => "{count} working days after {start}"
     :working_days_back => "{count} {other.name} working days before {start}"
     :meeting => "next shared {count * 40} minutes with {other.name} after {start}"
+    :meeting_on_a_day => "next shared hour with {other.name} on {count} April 2027"
     :overlap => "shared hours with {other.name} from {start}"
   }
 }
@@ -71,7 +80,10 @@ test "an answer stays the same without the lines that it didn't use" (
     "{written(utc(landmark.start) + 30 * Int(half_hours))} in {city.name}",
     other,
   )
-  answer = last_reply(line).answer() else panic("it has an answer")
+
+  // By the second of these, most of the periods have begun or are over.
+  now = each(usual_now, "2027-04-07T00:00")
+  answer = last_reply(line, now: now).answer() else panic("it has an answer")
   var kept = ""
   for index, rule in pacific.lines() {
     // A flag stops the working before it reaches the other place, whose name still has to be known.
@@ -81,7 +93,7 @@ test "an answer stays the same without the lines that it didn't use" (
     kept.add(if answer.lines_used().has(index + 1) or names_other { "{rule}\n" } else { "\n" })
   }
 
-  expect outcome_of(line, rules: kept) == answer.outcome
+  expect outcome_of(line, rules: kept, now: now) == answer.outcome
 }
 
 const vocabulary: [Str] = [

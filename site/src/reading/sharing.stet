@@ -7,8 +7,10 @@ import ./times { eat_count_of, eat_duration }
 
 pub type Period = ahead | week(from_this: Int) | on(Phrase) | from(Phrase) | after(Phrase)
 
+pub type SlotLength = Int where it > 0
+
 // The next slot is one that can still be booked, and the first may have gone by.
-pub type Wanted = every_stretch | next(minutes: Int) | first(minutes: Int)
+pub type Wanted = every_stretch | next(minutes: SlotLength) | first(minutes: SlotLength)
 
 pub fn Wanted.minutes(self) -> Int? {
   match self {
@@ -31,8 +33,6 @@ pub fn read_sharing(edit reader: Reader, places: Places) -> Sharing? {
     try reader.attempt(rest => eat_slot(edit rest))
   }
 
-  if wanted.minutes() == 0 { fail unreadable("Ask for at least one minute.") }
-
   named = read_party(edit reader, places)
   Sharing { wanted, places: named, period: read_period(edit reader, places) }
 }
@@ -40,9 +40,11 @@ pub fn read_sharing(edit reader: Reader, places: Places) -> Sharing? {
 // Reads "next shared hour", "shared 90 minutes" or "the first two shared hours".
 fn eat_slot(edit reader: Reader) -> Wanted? {
   reader.eat(["when is the", "the"])
-  if reader.eat(["first"]) { return :first(try eat_meeting_length(edit reader)) }
-  reader.eat(["next"])
-  :next(try eat_meeting_length(edit reader))
+  says_first = reader.peek() == "first"
+  reader.eat(["next", "first"])
+  minutes = SlotLength.of(try eat_meeting_length(edit reader))
+    else fail unreadable("Ask for at least one minute.")
+  if says_first { :first(minutes) } else { :next(minutes) }
 }
 
 fn eat_meeting_length(edit reader: Reader) -> Int? {

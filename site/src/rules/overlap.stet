@@ -61,7 +61,7 @@ pub fn first_shared(offices: [Office], window: Span, minutes: Int) -> Instant? {
   none
 }
 
-spec fn stay_open(offices: [Office], start: Instant, minutes: Int) -> Bool {
+pub spec fn stay_open(offices: [Office], start: Instant, minutes: Int) -> Bool {
   every t: Instant {
     if start <= t < start + minutes { are_all_open(offices, t) }
   }

@@ -71,3 +71,14 @@ test "copying gives a line for each office, with every stretch in it" {
   tab.click("Copy")
   expect tab.copied() == "Suva: Tuesday 2 Mar, 09:00–17:00; Wednesday 3 Mar, 09:00–17:00"
 }
+
+test "a period that's over has no next slot, and the working says why" {
+  tab = open_tab("/")
+  tab.type("Question lines", "next shared hour with Auckland this morning")
+  expect tab.texts(css(".panel h2")) == ["No shared time"]
+  expect tab.texts(css(".working li > span")) == [
+    "It’s now Monday 1 Mar, 22:00 in Apia.",
+    "The morning is Monday 1 Mar, 06:00–12:00 in Apia.",
+    "The period is over, so no working hours are left in it for Apia and Auckland.",
+  ]
+}

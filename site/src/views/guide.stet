@@ -25,6 +25,7 @@ fn example_questions(near: Str, far: Str) -> List<Example> {
     Example("close of business next working day", "Or “opening”."),
     Example("next shared 90 minutes with {near}", "“With” includes home, and “between” doesn’t."),
     Example("next shared hour with {far} after that", "“That” is the answer on the line above."),
+    Example("first shared hour with {near} this week", "“First” may have gone by, unlike “next”."),
     Example("shared hours with everyone next week", "Or “on Tuesday”, or “from 1 May”."),
   ]
 }
