@@ -1,4 +1,4 @@
-import ./helpers { ask, last_reply, lines_used }
+import ./helpers { ask, ask_sample, last_reply, lines_used, sample_answer }
 
 test "Monday morning in Apia is Sunday in Honolulu" {
   expect ask("Monday 9am to Honolulu") == "Honolulu: Sunday 10 Jan, 10:00"
@@ -138,4 +138,45 @@ test "a day opens with its first shift and closes with its last, even after midn
   rules = "Manila is UTC+8\nManila works Mon 22:00-6:00 overnight, 9:00-12:00"
   expect ask("Monday opening", rules: rules) == "Manila: Monday 11 Jan, 09:00"
   expect ask("Monday closing", rules: rules) == "Manila: Tuesday 12 Jan, 06:00"
+}
+
+test "“what time is it in” names where the answer is shown" {
+  line = each(
+    "What time is it in Honolulu when it is Monday 9am in Apia?",
+    "What time is it in Honolulu when it's Monday 9am in Apia?",
+    "What time is it in Honolulu when it’s Monday 9am?",
+    "time in Honolulu, Monday 9am # the weekly call",
+  )
+  expect ask_sample(line) == "Honolulu: Sunday 10 Jan, 10:00"
+  expect ask_sample("What time in Auckland is Friday noon in Honolulu?")
+    == "Auckland: Saturday 9 Jan, 11:00"
+}
+
+test "“what time is it in” flags a time that the other place skips or repeats" {
+  asking = "What time is it in Apia when it is"
+  expect ask_sample("{asking} 26 Sep 2:30 in Auckland?") == "Auckland: 02:30 never happens"
+  expect ask_sample("{asking} 4 April 2:30 in Auckland?") == "Auckland: 02:30 happens twice"
+  expect ask_sample("{asking} 4 April 2:30 in Auckland? (later)") == "Apia: Sunday 4 Apr, 03:30"
+}
+
+test "“what time is it in” counts working days in the place that they start from" {
+  line = "What time is it in Apia two working days after 15 Jan noon in Honolulu?"
+  expect ask_sample(line) == "Apia: Thursday 21 Jan, 11:00"
+  expect sample_answer(line).lines_used() == [1, 8, 9, 10]
+}
+
+test "with nothing after the place, it's the time there now" {
+  line = each("What time is it in Honolulu?", "time in Honolulu (head office) # now")
+  expect ask_sample(line) == "Honolulu: Thursday 7 Jan, 16:00"
+  expect sample_answer(line).lines_used() == [8]
+}
+
+test "in any other line, the first place is where the time is read" {
+  line = each(
+    "in Honolulu Monday 9am in Apia",
+    "what time is Monday 9am in Honolulu in Apia",
+    "Monday 9am Honolulu time in Apia",
+  )
+  expect ask_sample(line) == "Apia: Tuesday 12 Jan, 08:00"
+  expect ask_sample("What time is it in 2 hours in Honolulu?") == "Honolulu: Thursday 7 Jan, 18:00"
 }
