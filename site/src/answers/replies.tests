@@ -103,6 +103,60 @@ const vocabulary: [Str] = [
   "pm", "morning", "closing", "that", "now", "(later)", "(", "\n", "é",
 ]
 
-test "no jumble of words makes it panic" (picks: List<u8>) {
-  _ = last_reply(picks.map(pick => vocabulary[Int(pick) % vocabulary.size]).join(" "))
+fn jumble(picks: [u8]) -> Text {
+  picks.map(pick => vocabulary[Int(pick) % vocabulary.size]).join(" ")
+}
+
+test "no jumble of words makes it panic" (picks: List<u8>) { _ = last_reply(jumble(picks)) }
+
+table Opening | words: Str {
+  full        | "What time is it in"
+  short       | "what time in"
+  bare        | "Time in"
+}
+
+table Link    | words: Str {
+  nothing     | ""
+  verb        | "is"
+  spelled_out | "when it is"
+  straight    | "when it's"
+  curly       | "When it’s"
+}
+
+test "asking what time it is in a place gives just what converting to it gives" (
+  opening: Opening,
+  link: Link,
+  count: Count,
+  landmark: Landmark,
+  shift: i8,
+  asked: City,
+  other: City,
+) {
+  // In Auckland, these times fall in and around the skipped and repeated hours.
+  time = written(utc(landmark.start) + 720 + shift)
+  rest = each(
+    time,
+    "{time} in {other.name}",
+    "{time} in Auckland",
+    "{time} in Auckland (later)",
+    "{count} hours before {time} in Auckland",
+    "{count} working days after {time}",
+    "{count} working days after {time} in {other.name}",
+    "{count} days after that",
+  )
+  above = "{time} in {other.name} (earlier)"
+  converted = last_reply("{above}\n{rest} to {asked.name}")
+  expect converted is :answered(_)
+  expect last_reply("{above}\n{opening.words} {asked.name} {link.words} {rest}?") == converted
+}
+
+test "whatever follows “time in A” is answered as it would be with “to A”, or refused alike" (
+  picks: List<u8>,
+  asked: City,
+) {
+  // A line break or an open parenthesis would cut “to A” off from the words before it.
+  words = jumble(picks).replace("\n", "").replace("(later)", "").replace("(", "")
+  rest = "{each("now", "Friday noon", "next shared hour with Auckland after noon")} {words}"
+  expect last_reply("time in {asked.name} {rest}").answer()
+    == last_reply("{rest} to {asked.name}").answer()
 }
