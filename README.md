@@ -24,6 +24,13 @@ Then type questions below, one to a line. "What can I type?" has more of them.
     that in Apia
     next shared hour with Auckland
     shared hours with Seattle next week
+    What time is it in Honolulu when it's Monday 9am in Apia?
+
+A line that begins "what time is it in A", "what time in A" or "time in A" has the same answer as
+the rest of the line followed by "to A". With nothing after the place, it's the time there now.
+Elsewhere, the first place named is where the time is read, so "Monday 9am in Honolulu in Apia" is
+Honolulu's 9am. A place after "to" is where the answer is shown. "When it's" reads as "when it is",
+with either apostrophe.
 
 Click an answer to see it on the day strips, with how it was worked out. The lines that it used
 light up. Tick offices to choose whose overlap is drawn in gold, point at a strip to read that
@@ -44,6 +51,10 @@ that the lookup gives a single instant only if the clock shows that time exactly
 "skipped" only if it never does, and otherwise gives the first and last instants that show it. That
 a phrase passes the flag on to the page is only tested. To settle a repeated time, add `(earlier)`
 or `(later)` to the line, or press the button that does so.
+
+**Asking "what time is it in A" about a time gives just what converting that time to A gives, flags
+included.** The line is reworded as that conversion before it's read. This is only tested, on
+generated lines.
 
 **Working days follow the calendar of the place named in the phrase.** It's proved that a count of
 n ends on the nth working day of the calendar that it's given, so never on one of its holidays or

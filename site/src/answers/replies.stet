@@ -1,5 +1,5 @@
 // Answers each line of the notepad's questions.
-import ../reading/phrases { read_phrase }
+import ../reading/phrases { read_phrase, reword_as_conversion }
 import ../reading/places { Places }
 import ../reading/reader { Reader, Unreadable, unreadable }
 import ../reading/sharing { read_sharing }
@@ -46,6 +46,7 @@ fn reply_to(line: Str, places: Places, context: Context) -> Reply {
 
   if context.offices.is_empty() { fail unanswerable("Add an office at the top first.") }
 
+  reword_as_conversion(edit reader, places)
   if read_sharing(edit reader, places) is some(sharing) {
     return :answered(answer_sharing(sharing, choices, context))
   }

@@ -146,7 +146,8 @@ test "asking what time it is in a place gives just what converting to it gives" 
   )
   above = "{time} in {other.name} (earlier)"
   converted = last_reply("{above}\n{rest} to {asked.name}")
-  expect converted is :answered(_)
+  follows_a_flag = rest.ends_with("that") and outcome_of(above) is some(:skipped(_, _))
+  expect (converted is :refused(_)) == follows_a_flag
   expect last_reply("{above}\n{opening.words} {asked.name} {link.words} {rest}?") == converted
 }
 

@@ -180,3 +180,14 @@ test "in any other line, the first place is where the time is read" {
   expect ask_sample(line) == "Apia: Tuesday 12 Jan, 08:00"
   expect ask_sample("What time is it in 2 hours in Honolulu?") == "Honolulu: Thursday 7 Jan, 18:00"
 }
+
+test "a “what time is it in” that can't be read is refused in the words that were typed" {
+  expect ask("What time is it in Honolulu when it's 9am in")
+    == "The line ends where it needs a place."
+  expect ask("time in Honolulu 3 days")
+    == "The line ends where it needs “after”, “before” or “ago”."
+  expect ask("time in Honolulu 9am to Auckland")
+    == "This line names two places to show the answer in."
+  expect ask("What time is it in Oslo when it's 9am?")
+    .starts_with("“Oslo” isn’t one of your offices.")
+}

@@ -45,7 +45,20 @@ pub fn Phrase.first_place(self) -> Place? {
   @place else @moves.filter_map(move => move.place).first()
 }
 
-const fillers: [Str] = ["at", "on", "by", "the", "what", "when", "time", "is", "it"]
+// Turns "what time is it in Honolulu when it's 9am" into "when it's 9am to Honolulu". Any other
+// line is left as it is, and so is one that ends at the place.
+pub fn reword_as_conversion(edit reader: Reader, places: Places) {
+  name_start = reader.attempt(rest => {
+    if not rest.eat(["what time is it in", "what time in", "time in"]) { return none }
+    start = rest.position
+    if places.eat(edit rest) is none or rest.is_done() { none } else { some(start) }
+  })
+
+  if name_start is some(start) { reader.imply_at_end("to", start) }
+}
+
+// A token's key has no apostrophe, so "when its" matches "when it's".
+const fillers: [Str] = ["at", "on", "by", "the", "what", "when its", "when", "time", "is", "it"]
 
 // Reads the rest of the line, whose parts can come in any order.
 pub fn read_phrase(edit reader: Reader, places: Places) -> Phrase {
@@ -63,7 +76,7 @@ pub fn read_phrase(edit reader: Reader, places: Places) -> Phrase {
 
 fn puzzled(edit reader: Reader) -> Unreadable {
   wants_place = reader.eat(["in", "to"])
-  if reader.is_done() { return reader.expected("a place") }
+  if reader.is_past_typing() { return reader.expected("a place") }
   if reader.peek().to_int() is some(number) {
     return unreadable("What is “{number}”? Write a time as 9am or 9:00, and a length as 3 days.")
   }
@@ -73,7 +86,7 @@ fn puzzled(edit reader: Reader) -> Unreadable {
 }
 
 pub fn unknown_place(reader: Reader) -> Unreadable {
-  if reader.is_done() { return reader.expected("a place") }
+  if reader.is_past_typing() { return reader.expected("a place") }
   unreadable("“{reader.next_as_typed()}” isn’t one of your offices. You can add it at the top.")
 }
 

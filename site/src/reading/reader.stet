@@ -16,6 +16,9 @@ pub fn Reader.new(line: Str, ignored: [Str] = []) -> Reader {
 
 pub fn Reader.is_done(self) -> Bool { @position >= @tokens.size }
 
+// Whether all that was typed has been eaten, though implied words may be left.
+pub fn Reader.is_past_typing(self) -> Bool { @next_as_typed().is_empty() }
+
 // The key of a token that's still to come. It's empty for a note, and past the end of the line.
 pub fn Reader.peek(self, ahead: Size = 0) -> Text {
   token = @tokens.get(@position + ahead) else return ""
@@ -63,6 +66,14 @@ pub fn Reader.take_notes(edit self) -> List<Text> {
   notes
 }
 
+// Goes on as if the line ended with `word`, and then the tokens eaten since `start`.
+pub fn Reader.imply_at_end(edit self, word: Str, start: Size) {
+  end = @line.size
+  repeated = @tokens[start..@position].map(token => Token { ..token, start: end, end })
+  @tokens.push(Token { kind: :word, key: word, start: end, end })
+  @tokens += repeated
+}
+
 // Runs `read_part`, and goes back to where it began if that finds nothing.
 pub fn Reader.attempt<T>(edit self, read_part: fn(edit Reader) -> T? fails Unreadable) -> T? {
   start = @position
@@ -83,7 +94,7 @@ pub fn Reader.next_as_typed(self) -> Text {
 }
 
 pub fn Reader.expected(self, what: Str) -> Unreadable {
-  if @is_done() { return unreadable("The line ends where it needs {what}.") }
+  if @is_past_typing() { return unreadable("The line ends where it needs {what}.") }
   unreadable("Expected {what}, but found “{@next_as_typed()}”.")
 }
 

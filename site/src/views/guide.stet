@@ -12,6 +12,10 @@ fn example_questions(near: Str, far: Str) -> List<Example> {
   [
     Example("Friday 3pm in {far}", "The coming Friday there, which may be today."),
     Example("next Monday 9:30 to {far}", "From home’s time. “Next” never means today."),
+    Example(
+      "What time is it in {far} when it’s Monday 9am in {near}?",
+      "Answered in the place that you ask about.",
+    ),
     Example("tomorrow morning in {near}", "Or the afternoon, the evening or a whole day."),
     Example(
       "15 June noon in {near} + 36 hours",

@@ -22,3 +22,13 @@ test "clicking an example asks it about the person's own offices" with test_tabs
   expect tab.value("Question lines") == "now\nFriday 3pm in Suva\n"
   expect tab.texts(css(".panel h2")) == ["Friday 5 Mar, 15:00 in Suva, 2027"]
 }
+
+test "the guide shows how to ask what time it is somewhere" with test_tabs {
+  tab = open_tab("/")
+  tab.click("What can I type?")
+  tab.click(
+    css(".example .ink", text: "What time is it in Honolulu when it’s Monday 9am in Auckland?")
+  )
+  expect tab.texts(css(".panel h2")) == ["Sunday 28 Feb, 10:00 in Honolulu, 2027"]
+  expect tab.texts(css(".line-number.used")) == ["4", "5", "8"]
+}
