@@ -1,4 +1,4 @@
-import test_tabs { BrowserTab, css, open_tab }
+import test_tabs { BoundingBox, BrowserTab, css, open_tab }
 
 with test_tabs
 
@@ -131,4 +131,31 @@ test "the hours and the present are marked where they fall" {
   expect tab.texts(css(".place-0 .tick")) == ["03", "06", "09", "12", "15", "18", "21"]
   expect hours_across(tab, ".place-0 .open + .tick", 24) == ["2.0"]
   expect hours_across(tab, ".place-0 .now", 24) == ["21.0"]
+}
+
+test "no marker is drawn through the hours or the names on a strip" {
+  set_time_limit(120s)
+  tab = open_tab("/")
+  tab.resize(1440, 900)
+  for line in [
+    "9 Mar noon",
+    "shared hour after 9 Mar noon",
+    "26 Mar in Honolulu",
+    "4 Apr 2:30 Auckland",
+    "now",
+  ] {
+    tab.type("Question lines", line)
+    words = tab.bounding_boxes(css(".open span, .day-name, .holiday-name"))
+    for marker in tab.bounding_boxes(css(".mark, .now, .change")) {
+      // An outline or a dot reaches this far outside its box.
+      drawn = BoundingBox {
+        x: marker.x - 3.0,
+        y: marker.y - 2.0,
+        width: marker.width + 6.0,
+        height: marker.height + 4.0,
+      }
+
+      expect not words.any(box => box.overlaps(drawn))
+    }
+  }
 }
