@@ -41,11 +41,14 @@
 
 .reading { margin-left: auto; font-weight: 600; font-variant-numeric: tabular-nums }
 
+/* The names and hours take the top of a strip, and the markers have a lane below those words. */
 .strip {
   --names: 1.2rem;
+  --words: calc(var(--names) + 1.35rem);
+  --lane: 1.25rem;
   --ticks: 0.95rem;
   position: relative;
-  height: 4rem;
+  height: calc(var(--words) + var(--lane) + var(--ticks));
   overflow-x: clip;
   font-size: 0.6875rem;
   white-space: nowrap;
@@ -72,7 +75,7 @@
   background: repeating-linear-gradient(-45deg, transparent 0 5px, rgb(0 0 0 / 0.28) 5px 10px), var(--shade);
 }
 
-.day-name, .holiday-name { display: block; padding-left: 0.35rem; line-height: var(--names) }
+.day-name, .holiday-name { display: block; padding: 0.15rem 0 0.15rem 0.35rem; line-height: 0.85rem }
 .day-name { font-weight: 600 }
 .holiday-name { overflow: hidden; text-overflow: ellipsis; font-style: italic }
 
@@ -81,13 +84,11 @@
   bottom: calc(var(--ticks) + 0.55rem);
   border-radius: 0.2rem;
   font-size: 0.625rem;
-  line-height: 1.2rem;
+  line-height: 1.05rem;
   text-align: center;
   color: var(--sea);
   background: var(--place);
 }
-
-.open span { position: relative; z-index: 1; background: var(--place) }
 
 /* A label gives way, a part at a time, as its box gets too narrow for it. */
 @container (width < 5.5rem) { .day-number { display: none } }
@@ -114,19 +115,18 @@
   box-shadow: 0 0 0.6rem rgb(255 209 102 / 0.55);
 }
 
+.strip :is(.mark, .now, .change) { top: var(--words) }
 .now, .key-now::before { border-left: 2px dotted var(--muted-foreground) }
 
 .strip .mark {
   z-index: 2;
-  top: var(--names);
   min-width: 3px;
   border-radius: 2px;
   outline: 2px solid #fff;
+  box-shadow: inset 0 0 0 1px var(--sea);
 }
 
 .strip .point {
-  z-index: 0;
-  top: 0;
   min-width: 0;
   margin-left: -1px;
   border-left: 2px solid;
@@ -137,12 +137,13 @@
 .strip .point::before {
   content: "";
   position: absolute;
-  top: -4px;
+  top: -2px;
   left: -5px;
   width: 8px;
   height: 8px;
   border-radius: 50%;
   background: currentcolor;
+  box-shadow: 0 0 0 1px var(--sea);
 }
 
 .strip .doubtful { border-left-style: dashed; outline: 0; color: var(--flag) }
