@@ -159,3 +159,18 @@ test "no marker is drawn through the hours or the names on a strip" {
     }
   }
 }
+
+test "at “Week”, each day has its date, on a wide screen and on a phone" {
+  tab = open_tab("/")
+  tab.resize(each(1440, 1024, 360), 900)
+  tab.type("Question lines", "shared hours with Seattle from 29 March")
+  dates: List<Text> = ["29 Mar", "30 Mar", "31 Mar", "1 Apr", "2 Apr", "3 Apr", "4 Apr"]
+
+  // The strips begin and end with part of a day, which may have no room for a name.
+  whole_days = css(".place-0 .day + .day:has(+ .day) .day-name")
+  expect tab.texts(whole_days).map(name => name.words().list()[1..].join(" ")) == dates
+  expect not tab.overflows_horizontally(css(".day"))
+
+  tab.click("Later")
+  expect tab.texts(whole_days)[0].ends_with(" 2 Apr")
+}
