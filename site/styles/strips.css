@@ -75,9 +75,18 @@
   background: repeating-linear-gradient(-45deg, transparent 0 5px, rgb(0 0 0 / 0.28) 5px 10px), var(--shade);
 }
 
-.day-name, .holiday-name { display: block; padding: 0.15rem 0 0.15rem 0.35rem; line-height: 0.85rem }
+.day-name, .holiday-name {
+  display: block;
+  padding: 0.15rem 0 0.15rem min(0.35rem, 10cqw);
+  line-height: 0.85rem;
+}
+
 .day-name { font-weight: 600 }
 .holiday-name { overflow: hidden; text-overflow: ellipsis; font-style: italic }
+
+/* A week's days are narrow, so each date goes under its weekday. */
+.strip:has(.day-date) { --names: 2.05rem }
+.day-date { display: block; font-size: min(1em, 24cqw); font-weight: 400 }
 
 .strip .open {
   top: calc(var(--names) + 0.1rem);

@@ -10,11 +10,14 @@ pub fn time_text(minute: Int) -> Text {
   "{(minute / minutes_per_hour).zero_pad(2)}:{(minute % minutes_per_hour).zero_pad(2)}"
 }
 
-// "Friday 8 Jan"
-pub fn day_text(day: Day) -> Text {
+// "8 Jan"
+pub fn date_text(day: Day) -> Text {
   date = date_of(day)
-  "{weekday_of(day).title} {date.day} {time.month_names[date.month - 1][..3]}"
+  "{date.day} {time.month_names[date.month - 1][..3]}"
 }
+
+// "Friday 8 Jan"
+pub fn day_text(day: Day) -> Text { "{weekday_of(day).title} {date_text(day)}" }
 
 // "Friday 8 January 2027"
 pub fn long_day_text(day: Day) -> Text {

@@ -1,5 +1,5 @@
 // The parts that a strip is drawn from. Each is placed by where its span lies in the window.
-import ../answers/wording { change_text, hours_text }
+import ../answers/wording { change_text, date_text, hours_text }
 import ../drawing/strips { DayCell, Zoom, percent_across, strip_of }
 import ../rules/dates { date_of, weekday_of }
 import ../rules/moments { Instant, Span }
@@ -8,7 +8,7 @@ import ../rules/office { Office }
 pub view DayStrip(office: Office, window: Span, zoom: Zoom) {
   live strip = strip_of(office, window, zoom)
 
-  for cell in @strip.days key cell.span.from { <DayBox cell={cell} window={window}/> }
+  for cell in @strip.days key cell.span.from { <DayBox cell={cell} window={window} zoom={zoom}/> }
   for span in @strip.open key span.from {
     <Band class="open" span={span} window={window}>
       <span>{hours_text(office.clock, span)}</span>
@@ -23,7 +23,7 @@ pub view DayStrip(office: Office, window: Span, zoom: Zoom) {
 }
 
 // A date has the same shade on every strip, so that the eye can follow it over the date line.
-view DayBox(cell: DayCell, window: Span) {
+view DayBox(cell: DayCell, window: Span, zoom: Zoom) {
   weekday = weekday_of(cell.day).title
 
   <Band
@@ -35,7 +35,11 @@ view DayBox(cell: DayCell, window: Span) {
     <span class="day-name">
       {weekday[..3]}
       <span class="weekday-ending">{weekday[3..]}</span>
-      <span class="day-number">" {date_of(cell.day).day}"</span>
+      if zoom == :week {
+        <span class="day-date">" {date_text(cell.day)}"</span>
+      } else {
+        <span class="day-number">" {date_of(cell.day).day}"</span>
+      }
     </span>
     if cell.holiday is some(name) { <span class="holiday-name">{name}</span> }
   </Band>
