@@ -32,3 +32,22 @@ test "on a phone, everything fits, and an answer is one tap from its question" {
   tab.click("Back to the questions")
   expect tab.bounding_box(css("#questions-title")).y.abs() < 100.0
 }
+
+test "on a wide screen, a question that wraps is one block, with its answer beside all of it" {
+  tab = open_tab("/")
+  tab.resize(1440, 900)
+  long = "What time is it in Apia two working days after 15 Jan noon in Honolulu?"
+  tab.type("Question lines", "{long}\nnoon")
+  rows = tab.bounding_boxes(css(".questions .pad-line"))
+  expect rows[1].height < rows[0].height <= 60.0
+  expect tab.bounding_boxes(css(".reply")).map(box => (box.y, box.height))
+    == rows.map(box => (box.y, box.height))
+
+  // The field that's typed in has to wrap as its colored copy does.
+  for (y, line) in [(rows[0].height - 5.0, long), (rows[0].height + 5.0, "noon")] {
+    tab.point_at("Question lines", 10.0, y)
+    tab.pointer_down()
+    tab.pointer_up()
+    expect tab.texts(css(".asked")) == [line]
+  }
+}
