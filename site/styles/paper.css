@@ -108,8 +108,20 @@
 /* The questions */
 
 .questions header button { margin-left: auto }
-.questions .pad { --type-size: 0.8125rem; --line: 2.5rem; --beside: 14.5rem }
+.questions .pad { --type-size: 0.8125rem; --line: 1.875rem; --beside: 14.5rem }
 .questions .pad-line { box-shadow: inset 0 1px var(--ruling) }
+
+/* A textarea spaces all its rows alike, so a bracket joins those of a question that wraps. It runs
+   from the middle of the first row to that of the last, and so has no height beside a single one. */
+.questions .pad-line::after {
+  content: "";
+  position: absolute;
+  inset: calc(var(--line) / 2) auto calc(var(--line) / 2) calc(var(--gutter) - 1.35rem);
+  width: 1rem;
+  border-radius: 0.4rem 0 0 0.4rem;
+  box-shadow: inset 0 0 0 2px var(--muted-foreground);
+  clip-path: inset(0 3px 0 0);
+}
 
 .questions .pad-line:last-child .ink:empty::before {
   content: "Type a question…";
@@ -125,16 +137,17 @@
   justify-content: center;
   gap: 0;
   width: var(--beside);
-  height: var(--line);
+  height: 100%;
+  min-height: 0;
   padding: 0 1rem 0 0.25rem;
   border-radius: 0;
-  font: 0.8125rem / 1.2 var(--font-sans);
+  font: 0.8125rem / 1 var(--font-sans);
   text-align: right;
   cursor: pointer;
   outline-offset: -2px;
 }
 
-.reply > * { max-width: 100%; overflow: hidden; text-overflow: ellipsis; white-space: nowrap }
+.reply > * { min-width: 0; max-width: 100%; overflow-x: clip; text-overflow: ellipsis; white-space: nowrap }
 .reply small { font-size: 0.6875rem }
 .reply:hover strong { text-decoration: underline }
 
@@ -142,6 +155,8 @@
   display: -webkit-box;
   -webkit-box-orient: vertical;
   -webkit-line-clamp: 2;
+  overflow: hidden;
+  line-height: 1.2;
   white-space: normal;
   color: var(--muted-foreground);
 }
