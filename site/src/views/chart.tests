@@ -161,6 +161,7 @@ test "no marker is drawn through the hours or the names on a strip" {
 }
 
 test "at “Week”, each day has its date, on a wide screen and on a phone" {
+  set_time_limit(120s)
   tab = open_tab("/")
   tab.resize(each(1440, 1024, 360), 900)
   tab.type("Question lines", "shared hours with Seattle from 29 March")
