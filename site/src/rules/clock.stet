@@ -1,6 +1,8 @@
 // A place's clock, which converts between instants and local times.
 import ./moments { Day, Instant, LocalTime, Offset, Span, local_time, minutes_per_day }
 
+part clock_lemmas
+
 // One stretch, such as a single summer, in which a clock is off its standard offset. Here and
 // elsewhere, `line` is the number of the notepad's line that says so.
 pub data Season { span: Span, offset: Offset, line: Int }
@@ -63,10 +65,29 @@ pub fn WallClock.next_edge(self, after: Instant, limit: Instant) -> Instant {
 // When the clock shows part of a day, whose ends are given in minutes from its midnight. A clock
 // change can make that shorter or longer, split it in two or remove it.
 pub fn WallClock.spans_showing(self, day: Day, from: Int, until: Int) -> List<Span> {
+  claim every t: Instant {
+    @shows_part(t, day, from, until) == (any span in result { span.has(t) })
+  }
+
+  claim every span in result { span.from < span.until }
+  claim every later in 0..result.size {
+    every earlier in 0..later { result[earlier].until < result[later].from }
+  }
+
   midnight = day * minutes_per_day
   limit = midnight + until + minutes_per_day
   var spans = List<Span>(), start: Instant = midnight + from - minutes_per_day
   while start < limit {
+    // The spans so far are exact up to `start`.
+    invariant every t: Instant {
+      (t < start and @shows_part(t, day, from, until)) == (any span in spans { span.has(t) })
+    }
+
+    invariant every span in spans { span.from < span.until <= start }
+    invariant every later in 0..spans.size {
+      every earlier in 0..later { spans[earlier].until < spans[later].from }
+    }
+
     (end, offset) = (@next_edge(start, limit), @offset_at(start))
     span = Span {
       from: max(start, midnight + from - offset),
@@ -89,6 +110,15 @@ pub data ClockChange { at: Instant, before: Offset, after: Offset }
 
 // The changes from the start of the window to its end, including both, in order.
 pub fn WallClock.changes_in(self, window: Span) -> List<ClockChange> {
+  claim every change in result { window.from <= change.at <= window.until and @makes(change) }
+  claim every t in window.from..=window.until {
+    if @changes_at(t) {
+      any change in result { change.at == t }
+    }
+  }
+
+  claim every i in 1..result.size { result[i - 1].at < result[i].at }
+
   var changes = List<ClockChange>(), at = window.from
   while at <= window.until {
     (before, after) = (@offset_at(at - 1), @offset_at(at))
@@ -101,14 +131,23 @@ pub fn WallClock.changes_in(self, window: Span) -> List<ClockChange> {
 
 // The change that jumps forward or back over a local time.
 pub fn WallClock.change_over(self, time: LocalTime) -> ClockChange? {
+  claim if result is some(change) { @makes(change) and change.jumps_over(time) }
+
+  // So a time that's skipped or repeated always has a change to explain it.
+  claim if result is none {
+    any t: Instant { @shows_only_at(t, time) }
+  }
+
   nearby = Span {
     from: time.instant(0) - minutes_per_day,
     until: time.instant(0) + minutes_per_day,
   }
 
-  @changes_in(nearby).first_where(
+  found = @changes_in(nearby).first_where(
     change => (time.instant(change.before) < change.at) != (time.instant(change.after) < change.at)
   )
+  proof if found is none { shown_once_without_jumps(self, time, nearby) }
+  found
 }
 
 // The lines that set this clock at any time in the span.
@@ -128,8 +167,35 @@ fn WallClock.offsets(self) -> List<Offset> {
   offsets
 }
 
-spec fn WallClock.shows(self, instant: Instant, time: LocalTime) -> Bool {
+pub spec fn WallClock.shows(self, instant: Instant, time: LocalTime) -> Bool {
   instant + @offset_at(instant) == time.day * minutes_per_day + time.minute
+}
+
+pub spec fn WallClock.shows_only_at(self, instant: Instant, time: LocalTime) -> Bool {
+  @shows(instant, time) and every t: Instant {
+    if @shows(t, time) { t == instant }
+  }
+}
+
+pub spec fn WallClock.shows_part(self, instant: Instant, day: Int, from: Int, until: Int) -> Bool {
+  from <= instant + @offset_at(instant) - day * minutes_per_day < until
+}
+
+pub spec fn WallClock.changes_at(self, instant: Instant) -> Bool {
+  Instant.of(instant - 1) is some(previous) and @offset_at(previous) != @offset_at(instant)
+}
+
+pub spec fn WallClock.makes(self, change: ClockChange) -> Bool {
+  @changes_at(change.at)
+    and change.before == @offset_at(change.at - 1)
+    and change.after == @offset_at(change.at)
+}
+
+// Whether the time is among those that the change leaves out, or goes through again.
+pub spec fn ClockChange.jumps_over(self, time: LocalTime) -> Bool {
+  @at + min(@before, @after)
+    <= time.day * minutes_per_day + time.minute
+    < @at + max(@before, @after)
 }
 
 // Converting an instant to a place's time and back gives the same minute. If a clock change repeats
