@@ -1,8 +1,10 @@
 // What goes on an office's day strip. All the strips cover the same window of time.
 import ../rules/clock { ClockChange }
-import ../rules/moments { Day, Instant, Span, minutes_per_day, minutes_per_hour }
+import ../rules/moments {
+  Day, Instant, Span, local_time, max_offset, minutes_per_day, minutes_per_hour,
+}
 import ../rules/office { Office }
-import ../rules/overlap { shared_spans }
+import ../rules/overlap { are_all_open, shared_spans }
 
 // A week is drawn with half a day to spare on each side.
 pub table Zoom | title: Str | days: Int | hours_per_tick: Int {
@@ -48,13 +50,36 @@ pub data Strip {
 
 // A span may stick out of the window, so that its label can give its true ends.
 pub fn strip_of(office: Office, window: Span, zoom: Zoom) -> Strip {
-  clock = office.clock
+  // Each minute lies under its own day's name, and under no other.
+  claim every t in window.from..window.until {
+    any cell in result.days { cell.span.has(t) }
+  }
+
+  claim every cell in result.days { is_true_cell(office, cell) }
+  claim every tick in result.ticks { is_true_tick(office, tick) }
+  claim every t in window.from..window.until {
+    office.is_open(t) == (any span in result.open { span.has(t) })
+  }
+
+  claim every change in result.changes { office.clock.makes(change) }
+  claim every t in window.from..window.until {
+    if office.clock.changes_at(t) {
+      any change in result.changes { change.at == t }
+    }
+  }
+
+  // These are all the days that any clock could show in the window.
+  first = local_time(window.from, -max_offset).day
+  last = local_time(window.until, max_offset).day
   var days = List<DayCell>(), ticks = List<Tick>()
-  for day in clock.local(window.from).day - 1..=clock.local(window.until).day + 1 {
-    for span in clock.spans_showing(day, 0, minutes_per_day) {
-      days.push(DayCell { day, span, holiday: office.calendar.holidays.get(day)?.name })
+  for day in first..last + 1 {
+    invariant every t in window.from..window.until {
+      if office.clock.local(t).day < day {
+        any cell in days { cell.span.has(t) }
+      }
     }
 
+    days += cells_on(office, day)
     ticks += ticks_on(office, day, zoom)
   }
 
@@ -62,12 +87,39 @@ pub fn strip_of(office: Office, window: Span, zoom: Zoom) -> Strip {
     days: days.filter(cell => cell.span.overlaps(window)),
     ticks: ticks.filter(tick => window.from < tick.at < window.until),
     open: open_spans([office], window),
-    changes: clock.changes_in(window),
+    changes: office.clock.changes_in(window),
   }
+}
+
+// A day is in pieces if the clock goes back into it.
+fn cells_on(office: Office, day: Day) -> List<DayCell> {
+  claim every cell in result { is_true_cell(office, cell) }
+  claim every t: Instant {
+    if office.clock.local(t).day == day {
+      any cell in result { cell.span.has(t) }
+    }
+  }
+
+  holiday = office.calendar.holidays.get(day)?.name
+  office.clock.spans_showing(day, 0, minutes_per_day).map(span => DayCell { day, span, holiday })
+}
+
+spec fn is_true_cell(office: Office, cell: DayCell) -> Bool {
+  cell.holiday == office.calendar.holidays.get(cell.day)?.name and every t: Instant {
+    if cell.span.has(t) { office.clock.local(t).day == cell.day }
+  }
+}
+
+spec fn is_true_tick(office: Office, tick: Tick) -> Bool {
+  office.clock.local(tick.at).minute == tick.hour * minutes_per_hour
 }
 
 // The stretches in which all the offices are open, for as far as two days outside the window.
 pub fn open_spans(offices: [Office], window: Span) -> List<Span> {
+  claim every t in window.from..window.until {
+    are_all_open(offices, t) == (any span in result { span.has(t) })
+  }
+
   margin = 2 * minutes_per_day
   shared_spans(offices, Span { from: window.from - margin, until: window.until + margin })
     .filter(span => span.overlaps(window))
@@ -75,6 +127,8 @@ pub fn open_spans(offices: [Office], window: Span) -> List<Span> {
 
 // An hour that's skipped has no tick, and one that's repeated has two.
 fn ticks_on(office: Office, day: Day, zoom: Zoom) -> List<Tick> {
+  claim every tick in result { is_true_tick(office, tick) }
+
   var ticks = List<Tick>()
   for step in 1..24 / zoom.hours_per_tick {
     hour = step * zoom.hours_per_tick

@@ -1,4 +1,5 @@
 import ../answers/helpers { pacific, utc }
+import ../answers/wording { day_text }
 import ../reading/setup { read_setup }
 
 test "a window centers what fits, and starts with what doesn't" {
@@ -24,4 +25,13 @@ test "at every point, a strip shows the day and the doors as they are" (
     == [auckland.clock.local(at).day]
   expect strip.open.any(span => span.has(at)) == auckland.is_open(at)
   expect strip.ticks.all(tick => auckland.clock.local(tick.at).minute == tick.hour * 60)
+}
+
+test "a strip has no gap even if its clock goes back by more than a day" {
+  rules = "Far is UTC+14\nFar is UTC-14 from 10 Jan 2027 1:00"
+  change = utc("2027-01-09T11:00")
+  window = Span { from: change - 30, until: change + 1410 }
+  strip = strip_of(read_setup(rules).offices[0], window, :day)
+  expect strip.days.filter(cell => cell.span.has(change)).map(cell => day_text(cell.day))
+    == ["Friday 8 Jan"]
 }

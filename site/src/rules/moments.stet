@@ -15,8 +15,11 @@ pub type MinuteOfDay = Int where 0 <= it < minutes_per_day
 
 pub data LocalTime { day: Day, minute: MinuteOfDay }
 
-// How many minutes a clock is ahead of UTC. No clock on Earth is more than 14 hours from it.
-pub type Offset = Int where -840 <= it <= 840
+// No clock on Earth is more than 14 hours from UTC.
+pub const max_offset = 840
+
+// How many minutes a clock is ahead of UTC.
+pub type Offset = Int where -max_offset <= it <= max_offset
 
 // A stretch of time, which includes `from` and stops short of `until`.
 pub data Span { from: Instant, until: Instant }
