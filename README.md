@@ -87,8 +87,9 @@ tested too:
   be today, and "next Friday" is the first one after today. A date with no year is its next
   occurrence. A week starts on Monday.
 - A count of working days leaves out its starting day, and keeps the time on the clock, even outside
-  working hours. If a phrase names two places, the days are counted in the one that's next to
-  "working days", or else in the one that it starts from.
+  working hours. If a phrase names two places, each count is made in the one that's next to its
+  "working days", as in "2 Honolulu working days" or "2 working days in Honolulu", or else in the one
+  that the phrase starts from.
 - Days and weeks keep the time on the clock. Hours and minutes are time that passes.
 - A day with no time is the whole day. Morning, afternoon and evening start at 6:00, 12:00 and
   18:00. Such a stretch grows or shrinks with a clock change, and is flagged only if it vanishes.

@@ -76,8 +76,8 @@ fn follow(phrase: Phrase, edit position: Position) -> Outcome {
 
 // Working days follow the place that's named, even if it's only named as where to show the answer.
 fn place_of(move: Move, phrase: Phrase) -> Place? {
-  names_no_other = phrase.place is none and phrase.moves.all(other => other.place is none)
-  if move.unit == :working_days and names_no_other { phrase.shown_in } else { move.place }
+  if move.unit != :working_days { return move.place }
+  move.place else phrase.first_place() else phrase.shown_in
 }
 
 fn day_meant(words: DayWords, today: Day) -> Day {

@@ -37,6 +37,14 @@ test "working days can be counted in one place from a time in another" {
     == "Honolulu: Sunday 17 Jan, 13:00"
 }
 
+test "a count with no place of its own is made where the phrase starts, wherever it has been" {
+  // Monday 18 January is a holiday in Honolulu, and Riyadh doesn't work on Fridays.
+  expect ask("16 Jan noon in Apia + 1 hour in Honolulu + 1 working day")
+    == "Apia: Monday 18 Jan, 13:00"
+  expect ask("13 Jan 20:00 in Apia + 1 Riyadh working day + 1 working day")
+    == "Apia: Friday 15 Jan, 20:00"
+}
+
 test "a single day needs no number" {
   expect ask("the day after tomorrow") == "Apia: Sunday 10 Jan"
   expect ask("next working day after 15 Jan in Honolulu") == "Honolulu: Tuesday 19 Jan"
