@@ -7,6 +7,7 @@ import ../rules/dates { first_year, is_in_range, last_year }
 import ../rules/moments { Day, Instant, LocalTime, Span, local_time, minute_at, minutes_per_day }
 import ../rules/office { Office }
 import ./answer { Answer, Outcome, Reason, Unanswerable, unanswerable }
+import ./meaning { Spot, told }
 import ./wording { change_text, day_text, local_text, offset_text, span_text, time_text }
 
 // Which of a repeated time's two instants the person meant.
@@ -25,6 +26,11 @@ pub type Position {
   choices: List<Choice>,
   visited: List<Place>,
   pub reasons: List<Reason> = [],
+}
+
+// The claims below say that each method takes the same step as a Spot does.
+pub spec fn Position.spot(self) -> Spot {
+  Spot { place: @place, day: @local_day, time: @time, instant: @known_instant, choices: @choices }
 }
 
 pub fn Position.new(
@@ -98,6 +104,9 @@ pub fn Position.answer(self, take outcome: Outcome) -> Answer {
 }
 
 pub fn Position.set_day(edit self, day: Day) {
+  spec meant = (old self).spot().on_day(day)
+  claim if succeeds { meant == @spot() } else { meant fails :refused }
+
   check_range(day)
   if day != @local_day { @known_instant = none }
   @local_day = day
@@ -110,6 +119,9 @@ pub fn Position.set_time(edit self, time: TimeWords) {
 
 // `how` begins the sentence that explains it.
 pub fn Position.set_instant(edit self, minutes: Int, how: Str) {
+  spec meant = (old self).spot().at_instant(old @offices, minutes)
+  claim if succeeds { meant == @spot() } else { meant fails :refused }
+
   instant = Instant.of(minutes) else fail out_of_range()
   office = @offices[@place]
   local = office.clock.local(instant)
@@ -122,6 +134,11 @@ pub fn Position.set_instant(edit self, minutes: Int, how: Str) {
 }
 
 pub fn Position.go_to(edit self, place: Place) {
+  spec meant = (old self).spot().seen_from(old @offices, place)
+  claim if succeeds { meant == @spot() }
+  claim if fails Flagged(flagged) { meant fails stop and stop == told(@place, flagged.outcome) }
+  claim if fails Unanswerable(_) { meant fails :refused }
+
   if place == @place { return }
   instant = @instant()
   @place = place
@@ -133,6 +150,11 @@ pub fn Position.go_to(edit self, place: Place) {
 pub fn Position.confirm(edit self) { _ = @instant() }
 
 pub fn Position.instant(edit self) -> Instant {
+  spec meant = (old self).spot().settled(old @offices)
+  claim if succeeds { meant == @spot() and @known_instant == result }
+  claim if fails Flagged(flagged) { meant fails stop and stop == told(@place, flagged.outcome) }
+  claim if fails Unanswerable(_) { meant fails :refused }
+
   if @known_instant is some(known) { return known }
   office = @offices[@place]
   local = local_time(@local_day * minutes_per_day + @minutes_from_midnight(), 0)
@@ -160,6 +182,9 @@ pub fn Position.instant(edit self) -> Instant {
 }
 
 fn Position.minutes_from_midnight(edit self) -> Int {
+  spec meant = (old self).spot().minute(old @offices)
+  claim if succeeds { meant == result } else { meant fails :refused }
+
   if @time is :at(minute) { return minute }
   if @time is :during(_) {
     fail unanswerable("This needs a time of day, such as noon or 9:00.")
@@ -186,8 +211,13 @@ fn Position.minutes_from_midnight(edit self) -> Int {
 }
 
 fn Position.note_change(edit self, local: LocalTime) -> ClockChange {
+  proved require every t: Instant { not @office().clock.shows_only_at(t, local) }
+  claim @office().clock.makes(result) and result.jumps_over(local)
+
   office = @offices[@place]
-  change = office.clock.change_over(local) else panic("only a change skips or repeats a time")
+  found = office.clock.change_over(local)
+  prove found is not none  // So the panic below can't happen.
+  change = found else panic("only a change skips or repeats a time")
   @note(
     "Around {local_text(local)}, {office.name}’s clocks go {change_text(change)}.",
     office.clock.lines_during(Span { from: change.at - 1, until: change.at + 1 }),
@@ -196,6 +226,11 @@ fn Position.note_change(edit self, local: LocalTime) -> ClockChange {
 }
 
 pub fn Position.outcome(edit self) -> Outcome {
+  spec meant = (old self).spot().meaning(old @offices)
+  claim if succeeds { meant == told(@place, result) }
+  claim if fails Flagged(flagged) { meant fails stop and stop == told(@place, flagged.outcome) }
+  claim if fails Unanswerable(_) { meant fails :refused }
+
   if @time is :during(part) { @part_of_day(copy part) } else { :moment(@instant()) }
 }
 

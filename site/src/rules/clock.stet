@@ -167,8 +167,11 @@ fn WallClock.offsets(self) -> List<Offset> {
   offsets
 }
 
+// What the clock shows, in minutes since it showed the start of 1970.
+pub spec fn WallClock.reading(self, instant: Instant) -> Int { instant + @offset_at(instant) }
+
 pub spec fn WallClock.shows(self, instant: Instant, time: LocalTime) -> Bool {
-  instant + @offset_at(instant) == time.day * minutes_per_day + time.minute
+  @reading(instant) == time.day * minutes_per_day + time.minute
 }
 
 pub spec fn WallClock.shows_only_at(self, instant: Instant, time: LocalTime) -> Bool {
@@ -178,7 +181,7 @@ pub spec fn WallClock.shows_only_at(self, instant: Instant, time: LocalTime) -> 
 }
 
 pub spec fn WallClock.shows_part(self, instant: Instant, day: Int, from: Int, until: Int) -> Bool {
-  from <= instant + @offset_at(instant) - day * minutes_per_day < until
+  from <= @reading(instant) - day * minutes_per_day < until
 }
 
 pub spec fn WallClock.changes_at(self, instant: Instant) -> Bool {

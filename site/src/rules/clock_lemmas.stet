@@ -3,7 +3,7 @@ part of clock
 
 // How many minutes the clock is past the time, which is negative until it gets there.
 spec fn minutes_past(clock: WallClock, time: LocalTime, instant: Instant) -> Int {
-  instant + clock.offset_at(instant) - (time.day * minutes_per_day + time.minute)
+  clock.reading(instant) - (time.day * minutes_per_day + time.minute)
 }
 
 spec fn never_jumps(clock: WallClock, time: LocalTime, from: Instant, to: Instant) -> Bool {
