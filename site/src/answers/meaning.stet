@@ -1,13 +1,15 @@
 // What a phrase means, with none of the working. This is only for claims and is never run, so it
 // looks up a time or a day by trying every one. Keep it apart from the code that it checks.
-import ../reading/phrases { DayPart, TimeWords }
+import ../reading/phrases { Move, Phrase, TimeWords }
 import ../reading/places { Place }
+import ../rules/calendar { Calendar }
 import ../rules/clock { WallClock }
 import ../rules/dates { first_day, last_day, weekday_of }
 import ../rules/moments { Day, Instant, Span, max_offset, minutes_per_day }
 import ../rules/office { Office }
-import ./answer { Outcome }
+import ./answer { Answer, Outcome }
 import ./positions { Choice }
+import ./walk { Context, day_meant }
 
 // Where a phrase has got to. It has an instant once that's beyond doubt, and `choices` has each
 // "(earlier)" or "(later)" that's still to be used.
@@ -132,4 +134,135 @@ pub spec fn Spot.meaning(self, offices: [Office]) -> Meaning fails Meaning {
     else return :skipped(@place, midnight + part.from)
   span = Span { from: first, until: Instant.of(last + 1) else fail :refused }
   if part == :whole { :whole_day(@place, span) } else { :stretch(@place, span) }
+}
+
+// The day that's so many working days from `start`, unless the notepad's years run out first.
+pub spec fn nth_working_day(calendar: Calendar, start: Day, move: Move) -> Day? {
+  opaque
+
+  claim if result is some(day) {
+    calendar.is_nth_working_day(day, start, move.count, move.direction)
+  }
+
+  claim if result is none {
+    every day: Day {
+      not calendar.is_nth_working_day(day, start, move.count, move.direction)
+    }
+  }
+
+  for day in first_day..last_day + 1 {
+    invariant every tried in first_day..day {
+      not calendar.is_nth_working_day(tried, start, move.count, move.direction)
+    }
+
+    if calendar.is_nth_working_day(day, start, move.count, move.direction) { return day }
+  }
+
+  none
+}
+
+// Makes a move where the spot is.
+pub spec fn Spot.moved(self, offices: [Office], move: Move) -> Spot fails Meaning {
+  amount = if move.direction == :forward { move.count } else { -move.count }
+  match move.unit {
+    :minutes => {
+      here = @settled(offices)
+      here.at_instant(offices, (here.instant else never) + amount)
+    }
+    :days => @on_day(@day + amount)
+    :working_days => {
+      if not (first_day <= @day <= last_day) { fail :refused }
+      calendar = office_at(offices, @place).calendar
+      @on_day(nth_working_day(calendar, @day, move) else fail :refused)
+    }
+  }
+}
+
+// The place that a phrase starts from, if it names one.
+pub spec fn starting_place(phrase: Phrase) -> Place? {
+  phrase.place else phrase.moves.first_where(move => move.place is not none)?.place
+}
+
+// Working days follow the place that's named beside them, or else the one that the phrase starts
+// from, or else the only other that it can name, which is where its answer is shown.
+pub spec fn counting_place(move: Move, phrase: Phrase) -> Place? {
+  move.place else starting_place(phrase) else phrase.shown_in
+}
+
+// With no place given, the spot stays where it is.
+pub spec fn Spot.taken_to(self, offices: [Office], place: Place?) -> Spot fails Meaning {
+  @seen_from(offices, place else @place)
+}
+
+pub spec fn Spot.after(self, offices: [Office], move: Move, phrase: Phrase) -> Spot fails Meaning {
+  place = if move.unit == :working_days { counting_place(move, phrase) } else { move.place }
+  @taken_to(offices, place).moved(offices, move)
+}
+
+// What the phrase means, if this is where it has got to after `done` of its moves.
+pub spec fn Spot.carried_on(self, offices: [Office], phrase: Phrase, done: Size) -> Meaning {
+  decreases phrase.moves.size - done
+
+  if done >= phrase.moves.size {
+    return @taken_to(offices, phrase.shown_in).meaning(offices) catch stop { stop }
+  }
+
+  next = @after(offices, phrase.moves[done], phrase) catch stop { return stop }
+  next.carried_on(offices, phrase, done + 1)
+}
+
+// Goes to the place, day and time that the phrase has written in it.
+pub spec fn Spot.as_written(self, offices: [Office], phrase: Phrase) -> Spot fails Meaning {
+  here = @taken_to(offices, starting_place(phrase))
+  words = phrase.day else return if phrase.time is some(time) { here.at_time(time) } else { here }
+  day = day_meant(words, here.day) catch _ { fail :refused }
+  there = here.at_time(phrase.time else :during(:whole)).on_day(day)
+  if phrase.time is some(:at(_)) and phrase.moves.size > 0 { there.settled(offices) } else { there }
+}
+
+pub spec fn Spot.through(self, offices: [Office], phrase: Phrase) -> Meaning {
+  written = @as_written(offices, phrase) catch stop { return stop }
+  written.carried_on(offices, phrase, 0)
+}
+
+pub spec fn spot_at(offices: [Office], place: Place, instant: Instant, choices: [Choice]) -> Spot
+    fails Meaning {
+  local = office_at(offices, place).clock.local(instant)
+  Spot { place, day: local.day, time: :at(local.minute), instant, choices }
+}
+
+// Where "that" starts from. An answer that's in doubt, or has no one time, gives it no start.
+pub spec fn spot_of(offices: [Office], above: Meaning, choices: [Choice]) -> Spot fails Meaning {
+  match above {
+    :moment(place, instant) => spot_at(offices, place, instant, choices)
+    :stretch(place, span) => spot_at(offices, place, span.from, choices)
+    :whole_day(place, span) => spot_at(offices, place, span.from, choices).at_time(:during(:whole))
+    else => fail :refused
+  }
+}
+
+pub spec fn said(answer: Answer) -> Meaning { told(answer.place, answer.outcome) }
+
+pub spec fn starting_spot(
+  phrase: Phrase,
+  choices: [Choice],
+  context: Context,
+  usual_place: Place,
+) -> Spot fails Meaning {
+  if phrase.origin == :that {
+    return spot_of(context.offices, said(context.above else fail :refused), choices)
+  }
+
+  spot_at(context.offices, starting_place(phrase) else usual_place, context.now, choices)
+}
+
+pub spec fn meaning_of(
+  phrase: Phrase,
+  choices: [Choice],
+  context: Context,
+  usual_place: Place,
+) -> Meaning {
+  start = starting_spot(phrase, choices, context, usual_place) catch stop { return stop }
+  if phrase == Phrase { origin: :that } and context.above is some(above) { return said(above) }
+  start.through(context.offices, phrase)
 }

@@ -7,7 +7,7 @@ import ../rules/dates { first_year, is_in_range, last_year }
 import ../rules/moments { Day, Instant, LocalTime, Span, local_time, minute_at, minutes_per_day }
 import ../rules/office { Office }
 import ./answer { Answer, Outcome, Reason, Unanswerable, unanswerable }
-import ./meaning { Spot, told }
+import ./meaning { Spot, spot_at, spot_of, told }
 import ./wording { change_text, day_text, local_text, offset_text, span_text, time_text }
 
 // Which of a repeated time's two instants the person meant.
@@ -16,8 +16,8 @@ pub type Choice = earlier | later
 pub data Flagged { outcome: Outcome }
 
 pub type Position {
-  offices: [Office],
-  place: Place,
+  pub readonly offices: [Office],
+  pub readonly place: Place,
   local_day: Day,
   time: TimeWords,
   // This is only worked out when it's needed, since "closing, next working day" makes sense even

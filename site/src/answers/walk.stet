@@ -4,7 +4,8 @@ import ../reading/places { Place, home }
 import ../rules/dates { date_of, monday_of, on_or_after, weekday_of }
 import ../rules/moments { Day, Instant, minute_at }
 import ../rules/office { Office }
-import ./answer { Answer, Outcome, holiday_reasons, unanswerable }
+import ./answer { Answer, Outcome, Unanswerable, holiday_reasons, unanswerable }
+import ./meaning { meaning_of, said, starting_spot, told }
 import ./positions { Choice, Flagged, Position, check_range, out_of_range }
 import ./wording { day_text, duration_text, list_text, local_text, long_day_text }
 
@@ -18,6 +19,9 @@ pub fn answer_phrase(
   context: Context,
   usual_place: Place = home,
 ) -> Answer {
+  claim meaning_of(phrase, choices, context, usual_place)
+    == if succeeds { said(result) } else { :refused }
+
   var position = starting_position(phrase, choices, context, usual_place)
   if phrase == Phrase { origin: :that } and context.above is some(above) {
     return position.answer(above.outcome)
@@ -33,6 +37,10 @@ fn starting_position(
   context: Context,
   usual_place: Place,
 ) -> Position {
+  spec meant = starting_spot(phrase, choices, context, usual_place)
+  claim if succeeds { meant == result.spot() } else { meant fails :refused }
+  claim if succeeds { identical(result.offices, context.offices) }
+
   if phrase.origin == :that {
     above = context.above else fail unanswerable("“That” needs an answer on the line above.")
     return Position.of_answer(above, context.offices, choices)
@@ -50,6 +58,31 @@ fn starting_position(
 }
 
 fn follow(phrase: Phrase, edit position: Position) -> Outcome {
+  spec meant = (old position).spot().through(old position.offices, phrase)
+  claim if succeeds { meant == told(position.place, result) }
+  claim if fails Flagged(flagged) { meant == told(position.place, flagged.outcome) }
+  claim if fails Unanswerable(_) { meant == :refused }
+
+  go_to_written(phrase, edit position)
+  for done, move in phrase.moves {
+    invariant position.spot().carried_on(position.offices, phrase, done) == meant
+
+    make_move(move, phrase, edit position)
+  }
+
+  if phrase.shown_in is some(place) { position.go_to(place) }
+  position.outcome()
+}
+
+fn go_to_written(phrase: Phrase, edit position: Position) {
+  spec meant = (old position).spot().as_written(old position.offices, phrase)
+  claim if succeeds { meant == position.spot() }
+  claim if fails Flagged(flagged) {
+    meant fails stop and stop == told(position.place, flagged.outcome)
+  }
+
+  claim if fails Unanswerable(_) { meant fails :refused }
+
   if phrase.first_place() is some(place) { position.go_to(place) }
   if phrase.day is some(words) {
     position.set_time(phrase.time else :during(:whole))
@@ -60,18 +93,23 @@ fn follow(phrase: Phrase, edit position: Position) -> Outcome {
   } else if phrase.time is some(time) {
     position.set_time(time)
   }
+}
 
-  for move in phrase.moves {
-    if place_of(move, phrase) is some(place) { position.go_to(place) }
-    match move.unit {
-      :minutes => move_minutes(move, edit position)
-      :days => move_days(move, edit position)
-      :working_days => move_working_days(move, edit position)
-    }
+fn make_move(move: Move, phrase: Phrase, edit position: Position) {
+  spec meant = (old position).spot().after(old position.offices, move, phrase)
+  claim if succeeds { meant == position.spot() }
+  claim if fails Flagged(flagged) {
+    meant fails stop and stop == told(position.place, flagged.outcome)
   }
 
-  if phrase.shown_in is some(place) { position.go_to(place) }
-  position.outcome()
+  claim if fails Unanswerable(_) { meant fails :refused }
+
+  if place_of(move, phrase) is some(place) { position.go_to(place) }
+  match move.unit {
+    :minutes => move_minutes(move, edit position)
+    :days => move_days(move, edit position)
+    :working_days => move_working_days(move, edit position)
+  }
 }
 
 // Working days follow the place that's named, even if it's only named as where to show the answer.
@@ -80,7 +118,7 @@ fn place_of(move: Move, phrase: Phrase) -> Place? {
   move.place else phrase.first_place() else phrase.shown_in
 }
 
-fn day_meant(words: DayWords, today: Day) -> Day {
+pub fn day_meant(words: DayWords, today: Day) -> Day {
   match words {
     :from_today(days) => today + days
     :coming(weekday) => on_or_after(today, weekday)
@@ -107,6 +145,15 @@ fn way_of(move: Move) -> Str {
 
 // Hours and minutes are time that passes, whatever the clock does meanwhile.
 fn move_minutes(move: Move, edit position: Position) {
+  proved require move.unit == :minutes
+  spec meant = (old position).spot().moved(old position.offices, move)
+  claim if succeeds { meant == position.spot() }
+  claim if fails Flagged(flagged) {
+    meant fails stop and stop == told(position.place, flagged.outcome)
+  }
+
+  claim if fails Unanswerable(_) { meant fails :refused }
+
   position.set_instant(
     position.instant() + move.count * move.direction.sign,
     "{duration_text(move.count)} {way_of(move)}",
@@ -115,6 +162,10 @@ fn move_minutes(move: Move, edit position: Position) {
 
 // Days keep the time on the clock, however long they last.
 fn move_days(move: Move, edit position: Position) {
+  proved require move.unit == :days
+  spec meant = (old position).spot().moved(old position.offices, move)
+  claim if succeeds { meant == position.spot() } else { meant fails :refused }
+
   position.set_day(position.day() + move.count * move.direction.sign)
   position.note(
     "{move.count.with_noun("day", "days")} {way_of(move)} is {day_text(position.day())}.",
@@ -126,6 +177,10 @@ fn move_days(move: Move, edit position: Position) {
 const most_days_listed = 5
 
 fn move_working_days(move: Move, edit position: Position) {
+  proved require move.unit == :working_days
+  spec meant = (old position).spot().moved(old position.offices, move)
+  claim if succeeds { meant == position.spot() } else { meant fails :refused }
+
   office = position.office_with_hours()
   calendar = office.calendar
   start = position.day()

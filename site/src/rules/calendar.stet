@@ -68,13 +68,20 @@ pub table Direction | sign: Int {
 // none if the notepad's years run out first.
 pub fn Calendar.count_working_days(self, start: Day, count: Int, direction: Direction) -> Day? {
   require count > 0 and is_in_range(start)
-  claim if result is some(day) {
-    is_in_range(day) and @is_working_day(day) and @worked_on_way(start, day, direction) == count
-  }
+  claim if result is some(day) { @is_nth_working_day(day, start, count, direction) }
 
   claim if result is none {
     @worked_on_way(start, if direction == :forward { last_day } else { first_day }, direction)
       < count
+  }
+
+  // No other day could be the answer.
+  claim every day: Day {
+    if @is_nth_working_day(day, start, count, direction) { result == day }
+  } by {
+    end = result else if direction == :forward { last_day } else { first_day }
+    count_grows(self, start, day, end, direction)
+    count_grows(self, start, end, day, direction)
   }
 
   // A deadline never lands on a holiday, or on a day of the week when nobody's in.
@@ -95,6 +102,16 @@ pub fn Calendar.count_working_days(self, start: Day, count: Int, direction: Dire
   none
 }
 
+pub spec fn Calendar.is_nth_working_day(
+  self,
+  day: Day,
+  start: Day,
+  count: Int,
+  direction: Direction,
+) -> Bool {
+  is_in_range(day) and @is_working_day(day) and @worked_on_way(start, day, direction) == count
+}
+
 // How many working days are met on the way from `start` to `end`, including `end`.
 spec fn Calendar.worked_on_way(self, start: Day, end: Day, direction: Direction) -> Int {
   match direction {
@@ -104,3 +121,28 @@ spec fn Calendar.worked_on_way(self, start: Day, end: Day, direction: Direction)
 }
 
 spec fn is_day(number: Int) -> Bool { first_day <= number <= last_day }
+
+// The count never falls on the way, and rises at each working day.
+proof fn count_grows(calendar: Calendar, start: Day, near: Day, far: Day, direction: Direction) {
+  require is_day(start) and is_day(near) and is_day(far)
+
+  spec to_near = calendar.worked_on_way(start, near, direction)
+  spec to_far = calendar.worked_on_way(start, far, direction)
+  spec distance = if direction == :forward { far - near } else { near - far }
+
+  decreases distance.abs()
+
+  claim if distance > 0 {
+    to_near <= to_far and if calendar.is_working_day(far) and to_far > 0 { to_near < to_far }
+  }
+
+  if distance > 1 {
+    count_grows(
+      calendar,
+      start,
+      near,
+      if direction == :forward { far - 1 } else { far + 1 },
+      direction,
+    )
+  }
+}
