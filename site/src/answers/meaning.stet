@@ -11,6 +11,8 @@ import ./answer { Answer, Outcome }
 import ./positions { Choice }
 import ./walk { Context, day_meant }
 
+part promises
+
 // Where a phrase has got to. It has an instant once that's beyond doubt, and `choices` has each
 // "(earlier)" or "(later)" that's still to be used.
 pub data Spot { place: Place, day: Day, time: TimeWords, instant: Instant?, choices: List<Choice> }
