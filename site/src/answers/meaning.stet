@@ -12,6 +12,7 @@ import ./positions { Choice }
 import ./walk { Context, day_meant }
 
 part promises
+part promise_lemmas
 
 // Where a phrase has got to. It has an instant once that's beyond doubt, and `choices` has each
 // "(earlier)" or "(later)" that's still to be used.

@@ -7,6 +7,7 @@ import ../reading/phrases { DayWords }
 import ../reading/places { home }
 import ../reading/times { ClockTime }
 import ../rules/dates { DateRule, date_of, is_in_range }
+import ../rules/moments { LocalTime }
 
 // Converting the line above never changes its minute, and never flags it, even in a repeated hour.
 // So converting it there and back again returns the same minute.
@@ -102,5 +103,151 @@ pub proof fn typed_time_is_flagged(
           and flagged == reading
       }
     }
+  }
+}
+
+// Adding "to" and a place keeps an answer's minute, and keeps its flag. The phrase has to name a
+// place already, or that one would become the place whose working days are counted.
+pub proof fn converting_changes_nothing(
+  phrase: Phrase,
+  choices: [Choice],
+  context: Context,
+  to: Place,
+) {
+  require phrase.shown_in is none and starting_place(phrase) is not none and has_time_of_day(phrase)
+
+  spec plain = meaning_of(phrase, choices, context, home)
+  spec converted = meaning_of(Phrase { ..phrase, shown_in: to }, choices, context, home)
+  claim is_conversion(context.offices, plain, converted, to)
+
+  if written_spot(phrase, choices, context) returns spot {
+    converts_from(spot, context.offices, phrase, 0, to)
+  }
+}
+
+spec fn has_time_of_day(phrase: Phrase) -> Bool {
+  match phrase.time {
+    some(time) => time is not :during(_)
+    none => phrase.day is none and phrase.origin != :that
+  }
+}
+
+spec fn is_conversion(offices: [Office], plain: Meaning, converted: Meaning, to: Place) -> Bool {
+  :moment(_, instant) = plain else return converted == plain
+  if to < offices.size and is_in_range(offices[to].clock.local(instant).day) {
+    converted == :moment(to, instant)
+  } else {
+    converted == :moment(to, instant) or converted == :refused
+  }
+}
+
+// A move of days or working days never lands on a repeated time unflagged, unless the line chooses.
+pub proof fn landing_is_not_guessed(phrase: Phrase, context: Context) {
+  require ends_by_moving_days(phrase)
+  claim is_beyond_doubt(context.offices, meaning_of(phrase, [], context, home))
+
+  if written_spot(phrase, [], context) returns spot { lands_from(spot, context.offices, phrase, 0) }
+}
+
+spec fn ends_by_moving_days(phrase: Phrase) -> Bool {
+  phrase.moves.last() is some(move)
+    and move.unit != :minutes
+    and move.count > 0
+    and phrase.shown_in is none
+}
+
+spec fn is_beyond_doubt(offices: [Office], meaning: Meaning) -> Bool {
+  :moment(place, instant) = meaning else return true
+  place < offices.size and every t: Instant {
+    if offices[place].clock.reading(t) == offices[place].clock.reading(instant) { t == instant }
+  }
+}
+
+// No other office's hours or holidays can change the answer to a phrase that names one place.
+// "Opening" and "closing" are left out, since "closing to Honolulu" does mean home's.
+pub proof fn other_calendars_dont_matter(
+  phrase: Phrase,
+  choices: [Choice],
+  context: Context,
+  edited: Context,
+  place: Place,
+) {
+  require names_only(phrase, place) and phrase.time is not some(:opening | :closing)
+  require edited.now == context.now and identical(edited.above, context.above)
+  require agree_for(place, context.offices, edited.offices)
+  claim meaning_of(phrase, choices, context, home) == meaning_of(phrase, choices, edited, home)
+
+  if starting_spot(phrase, choices, context, home) returns start {
+    prove starting_spot(phrase, choices, edited, home) == start
+    agree_through(start, context.offices, edited.offices, phrase, place)
+  }
+}
+
+// Whether a phrase names this place, in whichever position, and no other.
+spec fn names_only(phrase: Phrase, place: Place) -> Bool {
+  (phrase.place == place
+      or phrase.shown_in == place
+      or any move in phrase.moves { move.place == place })
+    and (phrase.place else place) == place
+    and (phrase.shown_in else place) == place
+    and every move in phrase.moves { (move.place else place) == place }
+}
+
+// The offices have the same clocks, and this one has the same calendar.
+spec fn agree_for(place: Place, offices: [Office], edited: [Office]) -> Bool {
+  place < offices.size
+    and offices.size == edited.size
+    and identical(offices[place].calendar, edited[place].calendar)
+    and every i in 0..offices.size { identical(offices[i].clock, edited[i].clock) }
+}
+
+// So many working days from a date and time in a place is on that place's nth working day, at the
+// same time on its clock. So it's never one of its holidays or weekly days off.
+pub proof fn deadline_is_a_working_day(
+  phrase: Phrase,
+  choices: [Choice],
+  context: Context,
+  place: Place,
+  start: LocalTime,
+) {
+  require place < context.offices.size and is_in_range(start.day)
+  require names_only(phrase, place) and starting_place(phrase) == place and phrase.origin is none
+  require phrase.day == date_words(start.day) and phrase.time == :at(start.minute)
+  require phrase.moves is [only] and only.unit == :working_days and only.count > 0
+
+  spec meaning = meaning_of(phrase, choices, context, home)
+  claim is_deadline(context.offices[place], place, start, phrase.moves[0], meaning)
+
+  prove counting_place(phrase.moves[0], phrase) == place
+  prove day_meant(date_words(start.day), context.offices[place].clock.local(context.now).day)
+    == start.day
+  if written_spot(phrase, choices, context) returns spot {
+    prove spot.place == place and spot.day == start.day and spot.time == :at(start.minute)
+    prove meaning == spot.carried_on(context.offices, phrase, 0)
+    counts_from(spot, context.offices, phrase, start)
+  } else {
+    prove meaning is :skipped(_, _) | :repeated(_, _, _, _)
+  }
+}
+
+spec fn is_deadline(
+  office: Office,
+  place: Place,
+  start: LocalTime,
+  move: Move,
+  meaning: Meaning,
+) -> Bool {
+  match meaning {
+    :moment(told_in, instant) => {
+      end = office.clock.local(instant)
+      told_in == place
+        and end.minute == start.minute
+        and office.calendar.is_nth_working_day(end.day, start.day, move.count, move.direction)
+    }
+    :skipped(_, _) | :repeated(_, _, _, _) => true
+    :refused => every day: Day {
+      not office.calendar.is_nth_working_day(day, start.day, move.count, move.direction)
+    }
+    else => false
   }
 }

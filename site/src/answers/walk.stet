@@ -119,6 +119,20 @@ fn place_of(move: Move, phrase: Phrase) -> Place? {
 }
 
 pub fn day_meant(words: DayWords, today: Day) -> Day {
+  claim if words is not :date(_, _) { succeeds }
+  claim if succeeds {
+    match words {
+      :from_today(days) => result == today + days
+      :coming(weekday) => weekday_of(result) == weekday and today <= result < today + 7
+      :next(weekday) => weekday_of(result) == weekday and today < result <= today + 7
+      :last(weekday) => weekday_of(result) == weekday and today - 7 <= result < today
+      :in_week(weekday, weeks) =>
+        result == today - Int(weekday_of(today)) + 7 * weeks + Int(weekday)
+      :date(date, weekday) => (weekday is none or weekday == weekday_of(result))
+        and (date.year is not none or result >= today)
+    }
+  }
+
   match words {
     :from_today(days) => today + days
     :coming(weekday) => on_or_after(today, weekday)
