@@ -1,12 +1,13 @@
 // Answers each line of the notepad's questions.
-import ../reading/phrases { read_phrase, reword_as_conversion }
-import ../reading/places { Places }
-import ../reading/reader { Reader, Unreadable, unreadable }
-import ../reading/sharing { read_sharing }
+import ../reading/phrases { Phrase, read_phrase, reword_as_conversion }
+import ../reading/places { Places, home }
+import ../reading/reader { Reader, unreadable }
+import ../reading/sharing { Sharing, read_sharing }
 import ../reading/statements { read_statement }
 import ../rules/moments { Instant }
 import ../rules/office { Office }
-import ./answer { Answer, Unanswerable, unanswerable }
+import ./answer { Answer }
+import ./meaning { meaning_of, said }
 import ./meetings { answer_sharing }
 import ./positions { Choice }
 import ./walk { Context, answer_phrase }
@@ -19,16 +20,22 @@ pub fn Reply.answer(self) -> Answer? {
 
 // There's one reply for each line, including the empty one after a last line break.
 pub fn reply_to_all(text: Str, offices: [Office], now: Instant) -> List<Reply> {
+  spec typed = text.split('\n').list()
+  claim result.size == typed.size
+  claim every i in 0..typed.size {
+    result[i].fits(typed[i], Context { offices, now, above: answer_above(result[..i]) })
+  }
+
   places = Places(offices)
   var replies = List<Reply>(), context = Context { offices, now }
-  for line in text.split('\n') {
-    reply = reply_to(line, places, context) catch e {
-      match e {
-        Unreadable(mistake) => Reply.refused(mistake.message)
-        Unanswerable(mistake) => Reply.refused(mistake.message)
-      }
+  for done, line in text.split('\n').list() {
+    invariant replies.size == done
+      and identical(context, Context { offices, now, above: answer_above(replies) })
+    invariant every i in 0..done {
+      replies[i].fits(typed[i], Context { offices, now, above: answer_above(replies[..i]) })
     }
 
+    reply = reply_to(line, places, context)
     if reply != :blank { context.above = reply.answer() }
     replies.push(reply)
   }
@@ -36,20 +43,58 @@ pub fn reply_to_all(text: Str, offices: [Office], now: Instant) -> List<Reply> {
   replies
 }
 
+// "That" passes over blank lines, but not over one that was refused.
+spec fn answer_above(replies: [Reply]) -> Answer? {
+  match try replies.last() {
+    :blank => answer_above(replies[..replies.size - 1])
+    :refused(_) => none
+    :answered(answer) => answer
+  }
+}
+
+// If the line reads as a phrase, the reply says what that phrase means, be it a flag or a refusal.
+spec fn Reply.fits(self, line: Str, context: Context) -> Bool {
+  opaque
+  if read_question(line, Places(context.offices)) returns some(:phrase(phrase, choices)) {
+    meaning = meaning_of(phrase, choices, context, home)
+    match self {
+      :blank => false
+      :refused(_) => meaning == :refused
+      :answered(answer) => meaning == said(answer)
+    }
+  }
+}
+
 fn reply_to(line: Str, places: Places, context: Context) -> Reply {
+  proved require places == Places(context.offices)
+  claim result.fits(line, context)
+
+  question = read_question(line, places) catch e { return :refused(e.message) }
+  match question {
+    none => Reply.blank
+    some(:phrase(phrase, choices)) => :answered(answer_phrase(phrase, choices, context))
+    some(:sharing(sharing, choices)) => :answered(answer_sharing(sharing, choices, context))
+  } catch e {
+    :refused(e.message)
+  }
+}
+
+type Question =
+  | phrase(phrase: Phrase, choices: List<Choice>)
+  | sharing(sharing: Sharing, choices: List<Choice>)
+
+// This is none for a line that's blank, or only a comment.
+fn read_question(line: Str, places: Places) -> Question? {
   var reader = Reader(line, ignored: [",", "?"])
   choices = reader.take_notes().filter_map(note => Choice.from_name(note.lower_ascii()))
-  if reader.is_done() { return :blank }
+  if reader.is_done() { return none }
   if (read_statement(line) catch _ { none }) is not none {
     fail unreadable("This line describes an office, so it belongs at the top.")
   }
 
-  if context.offices.is_empty() { fail unanswerable("Add an office at the top first.") }
+  if places.is_empty() { fail unreadable("Add an office at the top first.") }
 
   reword_as_conversion(edit reader, places)
-  if read_sharing(edit reader, places) is some(sharing) {
-    return :answered(answer_sharing(sharing, choices, context))
-  }
-
-  :answered(answer_phrase(read_phrase(edit reader, places), choices, context))
+  if read_sharing(edit reader, places) is some(sharing) { return :sharing(sharing, choices) }
+  :phrase(read_phrase(edit reader, places), choices)
 }

@@ -14,6 +14,8 @@ pub fn Places.new(offices: [Office]) -> Places {
   Places { keys: offices.map(office => place_key(office.name)) }
 }
 
+pub fn Places.is_empty(self) -> Bool { @keys.is_empty() }
+
 // Takes the longest name that fits, so that "Auckland Airport" isn't read as "Auckland".
 pub fn Places.eat(self, edit reader: Reader) -> Place? {
   start = reader.position
