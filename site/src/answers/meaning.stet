@@ -1,6 +1,6 @@
 // What a phrase means, with none of the working. This is only for claims and is never run, so it
 // looks up a time or a day by trying every one. Keep it apart from the code that it checks.
-import ../reading/phrases { Move, Phrase, TimeWords }
+import ../reading/phrases { DayWords, Move, Phrase, TimeWords }
 import ../reading/places { Place }
 import ../rules/calendar { Calendar }
 import ../rules/clock { WallClock }
@@ -9,7 +9,7 @@ import ../rules/moments { Day, Instant, Span, max_offset, minutes_per_day }
 import ../rules/office { Office }
 import ./answer { Answer, Outcome }
 import ./positions { Choice }
-import ./walk { Context, day_meant }
+import ./walk { Context }
 
 part promises
 part promise_lemmas
@@ -214,11 +214,27 @@ pub spec fn Spot.carried_on(self, offices: [Office], phrase: Phrase, done: Size)
   next.carried_on(offices, phrase, done + 1)
 }
 
+pub spec fn day_named(words: DayWords, today: Day) -> Int? {
+  opaque
+  monday = today - Int(weekday_of(today))
+  match words {
+    :from_today(days) => today + days
+    :coming(weekday) => monday + Int(weekday) + if monday + Int(weekday) < today { 7 } else { 0 }
+    :next(weekday) => monday + Int(weekday) + if monday + Int(weekday) <= today { 7 } else { 0 }
+    :last(weekday) => monday + Int(weekday) - if monday + Int(weekday) >= today { 7 } else { 0 }
+    :in_week(weekday, weeks) => monday + 7 * weeks + Int(weekday)
+    :date(date, weekday) => {
+      day = try if date.year is none { date.first_from(today) } else { date.days().first() }
+      if weekday is none or weekday == weekday_of(day) { day } else { none }
+    }
+  }
+}
+
 // Goes to the place, day and time that the phrase has written in it.
 pub spec fn Spot.as_written(self, offices: [Office], phrase: Phrase) -> Spot fails Meaning {
   here = @taken_to(offices, starting_place(phrase))
   words = phrase.day else return if phrase.time is some(time) { here.at_time(time) } else { here }
-  day = day_meant(words, here.day) catch _ { fail :refused }
+  day = day_named(words, here.day) else fail :refused
   there = here.at_time(phrase.time else :during(:whole)).on_day(day)
   if phrase.time is some(:at(_)) and phrase.moves.size > 0 { there.settled(offices) } else { there }
 }

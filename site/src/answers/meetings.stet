@@ -1,12 +1,14 @@
 // Answers a question about shared working hours.
 import ../reading/phrases { Phrase }
 import ../reading/places { Place }
-import ../reading/sharing { Period, Sharing, Wanted }
+import ../reading/sharing { Sharing, Wanted }
 import ../rules/calendar { Calendar }
 import ../rules/moments { Day, Instant, Span, minute_at, minutes_per_day }
 import ../rules/office { Office }
-import ../rules/overlap { first_shared, shared_spans, stay_open }
+import ../rules/overlap { first_shared, shared_spans }
 import ./answer { Answer, Outcome, Reason, holiday_reasons, unanswerable }
+import ./meaning { said }
+import ./meeting_meaning { is_answer_to, is_found, monday_is_a_phrase, period_from, start_meant }
 import ./positions { Choice, check_has_hours, check_range }
 import ./walk { Context, answer_phrase }
 import ./wording { duration_text, list_text, local_text, offset_text }
@@ -16,6 +18,8 @@ const days_searched = 366
 const days_listed = 7
 
 pub fn answer_sharing(sharing: Sharing, choices: [Choice], context: Context) -> Answer {
+  claim is_answer_to(sharing, choices, context, if succeeds { some(result) } else { none })
+
   // However the period is named, the next slot is never one that has already begun.
   claim if succeeds and sharing.wanted is :next(_) and result.outcome is :stretch(slot) {
     slot.from >= context.now
@@ -29,14 +33,14 @@ pub fn answer_sharing(sharing: Sharing, choices: [Choice], context: Context) -> 
 
   place = party.first() else fail unanswerable("No office has working hours yet.")
 
-  start = answer_phrase(phrase_of(sharing.period), choices, context, usual_place: place)
+  start = start_of_period(sharing, choices, context, place)
   if start.is_flagged() { return start }
 
   offices = party.map(member => context.offices[member])
   for office in offices { check_has_hours(office) }
-  period = span_of_period(sharing, start.outcome, offices[0], context.now)
-  window = part_to_search(period, sharing.wanted, context.now)
+  period = span_of_period(sharing, start, offices[0], context.now)
   outcome = search(offices, period, sharing.wanted, context.now)
+  window = part_to_search(period, sharing.wanted, context.now)
   searched = if outcome is :stretch(meeting) {
     Span { ..window, until: meeting.until }
   } else {
@@ -47,18 +51,13 @@ pub fn answer_sharing(sharing: Sharing, choices: [Choice], context: Context) -> 
 
   // A week is found by way of its Monday, which the reader needn't hear about.
   opening = if sharing.period is :week(_) { start.reasons[..1] } else { start.reasons[..] }
-  var reasons: List<Reason> = opening
-  if window.minutes() == 0 {
-    reasons.push(wholly_over(offices, period))
-  } else {
-    if window != period { reasons.push(partly_over(offices[0], context.now)) }
-    reasons += reasons_for(offices, searched, sharing.wanted.minutes())
-  }
-
+  reasons = opening + search_reasons(offices, period, searched, sharing.wanted, context.now)
   Answer { outcome, place, involved: party, reasons }
 }
 
 pub fn places_with_hours(offices: [Office]) -> List<Place> {
+  claim result == range_list(0, offices.size).filter(place => offices[place].has_hours())
+
   var places = List<Place>()
   for place, office in offices {
     if office.has_hours() { places.push(place) }
@@ -67,19 +66,30 @@ pub fn places_with_hours(offices: [Office]) -> List<Place> {
   places
 }
 
-// What says when the period starts.
-fn phrase_of(period: Period) -> Phrase {
-  match period {
+// Answers the words that say when the period starts.
+fn start_of_period(sharing: Sharing, choices: [Choice], context: Context, host: Place) -> Answer {
+  claim start_meant(sharing.period, choices, context, host)
+    == if succeeds { said(result) } else { :refused }
+  claim if succeeds { said(result) != :refused }
+
+  phrase = match sharing.period {
     :ahead => Phrase { origin: :now }
     :week(weeks) => Phrase { day: :in_week(:monday, weeks) }
-    :on(phrase) | :from(phrase) | :after(phrase) => phrase
+    :on(typed) | :from(typed) | :after(typed) => typed
   }
+
+  proof if sharing.period is :week(weeks) { monday_is_a_phrase(weeks, choices, context, host) }
+  answer_phrase(phrase, choices, context, usual_place: host)
 }
 
-fn span_of_period(sharing: Sharing, start: Outcome, host: Office, now: Instant) -> Span {
-  named = start.extent()
+fn span_of_period(sharing: Sharing, start: Answer, host: Office, now: Instant) -> Span {
+  proved require start.outcome is :moment(_) | :whole_day(_) | :stretch(_)
+  claim period_from(sharing, said(start), host.clock, now)
+    == if succeeds { some(result) } else { none }
+
+  named = start.outcome.extent()
   match sharing.period {
-    :on(_) if start is :moment(_) =>
+    :on(_) if start.outcome is :moment(_) =>
       fail unanswerable("Put “with” before an office, or “after” before a time.")
     :on(_) => named
     :ahead | :from(_) => open_ended(named.from, sharing.wanted, now)
@@ -107,17 +117,10 @@ fn part_to_search(period: Span, wanted: Wanted, now: Instant) -> Span {
 }
 
 fn search(offices: [Office], period: Span, wanted: Wanted, now: Instant) -> Outcome {
-  // The next slot is the earliest that can be booked, and is found if there is one.
-  claim if wanted is :next(length) {
-    match result {
-      :stretch(slot) => slot.until == slot.from + length
-        and can_book(offices, period, now, slot.from, length)
-        and every start: Instant {
-          if start < slot.from { not can_book(offices, period, now, start, length) }
-        }
-      :shared([], _) => every start: Instant { not can_book(offices, period, now, start, length) }
-      else => false
-    }
+  claim is_found(offices, period, wanted, now, result)
+  claim if result is :stretch(slot) {
+    period.from <= slot.from < slot.until <= period.until
+      and if wanted is :next(_) { now <= slot.from }
   }
 
   window = part_to_search(period, wanted, now)
@@ -127,17 +130,16 @@ fn search(offices: [Office], period: Span, wanted: Wanted, now: Instant) -> Outc
   :stretch(Span { from, until: from + minutes })
 }
 
-spec fn can_book(
+fn search_reasons(
   offices: [Office],
   period: Span,
+  searched: Span,
+  wanted: Wanted,
   now: Instant,
-  start: Instant,
-  minutes: Int,
-) -> Bool {
-  now <= start
-    and period.from <= start
-    and start + minutes <= period.until
-    and stay_open(offices, start, minutes)
+) -> List<Reason> {
+  if searched.minutes() == 0 { return [wholly_over(offices, period)] }
+  reasons = reasons_for(offices, searched, wanted.minutes())
+  if searched.from == period.from { reasons } else { [partly_over(offices[0], now)] + reasons }
 }
 
 fn partly_over(host: Office, now: Instant) -> Reason {

@@ -3,7 +3,6 @@
 // steps, and only say what must never go wrong.
 part of meaning
 
-import ../reading/phrases { DayWords }
 import ../reading/places { home }
 import ../reading/times { ClockTime }
 import ../rules/dates { DateRule, date_of, is_in_range }
@@ -85,9 +84,7 @@ pub proof fn typed_time_is_flagged(
 
   spec clock = context.offices[place].clock
 
-  require phrase.day is some(words)
-    and day_meant(words, clock.local(context.now).day) returns meant
-    and meant == day
+  require phrase.day is some(words) and day_named(words, clock.local(context.now).day) == day
   require phrase.time == :at(minute)
 
   spec reading = day * minutes_per_day + minute
@@ -219,7 +216,7 @@ pub proof fn deadline_is_a_working_day(
   claim is_deadline(context.offices[place], place, start, phrase.moves[0], meaning)
 
   prove counting_place(phrase.moves[0], phrase) == place
-  prove day_meant(date_words(start.day), context.offices[place].clock.local(context.now).day)
+  prove day_named(date_words(start.day), context.offices[place].clock.local(context.now).day)
     == start.day
   if written_spot(phrase, choices, context) returns spot {
     prove spot.place == place and spot.day == start.day and spot.time == :at(start.minute)

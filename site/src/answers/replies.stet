@@ -8,6 +8,7 @@ import ../rules/moments { Instant }
 import ../rules/office { Office }
 import ./answer { Answer }
 import ./meaning { meaning_of, said }
+import ./meeting_meaning { is_answer_to }
 import ./meetings { answer_sharing }
 import ./positions { Choice }
 import ./walk { Context, answer_phrase }
@@ -52,16 +53,17 @@ spec fn answer_above(replies: [Reply]) -> Answer? {
   }
 }
 
-// If the line reads as a phrase, the reply says what that phrase means, be it a flag or a refusal.
+// Whatever the line is read as, the reply says what that means, be it a flag or a refusal.
 spec fn Reply.fits(self, line: Str, context: Context) -> Bool {
   opaque
-  if read_question(line, Places(context.offices)) returns some(:phrase(phrase, choices)) {
-    meaning = meaning_of(phrase, choices, context, home)
-    match self {
-      :blank => false
-      :refused(_) => meaning == :refused
-      :answered(answer) => meaning == said(answer)
-    }
+  question = read_question(line, Places(context.offices)) catch _ { return self is :refused(_) }
+  match question {
+    none => self is :blank
+    some(:phrase(phrase, choices)) => self is not :blank
+      and meaning_of(phrase, choices, context, home)
+        == if self is :answered(answer) { said(answer) } else { :refused }
+    some(:sharing(sharing, choices)) =>
+      self is not :blank and is_answer_to(sharing, choices, context, @answer())
   }
 }
 

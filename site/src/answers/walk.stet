@@ -5,7 +5,7 @@ import ../rules/dates { date_of, monday_of, on_or_after, weekday_of }
 import ../rules/moments { Day, Instant, minute_at }
 import ../rules/office { Office }
 import ./answer { Answer, Outcome, Unanswerable, holiday_reasons, unanswerable }
-import ./meaning { meaning_of, said, starting_spot, told }
+import ./meaning { day_named, meaning_of, said, starting_spot, told }
 import ./positions { Choice, Flagged, Position, check_range, out_of_range }
 import ./wording { day_text, duration_text, list_text, local_text, long_day_text }
 
@@ -21,6 +21,8 @@ pub fn answer_phrase(
 ) -> Answer {
   claim meaning_of(phrase, choices, context, usual_place)
     == if succeeds { said(result) } else { :refused }
+
+  claim if succeeds { said(result) != :refused }
 
   var position = starting_position(phrase, choices, context, usual_place)
   if phrase == Phrase { origin: :that } and context.above is some(above) {
@@ -59,8 +61,11 @@ fn starting_position(
 
 fn follow(phrase: Phrase, edit position: Position) -> Outcome {
   spec meant = (old position).spot().through(old position.offices, phrase)
-  claim if succeeds { meant == told(position.place, result) }
-  claim if fails Flagged(flagged) { meant == told(position.place, flagged.outcome) }
+  claim if succeeds { meant == told(position.place, result) and meant != :refused }
+  claim if fails Flagged(flagged) {
+    meant == told(position.place, flagged.outcome) and meant != :refused
+  }
+
   claim if fails Unanswerable(_) { meant == :refused }
 
   go_to_written(phrase, edit position)
@@ -118,8 +123,8 @@ fn place_of(move: Move, phrase: Phrase) -> Place? {
   move.place else phrase.first_place() else phrase.shown_in
 }
 
-pub fn day_meant(words: DayWords, today: Day) -> Day {
-  claim if words is not :date(_, _) { succeeds }
+fn day_meant(words: DayWords, today: Day) -> Day {
+  claim day_named(words, today) == if succeeds { some(result) } else { none }
   claim if succeeds {
     match words {
       :from_today(days) => result == today + days

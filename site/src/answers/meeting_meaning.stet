@@ -1,0 +1,166 @@
+// What a question about shared hours means. This is only for claims, and is never run. Keep it
+// apart from meetings.stet, which it checks.
+import ../reading/phrases { Phrase }
+import ../reading/places { Place }
+import ../reading/sharing { Period, Sharing, Wanted }
+import ../rules/clock { WallClock }
+import ../rules/dates { first_day, is_in_range, last_day, weekday_of }
+import ../rules/moments { Instant, Span, minutes_per_day }
+import ../rules/office { Office }
+import ../rules/overlap { are_all_open, stay_open }
+import ./answer { Answer, Outcome }
+import ./meaning { Meaning, meaning_of, said, starting_place, starting_spot, when_reading }
+import ./positions { Choice }
+import ./walk { Context }
+
+// Who the question is about. The first of them is the host, whose days it's asked in.
+pub spec fn party_of(sharing: Sharing, offices: [Office]) -> [Place] {
+  if sharing.places.size > 0 { return sharing.places }
+  range_list(0, offices.size).filter(place => offices[place].has_hours())
+}
+
+// What a period is measured from. A week is measured from its Monday on the host's clock.
+pub spec fn start_meant(
+  period: Period,
+  choices: [Choice],
+  context: Context,
+  host: Place,
+) -> Meaning {
+  opaque
+  clock = context.offices.get(host)?.clock
+  match period {
+    :on(phrase) | :from(phrase) | :after(phrase) => meaning_of(phrase, choices, context, host)
+    :ahead => if clock is none { :refused } else { :moment(host, context.now) }
+    :week(weeks) => if clock is some(own) {
+      monday_meant(own, host, context.now, weeks)
+    } else {
+      :refused
+    }
+  }
+}
+
+spec fn monday_meant(clock: WallClock, host: Place, now: Instant, weeks: Int) -> Meaning {
+  today = clock.local(now).day
+  monday = today - Int(weekday_of(today)) + 7 * weeks
+  if not (first_day <= monday <= last_day) { return :refused }
+  midnight = monday * minutes_per_day
+  (first, last) =
+    when_reading(clock, midnight, midnight + minutes_per_day) else return :skipped(host, midnight)
+  :whole_day(host, Span { from: first, until: last + 1 })
+}
+
+// The period that the words name, given what they measure it from. It's none if they name none.
+pub spec fn period_from(sharing: Sharing, start: Meaning, clock: WallClock, now: Instant) -> Span? {
+  named = match start {
+    :moment(_, instant) => Span { from: instant, until: instant }
+    :whole_day(_, span) | :stretch(_, span) => span
+    else => return none
+  }
+
+  match sharing.period {
+    :on(_) => if start is :moment(_, _) { none } else { some(named) }
+    :ahead | :from(_) => with_no_end(named.from, sharing.wanted, now)
+    :after(_) => with_no_end(named.until, sharing.wanted, now)
+    :week(_) => {
+      midnight = clock.local(named.from).day * minutes_per_day
+      (_, last) = try when_reading(clock, midnight, midnight + 7 * minutes_per_day)
+      Span { from: named.from, until: try Instant.of(last + 1) }
+    }
+  }
+}
+
+// A list covers seven days, and a slot is looked for through 366 from the soonest that it may
+// start.
+spec fn with_no_end(from: Instant, wanted: Wanted, now: Instant) -> Span? {
+  until = match wanted {
+    :every_stretch => from + 7 * minutes_per_day
+    :first(_) => from + 366 * minutes_per_day
+    :next(_) => max(from, now) + 366 * minutes_per_day
+  }
+
+  Span { from, until: try Instant.of(until) }
+}
+
+// A slot is the earliest that fits in its period, and is found if there is one. Only the next slot
+// has to wait for now. A list has just the minutes of the period in which everyone's open.
+pub spec fn is_found(
+  offices: [Office],
+  period: Span,
+  wanted: Wanted,
+  now: Instant,
+  outcome: Outcome,
+) -> Bool {
+  opaque
+  match wanted {
+    :next(length) =>
+      is_earliest(offices, Span { ..period, from: max(period.from, now) }, length, outcome)
+    :first(length) => is_earliest(offices, period, length, outcome)
+    :every_stretch => outcome is :shared(spans, _) and every t: Instant {
+      (period.has(t) and are_all_open(offices, t)) == (any span in spans { span.has(t) })
+    }
+  }
+}
+
+spec fn is_earliest(offices: [Office], period: Span, length: Int, outcome: Outcome) -> Bool {
+  match outcome {
+    :stretch(slot) => slot.until == slot.from + length
+      and fits(offices, period, slot.from, length)
+      and every start: Instant {
+        if start < slot.from { not fits(offices, period, start, length) }
+      }
+    :shared([], _) => every start: Instant { not fits(offices, period, start, length) }
+    else => false
+  }
+}
+
+spec fn fits(offices: [Office], period: Span, start: Instant, length: Int) -> Bool {
+  period.from <= start and start + length <= period.until and stay_open(offices, start, length)
+}
+
+// Whether this is the right answer to the question, where none is a refusal.
+pub spec fn is_answer_to(
+  sharing: Sharing,
+  choices: [Choice],
+  context: Context,
+  given: Answer?,
+) -> Bool {
+  party = party_of(sharing, context.offices)
+  host = party.first() else return given is none
+  start = start_meant(sharing.period, choices, context, host)
+  if start is :skipped(_, _) | :repeated(_, _, _, _) {
+    return given is some(flag) and said(flag) == start
+  }
+
+  if start == :refused { return given is none }
+
+  // The reader only gives places that exist.
+  if any place in party { place >= context.offices.size } { return true }
+  offices = party.map(place => context.offices[place])
+  if any office in offices { not office.has_hours() } { return given is none }
+  period = period_from(sharing, start, offices[0].clock, context.now) else return given is none
+  answer = given else return leaves_the_years(offices[0].clock, period)
+  answer.place == host and is_found(offices, period, sharing.wanted, context.now, answer.outcome)
+}
+
+pub spec fn leaves_the_years(clock: WallClock, period: Span) -> Bool {
+  any t: Instant {
+    (period.has(t) or t == period.until - 1) and not is_in_range(clock.local(t).day)
+  }
+}
+
+// The code finds a week by answering the phrase "Monday this week", or last week or next.
+pub proof fn monday_is_a_phrase(weeks: Int, choices: [Choice], context: Context, host: Place) {
+  spec phrase = Phrase { day: :in_week(:monday, weeks) }
+  claim start_meant(:week(weeks), choices, context, host)
+    == meaning_of(phrase, choices, context, host)
+
+  prove starting_place(phrase) is none
+  if starting_spot(phrase, choices, context, host) returns spot {
+    monday = spot.day - Int(weekday_of(spot.day)) + 7 * weeks
+    if spot.as_written(context.offices, phrase) returns written {
+      prove written.day == monday and written.place == host and written.time == :during(:whole)
+      prove written.meaning(context.offices)
+        == monday_meant(context.offices[host].clock, host, context.now, weeks)
+    }
+  }
+}
