@@ -1,3 +1,4 @@
+import tzdata
 import ../reading/setup { read_setup }
 import ./helpers { ask, ask_sample, last_reply, lines_used, pacific, sample_answer, utc }
 import ./replies { reply_to_all }
@@ -197,3 +198,152 @@ test "a slot is the earliest that fits in its period, and only the first can be 
     }
   }
 }
+
+// A second model has two clocks that change, and works through the nights when they do. It takes
+// their offsets from the time zone database, and finds a period by reading them at every step.
+const night_desks = """
+  Auckland is UTC+12
+  Auckland is UTC+13 from last Sun of Sep 2:00 to first Sun of Apr 3:00
+  Auckland works Sat-Mon 0:00-9:00, Sun 22:00-2:30 overnight, Wed 5:00-12:00
+  Seattle is UTC-8
+  Seattle is UTC-7 from second Sun of Mar 2:00 to first Sun of Nov 2:00
+  Seattle works Fri-Sun 1:30-14:00, Tue 9:00-17:00
+  """
+
+table Desk | zone: Str {
+  auckland | "Pacific/Auckland"
+  seattle  | "America/Los_Angeles"
+}
+
+table Change    | at: Str {
+  seattle_on    | "2027-03-14T10:00"
+  auckland_back | "2027-04-03T14:00"
+  auckland_on   | "2027-09-25T14:00"
+  seattle_back  | "2027-11-07T09:00"
+}
+
+// Nothing in the model happens between one half hour and the next.
+const step = 30
+
+// What both clocks show at a step, in minutes from the start of Monday 5 January 1970.
+data Glance { at: Int, readings: List<Int> }
+
+fn glances_around(center: Int) -> List<Glance> {
+  zones = Desk.all.map(desk => tzdata.load(desk.zone) else panic("that's a zone"))
+  List.filled_by(8 * model_week / step, index => {
+    at = center - 3 * model_week + index * step
+    moment = Moment.checked_from_ms(at * 60_000) else panic("that's a moment")
+    Glance { at, readings: zones.map(zone => at + zone.offset_at(moment).seconds / 60 - 4 * 1440) }
+  })
+}
+
+fn Glance.is_shared(self) -> Bool {
+  [auckland, seattle] = @readings.map(reading => reading % model_week) else panic("there are two")
+  (day, minute) = (auckland / 1440, auckland % 1440)
+  (there, then) = (seattle / 1440, seattle % 1440)
+  ((day is 5 | 6 | 0 and minute < 540)
+      or (day == 6 and minute >= 1320)
+      or (day == 2 and 300 <= minute < 720))
+    and ((there is 4..=6 and 90 <= then < 840) or (there == 1 and 540 <= then < 1020))
+}
+
+// From the first step at which a desk's clock is in this range to the end of the last.
+fn while_showing(glances: [Glance], desk: Desk, from: Int, minutes: Int) -> (Int, Int) {
+  showing = glances.filter(glance => from <= glance.readings[Int(desk)] < from + minutes)
+  (showing[0].at, showing[showing.size - 1].at + step)
+}
+
+fn desk_periods(glances: [Glance], host: Desk, other: Desk, now: Int) -> List<(Text, Int, Int?)> {
+  present = glances.first_where(glance => glance.at == now) else panic("now is among them")
+  (here, there) = (present.readings[Int(host)], present.readings[Int(other)])
+  (today, monday) = (here - here % 1440, here - here % model_week)
+  named: List<(Text, Desk, Int, Int)> = [
+    ("yesterday", host, today - 1440, 1440),
+    ("today", host, today, 1440),
+    ("tomorrow morning", host, today + 1440 + 360, 360),
+    ("Sunday", host, monday + 6 * 1440, 1440),
+    ("Sunday in {other.name}", other, there - there % model_week + 6 * 1440, 1440),
+  ]
+
+  var periods: List<(Text, Int, Int?)> = [("", now, none), ("from 30 hours ago", now - 1800, none)]
+  for (words, desk, start, minutes) in named {
+    (from, until) = while_showing(glances, desk, start, minutes)
+    periods += [
+      ("on {words}", from, until),
+      ("from {words}", from, none),
+      ("after {words}", until, none),
+    ]
+  }
+
+  for index, which in ["last", "this", "next"] {
+    (from, until) = while_showing(glances, host, monday + (index - 1) * model_week, model_week)
+    periods.push(("{which} week", from, until))
+  }
+
+  periods
+}
+
+fn desk_stretches(glances: [Glance], from: Int, until: Int) -> List<Span> {
+  var spans = List<Span>()
+  for glance in glances {
+    if not (from <= glance.at < until and glance.is_shared()) { continue }
+    if spans.last()?.until == glance.at {
+      spans[spans.size - 1].until += step
+    } else {
+      spans.push(Span { from: glance.at, until: glance.at + step })
+    }
+  }
+
+  spans
+}
+
+// Each week has a stretch of three hours, so a search with no end stays among the glances.
+type Steps = Int where 1 <= it <= 6
+
+test "periods, slots and lists agree with the time zone database around each clock change" (
+  change: Change,
+  shift: i8,
+  steps: Steps,
+  host: Desk,
+) {
+  set_time_limit(120s)
+  offices = read_setup(night_desks).offices
+  other = Desk.all[1 - Int(host)]
+  (now, length) = (utc(change.at) + Int(shift) * step, steps * step)
+  glances = glances_around(utc(change.at))
+  for (words, from, until) in desk_periods(glances, host, other, now) {
+    about = "between {host.name} and {other.name} {words}"
+    lines =
+      "shared hours {about}\nnext shared {length} min {about}\nfirst shared {length} min {about}"
+    outcomes = reply_to_all(lines, offices, now).map(reply => reply.answer()?.outcome)
+    listed = Span { from, until: until else (from + model_week) }
+    expect outcomes[0] == :shared(desk_stretches(glances, listed.from, listed.until), listed)
+    for (outcome, soonest) in [(outcomes[1], max(from, now)), (outcomes[2], from)] {
+      stretches = desk_stretches(glances, soonest, until else Int.max_value())
+      if stretches.first_where(span => span.minutes() >= length) is some(span) {
+        expect outcome == :stretch(Span { ..span, until: span.from + length })
+      } else {
+        expect until is not none and outcome is some(:shared([], _))
+      }
+    }
+  }
+}
+
+test "a week with a clock change in it is an hour shorter or longer" {
+  expect sample_answer("shared hours with Auckland this week").outcome.extent().minutes()
+    == model_week
+  for (now, change) in [("2027-09-22T00:00", -60), ("2027-03-31T00:00", 60)] {
+    reply = last_reply("shared hours between Auckland and Apia this week", now: now)
+    expect reply.answer()?.outcome.extent().minutes() == model_week + change
+  }
+}
+
+test "a slot with no end to its period is looked for through 366 days" {
+  expect sample_answer("first shared 10 hours with Auckland from 1 Jan 2020").outcome.extent()
+    == Span { from: utc("2019-12-31T11:00"), until: utc("2020-12-31T11:00") }
+  expect sample_answer("next shared 10 hours with Auckland from 1 Jan 2020").outcome.extent()
+    == Span { from: utc("2027-01-08T02:00"), until: utc("2028-01-09T02:00") }
+}
+
+expect ask("next 90 shared minutes with Auckland") == "Apia: Friday 8 Jan, 09:30–11:00"
+expect ask("next shared hour", rules: "Niue is UTC-11") == "No office has working hours yet."
