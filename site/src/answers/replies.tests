@@ -1,11 +1,21 @@
 // These tests put whole lines together at random, and hold the answers to the notepad's promises.
+import tzdata
 import ../reading/setup { read_setup }
 import ../rules/dates { date_of }
 import ./answer { Outcome }
 import ./helpers { last_reply, pacific, usual_now, utc }
+import ./summary { summary_of }
 import ./wording { time_text }
 
-type City = apia | auckland | honolulu | riyadh
+// The columns are for a slow model of the offices in `pacific`. Its days count from 1 January 2027,
+// which is a Friday, and only go as far as November.
+table City | zone: Str          | days_off: [Str] | holidays: [Int] {
+  apia     | "Pacific/Apia"     | ["Sat", "Sun"]  | [151]
+  auckland | "Pacific/Auckland" | ["Sat", "Sun"]  | [36, 84, 87]
+  honolulu | "Pacific/Honolulu" | ["Sat", "Sun"]  | [17]
+  riyadh   | "Asia/Riyadh"      | ["Fri", "Sat"]  | []
+}
+
 type Count = Int where 1 <= it <= 12
 
 // Each of these is the day of a holiday or a clock change.
@@ -50,6 +60,158 @@ test "a time that's converted and then typed back in is the same minute" (
     expect outcome_of("{back} ({if shift < 0 { "earlier" } else { "later" }})") == :moment(instant)
   } else {
     expect outcome_of(back) == :moment(instant)
+  }
+}
+
+const new_year = utc("2027-01-01T00:00")
+
+fn City.offset_at(self, instant: Int) -> Int {
+  moment = Moment.checked_from_ms(instant * 60_000) else panic("that's a moment")
+  (tzdata.load(@zone) else panic("that's a zone")).offset_at(moment).seconds / 60
+}
+
+// This is only right for a time that's more than an hour from a clock change.
+fn City.instant_showing(self, reading: Int) -> Int {
+  reading - @offset_at(reading - @offset_at(reading))
+}
+
+fn City.working_days_from(self, instant: Int, count: Int, sign: Int) -> Int {
+  var reading = instant + @offset_at(instant), left = count
+  while left > 0 {
+    reading += sign * 1440
+    day = (reading - new_year).floor_div(1440)
+    weekday = ["Fri", "Sat", "Sun", "Mon", "Tue", "Wed", "Thu"][day.floor_mod(7)]
+    if not @days_off.has(weekday) and not @holidays.has(day) { left -= 1 }
+  }
+
+  @instant_showing(reading)
+}
+
+type Nudge = Int where -6 <= it <= 6
+
+test "however a line names its places, working days are counted on the right calendar" (
+  landmark: Landmark,
+  nudge: Nudge,
+  count: Count,
+  is_back: Bool,
+  a: City,
+  b: City,
+) {
+  set_time_limit(120s)
+  noon = (utc(landmark.start) / 1440 + nudge) * 1440 + 720
+  (start, days) = (written(noon), "{count} working days")
+  (word, mark, sign) = if is_back { ("before", "-", -1) } else { ("after", "+", 1) }
+
+  // Each line has the place that it starts from, the one that it counts in and the one it's told
+  // in.
+  cases: List<(Text, City, City, City)> = [
+    ("{days} {word} {start}", :apia, :apia, :apia),
+    ("{days} {word} {start} in {a.name}", a, a, a),
+    ("{a.name} {start} {mark} {count} business days", a, a, a),
+    ("{count} {a.name} working days {word} {start}", a, a, a),
+    ("{days} in {a.name} {word} {start}", a, a, a),
+    ("{start} {mark} {days} in {a.name}", a, a, a),
+    ("{days} {word} {start} to {b.name}", :apia, b, b),
+    ("{count} {b.name} working days {word} {start} in {a.name}", a, b, b),
+    ("{start} in {a.name} {mark} {days} in {b.name}", a, b, b),
+    ("{start} in {a.name} {mark} {days} in {b.name} to {a.name}", a, b, a),
+    ("{days} {word} {start} in {a.name} to {b.name}", a, a, b),
+    ("{days} {word} {start} in {a.name} in {b.name}", a, a, b),
+    ("what time is it in {b.name} {days} {word} {start} in {a.name}", a, a, b),
+    ("{start} in {a.name} + 0 hours in {b.name} {mark} {days}", a, a, a),
+    ("{start} in {a.name}\n{days} {word} that", a, a, a),
+    ("{start} in {a.name}\n{days} {word} that in {b.name}", a, b, b),
+  ]
+
+  offices = read_setup(pacific).offices
+  for (lines, from, counted_in, told_in) in cases {
+    answer = reply_to_all(lines, offices, new_year).last()?.answer() else panic("it has an answer")
+    end = counted_in.working_days_from(from.instant_showing(noon), count, sign)
+    expect (lines, answer.place, answer.outcome) == (lines, Int(told_in), Outcome.moment(end))
+  }
+}
+
+// Between them, these change by half an hour, at midnight, and on both sides of the date line.
+const far_apart = """
+  Howe is UTC+10:30
+  Howe is UTC+11 from first Sun of Oct 2:00 to first Sun of Apr 2:00
+  Santiago is UTC-4
+  Santiago is UTC-3 from first Sat of Sep 24:00 to first Sat of Apr 24:00
+  Seattle is UTC-8
+  Seattle is UTC-7 from second Sun of Mar 2:00 to first Sun of Nov 2:00
+  Kiritimati is UTC+14
+  """
+
+// `back` is how many minutes the clock goes back by.
+table Far    | change: Str        | back: Int {
+  howe       | "2027-04-03T15:00" | 30
+  santiago   | "2027-04-04T03:00" | 60
+  seattle    | "2027-11-07T09:00" | 60
+  kiritimati | "2027-07-01T10:00" | 0
+}
+
+test "an answer's own words, typed back in, give its minute or a flag that can be settled to it" (
+  from: Far,
+  to: Far,
+  shift: i8,
+) {
+  offices = read_setup(far_apart).offices
+  instant = utc(to.change) + shift
+  shown = summary_of(:moment(instant), offices[Int(to)].clock)
+  back = "{shown} in {to.name} to {from.name}"
+  choice = if shift < 0 { "earlier" } else { "later" }
+  settled = "{back} ({choice})"
+  lines = "{back}\n{settled}\nthat in {to.name}\n\nthat to {from.name}"
+  outcomes = reply_to_all(lines, offices, new_year).filter_map(reply => reply.answer()?.outcome)
+  expect outcomes[1..] == List.filled(3, Outcome.moment(instant))
+  if -to.back <= shift < to.back {
+    first = if shift < 0 { instant } else { instant - to.back }
+    expect outcomes[0] is :repeated(_, _, earlier, later)
+      and earlier == first
+      and later == first + to.back
+  } else {
+    expect outcomes[0] == :moment(instant)
+  }
+}
+
+type Minute = Int where 0 <= it < 60
+
+test "a time in doubt is flagged through each kind of move, conversion and search" (
+  minute: Minute,
+  count: Count,
+  other: City,
+) {
+  rules = "{pacific}\nAuckland works Sun 2:{minute.zero_pad(2)}-9:00"
+  offices = read_setup(rules).offices
+  (date, is_skipped) = each(("26 Sep", true), ("4 April", false))
+  clock = "2:{minute.zero_pad(2)}"
+  typed = "{date} {clock} in Auckland"
+  week_before = "{if is_skipped { "19 Sep" } else { "28 March" }} {clock} in Auckland"
+  phrases = [
+    typed,
+    "{count} hours after {typed}",
+    "{count} days before {typed}",
+    "{count} working days after {typed}",
+    "{count} {other.name} working days before {typed}",
+    "{date} opening in Auckland",
+    "{week_before} + 1 week",
+    "{week_before} + {if is_skipped { 6 } else { 5 }} working days",  // Easter Monday is 29 March.
+    "{week_before} + 7 days + {count} minutes",
+    "{week_before} + 7 days + {count} days in Apia",
+  ]
+
+  for phrase in phrases {
+    for line in [
+      phrase,
+      "{phrase} to {other.name}",
+      "next shared hour with Auckland after {phrase}",
+    ] {
+      replies = reply_to_all("{line}\nthat to Apia", offices, new_year)
+      answer = replies[0].answer() else panic("it has an answer")
+      expect (line, answer.place, summary_of(answer.outcome, offices[1].clock))
+        == (line, 1, "0{clock} {if is_skipped { "never happens" } else { "happens twice" }}")
+      expect replies[1] is :refused(_)
+    }
   }
 }
 
