@@ -1,6 +1,6 @@
 // Builds the offices from the lines at the top of the notepad.
 import ../rules/calendar { Holiday, Shift }
-import ../rules/clock { Season, WallClock }
+import ../rules/clock { Season, WallClock, are_apart }
 import ../rules/dates { DateRule, last_day }
 import ../rules/moments { Day, Offset, Span, minutes_per_day }
 import ../rules/office { Office }
@@ -17,6 +17,8 @@ pub data Setup { offices: List<Office> = [], problems: List<Problem> = [] }
 const days_per_leap_year = 366
 
 pub fn read_setup(text: Str) -> Setup {
+  claim have_one_offset(result.offices)
+
   var setup = Setup {}, numbered = List<(Int, Statement)>()
   for index, line in text.lines() {
     found = read_statement(line) catch e {
@@ -39,12 +41,25 @@ pub fn read_setup(text: Str) -> Setup {
   setup
 }
 
+spec fn have_one_offset(offices: [Office]) -> Bool {
+  every office in offices { are_apart(office.clock.seasons) }
+}
+
 pub fn Setup.find(self, place: Str) -> Size? {
   wanted = place_key(place)
   @offices.find_where(office => place_key(office.name) == wanted)
 }
 
 fn Setup.apply(edit self, statement: Statement, line: Int) {
+  claim if have_one_offset(old @offices) { have_one_offset(@offices) }
+
+  // A line only changes the office that it names, and one that has a problem changes nothing.
+  claim if fails { identical(self, old self) }
+  claim every place, before in old @offices {
+    place < @offices.size
+      and (place == (old self).find(statement.place) or identical(@offices[place], before))
+  }
+
   name = statement.place
   index = @find(name) else {
     :standard(standard) = statement.fact
@@ -72,8 +87,13 @@ fn Setup.apply(edit self, statement: Statement, line: Int) {
 }
 
 fn add_seasons(edit clock: WallClock, offset: Offset, start: Change, end: Change?, line: Int) {
+  claim if fails { identical(clock, old clock) }
+  claim if are_apart(old clock.seasons) { are_apart(clock.seasons) }
+
   var seasons = copy clock.seasons
   for span in season_spans(clock.standard, offset, start, end) {
+    invariant if are_apart(clock.seasons) { are_apart(seasons) }
+
     if span.minutes() <= 0 { fail unreadable("This season doesn’t end after it starts.") }
     if seasons.first_where(season => season.span.overlaps(span)) is some(other) {
       fail unreadable(

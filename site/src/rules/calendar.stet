@@ -112,6 +112,24 @@ pub spec fn Calendar.is_nth_working_day(
   is_in_range(day) and @is_working_day(day) and @worked_on_way(start, day, direction) == count
 }
 
+// A working day is one that has a shift and isn't a holiday. The doors are open during each shift
+// of a working day, even past midnight into a holiday, and at no other time.
+pub proof fn open_just_in_shifts(calendar: Calendar, time: LocalTime) {
+  require is_in_range(time.day)
+  claim calendar.is_working_day(time.day)
+    == any shift in calendar.shifts { is_worked(calendar, shift, time.day) }
+  claim calendar.is_open(time) == any shift in calendar.shifts {
+    any day in time.day - 1..=time.day {
+      is_worked(calendar, shift, day)
+        and shift.opens <= (time.day - day) * minutes_per_day + time.minute < shift.closes
+    }
+  }
+}
+
+spec fn is_worked(calendar: Calendar, shift: Shift, day: Day) -> Bool {
+  shift.weekday == weekday_of(day) and not calendar.holidays.has(day)
+}
+
 // How many working days are met on the way from `start` to `end`, including `end`.
 spec fn Calendar.worked_on_way(self, start: Day, end: Day, direction: Direction) -> Int {
   match direction {

@@ -9,6 +9,14 @@ pub data Season { span: Span, offset: Offset, line: Int }
 
 pub data WallClock { standard: Offset, line: Int, seasons: List<Season> = [] }
 
+// No two seasons overlap, so the clock never has two offsets at once.
+pub spec fn are_apart(seasons: [Season]) -> Bool {
+  opaque
+  every later in 0..seasons.size {
+    every earlier in 0..later { not seasons[earlier].span.overlaps(seasons[later].span) }
+  }
+}
+
 // How often a clock shows some local time.
 pub type Occurrence = once(Instant) | skipped | repeated(earlier: Instant, later: Instant)
 
@@ -209,4 +217,15 @@ pub proof fn round_trip(clock: WallClock, instant: Instant) {
     :skipped => false
     :repeated(earlier, later) => earlier <= instant <= later
   }
+}
+
+// A clock has a season's offset all through that season, and otherwise its standard one.
+pub proof fn offset_follows_seasons(clock: WallClock, instant: Instant) {
+  require are_apart(clock.seasons)
+  claim every season in clock.seasons {
+    if season.span.from <= instant < season.span.until { clock.offset_at(instant) == season.offset }
+  }
+
+  claim clock.offset_at(instant) == clock.standard
+    or any season in clock.seasons { season.span.from <= instant < season.span.until }
 }
