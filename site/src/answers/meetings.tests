@@ -32,6 +32,11 @@ test "“between” leaves home out, and answers in the first place" {
     == "Honolulu: Monday 11 Jan, 10:00–12:00"
 }
 
+test "“for” leaves home out too, and nobody is counted twice" {
+  expect last_reply("shared hours for Honolulu and Auckland").answer()?.involved == [2, 1]
+  expect last_reply("shared hours with Auckland, Apia and Auckland").answer()?.involved == [0, 1]
+}
+
 expect ask("next shared hour Auckland Monday") == "Apia: Monday 11 Jan, 09:00–10:00"
 
 test "“after that” finds the following slot" {

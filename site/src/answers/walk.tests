@@ -6,6 +6,11 @@ test "Monday morning in Apia is Sunday in Honolulu" {
   expect ask("What time is it in Honolulu?") == "Honolulu: Thursday 7 Jan, 10:30"
 }
 
+test "the afternoon and the evening last six hours each" {
+  expect ask("Monday afternoon") == "Apia: Monday 11 Jan, 12:00–18:00"
+  expect ask("Monday evening") == "Apia: Monday 11 Jan, 18:00–24:00"
+}
+
 test "a day is counted from today in the place that's named" {
   expect ask("tomorrow") == "Apia: Saturday 9 Jan"
   expect ask("tomorrow in Honolulu") == "Honolulu: Friday 8 Jan"
@@ -88,6 +93,12 @@ test "a repeated time is flagged until the line says which is meant" {
 
   // This lands on the next year's repeated hour, which needs a choice of its own.
   expect ask("52 weeks after 4 April 2:30 in Auckland (later)") == "Auckland: 02:30 happens twice"
+}
+
+test "two choices settle two repeated times, in the order that they're met" {
+  line = "52 weeks after 4 April 2:30 in Auckland to Apia"
+  expect ask("{line} (earlier) (later)") == "Apia: Sunday 2 Apr, 03:30"
+  expect ask("{line} (later) (earlier)") == "Apia: Sunday 2 Apr, 02:30"
 }
 
 test "the present is never in doubt, even in a repeated hour" {

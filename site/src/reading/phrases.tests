@@ -25,6 +25,75 @@ test "moves are made outward from the day, and then from left to right" {
   ]
 }
 
+// Each way to write a move, with "_" for its amount. Some go in front of the day, and some after
+// it.
+table Form   | words: Str  | is_leading: Bool | direction: Direction {
+  after      | "_ after"   | true             | :forward
+  from       | "_ from"    | true             | :forward
+  before     | "_ before"  | true             | :back
+  plus_sign  | "+ _"       | false            | :forward
+  plus       | "plus _"    | false            | :forward
+  within     | "in _"      | false            | :forward
+  later      | "_ later"   | false            | :forward
+  minus_sign | "- _"       | false            | :back
+  minus      | "minus _"   | false            | :back
+  ago        | "_ ago"     | false            | :back
+  earlier    | "_ earlier" | false            | :back
+}
+
+table Amount   | words: Str                         | count: Int | unit: Unit    | place: Place? {
+  hours        | "2 hours"                          | 120        | :minutes      | none
+  hours_there  | "an hour in Auckland"              | 60         | :minutes      | 1
+  days         | "three days"                       | 3          | :days         | none
+  weeks_there  | "2 weeks in Apia"                  | 14         | :days         | 0
+  working      | "4 working days"                   | 4          | :working_days | none
+  workdays     | "5 workdays"                       | 5          | :working_days | none
+  one_working  | "working day"                      | 1          | :working_days | none
+  one_business | "business day in Auckland"         | 1          | :working_days | 1
+  named_first  | "6 Auckland Airport business days" | 6          | :working_days | 2
+  named_last   | "7 working days in Auckland"       | 7          | :working_days | 1
+}
+
+test "any run of moves reads back with its own places, in the order that it's made" (
+  written: List<(Form, Amount)>,
+) {
+  var line = "Friday noon", leading = List<Move>(), trailing = List<Move>()
+  for (form, amount) in written {
+    words = form.words.replace("_", amount.words)
+    move = Move {
+      count: amount.count,
+      unit: amount.unit,
+      direction: form.direction,
+      place: amount.place,
+    }
+
+    if form.is_leading {
+      line = "{words} {line}"
+      leading.push(move)
+    } else {
+      line = "{line} {words}"
+      trailing.push(move)
+    }
+  }
+
+  expect phrase_in(line)
+    == Phrase { day: :coming(:friday), time: :at(720), moves: leading + trailing }
+}
+
+test "the next or previous working day keeps its place, and its turn among the moves" {
+  day = Move { count: 1, unit: :working_days, place: 1 }
+  hour = Move { count: 60, unit: :minutes }
+  expect phrase_in("1 hour after next working day in Auckland after noon").moves == [day, hour]
+  expect phrase_in("noon in Apia + 1 hour next working day in Auckland").moves == [hour, day]
+  expect phrase_in("1 hour after previous working day in Auckland before noon").moves
+    == [Move { ..day, direction: :back }, hour]
+}
+
+test "a place in front of “working days” is the one that they're counted in" {
+  phrase = phrase_in("noon + 2 Auckland working days in Apia")
+  expect phrase.moves == [Move { count: 2, unit: :working_days, place: 1 }] and phrase.place == 0
+}
+
 expect phrase_in("last Friday").day == :last(:friday)
 expect phrase_in("last Friday of May").day is some(:date(_, none))
 expect phrase_in("Friday next week").day == :in_week(:friday, 1)
