@@ -141,6 +141,17 @@ test "an answer names the lines that it used, and no others" {
   expect lines_used("1 working day after 5 Feb 2027 in Auckland") == [4, 5, 6]
 }
 
+test "a long run of holidays is cut short in the working, but all of their lines are used" {
+  rules =
+    "Suva is UTC+12\nSuva works daily 9am-5pm\nSuva closes 11 Jan to 15 Jan\nSuva closes 16 Jan"
+  answer =
+    last_reply("1 working day after 10 Jan", rules: rules).answer() else panic("it has an answer")
+  expect answer.lines_used() == [1, 2, 3, 4]
+  expect answer.reasons.any(
+    reason => reason.text.contains("Thursday 14 Jan (Holiday) and 2 more days,")
+  )
+}
+
 test "the reasons tell the whole story" {
   answer = last_reply("two working days after 15 Jan noon in Honolulu to Apia").answer()
   expect answer?.reasons.map(reason => reason.text) == [

@@ -48,6 +48,8 @@ test "a half-written or doubtful line is refused" {
     "Apia works Mon-Fri",
     "Apia works Mon-Fri 9-5",
     "Apia works Mon-Fri 9:00-5:00",
+    "Apia works Mon-Fri 9:00-9:00",
+    "Apia works Mon-Fri 24:00-6:00 overnight",
     "Apia closes",
   )
   expect read_statement(line) fails Unreadable { .. }

@@ -35,3 +35,9 @@ test "a night shift runs into the next day, unless it opens on a holiday" {
   calendar.holidays[friday] = Holiday { name: "Regatta", line: 2 }
   expect not calendar.is_open(LocalTime { day: friday + 1, minute: 359 })
 }
+
+test "a night shift runs on into a holiday" {
+  var calendar = week([:friday], opens: 1320, closes: 1800)
+  calendar.holidays[friday + 1] = Holiday { name: "Regatta", line: 2 }
+  expect calendar.is_open(LocalTime { day: friday + 1, minute: 359 })
+}

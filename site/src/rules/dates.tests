@@ -15,6 +15,23 @@ test "a counted weekday can fall on the first or last day of its month" {
   expect shown(YearlyDay.last(:sunday, 10).in_year(2026)) == "2026-10-25"
 }
 
+test "every counted weekday of every month is where a page of the calendar has it" {
+  for year in first_year..=last_year {
+    for month in 1..=12 {
+      page = List.filled_by(31, index => Date.of(year, month, index + 1)).filter_map(date => date)
+      for weekday in Weekday.all {
+        column = page
+          .filter(date => date.weekday() == Int(weekday) + 1)
+          .map(date => Int(date.day_number()))
+        expect YearlyDay.last(weekday, month).in_year(year) == column.last()
+        for count in 1..=4 {
+          expect YearlyDay.nth(count, weekday, month).in_year(year) == column[count - 1]
+        }
+      }
+    }
+  }
+}
+
 test "Easter falls on its published dates, including the formula's exceptions" {
   for date in ["1981-04-19", "2008-03-23", "2027-03-28", "2038-04-25", "2049-04-18", "2076-04-19"] {
     expect shown(YearlyDay.easter(0).in_year(date[..4].to_int() else 0)) == date

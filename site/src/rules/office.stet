@@ -1,6 +1,7 @@
 // An office is a clock and a calendar, which between them say when it's open.
 import ./calendar { Calendar }
 import ./clock { WallClock }
+import ./dates { weekday_of }
 import ./moments { Day, Instant, Span }
 
 pub data Office { name: Text, clock: WallClock, calendar: Calendar = Calendar {} }
@@ -11,6 +12,12 @@ pub fn Office.is_open(self, instant: Instant) -> Bool { @calendar.is_open(@clock
 
 // When the shifts that open on a day would run, if it weren't a holiday.
 pub fn Office.usual_hours(self, day: Day) -> List<Span> {
+  claim every t: Instant {
+    (any span in result { span.has(t) }) == any shift in @calendar.shifts {
+      shift.weekday == weekday_of(day) and @clock.shows_part(t, day, shift.opens, shift.closes)
+    }
+  }
+
   @calendar.shifts_on(day).flat_map(shift => @clock.spans_showing(day, shift.opens, shift.closes))
 }
 
