@@ -9,7 +9,7 @@ import ../rules/moments { Instant, Span, minutes_per_day }
 import ../rules/office { Office }
 import ../rules/overlap { are_all_open, stay_open }
 import ./answer { Answer, Outcome }
-import ./meaning { Meaning, meaning_of, said, starting_place, starting_spot, when_reading }
+import ./meaning { Meaning, meaning_of, said, when_reading }
 import ./positions { Choice }
 import ./walk { Context }
 
@@ -153,14 +153,4 @@ pub proof fn monday_is_a_phrase(weeks: Int, choices: [Choice], context: Context,
   spec phrase = Phrase { day: :in_week(:monday, weeks) }
   claim start_meant(:week(weeks), choices, context, host)
     == meaning_of(phrase, choices, context, host)
-
-  prove starting_place(phrase) is none
-  if starting_spot(phrase, choices, context, host) returns spot {
-    monday = spot.day - Int(weekday_of(spot.day)) + 7 * weeks
-    if spot.as_written(context.offices, phrase) returns written {
-      prove written.day == monday and written.place == host and written.time == :during(:whole)
-      prove written.meaning(context.offices)
-        == monday_meant(context.offices[host].clock, host, context.now, weeks)
-    }
-  }
 }

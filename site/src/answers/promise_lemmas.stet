@@ -85,8 +85,5 @@ proof fn counts_from(spot: Spot, offices: [Office], phrase: Phrase, start: Local
     spot.carried_on(offices, phrase, 0),
   )
 
-  if spot.after(offices, move, phrase) returns next {
-    prove next.instant is none
-    prove spot.carried_on(offices, phrase, 0) == next.carried_on(offices, phrase, 1)
-  }
+  if spot.after(offices, move, phrase) returns next { prove next.instant is none }
 }

@@ -175,7 +175,6 @@ pub proof fn other_calendars_dont_matter(
   claim meaning_of(phrase, choices, context, home) == meaning_of(phrase, choices, edited, home)
 
   if starting_spot(phrase, choices, context, home) returns start {
-    prove starting_spot(phrase, choices, edited, home) == start
     agree_through(start, context.offices, edited.offices, phrase, place)
   }
 }

@@ -92,8 +92,6 @@ fn add_seasons(edit clock: WallClock, offset: Offset, start: Change, end: Change
 
   var seasons = copy clock.seasons
   for span in season_spans(clock.standard, offset, start, end) {
-    invariant if are_apart(clock.seasons) { are_apart(seasons) }
-
     if span.minutes() <= 0 { fail unreadable("This season doesn’t end after it starts.") }
     if seasons.first_where(season => season.span.overlaps(span)) is some(other) {
       fail unreadable(

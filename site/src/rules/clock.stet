@@ -92,9 +92,6 @@ pub fn WallClock.spans_showing(self, day: Day, from: Int, until: Int) -> List<Sp
     }
 
     invariant every span in spans { span.from < span.until <= start }
-    invariant every later in 0..spans.size {
-      every earlier in 0..later { spans[earlier].until < spans[later].from }
-    }
 
     (end, offset) = (@next_edge(start, limit), @offset_at(start))
     span = Span {
