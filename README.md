@@ -41,45 +41,64 @@ a city that you add has none, with 9:00 to 17:00 as a starting point for its hou
 
 ## The rules that it keeps
 
-**Converting a moment to another place and back returns the same minute.** It's proved that reading
-any clock at an instant, and looking that reading up again, gives the same instant. The one
-exception is a reading that the clock shows more than once, which is flagged. The same trip through
-typed lines is only tested.
+The proofs about a question start from what its words are read as, and end at the line's reply.
+Reading the words, and showing the reply on the page, are only tested.
+
+**Converting a moment to another place and back returns the same minute.** It's proved that "that
+in A" keeps the minute of the line above, even in a repeated hour. It's also proved that a place's
+full date and time, typed back in and converted, give the minute that they were read at. The one
+exception is a time that the clock shows more than once, which is flagged. Both hold if the moment
+is within the years 1970 to 2099 in the places named. Typing an answer's own words back in is only
+tested.
 
 **A local time that a clock change skips or repeats is flagged, and never guessed.** It's proved
-that the lookup gives a single instant only if the clock shows that time exactly once, says
-"skipped" only if it never does, and otherwise gives the first and last instants that show it. That
-a phrase passes the flag on to the page is only tested. To settle a repeated time, add `(earlier)`
-or `(later)` to the line, or press the button that does so.
+that a time only becomes an instant if the clock shows it exactly once, or if it's repeated and the
+line says which is meant. That goes for a time that's typed, landed on or used to start a search,
+and the flag becomes the line's reply, whatever moves and conversions follow. "That" is refused
+after a flag. It's also proved that each flag has a clock change to explain it. To settle a repeated
+time, add `(earlier)` or `(later)` to the line, or press the button that does so.
 
 **Asking "what time is it in A" about a time gives just what converting that time to A gives, flags
 included.** The line is reworded as that conversion before it's read. This is only tested, on
 generated lines.
 
-**Working days follow the calendar of the place named in the phrase.** It's proved that a count of
-n ends on the nth working day of the calendar that it's given, so never on one of its holidays or
-weekly days off, and only fails if the years 1970 to 2099 run out. Choosing that calendar from the
-phrase is only tested.
+**Working days follow the calendar of the place named in the phrase.** It's proved that each count
+is made in the place that's named beside it, or else the one that the phrase starts from, or else
+the one after "to". A count of n ends on the nth working day there, so never on one of its holidays
+or weekly days off, and only fails if the place has no hours or the years run out. If a phrase names
+one place, no other office's hours or holidays can change its answer, unless it says "opening" or
+"closing". Which of those parts a name plays in a line is only tested, against a slow model.
 
-**Shared hours are real.** It's proved that the shared stretches of a period hold exactly those
-minutes when all the chosen offices are open. Choosing the period and drawing the result are only
-tested.
+**Shared hours are real.** It's proved that a list of shared hours holds exactly those minutes of
+its period when all the offices in the question are open.
 
 **The next shared slot never starts before now, and no earlier one from now on fits in its period.**
-It's proved that it starts no sooner than this minute, however the period is named. It's also proved
-that the search gives the earliest such slot in the period that it's given, and only finds none if
-none fits. Turning words into that period is only tested, against a slow model, and so is a "first"
-slot.
+It's proved that it's the earliest such slot, and that there's "No shared time" only if none fits.
+So is a "first" slot, from the start of its period. The period is proved too, on any clock: a day or
+part of one, a week from Monday to Sunday in the first office, or the time from or after a phrase.
+A search is only refused if its starting phrase is, if it's "on" a single moment, if an office has
+no hours, or if its period leaves the notepad's years. Two slow models test the same from the typed
+words, one of them through Auckland's and Seattle's clock changes.
 
-The claims are in `site/src/rules` and `site/src/answers/meetings.stet`, and cover calls that
-return. They take three small definitions as given, which are only tested: a clock's offset at an
-instant, which days are working days, and whether an office is open at a local time. These are only
-tested too:
+**A strip shows each minute as it is in that office.** It's proved that every minute lies under its
+own day, with that day's holiday, and has a bar just if the office is open, or a gold one just if
+all the compared offices are. Every clock change is listed and no other, and each hour's tick is at
+that hour. Choosing the offices and the window, and placing all this on the page, are only tested.
 
-- Reading the lines, and turning dates and yearly rules into days. The clocks of the sample and the
-  forty cities are compared with the IANA database, for 2027 to 2036.
-- Which lines an answer used. A generated test deletes the others, and expects the same answer.
-- Saving, and everything that the page shows.
+**A line at the top only changes the office that it names.** That's proved, and so is that a line
+which contradicts another changes nothing, and that no clock has two seasons at once.
+
+`site/src/answers/meaning.stet` and `meeting_meaning.stet` say what a question means, and the code
+is proved to match them. `promises.stet`, beside them, proves the brief's three rules from that. The
+claims cover calls that return. An index or a sum that isn't proved safe is checked as the page
+runs. These are only tested:
+
+- Reading the lines, which includes the hours of "morning" and the other parts of a day.
+- Which weekday a day is, and turning yearly rules into days, seasons and holidays. The clocks of
+  the sample and the forty cities are compared with the IANA database, for 2027 to 2036.
+- The working, and which lines an answer used. A generated test deletes the others, and expects the
+  same answer.
+- Saving, copying, and everything that the page shows.
 
 ## Where the brief was silent
 
@@ -88,8 +107,8 @@ tested too:
   occurrence. A week starts on Monday.
 - A count of working days leaves out its starting day, and keeps the time on the clock, even outside
   working hours. If a phrase names two places, each count is made in the one that's next to its
-  "working days", as in "2 Honolulu working days" or "2 working days in Honolulu", or else in the one
-  that the phrase starts from.
+  "working days", as in "2 Honolulu working days" or "2 working days in Honolulu". Otherwise it's
+  made in the one that the phrase starts from, even after a move in the other.
 - Days and weeks keep the time on the clock. Hours and minutes are time that passes.
 - A day with no time is the whole day. Morning, afternoon and evening start at 6:00, 12:00 and
   18:00. Such a stretch grows or shrinks with a clock change, and is flagged only if it vanishes.
@@ -114,7 +133,7 @@ tested too:
 |-|-|
 | `rules/` | Clocks, calendars and overlaps, with their claims |
 | `reading/` | Turns lines into offices and phrases |
-| `answers/` | Works out each answer and its reasons |
+| `answers/` | Works out each answer and its reasons, and says for the proofs what it should be |
 | `drawing/` | Works out what goes where on the strips |
 | `notepad.stet`, `views/` | The page's state and views, which `site/styles` styles |
 
