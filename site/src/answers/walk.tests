@@ -221,3 +221,15 @@ test "a “what time is it in” that can't be read is refused in the words that
   expect ask("What time is it in Oslo when it's 9am?")
     .starts_with("“Oslo” isn’t one of your offices.")
 }
+
+test "“before” and “after” count from a day that's itself named by a move" {
+  expect ask_sample("the day before next working day") == "Apia: Sunday 10 Jan, 15:00"
+  expect ask_sample("1 working day after 2 days ago") == "Apia: Thursday 7 Jan, 15:00"
+  expect ask_sample("1 working day after Friday in 1 week in Honolulu")
+    == "Honolulu: Tuesday 19 Jan"
+
+  // Today is a short Friday, and its closing time has nothing to do with Monday's.
+  rules = "Apia is UTC+13\nApia works Mon-Thu 8:00-16:30, Fri 8:00-12:00"
+  expect ask("1 hour before close of business next working day", rules: rules)
+    == "Apia: Monday 11 Jan, 15:30"
+}
