@@ -131,6 +131,40 @@ test "however a line names its places, working days are counted on the right cal
   }
 }
 
+// Each way to name a time by a move, with "_" for its amount.
+table Base     | words: Str {
+  next_working | "next working day"
+  previous     | "previous working day at 1am"
+  within       | "in _"
+  ago          | "_ ago"
+  later        | "23:00 _ later"
+  earlier      | "noon _ earlier"
+  day_within   | "Friday noon in _"
+  day_ago      | "Monday 9am _ ago"
+  two_moves    | "in _ next working day"
+  leading      | "_ after 15 Jan noon"
+}
+
+table Length   | words: Str {
+  hours        | "hours"
+  days         | "days"
+  weeks        | "weeks"
+  working_days | "working days"
+}
+
+test "counting before or after some words is counting from the answer to those words" (
+  base: Base,
+  inner: (Count, Length),
+  outer: (Count, Length),
+  is_back: Bool,
+  city: City,
+) {
+  words = "{base.words.replace("_", "{inner.0} {inner.1.words}")} in {city.name}"
+  move = "{outer.0} {outer.1.words} {if is_back { "before" } else { "after" }}"
+  in_two_lines = outcome_of("{words}\n{move} that") else panic("it has an answer")
+  expect (move, words, outcome_of("{move} {words}")) == (move, words, in_two_lines)
+}
+
 // Between them, these change by half an hour, at midnight, and on both sides of the date line.
 const far_apart = """
   Howe is UTC+10:30
