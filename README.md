@@ -109,6 +109,9 @@ runs. These are only tested:
   working hours. If a phrase names two places, each count is made in the one that's next to its
   "working days", as in "2 Honolulu working days" or "2 working days in Honolulu". Otherwise it's
   made in the one that the phrase starts from, even after a move in the other.
+- "Before" and "after" count from the day that follows them, even if that's "next working day", "in
+  2 weeks" or "3 days ago". Other moves, such as "+ 2 days", are then made from left to right. So is
+  "next working day" after a day that's named, as in "30 days after Friday, next working day".
 - Days and weeks keep the time on the clock. Hours and minutes are time that passes.
 - A day with no time is the whole day. Morning, afternoon and evening start at 6:00, 12:00 and
   18:00. Such a stretch grows or shrinks with a clock change, and is flagged only if it vanishes.

@@ -62,12 +62,17 @@ const fillers: [Str] = ["at", "on", "by", "the", "what", "when its", "when", "ti
 
 // Reads the rest of the line, whose parts can come in any order.
 pub fn read_phrase(edit reader: Reader, places: Places) -> Phrase {
-  var phrase = Phrase {}
+  var phrase = Phrase {}, written = List<WrittenMove>()
   while not reader.is_done() {
-    if phrase.eat_move(edit reader, places) or phrase.eat_place(edit reader, places) { continue }
-    if not phrase.eat_when(edit reader) and not reader.eat(fillers) { fail puzzled(edit reader) }
+    if eat_move(edit reader, places) is some(move) {
+      written.push(move)
+    } else if not phrase.eat_place(edit reader, places) and not phrase.eat_when(edit reader) {
+      if not reader.eat(fillers) { fail puzzled(edit reader) }
+    }
   }
 
+  has_day = phrase.day is not none or phrase.origin is not none
+  phrase.moves = in_order_made(written, has_day)
   if phrase == Phrase {} { fail reader.expected("a day or a time") }
   if phrase.origin is not none and phrase.day is not none { fail named_twice("days") }
   if phrase.origin == :now and phrase.time is not none { fail named_twice("times") }
@@ -161,37 +166,57 @@ pub fn eat_week(edit reader: Reader) -> Int? {
   if reader.eat(["next week"]) { 1 } else { none }
 }
 
-// In "2 hours before 3 days after Friday", the move that's nearest to Friday is made first.
-fn Phrase.eat_move(edit self, edit reader: Reader, places: Places) -> Bool {
-  if reader.attempt(rest => eat_signed_move(edit rest, places)) is some(move) {
-    @moves.push(move)
-    return true
-  }
+// How a move is worded, which decides when it's made.
+type Wording =
+  | leading   // "2 days after" or "2 days before"
+  | from_now  // "in 2 days" or "2 days ago"
+  | step      // "2 days later", "2 days earlier" or "next working day"
+  | sum       // "+ 2 days" or "minus 2 days"
 
+data WrittenMove { move: Move, wording: Wording }
+
+// A leading move counts from the day that follows it, so it waits for any moves that name that day,
+// as in "the day before next working day". A step only names the day if no other words do. In "2
+// hours before 3 days after Friday", the move that's nearest to Friday is made first.
+fn in_order_made(written: [WrittenMove], has_day: Bool) -> List<Move> {
+  leading = written.filter(it => it.wording == :leading)
+  others = written.filter(it => it.wording != :leading)
+  last_naming =
+    others.find_last_where(it => it.wording == :from_now or (it.wording == :step and not has_day))
+  named = (last_naming else -1) + 1
+  (others[..named] + leading.reversed() + others[named..]).map(it => it.move)
+}
+
+fn eat_move(edit reader: Reader, places: Places) -> WrittenMove? {
+  if reader.attempt(rest => eat_signed_move(edit rest, places)) is some(signed) { return signed }
   if reader.attempt(rest => eat_nearest_working_day(edit rest, places)) is some(move) {
     is_leading = reader.eat([if move.direction == :forward { "after" } else { "before" }])
-    @moves.insert(if is_leading { 0 } else { @moves.size }, move)
-    return true
+    return move.worded(if is_leading { :leading } else { :step })
   }
 
-  amount = eat_amount(edit reader, places) else return false
-  match reader.peek() {
-    "after" | "from" => @moves.insert(0, amount)
-    "before" => @moves.insert(0, amount.reversed())
-    "later" => @moves.push(amount)
-    "ago" | "earlier" => @moves.push(amount.reversed())
+  amount = try eat_amount(edit reader, places)
+  written = match reader.peek() {
+    "after" | "from" => amount.worded(:leading)
+    "before" => amount.reversed().worded(:leading)
+    "later" => amount.worded(:step)
+    "earlier" => amount.reversed().worded(:step)
+    "ago" => amount.reversed().worded(:from_now)
     else => fail reader.expected("“after”, “before” or “ago”")
   }
 
   reader.position += 1
-  true
+  written
 }
 
 fn Move.reversed(self) -> Move { Move { ..self, direction: :back } }
 
-fn eat_signed_move(edit reader: Reader, places: Places) -> Move? {
-  if reader.eat(["in", "plus", "+"]) { return eat_amount(edit reader, places) }
-  if reader.eat(["minus", "-"]) { eat_amount(edit reader, places)?.reversed() } else { none }
+fn Move.worded(self, wording: Wording) -> WrittenMove { WrittenMove { move: self, wording } }
+
+fn eat_signed_move(edit reader: Reader, places: Places) -> WrittenMove? {
+  if reader.eat(["in"]) { return eat_amount(edit reader, places)?.worded(:from_now) }
+  if reader.eat(["plus", "+"]) { return eat_amount(edit reader, places)?.worded(:sum) }
+  if not reader.eat(["minus", "-"]) { return none }
+  eat_amount(edit reader, places)?.reversed().worded(:sum)
 }
 
 fn eat_nearest_working_day(edit reader: Reader, places: Places) -> Move? {

@@ -57,7 +57,7 @@ table Amount   | words: Str                         | count: Int | unit: Unit   
 test "any run of moves reads back with its own places, in the order that it's made" (
   written: List<(Form, Amount)>,
 ) {
-  var line = "Friday noon", leading = List<Move>(), trailing = List<Move>()
+  var line = "Friday noon", naming = List<Move>(), leading = List<Move>(), trailing = List<Move>()
   for (form, amount) in written {
     words = form.words.replace("_", amount.words)
     move = Move {
@@ -74,10 +74,13 @@ test "any run of moves reads back with its own places, in the order that it's ma
       line = "{line} {words}"
       trailing.push(move)
     }
+
+    // In "Friday noon in 2 weeks", all the words so far say which Friday the others count from.
+    if form is :within | :ago { naming += replace(edit trailing, []) }
   }
 
   expect phrase_in(line)
-    == Phrase { day: :coming(:friday), time: :at(720), moves: leading + trailing }
+    == Phrase { day: :coming(:friday), time: :at(720), moves: naming + leading + trailing }
 }
 
 test "the next or previous working day keeps its place, and its turn among the moves" {
@@ -87,6 +90,11 @@ test "the next or previous working day keeps its place, and its turn among the m
   expect phrase_in("noon in Apia + 1 hour next working day in Auckland").moves == [hour, day]
   expect phrase_in("1 hour after previous working day in Auckland before noon").moves
     == [Move { ..day, direction: :back }, hour]
+}
+
+test "“next working day” follows the other moves if the line names a day already" {
+  moves = phrase_in("30 days after {each("Friday", "now", "that")} next working day").moves
+  expect moves.map(move => move.unit) == [:days, :working_days]
 }
 
 test "a place in front of “working days” is the one that they're counted in" {
