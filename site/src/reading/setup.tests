@@ -70,3 +70,15 @@ test "a line that contradicts another, or itself, is reported and left out whole
   expect problem_lines("{sound}\n{line}") == [3]
   expect read_setup("{sound}\n{line}").offices == read_setup(sound).offices
 }
+
+test "a few days' closure that would end before it starts is refused, and doesn't last a year" {
+  dates = each(
+    "first Mon of Jun to first Fri of Jun",
+    "fourth Thu of Nov to fourth Fri of Nov",
+    "1 Apr to Easter Monday",
+    "20 Feb 2027 to 29 Feb",
+    "29 Feb to 2 Mar 2027",
+    "26 Dec to 24 Dec",
+  )
+  expect problem_lines("A is UTC\nA closes {dates}") == [2]
+}
