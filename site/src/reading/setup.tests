@@ -1,4 +1,4 @@
-import ../rules/dates { date_of, day_of }
+import ../rules/dates { YearlyDay, date_of, day_of }
 
 fn utc(year: Int, month: Int, day: Int, hour: Int) -> Int {
   (day_of(year, month, day) else panic("that's a date")) * 1440 + hour * 60
@@ -81,4 +81,51 @@ test "a few days' closure that would end before it starts is refused, and doesn'
     "26 Dec to 24 Dec",
   )
   expect problem_lines("A is UTC\nA closes {dates}") == [2]
+}
+
+// No two days of one month can have a closure between them that runs over New Year.
+table End      | words: Str          | month: Int | yearly: YearlyDay {
+  third        | "3 Feb"             | 2          | :fixed(2, 3)
+  twenty_fifth | "25 Feb"            | 2          | :fixed(2, 25)
+  leap_day     | "29 Feb"            | 2          | :fixed(2, 29)
+  first_monday | "first Mon of Feb"  | 2          | :nth(1, :monday, 2)
+  first_friday | "first Fri of Feb"  | 2          | :nth(1, :friday, 2)
+  last_monday  | "last Mon of Feb"   | 2          | :last(:monday, 2)
+  ides         | "15 Mar"            | 3          | :fixed(3, 15)
+  month_end    | "31 Mar"            | 3          | :fixed(3, 31)
+  fourth       | "fourth Thu of Mar" | 3          | :nth(4, :thursday, 3)
+  good_friday  | "Good Friday"       | 3          | :easter(-2)
+  easter       | "Easter Monday"     | 3          | :easter(1)
+}
+
+type Year = Int where 2024 <= it <= 2035
+
+test "a closure has the days between its ends in the same year, or else is refused" (
+  one: End,
+  other: End,
+  year: Year,
+) {
+  (start, end) = if one.month <= other.month { (one, other) } else { (other, one) }
+  (dates, first_year, last_year) = each(
+    ("{start.words} to {end.words}", 1969, 2100),
+    ("{start.words} {year} to {end.words}", Int(year), Int(year)),
+    ("{start.words} to {end.words} {year}", Int(year), Int(year)),
+  )
+
+  var days = List<Int>(), is_sound = true
+  for each_year in first_year..=last_year {
+    first = start.yearly.in_year(each_year) else continue
+    last = end.yearly.in_year(each_year) else (first - 1)
+    if last < first { is_sound = false }
+    for day in first..=last { days.push(day) }
+  }
+
+  setup = read_setup("A is UTC\nA closes {dates}")
+  found = if setup.problems.is_empty() {
+    some(setup.offices[0].calendar.holidays.keys())
+  } else {
+    none
+  }
+
+  expect (dates, found) == (dates, if is_sound and not days.is_empty() { some(days) } else { none })
 }
