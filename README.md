@@ -123,6 +123,8 @@ runs. These are only tested:
 - If a period has no end, a slot is looked for through 366 days from where the search starts, so
   "next shared hour from 1 Jan 2020" looks a year ahead from now. A list covers seven days. With no
   places named, both are about every office with hours.
+- A closure or a season only runs over New Year if it ends in an earlier month than it starts, or
+  both of its years are given. If it would end before it starts in any year, its line is left out.
 - A holiday on a weekend isn't moved, so add the day that's observed. Easter is the Western one.
 - A season counts as used if it's in force at a time that the working looks at, which includes now.
   A holiday counts if it was in the way. Each strip has the numbers of the lines that set its clock.

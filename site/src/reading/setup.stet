@@ -1,7 +1,7 @@
 // Builds the offices from the lines at the top of the notepad.
 import ../rules/calendar { Holiday, Shift }
 import ../rules/clock { Season, WallClock, are_apart }
-import ../rules/dates { DateRule, last_day }
+import ../rules/dates { DateRule, date_of, last_day }
 import ../rules/moments { Day, Offset, Span, minutes_per_day }
 import ../rules/office { Office }
 import ./reader { unreadable }
@@ -140,16 +140,29 @@ fn holidays_of(closures: [Closure], line: Int) -> List<(Day, Holiday)> {
   holidays
 }
 
-// Pairs each start with the end that follows it. A year on either date makes that the only pair.
+// Pairs each start with the end in its own year, or in the next if that's in an earlier month. A
+// year on either date makes that the only pair.
 fn ranges_between(start: DateRule, end: DateRule) -> List<(Day, Day)> {
-  ends = end.days()
-  ranges = start.days()
-    .filter_map(first => ends.first_where(day => day >= first).map(last => (first, last)))
-  latest = ranges.last() else fail unreadable("These dates end before they start.")
-  if end.year is not none { return [latest] }
-  if ranges.any(((first, last)) => last - first > 2 * days_per_leap_year) {
-    fail unreadable("Most years have no 29 February, so end on the 28th, or give a year.")
+  years_later = if end.yearly.is_in_month_before(start.yearly) { 1 } else { 0 }
+  only_year = start.year else end.year.map(year => year - years_later)
+  no_leap_day = unreadable("Most years have no 29 February, so use the 28th, or give a leap year.")
+  var ranges = List<(Day, Day)>()
+  for first in DateRule { ..start, year: only_year }.days() {
+    last =
+      end.yearly.in_year(end.year else (date_of(first).year + years_later)) else fail no_leap_day
+    if last < first {
+      fail unreadable(
+        if only_year is none {
+          "In some years, or all, these dates end before they start. Give them a year."
+        } else {
+          "These dates end before they start."
+        }
+      )
+    }
+
+    ranges.push((first, last))
   }
 
+  if ranges.is_empty() { fail no_leap_day }
   ranges
 }

@@ -52,6 +52,19 @@ pub fn YearlyDay.in_year(self, year: Int) -> Day? {
   }
 }
 
+// Whether this falls in an earlier month than the other, whatever the year.
+pub fn YearlyDay.is_in_month_before(self, other: YearlyDay) -> Bool {
+  @months().1 < other.months().0
+}
+
+// The first and last months that it can fall in.
+fn YearlyDay.months(self) -> (Int, Int) {
+  match self {
+    :fixed(month, _) | :nth(_, _, month) | :last(_, month) => (month, month)
+    :easter(_) => (3, 4)
+  }
+}
+
 // A date as someone wrote it. Without a year, it comes round every year.
 pub data DateRule { yearly: YearlyDay, year: Int? = none }
 
