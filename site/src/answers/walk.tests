@@ -233,3 +233,9 @@ test "“before” and “after” count from a day that's itself named by a mov
   expect ask("1 hour before close of business next working day", rules: rules)
     == "Apia: Monday 11 Jan, 15:30"
 }
+
+test "the second of two places in a row is where the answer is shown, even after a move" {
+  expect ask_sample("Monday 9am + 2 hours in Honolulu in Apia") == "Apia: Tuesday 12 Jan, 10:00"
+  expect ask_sample("Friday noon + 2 working days in Honolulu in Apia")
+    == "Apia: Wednesday 13 Jan, 11:00"
+}
