@@ -165,6 +165,19 @@ test "counting before or after some words is counting from the answer to those w
   expect (move, words, outcome_of("{move} {words}")) == (move, words, in_two_lines)
 }
 
+test "whatever words come first, “in A in B” is “in A to B”" (
+  base: Base,
+  amount: (Count, Length),
+  a: City,
+  b: City,
+) {
+  words = each(base.words, "Monday 9am + _", "{base.words} minus _")
+    .replace("_", "{amount.0} {amount.1.words}")
+  converted = last_reply("{words} in {a.name} to {b.name}")
+  expect converted.answer()?.place == Int(b)
+  expect (words, last_reply("{words} in {a.name} in {b.name}")) == (words, converted)
+}
+
 // Between them, these change by half an hour, at midnight, and on both sides of the date line.
 const far_apart = """
   Howe is UTC+10:30
