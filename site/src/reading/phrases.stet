@@ -66,6 +66,11 @@ pub fn read_phrase(edit reader: Reader, places: Places) -> Phrase {
   while not reader.is_done() {
     if eat_move(edit reader, places) is some(move) {
       written.push(move)
+
+      // In "+ 2 hours in Honolulu in Apia", the move has the first of the two places.
+      if places.was_just_eaten(reader) and places.eat_after(edit reader, ["in"]) is some(second) {
+        phrase.show_in(second)
+      }
     } else if not phrase.eat_place(edit reader, places) and not phrase.eat_when(edit reader) {
       if not reader.eat(fillers) { fail puzzled(edit reader) }
     }
@@ -107,13 +112,12 @@ fn Phrase.eat_place(edit self, edit reader: Reader, places: Places) -> Bool {
   target = places.eat_after(edit reader, ["to"])
   place =
     target else places.eat_after(edit reader, ["in"]) else places.eat(edit reader) else return false
-  if target is none and @place is none {
-    @place = place
-  } else {
-    set_once(edit @shown_in, place, "places to show the answer in")
-  }
-
+  if target is none and @place is none { @place = place } else { @show_in(place) }
   true
+}
+
+fn Phrase.show_in(edit self, place: Place) {
+  set_once(edit @shown_in, place, "places to show the answer in")
 }
 
 fn Phrase.eat_when(edit self, edit reader: Reader) -> Bool {

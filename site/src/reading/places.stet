@@ -31,6 +31,10 @@ pub fn Places.eat(self, edit reader: Reader) -> Place? {
 
 pub fn Places.is_next(self, take reader: Reader) -> Bool { @eat(edit reader) is not none }
 
+pub fn Places.was_just_eaten(self, reader: Reader) -> Bool {
+  @keys.any(name => reader.has_just_eaten(name))
+}
+
 // Eats a place only if one of these words leads up to it.
 pub fn Places.eat_after(self, edit reader: Reader, words: [Str]) -> Place? {
   reader.attempt(rest => if rest.eat(words) { @eat(edit rest) } else { none })

@@ -46,6 +46,12 @@ fn Reader.is_at(self, words: [Str]) -> Bool {
   not words.is_empty()
 }
 
+pub fn Reader.has_just_eaten(self, choice: Str) -> Bool {
+  count = choice.words().list().size
+  0 < count <= @position
+    and @tokens[@position - count..@position].map(token => token.key).join(" ") == choice
+}
+
 pub fn Reader.eat_number(edit self) -> Int? {
   number = try @peek().to_int()
   @position += 1
