@@ -32,3 +32,8 @@ test "several stretches are read by their first and last days, even if they end 
   expect reading_in(lisbon, 0, answer_to("shared hours next week"))
     == "Monday 11 Jan to Tuesday 12 Jan"
 }
+
+test "an answer that falls in a repeated hour says which time round it is" {
+  expect copied("30 Oct 23:30 in Praia")[0] == "Lisbon: Sunday 31 Oct, 01:30 (earlier)"
+  expect copied("31 Oct 0:30 in Praia")[0] == "Lisbon: Sunday 31 Oct, 01:30 (later)"
+}
