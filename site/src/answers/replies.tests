@@ -2,10 +2,11 @@
 import tzdata
 import ../reading/setup { read_setup }
 import ../rules/dates { date_of }
+import ../rules/moments { Span }
 import ./answer { Outcome }
 import ./helpers { last_reply, pacific, usual_now, utc }
 import ./summary { summary_of }
-import ./wording { time_text }
+import ./wording { local_text, time_text }
 
 // The columns are for a slow model of the offices in `pacific`. Its days count from 1 January 2027,
 // which is a Friday, and only go as far as November.
@@ -197,14 +198,14 @@ table Far    | change: Str        | back: Int {
   kiritimati | "2027-07-01T10:00" | 0
 }
 
-test "an answer's own words, typed back in, give its minute or a flag that can be settled to it" (
+test "a clock's day and time, typed back in, give its minute or a flag that can be settled to it" (
   from: Far,
   to: Far,
   shift: i8,
 ) {
   offices = read_setup(far_apart).offices
   instant = utc(to.change) + shift
-  shown = summary_of(:moment(instant), offices[Int(to)].clock)
+  shown = local_text(offices[Int(to)].clock.local(instant))
   back = "{shown} in {to.name} to {from.name}"
   choice = if shift < 0 { "earlier" } else { "later" }
   settled = "{back} ({choice})"
@@ -218,6 +219,32 @@ test "an answer's own words, typed back in, give its minute or a flag that can b
       and later == first + to.back
   } else {
     expect outcomes[0] == :moment(instant)
+  }
+}
+
+test "an answer's own words, typed back in, always give its minute" (
+  from: Far,
+  to: Far,
+  shift: i8,
+) {
+  offices = read_setup(far_apart).offices
+  instant = utc(to.change) + shift
+  back = "{summary_of(:moment(instant), offices[Int(to)].clock)} in {to.name} to {from.name}"
+  expect (back, reply_to_all(back, offices, new_year)[0].answer()?.outcome)
+    == (back, Outcome.moment(instant))
+}
+
+test "no two stretches around a clock change read the same" {
+  far = each(Far.all)
+  clock = copy read_setup(far_apart).offices[Int(far)].clock
+  var seen = Set<Text>()
+  for start in -8..8 {
+    from = utc(far.change) + 15 * start
+    for quarters in 1..=12 {
+      words = summary_of(:stretch(Span { from, until: from + 15 * quarters }), clock)
+      expect not seen.has(words)
+      seen.add(words)
+    }
   }
 }
 
