@@ -56,7 +56,8 @@ that a time only becomes an instant if the clock shows it exactly once, or if it
 line says which is meant. That goes for a time that's typed, landed on or used to start a search,
 and the flag becomes the line's reply, whatever moves and conversions follow. "That" is refused
 after a flag. It's also proved that each flag has a clock change to explain it. To settle a repeated
-time, add `(earlier)` or `(later)` to the line, or press the button that does so.
+time, add `(earlier)` or `(later)` to the line, or press the button that does so. An answer that
+falls in a repeated hour has the same note after its time.
 
 **Asking "what time is it in A" about a time gives just what converting that time to A gives, flags
 included.** The line is reworded as that conversion before it's read. This is only tested, on

@@ -1,13 +1,13 @@
 // An answer in a few words, as one office would put it.
 import ../rules/clock { WallClock }
+import ../rules/moments { LocalTime, Span, minutes_per_day }
 import ./answer { Outcome }
-import ./wording { day_text, duration_text, hours_text, local_text, span_text, time_text }
+import ./wording { day_text, duration_text, moment_text, span_text, time_text }
 
 pub fn summary_of(outcome: Outcome, clock: WallClock) -> Text {
   match outcome {
-    :moment(instant) => local_text(clock.local(instant))
-    :whole_day(span) if hours_text(clock, span) == "00:00–24:00" =>
-      day_text(clock.local(span.from).day)
+    :moment(instant) => moment_text(clock, instant)
+    :whole_day(span) if is_one_day(clock, span) => day_text(clock.local(span.from).day)
     :whole_day(span) | :stretch(span) => span_text(clock, span)
     :shared([], _) => "No shared time"
     :shared([only], _) => span_text(clock, only)
@@ -16,4 +16,11 @@ pub fn summary_of(outcome: Outcome, clock: WallClock) -> Text {
     :skipped(time, _) => "{time_text(time.minute)} never happens"
     :repeated(time, _, _, _) => "{time_text(time.minute)} happens twice"
   }
+}
+
+// Whether the span runs from 00:00 to 24:00 of one day on this clock.
+fn is_one_day(clock: WallClock, span: Span) -> Bool {
+  first = clock.local(span.from)
+  first.minute == 0
+    and clock.local(span.until - 1) == LocalTime { ..first, minute: minutes_per_day - 1 }
 }

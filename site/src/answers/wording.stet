@@ -3,7 +3,7 @@ import time
 import ../rules/clock { ClockChange, WallClock }
 import ../rules/dates { date_of, weekday_of }
 import ../rules/moments {
-  Day, LocalTime, Offset, Span, local_time, minutes_per_day, minutes_per_hour,
+  Day, Instant, LocalTime, Offset, Span, local_time, minutes_per_day, minutes_per_hour,
 }
 
 pub fn time_text(minute: Int) -> Text {
@@ -28,16 +28,35 @@ pub fn long_day_text(day: Day) -> Text {
 // "Friday 8 Jan, 12:00"
 pub fn local_text(local: LocalTime) -> Text { "{day_text(local.day)}, {time_text(local.minute)}" }
 
+// "12:00", or "02:30 (later)" if the clock shows that twice. The note is the one that a line takes.
+pub fn clock_text(clock: WallClock, instant: Instant) -> Text {
+  local = clock.local(instant)
+  :repeated(earlier, _) = clock.find(local) else return time_text(local.minute)
+  "{time_text(local.minute)} ({if instant == earlier { "earlier" } else { "later" }})"
+}
+
+// "Friday 8 Jan, 12:00", or "Sunday 4 Apr, 02:30 (later)"
+pub fn moment_text(clock: WallClock, instant: Instant) -> Text {
+  "{day_text(clock.local(instant).day)}, {clock_text(clock, instant)}"
+}
+
 // "09:00–10:00", or "23:00 to Sunday 01:00" if it runs into another day.
 pub fn hours_text(clock: WallClock, span: Span) -> Text {
-  // The end is read from the last minute, in case the day ends or the clock changes right then.
-  (first, last) = (clock.local(span.from), clock.local(span.until - 1))
-  (from, until) = (time_text(first.minute), time_text(last.minute + 1))
-  if first.day == last.day {
+  from = clock_text(clock, span.from)
+  (last_day, until) = end_of(clock, span)
+  if last_day == clock.local(span.from).day {
     "{from}–{until}"
   } else {
-    "{from} to {weekday_of(last.day).title} {until}"
+    "{from} to {weekday_of(last_day).title} {until}"
   }
+}
+
+// An end is read from the last minute, in case the day ends or the clock goes forward right then.
+// That would be in doubt where the clock goes back.
+fn end_of(clock: WallClock, span: Span) -> (Day, Text) {
+  (last, next) = (clock.local(span.until - 1), clock.local(span.until))
+  if clock.find(next) is :repeated(_, _) { return (next.day, clock_text(clock, span.until)) }
+  (last.day, time_text(last.minute + 1))
 }
 
 // "Friday 8 Jan, 09:00–10:00"

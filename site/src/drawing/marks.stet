@@ -2,7 +2,7 @@
 import ../answers/answer { Answer, Outcome }
 import ../answers/meetings { places_with_hours }
 import ../answers/summary { summary_of }
-import ../answers/wording { day_text, local_text, span_text, time_text }
+import ../answers/wording { clock_text, day_text, moment_text, span_text }
 import ../reading/places { Place, home }
 import ../rules/moments { Span }
 import ../rules/office { Office }
@@ -37,11 +37,11 @@ pub fn reading_in(office: Office, place: Place, answer: Answer) -> Text {
   match answer.outcome {
     :skipped(time, _) | :repeated(time, _, _, _) if place == answer.place =>
       "{day_text(time.day)}, {summary_of(answer.outcome, clock)}"
-    :skipped(_, change) => "{local_text(clock.local(change.at))} at the change"
+    :skipped(_, change) => "{moment_text(clock, change.at)} at the change"
     :repeated(_, _, earlier, later) => {
-      (first, second) = (clock.local(earlier), clock.local(later))
-      other = if first.day == second.day { time_text(second.minute) } else { local_text(second) }
-      "{local_text(first)} or {other}"
+      is_same_day = clock.local(earlier).day == clock.local(later).day
+      other = if is_same_day { clock_text(clock, later) } else { moment_text(clock, later) }
+      "{moment_text(clock, earlier)} or {other}"
     }
     :shared(spans, _) if spans.size > 1 => {
       (first, last) = (clock.local(spans[0].from), clock.local(spans[spans.size - 1].until - 1))

@@ -2,7 +2,7 @@
 import icons { Icon }
 import ../answers/answer { Answer }
 import ../answers/meetings { places_with_hours }
-import ../answers/wording { local_text, offset_text }
+import ../answers/wording { moment_text, offset_text }
 import ../drawing/marks { day_gap, marks_of, reading_in, usual_zoom, usually_compared }
 import ../drawing/strips { Zoom, instant_across, open_spans, window_around }
 import ../notepad
@@ -68,7 +68,7 @@ pub view Chart(answer: Answer, offices: [Office]) {
           <Pin class="now" at={notepad.now} window={@window}/>
           <Marks answer={answer} window={@window}/>
           if @probe is some(at) {
-            <Pin class="probe" at={at} window={@window} label={local_text(office.clock.local(at))}/>
+            <Pin class="probe" at={at} window={@window} label={moment_text(office.clock, at)}/>
           }
         </div>
       </div>
