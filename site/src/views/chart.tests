@@ -175,3 +175,36 @@ test "at “Week”, each day has its date, on a wide screen and on a phone" {
   tab.click("Later")
   expect tab.texts(whole_days)[0].ends_with(" 2 Apr")
 }
+
+fn open_with_desks(days: Str) -> BrowserTab {
+  tab = open_tab("/")
+  tab.type(
+    "Office lines",
+    "A is UTC\nA works {days} 0:00-24:00\nB is UTC+1\nB works {days} 0:00-24:00",
+  )
+  tab.type("Question lines", "Monday noon")
+  tab.click("Day")
+  tab
+}
+
+test "desks that stay open all week are given their true closing times" {
+  tab = open_with_desks("Mon-Fri")
+  expect tab.texts(css(".open")) == ["00:00 to Friday 24:00", "00:00 to Friday 24:00"]
+  expect tab.texts(css(".overlap strong")) == ["119 hours"]
+  expect tab.texts(css(".overlap li span:first-child")) == ["A Monday 1 Mar, 00:00 to Friday 23:00"]
+}
+
+test "desks that never close are given no opening or closing time" {
+  tab = open_with_desks("daily")
+  expect tab.texts(css(".open")) == ["The whole time", "The whole time"]
+  expect tab.texts(css(".overlap strong")) == ["Over a week"]
+  tab.paste("Office lines", "\nA closes 28 Feb\nB closes 3 Mar")
+  expect tab.texts(css(".open")) == ["From Monday 1 Mar, 00:00", "Until Tuesday 2 Mar, 24:00"]
+  expect tab.texts(css(".overlap strong")) == ["47 hours"]
+}
+
+test "a stretch of a week or more has the date that it ends on" {
+  tab = open_with_desks("daily")
+  tab.type("Question lines", "next shared 200 hours")
+  expect tab.texts(css(".reply strong")) == ["Monday 1 Mar, 09:00 to Tuesday 9 Mar, 17:00"]
+}
