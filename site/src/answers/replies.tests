@@ -240,10 +240,13 @@ test "no two stretches around a clock change read the same" {
   var seen = Set<Text>()
   for start in -8..8 {
     from = utc(far.change) + 15 * start
-    for quarters in 1..=12 {
-      words = summary_of(:stretch(Span { from, until: from + 15 * quarters }), clock)
-      expect not seen.has(words)
-      seen.add(words)
+    for days in [0, 1, 6, 7, 8, 14] {
+      for quarters in 1..=12 {
+        words =
+          summary_of(:stretch(Span { from, until: from + 1440 * days + 15 * quarters }), clock)
+        expect not seen.has(words)
+        seen.add(words)
+      }
     }
   }
 }

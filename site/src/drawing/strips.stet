@@ -120,6 +120,12 @@ pub fn open_spans(offices: [Office], window: Span) -> List<Span> {
     are_all_open(offices, t) == (any span in result { span.has(t) })
   }
 
+  // An end that's less than a week from the window is one where an office really opens or closes.
+  claim every span in result {
+    (span.from <= window.from - 7 * minutes_per_day or not are_all_open(offices, span.from - 1))
+      and (span.until >= window.until + 7 * minutes_per_day or not are_all_open(offices, span.until))
+  }
+
   margin = 2 * minutes_per_day
   shared_spans(offices, Span { from: window.from - margin, until: window.until + margin })
     .filter(span => span.overlaps(window))

@@ -15,6 +15,10 @@ pub fn shared_spans(offices: [Office], window: Span) -> List<Span> {
 
   claim every span in result { window.from <= span.from < span.until <= window.until }
   claim every i in 1..result.size { result[i - 1].until < result[i].from }
+  claim every span in result {
+    (span.from == window.from or not are_all_open(offices, span.from - 1))
+      and (span.until == window.until or not are_all_open(offices, span.until))
+  }
 
   var spans = List<Span>(), from = window.from
   while from < window.until {
@@ -26,6 +30,10 @@ pub fn shared_spans(offices: [Office], window: Span) -> List<Span> {
     invariant every span in spans {
       span.until == window.until or not are_all_open(offices, span.until)
     }
+
+    invariant from == window.from
+      or from == window.until
+      or are_all_open(offices, from - 1) != are_all_open(offices, from)
 
     until = end_of_stretch(offices, from, window.until)
     if are_all_open(offices, from) { spans.push(Span { from, until }) }
