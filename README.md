@@ -126,6 +126,8 @@ runs. These are only tested:
   places named, both are about every office with hours.
 - A closure or a season only runs over New Year if it ends in an earlier month than it starts, or
   both of its years are given. If it would end before it starts in any year, its line is left out.
+- A bar on a strip gives its true opening and closing times. One that goes on for a week beyond the
+  strip reads "From", "Until" or "The whole time" instead.
 - A holiday on a weekend isn't moved, so add the day that's observed. Easter is the Western one.
 - A season counts as used if it's in force at a time that the working looks at, which includes now.
   A holiday counts if it was in the way. Each strip has the numbers of the lines that set its clock.

@@ -40,15 +40,22 @@ pub fn moment_text(clock: WallClock, instant: Instant) -> Text {
   "{day_text(clock.local(instant).day)}, {clock_text(clock, instant)}"
 }
 
-// "09:00–10:00", or "23:00 to Sunday 01:00" if it runs into another day.
+// "09:00–10:00", or "23:00 to Sunday 01:00" if it runs into another day. A week on, it has the
+// date.
 pub fn hours_text(clock: WallClock, span: Span) -> Text {
   from = clock_text(clock, span.from)
   (last_day, until) = end_of(clock, span)
-  if last_day == clock.local(span.from).day {
-    "{from}–{until}"
-  } else {
-    "{from} to {weekday_of(last_day).title} {until}"
+  match last_day - clock.local(span.from).day {
+    0 => "{from}–{until}"
+    1..=6 => "{from} to {weekday_of(last_day).title} {until}"
+    else => "{from} to {end_text(clock, span)}"
   }
+}
+
+// "Friday 8 Jan, 24:00"
+pub fn end_text(clock: WallClock, span: Span) -> Text {
+  (day, until) = end_of(clock, span)
+  "{day_text(day)}, {until}"
 }
 
 // An end is read from the last minute, in case the day ends or the clock goes forward right then.

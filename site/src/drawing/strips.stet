@@ -1,5 +1,6 @@
 // What goes on an office's day strip. All the strips cover the same window of time.
-import ../rules/clock { ClockChange }
+import ../answers/wording { end_text, moment_text }
+import ../rules/clock { ClockChange, WallClock }
 import ../rules/moments {
   Day, Instant, Span, local_time, max_offset, minutes_per_day, minutes_per_hour,
 }
@@ -114,7 +115,10 @@ spec fn is_true_tick(office: Office, tick: Tick) -> Bool {
   office.clock.local(tick.at).minute == tick.hour * minutes_per_hour
 }
 
-// The stretches in which all the offices are open, for as far as two days outside the window.
+// Hours repeat weekly, so a stretch that goes on for this long outside the window may have no end.
+const margin = 7 * minutes_per_day
+
+// The stretches in which all the offices are open, for as far as the margin.
 pub fn open_spans(offices: [Office], window: Span) -> List<Span> {
   claim every t in window.from..window.until {
     are_all_open(offices, t) == (any span in result { span.has(t) })
@@ -123,12 +127,30 @@ pub fn open_spans(offices: [Office], window: Span) -> List<Span> {
   // An end that's less than a week from the window is one where an office really opens or closes.
   claim every span in result {
     (span.from <= window.from - 7 * minutes_per_day or not are_all_open(offices, span.from - 1))
-      and (span.until >= window.until + 7 * minutes_per_day or not are_all_open(offices, span.until))
+      and (span.until >= window.until + 7 * minutes_per_day
+        or not are_all_open(offices, span.until))
   }
 
-  margin = 2 * minutes_per_day
   shared_spans(offices, Span { from: window.from - margin, until: window.until + margin })
     .filter(span => span.overlaps(window))
+}
+
+fn has_start(span: Span, window: Span) -> Bool { span.from > window.from - margin }
+
+fn has_end(span: Span, window: Span) -> Bool { span.until < window.until + margin }
+
+pub fn has_both_ends(span: Span, window: Span) -> Bool {
+  has_start(span, window) and has_end(span, window)
+}
+
+// Words for a stretch that reaches the margin, which is no real end. It's none for any other.
+pub fn unending_text(clock: WallClock, span: Span, window: Span) -> Text? {
+  match (has_start(span, window), has_end(span, window)) {
+    (true, true) => none
+    (true, false) => "From {moment_text(clock, span.from)}"
+    (false, true) => "Until {end_text(clock, span)}"
+    (false, false) => "The whole time"
+  }
 }
 
 // An hour that's skipped has no tick, and one that's repeated has two.

@@ -78,7 +78,7 @@ pub view Chart(answer: Answer, offices: [Office]) {
       <Controls zoom={@zoom} pan={edit @pan} on.zoom={@chosen_zoom = value}/>
     </footer>
   </section>
-  <SharedList offices={offices} compared={@compared} spans={@shared}/>
+  <SharedList offices={offices} compared={@compared} spans={@shared} window={@window}/>
 }
 
 view Controls(zoom: Zoom, edit pan: Int, on.zoom: Zoom) {

@@ -1,6 +1,6 @@
 // The parts that a strip is drawn from. Each is placed by where its span lies in the window.
 import ../answers/wording { change_text, date_text, hours_text }
-import ../drawing/strips { DayCell, Zoom, percent_across, strip_of }
+import ../drawing/strips { DayCell, Zoom, percent_across, strip_of, unending_text }
 import ../rules/dates { date_of, weekday_of }
 import ../rules/moments { Instant, Span }
 import ../rules/office { Office }
@@ -11,7 +11,7 @@ pub view DayStrip(office: Office, window: Span, zoom: Zoom) {
   for cell in @strip.days key cell.span.from { <DayBox cell={cell} window={window} zoom={zoom}/> }
   for span in @strip.open key span.from {
     <Band class="open" span={span} window={window}>
-      <span>{hours_text(office.clock, span)}</span>
+      <span>{unending_text(office.clock, span, window) else hours_text(office.clock, span)}</span>
     </Band>
   }
   for tick in @strip.ticks key tick.at {

@@ -1,11 +1,12 @@
 // The gold bars of the strips in words, as each of the offices reads them.
 import ../answers/wording { duration_text, list_text, span_text }
+import ../drawing/strips { has_both_ends, unending_text }
 import ../reading/places { Place }
 import ../rules/moments { Span }
 import ../rules/office { Office }
 import ./pad { color_of }
 
-pub view SharedList(offices: [Office], compared: [Place], spans: [Span]) {
+pub view SharedList(offices: [Office], compared: [Place], spans: [Span], window: Span) {
   <section class="overlap">
     <h3>"Shared hours on these strips"</h3>
     if compared.size < 2 {
@@ -18,12 +19,19 @@ pub view SharedList(offices: [Office], compared: [Place], spans: [Span]) {
     <ul>
       for span in spans key span.from {
         <li>
-          <strong>{duration_text(span.minutes())}</strong>
+          <strong>
+            if has_both_ends(span, window) {
+              {duration_text(span.minutes())}
+            } else {
+              "Over a week"
+            }
+          </strong>
           <div>
             for place in compared {
+              clock = offices[place].clock
               <span>
                 <small class="ink-place place-{color_of(place)}">"{offices[place].name} "</small>
-                {span_text(offices[place].clock, span)}
+                {unending_text(clock, span, window) else span_text(clock, span)}
               </span>
             }
           </div>
