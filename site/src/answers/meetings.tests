@@ -352,3 +352,18 @@ test "a slot with no end to its period is looked for through 366 days" {
 
 expect ask("next 90 shared minutes with Auckland") == "Apia: Friday 8 Jan, 09:30–11:00"
 expect ask("next shared hour", rules: "Niue is UTC-11") == "No office has working hours yet."
+
+test "a slot or a list is shown in the place after “to”" {
+  expect ask_sample("next shared hour with Honolulu after Monday noon to Honolulu")
+    == "Honolulu: Monday 11 Jan, 09:00–10:00"
+  expect ask_sample("time in Seattle next shared hour with Auckland from Monday noon")
+    == "Seattle: Sunday 10 Jan, 15:00–16:00"
+  expect ask_sample("shared hours with Auckland from Monday noon to Honolulu")
+    == "Honolulu: 37 hours 30 minutes in 6 stretches"
+}
+
+test "the season of the place that a slot is shown in is used, even if it starts after the search" {
+  line = "next shared hour with Auckland after 13 March noon to Seattle"
+  expect ask_sample(line) == "Seattle: Sunday 14 Mar, 13:00–14:00"
+  expect sample_answer(line).lines_used() == [1, 2, 4, 5, 6, 11, 12]
+}
