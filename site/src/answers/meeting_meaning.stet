@@ -139,7 +139,16 @@ pub spec fn is_answer_to(
   if any office in offices { not office.has_hours() } { return given is none }
   period = period_from(sharing, start, offices[0].clock, context.now) else return given is none
   answer = given else return leaves_the_years(offices[0].clock, period)
-  answer.place == host and is_found(offices, period, sharing.wanted, context.now, answer.outcome)
+  answer.place == told_in(sharing.period, host)
+    and is_found(offices, period, sharing.wanted, context.now, answer.outcome)
+}
+
+// As in any line, a place after "to" is where the answer is shown.
+spec fn told_in(period: Period, host: Place) -> Place {
+  match period {
+    :on(phrase) | :from(phrase) | :after(phrase) => phrase.shown_in else host
+    :ahead | :week(_) => host
+  }
 }
 
 pub spec fn leaves_the_years(clock: WallClock, period: Span) -> Bool {
