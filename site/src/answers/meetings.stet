@@ -31,9 +31,9 @@ pub fn answer_sharing(sharing: Sharing, choices: [Choice], context: Context) -> 
     sharing.places
   }
 
-  place = party.first() else fail unanswerable("No office has working hours yet.")
+  host = party.first() else fail unanswerable("No office has working hours yet.")
 
-  start = start_of_period(sharing, choices, context, place)
+  start = start_of_period(sharing, choices, context, host)
   if start.is_flagged() { return start }
 
   offices = party.map(member => context.offices[member])
@@ -51,7 +51,12 @@ pub fn answer_sharing(sharing: Sharing, choices: [Choice], context: Context) -> 
 
   // A week is found by way of its Monday, which the reader needn't hear about.
   opening = if sharing.period is :week(_) { start.reasons[..1] } else { start.reasons[..] }
-  reasons = opening + search_reasons(offices, period, searched, sharing.wanted, context.now)
+  var reasons = opening + search_reasons(offices, period, searched, sharing.wanted, context.now)
+  place = sharing.period.shown_in() else host
+  if not party.has(place) {
+    reasons.push(shown_on_clock(context.offices[place], outcome.extent()))
+  }
+
   Answer { outcome, place, involved: party, reasons }
 }
 
@@ -183,6 +188,10 @@ fn reasons_for(offices: [Office], searched: Span, minutes: Int?) -> List<Reason>
   }
 
   reasons
+}
+
+fn shown_on_clock(office: Office, span: Span) -> Reason {
+  Reason("Show it on the clock of {offsets_text(office, span)}.", office.clock.lines_during(span))
 }
 
 fn names_of(offices: [Office]) -> Text { list_text(offices.map(office => office.name)) }

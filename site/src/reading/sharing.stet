@@ -7,6 +7,10 @@ import ./times { eat_count_of, eat_duration }
 
 pub type Period = ahead | week(from_this: Int) | on(Phrase) | from(Phrase) | after(Phrase)
 
+pub fn Period.shown_in(self) -> Place? {
+  if self is :on(phrase) | :from(phrase) | :after(phrase) { phrase.shown_in } else { none }
+}
+
 pub type SlotLength = Int where it > 0
 
 // The next slot is one that can still be booked, and the first may have gone by.
