@@ -82,3 +82,11 @@ test "a period that's over has no next slot, and the working says why" {
     "The period is over, so no working hours are left in it for Apia and Auckland.",
   ]
 }
+
+test "a list's only stretch has its own year, and not that of the period's start" {
+  tab = open_tab("/")
+  tab.paste("Office lines", "\nApia closes 24 Dec to 5 Jan")
+  tab.type("Question lines", "shared hours with Auckland from 31 Dec")
+  expect tab.texts(css(".panel h2")) == ["Thursday 6 Jan, 09:00–16:30 in Apia, 2028"]
+  expect tab.texts(css(".reply small")) == ["Apia, 2028"]
+}
