@@ -90,3 +90,24 @@ test "a list's only stretch has its own year, and not that of the period's start
   expect tab.texts(css(".panel h2")) == ["Thursday 6 Jan, 09:00–16:30 in Apia, 2028"]
   expect tab.texts(css(".reply small")) == ["Apia, 2028"]
 }
+
+test "around New Year, each kind of answer has the year of the date that it shows" {
+  tab = open_tab("/")
+  tab.type("Office lines", "A is UTC+13\nA works Mon 9:00-17:00\nB is UTC-11")
+  (line, date, year) = each(
+    ("1 Jan 2028 9am", "Saturday 1 Jan", 2028),
+    ("1 Jan 2028 9am to B", "Friday 31 Dec", 2027),
+    ("31 Dec 24:00", "Saturday 1 Jan", 2028),
+    ("31 Dec", "Friday 31 Dec", 2027),
+    ("31 Dec evening + 1 day", "Saturday 1 Jan", 2028),
+    ("next shared hour from 28 Dec", "Monday 3 Jan", 2028),
+    ("shared hours from 27 Dec", "Monday 27 Dec", 2027),
+    ("shared hours from 28 Dec", "Monday 3 Jan", 2028),
+    ("shared hours from 26 Dec 2028 noon to B", "Sunday 31 Dec", 2028),
+    ("shared hours from 1 Jan 2028 noon to B", "Sunday 2 Jan", 2028),
+  )
+  tab.type("Question lines", line)
+  heading = tab.texts(css(".panel h2")).join("")
+  expect heading.starts_with(date) and heading.ends_with(", {year}")
+  expect tab.texts(css(".reply small")).join("").ends_with(", {year}") == (year != 2027)
+}
