@@ -1,5 +1,6 @@
 // An answer in a few words, as one office would put it.
 import ../rules/clock { WallClock }
+import ../rules/dates { date_of }
 import ../rules/moments { LocalTime, Span, minutes_per_day }
 import ./answer { Outcome }
 import ./wording { day_text, duration_text, moment_text, span_text, time_text }
@@ -16,6 +17,17 @@ pub fn summary_of(outcome: Outcome, clock: WallClock) -> Text {
     :skipped(time, _) => "{time_text(time.minute)} never happens"
     :repeated(time, _, _, _) => "{time_text(time.minute)} happens twice"
   }
+}
+
+// The year that goes with that summary. A list's is that of its first stretch.
+pub fn year_of(outcome: Outcome, clock: WallClock) -> Int {
+  day = match outcome {
+    :skipped(time, _) => time.day
+    :shared([first, ..], _) => clock.local(first.from).day
+    else => clock.local(outcome.extent().from).day
+  }
+
+  date_of(day).year
 }
 
 // Whether the span runs from 00:00 to 24:00 of one day on this clock.

@@ -3,12 +3,11 @@ import icons { Icon }
 import widgets/toasts
 import ../answers/answer { Answer }
 import ../answers/positions { Choice }
-import ../answers/summary { summary_of }
+import ../answers/summary { summary_of, year_of }
 import ../answers/wording { change_text, days_text, long_day_text, offset_text, time_text }
 import ../drawing/marks { marks_of, text_to_copy }
 import ../notepad
 import ../reading/places { home }
-import ../rules/dates { date_of }
 import ../rules/moments { Instant }
 import ../rules/office { Office }
 import ./chart { Chart }
@@ -61,7 +60,7 @@ action copy_answer(answer: Answer) {
 
 view Headline(answer: Answer) {
   office = notepad.setup.offices.get(answer.place) else return
-  year = date_of(office.clock.local(answer.outcome.extent().from).day).year
+  year = year_of(answer.outcome, office.clock)
 
   <hgroup>
     <p class="asked">{notepad.chosen_question}</p>

@@ -2,7 +2,7 @@
 import icons { Icon }
 import ../answers/answer { Answer }
 import ../answers/replies { Reply }
-import ../answers/summary { summary_of }
+import ../answers/summary { summary_of, year_of }
 import ../notepad
 import ../rules/dates { date_of }
 import ./pad { Pad, color_of }
@@ -68,7 +68,7 @@ view ReplyButton(index: Int, reply: Reply) {
 
 view Summary(answer: Answer) {
   office = notepad.setup.offices.get(answer.place) else return
-  year = date_of(office.clock.local(answer.outcome.extent().from).day).year
+  year = year_of(answer.outcome, office.clock)
   this_year = date_of(office.clock.local(notepad.now).day).year
 
   <strong class.flag={answer.is_flagged()}>
