@@ -239,3 +239,9 @@ test "the second of two places in a row is where the answer is shown, even after
   expect ask_sample("Friday noon + 2 working days in Honolulu in Apia")
     == "Apia: Wednesday 13 Jan, 11:00"
 }
+
+test "wide or Arabic digits are a number, but not with a sign or a point among them" {
+  expect ask_sample("{each("５", "٥")} working days after noon") == "Apia: Friday 15 Jan, 12:00"
+  line = each("－５ working days after noon", "１.５ hours after noon", "١.٥ hours ago", "9:－５")
+  expect last_reply(line) is :refused(_)
+}
