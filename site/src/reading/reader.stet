@@ -53,6 +53,8 @@ pub fn Reader.has_just_eaten(self, choice: Str) -> Bool {
 }
 
 pub fn Reader.eat_number(edit self) -> Int? {
+  claim if result is some(number) { number >= 0 }
+
   number = try @peek().to_int()
   @position += 1
   number

@@ -30,3 +30,24 @@ expect offset_in(each("UTC+14:01", "UTC+0530", "UTC+5.5", "UTC+", "+13")) fails 
 expect duration_in(each("90 minutes", "1h30m", "an hour and thirty minutes")) == 90
 expect duration_in("forty-five min") == 45 and duration_in("half an hour") == 30
 expect duration_in("2 days") is none
+
+table Key    | typed: Str | digit: Int? {
+  wide_one   | "１"       | 1
+  wide_zero  | "０"       | 0
+  arabic     | "٥"        | 5
+  hindi      | "७"        | 7
+  wide_minus | "－"       | none
+  wide_plus  | "＋"       | none
+  hyphen     | "‑"        | none
+  point      | "."        | none
+  wide_point | "．"       | none
+  apostrophe | "’"        | none
+}
+
+type Keys = List<Key> where 1 <= it.size <= 4
+
+test "on any keyboard, a count is read just if it's nothing but digits" (keys: Keys) {
+  digits = keys.filter_map(key => key.digit).map(digit => "{digit}")
+  count = if digits.size == keys.size { digits.join("").to_int() } else { none }
+  expect duration_in("{keys.map(key => key.typed).join("")} minutes") == count
+}
