@@ -59,7 +59,7 @@ fn eat_iso_date(edit reader: Reader) -> DateRule? {
 }
 
 fn eat_yearly_day(edit reader: Reader) -> YearlyDay? {
-  if reader.peek().to_int() is not none and reader.peek(ahead: 1) == "/" {
+  if reader.peek_number() is not none and reader.peek(ahead: 1) == "/" {
     fail unreadable(
       "Dates with slashes read differently around the world. Name the month, as in 3 April."
     )

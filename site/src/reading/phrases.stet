@@ -87,7 +87,7 @@ pub fn read_phrase(edit reader: Reader, places: Places) -> Phrase {
 fn puzzled(edit reader: Reader) -> Unreadable {
   wants_place = reader.eat(["in", "to"])
   if reader.is_past_typing() { return reader.expected("a place") }
-  if reader.peek().to_int() is some(number) {
+  if reader.peek_number() is some(number) {
     return unreadable("What is “{number}”? Write a time as 9am or 9:00, and a length as 3 days.")
   }
 

@@ -1,4 +1,5 @@
 // A cursor over a line's tokens. Each `eat` moves past what it finds, and otherwise stays put.
+import text_search
 import ./tokens { Token, tokens_of }
 
 // Why a line can't be read, in a sentence for the person who typed it.
@@ -52,10 +53,14 @@ pub fn Reader.has_just_eaten(self, choice: Str) -> Bool {
     and @tokens[@position - count..@position].map(token => token.key).join(" ") == choice
 }
 
+// Digits from other keyboards make a word, whose key can gain a sign or lose a point. So this goes
+// by what was typed.
+pub fn Reader.peek_number(self) -> Int? { text_search.fold(@next_as_typed()).parse_digits(10) }
+
 pub fn Reader.eat_number(edit self) -> Int? {
   claim if result is some(number) { number >= 0 }
 
-  number = try @peek().to_int()
+  number = try @peek_number()
   @position += 1
   number
 }
