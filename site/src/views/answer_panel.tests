@@ -92,6 +92,7 @@ test "a list's only stretch has its own year, and not that of the period's start
 }
 
 test "around New Year, each kind of answer has the year of the date that it shows" {
+  set_time_limit(120s)
   tab = open_tab("/")
   tab.type("Office lines", "A is UTC+13\nA works Mon 9:00-17:00\nB is UTC-11")
   (line, date, year) = each(

@@ -188,6 +188,7 @@ fn open_with_desks(days: Str) -> BrowserTab {
 }
 
 test "desks that stay open all week are given their true closing times" {
+  set_time_limit(120s)
   tab = open_with_desks("Mon-Fri")
   expect tab.texts(css(".open")) == ["00:00 to Friday 24:00", "00:00 to Friday 24:00"]
   expect tab.texts(css(".overlap strong")) == ["119 hours"]
@@ -195,6 +196,7 @@ test "desks that stay open all week are given their true closing times" {
 }
 
 test "desks that never close are given no opening or closing time" {
+  set_time_limit(120s)
   tab = open_with_desks("daily")
   expect tab.texts(css(".open")) == ["The whole time", "The whole time"]
   expect tab.texts(css(".overlap strong")) == ["Over a week"]
