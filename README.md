@@ -9,6 +9,29 @@ there. It's written in Stet, whose pages are experimental, and has only been tri
     stet prove          # proves the claims
     stet release        # writes the site to site/dist
 
+## Open questions for the owner
+
+Each of these gets the answer below with no warning, and may not be what the writer meant.
+
+1. **Should more wordings ask for the time in a place?** Only the three under "Using it" do. So
+   "What is the time in Honolulu when it's Monday 9am in Apia?" converts Honolulu's 9am to Apia, and
+   "When it's Monday 9am, what time is it in Honolulu?" gives 9am.
+2. **Should "to A" choose whose working days are counted?** It does if no other place is named, even
+   after a "that" which is somewhere else. So on a Friday, "close of business next working day to
+   Honolulu" is Apia's Saturday 16:30. It could just convert the answer.
+3. **Should "that" after a slot or a morning mean its start?** It does, unless a search says just
+   "on that" or "after that". So "30 minutes after that" falls inside an hour's slot, and "next
+   shared hour with Auckland after that in Apia" finds the same slot again. It could mean the end.
+4. **Should a day's second set of hours replace the first?** They add up, so "works Fri 9:00-12:00"
+   under "works Mon-Fri 9:00-17:00" doesn't shorten Friday. Hours that overlap could be refused.
+5. **Should "1:00-5:00pm" start in the afternoon?** A time with no "am" or "pm" is on the 24-hour
+   clock, so that office opens at 1am. Such hours could be refused.
+6. **Should "Friday noon (Honolulu)" be Honolulu's noon?** Words in parentheses are ignored, so it's
+   home's.
+7. **Should Copy give the year?** It never does, even for a date in another year.
+8. **Should a weekday that a clock skips altogether be a working day?** It's counted, as Samoa's 30
+   December 2011 would be, unless a line closes it.
+
 ## Using it
 
 Describe your offices at the top, or pick them from "Add a city". The first one is home.
@@ -29,8 +52,10 @@ Then type questions below, one to a line. "What can I type?" has more of them.
 A line that begins "what time is it in A", "what time in A" or "time in A" has the same answer as
 the rest of the line followed by "to A". With nothing after the place, it's the time there now.
 Elsewhere, the first place named is where the time is read, so "Monday 9am in Honolulu in Apia" is
-Honolulu's 9am. A place after "to" is where the answer is shown. "When it's" reads as "when it is",
-with either apostrophe.
+Honolulu's 9am. A place that belongs to a move gives way to one that's named apart from it, so "2
+working days in Auckland after noon in Honolulu" starts from Honolulu's noon. A place after "to" is
+where the answer is shown. A search only takes one after a starting time, as in "next shared hour
+with Auckland after noon to Honolulu". "When it's" reads as "when it is", with either apostrophe.
 
 Click an answer to see it on the day strips, with how it was worked out. The lines that it used
 light up. Tick offices to choose whose overlap is drawn in gold, point at a strip to read that
@@ -42,14 +67,15 @@ a city that you add has none, with 9:00 to 17:00 as a starting point for its hou
 ## The rules that it keeps
 
 The proofs about a question start from what its words are read as, and end at the line's reply.
-Reading the words, and showing the reply on the page, are only tested.
+Reading the words is only tested, and that includes the order of a line's moves and the part that
+each place plays. So is putting the reply into words and onto the page.
 
 **Converting a moment to another place and back returns the same minute.** It's proved that "that
-in A" keeps the minute of the line above, even in a repeated hour. It's also proved that a place's
-full date and time, typed back in and converted, give the minute that they were read at. The one
-exception is a time that the clock shows more than once, which is flagged. Both hold if the moment
-is within the years 1970 to 2099 in the places named. Typing an answer's own words back in is only
-tested.
+in A" keeps the minute of the line above, if that's a single moment, even in a repeated hour. It's
+also proved that a place's full date and time, typed back in and converted, give the minute that
+they were read at. The one exception is a time that the clock shows more than once, which is
+flagged. Both hold if the moment is within the years 1970 to 2099 in the places named. Typing an
+answer's own words back in is only tested.
 
 **A local time that a clock change skips or repeats is flagged, and never guessed.** It's proved
 that a time only becomes an instant if the clock shows it exactly once, or if it's repeated and the
@@ -66,9 +92,9 @@ generated lines.
 **Working days follow the calendar of the place named in the phrase.** It's proved that each count
 is made in the place that's named beside it, or else the one that the phrase starts from, or else
 the one after "to". A count of n ends on the nth working day there, so never on one of its holidays
-or weekly days off, and only fails if the place has no hours or the years run out. If a phrase names
-one place, no other office's hours or holidays can change its answer, unless it says "opening" or
-"closing". Which of those parts a name plays in a line is only tested, against a slow model.
+or weekly days off, and only fails if the place has no hours or the years run out. That day's 24:00,
+or the end of its night shift, is shown under the next day's date. If a phrase names one place, no
+other office's hours or holidays can change its answer, unless it says "opening" or "closing".
 
 **Shared hours are real.** It's proved that a list of shared hours holds exactly those minutes of
 its period when all the offices in the question are open.
@@ -83,11 +109,13 @@ words, one of them through Auckland's and Seattle's clock changes.
 
 **A strip shows each minute as it is in that office.** It's proved that every minute lies under its
 own day, with that day's holiday, and has a bar just if the office is open, or a gold one just if
-all the compared offices are. Every clock change is listed and no other, and each hour's tick is at
-that hour. Choosing the offices and the window, and placing all this on the page, are only tested.
+all the compared offices are. A bar runs from a real opening to a real closing, or for a week beyond
+the strip. Every clock change is listed and no other, and each hour's tick is at that hour. Choosing
+the offices and the window, and labeling and placing all this on the page, are only tested.
 
 **A line at the top only changes the office that it names.** That's proved, and so is that a line
-which contradicts another changes nothing, and that no clock has two seasons at once.
+which is left out changes nothing, and that no clock has two seasons at once. Which lines are left
+out is only tested.
 
 `site/src/answers/meaning.stet` and `meeting_meaning.stet` say what a question means, and the code
 is proved to match them. `promises.stet`, beside them, proves the brief's three rules from that. The
@@ -128,6 +156,8 @@ runs. These are only tested:
   both of its years are given. If it would end before it starts in any year, its line is left out.
 - A bar on a strip gives its true opening and closing times. One that goes on for a week beyond the
   strip reads "From", "Until" or "The whole time" instead.
+- A season starts by the place's standard clock, even straight after another season, and ends by its
+  own. A change for good can't be added while a yearly season is there.
 - A holiday on a weekend isn't moved, so add the day that's observed. Easter is the Western one.
 - A season counts as used if it's in force at a time that the working looks at, which includes now.
   A holiday counts if it was in the way. Each strip has the numbers of the lines that set its clock.
