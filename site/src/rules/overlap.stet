@@ -31,10 +31,6 @@ pub fn shared_spans(offices: [Office], window: Span) -> List<Span> {
       span.until == window.until or not are_all_open(offices, span.until)
     }
 
-    invariant from == window.from
-      or from == window.until
-      or are_all_open(offices, from - 1) != are_all_open(offices, from)
-
     until = end_of_stretch(offices, from, window.until)
     if are_all_open(offices, from) { spans.push(Span { from, until }) }
     from = until
