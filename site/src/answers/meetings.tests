@@ -367,3 +367,9 @@ test "the season of the place that a slot is shown in is used, even if it starts
   expect ask_sample(line) == "Seattle: Sunday 14 Mar, 13:00–14:00"
   expect sample_answer(line).lines_used() == [1, 2, 4, 5, 6, 11, 12]
 }
+
+test "a search “after that” passes over the slot above, wherever it's shown" {
+  lines = "next shared hour with Auckland from Monday\nnext shared hour with Auckland after that"
+  expect ask_sample(lines) == "Apia: Monday 11 Jan, 10:00–11:00"
+  expect ask_sample("{lines} to Honolulu") == "Honolulu: Sunday 10 Jan, 11:00–12:00"
+}

@@ -245,3 +245,16 @@ test "wide or Arabic digits are a number, but not with a sign or a point among t
   line = each("－５ working days after noon", "１.５ hours after noon", "١.٥ hours ago", "9:－５")
   expect last_reply(line) is :refused(_)
 }
+
+test "“to” a place doesn't choose whose working days are counted, though “in” does" {
+  line = "close of business next working day"
+  expect ask_sample("{line} to Honolulu") == "Honolulu: Sunday 10 Jan, 17:30"
+  expect sample_answer("{line} to Honolulu").lines_used() == [1, 2, 8]
+  expect ask_sample("{line} in Honolulu") == "Honolulu: Friday 8 Jan, 17:00"
+}
+
+test "a count from “that” is made where the line above is, whichever place follows “to”" {
+  lines = "Friday noon in Auckland\nthat + 1 working day"
+  expect ask_sample("{lines} to Honolulu") == "Honolulu: Sunday 10 Jan, 13:00"
+  expect ask_sample("{lines} in Honolulu") == "Honolulu: Friday 8 Jan, 13:00"
+}
