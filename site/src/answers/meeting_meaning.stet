@@ -151,6 +151,34 @@ spec fn told_in(period: Period, host: Place) -> Place {
   }
 }
 
+// Adding "to" and a place to a search changes nothing but where its answer is shown. So it finds the
+// same slot or list, and has the same flag or refusal.
+pub proof fn converting_a_search_changes_nothing(
+  sharing: Sharing,
+  phrase: Phrase,
+  to: Place,
+  choices: [Choice],
+  context: Context,
+  given: Answer?,
+) {
+  require sharing.period == :on(phrase)
+    or sharing.period == :from(phrase)
+    or sharing.period == :after(phrase)
+  require phrase.shown_in is none
+
+  spec shown = Phrase { ..phrase, shown_in: to }
+  spec period = match sharing.period {
+    :on(_) => Period.on(shown)
+    :from(_) => Period.from(shown)
+    else => Period.after(shown)
+  }
+
+  spec converted = given.map(it => if it.is_flagged() { it } else { Answer { ..it, place: to } })
+  claim if is_answer_to(sharing, choices, context, given) {
+    is_answer_to(Sharing { ..sharing, period }, choices, context, converted)
+  }
+}
+
 pub spec fn leaves_the_years(clock: WallClock, period: Span) -> Bool {
   any t: Instant {
     (period.has(t) or t == period.until - 1) and not is_in_range(clock.local(t).day)

@@ -6,15 +6,13 @@ spec fn written_spot(phrase: Phrase, choices: [Choice], context: Context) -> Spo
 }
 
 proof fn converts_from(spot: Spot, offices: [Office], phrase: Phrase, done: Size, to: Place) {
-  require phrase.shown_in is none and starting_place(phrase) is not none
-  require spot.time is not :during(_)
+  require phrase.shown_in is none
+  require spot.time is not :during(_) or spot.instant is none
   decreases phrase.moves.size - done
-  claim is_conversion(
-    offices,
-    spot.carried_on(offices, phrase, done),
-    spot.carried_on(offices, Phrase { ..phrase, shown_in: to }, done),
-    to,
-  )
+
+  spec converted = spot.carried_on(offices, Phrase { ..phrase, shown_in: to }, done)
+  claim is_conversion(offices, spot.carried_on(offices, phrase, done), converted, to)
+    or (converted == :refused and spot.time is :during(_))
 
   if done < phrase.moves.size and spot.after(offices, phrase.moves[done], phrase) returns next {
     converts_from(next, offices, phrase, done + 1, to)

@@ -103,29 +103,31 @@ pub proof fn typed_time_is_flagged(
   }
 }
 
-// Adding "to" and a place keeps an answer's minute, and keeps its flag. The phrase has to name a
-// place already, or that one would become the place whose working days are counted.
+// Adding "to" and a place keeps an answer's minute, and keeps its flag. A phrase with no time of
+// day may be refused instead. "That" by itself is left to `that_keeps_its_minute`.
 pub proof fn converting_changes_nothing(
   phrase: Phrase,
   choices: [Choice],
   context: Context,
   to: Place,
 ) {
-  require phrase.shown_in is none and starting_place(phrase) is not none and has_time_of_day(phrase)
+  require phrase.shown_in is none and phrase != Phrase { origin: :that }
 
   spec plain = meaning_of(phrase, choices, context, home)
   spec converted = meaning_of(Phrase { ..phrase, shown_in: to }, choices, context, home)
   claim is_conversion(context.offices, plain, converted, to)
+    or (converted == :refused and not has_time_of_day(phrase, context))
 
   if written_spot(phrase, choices, context) returns spot {
     converts_from(spot, context.offices, phrase, 0, to)
   }
 }
 
-spec fn has_time_of_day(phrase: Phrase) -> Bool {
+spec fn has_time_of_day(phrase: Phrase, context: Context) -> Bool {
   match phrase.time {
     some(time) => time is not :during(_)
-    none => phrase.day is none and phrase.origin != :that
+    none => phrase.day is none
+      and not (phrase.origin == :that and context.above?.outcome is some(:whole_day(_)))
   }
 }
 

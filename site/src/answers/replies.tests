@@ -400,3 +400,40 @@ test "whatever follows “time in A” is answered as it would be with “to A�
   expect last_reply("time in {asked.name} {rest}").answer()
     == last_reply("{rest} to {asked.name}").answer()
 }
+
+// Each kind of answer that "that" can go on from, with "_" for a day.
+table Above | words: Str {
+  moment    | "_ noon in Riyadh"
+  doubtful  | "28 March 2:30 in Auckland"
+  morning   | "_ morning in Honolulu"
+  slot      | "next shared hour with Auckland from _"
+}
+
+test "adding “to” a place keeps any line's answer, and only changes where it's shown" (
+  above: Above,
+  landmark: Landmark,
+  nudge: Nudge,
+  count: Count,
+  shown: City,
+) {
+  set_time_limit(120s)
+  day = "{date_of(utc(landmark.start) / 1440 + nudge)}"
+  offices = read_setup(pacific).offices
+  for line in [
+    "close of business next working day",
+    "{count} working days {if nudge < 0 { "before" } else { "after" }} {day} 9am",
+    "that + {count} working days",
+    "that + {count} weeks",
+    "{day} noon + {count} hours in Auckland - {count} working days",
+    "next shared hour with Auckland after that",
+    "first shared hour with Honolulu from {count} working days after that",
+    "shared hours with Auckland after {day} morning",
+    "shared hours with Riyadh on {day}",
+  ] {
+    lines = "{above.words.replace("_", day)}\n{line}"
+    plain = reply_to_all(lines, offices, new_year)[1].answer() else panic("it has an answer")
+    converted = reply_to_all("{lines} to {shown.name}", offices, new_year)[1].answer()
+    place = if plain.is_flagged() { plain.place } else { Int(shown) }
+    expect (line, converted?.outcome, converted?.place) == (line, plain.outcome, place)
+  }
+}
