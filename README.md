@@ -16,20 +16,17 @@ Each of these gets the answer below with no warning, and may not be what the wri
 1. **Should more wordings ask for the time in a place?** Only the three under "Using it" do. So
    "What is the time in Honolulu when it's Monday 9am in Apia?" converts Honolulu's 9am to Apia, and
    "When it's Monday 9am, what time is it in Honolulu?" gives 9am.
-2. **Should "to A" choose whose working days are counted?** It does if no other place is named, even
-   after a "that" which is somewhere else. So on a Friday, "close of business next working day to
-   Honolulu" is Apia's Saturday 16:30. It could just convert the answer.
-3. **Should "that" after a slot or a morning mean its start?** It does, unless a search says just
+2. **Should "that" after a slot or a morning mean its start?** It does, unless a search says just
    "on that" or "after that". So "30 minutes after that" falls inside an hour's slot, and "next
    shared hour with Auckland after that in Apia" finds the same slot again. It could mean the end.
-4. **Should a day's second set of hours replace the first?** They add up, so "works Fri 9:00-12:00"
+3. **Should a day's second set of hours replace the first?** They add up, so "works Fri 9:00-12:00"
    under "works Mon-Fri 9:00-17:00" doesn't shorten Friday. Hours that overlap could be refused.
-5. **Should "1:00-5:00pm" start in the afternoon?** A time with no "am" or "pm" is on the 24-hour
+4. **Should "1:00-5:00pm" start in the afternoon?** A time with no "am" or "pm" is on the 24-hour
    clock, so that office opens at 1am. Such hours could be refused.
-6. **Should "Friday noon (Honolulu)" be Honolulu's noon?** Words in parentheses are ignored, so it's
+5. **Should "Friday noon (Honolulu)" be Honolulu's noon?** Words in parentheses are ignored, so it's
    home's.
-7. **Should Copy give the year?** It never does, even for a date in another year.
-8. **Should a weekday that a clock skips altogether be a working day?** It's counted, as Samoa's 30
+6. **Should Copy give the year?** It never does, even for a date in another year.
+7. **Should a weekday that a clock skips altogether be a working day?** It's counted, as Samoa's 30
    December 2011 would be, unless a line closes it.
 
 ## Using it
@@ -54,8 +51,9 @@ the rest of the line followed by "to A". With nothing after the place, it's the 
 Elsewhere, the first place named is where the time is read, so "Monday 9am in Honolulu in Apia" is
 Honolulu's 9am. A place that belongs to a move gives way to one that's named apart from it, so "2
 working days in Auckland after noon in Honolulu" starts from Honolulu's noon. A place after "to" is
-where the answer is shown. A search only takes one after a starting time, as in "next shared hour
-with Auckland after noon to Honolulu". "When it's" reads as "when it is", with either apostrophe.
+where the answer is shown, and isn't one that the phrase names. A search only takes one after a day
+or a time, as in "next shared hour with Auckland after noon to Honolulu".
+"When it's" reads as "when it is", with either apostrophe.
 
 Click an answer to see it on the day strips, with how it was worked out. The lines that it used
 light up. Tick offices to choose whose overlap is drawn in gold, point at a strip to read that
@@ -89,12 +87,17 @@ falls in a repeated hour has the same note after its time.
 included.** The line is reworded as that conversion before it's read. This is only tested, on
 generated lines.
 
+**"To A" only converts the answer that the line has without it.** It's proved that adding it to a
+phrase keeps the minute and keeps any flag, and that a search finds the same slot or list. A phrase
+with no time of day may be refused instead, as is a moment outside the notepad's years in A. "That
+to A" after a slot or a morning gives its start, which is only tested.
+
 **Working days follow the calendar of the place named in the phrase.** It's proved that each count
-is made in the place that's named beside it, or else the one that the phrase starts from, or else
-the one after "to". A count of n ends on the nth working day there, so never on one of its holidays
-or weekly days off, and only fails if the place has no hours or the years run out. That day's 24:00,
-or the end of its night shift, is shown under the next day's date. If a phrase names one place, no
-other office's hours or holidays can change its answer, unless it says "opening" or "closing".
+is made in the place that's named beside it, or else the one that the phrase starts from. A count of
+n ends on the nth working day there, so never on one of its holidays or weekly days off, and only
+fails if the place has no hours or the years run out. That day's 24:00, or the end of its night
+shift, is shown under the next day's date. If a phrase names one place, no other office's hours or
+holidays can change its answer, not even those of the place after "to".
 
 **Shared hours are real.** It's proved that a list of shared hours holds exactly those minutes of
 its period when all the offices in the question are open.

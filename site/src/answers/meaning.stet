@@ -187,9 +187,9 @@ pub spec fn starting_place(phrase: Phrase) -> Place? {
 }
 
 // Working days follow the place that's named beside them, or else the one that the phrase starts
-// from, or else the only other that it can name, which is where its answer is shown.
+// from. The place where its answer is shown has no say.
 pub spec fn counting_place(move: Move, phrase: Phrase) -> Place? {
-  move.place else starting_place(phrase) else phrase.shown_in
+  move.place else starting_place(phrase)
 }
 
 // With no place given, the spot stays where it is.

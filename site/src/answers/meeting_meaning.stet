@@ -29,7 +29,8 @@ pub spec fn start_meant(
   opaque
   clock = context.offices.get(host)?.clock
   match period {
-    :on(phrase) | :from(phrase) | :after(phrase) => meaning_of(phrase, choices, context, host)
+    :on(phrase) | :from(phrase) | :after(phrase) =>
+      meaning_of(Phrase { ..phrase, shown_in: none }, choices, context, host)
     :ahead => if clock is none { :refused } else { :moment(host, context.now) }
     :week(weeks) => if clock is some(own) {
       monday_meant(own, host, context.now, weeks)

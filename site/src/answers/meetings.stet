@@ -80,7 +80,9 @@ fn start_of_period(sharing: Sharing, choices: [Choice], context: Context, host: 
   phrase = match sharing.period {
     :ahead => Phrase { origin: :now }
     :week(weeks) => Phrase { day: :in_week(:monday, weeks) }
-    :on(typed) | :from(typed) | :after(typed) => typed
+
+    // It's what the search finds that's converted, and not its start.
+    :on(typed) | :from(typed) | :after(typed) => Phrase { ..typed, shown_in: none }
   }
 
   proof if sharing.period is :week(weeks) { monday_is_a_phrase(weeks, choices, context, host) }

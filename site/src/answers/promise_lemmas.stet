@@ -38,7 +38,6 @@ proof fn agree_through(
 ) {
   require names_only(phrase, place) and agree_for(place, offices, edited)
   require spot.time is not :opening | :closing
-  require phrase.time is not some(:opening | :closing)
   claim spot.through(offices, phrase) == spot.through(edited, phrase)
 
   if spot.as_written(offices, phrase) returns written {
@@ -55,7 +54,7 @@ proof fn agree_from(
   place: Place,
 ) {
   require names_only(phrase, place) and agree_for(place, offices, edited)
-  require spot.time is not :opening | :closing
+  require spot.place == place
   decreases phrase.moves.size - done
   claim spot.carried_on(offices, phrase, done) == spot.carried_on(edited, phrase, done)
 

@@ -162,8 +162,8 @@ spec fn is_beyond_doubt(offices: [Office], meaning: Meaning) -> Bool {
   }
 }
 
-// No other office's hours or holidays can change the answer to a phrase that names one place.
-// "Opening" and "closing" are left out, since "closing to Honolulu" does mean home's.
+// No other office's hours or holidays can change the answer to a phrase that names one place, not
+// even those of the place after "to".
 pub proof fn other_calendars_dont_matter(
   phrase: Phrase,
   choices: [Choice],
@@ -171,7 +171,7 @@ pub proof fn other_calendars_dont_matter(
   edited: Context,
   place: Place,
 ) {
-  require names_only(phrase, place) and phrase.time is not some(:opening | :closing)
+  require names_only(phrase, place)
   require edited.now == context.now and identical(edited.above, context.above)
   require agree_for(place, context.offices, edited.offices)
   claim meaning_of(phrase, choices, context, home) == meaning_of(phrase, choices, edited, home)
@@ -181,13 +181,10 @@ pub proof fn other_calendars_dont_matter(
   }
 }
 
-// Whether a phrase names this place, in whichever position, and no other.
+// Whether a phrase names this place and no other. The place after "to" isn't one that it names.
 spec fn names_only(phrase: Phrase, place: Place) -> Bool {
-  (phrase.place == place
-      or phrase.shown_in == place
-      or any move in phrase.moves { move.place == place })
+  (phrase.place == place or any move in phrase.moves { move.place == place })
     and (phrase.place else place) == place
-    and (phrase.shown_in else place) == place
     and every move in phrase.moves { (move.place else place) == place }
 }
 
@@ -209,7 +206,8 @@ pub proof fn deadline_is_a_working_day(
   start: LocalTime,
 ) {
   require place < context.offices.size and is_in_range(start.day)
-  require names_only(phrase, place) and starting_place(phrase) == place and phrase.origin is none
+  require names_only(phrase, place) and (phrase.shown_in else place) == place
+  require phrase.origin is none
   require phrase.day == date_words(start.day) and phrase.time == :at(start.minute)
   require phrase.moves is [only] and only.unit == :working_days and only.count > 0
 

@@ -112,7 +112,7 @@ test "however a line names its places, working days are counted on the right cal
     ("{count} {a.name} working days {word} {start}", a, a, a),
     ("{days} in {a.name} {word} {start}", a, a, a),
     ("{start} {mark} {days} in {a.name}", a, a, a),
-    ("{days} {word} {start} to {b.name}", :apia, b, b),
+    ("{days} {word} {start} to {b.name}", :apia, :apia, b),
     ("{count} {b.name} working days {word} {start} in {a.name}", a, b, b),
     ("{start} in {a.name} {mark} {days} in {b.name}", a, b, b),
     ("{start} in {a.name} {mark} {days} in {b.name} to {a.name}", a, b, a),
@@ -122,6 +122,7 @@ test "however a line names its places, working days are counted on the right cal
     ("{start} in {a.name} + 0 hours in {b.name} {mark} {days}", a, a, a),
     ("{start} in {a.name}\n{days} {word} that", a, a, a),
     ("{start} in {a.name}\n{days} {word} that in {b.name}", a, b, b),
+    ("{start} in {a.name}\n{days} {word} that to {b.name}", a, a, b),
   ]
 
   offices = read_setup(pacific).offices

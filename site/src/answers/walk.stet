@@ -117,10 +117,10 @@ fn make_move(move: Move, phrase: Phrase, edit position: Position) {
   }
 }
 
-// Working days follow the place that's named, even if it's only named as where to show the answer.
+// Working days with no place beside them are counted where the phrase starts.
 fn place_of(move: Move, phrase: Phrase) -> Place? {
   if move.unit != :working_days { return move.place }
-  move.place else phrase.first_place() else phrase.shown_in
+  move.place else phrase.first_place()
 }
 
 fn day_meant(words: DayWords, today: Day) -> Day {

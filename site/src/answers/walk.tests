@@ -37,7 +37,7 @@ test "working days can be counted in one place from a time in another" {
   // Saturday noon in Apia is Friday 13:00 in Honolulu, before its long weekend.
   expect ask("1 Honolulu working day after 16 Jan noon in Apia")
     == "Honolulu: Tuesday 19 Jan, 13:00"
-  expect ask("1 working day after 16 Jan noon to Honolulu") == "Honolulu: Tuesday 19 Jan, 13:00"
+  expect ask("1 working day after 16 Jan noon to Honolulu") == "Honolulu: Sunday 17 Jan, 13:00"
   expect ask("1 working day after 16 Jan noon in Apia to Honolulu")
     == "Honolulu: Sunday 17 Jan, 13:00"
 }
@@ -257,4 +257,11 @@ test "a count from “that” is made where the line above is, whichever place f
   lines = "Friday noon in Auckland\nthat + 1 working day"
   expect ask_sample("{lines} to Honolulu") == "Honolulu: Sunday 10 Jan, 13:00"
   expect ask_sample("{lines} in Honolulu") == "Honolulu: Friday 8 Jan, 13:00"
+}
+
+test "“that” after a slot or a morning is its start" {
+  above = each("Monday morning", "next shared hour with Auckland from Monday")
+  start = sample_answer(above).outcome.extent().from
+  expect sample_answer("{above}\nthat to Honolulu").outcome == :moment(start)
+  expect sample_answer("{above}\n30 minutes after that").outcome == :moment(start + 30)
 }
