@@ -265,3 +265,36 @@ test "“that” after a slot or a morning is its start" {
   expect sample_answer("{above}\nthat to Honolulu").outcome == :moment(start)
   expect sample_answer("{above}\n30 minutes after that").outcome == :moment(start + 30)
 }
+
+test "a place before “when it is”, or in a question that ends the line, shows the answer" {
+  line = each(
+    "What is the time in Honolulu when it's Monday 9am in Apia?",
+    "Honolulu time when it's Monday 9am in Apia",
+    "Honolulu when it's Monday 9am",
+    "When it's Monday 9am, what time is it in Honolulu?",
+    "When it's Monday 9am, what's the time in Honolulu?",
+  )
+  expect ask_sample(line) == "Honolulu: Sunday 10 Jan, 10:00"
+  expect ask_sample("Apia when it is 26 Sep 2:30 in Auckland") == "Auckland: 02:30 never happens"
+}
+
+test "“what's” reads as “what is”" {
+  line = "{each("What is", "What's", "what’s")} the time in Honolulu?"
+  expect ask_sample(line) == "Honolulu: Thursday 7 Jan, 16:00"
+}
+
+test "a place that belongs to a count is still counted in, even before “when it is”" {
+  count = each("1 Honolulu working day", "1 working day in Honolulu")
+  expect ask_sample("{count} after when it's 16 Jan noon in Apia")
+    == "Honolulu: Tuesday 19 Jan, 13:00"
+}
+
+test "a line can't ask for the time in two places" {
+  line = each(
+    "Honolulu when it's 9am to Auckland",
+    "Honolulu, Auckland when it's 9am",
+    "Honolulu when it's 9am, what time is it in Auckland?",
+    "9am, what time is it in Honolulu to Auckland",
+  )
+  expect ask_sample(line) == "This line names two places to show the answer in."
+}
