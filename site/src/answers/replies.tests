@@ -349,22 +349,35 @@ fn jumble(picks: [u8]) -> Text {
 
 test "no jumble of words makes it panic" (picks: List<u8>) { _ = last_reply(jumble(picks)) }
 
-table Opening | words: Str {
-  full        | "What time is it in"
-  short       | "what time in"
-  bare        | "Time in"
-}
+// Each way to ask for the time in a place, "@", at some time, "_". "~" is "when it is".
+const askings: [Str] = [
+  "What time is it in @ _?",
+  "What time is it in @ is _?",
+  "what time in @ _",
+  "what time in @ is _",
+  "Time in @ _",
+  "Time in @ is _",
+  "What time is it in @ ~ _?",
+  "what time in @ ~ _",
+  "Time in @ ~ _",
+  "What is the time in @ ~ _?",
+  "What’s the time in @, ~ _?",
+  "@ time ~ _",
+  "@ ~ _",
+  "In @, what time is it ~ _?",
+  "_, what time is it in @?",
+  "~ _, what time is it in @?",
+  "~ _, what's the time in @?",
+  "~ _, what is @ time?",
+]
 
 table Link    | words: Str {
-  nothing     | ""
-  verb        | "is"
   spelled_out | "when it is"
   straight    | "when it's"
   curly       | "When it’s"
 }
 
 test "asking what time it is in a place gives just what converting to it gives" (
-  opening: Opening,
   link: Link,
   count: Count,
   landmark: Landmark,
@@ -372,6 +385,8 @@ test "asking what time it is in a place gives just what converting to it gives" 
   asked: City,
   other: City,
 ) {
+  set_time_limit(120s)
+
   // In Auckland, these times fall in and around the skipped and repeated hours.
   time = written(utc(landmark.start) + 720 + shift)
   rest = each(
@@ -383,12 +398,19 @@ test "asking what time it is in a place gives just what converting to it gives" 
     "{count} working days after {time}",
     "{count} working days after {time} in {other.name}",
     "{count} days after that",
+    "{count} {other.name} working days before {time}",
+    "{time} + {count} working days in {other.name}",
+    "closing time next working day in {other.name}",
   )
   above = "{time} in {other.name} (earlier)"
-  converted = last_reply("{above}\n{rest} to {asked.name}")
+  offices = read_setup(pacific).offices
+  converted = reply_to_all("{above}\n{rest} to {asked.name}", offices, new_year)[1]
   follows_a_flag = rest.ends_with("that") and outcome_of(above) is some(:skipped(_, _))
   expect (converted is :refused(_)) == follows_a_flag
-  expect last_reply("{above}\n{opening.words} {asked.name} {link.words} {rest}?") == converted
+  for asking in askings {
+    line = asking.replace("_", rest).replace("@", asked.name).replace("~", link.words)
+    expect (line, reply_to_all("{above}\n{line}", offices, new_year)[1]) == (line, converted)
+  }
 }
 
 test "whatever follows “time in A” is answered as it would be with “to A”, or refused alike" (
@@ -437,4 +459,15 @@ test "adding “to” a place keeps any line's answer, and only changes where it
     place = if plain.is_flagged() { plain.place } else { Int(shown) }
     expect (line, converted?.outcome, converted?.place) == (line, plain.outcome, place)
   }
+}
+
+test "whatever follows “A when it is” is answered as it would be with “to A”, or refused alike" (
+  picks: List<u8>,
+  asked: City,
+) {
+  words = jumble(picks).replace("\n", "").replace("(later)", "").replace("(", "")
+  rest = "{each("now", "Friday noon")} {words}"
+  converted = last_reply("{rest} to {asked.name}").answer()
+  expect last_reply("{asked.name} when it is {rest}").answer() == converted
+  expect last_reply("when it is {rest}, what time is it in {asked.name}").answer() == converted
 }
