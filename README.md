@@ -13,20 +13,17 @@ there. It's written in Stet, whose pages are experimental, and has only been tri
 
 Each of these gets the answer below with no warning, and may not be what the writer meant.
 
-1. **Should more wordings ask for the time in a place?** Only the three under "Using it" do. So
-   "What is the time in Honolulu when it's Monday 9am in Apia?" converts Honolulu's 9am to Apia, and
-   "When it's Monday 9am, what time is it in Honolulu?" gives 9am.
-2. **Should "that" after a slot or a morning mean its start?** It does, unless a search says just
+1. **Should "that" after a slot or a morning mean its start?** It does, unless a search says just
    "on that" or "after that". So "30 minutes after that" falls inside an hour's slot, and "next
    shared hour with Auckland after that in Apia" finds the same slot again. It could mean the end.
-3. **Should a day's second set of hours replace the first?** They add up, so "works Fri 9:00-12:00"
+2. **Should a day's second set of hours replace the first?** They add up, so "works Fri 9:00-12:00"
    under "works Mon-Fri 9:00-17:00" doesn't shorten Friday. Hours that overlap could be refused.
-4. **Should "1:00-5:00pm" start in the afternoon?** A time with no "am" or "pm" is on the 24-hour
+3. **Should "1:00-5:00pm" start in the afternoon?** A time with no "am" or "pm" is on the 24-hour
    clock, so that office opens at 1am. Such hours could be refused.
-5. **Should "Friday noon (Honolulu)" be Honolulu's noon?** Words in parentheses are ignored, so it's
+4. **Should "Friday noon (Honolulu)" be Honolulu's noon?** Words in parentheses are ignored, so it's
    home's.
-6. **Should Copy give the year?** It never does, even for a date in another year.
-7. **Should a weekday that a clock skips altogether be a working day?** It's counted, as Samoa's 30
+5. **Should Copy give the year?** It never does, even for a date in another year.
+6. **Should a weekday that a clock skips altogether be a working day?** It's counted, as Samoa's 30
    December 2011 would be, unless a line closes it.
 
 ## Using it
@@ -46,14 +43,22 @@ Then type questions below, one to a line. "What can I type?" has more of them.
     shared hours with Seattle next week
     What time is it in Honolulu when it's Monday 9am in Apia?
 
-A line that begins "what time is it in A", "what time in A" or "time in A" has the same answer as
-the rest of the line followed by "to A". With nothing after the place, it's the time there now.
+These all ask for the time in A, and have the same answer as the rest of the line followed by "to
+A". With no other words, it's the time there now.
+
+- A line that begins "what time is it in A", "what time in A" or "time in A".
+- A line that names A before "when it is", as in "Honolulu when it's Monday 9am", unless A belongs
+  to a move, as in "2 Honolulu working days".
+- A line that ends "what time is it in A". After "when it is", other words for that question do too,
+  as in "When it's 9am, what's the time in Honolulu?"
+
+"When it's" reads as "when it is", and "what's" as "what is", with either apostrophe.
+
 Elsewhere, the first place named is where the time is read, so "Monday 9am in Honolulu in Apia" is
 Honolulu's 9am. A place that belongs to a move gives way to one that's named apart from it, so "2
 working days in Auckland after noon in Honolulu" starts from Honolulu's noon. A place after "to" is
 where the answer is shown, and isn't one that the phrase names. A search only takes one after a day
 or a time, as in "next shared hour with Auckland after noon to Honolulu".
-"When it's" reads as "when it is", with either apostrophe.
 
 Click an answer to see it on the day strips, with how it was worked out. The lines that it used
 light up. Tick offices to choose whose overlap is drawn in gold, point at a strip to read that
@@ -83,9 +88,8 @@ after a flag. It's also proved that each flag has a clock change to explain it. 
 time, add `(earlier)` or `(later)` to the line, or press the button that does so. An answer that
 falls in a repeated hour has the same note after its time.
 
-**Asking "what time is it in A" about a time gives just what converting that time to A gives, flags
-included.** The line is reworded as that conversion before it's read. This is only tested, on
-generated lines.
+**Asking for the time in A when it's some time gives just what converting that time to A gives,
+flags included.** The line is read as that conversion. This is only tested, on generated lines.
 
 **"To A" only converts the answer that the line has without it.** It's proved that adding it to a
 phrase keeps the minute and keeps any flag, and that a search finds the same slot or list. A phrase

@@ -57,14 +57,20 @@ pub fn reword_as_conversion(edit reader: Reader, places: Places) {
   if name_start is some(start) { reader.imply_at_end("to", start) }
 }
 
-// A token's key has no apostrophe, so "when its" matches "when it's".
-const fillers: [Str] = ["at", "on", "by", "the", "what", "when its", "when", "time", "is", "it"]
+// A token's key has no apostrophe, so "when its" matches "when it's", and "whats" matches "what's".
+const when_it_is: [Str] = ["when it is", "when its"]
+
+const fillers: [Str] = [
+  "at", "on", "by", "the", "what", "whats", "when its", "when", "time", "is", "it",
+]
 
 // Reads the rest of the line, whose parts can come in any order.
 pub fn read_phrase(edit reader: Reader, places: Places) -> Phrase {
   var phrase = Phrase {}, written = List<WrittenMove>()
   while not reader.is_done() {
-    if eat_move(edit reader, places) is some(move) {
+    if reader.attempt(rest => eat_closing_question(edit rest, places)) is some(asked) {
+      phrase.show_in(asked)
+    } else if eat_move(edit reader, places) is some(move) {
       written.push(move)
 
       // In "+ 2 hours in Honolulu in Apia", the move has the first of the two places.
@@ -82,6 +88,24 @@ pub fn read_phrase(edit reader: Reader, places: Places) -> Phrase {
   if phrase.origin is not none and phrase.day is not none { fail named_twice("days") }
   if phrase.origin == :now and phrase.time is not none { fail named_twice("times") }
   phrase
+}
+
+// Reads the end of "9am, what time is it in Honolulu", and gives its place. After "when it is", the
+// question can be in other words, such as "what's the time in Honolulu".
+fn eat_closing_question(edit reader: Reader, places: Places) -> Place? {
+  if reader.peek() is "what" | "whats" and reader.has_eaten(when_it_is) {
+    while reader.eat(fillers) {
+      if places.eat_named(edit reader) is some(asked) { return asked }
+    }
+
+    return none
+  }
+
+  if reader.position == 0 { return none }
+  place = try places.eat_after(edit reader, ["what time is it in"])
+
+  // A "to" after it mustn't turn this place into the one where the time is read.
+  if reader.is_done() or reader.peek() == "to" { place } else { none }
 }
 
 fn puzzled(edit reader: Reader) -> Unreadable {
@@ -107,12 +131,13 @@ fn set_once<T>(edit part: T?, take value: T, things: Str) {
   part = value
 }
 
-// The first place is where the phrase is read, and a second is where its answer is shown.
+// The first place is where the phrase is read, and a second is where its answer is shown. So is one
+// that follows "to", or comes before "when it is".
 fn Phrase.eat_place(edit self, edit reader: Reader, places: Places) -> Bool {
   target = places.eat_after(edit reader, ["to"])
-  place =
-    target else places.eat_after(edit reader, ["in"]) else places.eat(edit reader) else return false
-  if target is none and @place is none { @place = place } else { @show_in(place) }
+  place = target else places.eat_named(edit reader) else return false
+  is_shown = target is not none or @place is not none or reader.has_ahead(when_it_is)
+  if is_shown { @show_in(place) } else { @place = place }
   true
 }
 

@@ -35,6 +35,11 @@ pub fn Places.was_just_eaten(self, reader: Reader) -> Bool {
   @keys.any(name => reader.has_just_eaten(name))
 }
 
+// Eats "in Auckland", or just "Auckland".
+pub fn Places.eat_named(self, edit reader: Reader) -> Place? {
+  @eat_after(edit reader, ["in"]) else @eat(edit reader)
+}
+
 // Eats a place only if one of these words leads up to it.
 pub fn Places.eat_after(self, edit reader: Reader, words: [Str]) -> Place? {
   reader.attempt(rest => if rest.eat(words) { @eat(edit rest) } else { none })

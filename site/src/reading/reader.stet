@@ -47,6 +47,16 @@ fn Reader.is_at(self, words: [Str]) -> Bool {
   not words.is_empty()
 }
 
+// Whether one of the choices is anywhere in the rest of the line.
+pub fn Reader.has_ahead(self, choices: [Str]) -> Bool { has_any(@tokens[@position..], choices) }
+
+pub fn Reader.has_eaten(self, choices: [Str]) -> Bool { has_any(@tokens[..@position], choices) }
+
+fn has_any(tokens: [Token], choices: [Str]) -> Bool {
+  keys = " {tokens.map(token => token.key).join(" ")} "
+  choices.any(choice => keys.contains(" {choice} "))
+}
+
 pub fn Reader.has_just_eaten(self, choice: Str) -> Bool {
   count = choice.words().list().size
   0 < count <= @position
