@@ -298,3 +298,11 @@ test "a line can't ask for the time in two places" {
   )
   expect ask_sample(line) == "This line names two places to show the answer in."
 }
+
+test "an office's name in parentheses is where the time is read, but another remark is ignored" {
+  expect ask_sample("Friday noon ({each("Honolulu", "Honolulu time")})")
+    == "Honolulu: Friday 8 Jan, 12:00"
+  expect ask_sample("Friday noon (call Honolulu)") == "Apia: Friday 8 Jan, 12:00"
+  expect ask_sample("4 Apr 2:30 (Auckland)") == "Auckland: 02:30 happens twice"
+  expect ask_sample("4 Apr 2:30 (Auckland) (later)") == "Auckland: Sunday 4 Apr, 02:30 (later)"
+}
