@@ -471,3 +471,46 @@ test "whatever follows “A when it is” is answered as it would be with “to 
   expect last_reply("{asked.name} when it is {rest}").answer() == converted
   expect last_reply("when it is {rest}, what time is it in {asked.name}").answer() == converted
 }
+
+const awkward_names = """
+  {pacific}
+  São Paulo is UTC-3
+  São Paulo works Mon-Fri 9:00-17:00
+  Auckland Airport is UTC+11
+  Island is UTC+1
+  Island Time is UTC+2
+  """
+
+// Lines with a gap, "_", wherever "in" and a place may go.
+const gapped_lines: [Str] = [
+  "_",
+  "Friday noon _",
+  "_ Friday noon",
+  "Friday _ noon to Riyadh",
+  "Friday noon in Riyadh _",
+  "2 working days _ after Friday noon in Riyadh",
+  "Friday noon + 2 hours in Riyadh _",
+  "next working day _",
+  "4 Apr 2:30 _ (later)",
+  "26 Sep 2:30 (ish) _",
+  "What time is it _ when it's Monday 9am?",
+  "next shared hour with Auckland after Monday noon _",
+]
+
+test "parentheses with just an office's name read as “in” it, and with more as nothing" {
+  offices = read_setup(awkward_names).offices
+  name = each("Auckland", "honolulu", "sao  Paulo", "Auckland Airport", "Island Time")
+  for line in gapped_lines {
+    meant = reply_to_all(line.replace("_", "in {name}"), offices, new_year)
+    for note in ["({name})", "( {name} )", "({name} time)", "({name} TIME)"] {
+      typed = line.replace("_", note)
+      expect (typed, reply_to_all(typed, offices, new_year)) == (typed, meant)
+    }
+
+    plain = reply_to_all(line.replace("_", ""), offices, new_year)
+    for remark in ["call {name}", "{name} team", "{name} time zone", "{name} #2", "time", ""] {
+      typed = line.replace("_", "({remark})")
+      expect (typed, reply_to_all(typed, offices, new_year)) == (typed, plain)
+    }
+  }
+}
