@@ -20,10 +20,8 @@ Each of these gets the answer below with no warning, and may not be what the wri
    under "works Mon-Fri 9:00-17:00" doesn't shorten Friday. Hours that overlap could be refused.
 3. **Should "1:00-5:00pm" start in the afternoon?** A time with no "am" or "pm" is on the 24-hour
    clock, so that office opens at 1am. Such hours could be refused.
-4. **Should "Friday noon (Honolulu)" be Honolulu's noon?** Words in parentheses are ignored, so it's
-   home's.
-5. **Should Copy give the year?** It never does, even for a date in another year.
-6. **Should a weekday that a clock skips altogether be a working day?** It's counted, as Samoa's 30
+4. **Should Copy give the year?** It never does, even for a date in another year.
+5. **Should a weekday that a clock skips altogether be a working day?** It's counted, as Samoa's 30
    December 2011 would be, unless a line closes it.
 
 ## Using it
@@ -170,7 +168,8 @@ runs. These are only tested:
   A holiday counts if it was in the way. Each strip has the numbers of the lines that set its clock.
 - A line at the top that can't be read, or that contradicts another, is left out. The page says
   why, and warns of it above the strips.
-- `#` starts a comment, and anything else in a question's parentheses is ignored.
+- `#` starts a comment. In a question, "(Honolulu)" and "(Honolulu time)" read as "in Honolulu".
+  Anything else in parentheses is ignored, apart from "(earlier)" and "(later)".
 
 ## The code
 

@@ -88,7 +88,12 @@ type Question =
 // This is none for a line that's blank, or only a comment.
 fn read_question(line: Str, places: Places) -> Question? {
   var reader = Reader(line, ignored: [",", "?"])
-  choices = reader.take_notes().filter_map(note => Choice.from_name(note.lower_ascii()))
+  reader.spell_out_notes(note => {
+    if choice_in(note) is not none { return none }  // That's so even if an office is called Later.
+    places.words_for_note(note)
+  })
+
+  choices = reader.take_notes().filter_map(choice_in)
   if reader.is_done() { return none }
   if (read_statement(line) catch _ { none }) is not none {
     fail unreadable("This line describes an office, so it belongs at the top.")
@@ -100,3 +105,5 @@ fn read_question(line: Str, places: Places) -> Question? {
   if read_sharing(edit reader, places) is some(sharing) { return :sharing(sharing, choices) }
   :phrase(read_phrase(edit reader, places), choices)
 }
+
+fn choice_in(note: Str) -> Choice? { Choice.from_name(note.lower_ascii()) }

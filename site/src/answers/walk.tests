@@ -1,4 +1,4 @@
-import ./helpers { ask, ask_sample, last_reply, lines_used, sample_answer }
+import ./helpers { ask, ask_sample, last_reply, lines_used, pacific, sample_answer }
 
 test "Monday morning in Apia is Sunday in Honolulu" {
   expect ask("Monday 9am to Honolulu") == "Honolulu: Sunday 10 Jan, 10:00"
@@ -305,4 +305,9 @@ test "an office's name in parentheses is where the time is read, but another rem
   expect ask_sample("Friday noon (call Honolulu)") == "Apia: Friday 8 Jan, 12:00"
   expect ask_sample("4 Apr 2:30 (Auckland)") == "Auckland: 02:30 happens twice"
   expect ask_sample("4 Apr 2:30 (Auckland) (later)") == "Auckland: Sunday 4 Apr, 02:30 (later)"
+}
+
+test "“(later)” settles a repeated time, even if an office has that name" {
+  expect ask("4 Apr 2:30 in Auckland (later)", rules: "{pacific}\nLater is UTC")
+    == "Auckland: Sunday 4 Apr, 02:30 (later)"
 }

@@ -29,6 +29,13 @@ pub fn Places.eat(self, edit reader: Reader) -> Place? {
   best
 }
 
+// Gives "in honolulu" for a note that only says "Honolulu" or "Honolulu time".
+pub fn Places.words_for_note(self, note: Str) -> Text? {
+  key = place_key(note)
+  name = if @keys.has(key) { key[..] } else { key.trim_suffix(" time") }
+  if @keys.has(name) { "in {name}" } else { none }
+}
+
 pub fn Places.is_next(self, take reader: Reader) -> Bool { @eat(edit reader) is not none }
 
 pub fn Places.was_just_eaten(self, reader: Reader) -> Bool {

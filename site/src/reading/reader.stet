@@ -82,6 +82,18 @@ pub fn Reader.eat_note(edit self) -> Text? {
   token.key
 }
 
+// Puts words in the place of each note that `words_for` has some for.
+pub fn Reader.spell_out_notes(edit self, words_for: fn(Str) -> Text?) {
+  @tokens = @tokens.flat_map(token => {
+    words = if token.kind == :note { words_for(token.key) } else { none }
+    if words is some(text) {
+      text.words().list().map(word => Token { ..token, kind: :word, key: word })
+    } else {
+      [token]
+    }
+  })
+}
+
 // Removes the notes, wherever in the line they stand.
 pub fn Reader.take_notes(edit self) -> List<Text> {
   notes = @tokens.filter(token => token.kind == :note).map(token => token.key)
