@@ -1,4 +1,7 @@
-import ./helpers { ask, ask_sample, last_reply, lines_used, pacific, sample_answer }
+import ../sample { sample_rules }
+import ./helpers {
+  ask, ask_sample, friday_afternoon, last_reply, lines_used, pacific, sample_answer,
+}
 
 test "Monday morning in Apia is Sunday in Honolulu" {
   expect ask("Monday 9am to Honolulu") == "Honolulu: Sunday 10 Jan, 10:00"
@@ -310,4 +313,12 @@ test "an office's name in parentheses is where the time is read, but another rem
 test "“(later)” settles a repeated time, even if an office has that name" {
   expect ask("4 Apr 2:30 in Auckland (later)", rules: "{pacific}\nLater is UTC")
     == "Auckland: Sunday 4 Apr, 02:30 (later)"
+}
+
+test "a short day has a line of its own, and hours that touch it add to it" {
+  rules = "{sample_rules}\nSuva is UTC+12\nSuva works Mon-Thu 9:00-17:00\nSuva works Fri 9:00-12:00"
+  line = "closing Friday in Suva"
+  expect ask(line, rules: rules, now: friday_afternoon) == "Suva: Friday 8 Jan, 12:00"
+  expect ask(line, rules: "{rules}\nSuva works Fri 12:00-14:00", now: friday_afternoon)
+    == "Suva: Friday 8 Jan, 14:00"
 }

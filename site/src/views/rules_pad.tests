@@ -14,3 +14,22 @@ test "picking a city adds its lines and its strip, but only once" {
     == "{sample_rules}\nRiyadh is UTC+3\nRiyadh works Sun-Thu 9:00-17:00"
   expect tab.texts(css(".place-4 .reading")) == ["Wednesday 10 Mar, 01:00"]
 }
+
+test "hours that overlap an earlier line's are left out, until the day is taken out of that line" {
+  tab = open_tab("/")
+  week = "Suva is UTC+12\nSuva works Mon-Fri 9:00-17:00\nSuva works Fri 9:00-12:00"
+  tab.type("Office lines", week)
+  tab.type("Question lines", "closing Friday in Suva")
+  expect tab.texts(css(".problems li"))
+    == ["Line 3 is left out. These hours overlap Friday’s on line 2. Take Friday out of that line."]
+  expect tab.count(css(".caution")) == 1
+
+  tab.type("Office lines", week.replace("Mon-Fri", "Mon-Thu"))
+  expect tab.count(css(".problems li, .caution")) == 0
+  expect tab.texts(css(".reply strong")) == ["Friday 5 Mar, 12:00"]
+
+  tab.paste("Office lines", "\nSuva works Fri 12:00-14:00\nSuva works Sun 22:00-10:00 overnight")
+  expect tab.texts(css(".reply strong")) == ["Friday 5 Mar, 14:00"]
+  expect tab.texts(css(".problems li"))
+    == ["Line 5 is left out. These hours overlap Monday’s on line 2. Take Monday out of that line."]
+}
