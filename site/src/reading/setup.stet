@@ -1,5 +1,5 @@
 // Builds the offices from the lines at the top of the notepad.
-import ../rules/calendar { Holiday, Shift }
+import ../rules/calendar { Holiday, Shift, are_lines_apart }
 import ../rules/clock { Season, WallClock, are_apart }
 import ../rules/dates { DateRule, date_of, last_day }
 import ../rules/moments { Day, Offset, Span, minutes_per_day }
@@ -18,6 +18,7 @@ const days_per_leap_year = 366
 
 pub fn read_setup(text: Str) -> Setup {
   claim have_one_offset(result.offices)
+  claim have_hours_apart(result.offices)
 
   var setup = Setup {}, numbered = List<(Int, Statement)>()
   for index, line in text.lines() {
@@ -45,6 +46,10 @@ spec fn have_one_offset(offices: [Office]) -> Bool {
   every office in offices { are_apart(office.clock.seasons) }
 }
 
+spec fn have_hours_apart(offices: [Office]) -> Bool {
+  every office in offices { are_lines_apart(office.calendar.shifts) }
+}
+
 pub fn Setup.find(self, place: Str) -> Size? {
   wanted = place_key(place)
   @offices.find_where(office => place_key(office.name) == wanted)
@@ -52,6 +57,7 @@ pub fn Setup.find(self, place: Str) -> Size? {
 
 fn Setup.apply(edit self, statement: Statement, line: Int) {
   claim if have_one_offset(old @offices) { have_one_offset(@offices) }
+  claim if have_hours_apart(old @offices) { have_hours_apart(@offices) }
 
   // A line only changes the office that it names, and one that has a problem changes nothing.
   claim if fails { identical(self, old self) }

@@ -1,4 +1,4 @@
-import ../rules/dates { YearlyDay, date_of, day_of }
+import ../rules/dates { Weekday, YearlyDay, date_of, day_of }
 
 fn utc(year: Int, month: Int, day: Int, hour: Int) -> Int {
   (day_of(year, month, day) else panic("that's a date")) * 1440 + hour * 60
@@ -128,4 +128,42 @@ test "a closure has the days between its ends in the same year, or else is refus
   }
 
   expect (dates, found) == (dates, if is_sound and not days.is_empty() { some(days) } else { none })
+}
+
+type Hour = Int where 0 <= it < 24
+type Length = Int where 1 <= it <= 24
+type Extra = Int where 0 <= it <= 2
+
+// A line of hours, on a day and the few that follow it.
+data Worked { is_for_b: Bool, weekday: Weekday, more_days: Extra, opens: Hour, hours: Length }
+
+test "a line of hours is left out just if it shares an hour with one that's in use there" (
+  lines: List<Worked>,
+) {
+  // For each of the two offices, this has the line that each hour of the week is worked by.
+  var text = "A is UTC\nB is UTC", taken = Map<(Bool, Int), Int>(), clashes = Map<Int, List<Int>>()
+  for index, worked in lines {
+    (first, closes) = (Int(worked.weekday), worked.opens + worked.hours)
+    days = "{worked.weekday.title}-{Weekday.all[(first + worked.more_days) % 7].title}"
+    end = if closes > 24 { "{closes - 24}:00 overnight" } else { "{closes}:00" }
+    text.add("\n{if worked.is_for_b { "B" } else { "A" }} works {days} {worked.opens}:00-{end}")
+
+    var hours = List<(Bool, Int)>()
+    for day in first..=first + worked.more_days {
+      for hour in worked.opens..closes { hours.push((worked.is_for_b, (day * 24 + hour) % 168)) }
+    }
+
+    earlier = hours.filter_map(hour => taken.get(hour))
+    if earlier.is_empty() {
+      for hour in hours { taken[hour] = index + 3 }
+    } else {
+      clashes[index + 3] = earlier
+    }
+  }
+
+  problems = read_setup(text).problems
+  expect (text, problems.map(problem => problem.line)) == (text, clashes.keys())
+  for problem in problems {
+    expect clashes[problem.line].any(line => problem.message.contains("on line {line}."))
+  }
 }

@@ -6,6 +6,26 @@ import ./moments { Day, LocalTime, MinuteOfDay, minutes_per_day }
 pub data Shift { weekday: Weekday, opens: MinuteOfDay, closes: Int, line: Int }
   where opens < closes <= opens + minutes_per_day
 
+// Whether the shift is worked in this minute of the week, holidays aside.
+spec fn Shift.covers(self, weekday: Weekday, minute: MinuteOfDay) -> Bool {
+  if weekday == @weekday { return @opens <= minute < @closes }
+  Int(weekday) == (Int(@weekday) + 1) % 7 and minute + minutes_per_day < @closes
+}
+
+pub spec fn share_a_minute(one: Shift, other: Shift) -> Bool {
+  opaque
+  any weekday: Weekday {
+    any minute: MinuteOfDay { one.covers(weekday, minute) and other.covers(weekday, minute) }
+  }
+}
+
+// No minute of the week is in the hours of two lines.
+pub spec fn are_lines_apart(shifts: [Shift]) -> Bool {
+  every one in shifts {
+    every other in shifts { one.line == other.line or not share_a_minute(one, other) }
+  }
+}
+
 pub data Holiday { name: Text, line: Int }
 
 pub data Calendar { shifts: List<Shift> = [], holidays: Map<Day, Holiday> = Map() }
