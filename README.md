@@ -16,12 +16,10 @@ Each of these gets the answer below with no warning, and may not be what the wri
 1. **Should "that" after a slot or a morning mean its start?** It does, unless a search says just
    "on that" or "after that". So "30 minutes after that" falls inside an hour's slot, and "next
    shared hour with Auckland after that in Apia" finds the same slot again. It could mean the end.
-2. **Should a day's second set of hours replace the first?** They add up, so "works Fri 9:00-12:00"
-   under "works Mon-Fri 9:00-17:00" doesn't shorten Friday. Hours that overlap could be refused.
-3. **Should "1:00-5:00pm" start in the afternoon?** A time with no "am" or "pm" is on the 24-hour
+2. **Should "1:00-5:00pm" start in the afternoon?** A time with no "am" or "pm" is on the 24-hour
    clock, so that office opens at 1am. Such hours could be refused.
-4. **Should Copy give the year?** It never does, even for a date in another year.
-5. **Should a weekday that a clock skips altogether be a working day?** It's counted, as Samoa's 30
+3. **Should Copy give the year?** It never does, even for a date in another year.
+4. **Should a weekday that a clock skips altogether be a working day?** It's counted, as Samoa's 30
    December 2011 would be, unless a line closes it.
 
 ## Using it
@@ -118,9 +116,15 @@ all the compared offices are. A bar runs from a real opening to a real closing, 
 the strip. Every clock change is listed and no other, and each hour's tick is at that hour. Choosing
 the offices and the window, and labeling and placing all this on the page, are only tested.
 
+**No two lines of hours that are in use for one office overlap.** A line is left out if its hours
+share a minute of the week with those of an earlier line that's in use, night shifts included. The
+page names that line, and the day to take out of it. Hours that only touch, or lie apart, add up,
+as do all those within one line. It's proved that no two lines in use overlap, and that the check
+only refuses hours that do. The order of the lines and the message are only tested.
+
 **A line at the top only changes the office that it names.** That's proved, and so is that a line
-which is left out changes nothing, and that no clock has two seasons at once. Which lines are left
-out is only tested.
+which is left out changes nothing, and that no clock has two seasons at once. Which other lines are
+left out is only tested.
 
 `site/src/answers/meaning.stet` and `meeting_meaning.stet` say what a question means, and the code
 is proved to match them. `promises.stet`, beside them, proves the brief's three rules from that. The

@@ -1,11 +1,11 @@
 // Builds the offices from the lines at the top of the notepad.
-import ../rules/calendar { Holiday, Shift, are_lines_apart }
+import ../rules/calendar { Calendar, Holiday, Shift, are_lines_apart, share_a_minute }
 import ../rules/clock { Season, WallClock, are_apart }
 import ../rules/dates { DateRule, date_of, last_day }
 import ../rules/moments { Day, Offset, Span, minutes_per_day }
 import ../rules/office { Office }
 import ./reader { unreadable }
-import ./statements { Change, Closure, Statement, read_statement }
+import ./statements { Change, Closure, Hours, Statement, read_statement }
 import ./tokens { place_key }
 
 // A line that has a problem is left out as a whole.
@@ -80,16 +80,41 @@ fn Setup.apply(edit self, statement: Statement, line: Int) {
       "Line {office.clock.line} already gives {office.name} an offset. A change needs “from” and a date."
     )
     :season(offset, start, end) => add_seasons(edit office.clock, offset, start, end, line)
-    :works(week) => office.calendar.shifts += week.map(hours => Shift {
-      weekday: hours.weekday,
-      opens: hours.opens,
-      closes: hours.closes,
-      line,
-    })
+    :works(week) => add_shifts(edit office.calendar, shifts_of(week, line))
     :closes(closures) => for (day, holiday) in holidays_of(closures, line) {
       if not office.calendar.holidays.has(day) { office.calendar.holidays[day] = holiday }
     }
   }
+}
+
+fn shifts_of(week: [Hours], line: Int) -> List<Shift> {
+  claim every shift in result { shift.line == line }
+
+  week.map(hours => Shift {
+    weekday: hours.weekday,
+    opens: hours.opens,
+    closes: hours.closes,
+    line,
+  })
+}
+
+fn add_shifts(edit calendar: Calendar, added: [Shift]) {
+  claim fails == any shift in added {
+    any earlier in old calendar.shifts { share_a_minute(earlier, shift) }
+  }
+
+  claim if fails { identical(calendar, old calendar) }
+  claim if succeeds { calendar.shifts == old calendar.shifts + added }
+
+  if calendar.shifts.first_where(earlier => added.any(shift => earlier.overlaps(shift)))
+      is some(clash) {
+    day = clash.weekday.title
+    fail unreadable(
+      "These hours overlap {day}’s on line {clash.line}. Take {day} out of that line."
+    )
+  }
+
+  calendar.shifts += added
 }
 
 fn add_seasons(edit clock: WallClock, offset: Offset, start: Change, end: Change?, line: Int) {

@@ -19,6 +19,22 @@ pub spec fn share_a_minute(one: Shift, other: Shift) -> Bool {
   }
 }
 
+const minutes_per_week = 7 * minutes_per_day
+
+// One of the two has to open while the other is open, and Sunday night runs into Monday.
+pub fn Shift.overlaps(self, other: Shift) -> Bool {
+  claim result == share_a_minute(self, other) and result == share_a_minute(other, self)
+
+  @is_open_at_start_of(other) or other.is_open_at_start_of(self)
+}
+
+fn Shift.is_open_at_start_of(self, other: Shift) -> Bool {
+  claim result == @covers(other.weekday, other.opens)
+
+  later = (Int(other.weekday) - Int(@weekday)) * minutes_per_day + other.opens - @opens
+  later.floor_mod(minutes_per_week) < @closes - @opens
+}
+
 // No minute of the week is in the hours of two lines.
 pub spec fn are_lines_apart(shifts: [Shift]) -> Bool {
   every one in shifts {
