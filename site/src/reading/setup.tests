@@ -167,3 +167,19 @@ test "a line of hours is left out just if it shares an hour with one that's in u
     expect clashes[problem.line].any(line => problem.message.contains("on line {line}."))
   }
 }
+
+test "hours that could start in the morning or the afternoon are left out" {
+  hours = each("1:00-5:00pm", "8:00-12:00, 1:00-5:00pm")
+  setup = read_setup("Suva is UTC+12\nSuva works Mon-Fri {hours}")
+  expect setup.problems == [
+    Problem { line: 2, message: "“1:00” could be morning or afternoon here. Add “am” or “pm”." },
+  ]
+  expect not setup.offices[0].has_hours()
+}
+
+test "hours that can only start at one time need no “am” or “pm”" {
+  (hours, opens) =
+    each(("9:00-5:00pm", 540), ("12:00-5:00pm", 720), ("1:00pm-5:00pm", 780), ("1:00-17:00", 60))
+  setup = read_setup("Suva is UTC+12\nSuva works Mon-Fri {hours}")
+  expect setup.offices[0].calendar.shifts.map(shift => Int(shift.opens)) == List.filled(5, opens)
+}
