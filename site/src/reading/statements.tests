@@ -54,3 +54,29 @@ test "a half-written or doubtful line is refused" {
   )
   expect read_statement(line) fails Unreadable { .. }
 }
+
+fn on_the_dial(minute: Int) -> Text { "{(minute / 60 + 11) % 12 + 1}:{(minute % 60).zero_pad(2)}" }
+
+test "hours that end in “pm” open when they were meant to, or ask which half of the day that is" {
+  edges = [0, 59, 60, 61, 300, 540, 718, 719]
+  opens = each(0, 720) + each(edges)
+  for closes in edges.map(edge => 720 + edge).filter(minute => minute > opens) {
+    end = "{on_the_dial(closes)}{if closes % 2 == 0 { "pm" } else { " P.M." }}"
+    meant: List<Text> = ["monday {opens}-{closes}"]
+    expect hours_in("A works Mon {on_the_dial(opens)}{if opens < 720 { "am" } else { "pm" }}-{end}")
+      == meant
+    expect hours_in(
+      "A works Mon {opens / 60}:{(opens % 60).zero_pad(2)}-{closes / 60}:{(closes % 60).zero_pad(2)}"
+    ) == meant
+
+    // A bare "12:30" is in the afternoon, so the first hour of the day is written "0:30".
+    start = if opens < 60 { "0:{opens.zero_pad(2)}" } else { on_the_dial(opens) }
+    line = "A works Mon {start}-{end}"
+    could_be_either = 60 <= opens % 720 and opens % 720 + 720 < closes
+    found = hours_in(line) catch e {
+      if e.message.contains("“am” or “pm”") { [] } else { [e.message] }
+    }
+
+    expect (line, found) == (line, if could_be_either { [] } else { meant })
+  }
+}
