@@ -16,10 +16,8 @@ Each of these gets the answer below with no warning, and may not be what the wri
 1. **Should "that" after a slot or a morning mean its start?** It does, unless a search says just
    "on that" or "after that". So "30 minutes after that" falls inside an hour's slot, and "next
    shared hour with Auckland after that in Apia" finds the same slot again. It could mean the end.
-2. **Should "1:00-5:00pm" start in the afternoon?** A time with no "am" or "pm" is on the 24-hour
-   clock, so that office opens at 1am. Such hours could be refused.
-3. **Should Copy give the year?** It never does, even for a date in another year.
-4. **Should a weekday that a clock skips altogether be a working day?** It's counted, as Samoa's 30
+2. **Should Copy give the year?** It never does, even for a date in another year.
+3. **Should a weekday that a clock skips altogether be a working day?** It's counted, as Samoa's 30
    December 2011 would be, unless a line closes it.
 
 ## Using it
@@ -154,6 +152,9 @@ runs. These are only tested:
 - A day with no time is the whole day. Morning, afternoon and evening start at 6:00, 12:00 and
   18:00. Such a stretch grows or shrinks with a clock change, and is flagged only if it vanishes.
 - "Midnight", "3/4", a bare "9" and a weekday that doesn't match its date are refused.
+- A time with no "am" or "pm" is on the 24-hour clock. But hours such as "1:00-5:00pm" are left out,
+  and the page asks for one. That's when the end has "pm", and the start has neither, is from 1:00
+  to 11:59, and would still come before the end if it were twelve hours later.
 - A shared slot can start this minute. If none fits in what's left of its period, the answer is "No
   shared time", and the working says when the period is wholly or partly over. Only "first shared
   hour" and a list of "shared hours" cover the whole period, past or not. A starting time that's

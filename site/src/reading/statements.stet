@@ -1,6 +1,6 @@
 // Reads the lines at the top of the notepad, each of which states one fact about a place.
 import ../rules/dates { DateRule, Weekday }
-import ../rules/moments { MinuteOfDay, Offset, minutes_per_day }
+import ../rules/moments { MinuteOfDay, Offset, minutes_per_day, minutes_per_hour }
 import ./days { eat_weekday, read_date }
 import ./reader { Reader, unreadable }
 import ./times { ClockTime, read_offset, read_time }
@@ -103,11 +103,22 @@ fn eat_weekdays(edit reader: Reader) -> List<Weekday> {
   weekdays
 }
 
+const half_day = 12 * minutes_per_hour
+
 fn read_opening_times(edit reader: Reader) -> (MinuteOfDay, Int) {
+  start = reader.position
   opens =
     MinuteOfDay.of(read_time(edit reader)) else fail unreadable("A day starts at 0:00, not 24:00.")
+  opens_as_typed = reader.typed_since(start)
+  could_be_pm = minutes_per_hour <= opens < half_day and not reader.has_just_eaten("am")
   if not reader.eat(["-", "to"]) { fail reader.expected("a dash and a closing time") }
   closes = read_time(edit reader)
+
+  // In "1:00-5:00pm", the "pm" may be meant for both ends.
+  if could_be_pm and reader.has_just_eaten("pm") and opens + half_day < closes {
+    fail unreadable("“{opens_as_typed}” could be morning or afternoon here. Add “am” or “pm”.")
+  }
+
   if opens < closes { return (opens, closes) }
 
   // "9:00-5:00" is far likelier to be a slip than a shift of twenty hours.
