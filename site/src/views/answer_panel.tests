@@ -112,3 +112,23 @@ test "around New Year, each kind of answer has the year of the date that it show
   expect heading.starts_with(date) and heading.ends_with(", {year}")
   expect tab.texts(css(".reply small")).join("").ends_with(", {year}") == (year != 2027)
 }
+
+test "a copied date has its year, unless that's the current one" {
+  tab = open_tab("/")
+  tab.type("Question lines", "1 Jan 2028 noon")
+  tab.click("Copy")
+  expect tab.copied() == """
+    Apia: Saturday 1 Jan 2028, 12:00
+    Auckland: Saturday 1 Jan 2028, 12:00
+    Honolulu: Friday 31 Dec, 13:00
+    Seattle: Friday 31 Dec, 15:00
+    """
+  tab.type("Question lines", "Monday 9am")
+  tab.click("Copy")
+  expect tab.copied() == """
+    Apia: Monday 1 Mar, 09:00
+    Auckland: Monday 1 Mar, 09:00
+    Honolulu: Sunday 28 Feb, 10:00
+    Seattle: Sunday 28 Feb, 12:00
+    """
+}
