@@ -1,5 +1,6 @@
 import ../answers/helpers { last_reply }
 import ../reading/setup { read_setup }
+import ../rules/dates { day_of, weekday_of }
 
 // It's midnight in Praia when Lisbon's clocks change.
 const rules = """
@@ -36,4 +37,59 @@ test "several stretches are read by their first and last days, even if they end 
 test "an answer that falls in a repeated hour says which time round it is" {
   expect copied("30 Oct 23:30 in Praia")[0] == "Lisbon: Sunday 31 Oct, 01:30 (earlier)"
   expect copied("31 Oct 0:30 in Praia")[0] == "Lisbon: Sunday 31 Oct, 01:30 (later)"
+}
+
+// It's New Year in West when East's clocks go back.
+const date_line = """
+  East is UTC+12
+  East is UTC+13 from 31 Dec 2:00 to 2 Jan 0:30
+  East works daily 9:00-17:00
+  West is UTC-11
+  West works daily 0:00-24:00
+  """
+
+// Each kind of answer, around the New Year of 2028.
+const new_year_lines: [Str] = [
+  "1 Jan 2028 noon",
+  "31 Dec 2027",
+  "1 Jan 2028",
+  "1 Jan 2028 evening",
+  "31 Dec 2027 2:30",
+  "1 Jan 2028 23:45",
+  "1 Jan 2028 23:45 (later)",
+  "shared hours on 1 Jan 2028",
+  "shared hours from 29 Dec 2027",
+  "shared hours for West from 29 Dec 2027",
+  "first shared 200 hours for West from 29 Dec 2027",
+]
+
+test "every date in a copy reads as the right day, and only has a year if it needs one" {
+  // Each moment has the year that it is in East and in West.
+  (now, years) = each(
+    ("2027-06-01T00:00", [2027, 2027]),
+    ("2028-01-01T00:00", [2028, 2027]),
+    ("2028-06-01T00:00", [2028, 2028]),
+    ("2029-06-01T00:00", [2029, 2029]),
+  )
+  offices = read_setup(date_line).offices
+  for line in new_year_lines {
+    answer = last_reply(line, rules: date_line, now: now).answer() else panic("it has an answer")
+    for place, row in text_to_copy(answer, offices).lines() {
+      words = row.replace(",", " ,").words().list()
+      expect words.has("Dec") or words.has("Jan")
+      for at, word in words {
+        if word is not "Dec" | "Jan" { continue }
+        year = words.get(at + 1)?.to_int()
+        day = day_of(
+          year else years[place],
+          if word == "Dec" { 12 } else { 1 },
+          words[at - 1].to_int() else panic("that's a day"),
+        )
+
+        // In these years, no date falls on the same weekday twice.
+        expect (row, day.map(it => weekday_of(it).title)) == (row, words[at - 2])
+        expect year != years[place]
+      }
+    }
+  }
 }
