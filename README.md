@@ -16,8 +16,7 @@ Each of these gets the answer below with no warning, and may not be what the wri
 1. **Should "that" after a slot or a morning mean its start?** It does, unless a search says just
    "on that" or "after that". So "30 minutes after that" falls inside an hour's slot, and "next
    shared hour with Auckland after that in Apia" finds the same slot again. It could mean the end.
-2. **Should Copy give the year?** It never does, even for a date in another year.
-3. **Should a weekday that a clock skips altogether be a working day?** It's counted, as Samoa's 30
+2. **Should a weekday that a clock skips altogether be a working day?** It's counted, as Samoa's 30
    December 2011 would be, unless a line closes it.
 
 ## Using it
@@ -56,7 +55,8 @@ or a time, as in "next shared hour with Auckland after noon to Honolulu".
 
 Click an answer to see it on the day strips, with how it was worked out. The lines that it used
 light up. Tick offices to choose whose overlap is drawn in gold, point at a strip to read that
-moment everywhere, or press Copy for a line per office.
+moment everywhere, or press Copy for a line per office. A copied date has its year whenever that
+isn't the current year in its office.
 
 **The page only knows what its lines say.** The sample has just a few of each place's holidays, and
 a city that you add has none, with 9:00 to 17:00 as a starting point for its hours.

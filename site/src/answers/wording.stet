@@ -16,8 +16,13 @@ pub fn date_text(day: Day) -> Text {
   "{date.day} {time.month_names[date.month - 1][..3]}"
 }
 
-// "Friday 8 Jan"
-pub fn day_text(day: Day) -> Text { "{weekday_of(day).title} {date_text(day)}" }
+// "Friday 8 Jan". Given `this_year`, a day in any other has its own, as in "Saturday 1 Jan 2028".
+pub fn day_text(day: Day, this_year: Int? = none) -> Text {
+  (words, year) = ("{weekday_of(day).title} {date_text(day)}", date_of(day).year)
+  if this_year is none or this_year == year { words } else { "{words} {year}" }
+}
+
+pub fn year_at(clock: WallClock, instant: Instant) -> Int { date_of(clock.local(instant).day).year }
 
 // "Friday 8 January 2027"
 pub fn long_day_text(day: Day) -> Text {
@@ -36,26 +41,26 @@ pub fn clock_text(clock: WallClock, instant: Instant) -> Text {
 }
 
 // "Friday 8 Jan, 12:00", or "Sunday 4 Apr, 02:30 (later)"
-pub fn moment_text(clock: WallClock, instant: Instant) -> Text {
-  "{day_text(clock.local(instant).day)}, {clock_text(clock, instant)}"
+pub fn moment_text(clock: WallClock, instant: Instant, this_year: Int? = none) -> Text {
+  "{day_text(clock.local(instant).day, this_year: this_year)}, {clock_text(clock, instant)}"
 }
 
 // "09:00–10:00", or "23:00 to Sunday 01:00" if it runs into another day. A week on, it has the
 // date.
-pub fn hours_text(clock: WallClock, span: Span) -> Text {
+pub fn hours_text(clock: WallClock, span: Span, this_year: Int? = none) -> Text {
   from = clock_text(clock, span.from)
   (last_day, until) = end_of(clock, span)
   match last_day - clock.local(span.from).day {
     0 => "{from}–{until}"
     1..=6 => "{from} to {weekday_of(last_day).title} {until}"
-    else => "{from} to {end_text(clock, span)}"
+    else => "{from} to {end_text(clock, span, this_year: this_year)}"
   }
 }
 
 // "Friday 8 Jan, 24:00"
-pub fn end_text(clock: WallClock, span: Span) -> Text {
+pub fn end_text(clock: WallClock, span: Span, this_year: Int? = none) -> Text {
   (day, until) = end_of(clock, span)
-  "{day_text(day)}, {until}"
+  "{day_text(day, this_year: this_year)}, {until}"
 }
 
 // An end is read from the last minute, in case the day ends or the clock goes forward right then.
@@ -67,8 +72,9 @@ fn end_of(clock: WallClock, span: Span) -> (Day, Text) {
 }
 
 // "Friday 8 Jan, 09:00–10:00"
-pub fn span_text(clock: WallClock, span: Span) -> Text {
-  "{day_text(clock.local(span.from).day)}, {hours_text(clock, span)}"
+pub fn span_text(clock: WallClock, span: Span, this_year: Int? = none) -> Text {
+  day = day_text(clock.local(span.from).day, this_year: this_year)
+  "{day}, {hours_text(clock, span, this_year: this_year)}"
 }
 
 // "Friday 8 January 2027", and the last day too if that's another.

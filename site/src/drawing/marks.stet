@@ -2,9 +2,9 @@
 import ../answers/answer { Answer, Outcome }
 import ../answers/meetings { places_with_hours }
 import ../answers/summary { summary_of }
-import ../answers/wording { clock_text, day_text, moment_text, span_text }
+import ../answers/wording { clock_text, day_text, moment_text, span_text, year_at }
 import ../reading/places { Place, home }
-import ../rules/moments { Span }
+import ../rules/moments { Instant, Span }
 import ../rules/office { Office }
 import ./strips { Zoom }
 
@@ -32,37 +32,43 @@ pub fn usually_compared(answer: Answer, offices: [Office]) -> List<Place> {
 }
 
 // The answer as it reads in one of the offices.
-pub fn reading_in(office: Office, place: Place, answer: Answer) -> Text {
+pub fn reading_in(office: Office, place: Place, answer: Answer, this_year: Int? = none) -> Text {
   clock = office.clock
   match answer.outcome {
     :skipped(time, _) | :repeated(time, _, _, _) if place == answer.place =>
-      "{day_text(time.day)}, {summary_of(answer.outcome, clock)}"
-    :skipped(_, change) => "{moment_text(clock, change.at)} at the change"
+      "{day_text(time.day, this_year: this_year)}, {summary_of(answer.outcome, clock)}"
+    :skipped(_, change) => "{moment_text(clock, change.at, this_year: this_year)} at the change"
     :repeated(_, _, earlier, later) => {
       is_same_day = clock.local(earlier).day == clock.local(later).day
-      other = if is_same_day { clock_text(clock, later) } else { moment_text(clock, later) }
-      "{moment_text(clock, earlier)} or {other}"
+      other = if is_same_day {
+        clock_text(clock, later)
+      } else {
+        moment_text(clock, later, this_year: this_year)
+      }
+
+      "{moment_text(clock, earlier, this_year: this_year)} or {other}"
     }
     :shared(spans, _) if spans.size > 1 => {
       (first, last) = (clock.local(spans[0].from), clock.local(spans[spans.size - 1].until - 1))
       if first.day == last.day {
-        day_text(first.day)
+        day_text(first.day, this_year: this_year)
       } else {
-        "{day_text(first.day)} to {day_text(last.day)}"
+        "{day_text(first.day, this_year: this_year)} to {day_text(last.day, this_year: this_year)}"
       }
     }
-    else => summary_of(answer.outcome, clock)
+    else => summary_of(answer.outcome, clock, this_year: this_year)
   }
 }
 
-// The answer for an email, with a line for each office.
-pub fn text_to_copy(answer: Answer, offices: [Office]) -> Text {
+// The answer for an email, with a line for each office. Its reader takes a date to be this year's.
+pub fn text_to_copy(answer: Answer, offices: [Office], now: Instant) -> Text {
   var lines = List<Text>()
   for place, office in offices {
+    this_year = year_at(office.clock, now)
     reading = if answer.outcome is :shared(spans, _) and spans.size > 1 {
-      spans.map(span => span_text(office.clock, span)).join("; ")
+      spans.map(span => span_text(office.clock, span, this_year: this_year)).join("; ")
     } else {
-      reading_in(office, place, answer)
+      reading_in(office, place, answer, this_year: this_year)
     }
 
     lines.push("{office.name}: {reading}")

@@ -1,4 +1,4 @@
-import ../answers/helpers { last_reply }
+import ../answers/helpers { last_reply, usual_now, utc }
 import ../reading/setup { read_setup }
 import ../rules/dates { day_of, weekday_of }
 
@@ -15,7 +15,9 @@ fn answer_to(line: Str) -> Answer {
 }
 
 fn copied(line: Str) -> List<Text> {
-  text_to_copy(answer_to(line), read_setup(rules).offices).lines().map(row => "{row}")
+  text_to_copy(answer_to(line), read_setup(rules).offices, utc(usual_now))
+    .lines()
+    .map(row => "{row}")
 }
 
 test "a flag is copied as a flag, and other offices get both of a repeated time's instants" {
@@ -74,7 +76,7 @@ test "every date in a copy reads as the right day, and only has a year if it nee
   offices = read_setup(date_line).offices
   for line in new_year_lines {
     answer = last_reply(line, rules: date_line, now: now).answer() else panic("it has an answer")
-    for place, row in text_to_copy(answer, offices).lines() {
+    for place, row in text_to_copy(answer, offices, utc(now)).lines() {
       words = row.replace(",", " ,").words().list()
       expect words.has("Dec") or words.has("Jan")
       for at, word in words {

@@ -51,7 +51,7 @@ pub view AnswerPanel() {
 action copy_answer(answer: Answer) {
   skip if running
 
-  if await Clipboard.write(text_to_copy(answer, notepad.setup.offices)) {
+  if await Clipboard.write(text_to_copy(answer, notepad.setup.offices, notepad.now)) {
     toasts.show("Copied, with a line for each office.", kind: :success)
   } else {
     toasts.show("This browser wouldn’t copy it.", kind: :error)

@@ -3,8 +3,8 @@ import icons { Icon }
 import ../answers/answer { Answer }
 import ../answers/replies { Reply }
 import ../answers/summary { summary_of, year_of }
+import ../answers/wording { year_at }
 import ../notepad
-import ../rules/dates { date_of }
 import ./pad { Pad, color_of }
 
 fn begin_question() {
@@ -69,7 +69,7 @@ view ReplyButton(index: Int, reply: Reply) {
 view Summary(answer: Answer) {
   office = notepad.setup.offices.get(answer.place) else return
   year = year_of(answer.outcome, office.clock)
-  this_year = date_of(office.clock.local(notepad.now).day).year
+  this_year = year_at(office.clock, notepad.now)
 
   <strong class.flag={answer.is_flagged()}>
     if answer.is_flagged() { <Icon name={icons.flag}/> }
