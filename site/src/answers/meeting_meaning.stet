@@ -152,8 +152,8 @@ spec fn told_in(period: Period, host: Place) -> Place {
   }
 }
 
-// Adding "to" and a place to a search changes nothing but where its answer is shown. So it finds the
-// same slot or list, and has the same flag or refusal.
+// Adding "to" and a place to a search changes nothing but where its answer is shown. So it finds
+// the same slot or list, and has the same flag or refusal.
 pub proof fn converting_a_search_changes_nothing(
   sharing: Sharing,
   phrase: Phrase,

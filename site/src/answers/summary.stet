@@ -8,7 +8,8 @@ import ./wording { day_text, duration_text, moment_text, span_text, time_text }
 pub fn summary_of(outcome: Outcome, clock: WallClock, this_year: Int? = none) -> Text {
   match outcome {
     :moment(instant) => moment_text(clock, instant, this_year: this_year)
-    :whole_day(span) if is_one_day(clock, span) => day_text(clock.local(span.from).day, this_year: this_year)
+    :whole_day(span) if is_one_day(clock, span) =>
+      day_text(clock.local(span.from).day, this_year: this_year)
     :whole_day(span) | :stretch(span) => span_text(clock, span, this_year: this_year)
     :shared([], _) => "No shared time"
     :shared([only], _) => span_text(clock, only, this_year: this_year)

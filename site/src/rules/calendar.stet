@@ -15,7 +15,9 @@ spec fn Shift.covers(self, weekday: Weekday, minute: MinuteOfDay) -> Bool {
 pub spec fn share_a_minute(one: Shift, other: Shift) -> Bool {
   opaque
   any weekday: Weekday {
-    any minute: MinuteOfDay { one.covers(weekday, minute) and other.covers(weekday, minute) }
+    any minute: MinuteOfDay {
+      one.covers(weekday, minute) and other.covers(weekday, minute)
+    }
   }
 }
 
