@@ -1,4 +1,4 @@
-import test_tabs { css, open_tab }
+import test_tabs { BrowserTab, css, open_tab }
 
 with test_tabs
 
@@ -50,4 +50,24 @@ test "on a wide screen, a question that wraps is one block, with its answer besi
     tab.pointer_up()
     expect tab.texts(css(".asked")) == [line]
   }
+}
+
+// Each row of this has a colored word in it, however it wraps.
+const long_question = "noon{" + 1h in Auckland".repeat(8)}"
+
+// Whether a row of letters would fit between two rows of the first question.
+fn has_empty_row(tab: BrowserTab) -> Bool {
+  words = tab.bounding_boxes(css(".questions .pad-line:first-of-type .ink span"))
+  expect words[0].y < words[words.size - 1].y
+  List
+    .filled_by(words.size - 1, at => words[at + 1].y - words[at].y)
+    .any(step => step > 2.0 * words[0].height)
+}
+
+test "on a phone, a question that wraps has no empty row in it" {
+  set_time_limit(120s)
+  tab = open_tab("/")
+  tab.resize(390, 800)
+  tab.type("Question lines", long_question)
+  expect not has_empty_row(tab)
 }
