@@ -71,3 +71,23 @@ test "on a phone, a question that wraps has no empty row in it" {
   tab.type("Question lines", long_question)
   expect not has_empty_row(tab)
 }
+
+test "at any width, a question is one block that can be typed in, and its answer is whole" {
+  set_time_limit(120s)
+  tab = open_tab("/")
+  tab.type("Question lines", "{long_question}\n1 Mar 2028 morning\nthat in Honolulu")
+  for width in [320, 390, 600, 768, 1024, 1440] {
+    tab.resize(width, 1600)
+    expect (width, has_empty_row(tab)) == (width, false)
+    expect not tab.overflows_horizontally(css(".reply, .reply *"))
+
+    // The field has to wrap as its colored copy does.
+    height = tab.bounding_box(css(".questions .pad-line:first-of-type")).height
+    for (y, line) in [(height - 5.0, long_question), (height + 5.0, "1 Mar 2028 morning")] {
+      tab.point_at("Question lines", 10.0, y)
+      tab.pointer_down()
+      tab.pointer_up()
+      expect tab.texts(css(".asked")) == [line]
+    }
+  }
+}
