@@ -190,6 +190,7 @@ The page uses Stet's look, icons, combobox, dialog and toasts. It leaves these p
 
 - `code_view`'s `CodeField` doesn't wrap, color by your own place names, or put an answer beside a
   line. The pads are plain textareas over a colored copy, so the browser's undo serves for typing.
+  A textarea spaces all its rows alike, so an answer stays beside its question on a phone too.
 - `zoomable` scales a fixed picture, but the strips are drawn afresh for any stretch of time.
 - `data_table` has a column for each field of a record. The list of shared hours has a few rows in
   a fixed order, each with a reading for however many offices are ticked.

@@ -41,6 +41,7 @@
   z-index: 1;
   inset: 0 auto auto var(--gutter);
   width: calc(100% - var(--gutter) - var(--beside));
+  min-width: 0;
   height: 100%;
   min-height: 0;
   max-height: none;
@@ -171,41 +172,29 @@
   vertical-align: -0.08em;
 }
 
-/* Where there's no room beside a question, its answer goes in the space between the lines. */
+/* On narrow paper, both columns wrap. An answer can't go under its question, since a textarea would
+   leave the same room under every row of one that wraps. */
 @container (width < 40rem) {
   .questions .pad {
-    --type-size: 0.9375rem;
-    --line: 3.25rem;
-    --beside: 0.5rem;
+    --type-size: 0.875rem;
+    --beside: clamp(10rem, 42cqw, 14.5rem);
     font-family: var(--font-sans);
     font-kerning: none;
-    isolation: isolate;
   }
 
-  .questions .pad .pad-line { box-shadow: none; background: none }
-
-  .questions .pad-line::before {
-    content: "";
-    position: absolute;
-    z-index: -1;
-    inset: 0.65rem 0 -0.65rem;
-    border-top: 1px solid var(--ruling);
-  }
-
-  .questions .pad-line:has([aria-current="true"])::before { background: var(--highlighter) }
-
+  /* The day has the first row, and the time shares the second with the place. */
   .reply {
-    z-index: 2;
-    inset: auto 0 -0.5rem 0;
-    flex-direction: row;
-    align-items: center;
-    justify-content: start;
-    gap: 0.5rem;
-    width: auto;
-    height: 1.5rem;
-    padding-left: var(--gutter);
-    text-align: left;
+    display: grid;
+    grid-template: auto auto / minmax(0, 1fr) auto;
+    place-content: center end;
+    padding-right: 0.5rem;
+    font-size: 0.75rem;
+    line-height: 0.825rem;
   }
 
-  .reply .refusal { -webkit-line-clamp: 1 }
+  .reply > * { grid-area: 1 / 1 / -1 / -1 }
+  .reply strong { display: grid; grid-template: subgrid / subgrid }
+  .reply span { overflow-x: clip; min-width: 0; text-overflow: ellipsis }
+  .reply span:first-child { grid-column: 1 / -1 }
+  .reply .ink-place { grid-area: 2 / 2; max-width: 7rem; padding-left: 0.4em }
 }

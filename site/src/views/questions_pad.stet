@@ -71,9 +71,17 @@ view Summary(answer: Answer) {
   year = year_of(answer.outcome, office.clock)
   this_year = year_at(office.clock, notepad.now)
 
+  // On a phone, the day and the time have a row each.
+  summary = summary_of(answer.outcome, office.clock)
+  (day, time) = summary.cut_text(", ")
+
   <strong class.flag={answer.is_flagged()}>
-    if answer.is_flagged() { <Icon name={icons.flag}/> }
-    {summary_of(answer.outcome, office.clock)}
+    <span>
+      if answer.is_flagged() { <Icon name={icons.flag}/> }
+      {day}
+      if time is not none { ", " }
+    </span>
+    if time is some(words) { <span>{words}</span> }
   </strong>
   <small class="ink-place place-{color_of(answer.place)}">
     {office.name}
