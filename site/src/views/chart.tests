@@ -210,3 +210,12 @@ test "a stretch of a week or more has the date that it ends on" {
   tab.type("Question lines", "next shared 200 hours")
   expect tab.texts(css(".reply strong")) == ["Monday 1 Mar, 09:00 to Tuesday 9 Mar, 17:00"]
 }
+
+test "the key shows a box when the strips mark the answer with one" {
+  set_time_limit(120s)
+  tab = open_tab("/")
+  tab.type("Question lines", "next shared hour with Auckland")
+  expect tab.count(css(".place-0 .mark:not(.point)")) == 1
+  expect tab.count(css(".legend .mark:not(.point)")) == 1
+  expect tab.bounding_box(css(".legend .mark")).width > 10.0
+}
