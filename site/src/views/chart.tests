@@ -219,3 +219,27 @@ test "the key shows a box when the strips mark the answer with one" {
   expect tab.count(css(".legend .mark:not(.point)")) == 1
   expect tab.bounding_box(css(".legend .mark")).width > 10.0
 }
+
+test "the key has the mark that each kind of answer is drawn with, or none if there's no mark" {
+  set_time_limit(120s)
+  tab = open_tab("/")
+  for line in [
+    "",
+    "noon",
+    "Monday",
+    "Monday morning",
+    "next shared hour with Auckland",
+    "shared hours with Seattle next week",
+    "shared hours with Auckland on Sunday",
+    "26 Sep 2:30 in Auckland",
+    "4 Apr 2:30 in Auckland",
+  ] {
+    tab.type("Question lines", line)
+    for kind in [".mark:not(.point)", ".point:not(.doubtful)", ".point.doubtful"] {
+      expect (line, kind, tab.count(css(".legend {kind}")))
+        == (line, kind, min(tab.count(css(".strip {kind}")), 1))
+    }
+
+    expect tab.has_text(css(".legend"), "Answer") == (tab.count(css(".strip .mark")) > 0)
+  }
+}
