@@ -127,7 +127,8 @@
 .strip :is(.mark, .now, .change) { top: var(--words) }
 .now, .key-now::before { border-left: 2px dotted var(--muted-foreground) }
 
-.strip .mark {
+/* The key draws its mark with these rules too. */
+.chart .mark {
   z-index: 2;
   min-width: 3px;
   border-radius: 2px;
@@ -135,7 +136,7 @@
   box-shadow: inset 0 0 0 1px var(--sea);
 }
 
-.strip .point {
+.chart .point {
   min-width: 0;
   margin-left: -1px;
   border-left: 2px solid;
@@ -143,7 +144,7 @@
   color: #fff;
 }
 
-.strip .point::before {
+.chart .point::before {
   content: "";
   position: absolute;
   top: -2px;
@@ -155,7 +156,7 @@
   box-shadow: 0 0 0 1px var(--sea);
 }
 
-.strip .doubtful { border-left-style: dashed; outline: 0; color: var(--flag) }
+.chart .doubtful { border-left-style: dashed; outline: 0; color: var(--flag) }
 
 .probe { z-index: 3; border-left: 1px solid #fff }
 
@@ -191,8 +192,9 @@
 }
 
 .legend li { display: flex; align-items: center; gap: 0.35rem; margin: 0 }
-.legend li::before { content: ""; height: 0.8rem }
-.key-mark::before { border-left: 2px solid #fff }
+.legend li:not(.key-mark)::before { content: ""; height: 0.8rem }
+.legend .mark { position: relative; width: 0.85rem; height: 0.6rem; margin: 0 2px }
+.legend .point { width: 0; height: 0.9rem; margin: 0 3px }
 
 .key-open::before {
   width: 1rem;
@@ -200,7 +202,7 @@
   background: linear-gradient(90deg, #5ed6c4, #8fb8ff, #ff9ec7);
 }
 
-.legend .key-shared::before {
+.legend li.key-shared::before {
   width: 1rem;
   height: 0.4rem;
   border-radius: 0.2rem;

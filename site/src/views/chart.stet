@@ -74,7 +74,7 @@ pub view Chart(answer: Answer, offices: [Office]) {
       </div>
     }
     <footer>
-      <Legend/>
+      <Legend answer={answer}/>
       <Controls zoom={@zoom} pan={edit @pan} on.zoom={@chosen_zoom = value}/>
     </footer>
   </section>
@@ -130,9 +130,18 @@ view Marks(answer: Answer, window: Span) {
   }
 }
 
-view Legend() {
+view Legend(answer: Answer) {
   <ul class="legend" aria-hidden="true">
-    <li class="key-mark">"Answer"</li>
+    if marks_of(answer.outcome).first() is some(span) {
+      <li class="key-mark">
+        <span
+          class="mark"
+          class.point={span.minutes() == 0}
+          class.doubtful={answer.is_flagged()}
+        ></span>
+        "Answer"
+      </li>
+    }
     <li class="key-open">"Open"</li>
     <li class="key-shared">"Shared"</li>
     <li class="key-now">"Now"</li>
