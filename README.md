@@ -9,16 +9,6 @@ there. It's written in Stet, whose pages are experimental, and has only been tri
     stet prove          # proves the claims
     stet release        # writes the site to site/dist
 
-## Open questions for the owner
-
-Each of these gets the answer below with no warning, and may not be what the writer meant.
-
-1. **Should "that" after a slot or a morning mean its start?** It does, unless a search says just
-   "on that" or "after that". So "30 minutes after that" falls inside an hour's slot, and "next
-   shared hour with Auckland after that in Apia" finds the same slot again. It could mean the end.
-2. **Should a weekday that a clock skips altogether be a working day?** It's counted, as Samoa's 30
-   December 2011 would be, unless a line closes it.
-
 ## Using it
 
 Describe your offices at the top, or pick them from "Add a city". The first one is home.
@@ -142,15 +132,22 @@ runs. These are only tested:
   be today, and "next Friday" is the first one after today. A date with no year is its next
   occurrence. A week starts on Monday.
 - A count of working days leaves out its starting day, and keeps the time on the clock, even outside
-  working hours. If a phrase names two places, each count is made in the one that's next to its
-  "working days", as in "2 Honolulu working days" or "2 working days in Honolulu". Otherwise it's
-  made in the one that the phrase starts from, even after a move in the other.
+  working hours. Each count is made in the place that's next to its "working days", as in "2
+  Honolulu working days" or "2 working days in Honolulu". A count with no place beside it is made
+  where the phrase starts, even after a move somewhere else. If the phrase names no place, that's
+  home, or the place of the line above for "that", or a search's first office.
+- A weekday that a clock skips altogether, such as Samoa's 30 December 2011, is still counted as a
+  working day, unless a line closes it.
 - "Before" and "after" count from the day that follows them, even if that's "next working day", "in
   2 weeks" or "3 days ago". Other moves, such as "+ 2 days", are then made from left to right. So is
   "next working day" after a day that's named, as in "30 days after Friday, next working day".
 - Days and weeks keep the time on the clock. Hours and minutes are time that passes.
 - A day with no time is the whole day. Morning, afternoon and evening start at 6:00, 12:00 and
   18:00. Such a stretch grows or shrinks with a clock change, and is flagged only if it vanishes.
+- "That" after a slot or a morning is its start, so "30 minutes after that" falls inside an hour's
+  slot. Only a search that says just "on that" or "after that" takes the whole of it.
+- "What time is it in Honolulu tomorrow?" asks for a time of day, since a whole day can't be
+  converted.
 - "Midnight", "3/4", a bare "9" and a weekday that doesn't match its date are refused.
 - A time with no "am" or "pm" is on the 24-hour clock. But hours such as "1:00-5:00pm" are left out,
   and the page asks for one. That's when the end has "pm", and the start has neither, is from 1:00

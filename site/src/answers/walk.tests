@@ -322,3 +322,11 @@ test "a short day has a line of its own, and hours that touch it add to it" {
   expect ask(line, rules: "{rules}\nSuva works Fri 12:00-14:00", now: friday_afternoon)
     == "Suva: Friday 8 Jan, 14:00"
 }
+
+test "a weekday that a clock skips altogether is still counted" {
+  rules = "Apia is UTC-10\nApia is UTC+14 from 30 Dec 2011 0:00\nApia works Mon-Fri 8:00-16:30"
+  expect ask("2 working days after 29 Dec 2011 noon", rules: rules) == "Apia: Monday 2 Jan, 12:00"
+}
+
+expect ask("What time is it in Honolulu tomorrow?")
+  == "This needs a time of day, such as noon or 9:00."
