@@ -38,10 +38,11 @@ A". With no other words, it's the time there now.
 "When it's" reads as "when it is", and "what's" as "what is", with either apostrophe.
 
 Elsewhere, the first place named is where the time is read, so "Monday 9am in Honolulu in Apia" is
-Honolulu's 9am. A place that belongs to a move gives way to one that's named apart from it, so "2
-working days in Auckland after noon in Honolulu" starts from Honolulu's noon. A place after "to" is
-where the answer is shown, and isn't one that the phrase names. A search only takes one after a day
-or a time, as in "next shared hour with Auckland after noon to Honolulu".
+Honolulu's 9am, and so is "Monday 9am, what's the time in Honolulu?" A place that belongs to a move
+gives way to one that's named apart from it, so "2 working days in Auckland after noon in Honolulu"
+starts from Honolulu's noon. A place after "to" is where the answer is shown, and isn't one that the
+phrase names. A search only takes one after a day or a time, as in "next shared hour with Auckland
+after noon to Honolulu".
 
 Click an answer to see it on the day strips, with how it was worked out. The lines that it used
 light up. Tick offices to choose whose overlap is drawn in gold, point at a strip to read that
@@ -77,8 +78,9 @@ flags included.** The line is read as that conversion. This is only tested, on g
 
 **"To A" only converts the answer that the line has without it.** It's proved that adding it to a
 phrase keeps the minute and keeps any flag, and that a search finds the same slot or list. A phrase
-with no time of day may be refused instead, as is a moment outside the notepad's years in A. "That
-to A" after a slot or a morning gives its start, which is only tested.
+with no time of day may be refused instead, as may a moment outside the notepad's years in A. A line
+that's just "that to A" is only proved after a single moment. After a slot or a morning it gives the
+start, which is tested.
 
 **Working days follow the calendar of the place named in the phrase.** It's proved that each count
 is made in the place that's named beside it, or else the one that the phrase starts from. A count of
