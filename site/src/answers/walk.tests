@@ -330,3 +330,45 @@ test "a weekday that a clock skips altogether is still counted" {
 
 expect ask("What time is it in Honolulu tomorrow?")
   == "This needs a time of day, such as noon or 9:00."
+
+test "“what's the time in” at the start of a line converts the rest of it" {
+  line = each(
+    "What's the time in Honolulu at 9am Monday in Apia?",
+    "What is the time in Honolulu at 9am Monday (Apia time)?",
+    "the time in Honolulu at 9am Monday",
+  )
+  expect ask_sample(line) == "Honolulu: Sunday 10 Jan, 10:00"
+  expect ask_sample("What's the time in Honolulu at noon?") == "Honolulu: Thursday 7 Jan, 13:00"
+}
+
+test "asking for the time in a place converts from the middle or the end of a line too" {
+  line = each(
+    "Monday 9am, what's the time in Seattle?",
+    "At 9am Monday what time in Seattle?",
+    "On Monday, what is the time in Seattle at 9am?",
+    "On Monday, what time is it in Seattle at 9am?",
+  )
+  expect ask_sample(line) == "Seattle: Sunday 10 Jan, 12:00"
+}
+
+test "“what's the time in” flags a time that the other place skips or repeats" {
+  asking = "What's the time in Apia at 2:30"
+  expect ask_sample("{asking} 26 Sep in Auckland?") == "Auckland: 02:30 never happens"
+  expect ask_sample("{asking} 4 Apr in Auckland?") == "Auckland: 02:30 happens twice"
+  expect ask_sample("{asking} 4 Apr in Auckland? (later)") == "Apia: Sunday 4 Apr, 03:30"
+}
+
+test "“what's the time in” doesn't choose the calendar, and needs a time of day" {
+  line = "What's the time in Honolulu 2 working days after Friday noon?"
+  expect ask_sample(line) == "Honolulu: Monday 11 Jan, 13:00"
+  expect sample_answer(line).lines_used() == [1, 2, 8]
+  expect ask_sample("What's the time in Honolulu tomorrow?")
+    == "This needs a time of day, such as noon or 9:00."
+}
+
+test "other questions that begin “what's” are read in the place that they name" {
+  expect ask_sample("What is the closing time in Honolulu?") == "Honolulu: Thursday 7 Jan, 17:00"
+  expect ask_sample("What's Monday 9am in Honolulu?") == "Honolulu: Monday 11 Jan, 09:00"
+}
+
+expect ask_sample("Monday 9am to Honolulu (Honolulu time)") == "Honolulu: Monday 11 Jan, 09:00"
