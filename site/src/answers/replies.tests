@@ -424,6 +424,78 @@ test "whatever follows “time in A” is answered as it would be with “to A�
     == last_reply("{rest} to {asked.name}").answer()
 }
 
+table Wording | words: Str {
+  is_it       | "what time is it in"
+  straight    | "What's the time in"
+  curly       | "what’s the time in"
+  spelled_out | "what is the time in"
+  short       | "WHAT TIME IN"
+}
+
+// The line with a question put in at its start, between each two of its words, and at its end.
+fn asked_everywhere(line: Str, question: Str) -> List<Text> {
+  words = line.words().list()
+  List.filled_by(words.size + 1, at => "{words[..at].join(" ")} {question} {words[at..].join(" ")}")
+}
+
+test "wherever a line asks for the time in a place, its reply is the rest of it converted there" (
+  wording: Wording,
+  count: Count,
+  landmark: Landmark,
+  shift: i8,
+  asked: City,
+  other: City,
+) {
+  set_time_limit(120s)
+
+  // In Auckland, these times fall in and around the skipped and repeated hours.
+  time = written(utc(landmark.start) + 720 + shift)
+  offices = read_setup(pacific).offices
+  above = "Friday noon in {other.name}"
+  for rest in [
+    time,
+    "{time} in Auckland",
+    "{time} (Auckland) (later)",
+    "when it is {time} in {other.name}",
+    "{count} working days after {time}",
+    "{count} {other.name} working days before {time} in Auckland",
+    "{time} + {count} hours in {other.name}",
+    "{count} days after that",
+    "next shared hour with Honolulu after {time} in Auckland",
+  ] {
+    converted = reply_to_all("{above}\n{rest} to {asked.name}", offices, new_year)[1]
+    expect converted is :answered(_)
+    lines = asked_everywhere(rest, "{wording.words} {asked.name},")
+      + ["time in {asked.name} {rest}", "The time in {asked.name} {rest}"]
+    for line in lines {
+      expect (line, reply_to_all("{above}\n{line}", offices, new_year)[1]) == (line, converted)
+    }
+  }
+}
+
+test "whatever words stand around that question, they're answered as with “to A”, or refused alike" (
+  wording: Wording,
+  picks: List<u8>,
+  asked: City,
+) {
+  set_time_limit(120s)
+  words = jumble(picks).replace("\n", "").replace("(later)", "").replace("(", "")
+  start =
+    each("now", "Friday noon", "Riyadh when it's 9am", "the time in Riyadh", "what time in Niue")
+  rest = "{start} {words}"
+  offices = read_setup(pacific).offices
+  converted = reply_to_all("{rest} to {asked.name}", offices, new_year)[0].answer()
+  for line in asked_everywhere(rest, "{wording.words} {asked.name}") {
+    expect (line, reply_to_all(line, offices, new_year)[0].answer()) == (line, converted)
+  }
+}
+
+test "that question by itself is the time there now, by that office's clock alone" {
+  asked = each(City.all)
+  words = each(Wording.all.map(wording => wording.words) + ["time in", "the time in"])
+  expect last_reply("{words} {asked.name}?") == last_reply("now in {asked.name}")
+}
+
 // Each kind of answer that "that" can go on from, with "_" for a day.
 table Above | words: Str {
   moment    | "_ noon in Riyadh"
