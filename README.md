@@ -29,20 +29,23 @@ Then type questions below, one to a line. "What can I type?" has more of them.
 These all ask for the time in A, and have the same answer as the rest of the line followed by "to
 A". With no other words, it's the time there now.
 
-- A line that begins "what time is it in A", "what time in A" or "time in A".
+- A line that has "what time is it in A", "what's the time in A", "what is the time in A" or "what
+  time in A", whether at its start, in its middle or at its end.
+- A line that begins "time in A" or "the time in A".
 - A line that names A before "when it is", as in "Honolulu when it's Monday 9am", unless A belongs
   to a move, as in "2 Honolulu working days".
-- A line that ends "what time is it in A". After "when it is", other words for that question do too,
-  as in "When it's 9am, what's the time in Honolulu?"
+- A line that has other words for the question after "when it is", as in "When it's 9am, what is
+  Honolulu time?"
 
 "When it's" reads as "when it is", and "what's" as "what is", with either apostrophe.
 
-Elsewhere, the first place named is where the time is read, so "Monday 9am in Honolulu in Apia" is
-Honolulu's 9am, and so is "Monday 9am, what's the time in Honolulu?" A place that belongs to a move
-gives way to one that's named apart from it, so "2 working days in Auckland after noon in Honolulu"
-starts from Honolulu's noon. A place after "to" is where the answer is shown, and isn't one that the
-phrase names. A search only takes one after a day or a time, as in "next shared hour with Auckland
-after noon to Honolulu".
+**No other wording asks for that.** In any other, the first place named is where the time is read.
+So "What's Monday 9am in Honolulu?" is Honolulu's 9am, and so are "Monday 9am, the time in
+Honolulu" and "Monday 9am in Honolulu in Apia". A place that belongs to a move gives way to one
+that's named apart from it, so "2 working days in Auckland after noon in Honolulu" starts from
+Honolulu's noon. A place after "to" is where the answer is shown, and isn't one that the phrase
+names, so "Monday 9am to Honolulu (Honolulu time)" is Honolulu's 9am too. A search only takes "to"
+after a day or a time, as in "next shared hour with Auckland after noon to Honolulu".
 
 Click an answer to see it on the day strips, with how it was worked out. The lines that it used
 light up. Tick offices to choose whose overlap is drawn in gold, point at a strip to read that
@@ -73,8 +76,9 @@ after a flag. It's also proved that each flag has a clock change to explain it. 
 time, add `(earlier)` or `(later)` to the line, or press the button that does so. An answer that
 falls in a repeated hour has the same note after its time.
 
-**Asking for the time in A when it's some time gives just what converting that time to A gives,
-flags included.** The line is read as that conversion. This is only tested, on generated lines.
+**Asking for the time in A, in one of the ways listed above, gives just what converting the rest of
+the line to A gives, flags included.** The line is read as that conversion. This is only tested, on
+generated lines, with each of the four wordings between every two of their words.
 
 **"To A" only converts the answer that the line has without it.** It's proved that adding it to a
 phrase keeps the minute and keeps any flag, and that a search finds the same slot or list. A phrase

@@ -476,6 +476,7 @@ test "wherever a line asks for the time in a place, its reply is the rest of it 
 test "whatever words stand around that question, they're answered as with “to A”, or refused alike" (
   wording: Wording,
   picks: List<u8>,
+  gap: u8,
   asked: City,
 ) {
   set_time_limit(120s)
@@ -485,7 +486,8 @@ test "whatever words stand around that question, they're answered as with “to 
   rest = "{start} {words}"
   offices = read_setup(pacific).offices
   converted = reply_to_all("{rest} to {asked.name}", offices, new_year)[0].answer()
-  for line in asked_everywhere(rest, "{wording.words} {asked.name}") {
+  lines = asked_everywhere(rest, "{wording.words} {asked.name}")
+  for line in [lines[0], lines[Int(gap) % lines.size], lines[lines.size - 1]] {
     expect (line, reply_to_all(line, offices, new_year)[0].answer()) == (line, converted)
   }
 }

@@ -219,6 +219,8 @@ test "a “what time is it in” that can't be read is refused in the words that
     == "The line ends where it needs a place."
   expect ask("time in Honolulu 3 days")
     == "The line ends where it needs “after”, “before” or “ago”."
+  expect ask("shared hours with Auckland next week, what time in Honolulu?")
+    == "A week can’t be converted. Start from a day, as in “from Monday”."
   expect ask("time in Honolulu 9am to Auckland")
     == "This line names two places to show the answer in."
   expect ask("What time is it in Oslo when it's 9am?")

@@ -45,20 +45,45 @@ pub fn Phrase.first_place(self) -> Place? {
   @place else @moves.filter_map(move => move.place).first()
 }
 
-// Turns "what time is it in Honolulu when it's 9am" into "when it's 9am to Honolulu". Any other
-// line is left as it is, and so is one that ends at the place.
-pub fn reword_as_conversion(edit reader: Reader, places: Places) {
-  name_start = reader.attempt(rest => {
-    if not rest.eat(["what time is it in", "what time in", "time in"]) { return none }
-    start = rest.position
-    if places.eat(edit rest) is none or rest.is_done() { none } else { some(start) }
-  })
-
-  if name_start is some(start) { reader.imply_at_end("to", start) }
-}
-
 // A token's key has no apostrophe, so "when its" matches "when it's", and "whats" matches "what's".
 const when_it_is: [Str] = ["when it is", "when its"]
+
+const what_time_is_it_in: [Str] = [
+  "what time is it in",
+  "whats the time in",
+  "what is the time in",
+  "what time in",
+]
+
+// Turns "on Monday what's the time in Honolulu at 9am" into "on Monday at 9am to Honolulu", and
+// leaves the reader at the start of the line.
+pub fn reword_as_conversion(edit reader: Reader, places: Places) {
+  while not reader.is_done() {
+    // What's left is a line like any other, so it may ask the question again.
+    was_moved = move_to_end(edit reader, places, what_time_is_it_in)
+    reader.position = if was_moved { 0 } else { reader.position + 1 }
+  }
+
+  // These only count at the start, since "the closing time in Honolulu" isn't a conversion.
+  reader.position = 0
+  _ = move_to_end(edit reader, places, ["time in", "the time in"])
+}
+
+// If one of the wordings and a place come next, they give way to "to" that place at the line's end.
+// A line with no other words has nothing to convert, and is left as it is.
+fn move_to_end(edit reader: Reader, places: Places, wordings: [Str]) -> Bool {
+  start = reader.position
+  name_start = reader.attempt(rest => {
+    if not rest.eat(wordings) { return none }
+    after_wording = rest.position
+    if places.eat(edit rest) is none or (start == 0 and rest.is_done()) { return none }
+    after_wording
+  }) else return false
+
+  reader.imply_at_end("to", name_start)
+  reader.drop_since(start)
+  true
+}
 
 const fillers: [Str] = [
   "at", "on", "by", "the", "what", "whats", "when its", "when", "time", "is", "it",
@@ -90,22 +115,15 @@ pub fn read_phrase(edit reader: Reader, places: Places) -> Phrase {
   phrase
 }
 
-// Reads the end of "9am, what time is it in Honolulu", and gives its place. After "when it is", the
-// question can be in other words, such as "what's the time in Honolulu".
+// After "when it is", the question can be in other words, such as "what is Honolulu time". This
+// gives its place.
 fn eat_closing_question(edit reader: Reader, places: Places) -> Place? {
-  if reader.peek() is "what" | "whats" and reader.has_eaten(when_it_is) {
-    while reader.eat(fillers) {
-      if places.eat_named(edit reader) is some(asked) { return asked }
-    }
-
-    return none
+  if reader.peek() is not "what" | "whats" or not reader.has_eaten(when_it_is) { return none }
+  while reader.eat(fillers) {
+    if places.eat_named(edit reader) is some(asked) { return asked }
   }
 
-  if reader.position == 0 { return none }
-  place = try places.eat_after(edit reader, ["what time is it in"])
-
-  // A "to" after it mustn't turn this place into the one where the time is read.
-  if reader.is_done() or reader.peek() == "to" { place } else { none }
+  none
 }
 
 fn puzzled(edit reader: Reader) -> Unreadable {

@@ -109,6 +109,12 @@ pub fn Reader.imply_at_end(edit self, word: Str, start: Size) {
   @tokens += repeated
 }
 
+// Goes on as if the tokens eaten since `start` had never been typed.
+pub fn Reader.drop_since(edit self, start: Size) {
+  @tokens.remove_range(start, @position)
+  @position = start
+}
+
 // Runs `read_part`, and goes back to where it began if that finds nothing.
 pub fn Reader.attempt<T>(edit self, read_part: fn(edit Reader) -> T? fails Unreadable) -> T? {
   start = @position

@@ -84,6 +84,10 @@ fn read_period(edit reader: Reader, places: Places) -> Period {
   if reader.eat(["from"]) { return :from(read_phrase(edit reader, places)) }
   if reader.eat(["after"]) { return :after(read_phrase(edit reader, places)) }
   weeks = eat_week(edit reader) else return :on(read_phrase(edit reader, places))
+  if reader.is_past_typing() and not reader.is_done() {
+    fail unreadable("A week can’t be converted. Start from a day, as in “from Monday”.")
+  }
+
   reader.finish()
   :week(weeks)
 }
