@@ -1,3 +1,4 @@
+import ../reading/setup { read_setup }
 import ../sample { sample_rules }
 import ./helpers {
   ask, ask_sample, friday_afternoon, last_reply, lines_used, pacific, sample_answer,
@@ -323,6 +324,17 @@ test "a short day has a line of its own, and hours that touch it add to it" {
   expect ask(line, rules: rules, now: friday_afternoon) == "Suva: Friday 8 Jan, 12:00"
   expect ask(line, rules: "{rules}\nSuva works Fri 12:00-14:00", now: friday_afternoon)
     == "Suva: Friday 8 Jan, 14:00"
+}
+
+test "a line's own stretches add up if they touch or lie apart, in any order" {
+  (hours, closing) = each(
+    ("Mon-Thu 9:00-17:00, Fri 9:00-12:00", "Friday 8 Jan, 12:00"),
+    ("Mon-Fri 12:00-17:00, 9:00-12:00", "Friday 8 Jan, 17:00"),
+    ("daily 9:00-9:00 overnight", "Saturday 9 Jan, 09:00"),
+  )
+  rules = "{sample_rules}\nSuva is UTC+12\nSuva works {hours}"
+  expect read_setup(rules).problems.is_empty()
+  expect ask("closing Friday in Suva", rules: rules, now: friday_afternoon) == "Suva: {closing}"
 }
 
 test "a weekday that a clock skips altogether is still counted" {

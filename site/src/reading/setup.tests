@@ -183,3 +183,17 @@ test "hours that can only start at one time need no “am” or “pm”" {
   setup = read_setup("Suva is UTC+12\nSuva works Mon-Fri {hours}")
   expect setup.offices[0].calendar.shifts.map(shift => Int(shift.opens)) == List.filled(5, opens)
 }
+
+test "a line whose own hours overlap is left out, and a day on which they do is named" {
+  (hours, day) = each(
+    ("Mon-Fri 9:00-17:00, Fri 9:00-12:00", "Friday"),
+    ("Mon-Fri 9:00-17:00, Sun 22:00-10:00 overnight", "Monday"),
+    ("Sun 22:00-10:00 overnight, Mon-Fri 9:00-17:00", "Monday"),
+    ("Mon-Fri 9:00-13:00, 12:00-17:00", "Monday"),
+    ("Mon-Fri, Wed 9:00-17:00", "Wednesday"),
+  )
+  setup = read_setup("Suva is UTC+12\nSuva works {hours}")
+  expect setup.problems
+    == [Problem { line: 2, message: "These hours overlap on {day}. Give {day}’s hours only once." }]
+  expect not setup.offices[0].has_hours()
+}
