@@ -1,5 +1,5 @@
 // Builds the offices from the lines at the top of the notepad.
-import ../rules/calendar { Calendar, Holiday, Shift, are_lines_apart, share_a_minute }
+import ../rules/calendar { Calendar, Holiday, Shift, are_shifts_apart, share_a_minute }
 import ../rules/clock { Season, WallClock, are_apart }
 import ../rules/dates { DateRule, date_of, last_day }
 import ../rules/moments { Day, Offset, Span, minutes_per_day }
@@ -47,7 +47,7 @@ spec fn have_one_offset(offices: [Office]) -> Bool {
 }
 
 spec fn have_hours_apart(offices: [Office]) -> Bool {
-  every office in offices { are_lines_apart(office.calendar.shifts) }
+  every office in offices { are_shifts_apart(office.calendar.shifts) }
 }
 
 pub fn Setup.find(self, place: Str) -> Size? {

@@ -134,25 +134,33 @@ type Hour = Int where 0 <= it < 24
 type Length = Int where 1 <= it <= 24
 type Extra = Int where 0 <= it <= 2
 
-// A line of hours, on a day and the few that follow it.
-data Worked { is_for_b: Bool, weekday: Weekday, more_days: Extra, opens: Hour, hours: Length }
+// A stretch of hours, on a day and the few that follow it.
+data Worked { weekday: Weekday, more_days: Extra, opens: Hour, hours: Length }
+
+fn Worked.words(self) -> Text {
+  days = "{@weekday.title}-{Weekday.all[(Int(@weekday) + @more_days) % 7].title}"
+  closes = @opens + @hours
+  "{days} {@opens}:00-{if closes > 24 { "{closes - 24}:00 overnight" } else { "{closes}:00" }}"
+}
+
+// These count from the start of Monday.
+fn Worked.hours_of_week(self) -> List<Int> {
+  var hours = List<Int>()
+  for day in Int(@weekday)..=Int(@weekday) + @more_days {
+    for hour in @opens..@opens + @hours { hours.push((day * 24 + hour) % 168) }
+  }
+
+  hours
+}
 
 test "a line of hours is left out just if it shares an hour with one that's in use there" (
-  lines: List<Worked>,
+  lines: List<(Bool, Worked)>,
 ) {
   // For each of the two offices, this has the line that each hour of the week is worked by.
   var text = "A is UTC\nB is UTC", taken = Map<(Bool, Int), Int>(), clashes = Map<Int, List<Int>>()
-  for index, worked in lines {
-    (first, closes) = (Int(worked.weekday), worked.opens + worked.hours)
-    days = "{worked.weekday.title}-{Weekday.all[(first + worked.more_days) % 7].title}"
-    end = if closes > 24 { "{closes - 24}:00 overnight" } else { "{closes}:00" }
-    text.add("\n{if worked.is_for_b { "B" } else { "A" }} works {days} {worked.opens}:00-{end}")
-
-    var hours = List<(Bool, Int)>()
-    for day in first..=first + worked.more_days {
-      for hour in worked.opens..closes { hours.push((worked.is_for_b, (day * 24 + hour) % 168)) }
-    }
-
+  for index, (is_for_b, worked) in lines {
+    text.add("\n{if is_for_b { "B" } else { "A" }} works {worked.words()}")
+    hours = worked.hours_of_week().map(hour => (is_for_b, hour))
     earlier = hours.filter_map(hour => taken.get(hour))
     if earlier.is_empty() {
       for hour in hours { taken[hour] = index + 3 }
@@ -165,6 +173,28 @@ test "a line of hours is left out just if it shares an hour with one that's in u
   expect (text, problems.map(problem => problem.line)) == (text, clashes.keys())
   for problem in problems {
     expect clashes[problem.line].any(line => problem.message.contains("on line {line}."))
+  }
+}
+
+test "a line is left out just if it gives an hour twice, and the day that's named has such an hour" (
+  stretches: List<(Bool, Worked)>,
+) {
+  // Each stretch is tried at one end of a line that has all those that fitted before it.
+  var kept = List<Text>(), taken = Set<Int>()
+  for (goes_first, worked) in stretches {
+    tried = if goes_first { [worked.words()] + kept } else { kept + [worked.words()] }
+    text = "A is UTC\nA works {tried.join(", ")}"
+    setup = read_setup(text)
+    days =
+      worked.hours_of_week().filter(hour => taken.has(hour)).map(hour => Weekday.all[hour / 24])
+    expect (text, setup.offices[0].has_hours()) == (text, days.is_empty())
+    if days.is_empty() {
+      expect setup.problems.is_empty()
+      kept = tried
+      for hour in worked.hours_of_week() { taken.add(hour) }
+    } else {
+      expect days.any(day => setup.problems[0].message.contains("overlap on {day.title}."))
+    }
   }
 }
 

@@ -37,10 +37,10 @@ fn Shift.is_open_at_start_of(self, other: Shift) -> Bool {
   later.floor_mod(minutes_per_week) < @closes - @opens
 }
 
-// No minute of the week is in the hours of two lines.
-pub spec fn are_lines_apart(shifts: [Shift]) -> Bool {
-  every one in shifts {
-    every other in shifts { one.line == other.line or not share_a_minute(one, other) }
+// No minute of the week is given twice, whether on one line or on two.
+pub spec fn are_shifts_apart(shifts: [Shift]) -> Bool {
+  every later in 0..shifts.size {
+    every earlier in 0..later { not share_a_minute(shifts[earlier], shifts[later]) }
   }
 }
 
