@@ -110,11 +110,15 @@ all the compared offices are. A bar runs from a real opening to a real closing, 
 the strip. Every clock change is listed and no other, and each hour's tick is at that hour. Choosing
 the offices and the window, and labeling and placing all this on the page, are only tested.
 
-**No two lines of hours that are in use for one office overlap.** A line is left out if its hours
-share a minute of the week with those of an earlier line that's in use, night shifts included. The
-page names that line, and the day to take out of it. Hours that only touch, or lie apart, add up,
-as do all those within one line. It's proved that no two lines in use overlap, and that the check
-only refuses hours that do. The order of the lines and the message are only tested.
+**No minute of an office's week is given twice by the hours that are in use.** A line is left out if
+two of its own stretches share a minute of the week, night shifts included, or if it lists a day
+twice, as "Mon-Fri, Wed 9:00-17:00" does. The page names a day on which they overlap, and says to
+give that day's hours only once. Otherwise, a line is left out if it shares a minute with an earlier
+line that's in use, and the page names that line and the day to take out of it. Hours that only
+touch, or lie apart, add up in any order. It's proved that no two stretches in use overlap, on one
+line or on two, and that the check only refuses hours that do. It's also proved that the day found
+within a line has a minute that's given twice. Reading the hours, the order of the lines and the
+messages are only tested.
 
 **A line at the top only changes the office that it names.** That's proved, and so is that a line
 which is left out changes nothing, and that no clock has two seasons at once. Which other lines are

@@ -209,7 +209,7 @@ test "a slot is the earliest that fits in its period, and only the first can be 
 const night_desks = """
   Auckland is UTC+12
   Auckland is UTC+13 from last Sun of Sep 2:00 to first Sun of Apr 3:00
-  Auckland works Sat-Mon 0:00-9:00, Sun 22:00-2:30 overnight, Wed 5:00-12:00
+  Auckland works Sat-Sun 0:00-9:00, Sun 22:00-2:30 overnight, Mon 2:30-9:00, Wed 5:00-12:00
   Seattle is UTC-8
   Seattle is UTC-7 from second Sun of Mar 2:00 to first Sun of Nov 2:00
   Seattle works Fri-Sun 1:30-14:00, Tue 9:00-17:00

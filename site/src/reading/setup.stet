@@ -1,5 +1,7 @@
 // Builds the offices from the lines at the top of the notepad.
-import ../rules/calendar { Calendar, Holiday, Shift, are_shifts_apart, share_a_minute }
+import ../rules/calendar {
+  Calendar, Holiday, Shift, are_shifts_apart, day_given_twice, share_a_minute,
+}
 import ../rules/clock { Season, WallClock, are_apart }
 import ../rules/dates { DateRule, date_of, last_day }
 import ../rules/moments { Day, Offset, Span, minutes_per_day }
@@ -99,12 +101,18 @@ fn shifts_of(week: [Hours], line: Int) -> List<Shift> {
 }
 
 fn add_shifts(edit calendar: Calendar, added: [Shift]) {
-  claim fails == any shift in added {
+  spec overlaps_a_line = any shift in added {
     any earlier in old calendar.shifts { share_a_minute(earlier, shift) }
   }
 
+  claim fails == (overlaps_a_line or not are_shifts_apart(added))
+
   claim if fails { identical(calendar, old calendar) }
   claim if succeeds { calendar.shifts == old calendar.shifts + added }
+
+  if day_given_twice(added)?.title is some(day) {
+    fail unreadable("These hours overlap on {day}. Give {day}’s hours only once.")
+  }
 
   if calendar.shifts.first_where(earlier => added.any(shift => earlier.overlaps(shift)))
       is some(clash) {

@@ -44,6 +44,30 @@ pub spec fn are_shifts_apart(shifts: [Shift]) -> Bool {
   }
 }
 
+// A day with a minute that's in two of the shifts. It's the day on which the second of them opens.
+pub fn day_given_twice(shifts: [Shift]) -> Weekday? {
+  claim (result is none) == are_shifts_apart(shifts)
+  claim if result is some(day) {
+    any later in 0..shifts.size {
+      any earlier in 0..later {
+        any minute: MinuteOfDay {
+          shifts[earlier].covers(day, minute) and shifts[later].covers(day, minute)
+        }
+      }
+    }
+  }
+
+  for later, shift in shifts {
+    invariant are_shifts_apart(shifts[..later])
+
+    if shifts[..later].first_where(earlier => earlier.overlaps(shift)) is some(other) {
+      return if other.is_open_at_start_of(shift) { shift.weekday } else { other.weekday }
+    }
+  }
+
+  none
+}
+
 pub data Holiday { name: Text, line: Int }
 
 pub data Calendar { shifts: List<Shift> = [], holidays: Map<Day, Holiday> = Map() }
