@@ -1,8 +1,8 @@
 // The notepad's state. Only its two texts are saved, and everything else is worked out from them.
 import json { Json }
 import storage
-import ./answers/positions { Choice }
 import ./answers/replies { Reply, reply_to_all }
+import ./reading/choices { Choice }
 import ./reading/editing { line_at, with_lines_added, with_note }
 import ./reading/places { Places }
 import ./reading/setup { read_setup }

@@ -1,5 +1,6 @@
 // What a phrase means, with none of the working. This is only for claims and is never run, so it
 // looks up a time or a day by trying every one. Keep it apart from the code that it checks.
+import ../reading/choices { Choice }
 import ../reading/phrases { DayWords, Move, Phrase, TimeWords }
 import ../reading/places { Place }
 import ../rules/calendar { Calendar }
@@ -8,7 +9,6 @@ import ../rules/dates { first_day, last_day, weekday_of }
 import ../rules/moments { Day, Instant, Span, max_offset, minutes_per_day }
 import ../rules/office { Office }
 import ./answer { Answer, Outcome }
-import ./positions { Choice }
 import ./walk { Context }
 
 part promises

@@ -1,5 +1,6 @@
 // What a question about shared hours means. This is only for claims, and is never run. Keep it
 // apart from meetings.stet, which it checks.
+import ../reading/choices { Choice }
 import ../reading/phrases { Phrase }
 import ../reading/places { Place }
 import ../reading/sharing { Period, Sharing, Wanted }
@@ -10,7 +11,6 @@ import ../rules/office { Office }
 import ../rules/overlap { are_all_open, stay_open }
 import ./answer { Answer, Outcome }
 import ./meaning { Meaning, meaning_of, said, when_reading }
-import ./positions { Choice }
 import ./walk { Context }
 
 // Who the question is about. The first of them is the host, whose days it's asked in.

@@ -1,4 +1,5 @@
 // Answers a question about shared working hours.
+import ../reading/choices { Choice }
 import ../reading/phrases { Phrase }
 import ../reading/places { Place }
 import ../reading/sharing { Sharing, Wanted }
@@ -9,7 +10,7 @@ import ../rules/overlap { first_shared, shared_spans }
 import ./answer { Answer, Outcome, Reason, holiday_reasons, unanswerable }
 import ./meaning { said }
 import ./meeting_meaning { is_answer_to, is_found, monday_is_a_phrase, period_from, start_meant }
-import ./positions { Choice, check_has_hours, check_range }
+import ./positions { check_has_hours, check_range }
 import ./walk { Context, answer_phrase }
 import ./wording { duration_text, list_text, local_text, offset_text }
 

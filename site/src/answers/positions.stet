@@ -1,5 +1,6 @@
 // Where a phrase has got to: a place, and a day and time there. This is the only code that turns a
 // time that someone wrote into an instant, so it's where a skipped or repeated one is flagged.
+import ../reading/choices { Choice }
 import ../reading/phrases { DayPart, TimeWords }
 import ../reading/places { Place }
 import ../rules/clock { ClockChange }
@@ -9,9 +10,6 @@ import ../rules/office { Office }
 import ./answer { Answer, Outcome, Reason, Unanswerable, unanswerable }
 import ./meaning { Spot, spot_at, spot_of, told }
 import ./wording { change_text, day_text, local_text, offset_text, span_text, time_text }
-
-// Which of a repeated time's two instants the person meant.
-pub type Choice = earlier | later
 
 pub data Flagged { outcome: Outcome }
 

@@ -1,16 +1,16 @@
 // Answers each line of the notepad's questions.
+import ../reading/choices { Choice, choice_in }
 import ../reading/phrases { Phrase, read_phrase, reword_as_conversion }
 import ../reading/places { Places, home }
 import ../reading/reader { Reader, unreadable }
 import ../reading/sharing { Sharing, read_sharing }
-import ../reading/statements { read_statement }
+import ../reading/statements { is_statement }
 import ../rules/moments { Instant }
 import ../rules/office { Office }
 import ./answer { Answer }
 import ./meaning { meaning_of, said }
 import ./meeting_meaning { is_answer_to }
 import ./meetings { answer_sharing }
-import ./positions { Choice }
 import ./walk { Context, answer_phrase }
 
 pub type Reply = blank | refused(Text) | answered(Answer)
@@ -88,14 +88,10 @@ type Question =
 // This is none for a line that's blank, or only a comment.
 fn read_question(line: Str, places: Places) -> Question? {
   var reader = Reader(line, ignored: [",", "?"])
-  reader.spell_out_notes(note => {
-    if choice_in(note) is not none { return none }  // That's so even if an office is called Later.
-    places.words_for_note(note)
-  })
-
+  reader.spell_out_notes(note => places.words_for_note(note))
   choices = reader.take_notes().filter_map(choice_in)
   if reader.is_done() { return none }
-  if (read_statement(line) catch _ { none }) is not none {
+  if is_statement(line) {
     fail unreadable("This line describes an office, so it belongs at the top.")
   }
 
@@ -105,5 +101,3 @@ fn read_question(line: Str, places: Places) -> Question? {
   if read_sharing(edit reader, places) is some(sharing) { return :sharing(sharing, choices) }
   :phrase(read_phrase(edit reader, places), choices)
 }
-
-fn choice_in(note: Str) -> Choice? { Choice.from_name(note.lower_ascii()) }

@@ -1,4 +1,5 @@
 // Follows a phrase from its starting point through each of its moves, and notes the reasons.
+import ../reading/choices { Choice }
 import ../reading/phrases { DayWords, Move, Phrase }
 import ../reading/places { Place, home }
 import ../rules/dates { date_of, monday_of, on_or_after, weekday_of }
@@ -6,7 +7,7 @@ import ../rules/moments { Day, Instant, minute_at }
 import ../rules/office { Office }
 import ./answer { Answer, Outcome, Unanswerable, holiday_reasons, unanswerable }
 import ./meaning { day_named, meaning_of, said, starting_spot, told }
-import ./positions { Choice, Flagged, Position, check_range, out_of_range }
+import ./positions { Flagged, Position, check_range, out_of_range }
 import ./wording { day_text, duration_text, list_text, local_text, long_day_text }
 
 // `above` is the answer that "that" refers to.

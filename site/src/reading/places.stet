@@ -1,5 +1,6 @@
 // Finds the names of places in a line.
 import ../rules/office { Office }
+import ./choices { choice_in }
 import ./reader { Reader }
 import ./tokens { place_key }
 
@@ -31,6 +32,7 @@ pub fn Places.eat(self, edit reader: Reader) -> Place? {
 
 // Gives "in honolulu" for a note that only says "Honolulu" or "Honolulu time".
 pub fn Places.words_for_note(self, note: Str) -> Text? {
+  if choice_in(note) is not none { return none }  // That's so even if an office is called Later.
   key = place_key(note)
   name = if @keys.has(key) { key[..] } else { key.trim_suffix(" time") }
   if @keys.has(name) { "in {name}" } else { none }

@@ -53,6 +53,10 @@ pub fn read_statement(line: Str) -> Statement? {
   Statement { place, fact }
 }
 
+pub fn is_statement(line: Str) -> Bool {
+  (read_statement(line) catch _ { none }) is not none
+}
+
 fn read_clock(edit reader: Reader) -> Fact {
   reader.eat(["is"])
   offset = read_offset(edit reader)

@@ -2,11 +2,11 @@
 import icons { Icon }
 import widgets/toasts
 import ../answers/answer { Answer }
-import ../answers/positions { Choice }
 import ../answers/summary { summary_of, year_of }
 import ../answers/wording { change_text, days_text, long_day_text, offset_text, time_text }
 import ../drawing/marks { marks_of, text_to_copy }
 import ../notepad
+import ../reading/choices { Choice }
 import ../reading/places { home }
 import ../rules/moments { Instant }
 import ../rules/office { Office }
