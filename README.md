@@ -180,8 +180,9 @@ runs. These are only tested:
   A holiday counts if it was in the way. Each strip has the numbers of the lines that set its clock.
 - A line at the top that can't be read, or that contradicts another, is left out. The page says
   why, and warns of it above the strips.
-- `#` starts a comment. In a question, "(Honolulu)" and "(Honolulu time)" read as "in Honolulu".
-  Anything else in parentheses is ignored, apart from "(earlier)" and "(later)".
+- `#` starts a comment. In a question, "(Honolulu)" and "(Honolulu time)" read as "in Honolulu",
+  and the name has that office's color. Anything else in parentheses is gray, and a question ignores
+  it, apart from "(earlier)" and "(later)". On an office's line, a name in parentheses is gray too.
 
 ## The code
 

@@ -2,6 +2,7 @@
 import ./days { eat_date, eat_weekday }
 import ./places { Place, Places }
 import ./reader { Reader }
+import ./statements { is_statement }
 import ./times { eat_time, read_offset }
 import ./tokens { tokens_of }
 
@@ -9,8 +10,12 @@ pub type Ink = plain | place(Place) | value | remark
 
 pub data Piece { text: Text, ink: Ink }
 
-pub fn pieces_of(line: Str, places: Places) -> List<Piece> {
+// Which of the notepad's two texts a line is from.
+pub type Section = offices | questions
+
+pub fn pieces_of(line: Str, section: Section, places: Places) -> List<Piece> {
   tokens = tokens_of(line)
+  is_question = section == :questions and not is_statement(line)
   var reader = Reader(line), pieces = List<Piece>(), reached = 0
   while not reader.is_done() {
     first = reader.position
@@ -21,7 +26,14 @@ pub fn pieces_of(line: Str, places: Places) -> List<Piece> {
     }
 
     pieces.push(Piece { text: line[reached..tokens[first].start], ink: :plain })
-    pieces.push(Piece { text: reader.typed_since(first), ink })
+    typed = reader.typed_since(first)
+    if ink == :remark and is_question and places.words_for_note(tokens[first].key) is not none {
+      // These parentheses aren't ignored, so their words are colored like any others.
+      pieces += [Piece { text: "(", ink: :plain }] + pieces_of(typed[1..], section, places)
+    } else {
+      pieces.push(Piece { text: typed, ink })
+    }
+
     reached = tokens[reader.position - 1].end
   }
 

@@ -1,7 +1,7 @@
 import ./setup { read_setup }
 
 fn pieces_in(line: Str) -> List<Piece> {
-  pieces_of(line, Places(read_setup("Pago Pago is UTC-11").offices))
+  pieces_of(line, :questions, Places(read_setup("Pago Pago is UTC-11").offices))
 }
 
 test "places, times and remarks each have their own ink" {
@@ -14,6 +14,6 @@ test "the pieces add up to the line, so the colors stay under the caret" (
   before: Text,
   after: Text,
 ) {
-  line = "{before} Pago Pago 1 Jan {after}"
+  line = "{before} {each("Pago Pago", "( Pago Pago time)")} 1 Jan {after}"
   expect pieces_in(line).map(piece => piece.text).join("") == line
 }

@@ -69,14 +69,15 @@ pub view Guide(on.close) {
           on.close()
         }
       >
-        <ColoredLine line={example.line}/>
+        <ColoredLine line={example.line} section={:questions}/>
         <small class="muted">{example.remark}</small>
       </button>
     }
     <h3>"Offices"</h3>
     for example in example_rules {
       <p class="example">
-        <ColoredLine line={example.line}/><small class="muted">{example.remark}</small>
+        <ColoredLine line={example.line} section={:offices}/>
+        <small class="muted">{example.remark}</small>
       </p>
     }
   </dialog.Dialog>

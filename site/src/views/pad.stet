@@ -2,7 +2,7 @@
 // copy that wraps in the same way, so typing, pasting and undo are all the browser's own.
 import browser
 import ../notepad
-import ../reading/coloring { pieces_of }
+import ../reading/coloring { Section, pieces_of }
 import ../reading/places { Place }
 
 // style.css has this many colors for places.
@@ -19,6 +19,7 @@ pub view Pad(
   id: HtmlName,
   label: Str,
   placeholder: Str = "",
+  section: Section,
   text: Str,
   on.edit: Text,
   on.visit: Int,
@@ -47,16 +48,16 @@ pub view Pad(
     ></textarea>
     for index, line in text.split('\n').list() key index {
       <div class="pad-line">
-        <ColoredLine line={line} aria-hidden="true"/>
+        <ColoredLine line={line} section={section} aria-hidden="true"/>
         beside(index)
       </div>
     }
   </div>
 }
 
-pub view ColoredLine(line: Str, ...span) {
+pub view ColoredLine(line: Str, section: Section, ...span) {
   <span class="ink" ...>
-    for index, piece in pieces_of(line, notepad.places) key index {
+    for index, piece in pieces_of(line, section, notepad.places) key index {
       match piece.ink {
         :plain => "{piece.text}"
         :place(place) => <span class="ink-place place-{color_of(place)}">{piece.text}</span>

@@ -14,43 +14,41 @@ test "an office's name in a question's parentheses has its color, and any other 
 
 const awkward_offices = """
   Apia is UTC+13
+  Apia works daily 9:00-17:00
   São Paulo is UTC-3
   Island is UTC+1
   Island Time is UTC+2
   Later is UTC
   """
 
+const forms: [Str] = [
+  "(_)", "( _ )", "(_", "(_ time)", "(call _)", "(_ team)", "(_ time zone)", "(_ #2)",
+]
+
 test "parentheses have the color of the office that they take the answer to, or else are gray" {
   set_time_limit(120s)
-  tab = open_tab("/")
   name = each("sao PAULO", "Island", "Island Time", "Later", "Oslo")
-  for form in [
-    "(_)", "( _ )", "(_", "(_ time)", "(call _)", "(_ team)", "(_ time zone)", "(_ #2)",
-  ] {
-    note = form.replace("_", name)
-    office_line = "Apia closes 1 Mar {note}"
-    tab.type("Office lines", "{awkward_offices}\nApia works Mon 9:00-17:00\n{office_line}")
-    tab.type("Question lines", "Friday noon {note}")
-    answered_in = tab.texts(css(".reply .ink-place"))[0]
-    if answered_in == "Apia" {
-      expect tab.texts(css(".questions .ink span")) == ["Friday", "noon", note]
-      expect tab.texts(css(".questions .ink-remark")) == [note]
+  notes = forms.map(form => form.replace("_", name))
+  closures = List.filled_by(notes.size, at => "Apia closes {at + 1} Mar {notes[at]}").join("\n")
+  tab = open_tab("/")
+  tab.type("Question lines", notes.map(note => "Friday noon {note}").join("\n"))
+  tab.type("Office lines", "{awkward_offices}\n{closures}")
+  for at, note in notes {
+    row = ".questions .pad-line:nth-of-type({at + 1})"
+    (answered_in, colored) = (css("{row} .reply .ink-place"), css("{row} .ink .ink-place"))
+    gray = tab.texts(css("{row} .ink-remark"))
+    if tab.texts(answered_in) == ["Apia"] {
+      expect (gray, tab.count(colored)) == ([note], 0)
     } else {
-      colored = css(".questions .ink .ink-place")
-      expect tab.texts(colored).map(place_key) == [place_key(answered_in)]
-      expect tab.attribute(colored, "class") == tab.attribute(css(".reply .ink-place"), "class")
-      expect (note, tab.count(css(".questions .ink-remark"))) == (note, 0)
+      expect (gray, tab.texts(colored).map(place_key))
+        == ([], tab.texts(answered_in).map(place_key))
+      expect tab.attribute(colored, "class") == tab.attribute(answered_in, "class")
     }
+  }
 
-    // On an office's line they're only a remark, wherever that line is shown.
-    tab.type("Question lines", "{office_line}\n1 working day after 28 Feb 2027")
-    tab.click(css(".reply strong"))
-    for part in [
-      css(".rules .ink-remark"),
-      css(".used-lines .ink-remark"),
-      css(".questions .ink-remark"),
-    ] {
-      expect tab.texts(part) == [note]
-    }
+  // On an office's line they're only a remark, wherever that line is shown.
+  tab.type("Question lines", "{closures}\n1 working day after 28 Feb 2027")
+  for part in [".rules", ".used-lines", ".questions"] {
+    expect (part, tab.texts(css("{part} .ink-remark"))) == (part, notes)
   }
 }

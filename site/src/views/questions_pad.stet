@@ -26,6 +26,7 @@ pub view QuestionsPad() {
     <Pad
       id="questions"
       label="Question lines"
+      section={:questions}
       text={notepad.questions}
       on.edit={notepad.set_questions(value)}
       on.visit={notepad.choose(value)}

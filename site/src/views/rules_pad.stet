@@ -16,6 +16,7 @@ pub view RulesPad() {
       id="rules"
       label="Office lines"
       placeholder="Apia is UTC+13"
+      section={:offices}
       text={notepad.rules}
       on.edit={notepad.set_rules(value)}
     >

@@ -22,7 +22,7 @@ pub view Working(answer: Answer) {
       for line in answer.lines_used() {
         <li>
           <LineButton line={line}/>
-          <ColoredLine line={line_at(notepad.rules, line - 1)}/>
+          <ColoredLine line={line_at(notepad.rules, line - 1)} section={:offices}/>
         </li>
       }
     </ul>
