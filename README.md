@@ -55,6 +55,43 @@ isn't the current year in its office.
 **The page only knows what its lines say.** The sample has just a few of each place's holidays, and
 a city that you add has none, with 9:00 to 17:00 as a starting point for its hours.
 
+## Working time
+
+Working time is the minutes that really pass while an office is open, as its bars show them.
+"Business" may stand for "working". These three questions are refused for an office with no hours,
+or outside the notepad's years, and only a count can be converted by "to A".
+
+    4 working hours after Friday 3pm in Honolulu
+    How many Honolulu working hours from 11 Jan to 22 Jan?
+    Is Seattle open?
+
+**A count** of working hours or minutes goes wherever "2 working days" goes, and its office is
+chosen by the same rules. Its start needs a time of day, and the office may be shut then. The answer
+is the nearest moment with that much working time between it and the start, so it may be closing
+time, or opening time in a count back. In a repeated hour it has the usual note, and no flag. Zero
+is refused.
+
+**A measure** is "working hours between X and Y", "from X to Y", "until Y" or "since X", and gives a
+length. "Until" starts now, and "since" ends now. "That" is refused after a length.
+
+- The office is the one beside "working hours", or else the first that the line names. With none,
+  it's home, or the place of the line above for "that".
+- X and Y are each read in the place that they name, or else in that office. A day, or a part of
+  one, is included whole. If Y is before X, the line is refused, and the message gives both.
+- After "since", a weekday or a date with no year is the latest one up to today. After "and" or
+  "to", it's the first from X's day on, and a time alone is on X's day.
+
+**"Is Seattle open?"** gives "Open until" its next closing, or "Closed until" its next opening, and
+"that" on the next line is that time. Hours that touch are one stretch, and at closing time the
+office is closed. A moment may follow, read in Seattle unless it names another place. If nothing
+changes for 366 days, the answer is just "Open" or "Closed", and "that" is refused. A day with no
+time, as in "Is Seattle open Friday?", gives that day's opening time.
+
+Clicking a count or a measure shows its start and end on every strip, and picks out the counted
+stretches on its office's. If both ends fit in a week, both are in view. The working gives both ends
+in full, the stretches and the holidays in the way. Copy gives a measure's length, and both ends for
+each office.
+
 ## The rules that it keeps
 
 The proofs about a question start from what its words are read as, and end at the line's reply.
