@@ -1,7 +1,7 @@
 // What the notepad says about a line, and why.
 import ../reading/places { Place }
 import ../rules/clock { ClockChange }
-import ../rules/moments { Day, Instant, LocalTime, Span }
+import ../rules/moments { Day, Instant, LocalTime, Span, span_between }
 import ../rules/office { Office }
 import ./wording { day_text, list_text }
 
@@ -28,8 +28,19 @@ pub data Reason { text: Text, lines: List<Int> }
 
 pub fn Reason.new(text: Str, lines: [Int]) -> Reason { Reason { text, lines: in_order(lines) } }
 
+// The working time that was counted or measured in a place. A count back ends before it starts.
+pub data Tally { place: Place, start: Instant, end: Instant, stretches: List<Span> }
+
+pub fn Tally.span(self) -> Span { span_between(@start, @end) }
+
 // The outcome is told in the time of `place`, and `involved` has every place that played a part.
-pub data Answer { outcome: Outcome, place: Place, involved: List<Place>, reasons: List<Reason> }
+pub data Answer {
+  outcome: Outcome,
+  place: Place,
+  involved: List<Place>,
+  reasons: List<Reason>,
+  tallies: List<Tally> = [],
+}
 
 pub fn Answer.is_flagged(self) -> Bool { @outcome is :skipped(_, _) | :repeated(_, _, _, _) }
 

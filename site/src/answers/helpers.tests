@@ -57,3 +57,18 @@ pub fn sample_answer(lines: Str) -> Answer {
   last_reply(lines, rules: sample_rules, now: friday_afternoon).answer()
     else panic("it has an answer")
 }
+
+// The sample with one more office, which has a lunch break.
+pub const with_suva = "{sample_rules}\nSuva is UTC+12\nSuva works Mon-Fri 9:00-12:00, 13:00-17:00"
+
+// Auckland's clocks change during this shift, on 4 April and 26 September.
+pub const night_desk = sample_rules.replace(
+  "Auckland works Mon-Fri 9:00-17:00",
+  "Auckland works Sat 22:00-6:00 overnight",
+)
+
+pub fn ask_with(rules: Str, lines: Str) -> Text { ask(lines, rules: rules, now: friday_afternoon) }
+
+pub fn working_of(lines: Str) -> List<Text> { sample_answer(lines).reasons.map(it => it.text) }
+
+pub const out_of_years = "That falls outside the notepad’s years, 1970 to 2099."

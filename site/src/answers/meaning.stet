@@ -6,8 +6,9 @@ import ../reading/places { Place }
 import ../rules/calendar { Calendar }
 import ../rules/clock { WallClock }
 import ../rules/dates { first_day, last_day, weekday_of }
-import ../rules/moments { Day, Instant, Span, max_offset, minutes_per_day }
+import ../rules/moments { Day, Instant, Span, max_offset, minutes_per_day, span_between }
 import ../rules/office { Office }
+import ../rules/working_time { all_years, ends_count, is_within_years }
 import ./answer { Answer, Outcome }
 import ./walk { Context }
 
@@ -164,6 +165,37 @@ pub spec fn nth_working_day(calendar: Calendar, start: Day, move: Move) -> Day? 
   none
 }
 
+// The nearest moment with so much working time between it and `start`, if the years have one.
+pub spec fn end_of_count(
+  clock: WallClock,
+  calendar: Calendar,
+  start: Instant,
+  move: Move,
+) -> Instant? {
+  opaque
+
+  claim if result is some(end) {
+    all_years.from <= end <= all_years.until
+      and ends_count(clock, calendar, start, end, move.count, move.direction)
+  }
+
+  claim if result is none {
+    every end in all_years.from..all_years.until + 1 {
+      not ends_count(clock, calendar, start, end, move.count, move.direction)
+    }
+  }
+
+  for end in all_years.from..all_years.until + 1 {
+    invariant every tried in all_years.from..end {
+      not ends_count(clock, calendar, start, tried, move.count, move.direction)
+    }
+
+    if ends_count(clock, calendar, start, end, move.count, move.direction) { return end }
+  }
+
+  none
+}
+
 // Makes a move where the spot is.
 pub spec fn Spot.moved(self, offices: [Office], move: Move) -> Spot fails Meaning {
   amount = if move.direction == :forward { move.count } else { -move.count }
@@ -173,6 +205,14 @@ pub spec fn Spot.moved(self, offices: [Office], move: Move) -> Spot fails Meanin
       here.at_instant(offices, (here.instant else never) + amount)
     }
     :days => @on_day(@day + amount)
+    :working_minutes => {
+      here = @settled(offices)
+      (office, start) = (office_at(offices, @place), here.instant else never)
+      if office.calendar.shifts.is_empty() or not all_years.has(start) { fail :refused }
+      end = end_of_count(office.clock, office.calendar, start, move) else fail :refused
+      if not is_within_years(office.clock, span_between(start, end)) { fail :refused }
+      here.at_instant(offices, end)
+    }
     :working_days => {
       if not (first_day <= @day <= last_day) { fail :refused }
       calendar = office_at(offices, @place).calendar
@@ -186,8 +226,8 @@ pub spec fn starting_place(phrase: Phrase) -> Place? {
   phrase.place else phrase.moves.first_where(move => move.place is not none)?.place
 }
 
-// Working days follow the place that's named beside them, or else the one that the phrase starts
-// from. The place where its answer is shown has no say.
+// Working days and hours follow the place that's named beside them, or else the one that the phrase
+// starts from. The place where its answer is shown has no say.
 pub spec fn counting_place(move: Move, phrase: Phrase) -> Place? {
   move.place else starting_place(phrase)
 }
@@ -198,7 +238,8 @@ pub spec fn Spot.taken_to(self, offices: [Office], place: Place?) -> Spot fails 
 }
 
 pub spec fn Spot.after(self, offices: [Office], move: Move, phrase: Phrase) -> Spot fails Meaning {
-  place = if move.unit == :working_days { counting_place(move, phrase) } else { move.place }
+  is_count = move.unit is :working_days | :working_minutes
+  place = if is_count { counting_place(move, phrase) } else { move.place }
   @taken_to(offices, place).moved(offices, move)
 }
 

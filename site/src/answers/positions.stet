@@ -7,7 +7,8 @@ import ../rules/clock { ClockChange }
 import ../rules/dates { first_year, is_in_range, last_year }
 import ../rules/moments { Day, Instant, LocalTime, Span, local_time, minute_at, minutes_per_day }
 import ../rules/office { Office }
-import ./answer { Answer, Outcome, Reason, Unanswerable, unanswerable }
+import ../rules/working_time { is_within_years }
+import ./answer { Answer, Outcome, Reason, Tally, Unanswerable, unanswerable }
 import ./meaning { Spot, spot_at, spot_of, told }
 import ./wording { change_text, day_text, local_text, offset_text, span_text, time_text }
 
@@ -24,6 +25,7 @@ pub type Position {
   choices: List<Choice>,
   visited: List<Place>,
   pub reasons: List<Reason> = [],
+  pub tallies: List<Tally> = [],
 }
 
 // The claims below say that each method takes the same step as a Spot does.
@@ -79,6 +81,10 @@ pub fn check_range(day: Day) {
   if not is_in_range(day) { fail out_of_range() }
 }
 
+pub fn check_within_years(office: Office, span: Span) {
+  if not is_within_years(office.clock, span) { fail out_of_range() }
+}
+
 pub fn check_has_hours(office: Office) {
   if office.has_hours() { return }
   fail unanswerable(
@@ -98,7 +104,8 @@ pub fn Position.day(self) -> Day { @local_day }
 pub fn Position.note(edit self, text: Str, lines: [Int]) { @reasons.push(Reason(text, lines)) }
 
 pub fn Position.answer(self, take outcome: Outcome) -> Answer {
-  Answer { outcome, place: @place, involved: @visited, reasons: @reasons }
+  answer = Answer { outcome, place: @place, involved: @visited, reasons: @reasons }
+  if answer.is_flagged() { answer } else { Answer { ..answer, tallies: @tallies } }
 }
 
 pub fn Position.set_day(edit self, day: Day) {

@@ -150,7 +150,7 @@ pub proof fn landing_is_not_guessed(phrase: Phrase, context: Context) {
 
 spec fn ends_by_moving_days(phrase: Phrase) -> Bool {
   phrase.moves.last() is some(move)
-    and move.unit != :minutes
+    and move.unit is :days | :working_days
     and move.count > 0
     and phrase.shown_in is none
 }

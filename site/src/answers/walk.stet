@@ -3,11 +3,13 @@ import ../reading/choices { Choice }
 import ../reading/phrases { DayWords, Move, Phrase }
 import ../reading/places { Place, home }
 import ../rules/dates { date_of, monday_of, on_or_after, weekday_of }
-import ../rules/moments { Day, Instant, minute_at }
+import ../rules/moments { Day, Instant, minute_at, span_between }
 import ../rules/office { Office }
+import ../rules/working_time { all_years, count_working_minutes }
 import ./answer { Answer, Outcome, Unanswerable, holiday_reasons, unanswerable }
 import ./meaning { day_named, meaning_of, said, starting_spot, told }
-import ./positions { Flagged, Position, check_range, out_of_range }
+import ./positions { Flagged, Position, check_range, check_within_years, out_of_range }
+import ./tallies { tally_of, tally_reasons }
 import ./wording { day_text, duration_text, list_text, local_text, long_day_text }
 
 // `above` is the answer that "that" refers to.
@@ -114,13 +116,14 @@ fn make_move(move: Move, phrase: Phrase, edit position: Position) {
   match move.unit {
     :minutes => move_minutes(move, edit position)
     :days => move_days(move, edit position)
+    :working_minutes => move_working_minutes(move, edit position)
     :working_days => move_working_days(move, edit position)
   }
 }
 
-// Working days with no place beside them are counted where the phrase starts.
+// Working time with no place beside it is counted where the phrase starts.
 fn place_of(move: Move, phrase: Phrase) -> Place? {
-  if move.unit != :working_days { return move.place }
+  if move.unit is :minutes | :days { return move.place }
   move.place else phrase.first_place()
 }
 
@@ -191,6 +194,29 @@ fn move_days(move: Move, edit position: Position) {
     "{move.count.with_noun("day", "days")} {way_of(move)} is {day_text(position.day())}.",
     [],
   )
+}
+
+fn move_working_minutes(move: Move, edit position: Position) {
+  proved require move.unit == :working_minutes
+  spec meant = (old position).spot().moved(old position.offices, move)
+  claim if succeeds { meant == position.spot() }
+  claim if fails Flagged(flagged) {
+    meant fails stop and stop == told(position.place, flagged.outcome)
+  }
+
+  claim if fails Unanswerable(_) { meant fails :refused }
+
+  start = position.instant()
+  office = position.office_with_hours()
+  if not all_years.has(start) { fail out_of_range() }
+  end = count_working_minutes(office, start, move.count, move.direction) else fail out_of_range()
+  check_within_years(office, span_between(start, end))
+
+  tally = tally_of(office, position.place, start, end)
+  task = "Count {duration_text(move.count)} of working time {move.direction.name}"
+  position.reasons += tally_reasons(office, tally, task)
+  position.tallies.push(tally)
+  position.set_instant(end, "When the count ends")
 }
 
 // A longer count only gives the day that it ends on.

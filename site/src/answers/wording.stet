@@ -45,6 +45,11 @@ pub fn moment_text(clock: WallClock, instant: Instant, this_year: Int? = none) -
   "{day_text(clock.local(instant).day, this_year: this_year)}, {clock_text(clock, instant)}"
 }
 
+// "Friday 8 January 2027, 12:00"
+pub fn long_moment_text(clock: WallClock, instant: Instant) -> Text {
+  "{long_day_text(clock.local(instant).day)}, {clock_text(clock, instant)}"
+}
+
 // "09:00–10:00", or "23:00 to Sunday 01:00" if it runs into another day. A week on, it has the
 // date.
 pub fn hours_text(clock: WallClock, span: Span, this_year: Int? = none) -> Text {

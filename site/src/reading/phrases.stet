@@ -1,6 +1,7 @@
 // Reads a phrase that names a time, such as "two working days after Friday noon in Honolulu".
 import ../rules/calendar { Direction }
 import ../rules/dates { DateRule, Weekday }
+import ../rules/moments { minutes_per_hour }
 import ./days { eat_date, eat_weekday }
 import ./places { Place, Places }
 import ./reader { Reader, Unreadable, unreadable }
@@ -23,7 +24,7 @@ pub table DayPart | from: ClockTime | until: ClockTime {
 
 pub type TimeWords = at(ClockTime) | during(DayPart) | opening | closing
 
-pub type Unit = minutes | days | working_days
+pub type Unit = minutes | days | working_minutes | working_days
 
 // A move with a place is made on that place's clock and calendar.
 pub data Move { count: Int, unit: Unit, direction: Direction = :forward, place: Place? = none }
@@ -283,7 +284,15 @@ const working_day_words: [Str] = [
   "working days", "working day", "business days", "business day", "workdays", "workday",
 ]
 
-// Reads "90 minutes", "2 weeks", "two Auckland working days" or "two working days in Auckland".
+const working_hour_words: [Str] = [
+  "working hours", "working hour", "business hours", "business hour",
+]
+
+const working_minute_words: [Str] = [
+  "working minutes", "working minute", "business minutes", "business minute",
+]
+
+// Reads "90 minutes", "2 weeks", "two Auckland working days" or "4 working hours in Auckland".
 fn eat_amount(edit reader: Reader, places: Places) -> Move? {
   amount = if eat_duration(edit reader) is some(count) {
     Move { count, unit: :minutes }
@@ -294,17 +303,26 @@ fn eat_amount(edit reader: Reader, places: Places) -> Move? {
   } else if reader.eat(["day"]) {
     Move { count: 1, unit: :days }
   } else {
-    try reader.attempt(rest => eat_working_days(edit rest, places))
+    try reader.attempt(rest => eat_working_time(edit rest, places))
   }
 
   Move { ..amount, place: amount.place else places.eat_after(edit reader, ["in"]) }
 }
 
-fn eat_working_days(edit reader: Reader, places: Places) -> Move? {
+fn eat_working_time(edit reader: Reader, places: Places) -> Move? {
   if reader.eat(["working day", "business day"]) { return Move { count: 1, unit: :working_days } }
   count = try eat_count(edit reader)
   place = places.eat(edit reader)
-  if not reader.eat(working_day_words) { return none }
-  if count == 0 { fail unreadable("Count at least one working day.") }
-  Move { count, unit: :working_days, place }
+  (move, name) = if reader.eat(working_day_words) {
+    (Move { count, unit: :working_days, place }, "day")
+  } else if reader.eat(working_hour_words) {
+    (Move { count: count * minutes_per_hour, unit: :working_minutes, place }, "hour")
+  } else if reader.eat(working_minute_words) {
+    (Move { count, unit: :working_minutes, place }, "minute")
+  } else {
+    return none
+  }
+
+  if count == 0 { fail unreadable("Count at least one working {name}.") }
+  move
 }

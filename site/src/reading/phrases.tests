@@ -41,17 +41,20 @@ table Form   | words: Str  | is_leading: Bool | direction: Direction {
   earlier    | "_ earlier" | false            | :back
 }
 
-table Amount   | words: Str                         | count: Int | unit: Unit    | place: Place? {
-  hours        | "2 hours"                          | 120        | :minutes      | none
-  hours_there  | "an hour in Auckland"              | 60         | :minutes      | 1
-  days         | "three days"                       | 3          | :days         | none
-  weeks_there  | "2 weeks in Apia"                  | 14         | :days         | 0
-  working      | "4 working days"                   | 4          | :working_days | none
-  workdays     | "5 workdays"                       | 5          | :working_days | none
-  one_working  | "working day"                      | 1          | :working_days | none
-  one_business | "business day in Auckland"         | 1          | :working_days | 1
-  named_first  | "6 Auckland Airport business days" | 6          | :working_days | 2
-  named_last   | "7 working days in Auckland"       | 7          | :working_days | 1
+table Amount   | words: Str                         | count: Int | unit: Unit       | place: Place? {
+  hours        | "2 hours"                          | 120        | :minutes         | none
+  hours_there  | "an hour in Auckland"              | 60         | :minutes         | 1
+  days         | "three days"                       | 3          | :days            | none
+  weeks_there  | "2 weeks in Apia"                  | 14         | :days            | 0
+  working      | "4 working days"                   | 4          | :working_days    | none
+  workdays     | "5 workdays"                       | 5          | :working_days    | none
+  one_working  | "working day"                      | 1          | :working_days    | none
+  one_business | "business day in Auckland"         | 1          | :working_days    | 1
+  named_first  | "6 Auckland Airport business days" | 6          | :working_days    | 2
+  work_hours   | "4 working hours"                  | 240        | :working_minutes | none
+  work_minutes | "90 Auckland business minutes"     | 90         | :working_minutes | 1
+  work_hour    | "a business hour in Apia"          | 60         | :working_minutes | 0
+  named_last   | "7 working days in Auckland"       | 7          | :working_days    | 1
 }
 
 test "any run of moves reads back with its own places, in the order that it's made" (

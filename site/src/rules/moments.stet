@@ -26,6 +26,10 @@ pub data Span { from: Instant, until: Instant }
 
 pub fn minute_at(instant: Instant) -> Span { Span { from: instant, until: instant + 1 } }
 
+pub fn span_between(one: Instant, other: Instant) -> Span {
+  Span { from: min(one, other), until: max(one, other) }
+}
+
 pub fn Span.has(self, instant: Instant) -> Bool { @from <= instant < @until }
 
 pub fn Span.minutes(self) -> Int { @until - @from }

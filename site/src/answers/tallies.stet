@@ -1,0 +1,61 @@
+// The stretches of working time that a count or a measure takes in, and the reasons for them.
+import ../reading/places { Place }
+import ../rules/dates { weekday_of }
+import ../rules/moments { Day, Instant, Span, span_between }
+import ../rules/office { Office }
+import ../rules/overlap { shared_spans }
+import ./answer { Reason, Tally, holiday_reasons }
+import ./wording { list_text, long_moment_text, span_text }
+
+pub fn tally_of(office: Office, place: Place, start: Instant, end: Instant) -> Tally {
+  Tally { place, start, end, stretches: shared_spans([office], span_between(start, end)) }
+}
+
+// With more than this, only the first and the last are given.
+const most_stretches_listed = 5
+
+// `task` begins the first sentence, as in "Count 4 hours of working time forward".
+pub fn tally_reasons(office: Office, tally: Tally, task: Str) -> List<Reason> {
+  clock = office.clock
+  taken = match tally.stretches {
+    [] => "{office.name} isn’t open in that time."
+    [first, .., last] if tally.stretches.size > most_stretches_listed => "That takes in {tally.stretches.size.with_commas()} stretches. The first is {span_text(clock, first)}, and the last is {span_text(clock, last)}."
+    else => "That takes in {list_text(tally.stretches.map(span => span_text(clock, span)))}."
+  }
+
+  (start, end) = (long_moment_text(clock, tally.start), long_moment_text(clock, tally.end))
+  span = tally.span()
+  [
+    Reason("{task} in {office.name}, from {start} to {end}.", clock.lines_during(Span {
+      ..span,
+      until: span.until + 1,
+    })),
+    Reason(taken, hours_lines_during(office, span)),
+  ] + holidays_during(office, span)
+}
+
+// The lines with hours that fall in the span. If there are none, it takes all of them to say so.
+pub fn hours_lines_during(office: Office, span: Span) -> List<Int> {
+  days = days_around(office, span)
+  met = office.calendar.shifts.filter(shift => days.any(day => {
+    weekday_of(day) == shift.weekday
+      and office.clock.spans_showing(day, shift.opens, shift.closes).any(it => it.overlaps(span))
+  }))
+
+  (if met.is_empty() { office.calendar.shifts } else { met }).map(shift => shift.line)
+}
+
+// Names the holidays that take working time out of the span.
+pub fn holidays_during(office: Office, span: Span) -> List<Reason> {
+  in_the_way = days_around(office, span).filter(day => {
+    office.calendar.holidays.has(day) and office.usual_hours(day).any(it => it.overlaps(span))
+  })
+
+  holiday_reasons(office, in_the_way)
+}
+
+// A night shift may have opened on the day before, and a clock may go back over midnight.
+fn days_around(office: Office, span: Span) -> List<Day> {
+  first = office.clock.local(span.from).day - 2
+  List.filled_by(office.clock.local(span.until).day + 2 - first, step => first + step)
+}
