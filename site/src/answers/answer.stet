@@ -10,6 +10,7 @@ pub type Outcome =
   | whole_day(Span)
   | stretch(Span)
   | shared(spans: List<Span>, window: Span)
+  | length(minutes: Int, span: Span)
   | skipped(time: LocalTime, change: ClockChange)
   | repeated(time: LocalTime, change: ClockChange, earlier: Instant, later: Instant)
 
@@ -17,7 +18,7 @@ pub type Outcome =
 pub fn Outcome.extent(self) -> Span {
   match self {
     :moment(instant) => Span { from: instant, until: instant }
-    :whole_day(span) | :stretch(span) | :shared(_, span) => span
+    :whole_day(span) | :stretch(span) | :shared(_, span) | :length(_, span) => span
     :skipped(_, change) => Span { from: change.at, until: change.at }
     :repeated(_, _, earlier, later) => Span { from: earlier, until: later }
   }

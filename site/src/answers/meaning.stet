@@ -36,7 +36,7 @@ pub spec fn told(place: Place, outcome: Outcome) -> Meaning {
     :skipped(time, _) => :skipped(place, time.day * minutes_per_day + time.minute)
     :repeated(time, _, earlier, later) =>
       :repeated(place, time.day * minutes_per_day + time.minute, earlier, later)
-    :shared(_, _) => :refused
+    :shared(_, _) | :length(_, _) => :refused
   }
 }
 

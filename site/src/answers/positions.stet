@@ -60,6 +60,7 @@ pub fn Position.of_answer(
   start = match above.outcome {
     :moment(instant) => instant
     :whole_day(span) | :stretch(span) => span.from
+    :length(_, _) => fail unanswerable("“That” needs a time, but the line above gives a length.")
     else => fail unanswerable("“That” needs the line above to have one clear time.")
   }
 

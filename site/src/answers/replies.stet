@@ -1,5 +1,6 @@
 // Answers each line of the notepad's questions.
 import ../reading/choices { Choice, choice_in }
+import ../reading/measuring { Measuring, read_measuring }
 import ../reading/phrases { Phrase, read_phrase, reword_as_conversion }
 import ../reading/places { Places, home }
 import ../reading/reader { Reader, unreadable }
@@ -8,6 +9,7 @@ import ../reading/statements { is_statement }
 import ../rules/moments { Instant }
 import ../rules/office { Office }
 import ./answer { Answer }
+import ./lengths { answer_measuring }
 import ./meaning { meaning_of, said }
 import ./meeting_meaning { is_answer_to }
 import ./meetings { answer_sharing }
@@ -64,6 +66,7 @@ spec fn Reply.fits(self, line: Str, context: Context) -> Bool {
         == if self is :answered(answer) { said(answer) } else { :refused }
     some(:sharing(sharing, choices)) =>
       self is not :blank and is_answer_to(sharing, choices, context, @answer())
+    some(:measuring(_, _)) => self is not :blank
   }
 }
 
@@ -76,6 +79,7 @@ fn reply_to(line: Str, places: Places, context: Context) -> Reply {
     none => Reply.blank
     some(:phrase(phrase, choices)) => :answered(answer_phrase(phrase, choices, context))
     some(:sharing(sharing, choices)) => :answered(answer_sharing(sharing, choices, context))
+    some(:measuring(measuring, choices)) => :answered(answer_measuring(measuring, choices, context))
   } catch e {
     :refused(e.message)
   }
@@ -84,6 +88,7 @@ fn reply_to(line: Str, places: Places, context: Context) -> Reply {
 type Question =
   | phrase(phrase: Phrase, choices: List<Choice>)
   | sharing(sharing: Sharing, choices: List<Choice>)
+  | measuring(measuring: Measuring, choices: List<Choice>)
 
 // This is none for a line that's blank, or only a comment.
 fn read_question(line: Str, places: Places) -> Question? {
@@ -99,5 +104,9 @@ fn read_question(line: Str, places: Places) -> Question? {
 
   reword_as_conversion(edit reader, places)
   if read_sharing(edit reader, places) is some(sharing) { return :sharing(sharing, choices) }
+  if read_measuring(edit reader, places) is some(measuring) {
+    return :measuring(measuring, choices)
+  }
+
   :phrase(read_phrase(edit reader, places), choices)
 }

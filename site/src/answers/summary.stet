@@ -15,6 +15,7 @@ pub fn summary_of(outcome: Outcome, clock: WallClock, this_year: Int? = none) ->
     :shared([only], _) => span_text(clock, only, this_year: this_year)
     :shared(spans, _) =>
       "{duration_text(spans.sum(span => span.minutes()))} in {spans.size} stretches"
+    :length(minutes, _) => duration_text(minutes)
     :skipped(time, _) => "{time_text(time.minute)} never happens"
     :repeated(time, _, _, _) => "{time_text(time.minute)} happens twice"
   }

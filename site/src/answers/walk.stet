@@ -127,7 +127,7 @@ fn place_of(move: Move, phrase: Phrase) -> Place? {
   move.place else phrase.first_place()
 }
 
-fn day_meant(words: DayWords, today: Day) -> Day {
+pub fn day_meant(words: DayWords, today: Day) -> Day {
   claim day_named(words, today) == if succeeds { some(result) } else { none }
   claim if succeeds {
     match words {

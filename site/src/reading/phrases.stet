@@ -46,6 +46,10 @@ pub fn Phrase.first_place(self) -> Place? {
   @place else @moves.filter_map(move => move.place).first()
 }
 
+pub fn Phrase.names(self, place: Place) -> Bool {
+  @place == place or @moves.any(move => move.place == place)
+}
+
 // A token's key has no apostrophe, so "when its" matches "when it's", and "whats" matches "what's".
 const when_it_is: [Str] = ["when it is", "when its"]
 
@@ -90,10 +94,10 @@ const fillers: [Str] = [
   "at", "on", "by", "the", "what", "whats", "when its", "when", "time", "is", "it",
 ]
 
-// Reads the rest of the line, whose parts can come in any order.
-pub fn read_phrase(edit reader: Reader, places: Places) -> Phrase {
+// Reads the rest of the line, or as far as the word `up_to`. Its parts can come in any order.
+pub fn read_phrase(edit reader: Reader, places: Places, up_to: Str? = none) -> Phrase {
   var phrase = Phrase {}, written = List<WrittenMove>()
-  while not reader.is_done() {
+  while not reader.is_done() and up_to != reader.peek() {
     if reader.attempt(rest => eat_closing_question(edit rest, places)) is some(asked) {
       phrase.show_in(asked)
     } else if eat_move(edit reader, places) is some(move) {
@@ -141,6 +145,10 @@ fn puzzled(edit reader: Reader) -> Unreadable {
 pub fn unknown_place(reader: Reader) -> Unreadable {
   if reader.is_past_typing() { return reader.expected("a place") }
   unreadable("“{reader.next_as_typed()}” isn’t one of your offices. You can add it at the top.")
+}
+
+pub fn only_counts_convert() -> Unreadable {
+  unreadable("This can’t be converted to another place. Click its answer to see it in each office.")
 }
 
 fn named_twice(things: Str) -> Unreadable { unreadable("This line names two {things}.") }

@@ -1,0 +1,144 @@
+// Answers a question about how much working time lies between two ends.
+import ../reading/choices { Choice }
+import ../reading/measuring { Measuring }
+import ../reading/phrases { DayWords, Phrase }
+import ../reading/places { Place, home }
+import ../rules/moments { Day, Span, minute_at }
+import ../rules/working_time { minutes_worked }
+import ./answer { Answer, Reason, Unanswerable, unanswerable }
+import ./positions { check_has_hours, check_within_years, out_of_range }
+import ./summary { summary_of }
+import ./tallies { tally_of, tally_reasons }
+import ./walk { Context, answer_phrase, day_meant }
+import ./wording { day_text, year_at }
+
+pub fn answer_measuring(measuring: Measuring, choices: [Choice], context: Context) -> Answer {
+  place = measured_place(measuring, context)
+  (start, choices_used) =
+    answer_start(start_phrase(measuring, context, place), choices, context, place)
+  if start.is_flagged() { return start }
+
+  (phrase, dating_reasons) = end_phrase(measuring, start, context, place)
+  end = answer_end(phrase, choices[choices_used..], context, place)
+  if end.is_flagged() { return end }
+
+  // A day that ends just as the measure starts is still wholly before it.
+  span = Span { from: start.outcome.extent().from, until: end.outcome.extent().until }
+  if span.minutes() < 0 or (span.minutes() == 0 and end.outcome is not :moment(_)) {
+    fail unanswerable(
+      "The end, {end_in_words(end, context)}, is before the start, {end_in_words(start, context)}."
+    )
+  }
+
+  office = context.offices[place]
+  check_has_hours(office)
+  check_within_years(office, span)
+  tally = tally_of(office, place, span.from, span.until)
+  reasons = start.reasons
+    + dating_reasons
+    + end.reasons.filter(reason => not start.reasons.has(reason))
+    + tally_reasons(office, tally, "Measure the working time")
+  Answer {
+    outcome: :length(minutes_worked(office, span), span),
+    place,
+    involved: [place] + start.involved + end.involved,
+    reasons,
+    tallies: [tally],
+  }
+}
+
+fn measured_place(measuring: Measuring, context: Context) -> Place {
+  if measuring.place is some(named) { return named }
+  has_that = measuring.start.origin == :that or measuring.end.origin == :that
+  if has_that and context.above is some(above) { above.place } else { home }
+}
+
+// The start takes as many of the line's choices as it needs, and leaves the rest for the end.
+fn answer_start(
+  phrase: Phrase,
+  choices: [Choice],
+  context: Context,
+  place: Place,
+) -> (Answer, Size) {
+  var used: Size = 0
+  loop {
+    answer = answer_end(phrase, choices[..used], context, place)
+    if answer.outcome is not :repeated(_, _, _, _) or used == choices.size { return (answer, used) }
+    used += 1
+  }
+}
+
+// "That" after a slot or a morning is its start, as it is when a move follows.
+fn answer_end(phrase: Phrase, choices: [Choice], context: Context, place: Place) -> Answer {
+  answer = answer_phrase(phrase, choices, context, usual_place: place)
+  if phrase == Phrase { origin: :that } and answer.outcome is :stretch(span) {
+    return Answer { ..answer, outcome: :moment(span.from) }
+  }
+
+  answer
+}
+
+// After "since", a weekday or a date with no year is the latest one up to today.
+fn start_phrase(measuring: Measuring, context: Context, place: Place) -> Phrase {
+  phrase = measuring.start
+  if measuring.dating != :start_looks_back { return phrase }
+  today = context.offices[phrase.first_place() else place].clock.local(context.now).day
+  match phrase.day {
+    some(:coming(_)) => dated_from(phrase, today - 6, today)
+    some(:date(date, _)) if date.year is none => dated_from(
+      phrase,
+      date.days().last_where(day => day <= today) else fail out_of_range(),
+      today,
+    )
+    else => phrase
+  }
+}
+
+// After "and" or "to", they're the first from the start's day on, and a time alone is on that day.
+fn end_phrase(
+  measuring: Measuring,
+  start: Answer,
+  context: Context,
+  place: Place,
+) -> (Phrase, List<Reason>) {
+  phrase = measuring.end
+  if measuring.dating != :end_follows_start or not leaves_its_day_open(phrase) {
+    return (phrase, [])
+  }
+
+  // The start's day is the one that the end's own clock shows, but a whole day can't be converted.
+  read_in = context.offices[phrase.first_place() else place]
+  office = if start.outcome is :whole_day(_) { context.offices[start.place] } else { read_in }
+  from = start.outcome.extent().from
+  day = office.clock.local(from).day
+  reason = Reason(
+    "Look for the end from the start’s day, {day_text(day)} in {office.name}.",
+    office.clock.lines_during(minute_at(from)),
+  )
+
+  (dated_from(phrase, day, read_in.clock.local(context.now).day), [reason])
+}
+
+fn leaves_its_day_open(phrase: Phrase) -> Bool {
+  match phrase.day {
+    some(:coming(_)) => true
+    some(:date(date, _)) => date.year is none
+    some(_) => false
+    none => phrase.time is not none
+      and phrase.origin is none
+      and phrase.moves.all(move => move.unit is :minutes | :working_minutes)
+  }
+}
+
+// The phrase, with its day looked for from `first` on.
+fn dated_from(phrase: Phrase, first: Day, today: Day) -> Phrase {
+  day = if phrase.day is some(words) { day_meant(words, first) } else { first }
+  Phrase { ..phrase, day: DayWords.from_today(day - today) }
+}
+
+// "Monday 11 Jan, 15:00 in Apia"
+fn end_in_words(end: Answer, context: Context) -> Text {
+  office = context.offices[end.place]
+  this_year = year_at(office.clock, context.now)
+  "{summary_of(end.outcome, office.clock, this_year: this_year)} in {office.name}"
+}

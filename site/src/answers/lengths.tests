@@ -1,0 +1,157 @@
+import ./helpers { ask, ask_sample, ask_with, night_desk, out_of_years, sample_answer, working_of }
+
+test ask_sample {
+  "working hours between Friday 3pm and Tuesday 10am in Honolulu"          => "Honolulu: 13 hours"
+  "How many Honolulu working hours from 11 Jan to 22 Jan?"                 => "Honolulu: 81 hours"
+  "working hours between Monday and Friday"                                => "Apia: 42 hours 30 minutes"
+  "working hours between yesterday 9am and 2pm"                            => "Apia: 5 hours"
+  "working hours since Monday 9am"                                         => "Apia: 40 hours"
+  "working hours in Seattle until Monday 9am in Apia"                      => "Seattle: 8 hours"
+  "working hours from Saturday to Sunday"                                  => "Apia: 0 minutes"
+  "4 working hours after Friday 3pm in Honolulu\nworking hours until that" => "Honolulu: 12 hours"
+  "business hours (Seattle) from Monday morning to afternoon"              => "Seattle: 8 hours"
+}
+
+// Both ends of the measure, on its office's clock.
+fn ends_of(lines: Str) -> Text {
+  line = sample_answer(lines).reasons.first_where(it => it.text.starts_with("Measure"))?.text
+  (line else "").trim_prefix("Measure the working time in ")
+    .replace(" 2027", "")
+    .replace("uary", "")
+}
+
+test "with no office beside “working hours”, it's the first that the line names" {
+  expect ends_of("working hours between Monday 9am in Seattle and Thursday 9am in Auckland")
+    == "Seattle, from Monday 11 Jan, 09:00 to Wednesday 13 Jan, 12:00."
+  expect ends_of("working hours until 1 Auckland working day after Monday noon in Honolulu")
+    == "Auckland, from Friday 8 Jan, 15:00 to Wednesday 13 Jan, 11:00."
+  expect ask_sample("noon in Seattle\nworking hours between that and 3pm") == "Seattle: 3 hours"
+  expect ask_sample("noon in Seattle\nworking hours until 4pm") == "Apia: 1 hour"
+}
+
+test "after “since”, a weekday or a date with no year is the latest one up to today" {
+  (start, meant) = each(
+    ("Friday", "Friday 8 Jan, 00:00"),
+    ("Saturday noon", "Saturday 2 Jan, 12:00"),
+    ("8 Jan 9am", "Friday 8 Jan, 09:00"),
+    ("9 Jan", "Friday 9 Jan 2026, 00:00"),
+    ("Thursday 29 Feb", "Thursday 29 Febr 2024, 00:00"),
+    ("last Friday", "Friday 1 Jan, 00:00"),
+    ("Friday noon in Honolulu", "Saturday 2 Jan, 11:00"),  // It's still Thursday there.
+    ("2 days before Monday", "Saturday 2 Jan, 00:00"),
+  )
+  expect ends_of("Apia working hours since {start}") == "Apia, from {meant} to Friday 8 Jan, 15:00."
+}
+
+test "an end is looked for from the start's day, unless its own words name a day" {
+  (end, meant) = each(
+    ("Monday 3pm", "Monday 4 Jan, 15:00"),
+    ("Tuesday", "Wednesday 6 Jan, 00:00"),
+    ("5 Jan noon", "Tuesday 5 Jan, 12:00"),
+    ("3 Jan noon", "Monday 3 Jan 2028, 12:00"),
+    ("afternoon", "Monday 4 Jan, 18:00"),
+    ("1 hour before closing", "Monday 4 Jan, 15:30"),
+    ("Sunday 5pm in Honolulu", "Monday 4 Jan, 16:00"),  // The start is on Sunday there.
+    ("this afternoon", "Friday 8 Jan, 18:00"),
+    ("next Monday noon", "Monday 11 Jan, 12:00"),
+    ("noon 2 days ago", "Wednesday 6 Jan, 12:00"),
+    ("now", "Friday 8 Jan, 15:00"),
+  )
+  words = each("between last Monday 9am and {end}", "from last Monday 9am to {end}")
+  expect ends_of("Apia working hours {words}") == "Apia, from Monday 4 Jan, 09:00 to {meant}."
+}
+
+test "a whole day is the start's day in any place, though it begins on another there" {
+  expect ask_sample("working hours from Monday in Seattle to Sunday in Honolulu")
+    == "Seattle: 40 hours"
+}
+
+test "“and” or “to” within a name or a length doesn't end the start" {
+  rules = "Trinidad and Tobago is UTC-4\nTrinidad and Tobago works daily 9:00-17:00"
+  line = "working hours between 1 hour and 30 minutes after noon in Trinidad and Tobago and 3pm"
+  expect ask(line, rules: rules) == "Trinidad and Tobago: 1 hour 30 minutes"
+}
+
+test "“that” is the whole of a day, but the start of a slot or a morning" {
+  expect ask_sample("Monday\nworking hours until that") == "Apia: 10 hours"
+  expect ask_sample("Monday afternoon\nworking hours until that") == "Apia: 5 hours 30 minutes"
+  expect ask_sample("next shared hour with Auckland from Monday\nworking hours until that")
+    == "Apia: 2 hours 30 minutes"
+}
+
+test "a shift is longer or shorter when the clocks change during it" {
+  asking = "working hours in Auckland between"
+  expect ask_with(night_desk, "{asking} 3 Apr noon and 4 Apr noon") == "Auckland: 9 hours"
+  expect ask_with(night_desk, "{asking} 25 Sep noon and 26 Sep noon") == "Auckland: 7 hours"
+}
+
+test "a time in doubt is flagged at either end, and each end needs its own choice" {
+  (ends, reply) = each(
+    ("between 3 Apr noon and 4 Apr 2:30", "02:30 happens twice"),
+    ("between 3 Apr noon and 4 Apr 2:30 (later)", "5 hours 30 minutes"),
+    ("between 26 Sep 2:30 and noon", "02:30 never happens"),
+    ("between 26 Sep 1:00 and 2:30", "02:30 never happens"),
+    ("until 26 Sep 2:30", "02:30 never happens"),
+    ("since 5 Apr 2:30", "02:30 happens twice"),
+    ("between 4 Apr 2:15 and 2:45", "02:15 happens twice"),
+    ("between 4 Apr 2:15 and 2:45 (earlier)", "02:45 happens twice"),
+    ("between 4 Apr 2:15 (earlier) and 2:45 (later)", "1 hour 30 minutes"),
+    ("between 4 Apr 2:45 and 2:15 (earlier) (later)", "30 minutes"),
+  )
+  expect ask_with(night_desk, "working hours in Auckland {ends}") == "Auckland: {reply}"
+}
+
+test "an end that's before the start is refused, with both of them" {
+  expect ask_sample("working hours between Monday 3pm and Monday noon")
+    == "The end, Monday 11 Jan, 12:00 in Apia, is before the start, Monday 11 Jan, 15:00 in Apia."
+  expect ask_sample("working hours until yesterday noon")
+    == "The end, Thursday 7 Jan, 12:00 in Apia, is before the start, Friday 8 Jan, 15:00 in Apia."
+  expect ask_sample("working hours from 1 Jan 2027 to 31 Dec 2026")
+    == "The end, Thursday 31 Dec 2026 in Apia, is before the start, Friday 1 Jan in Apia."
+  expect ask_sample("working hours between noon and noon") == "Apia: 0 minutes"
+}
+
+test "a length can't be converted, or gone on from" {
+  line = each(
+    "working hours until Monday noon to Seattle",
+    "working hours from Monday to Friday noon to Seattle",
+    "working hours between Monday noon to Seattle and Friday",
+    "What time is it in Seattle working hours until Monday noon?",
+  )
+  expect ask_sample(line).starts_with("This can’t be converted to another place.")
+  expect ask_sample(
+    "working hours until Monday\n{each("that to Apia", "that", "working hours since that")}"
+  ) == "“That” needs a time, but the line above gives a length."
+}
+
+test "a measure that can't be read or made says why" {
+  expect ask("working hours in Niue until Monday").starts_with("Niue has no working hours.")
+  expect ask("working hours in Oslo until Monday").starts_with("“Oslo” isn’t one of your offices.")
+  expect ask("Apia working hours in Riyadh until Monday")
+    == "This line names two offices to measure in."
+  expect ask("working hours").starts_with("The line ends where it needs “between”")
+  expect ask("working hours from Monday") == "The line ends where it needs “to” and an end."
+  expect ask("working hours from Monday noon to Riyadh")
+    == "The line ends where it needs a day or a time."
+}
+
+test "a measure stays within the notepad's years, on its office's clock" {
+  expect ask_sample("working hours from 31 Dec 2099 to 31 Dec") == "Apia: 8 hours 30 minutes"
+  expect ask_sample("working hours from 31 Dec 2099 to Friday") == out_of_years
+  expect ask_sample("Apia working hours until 31 Dec 2099 noon in Honolulu") == out_of_years
+  expect ask_sample("Honolulu working hours since 1 Jan 1970 in Apia") == out_of_years
+}
+
+test "the working gives both ends of a measure, its stretches and the holidays in the way" {
+  line = "How many Honolulu working hours from 11 Jan to 22 Jan?"
+  expect working_of(line) == [
+    "It’s now Thursday 7 Jan, 16:00 in Honolulu.",
+    "The whole day is Monday 11 Jan, 00:00–24:00 in Honolulu.",
+    "Look for the end from the start’s day, Monday 11 Jan in Honolulu.",
+    "The whole day is Friday 22 Jan, 00:00–24:00 in Honolulu.",
+    "Measure the working time in Honolulu, from Monday 11 January 2027, 00:00 to Saturday 23 January 2027, 00:00.",
+    "That takes in 9 stretches. The first is Monday 11 Jan, 08:00–17:00, and the last is Friday 22 Jan, 08:00–17:00.",
+    "Pass over Monday 18 Jan (MLK Day), when Honolulu is closed.",
+  ]
+  expect sample_answer(line).lines_used() == [8, 9, 10]
+}

@@ -1,0 +1,87 @@
+// Reads a question about a length of working time, such as "working hours since Monday 9am".
+import ./phrases { Phrase, only_counts_convert, read_phrase, unknown_place }
+import ./places { Place, Places }
+import ./reader { Reader, unreadable }
+
+// Which end, if either, doesn't find its day in the usual way, from today on.
+pub type Dating = as_usual | start_looks_back | end_follows_start
+
+pub data Measuring {
+  place: Place?,  // This is none if the line names no office.
+  start: Phrase,
+  end: Phrase,
+  dating: Dating,
+}
+
+// This is none if the line asks something else.
+pub fn read_measuring(edit reader: Reader, places: Places) -> Measuring? {
+  line_start = reader.position
+  reader.eat(["how many"])
+  before = places.eat_named(edit reader)
+  if not reader.eat(["working hours", "business hours"]) {
+    reader.position = line_start
+    return none
+  }
+
+  after = places.eat_named(edit reader)
+  if after is none and reader.eat(["in"]) { fail unknown_place(reader) }
+  if before is not none and after is not none {
+    fail unreadable("This line names two offices to measure in.")
+  }
+
+  rest = copy reader
+  measuring = read_ends(edit reader, places)
+  Measuring { ..measuring, place: before else after else first_named(rest, places, measuring) }
+}
+
+fn read_ends(edit reader: Reader, places: Places) -> Measuring {
+  now = Phrase { origin: :now }
+  if reader.eat(["until"]) {
+    return Measuring {
+      place: none,
+      start: now,
+      end: read_end(edit reader, places),
+      dating: :as_usual,
+    }
+  }
+
+  if reader.eat(["since"]) {
+    start = read_end(edit reader, places)
+    return Measuring { place: none, start, end: now, dating: :start_looks_back }
+  }
+
+  link = if reader.eat(["between"]) {
+    "and"
+  } else if reader.eat(["from"]) {
+    "to"
+  } else {
+    fail reader.expected("“between”, “from”, “until” or “since”")
+  }
+
+  start = read_end(edit reader, places, up_to: link)
+  if not reader.eat([link]) { fail reader.expected("“{link}” and an end") }
+
+  // "This afternoon" is today's, whichever day the measure starts on.
+  dating: Dating = if reader.has_ahead(["this"]) { :as_usual } else { :end_follows_start }
+  Measuring { place: none, start, end: read_end(edit reader, places), dating }
+}
+
+fn read_end(edit reader: Reader, places: Places, up_to: Str? = none) -> Phrase {
+  phrase = read_phrase(edit reader, places, up_to: up_to)
+  if phrase.shown_in is not none { fail only_counts_convert() }
+  if phrase == Phrase { place: phrase.place } { fail reader.expected("a day or a time") }
+  phrase
+}
+
+// A phrase doesn't keep its places in the order that they were typed, so this looks for them again.
+fn first_named(take reader: Reader, places: Places, measuring: Measuring) -> Place? {
+  while not reader.is_done() {
+    if places.eat(edit reader) is some(place) {
+      if measuring.start.names(place) or measuring.end.names(place) { return place }
+    } else {
+      reader.position += 1
+    }
+  }
+
+  none
+}
