@@ -11,6 +11,7 @@ pub type Outcome =
   | stretch(Span)
   | shared(spans: List<Span>, window: Span)
   | length(minutes: Int, span: Span)
+  | status(is_open: Bool, at: Instant, until: Instant?)
   | skipped(time: LocalTime, change: ClockChange)
   | repeated(time: LocalTime, change: ClockChange, earlier: Instant, later: Instant)
 
@@ -19,9 +20,15 @@ pub fn Outcome.extent(self) -> Span {
   match self {
     :moment(instant) => Span { from: instant, until: instant }
     :whole_day(span) | :stretch(span) | :shared(_, span) | :length(_, span) => span
+    :status(_, at, until) => Span { from: until else at, until: until else at }
     :skipped(_, change) => Span { from: change.at, until: change.at }
     :repeated(_, _, earlier, later) => Span { from: earlier, until: later }
   }
+}
+
+// What "that" stands for on the next line.
+pub fn Outcome.as_that(self) -> Outcome {
+  if self is :status(_, _, some(until)) { :moment(until) } else { self }
 }
 
 // One step of the reasoning, with the numbers of the top lines that it relies on.

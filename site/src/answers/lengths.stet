@@ -9,7 +9,7 @@ import ./answer { Answer, Reason, Unanswerable, unanswerable }
 import ./positions { check_has_hours, check_within_years, out_of_range }
 import ./summary { summary_of }
 import ./tallies { tally_of, tally_reasons }
-import ./walk { Context, answer_phrase, day_meant }
+import ./walk { Context, answer_part, day_meant }
 import ./wording { day_text, year_at }
 
 pub fn answer_measuring(measuring: Measuring, choices: [Choice], context: Context) -> Answer {
@@ -19,7 +19,7 @@ pub fn answer_measuring(measuring: Measuring, choices: [Choice], context: Contex
   if start.is_flagged() { return start }
 
   (phrase, dating_reasons) = end_phrase(measuring, start, context, place)
-  end = answer_end(phrase, choices[choices_used..], context, place)
+  end = answer_part(phrase, choices[choices_used..], context, place)
   if end.is_flagged() { return end }
 
   // A day that ends just as the measure starts is still wholly before it.
@@ -62,20 +62,10 @@ fn answer_start(
 ) -> (Answer, Size) {
   var used: Size = 0
   loop {
-    answer = answer_end(phrase, choices[..used], context, place)
+    answer = answer_part(phrase, choices[..used], context, place)
     if answer.outcome is not :repeated(_, _, _, _) or used == choices.size { return (answer, used) }
     used += 1
   }
-}
-
-// "That" after a slot or a morning is its start, as it is when a move follows.
-fn answer_end(phrase: Phrase, choices: [Choice], context: Context, place: Place) -> Answer {
-  answer = answer_phrase(phrase, choices, context, usual_place: place)
-  if phrase == Phrase { origin: :that } and answer.outcome is :stretch(span) {
-    return Answer { ..answer, outcome: :moment(span.from) }
-  }
-
-  answer
 }
 
 // After "since", a weekday or a date with no year is the latest one up to today.
@@ -126,7 +116,7 @@ fn leaves_its_day_open(phrase: Phrase) -> Bool {
     some(_) => false
     none => phrase.time is not none
       and phrase.origin is none
-      and phrase.moves.all(move => move.unit is :minutes | :working_minutes)
+      and phrase.moves.all(move => move.is_of_time())
   }
 }
 

@@ -36,7 +36,7 @@ pub spec fn told(place: Place, outcome: Outcome) -> Meaning {
     :skipped(time, _) => :skipped(place, time.day * minutes_per_day + time.minute)
     :repeated(time, _, earlier, later) =>
       :repeated(place, time.day * minutes_per_day + time.minute, earlier, later)
-    :shared(_, _) | :length(_, _) => :refused
+    :shared(_, _) | :length(_, _) | :status(_, _, _) => :refused
   }
 }
 
@@ -303,6 +303,15 @@ pub spec fn spot_of(offices: [Office], above: Meaning, choices: [Choice]) -> Spo
 
 pub spec fn said(answer: Answer) -> Meaning { told(answer.place, answer.outcome) }
 
+// After "open until" or "closed until", "that" is the time that follows those words.
+pub spec fn referred_to(above: Answer) -> Meaning {
+  if above.outcome is :status(_, _, some(until)) {
+    :moment(above.place, until)
+  } else {
+    said(above)
+  }
+}
+
 pub spec fn starting_spot(
   phrase: Phrase,
   choices: [Choice],
@@ -310,7 +319,7 @@ pub spec fn starting_spot(
   usual_place: Place,
 ) -> Spot fails Meaning {
   if phrase.origin == :that {
-    return spot_of(context.offices, said(context.above else fail :refused), choices)
+    return spot_of(context.offices, referred_to(context.above else fail :refused), choices)
   }
 
   spot_at(context.offices, starting_place(phrase) else usual_place, context.now, choices)
@@ -323,6 +332,9 @@ pub spec fn meaning_of(
   usual_place: Place,
 ) -> Meaning {
   start = starting_spot(phrase, choices, context, usual_place) catch stop { return stop }
-  if phrase == Phrase { origin: :that } and context.above is some(above) { return said(above) }
+  if phrase == Phrase { origin: :that } and context.above is some(above) {
+    return referred_to(above)
+  }
+
   start.through(context.offices, phrase)
 }

@@ -57,7 +57,7 @@ pub fn Position.of_answer(
   offices: [Office],
   take choices: List<Choice>,
 ) -> Position {
-  start = match above.outcome {
+  start = match above.outcome.as_that() {
     :moment(instant) => instant
     :whole_day(span) | :stretch(span) => span.from
     :length(_, _) => fail unanswerable("“That” needs a time, but the line above gives a length.")
@@ -76,6 +76,10 @@ pub fn Position.of_answer(
 
 pub fn out_of_range() -> Unanswerable {
   unanswerable("That falls outside the notepad’s years, {first_year} to {last_year}.")
+}
+
+pub fn needs_a_time() -> Unanswerable {
+  unanswerable("This needs a time of day, such as noon or 9:00.")
 }
 
 pub fn check_range(day: Day) {
@@ -192,9 +196,7 @@ fn Position.minutes_from_midnight(edit self) -> Int {
   claim if succeeds { meant == result } else { meant fails :refused }
 
   if @time is :at(minute) { return minute }
-  if @time is :during(_) {
-    fail unanswerable("This needs a time of day, such as noon or 9:00.")
-  }
+  if @time is :during(_) { fail needs_a_time() }
 
   office = @office_with_hours()
   if not office.calendar.is_working_day(@local_day) {

@@ -1,6 +1,7 @@
 // Answers each line of the notepad's questions.
 import ../reading/choices { Choice, choice_in }
 import ../reading/measuring { Measuring, read_measuring }
+import ../reading/opening { Opening, read_opening }
 import ../reading/phrases { Phrase, read_phrase, reword_as_conversion }
 import ../reading/places { Places, home }
 import ../reading/reader { Reader, unreadable }
@@ -13,6 +14,7 @@ import ./lengths { answer_measuring }
 import ./meaning { meaning_of, said }
 import ./meeting_meaning { is_answer_to }
 import ./meetings { answer_sharing }
+import ./openings { answer_opening }
 import ./walk { Context, answer_phrase }
 
 pub type Reply = blank | refused(Text) | answered(Answer)
@@ -58,7 +60,10 @@ spec fn answer_above(replies: [Reply]) -> Answer? {
 // Whatever the line is read as, the reply says what that means, be it a flag or a refusal.
 spec fn Reply.fits(self, line: Str, context: Context) -> Bool {
   opaque
-  question = read_question(line, Places(context.offices)) catch _ { return self is :refused(_) }
+  question = read_question(line, Places(context.offices), context.is_that_a_day()) catch _ {
+    return self is :refused(_)
+  }
+
   match question {
     none => self is :blank
     some(:phrase(phrase, choices)) => self is not :blank
@@ -66,7 +71,7 @@ spec fn Reply.fits(self, line: Str, context: Context) -> Bool {
         == if self is :answered(answer) { said(answer) } else { :refused }
     some(:sharing(sharing, choices)) =>
       self is not :blank and is_answer_to(sharing, choices, context, @answer())
-    some(:measuring(_, _)) => self is not :blank
+    some(:measuring(_, _)) | some(:opening(_, _)) => self is not :blank
   }
 }
 
@@ -74,12 +79,16 @@ fn reply_to(line: Str, places: Places, context: Context) -> Reply {
   proved require places == Places(context.offices)
   claim result.fits(line, context)
 
-  question = read_question(line, places) catch e { return :refused(e.message) }
+  question = read_question(line, places, context.is_that_a_day()) catch e {
+    return :refused(e.message)
+  }
+
   match question {
     none => Reply.blank
     some(:phrase(phrase, choices)) => :answered(answer_phrase(phrase, choices, context))
     some(:sharing(sharing, choices)) => :answered(answer_sharing(sharing, choices, context))
     some(:measuring(measuring, choices)) => :answered(answer_measuring(measuring, choices, context))
+    some(:opening(opening, choices)) => :answered(answer_opening(opening, choices, context))
   } catch e {
     :refused(e.message)
   }
@@ -89,9 +98,10 @@ type Question =
   | phrase(phrase: Phrase, choices: List<Choice>)
   | sharing(sharing: Sharing, choices: List<Choice>)
   | measuring(measuring: Measuring, choices: List<Choice>)
+  | opening(opening: Opening, choices: List<Choice>)
 
 // This is none for a line that's blank, or only a comment.
-fn read_question(line: Str, places: Places) -> Question? {
+fn read_question(line: Str, places: Places, is_that_a_day: Bool) -> Question? {
   var reader = Reader(line, ignored: [",", "?"])
   reader.spell_out_notes(note => places.words_for_note(note))
   choices = reader.take_notes().filter_map(choice_in)
@@ -106,6 +116,10 @@ fn read_question(line: Str, places: Places) -> Question? {
   if read_sharing(edit reader, places) is some(sharing) { return :sharing(sharing, choices) }
   if read_measuring(edit reader, places) is some(measuring) {
     return :measuring(measuring, choices)
+  }
+
+  if read_opening(edit reader, places, is_that_a_day) is some(opening) {
+    return :opening(opening, choices)
   }
 
   :phrase(read_phrase(edit reader, places), choices)

@@ -16,6 +16,11 @@ pub fn summary_of(outcome: Outcome, clock: WallClock, this_year: Int? = none) ->
     :shared(spans, _) =>
       "{duration_text(spans.sum(span => span.minutes()))} in {spans.size} stretches"
     :length(minutes, _) => duration_text(minutes)
+    :status(is_open, _, until) => {
+      state = if is_open { "Open" } else { "Closed" }
+      change = until else return state
+      "{state} until {moment_text(clock, change, this_year: this_year)}"
+    }
     :skipped(time, _) => "{time_text(time.minute)} never happens"
     :repeated(time, _, _, _) => "{time_text(time.minute)} happens twice"
   }

@@ -15,6 +15,8 @@ import ./wording { day_text, duration_text, list_text, local_text, long_day_text
 // `above` is the answer that "that" refers to.
 pub data Context { offices: [Office], now: Instant, above: Answer? = none }
 
+pub fn Context.is_that_a_day(self) -> Bool { @above?.outcome is some(:whole_day(_)) }
+
 // The phrase is read in `usual_place` if it doesn't name one.
 pub fn answer_phrase(
   phrase: Phrase,
@@ -29,11 +31,22 @@ pub fn answer_phrase(
 
   var position = starting_position(phrase, choices, context, usual_place)
   if phrase == Phrase { origin: :that } and context.above is some(above) {
-    return position.answer(above.outcome)
+    return position.answer(above.outcome.as_that())
   }
 
   outcome = follow(phrase, edit position) catch Flagged(flagged) { flagged.outcome }
   position.answer(outcome)
+}
+
+// Answers a phrase that's part of a question about working time. There, "that" after a slot or a
+// morning is its start, even by itself.
+pub fn answer_part(phrase: Phrase, choices: [Choice], context: Context, place: Place) -> Answer {
+  answer = answer_phrase(phrase, choices, context, usual_place: place)
+  if phrase == Phrase { origin: :that } and answer.outcome is :stretch(span) {
+    return Answer { ..answer, outcome: :moment(span.from) }
+  }
+
+  answer
 }
 
 fn starting_position(

@@ -29,6 +29,9 @@ pub type Unit = minutes | days | working_minutes | working_days
 // A move with a place is made on that place's clock and calendar.
 pub data Move { count: Int, unit: Unit, direction: Direction = :forward, place: Place? = none }
 
+// Whether it moves by hours and minutes, and not by days.
+pub fn Move.is_of_time(self) -> Bool { @unit is :minutes | :working_minutes }
+
 // "That" is the answer on the line above.
 pub type Origin = now | that
 

@@ -72,7 +72,7 @@ pub spec fn stay_open(offices: [Office], start: Instant, minutes: Int) -> Bool {
 }
 
 // When the offices next begin or cease to be all open, or `limit` if that comes first.
-fn end_of_stretch(offices: [Office], from: Instant, limit: Instant) -> Instant {
+pub fn end_of_stretch(offices: [Office], from: Instant, limit: Instant) -> Instant {
   require from < limit
   claim from < result <= limit
   claim every t in from..result { are_all_open(offices, t) == are_all_open(offices, from) }

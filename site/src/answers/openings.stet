@@ -1,0 +1,48 @@
+// Answers whether an office is open, and until when.
+import ../reading/choices { Choice }
+import ../reading/opening { Opening }
+import ../rules/moments { Span, minutes_per_day }
+import ../rules/overlap { end_of_stretch }
+import ./answer { Answer, Reason }
+import ./positions { check_has_hours, check_within_years, needs_a_time }
+import ./tallies { holidays_during, hours_lines_during }
+import ./walk { Context, answer_part }
+import ./wording { long_moment_text }
+
+// An office that doesn't open or close for this long is just open or closed.
+const days_watched = 366
+
+pub fn answer_opening(opening: Opening, choices: [Choice], context: Context) -> Answer {
+  place = opening.place
+  asked = answer_part(opening.moment, choices, context, place)
+  if asked.is_flagged() { return asked }
+  :moment(at) = asked.outcome else fail needs_a_time()
+
+  office = context.offices[place]
+  check_has_hours(office)
+  limit = at + days_watched * minutes_per_day
+  end = end_of_stretch([office], at, limit)
+  until = if end < limit { some(end) } else { none }
+  watched = Span { from: at, until: min(end + 1, limit) }
+  check_within_years(office, watched)
+
+  is_open = office.is_open(at)
+  (state, change) = if is_open { ("open", "closes") } else { ("closed", "opens") }
+  next = if until is none {
+    "It stays {state} for the next {days_watched} days."
+  } else {
+    "It next {change} on {long_moment_text(office.clock, end)}."
+  }
+
+  reason = Reason(
+    "On {long_moment_text(office.clock, at)}, {office.name} is {state}. {next}",
+    office.clock.lines_during(watched) + hours_lines_during(office, watched),
+  )
+
+  Answer {
+    outcome: :status(is_open, at, until),
+    place,
+    involved: [place] + asked.involved,
+    reasons: asked.reasons + [reason] + holidays_during(office, watched),
+  }
+}

@@ -1,0 +1,84 @@
+import ../sample { sample_rules }
+import ./helpers {
+  ask, ask_sample, ask_with, night_desk, out_of_years, sample_answer, with_suva, working_of,
+}
+
+test ask_sample {
+  "Is Seattle open?"                           => "Seattle: Closed until Friday 8 Jan, 09:00"
+  "Is Honolulu open now?"                      => "Honolulu: Open until Thursday 7 Jan, 17:00"
+  "Is Honolulu open at 9am 19 Jan in Apia?"    => "Honolulu: Closed until Tuesday 19 Jan, 08:00"
+  "Is Apia open at 16:29?"                     => "Apia: Open until Friday 8 Jan, 16:30"
+  "Is Apia open at 16:30?"                     => "Apia: Closed until Monday 11 Jan, 08:00"
+  "Is Seattle open Friday 9am?"                => "Seattle: Open until Friday 8 Jan, 17:00"
+  "Is Honolulu open in 2 hours?"               => "Honolulu: Closed until Friday 8 Jan, 08:00"
+  "Is Honolulu open 1 day from now?"           => "Honolulu: Open until Friday 8 Jan, 17:00"
+  "Monday 9am\nIs Honolulu open at that time?" => "Honolulu: Closed until Monday 11 Jan, 08:00"
+}
+
+test "“that” is the time after “until”" {
+  expect ask_sample("Is Seattle open?\nthat to Apia") == "Apia: Saturday 9 Jan, 06:00"
+  expect ask_sample("Is Seattle open?\nthat") == "Seattle: Friday 8 Jan, 09:00"
+  expect ask_sample("Is Honolulu open?\nworking hours until that") == "Honolulu: 1 hour"
+  expect ask_sample("Is Seattle open?\nnext shared hour with Seattle after that")
+    == "Apia: Tuesday 12 Jan, 08:00–09:00"
+}
+
+test "a day with no time still gives that day's opening time" {
+  expect ask_sample("Is Seattle open {each("Friday", "tomorrow", "next working day", "in 1 day")}?")
+    == "Seattle: Friday 8 Jan, 09:00"
+  expect ask_sample("Is Seattle open Friday to Apia?") == "Apia: Saturday 9 Jan, 06:00"
+  expect ask_sample("Is Seattle open Sunday?") == "Seattle doesn’t open on Sunday 10 Jan."
+  expect ask_sample("Monday in Seattle\nIs Seattle open on that?")
+    == "Seattle: Monday 11 Jan, 09:00"
+}
+
+test "hours that touch are one stretch, but a break isn't" {
+  expect ask_with(with_suva, "Is Suva open Monday 10am?") == "Suva: Open until Monday 11 Jan, 12:00"
+  expect ask_with("{with_suva}\nSuva works Mon 12:00-13:00", "Is Suva open Monday 10am?")
+    == "Suva: Open until Monday 11 Jan, 17:00"
+  expect ask_with("Suva is UTC+12\nSuva works Mon-Fri 0:00-24:00", "Is Suva open Monday 10am?")
+    == "Suva: Open until Saturday 16 Jan, 00:00"
+}
+
+const always_open = "{sample_rules}\nSuva is UTC+12\nSuva works daily 0:00-24:00"
+
+test "if nothing changes for 366 days, it's just open or closed, and “that” is refused" {
+  (rules, state) =
+    each((always_open, "Open"), ("{always_open}\nSuva closes 1 Jan 2027 to 1 Jan 2029", "Closed"))
+  expect ask_with(rules, "Is Suva open?") == "Suva: {state}"
+  expect ask_with(rules, "Is Suva open?\n{each("that", "that to Apia")}")
+    == "“That” needs the line above to have one clear time."
+}
+
+test "a change counts if it comes in less than 366 days" {
+  rules = "{always_open}\nSuva closes 11 Jan 2028"
+  expect ask_with(rules, "Is Suva open 10 Jan 0:00?") == "Suva: Open"
+  expect ask_with(rules, "Is Suva open 10 Jan 0:01?") == "Suva: Open until Tuesday 11 Jan, 00:00"
+}
+
+test "a time in doubt is flagged, and not called open or closed" {
+  expect ask_with(night_desk, "Is Auckland open 26 Sep 2:30?") == "Auckland: 02:30 never happens"
+  line = "Is Apia open 4 Apr 2:30 in Auckland?"
+  expect ask_with(night_desk, line) == "Auckland: 02:30 happens twice"
+  expect ask_with(night_desk, "{line} (later)") == "Apia: Closed until Monday 5 Apr, 08:00"
+}
+
+test "a question about opening that can't be answered says why" {
+  expect ask("Is Niue open?").starts_with("Niue has no working hours.")
+  expect ask("Is Apia open Friday morning?") == "This needs a time of day, such as noon or 9:00."
+  expect ask("Is Apia open {each("", "at noon")} to Honolulu?")
+    .starts_with("This can’t be converted to another place.")
+  expect ask_sample("Is Apia open 31 Dec 2099 noon?") == "Apia: Open until Thursday 31 Dec, 16:30"
+  expect ask_sample("Is Apia open 31 Dec 2099 5pm?") == out_of_years
+  expect ask_sample("Is Honolulu open 1 Jan 1970 noon in Apia?") == out_of_years
+  expect ask_with(always_open, "Is Suva open 1 Dec 2099 noon?") == out_of_years
+}
+
+test "the working says when the office next opens, and names a holiday in the way" {
+  line = "Is Honolulu open at 9am 19 Jan in Apia?"
+  expect working_of(line)[2..] == [
+    "On Monday 18 January 2027, 10:00, Honolulu is closed. It next opens on Tuesday 19 January 2027, 08:00.",
+    "Pass over Monday 18 Jan (MLK Day), when Honolulu is closed.",
+  ]
+  expect sample_answer(line).lines_used() == [1, 8, 9, 10]
+}
