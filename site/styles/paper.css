@@ -162,6 +162,17 @@
   color: var(--muted-foreground);
 }
 
+/* An answer that's too long for one row is laid out as any is on narrow paper. */
+.reply:has(.two-rows) {
+  display: grid;
+  grid-template: auto auto / minmax(0, 1fr) auto;
+  place-content: center end;
+}
+
+.reply .two-rows { display: grid; grid-area: 1 / 1 / -1 / -1; grid-template: subgrid / subgrid }
+.two-rows span:first-child { grid-column: 1 / -1 }
+.two-rows + .ink-place { grid-area: 2 / 2; max-width: 7rem; padding-left: 0.4em }
+
 .flag { color: var(--flag) }
 
 .flag svg {

@@ -124,6 +124,14 @@
   box-shadow: 0 0 0.6rem rgb(255 209 102 / 0.55);
 }
 
+/* This turns the counted part of a bar white, and leaves the bar's hours readable. */
+.strip .counted {
+  top: calc(var(--names) + 0.1rem);
+  bottom: calc(var(--ticks) + 0.55rem);
+  min-width: 2px;
+  backdrop-filter: grayscale(1) brightness(1.6);
+}
+
 .strip :is(.mark, .now, .change) { top: var(--words) }
 .now, .key-now::before { border-left: 2px dotted var(--muted-foreground) }
 
@@ -183,7 +191,8 @@
 
 .legend {
   display: flex;
-  gap: 0.9rem;
+  flex-wrap: wrap;
+  gap: 0.2rem 0.9rem;
   margin: 0;
   padding: 0;
   list-style: none;
@@ -201,6 +210,8 @@
   border-radius: 2px;
   background: linear-gradient(90deg, #5ed6c4, #8fb8ff, #ff9ec7);
 }
+
+.key-counted::before { width: 1rem; border-radius: 2px; background: #fff }
 
 .legend li.key-shared::before {
   width: 1rem;

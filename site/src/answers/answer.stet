@@ -26,6 +26,9 @@ pub fn Outcome.extent(self) -> Span {
   }
 }
 
+// A length has no date to go with a year, and nor has a plain "Open" or "Closed".
+pub fn Outcome.has_date(self) -> Bool { self is not :length(_, _) | :status(_, _, none) }
+
 // What "that" stands for on the next line.
 pub fn Outcome.as_that(self) -> Outcome {
   if self is :status(_, _, some(until)) { :moment(until) } else { self }

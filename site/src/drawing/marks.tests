@@ -1,6 +1,7 @@
 import ../answers/helpers { last_reply, usual_now, utc }
 import ../reading/setup { read_setup }
 import ../rules/dates { day_of, weekday_of }
+import ./strips { window_around }
 
 // It's midnight in Praia when Lisbon's clocks change.
 const rules = """
@@ -94,4 +95,47 @@ test "every date in a copy reads as the right day, and only has a year if it nee
       }
     }
   }
+}
+
+type Minutes = Int where 1 <= it <= 7 * 1440
+
+test "both ends of a count or a measure are in view if they fit in a week" (drawn: Minutes) {
+  minutes = each(drawn, 3 * 1440, 7 * 1440)
+  line = each(
+    "{minutes} West working minutes after 1 Feb noon",
+    "{minutes} West working minutes before 1 Feb noon",
+    "West working hours between 1 Feb noon and 1 Feb noon + {minutes} minutes",
+  )
+  answer = last_reply(line, rules: date_line).answer() else panic("it has an answer")
+  zoom = usual_zoom(answer)
+  window = window_around(subject_of(answer, zoom), zoom, 0)
+  [one, other] = all_marks(answer) else panic("it has two ends")
+  expect (one.from - other.from).abs() == minutes
+    and window.has(one.from)
+    and window.has(other.from)
+}
+
+test "if both ends don't fit, the strips show a count's answer, or a measure's start" {
+  line = each("in 100 working hours", "100 working hours ago", "working hours until 1 May")
+  answer = answer_to(line)
+  for zoom in Zoom.all {
+    expect window_around(subject_of(answer, zoom), zoom, 0).has(answer.outcome.extent().from)
+  }
+}
+
+test "a copy has a measure's length, and both ends of a measure or a count for each office" {
+  expect copied("working hours from 28 Dec 2026 11am to Monday 4 Jan 2027 10am") == [
+    "17 hours of working time in Lisbon",
+    "Lisbon: Monday 28 Dec 2026, 11:00 to Monday 4 Jan, 10:00",
+    "Praia: Monday 28 Dec 2026, 10:00 to Monday 4 Jan, 09:00",
+  ]
+  expect copied("2 working hours after Monday 11am") == [
+    "Lisbon: Monday 11 Jan, 19:00, counted from Monday 11 Jan, 11:00",
+    "Praia: Monday 11 Jan, 18:00, counted from Monday 11 Jan, 10:00",
+  ]
+}
+
+test "only the office that was asked about is called open or closed" {
+  expect copied("Is Lisbon open?")
+    == ["Lisbon: Closed until Monday 11 Jan, 09:00", "Praia: Monday 11 Jan, 08:00"]
 }

@@ -3,7 +3,9 @@ import icons { Icon }
 import widgets/toasts
 import ../answers/answer { Answer }
 import ../answers/summary { summary_of, year_of }
-import ../answers/wording { change_text, days_text, long_day_text, offset_text, time_text }
+import ../answers/wording {
+  change_text, days_text, long_day_text, long_moment_text, offset_text, time_text,
+}
 import ../drawing/marks { marks_of, text_to_copy }
 import ../notepad
 import ../reading/choices { Choice }
@@ -67,7 +69,9 @@ view Headline(answer: Answer) {
     <h2 class.flag={answer.is_flagged()}>
       if answer.is_flagged() { <Icon name={icons.flag}/> }
       "{summary_of(answer.outcome, office.clock)} "
-      if answer.outcome is not :shared(_, _) or marks_of(answer.outcome).size == 1 {
+      if not answer.outcome.has_date() {
+        <small class="ink-place place-{color_of(answer.place)}">"in {office.name}"</small>
+      } else if answer.outcome is not :shared(_, _) or marks_of(answer.outcome).size == 1 {
         <small class="ink-place place-{color_of(answer.place)}">"in {office.name}, {year}"</small>
       }
     </h2>
@@ -80,6 +84,9 @@ view Headline(answer: Answer) {
       </p>
       :shared(_, window) => <p class="verdict">
         "This covers {days_text(office.clock, window)} in {office.name}."
+      </p>
+      :length(_, span) => <p class="verdict">
+        "From {long_moment_text(office.clock, span.from)} to {long_moment_text(office.clock, span.until)}."
       </p>
       else => {}
     }

@@ -132,3 +132,18 @@ test "a copied date has its year, unless that's the current one" {
     Seattle: Sunday 28 Feb, 12:00
     """
 }
+
+test "a length, or a plain “Open”, has its office but no year" {
+  tab = open_tab("/")
+  tab.paste("Office lines", "\nSuva is UTC+12\nSuva works daily 0:00-24:00")
+  tab.type(
+    "Question lines",
+    "Is Seattle open?\nIs Suva open 1 Jan noon?\nworking hours from 1 Jan to 4 Jan",
+  )
+  expect tab.texts(css(".reply strong")) == ["Closed until Monday 1 Mar, 09:00", "Open", "17 hours"]
+  expect tab.texts(css(".reply small")) == ["Seattle", "Suva", "Apia"]
+  expect tab.texts(css(".panel h2")) == ["17 hours in Apia"]
+  expect tab.texts(css(".verdict"))
+    == ["From Saturday 1 January 2028, 00:00 to Wednesday 5 January 2028, 00:00."]
+  expect tab.texts(css(".line-number.used")) == ["1", "2"]
+}

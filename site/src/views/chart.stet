@@ -3,7 +3,9 @@ import icons { Icon }
 import ../answers/answer { Answer }
 import ../answers/meetings { places_with_hours }
 import ../answers/wording { moment_text, offset_text }
-import ../drawing/marks { day_gap, marks_of, reading_in, usual_zoom, usually_compared }
+import ../drawing/marks {
+  all_marks, counted_in, day_gap, marks_of, reading_in, subject_of, usual_zoom, usually_compared,
+}
 import ../drawing/strips { Zoom, instant_across, open_spans, window_around }
 import ../notepad
 import ../reading/places { Place }
@@ -25,7 +27,7 @@ pub view Chart(answer: Answer, offices: [Office]) {
   var pointer: F64? = none
 
   live zoom = @chosen_zoom else usual_zoom(answer)
-  live window = window_around(answer.outcome.extent(), @zoom, @pan)
+  live window = window_around(subject_of(answer, @zoom), @zoom, @pan)
   live usual = usually_compared(answer, offices)
   live compared = places_with_hours(offices)
     .filter(place => @ticked.get(offices[place].name) else @usual.has(place))
@@ -64,6 +66,9 @@ pub view Chart(answer: Answer, offices: [Office]) {
             for span in @shared key span.from {
               <Band class="shared" span={span} window={@window}/>
             }
+          }
+          for index, span in counted_in(answer, place, @window) key index {
+            <Band class="counted" span={span} window={@window}/>
           }
           <Pin class="now" at={notepad.now} window={@window}/>
           <Marks answer={answer} window={@window}/>
@@ -121,7 +126,7 @@ view Reading(answer: Answer, offices: [Office], place: Place) {
 }
 
 view Marks(answer: Answer, window: Span) {
-  for span in marks_of(answer.outcome) key span.from {
+  for span in all_marks(answer) key span.from {
     if span.minutes() == 0 {
       <Pin class="mark point" class.doubtful={answer.is_flagged()} at={span.from} window={window}/>
     } else if span.overlaps(window) {
@@ -139,9 +144,10 @@ view Legend(answer: Answer) {
           class.point={span.minutes() == 0}
           class.doubtful={answer.is_flagged()}
         ></span>
-        "Answer"
+        if answer.tallies.is_empty() { "Answer" } else { "Start and end" }
       </li>
     }
+    if not answer.tallies.is_empty() { <li class="key-counted">"Counted"</li> }
     <li class="key-open">"Open"</li>
     <li class="key-shared">"Shared"</li>
     <li class="key-now">"Now"</li>

@@ -243,3 +243,32 @@ test "the key has the mark that each kind of answer is drawn with, or none if th
     expect tab.has_text(css(".legend"), "Answer") == (tab.count(css(".strip .mark")) > 0)
   }
 }
+
+test "a count or a measure has both ends on every strip, and its stretches on its office's" {
+  set_time_limit(120s)
+  tab = open_tab("/")
+
+  // The ends are 67 hours apart, in the middle of 72.
+  for line in [
+    "4 working hours after Friday 3pm in Honolulu",
+    "4 Honolulu working hours before 8 March 10am to Apia",
+    "working hours between Friday 3pm and Monday 10am in Honolulu",
+  ] {
+    tab.type("Question lines", line)
+    for place in 0..4 { expect tab.count(css(".place-{place} .point")) == 2 }
+    expect tab.count(css(".counted")) == 2
+    expect hours_across(tab, ".place-2 .counted:has(+ .counted)", 72) == ["2.5", "2.0"]
+    expect hours_across(tab, ".place-2 .counted + .counted", 72) == ["67.5", "2.0"]
+    expect tab.texts(css(".legend li"))[..2] == ["Start and end", "Counted"]
+    expect tab.texts(css(".line-number.used")).has("9")
+  }
+
+  expect tab.texts(css(".place-0 .reading")) == ["Saturday 6 Mar, 14:00 to Tuesday 9 Mar, 09:00"]
+}
+
+test "a count that ends in a flag is drawn as that flag alone" {
+  tab = open_tab("/")
+  tab.type("Question lines", "2 Apr 9am in Auckland + 1 working hour - 450 minutes + 2 days")
+  expect tab.count(css(".place-0 .doubtful")) == 2 and tab.count(css(".place-0 .mark")) == 2
+  expect tab.count(css(".counted")) == 0
+}

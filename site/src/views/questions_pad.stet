@@ -72,20 +72,23 @@ view Summary(answer: Answer) {
   year = year_of(answer.outcome, office.clock)
   this_year = year_at(office.clock, notepad.now)
 
-  // On a phone, the day and the time have a row each.
+  // On a phone, the day and the time have a row each. "Closed until Wednesday" fills a row on any
+  // screen, so that's cut after its weekday.
   summary = summary_of(answer.outcome, office.clock)
-  (day, time) = summary.cut_text(", ")
+  has_until = answer.outcome is :status(_, _, some(_))
+  gap = if has_until { "day " } else { ", " }
+  (day, time) = summary.cut_text(gap)
 
-  <strong class.flag={answer.is_flagged()}>
+  <strong class.flag={answer.is_flagged()} class.two-rows={has_until}>
     <span>
       if answer.is_flagged() { <Icon name={icons.flag}/> }
       {day}
-      if time is not none { ", " }
+      if time is not none { {gap} }
     </span>
     if time is some(words) { <span>{words}</span> }
   </strong>
   <small class="ink-place place-{color_of(answer.place)}">
     {office.name}
-    if year != this_year { ", {year}" }
+    if year != this_year and answer.outcome.has_date() { ", {year}" }
   </small>
 }

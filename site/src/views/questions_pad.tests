@@ -91,3 +91,14 @@ test "at any width, a question is one block that can be typed in, and its answer
     }
   }
 }
+
+test "at any width, “Closed until” has room for its day and time" {
+  set_time_limit(120s)
+  tab = open_tab("/")
+  tab.type("Question lines", "Is Honolulu open 24 Mar 3am?")
+  expect tab.texts(css(".reply strong")) == ["Closed until Wednesday 24 Mar, 08:00"]
+  for width in [320, 390, 1024, 1440] {
+    tab.resize(width, 900)
+    expect (width, tab.overflows_horizontally(css(".reply, .reply *"))) == (width, false)
+  }
+}
