@@ -27,6 +27,15 @@ fn example_questions(near: Str, far: Str) -> List<Example> {
       "Start in one place, and count in another.",
     ),
     Example("close of business next working day", "Or “opening”."),
+    Example(
+      "4 working hours after Friday 3pm in {far}",
+      "Counted only while it’s open. Or “90 working minutes”.",
+    ),
+    Example(
+      "{far} working hours between Monday 3pm and Wednesday 10am",
+      "Or “from” and “to”, “until Friday” or “since Monday”.",
+    ),
+    Example("Is {far} open?", "Says until when. A time may follow, as in “at 4pm”."),
     Example("next shared 90 minutes with {near}", "“With” includes home, and “between” doesn’t."),
     Example("next shared hour with {far} after that", "“That” is the answer on the line above."),
     Example("first shared hour with {near} this week", "“First” may have gone by, unlike “next”."),

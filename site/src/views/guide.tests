@@ -32,3 +32,15 @@ test "the guide shows how to ask what time it is somewhere" with test_tabs {
   expect tab.texts(css(".panel h2")) == ["Sunday 28 Feb, 10:00 in Honolulu, 2027"]
   expect tab.texts(css(".line-number.used")) == ["4", "5", "8"]
 }
+
+test "the guide has an example of each question about working time" with test_tabs {
+  (example, heading) = each(
+    ("4 working hours after Friday 3pm in Honolulu", "Monday 8 Mar, 10:00 in Honolulu, 2027"),
+    ("Honolulu working hours between Monday 3pm and Wednesday 10am", "13 hours in Honolulu"),
+    ("Is Honolulu open?", "Closed until Monday 1 Mar, 08:00 in Honolulu, 2027"),
+  )
+  tab = open_tab("/")
+  tab.click("What can I type?")
+  tab.click(css(".example .ink", text: example))
+  expect tab.texts(css(".panel h2")) == [heading]
+}
