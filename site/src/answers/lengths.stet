@@ -4,7 +4,7 @@ import ../reading/measuring { Measuring }
 import ../reading/phrases { DayWords, Phrase }
 import ../reading/places { Place, home }
 import ../rules/moments { Day, Span, minute_at }
-import ../rules/working_time { minutes_worked }
+import ../rules/working_time { total_minutes }
 import ./answer { Answer, Reason, Unanswerable, unanswerable }
 import ./positions { check_has_hours, check_within_years, out_of_range }
 import ./summary { summary_of }
@@ -39,7 +39,7 @@ pub fn answer_measuring(measuring: Measuring, choices: [Choice], context: Contex
     + end.reasons.filter(reason => not start.reasons.has(reason))
     + tally_reasons(office, tally, "Measure the working time")
   Answer {
-    outcome: :length(minutes_worked(office, span), span),
+    outcome: :length(total_minutes(tally.stretches), span),
     place,
     involved: [place] + start.involved + end.involved,
     reasons,

@@ -3,12 +3,12 @@ import ../reading/places { Place }
 import ../rules/dates { weekday_of }
 import ../rules/moments { Day, Instant, Span, span_between }
 import ../rules/office { Office }
-import ../rules/overlap { shared_spans }
+import ../rules/working_time { working_spans }
 import ./answer { Reason, Tally, holiday_reasons }
 import ./wording { list_text, long_moment_text, span_text }
 
 pub fn tally_of(office: Office, place: Place, start: Instant, end: Instant) -> Tally {
-  Tally { place, start, end, stretches: shared_spans([office], span_between(start, end)) }
+  Tally { place, start, end, stretches: working_spans(office, span_between(start, end)) }
 }
 
 // With more than this, only the first and the last are given.

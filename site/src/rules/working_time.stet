@@ -2,7 +2,7 @@
 import ./calendar { Calendar, Direction }
 import ./clock { WallClock }
 import ./dates { first_day, is_in_range, last_day }
-import ./moments { Instant, Span, max_offset, minutes_per_day }
+import ./moments { Instant, Span, local_time, max_offset, minutes_per_day, span_between }
 import ./office { Office }
 
 // The working time in `from..until`, minute by minute. Only a clock and a calendar have a say.
@@ -11,18 +11,37 @@ pub spec fn worked(clock: WallClock, calendar: Calendar, from: Int, until: Int) 
     .count(minute => Instant.of(minute) is some(t) and calendar.is_open(clock.local(t)))
 }
 
-pub fn minutes_worked(office: Office, span: Span) -> Int {
-  claim result == worked(office.clock, office.calendar, span.from, span.until)
+// Each unbroken stretch of `window` in which the office is open, in order. A window can be a
+// century long, so unlike `shared_spans`, this only looks through the seasons when the clock may
+// change.
+pub fn working_spans(office: Office, window: Span) -> List<Span> {
+  claim total_minutes(result) == worked(office.clock, office.calendar, window.from, window.until)
+  claim every t: Instant {
+    (window.has(t) and office.is_open(t)) == (any span in result { span.has(t) })
+  }
 
-  var total = 0, from = span.from
-  while from < span.until {
-    until = office.next_edge(from, span.until)
-    if office.is_open(from) { total += until - from }
+  var spans = List<Span>(), from = window.from
+  var offset = office.clock.standard, steady_until = from
+  while from < window.until {
+    if from == steady_until {
+      offset = office.clock.offset_at(from)
+      steady_until = office.clock.next_edge(from, window.until)
+    }
+
+    time = local_time(from, offset)
+    until = min(steady_until, from + office.calendar.next_edge(time) - time.minute)
+    if office.calendar.is_open(time) {
+      is_joined = spans.last()?.until == from
+      if is_joined { spans[spans.size - 1].until = until } else { spans.push(Span { from, until }) }
+    }
+
     from = until
   }
 
-  total
+  spans
 }
+
+pub fn total_minutes(spans: [Span]) -> Int { spans.sum(span => span.minutes()) }
 
 // No clock shows the notepad's years outside this.
 pub const all_years = Span {
@@ -68,17 +87,28 @@ pub fn count_working_minutes(
     }
   }
 
-  match direction {
-    :forward => (try nth_open_minute(office, Span { ..all_years, from: start }, count)) + 1
-    :back => nth_last_open_minute(office, Span { ..all_years, until: start }, count)
+  // An office's edges are only found going forward, so this first finds the week of the end.
+  var left = count, near = start
+  loop {
+    far = (near + direction.sign * 7 * minutes_per_day).clamp(all_years.from, all_years.until)
+    if far == near { return none }
+    week = span_between(near, far)
+    in_week = total_minutes(working_spans(office, week))
+    if left <= in_week {
+      if direction == :forward { return nth_open_minute(office, week, left) + 1 }
+      return nth_open_minute(office, week, in_week - left + 1)
+    }
+
+    left -= in_week
+    near = far
   }
 }
 
-fn nth_open_minute(office: Office, span: Span, count: Int) -> Instant? {
-  require count > 0
+fn nth_open_minute(office: Office, span: Span, count: Int) -> Instant {
+  proved require 0 < count <= worked(office.clock, office.calendar, span.from, span.until)
 
   var left = count, from = span.from
-  while from < span.until {
+  loop {
     until = office.next_edge(from, span.until)
     if office.is_open(from) {
       if left <= until - from { return from + left - 1 }
@@ -87,24 +117,6 @@ fn nth_open_minute(office: Office, span: Span, count: Int) -> Instant? {
 
     from = until
   }
-
-  none
-}
-
-// An office's edges are only found going forward, so this steps back a week at a time.
-fn nth_last_open_minute(office: Office, span: Span, count: Int) -> Instant? {
-  require count > 0
-
-  var left = count, until = span.until
-  while span.from < until {
-    week = Span { from: max(span.from, until - 7 * minutes_per_day), until }
-    in_week = minutes_worked(office, week)
-    if left <= in_week { return nth_open_minute(office, week, in_week - left + 1) }
-    left -= in_week
-    until = week.from
-  }
-
-  none
 }
 
 // Whether the span's first and last minutes are within the notepad's years on this clock.

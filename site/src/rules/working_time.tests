@@ -25,10 +25,10 @@ test "a count back of whole weeks ends at an opening too" {
 test "holidays and skipped hours aren't working time" {
   var office = nine_to_five()
   week = Span { from: utc(4, 0), until: utc(11, 0) }
-  expect minutes_worked(office, week) == 40 * 60
+  expect total_minutes(working_spans(office, week)) == 40 * 60
   office.calendar.holidays[5] = Holiday { name: "Regatta", line: 3 }
   office.clock.seasons.push(Season { span: Span { ..week, from: utc(4, 12) }, offset: 60, line: 4 })
-  expect minutes_worked(office, week) == 31 * 60
+  expect total_minutes(working_spans(office, week)) == 31 * 60
 }
 
 test "a count has no end if the years run out first, on every clock" {
