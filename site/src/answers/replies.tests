@@ -1,5 +1,6 @@
 // These tests put whole lines together at random, and hold the answers to the notepad's promises.
 import tzdata
+import zone { Zone }
 import ../reading/setup { read_setup }
 import ../rules/dates { date_of }
 import ../rules/moments { Span }
@@ -34,6 +35,12 @@ type Shape =
   | days
   | working_days_on
   | working_days_back
+  | working_hours_on
+  | working_minutes_back
+  | measure
+  | measure_to_a_time
+  | measure_since
+  | open_or_closed
   | meeting
   | meeting_on_a_day
   | overlap
@@ -270,6 +277,8 @@ test "a time in doubt is flagged through each kind of move, conversion and searc
     "{count} hours after {typed}",
     "{count} days before {typed}",
     "{count} working days after {typed}",
+    "{count} working hours after {typed}",
+    "{count} {other.name} working minutes before {typed}",
     "{count} {other.name} working days before {typed}",
     "{date} opening in Auckland",
     "{week_before} + 1 week",
@@ -283,6 +292,10 @@ test "a time in doubt is flagged through each kind of move, conversion and searc
       phrase,
       "{phrase} to {other.name}",
       "next shared hour with Auckland after {phrase}",
+      "{other.name} working hours until {phrase}",
+      "{other.name} working hours from {phrase} to 1 Jan 2028",
+      "{other.name} working hours between 1 Jan 2027 and {phrase}",
+      "Is {other.name} open {phrase}?",
     ] {
       replies = reply_to_all("{line}\nthat to Apia", offices, new_year)
       answer = replies[0].answer() else panic("it has an answer")
@@ -300,6 +313,12 @@ fn question(shape: Shape, count: Count, start: Str, other: City) -> Text {
     :days => "{count} days before {start}"
     :working_days_on => "{count} working days after {start}"
     :working_days_back => "{count} {other.name} working days before {start}"
+    :working_hours_on => "{count} working hours after {start}"
+    :working_minutes_back => "{count * 100} {other.name} working minutes before {start}"
+    :measure => "{other.name} working hours from {start} to {count * 9} hours after {start}"
+    :measure_to_a_time => "{other.name} working hours between {start} and 24:00"
+    :measure_since => "{other.name} working hours since {count} Jan"
+    :open_or_closed => "Is {other.name} open {start}?"
     :meeting => "next shared {count * 40} minutes with {other.name} after {start}"
     :meeting_on_a_day => "next shared hour with {other.name} on {count} April 2027"
     :overlap => "shared hours with {other.name} from {start}"
@@ -341,6 +360,7 @@ const vocabulary: [Str] = [
   "2", "0", "99999999", "9223372036854775807", "working days", "days", "hours", "weeks", "ago", "+",
   "-", "Friday", "last", "next", "week", "Jan", "31 Dec 2099", "1 Jan 1970", "24:00", "2:30", ":",
   "pm", "morning", "closing", "that", "now", "(later)", "(", "\n", "é",
+  "working hours", "between", "and", "from", "until", "since", "is Auckland open",
 ]
 
 fn jumble(picks: [u8]) -> Text {
@@ -348,6 +368,11 @@ fn jumble(picks: [u8]) -> Text {
 }
 
 test "no jumble of words makes it panic" (picks: List<u8>) { _ = last_reply(jumble(picks)) }
+
+test "no jumble of words after a question about working time makes it panic" (picks: List<u8>) {
+  start = each("working hours since", "working hours from Friday to", "is Auckland open")
+  _ = last_reply("{start} {jumble(picks)}")
+}
 
 // Each way to ask for the time in a place, "@", at some time, "_". "~" is "when it is".
 const askings: [Str] = [
@@ -521,6 +546,7 @@ test "adding “to” a place keeps any line's answer, and only changes where it
     "{count} working days {if nudge < 0 { "before" } else { "after" }} {day} 9am",
     "that + {count} working days",
     "that + {count} weeks",
+    "that + {count} working hours",
     "{day} noon + {count} hours in Auckland - {count} working days",
     "next shared hour with Auckland after that",
     "first shared hour with Honolulu from {count} working days after that",
@@ -587,4 +613,86 @@ test "parentheses with just an office's name read as “in” it, and with more 
       expect (typed, reply_to_all(typed, offices, new_year)) == (typed, plain)
     }
   }
+}
+
+// Riyadh's two shifts touch, and Auckland's clocks change during its night shift.
+const busy_desks = """
+  {pacific}
+  Auckland works Sat 22:00-6:00 overnight
+  Riyadh works Sun-Thu 16:00-18:00, 19:00-24:00
+  """
+
+// The slow model of those offices, one minute at a time.
+fn City.is_open_at(self, rules: Zone, instant: Int) -> Bool {
+  moment = Moment.checked_from_ms(instant * 60_000) else panic("that's a moment")
+  reading = instant + rules.offset_at(moment).seconds / 60 - new_year
+  (day, minute) = (reading.floor_div(1440), reading.floor_mod(1440))
+  weekday = ["Fri", "Sat", "Sun", "Mon", "Tue", "Wed", "Thu"][day.floor_mod(7)]
+  if self == :auckland and weekday == "Sat" { return minute >= 1320 and not @holidays.has(day) }
+  if self == :auckland and weekday == "Sun" { return minute < 360 and not @holidays.has(day - 1) }
+  if @days_off.has(weekday) or @holidays.has(day) { return false }
+  match self {
+    :apia => 480 <= minute < 990
+    :auckland => 540 <= minute < 1020
+    :honolulu => 480 <= minute < 1020
+    :riyadh => 480 <= minute < 1080 or minute >= 1140
+  }
+}
+
+fn City.zone_rules(self) -> Zone { tzdata.load(@zone) else panic("that's a zone") }
+
+// Half hours make it likely that a count starts or ends just as an office opens or closes.
+type HalfHours = Int where 1 <= it <= 120
+
+test "a count ends where a slow model's does, and measuring back gives its length" (
+  landmark: Landmark,
+  half_hours: i8,
+  length: HalfHours,
+  is_odd: Bool,
+  is_back: Bool,
+  city: City,
+  other: City,
+) {
+  set_time_limit(120s)
+  (start, count) = (utc(landmark.start) + 30 * Int(half_hours), 30 * length + Int(is_odd))
+  zone = city.zone_rules()
+  var end = start, left = count
+  while left > 0 {
+    if city.is_open_at(zone, if is_back { end - 1 } else { end }) { left -= 1 }
+    end += if is_back { -1 } else { 1 }
+  }
+
+  offices = read_setup(busy_desks).offices
+  typed = "{written(start + 780)} in Apia"
+  way = if is_back { "before" } else { "after" }
+  line = "{count} {city.name} working minutes {way} {typed} to {other.name}"
+  answer = reply_to_all(line, offices, new_year)[0].answer() else panic("it has an answer")
+  expect answer.outcome == :moment(end)
+  expect answer.tallies[0].stretches.sum(span => span.minutes()) == count
+
+  // The answer is typed back in its own words, and then a minute nearer to the start.
+  said_as = "{summary_of(answer.outcome, offices[Int(other)].clock)} in {other.name}"
+  for nearer in 0..=1 {
+    ends = if is_back {
+      "{said_as} + {nearer} minutes and {typed}"
+    } else {
+      "{typed} and {said_as} - {nearer} minutes"
+    }
+
+    measured = reply_to_all("{city.name} working hours between {ends}", offices, new_year)[0]
+    expect measured.answer()?.outcome is some(:length(minutes, _)) and minutes == count - nearer
+  }
+}
+
+test "an office is open or closed for just as long as a slow model says" (
+  landmark: Landmark,
+  half_hours: i8,
+  city: City,
+) {
+  (at, zone) = (utc(landmark.start) + 30 * Int(half_hours), city.zone_rules())
+  is_open = city.is_open_at(zone, at)
+  var until = at
+  while city.is_open_at(zone, until) == is_open { until += 1 }
+  expect outcome_of("Is {city.name} open {written(at + 780)} in Apia?", rules: busy_desks)
+    == :status(is_open, at, until)
 }
