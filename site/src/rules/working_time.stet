@@ -5,8 +5,14 @@ import ./dates { first_day, is_in_range, last_day }
 import ./moments { Instant, Span, local_time, max_offset, minutes_per_day, span_between }
 import ./office { Office }
 
+part working_time_lemmas
+
 // The working time in `from..until`, minute by minute. Only a clock and a calendar have a say.
 pub spec fn worked(clock: WallClock, calendar: Calendar, from: Int, until: Int) -> Int {
+  opaque
+
+  claim result >= 0 and if until <= from { result == 0 }
+
   range_list(from, until)
     .count(minute => Instant.of(minute) is some(t) and calendar.is_open(clock.local(t)))
 }
@@ -15,7 +21,8 @@ pub spec fn worked(clock: WallClock, calendar: Calendar, from: Int, until: Int) 
 // century long, so unlike `shared_spans`, this only looks through the seasons when the clock may
 // change.
 pub fn working_spans(office: Office, window: Span) -> List<Span> {
-  claim total_minutes(result) == worked(office.clock, office.calendar, window.from, window.until)
+  claim result.sum(span => span.until - span.from)
+    == worked(office.clock, office.calendar, window.from, window.until)
   claim every t: Instant {
     (window.has(t) and office.is_open(t)) == (any span in result { span.has(t) })
   }
@@ -23,6 +30,17 @@ pub fn working_spans(office: Office, window: Span) -> List<Span> {
   var spans = List<Span>(), from = window.from
   var offset = office.clock.standard, steady_until = from
   while from < window.until {
+    // The spans so far are exact up to `from`, and the offset holds up to `steady_until`.
+    invariant spans.sum(span => span.until - span.from)
+      == worked(office.clock, office.calendar, window.from, from)
+    invariant every t: Instant {
+      (window.from <= t < from and office.is_open(t)) == (any span in spans { span.has(t) })
+    }
+
+    invariant every span in spans { span.from < span.until <= from }
+    invariant window.from <= from <= steady_until <= max(window.from, window.until)
+    invariant every t in from..steady_until { office.clock.offset_at(t) == offset }
+
     if from == steady_until {
       offset = office.clock.offset_at(from)
       steady_until = office.clock.next_edge(from, window.until)
@@ -30,6 +48,9 @@ pub fn working_spans(office: Office, window: Span) -> List<Span> {
 
     time = local_time(from, offset)
     until = min(steady_until, from + office.calendar.next_edge(time) - time.minute)
+    prove every t in from..until { office.is_open(t) == office.calendar.is_open(time) }
+    proof worked_while_steady(office, from, until)
+    proof worked_adds_up(office, window.from, from, until)
     if office.calendar.is_open(time) {
       is_joined = spans.last()?.until == from
       if is_joined { spans[spans.size - 1].until = until } else { spans.push(Span { from, until }) }
@@ -85,18 +106,47 @@ pub fn count_working_minutes(
         and ends_count(office.clock, office.calendar, start, end, count, direction) {
       result == end
     }
+  } by {
+    if result is some(found) {
+      count_ends_once(office, start, found, end, count, direction)
+    } else {
+      worked_grows(office, start, end, start, all_years.until)
+      worked_grows(office, end, start, all_years.from, start)
+    }
   }
 
   // An office's edges are only found going forward, so this first finds the week of the end.
   var left = count, near = start
   loop {
+    invariant all_years.from <= near <= all_years.until and left > 0
+    invariant if direction == :forward {
+      start <= near and count - left == worked(office.clock, office.calendar, start, near)
+    } else {
+      near <= start and count - left == worked(office.clock, office.calendar, near, start)
+    }
+
     far = (near + direction.sign * 7 * minutes_per_day).clamp(all_years.from, all_years.until)
     if far == near { return none }
     week = span_between(near, far)
     in_week = total_minutes(working_spans(office, week))
+    proof if direction == :forward {
+      worked_adds_up(office, start, near, far)
+    } else {
+      worked_adds_up(office, far, near, start)
+    }
+
+    if left <= in_week and direction == :forward {
+      last = nth_open_minute(office, week, left)
+      proof worked_adds_up(office, start, near, last)
+      proof worked_adds_up(office, start, near, last + 1)
+      return last + 1
+    }
+
     if left <= in_week {
-      if direction == :forward { return nth_open_minute(office, week, left) + 1 }
-      return nth_open_minute(office, week, in_week - left + 1)
+      first = nth_open_minute(office, week, in_week - left + 1)
+      proof worked_adds_up(office, far, first, start)
+      proof worked_adds_up(office, far, first + 1, start)
+      return first
     }
 
     left -= in_week
@@ -106,10 +156,24 @@ pub fn count_working_minutes(
 
 fn nth_open_minute(office: Office, span: Span, count: Int) -> Instant {
   proved require 0 < count <= worked(office.clock, office.calendar, span.from, span.until)
+  claim span.has(result)
+    and worked(office.clock, office.calendar, span.from, result) == count - 1
+    and worked(office.clock, office.calendar, span.from, result + 1) == count
 
   var left = count, from = span.from
   loop {
+    invariant span.from <= from <= span.until and left > 0
+    invariant count - left == worked(office.clock, office.calendar, span.from, from)
+
     until = office.next_edge(from, span.until)
+    prove every t in from..=until {
+      worked(office.clock, office.calendar, span.from, t)
+        == count - left + if office.is_open(from) { t - from } else { 0 }
+    } by {
+      worked_while_steady(office, from, t)
+      worked_adds_up(office, span.from, from, t)
+    }
+
     if office.is_open(from) {
       if left <= until - from { return from + left - 1 }
       left -= until - from
