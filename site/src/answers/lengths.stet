@@ -1,18 +1,22 @@
 // Answers a question about how much working time lies between two ends.
 import ../reading/choices { Choice }
 import ../reading/measuring { Measuring }
-import ../reading/phrases { DayWords, Phrase }
+import ../reading/phrases { Phrase }
 import ../reading/places { Place, home }
 import ../rules/moments { Day, Span, minute_at }
 import ../rules/working_time { total_minutes }
-import ./answer { Answer, Reason, Unanswerable, unanswerable }
-import ./positions { check_has_hours, check_within_years, out_of_range }
+import ./answer { Answer, Reason, unanswerable }
+import ./meaning { said }
+import ./positions { check_has_hours, check_range, check_within_years, out_of_range }
 import ./summary { summary_of }
 import ./tallies { tally_of, tally_reasons }
 import ./walk { Context, answer_part, day_meant }
 import ./wording { day_text, year_at }
+import ./working_meaning { choices_needed, end_meant, is_length_of, part_meant, start_meant }
 
 pub fn answer_measuring(measuring: Measuring, choices: [Choice], context: Context) -> Answer {
+  claim is_length_of(measuring, choices, context, if succeeds { some(result) } else { none })
+
   place = measured_place(measuring, context)
   (start, choices_used) =
     answer_start(start_phrase(measuring, context, place), choices, context, place)
@@ -60,8 +64,16 @@ fn answer_start(
   context: Context,
   place: Place,
 ) -> (Answer, Size) {
+  spec needed = choices_needed(phrase, choices, context, place, 0)
+  claim part_meant(phrase, choices[..needed], context, place)
+    == if succeeds { said(result.0) } else { :refused }
+  claim if succeeds { result.1 == needed and said(result.0) != :refused }
+
   var used: Size = 0
   loop {
+    invariant used <= choices.size
+      and choices_needed(phrase, choices, context, place, used) == needed
+
     answer = answer_part(phrase, choices[..used], context, place)
     if answer.outcome is not :repeated(_, _, _, _) or used == choices.size { return (answer, used) }
     used += 1
@@ -70,6 +82,9 @@ fn answer_start(
 
 // After "since", a weekday or a date with no year is the latest one up to today.
 fn start_phrase(measuring: Measuring, context: Context, place: Place) -> Phrase {
+  spec meant = start_meant(measuring, context, place)
+  claim if succeeds { meant == result } else { meant fails :refused }
+
   phrase = measuring.start
   if measuring.dating != :start_looks_back { return phrase }
   today = context.offices[phrase.first_place() else place].clock.local(context.now).day
@@ -91,6 +106,10 @@ fn end_phrase(
   context: Context,
   place: Place,
 ) -> (Phrase, List<Reason>) {
+  proved require start.outcome is :moment(_) | :whole_day(_) | :stretch(_)
+  spec meant = end_meant(measuring, said(start), context, place)
+  claim if succeeds { meant == result.0 } else { meant fails :refused }
+
   phrase = measuring.end
   if measuring.dating != :end_follows_start or not leaves_its_day_open(phrase) {
     return (phrase, [])
@@ -123,7 +142,8 @@ fn leaves_its_day_open(phrase: Phrase) -> Bool {
 // The phrase, with its day looked for from `first` on.
 fn dated_from(phrase: Phrase, first: Day, today: Day) -> Phrase {
   day = if phrase.day is some(words) { day_meant(words, first) } else { first }
-  Phrase { ..phrase, day: DayWords.from_today(day - today) }
+  check_range(day)
+  Phrase { ..phrase, day: :from_today(day - today) }
 }
 
 // "Monday 11 Jan, 15:00 in Apia"

@@ -8,11 +8,14 @@ import ./positions { check_has_hours, check_within_years, needs_a_time }
 import ./tallies { holidays_during, hours_lines_during }
 import ./walk { Context, answer_part }
 import ./wording { long_moment_text }
+import ./working_meaning { is_status_of }
 
 // An office that doesn't open or close for this long is just open or closed.
 const days_watched = 366
 
 pub fn answer_opening(opening: Opening, choices: [Choice], context: Context) -> Answer {
+  claim is_status_of(opening, choices, context, if succeeds { some(result) } else { none })
+
   place = opening.place
   asked = answer_part(opening.moment, choices, context, place)
   if asked.is_flagged() { return asked }

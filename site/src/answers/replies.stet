@@ -16,6 +16,7 @@ import ./meeting_meaning { is_answer_to }
 import ./meetings { answer_sharing }
 import ./openings { answer_opening }
 import ./walk { Context, answer_phrase }
+import ./working_meaning { is_length_of, is_status_of }
 
 pub type Reply = blank | refused(Text) | answered(Answer)
 
@@ -71,7 +72,10 @@ spec fn Reply.fits(self, line: Str, context: Context) -> Bool {
         == if self is :answered(answer) { said(answer) } else { :refused }
     some(:sharing(sharing, choices)) =>
       self is not :blank and is_answer_to(sharing, choices, context, @answer())
-    some(:measuring(_, _)) | some(:opening(_, _)) => self is not :blank
+    some(:measuring(measuring, choices)) =>
+      self is not :blank and is_length_of(measuring, choices, context, @answer())
+    some(:opening(opening, choices)) =>
+      self is not :blank and is_status_of(opening, choices, context, @answer())
   }
 }
 

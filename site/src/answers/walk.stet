@@ -11,6 +11,7 @@ import ./meaning { day_named, meaning_of, said, starting_spot, told }
 import ./positions { Flagged, Position, check_range, check_within_years, out_of_range }
 import ./tallies { tally_of, tally_reasons }
 import ./wording { day_text, duration_text, list_text, local_text, long_day_text }
+import ./working_meaning { part_meant }
 
 // `above` is the answer that "that" refers to.
 pub data Context { offices: [Office], now: Instant, above: Answer? = none }
@@ -41,6 +42,10 @@ pub fn answer_phrase(
 // Answers a phrase that's part of a question about working time. There, "that" after a slot or a
 // morning is its start, even by itself.
 pub fn answer_part(phrase: Phrase, choices: [Choice], context: Context, place: Place) -> Answer {
+  claim part_meant(phrase, choices, context, place)
+    == if succeeds { said(result) } else { :refused }
+  claim if succeeds { said(result) != :refused }
+
   answer = answer_phrase(phrase, choices, context, usual_place: place)
   if phrase == Phrase { origin: :that } and answer.outcome is :stretch(span) {
     return Answer { ..answer, outcome: :moment(span.from) }
