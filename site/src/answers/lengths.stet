@@ -23,7 +23,10 @@ pub fn answer_measuring(measuring: Measuring, choices: [Choice], context: Contex
   if start.is_flagged() { return start }
 
   (phrase, dating_reasons) = end_phrase(measuring, start, context, place)
-  end = answer_part(phrase, choices[choices_used..], context, place)
+
+  // A choice that's written beside the start never settles the end, even if the start needs none.
+  end_choices = choices[min(max(choices_used, measuring.start_choices), choices.size)..]
+  end = answer_part(phrase, end_choices, context, place)
   if end.is_flagged() { return end }
 
   // A day that ends just as the measure starts is still wholly before it.

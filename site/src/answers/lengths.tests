@@ -155,3 +155,9 @@ test "the working gives both ends of a measure, its stretches and the holidays i
   ]
   expect sample_answer(line).lines_used() == [8, 9, 10]
 }
+
+test "a choice beside the start never settles the end" {
+  line = "working hours in Auckland between 4 Apr 1:30 (earlier) and 2:30"
+  expect ask_with(night_desk, line) == "Auckland: 02:30 happens twice"
+  expect ask_with(night_desk, "{line} (later)") == "Auckland: 2 hours"
+}

@@ -134,7 +134,9 @@ spec fn span_measured(measuring: Measuring, choices: [Choice], context: Context)
   used = choices_needed(start_phrase, choices, context, place, 0)
   start = part_meant(start_phrase, choices[..used], context, place)
   from = bounds_of(start).1.from
-  end = part_meant(end_meant(measuring, start, context, place), choices[used..], context, place)
+  spent = max(used, measuring.start_choices)
+  left = if spent < choices.size { choices[spent..] } else { [] }
+  end = part_meant(end_meant(measuring, start, context, place), left, context, place)
   until = bounds_of(end).1.until
   last_minute = if end is :moment(_, _) { until } else { until - 1 }
   if last_minute < from { fail :refused }

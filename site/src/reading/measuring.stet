@@ -1,4 +1,5 @@
 // Reads a question about a length of working time, such as "working hours since Monday 9am".
+import ./choices { choice_in }
 import ./phrases { Phrase, only_counts_convert, read_phrase, unknown_place }
 import ./places { Place, Places }
 import ./reader { Reader, unreadable }
@@ -11,6 +12,7 @@ pub data Measuring {
   start: Phrase,
   end: Phrase,
   dating: Dating,
+  start_choices: Size = 0,  // How many times "(earlier)" or "(later)" stands before "and" or "to".
 }
 
 // This is none if the line asks something else.
@@ -59,11 +61,12 @@ fn read_ends(edit reader: Reader, places: Places) -> Measuring {
   }
 
   start = read_end(edit reader, places, up_to: link)
+  start_choices = reader.notes_passed().count(note => choice_in(note) is not none)
   if not reader.eat([link]) { fail reader.expected("“{link}” and an end") }
 
   // "This afternoon" is today's, whichever day the measure starts on.
   dating: Dating = if reader.has_ahead(["this"]) { :as_usual } else { :end_follows_start }
-  Measuring { place: none, start, end: read_end(edit reader, places), dating }
+  Measuring { place: none, start, end: read_end(edit reader, places), dating, start_choices }
 }
 
 fn read_end(edit reader: Reader, places: Places, up_to: Str? = none) -> Phrase {

@@ -129,6 +129,12 @@ pub fn Reader.typed_since(self, start: Size) -> Text {
   @line[@tokens[start].start..@tokens[@position - 1].end]
 }
 
+// The notes that were typed before the next token, even if they've been taken out.
+pub fn Reader.notes_passed(self) -> List<Text> {
+  passed = @line[..@tokens.get(@position)?.start else @line.size]
+  tokens_of(passed).filter(token => token.kind == :note).map(token => token.key)
+}
+
 pub fn Reader.next_as_typed(self) -> Text {
   token = @tokens.get(@position) else return ""
   @line[token.start..token.end]

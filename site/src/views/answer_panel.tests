@@ -147,3 +147,13 @@ test "a length, or a plain “Open”, has its office but no year" {
     == ["From Saturday 1 January 2028, 00:00 to Wednesday 5 January 2028, 00:00."]
   expect tab.texts(css(".line-number.used")) == ["1", "2"]
 }
+
+test "the buttons settle a measure's two repeated ends, one after the other" {
+  tab = open_tab("/")
+  tab.paste("Office lines", "\nAuckland works Sun 0:00-6:00")
+  tab.type("Question lines", "working hours in Auckland between 4 Apr 2:15 and 2:45")
+  tab.click("The earlier, at UTC+13")
+  expect tab.texts(css(".panel h2")) == ["02:45 happens twice in Auckland, 2027"]
+  tab.click("The later, at UTC+12")
+  expect tab.texts(css(".panel h2")) == ["1 hour 30 minutes in Auckland"]
+}
