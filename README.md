@@ -130,6 +130,28 @@ fails if the place has no hours or the years run out. That day's 24:00, or the e
 shift, is shown under the next day's date. If a phrase names one place, no other office's hours or
 holidays can change its answer, not even those of the place after "to".
 
+**Measuring between a count's start and its answer gives exactly the length counted, and no nearer
+answer would.** It's proved that a count of working time ends at the nearest moment with that many
+open minutes between it and the start, on any clock, and that a measure gives the open minutes
+between its two ends. Once its start is settled, a count is only refused if the office has no hours
+or the years run out. Typing the answer's own words back in as an end is only tested, against a slow
+model that goes minute by minute. So is telling whether an end is within the notepad's years.
+
+**Only an office's own clock, hours and holidays decide its working time.** That's proved for a
+count, for a measure and for "Is it open?". It's also proved that a count is made in the office that
+working days would be, and that a measure is made in the office that its line is read as naming, or
+else at home or where "that" is. Finding the first office that a line names is only tested.
+
+**A skipped or repeated time is flagged at either end of a measure, and in "Is it open?".** It's
+proved that each of these phrases is answered as it would be on a line of its own, once its day is
+found, and that its flag becomes the line's reply. The start goes first, so if that's refused or
+flagged, the end isn't looked at. Finding an end's day after "since", "and" or "to" is proved too,
+apart from turning a date into a day.
+
+**"Open until" and "Closed until" give the very next change.** It's proved that the office is open
+or closed as the answer says, for every minute up to that time and not at it, or for all of 366 days
+if there's no "until". Telling a moment from a day with no time is only tested.
+
 **Shared hours are real.** It's proved that a list of shared hours holds exactly those minutes of
 its period when all the offices in the question are open.
 
@@ -161,10 +183,11 @@ messages are only tested.
 which is left out changes nothing, and that no clock has two seasons at once. Which other lines are
 left out is only tested.
 
-`site/src/answers/meaning.stet` and `meeting_meaning.stet` say what a question means, and the code
-is proved to match them. `promises.stet`, beside them, proves the brief's three rules from that. The
-claims cover calls that return. An index or a sum that isn't proved safe is checked as the page
-runs. These are only tested:
+`site/src/answers/meaning.stet`, `meeting_meaning.stet` and `working_meaning.stet` say what a
+question means, and the code is proved to match them. Beside them, `promises.stet` proves the
+brief's three rules from that, and `working_promises.stet` those of working time. The claims cover
+calls that return. An index or a sum that isn't proved safe is checked as the page runs. These are
+only tested:
 
 - Reading the lines, which includes the hours of "morning" and the other parts of a day.
 - Which weekday a day is, and turning yearly rules into days, seasons and holidays. The clocks of
@@ -192,7 +215,21 @@ runs. These are only tested:
 - A day with no time is the whole day. Morning, afternoon and evening start at 6:00, 12:00 and
   18:00. Such a stretch grows or shrinks with a clock change, and is flagged only if it vanishes.
 - "That" after a slot or a morning is its start, so "30 minutes after that" falls inside an hour's
-  slot. Only a search that says just "on that" or "after that" takes the whole of it.
+  slot. Only a search that says just "on that" or "after that" takes the whole of it. In a measure
+  or "Is it open?", "that" stays in the place of the line above unless its phrase names another.
+- If a measure's ends are in two places, X's day is the one that Y's clock shows as X begins. So
+  from Monday 9am in Apia, "5pm in Honolulu" is Sunday's. A whole day keeps its own date.
+- A time is still alone if it's only moved by hours or minutes, as in "and 1 hour before closing".
+  "This afternoon" and "this Friday" after "and" or "to" are counted from today.
+- A day that ends just as a measure starts is before it, so "from tomorrow to today" is refused.
+- "(earlier)" and "(later)" settle a measure's ends in order, the start first, wherever they stand.
+  But one that's written before "and" or "to" never settles the end.
+- "Is Seattle open next working day?" and "in 2 days" ask about a day with no time. "In 2 hours" and
+  "2 days from now" are moments, and a part of a day is refused. A closing at 24:00 is shown under
+  the next day's date. If the years run out before the office opens or closes, and before 366 days
+  are up, the line is refused.
+- If a count's ends don't both fit on the strips, they show its answer. For a measure, they show the
+  start. Up to five stretches are listed in the working. With more, it's the first and the last.
 - "What time is it in Honolulu tomorrow?" asks for a time of day, since a whole day can't be
   converted.
 - "Midnight", "3/4", a bare "9" and a weekday that doesn't match its date are refused.
@@ -215,6 +252,7 @@ runs. These are only tested:
 - A holiday on a weekend isn't moved, so add the day that's observed. Easter is the Western one.
 - A season counts as used if it's in force at a time that the working looks at, which includes now.
   A holiday counts if it was in the way. Each strip has the numbers of the lines that set its clock.
+  A question about working time uses the lines whose hours fall within it, or all of them if none do.
 - A line at the top that can't be read, or that contradicts another, is left out. The page says
   why, and warns of it above the strips.
 - `#` starts a comment. In a question, "(Honolulu)" and "(Honolulu time)" read as "in Honolulu",
@@ -225,7 +263,7 @@ runs. These are only tested:
 
 | In `site/src` | What it does |
 |-|-|
-| `rules/` | Clocks, calendars and overlaps, with their claims |
+| `rules/` | Clocks, calendars, overlaps and working time, with their claims |
 | `reading/` | Turns lines into offices and phrases |
 | `answers/` | Works out each answer and its reasons, and says for the proofs what it should be |
 | `drawing/` | Works out what goes where on the strips |
