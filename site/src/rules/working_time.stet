@@ -162,6 +162,7 @@ fn nth_open_minute(office: Office, span: Span, count: Int) -> Instant {
 
   var left = count, from = span.from
   loop {
+    // What's left is the count, less the working time so far.
     invariant span.from <= from <= span.until and left > 0
     invariant count - left == worked(office.clock, office.calendar, span.from, from)
 

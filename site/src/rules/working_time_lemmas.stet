@@ -6,8 +6,6 @@ pub proof fn worked_adds_up(office: Office, from: Int, middle: Int, until: Int) 
   claim worked(office.clock, office.calendar, from, until)
     == worked(office.clock, office.calendar, from, middle)
       + worked(office.clock, office.calendar, middle, until)
-
-  range_list_join(from, middle, until)
 }
 
 // While nothing changes, either every minute counts or none does.
@@ -31,14 +29,9 @@ pub proof fn worked_grows(
   require wider_from <= from and until <= wider_until
   claim worked(office.clock, office.calendar, from, until)
     <= worked(office.clock, office.calendar, wider_from, wider_until)
-
-  if from <= until {
-    worked_adds_up(office, wider_from, from, wider_until)
-    worked_adds_up(office, from, until, wider_until)
-  }
 }
 
-// A count has only one end, and so none that's further off can be it.
+// A count has only one end.
 proof fn count_ends_once(
   office: Office,
   start: Instant,
@@ -54,6 +47,7 @@ proof fn count_ends_once(
 
   (low, high) = (min(one, other), max(one, other))
   if low < high {
+    // The nearer end would already have had the whole count, going forward or going back.
     worked_grows(office, start, low, start, high - 1)
     worked_grows(office, high, start, low + 1, start)
   }
