@@ -143,10 +143,10 @@ working days would be, and that a measure is made in the office that its line is
 else at home or where "that" is. Finding the first office that a line names is only tested.
 
 **A skipped or repeated time is flagged at either end of a measure, and in "Is it open?".** It's
-proved that each of these phrases is answered as it would be on a line of its own, once its day is
-found, and that its flag becomes the line's reply. The start goes first, so if that's refused or
-flagged, the end isn't looked at. Finding an end's day after "since", "and" or "to" is proved too,
-apart from turning a date into a day.
+proved that each of these phrases is flagged just as any other is, once its place and day are found,
+and that its flag becomes the line's reply. The start goes first, so if that's refused or flagged,
+the end isn't looked at. Finding an end's day after "since", "and" or "to" is proved too, apart from
+turning a date into a day.
 
 **"Open until" and "Closed until" give the very next change.** It's proved that the office is open
 or closed as the answer says, for every minute up to that time and not at it, or for all of 366 days
@@ -252,7 +252,7 @@ only tested:
 - A holiday on a weekend isn't moved, so add the day that's observed. Easter is the Western one.
 - A season counts as used if it's in force at a time that the working looks at, which includes now.
   A holiday counts if it was in the way. Each strip has the numbers of the lines that set its clock.
-  A question about working time uses the lines whose hours fall within it, or all of them if none do.
+  A question about working time uses the lines whose hours fall within it, or else all of them.
 - A line at the top that can't be read, or that contradicts another, is left out. The page says
   why, and warns of it above the strips.
 - `#` starts a comment. In a question, "(Honolulu)" and "(Honolulu time)" read as "in Honolulu",
