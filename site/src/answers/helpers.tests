@@ -4,7 +4,7 @@ import ../rules/moments { Instant }
 import ../sample { sample_rules }
 import ./answer { Answer }
 import ./replies { Reply, reply_to_all }
-import ./summary { summary_of }
+import ./summary { summary_of, year_of }
 
 pub const pacific = """
   Apia is UTC+13
@@ -56,6 +56,12 @@ pub fn ask_sample(lines: Str) -> Text { ask(lines, rules: sample_rules, now: fri
 pub fn sample_answer(lines: Str) -> Answer {
   last_reply(lines, rules: sample_rules, now: friday_afternoon).answer()
     else panic("it has an answer")
+}
+
+// What the sample says, and the year that its answer starts in.
+pub fn ask_with_year(lines: Str) -> (Text, Int) {
+  answer = sample_answer(lines)
+  (ask_sample(lines), year_of(answer.outcome, read_setup(sample_rules).offices[answer.place].clock))
 }
 
 // The sample with one more office, which has a lunch break.

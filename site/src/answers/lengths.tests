@@ -1,4 +1,6 @@
-import ./helpers { ask, ask_sample, ask_with, night_desk, out_of_years, sample_answer, working_of }
+import ./helpers {
+  ask, ask_sample, ask_with, ask_with_year, night_desk, out_of_years, sample_answer, working_of,
+}
 
 test ask_sample {
   "working hours between Friday 3pm and Tuesday 10am in Honolulu"          => "Honolulu: 13 hours"
@@ -10,6 +12,35 @@ test ask_sample {
   "working hours from Saturday to Sunday"                                  => "Apia: 0 minutes"
   "4 working hours after Friday 3pm in Honolulu\nworking hours until that" => "Honolulu: 12 hours"
   "business hours (Seattle) from Monday morning to afternoon"              => "Seattle: 8 hours"
+}
+
+test "a measure starts on a date that has just passed, and not on next year's" {
+  (ends, length, year) = each(
+    ("between 7 Jan 3pm and 8 Jan 10am", "3 hours 30 minutes", 2027),
+    ("between Thursday 7 Jan 3pm and Friday 8 Jan 10am", "3 hours 30 minutes", 2027),
+    ("between 4 Jan 9am and now", "40 hours", 2027),
+    ("from 1 Jan to 31 Jan", "170 hours", 2027),
+    ("between 24 Dec and 5 Jan", "68 hours", 2026),
+    ("since 1 Sep", "789 hours", 2026),
+    ("from 3 Jan 2028 to 7 Jan", "42 hours 30 minutes", 2028),
+    ("from 1 Sep to 30 Sep", "187 hours", 2027),
+  )
+  expect ask_with_year("working hours {ends}") == ("Apia: {length}", year)
+  expect sample_answer("working hours from 1 Jan to 31 Jan").lines_used() == [1, 2, 3]
+}
+
+test "“until” a date that has just passed ends before it starts" {
+  expect ask_sample("working hours until 7 Jan")
+    == "The end, Thursday 7 Jan in Apia, is before the start, Friday 8 Jan, 15:00 in Apia."
+}
+
+test "a weekday doesn't move a date after “since”, “and” or “to” into another year" {
+  expect ask_sample("working hours since Friday 24 Dec")
+    == "In 2026 that date is a Thursday, not a Friday."
+  expect ask_sample("working hours from 4 Jan to Thursday 24 Dec")
+    == "In 2027 that date is a Friday, not a Thursday."
+  expect ask_sample("working hours from 4 Jan to Friday 7 Jan")
+    == "In 2027 that date is a Thursday, not a Friday."
 }
 
 // Both ends of the measure, on its office's clock.

@@ -1,7 +1,7 @@
 import ../reading/setup { read_setup }
 import ../sample { sample_rules }
 import ./helpers {
-  ask, ask_sample, friday_afternoon, last_reply, lines_used, pacific, sample_answer,
+  ask, ask_sample, ask_with_year, friday_afternoon, last_reply, lines_used, pacific, sample_answer,
 }
 
 test "Monday morning in Apia is Sunday in Honolulu" {
@@ -24,7 +24,39 @@ test "a day is counted from today in the place that's named" {
   expect ask("last Friday") == "Apia: Friday 1 Jan"
   expect ask("Sunday next week") == "Apia: Sunday 17 Jan"
   expect ask("7 Jan in Honolulu") == "Honolulu: Thursday 7 Jan"
-  expect ask("Thursday 7 Jan") == "In 2028 that date is a Friday, not a Thursday."
+  expect ask("Thursday 7 Jan") == "Apia: Thursday 7 Jan"
+}
+
+test "a date with no year is its first from 60 days before today, where it's read" {
+  (line, reply, year) = each(
+    ("24 Dec", "Apia: Thursday 24 Dec", 2026),
+    ("9 Nov", "Apia: Monday 9 Nov", 2026),
+    ("8 Nov", "Apia: Monday 8 Nov", 2027),
+    ("8 Nov in Honolulu", "Honolulu: Sunday 8 Nov", 2026),
+    ("7 Nov in Honolulu", "Honolulu: Sunday 7 Nov", 2027),
+    ("8 Nov noon to Honolulu", "Honolulu: Sunday 7 Nov, 13:00", 2027),
+    ("first Mon of Jan", "Apia: Monday 4 Jan", 2027),
+    ("29 Feb", "Apia: Tuesday 29 Feb", 2028),
+    ("4 working hours after 7 Jan 3pm", "Apia: Friday 8 Jan, 10:30", 2027),
+    ("2 working days after 7 Jan", "Apia: Monday 11 Jan", 2027),
+    ("next shared hour with Auckland on 7 Jan", "Apia: No shared time", 2027),
+    ("Is Seattle open 6 Jan noon?", "Seattle: Open until Wednesday 6 Jan, 17:00", 2027),
+  )
+  expect ask_with_year(line) == (reply, year)
+}
+
+test "Easter is the one that has just passed, for 60 days" {
+  expect ask("Easter", now: "2027-05-27T00:00") == "Apia: Sunday 28 Mar"
+  expect ask("Easter", now: "2027-05-28T00:00") == "Apia: Sunday 16 Apr"
+}
+
+test "a weekday has to match a date that has just passed, or else its next occurrence" {
+  expect ask_with_year("Thursday 24 Dec") == ("Apia: Thursday 24 Dec", 2026)
+  expect ask_with_year("Friday 24 Dec") == ("Apia: Friday 24 Dec", 2027)
+  expect ask_sample("Monday 24 Dec")
+    == "That date is a Thursday in 2026 and a Friday in 2027, not a Monday."
+  expect ask_sample("Friday 24 Dec 2026") == "In 2026 that date is a Thursday, not a Friday."
+  expect ask_sample("Sunday 8 Nov") == "In 2027 that date is a Monday, not a Sunday."
 }
 
 test "working days follow the calendar of the place that's named" {
