@@ -5,7 +5,7 @@ import ../reading/phrases { DayWords, Move, Phrase, TimeWords }
 import ../reading/places { Place }
 import ../rules/calendar { Calendar }
 import ../rules/clock { WallClock }
-import ../rules/dates { first_day, last_day, weekday_of }
+import ../rules/dates { DateRule, Weekday, first_day, last_day, weekday_of }
 import ../rules/moments { Day, Instant, Span, max_offset, minutes_per_day, span_between }
 import ../rules/office { Office }
 import ../rules/working_time { all_years, ends_count, is_within_years }
@@ -255,6 +255,13 @@ pub spec fn Spot.carried_on(self, offices: [Office], phrase: Phrase, done: Size)
   next.carried_on(offices, phrase, done + 1)
 }
 
+// A date's first occurrence from a day on, or its only one. A weekday beside it has to match.
+pub spec fn date_from(date: DateRule, weekday: Weekday?, first: Int) -> Int? {
+  days = date.days()
+  day = try if date.year is none { days.first_where(it => it >= first) } else { days.first() }
+  if weekday is none or weekday == weekday_of(day) { day } else { none }
+}
+
 pub spec fn day_named(words: DayWords, today: Day) -> Int? {
   opaque
   monday = today - Int(weekday_of(today))
@@ -264,10 +271,8 @@ pub spec fn day_named(words: DayWords, today: Day) -> Int? {
     :next(weekday) => monday + Int(weekday) + if monday + Int(weekday) <= today { 7 } else { 0 }
     :last(weekday) => monday + Int(weekday) - if monday + Int(weekday) >= today { 7 } else { 0 }
     :in_week(weekday, weeks) => monday + 7 * weeks + Int(weekday)
-    :date(date, weekday) => {
-      day = try if date.year is none { date.first_from(today) } else { date.days().first() }
-      if weekday is none or weekday == weekday_of(day) { day } else { none }
-    }
+    :date(date, weekday) =>
+      date_from(date, weekday, today - 60) else date_from(date, weekday, today)
   }
 }
 

@@ -19,6 +19,48 @@ proof fn converts_from(spot: Spot, offices: [Office], phrase: Phrase, done: Size
   }
 }
 
+// Other words for the same day give a phrase the same meaning.
+pub proof fn only_the_day_matters(
+  phrase: Phrase,
+  words: DayWords,
+  choices: [Choice],
+  context: Context,
+  usual_place: Place,
+) {
+  spec place = starting_place(phrase) else usual_place
+
+  require phrase.origin is none and place < context.offices.size
+
+  spec today = context.offices[place].clock.local(context.now).day
+
+  require phrase.day is some(own) and day_named(own, today) == day_named(words, today)
+
+  claim meaning_of(phrase, choices, context, usual_place)
+    == meaning_of(Phrase { ..phrase, day: words }, choices, context, usual_place)
+
+  if starting_spot(phrase, choices, context, usual_place) returns start
+      and start.as_written(context.offices, phrase) returns spot {
+    day_is_done_with(spot, context.offices, phrase, 0, words)
+  }
+}
+
+// Once the moves have begun, the words for the day play no part.
+proof fn day_is_done_with(
+  spot: Spot,
+  offices: [Office],
+  phrase: Phrase,
+  done: Size,
+  day: DayWords,
+) {
+  decreases phrase.moves.size - done
+  claim spot.carried_on(offices, phrase, done)
+    == spot.carried_on(offices, Phrase { ..phrase, day }, done)
+
+  if done < phrase.moves.size and spot.after(offices, phrase.moves[done], phrase) returns next {
+    day_is_done_with(next, offices, phrase, done + 1, day)
+  }
+}
+
 proof fn lands_from(spot: Spot, offices: [Office], phrase: Phrase, done: Size) {
   require ends_by_moving_days(phrase) and spot.choices.is_empty() and done < phrase.moves.size
   decreases phrase.moves.size - done

@@ -5,7 +5,7 @@ part of meaning
 
 import ../reading/places { home }
 import ../reading/times { ClockTime }
-import ../rules/dates { DateRule, date_of, is_in_range }
+import ../rules/dates { YearlyDay, date_of, first_year, is_in_range, last_year }
 import ../rules/moments { LocalTime }
 
 // Converting the line above never changes its minute, and never flags it, even in a repeated hour.
@@ -68,6 +68,32 @@ spec fn date_words(day: Day) -> DayWords {
 
   date = date_of(day)
   :date(DateRule { yearly: :fixed(date.month, date.day), year: date.year }, none)
+}
+
+// A date from today or the last 60 days, with no weekday, means the same with or without its year,
+// whatever else is in its phrase. So it's never taken for next year's.
+pub proof fn recent_date_needs_no_year(
+  phrase: Phrase,
+  choices: [Choice],
+  context: Context,
+  usual_place: Place,
+  yearly: YearlyDay,
+  year: Int,
+) {
+  spec place = starting_place(phrase) else usual_place
+
+  require phrase.origin is none and place < context.offices.size
+
+  spec today = context.offices[place].clock.local(context.now).day
+
+  require phrase.day == :date(DateRule { yearly }, none) and first_year <= year <= last_year
+  require yearly.in_year(year) is some(day) and today - 60 <= day <= today
+
+  spec with_year = Phrase { ..phrase, day: :date(DateRule { yearly, year }, none) }
+  claim meaning_of(phrase, choices, context, usual_place)
+    == meaning_of(with_year, choices, context, usual_place)
+
+  only_the_day_matters(phrase, with_year.day else never, choices, context, usual_place)
 }
 
 // A day and time that were typed are flagged, whatever moves and conversions follow them.

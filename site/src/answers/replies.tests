@@ -7,7 +7,7 @@ import ../rules/moments { Span }
 import ./answer { Outcome }
 import ./helpers { last_reply, pacific, usual_now, utc }
 import ./summary { summary_of }
-import ./wording { local_text, time_text }
+import ./wording { date_text, local_text, time_text }
 
 // The columns are for a slow model of the offices in `pacific`. Its days count from 1 January 2027,
 // which is a Friday, and only go as far as November.
@@ -695,4 +695,74 @@ test "an office is open or closed for just as long as a slow model says" (
   while city.is_open_at(zone, until) == is_open { until += 1 }
   expect outcome_of("Is {city.name} open {written(at + 780)} in Apia?", rules: busy_desks)
     == :status(is_open, at, until)
+}
+
+// Each question that a date can stand in, with "_" for the date and "@" for its place.
+const dated_lines: [Str] = [
+  "_ in @",
+  "_ 2:30 in @ to Niue",
+  "closing _ in @",
+  "2 working days after _ in @",
+  "4 @ working hours after _ 3pm",
+  "@ working hours between _ 3pm and now",
+  "working hours from _ in @ to Friday",
+  "Apia working hours since _ noon in @",
+  "working hours until _ 24:00 in @",
+  "Is @ open _ noon?",
+  "Is @ open _?",
+  "first shared hour between @ and Auckland on _",
+  "shared hours with Auckland from _ in @",
+]
+
+type DaysAgo = Int where 0 <= it <= 60
+
+// Any hour in five years, which take in a leap day.
+type HourFrom2027 = Int where 0 <= it < 5 * 366 * 24
+
+test "in every question, a date from the last 60 days means the same with or without its year" (
+  hour: HourFrom2027,
+  drawn: DaysAgo,
+  city: City,
+) {
+  set_time_limit(120s)
+  now = new_year + 60 * hour
+  offices = read_setup(pacific).offices
+  for days_ago in [0, drawn, 60] {
+    day = (now + city.offset_at(now)) / 1440 - days_ago
+    for line in dated_lines.map(it => it.replace("@", city.name)) {
+      bare = reply_to_all(line.replace("_", date_text(day)), offices, now)[0].answer()
+      full = reply_to_all(line.replace("_", "{date_of(day)}"), offices, now)[0].answer()
+      expect (line, bare?.place, bare?.outcome) == (line, full?.place, full?.outcome)
+    }
+  }
+}
+
+// The slow model of a date with no year, which turns the calendar's pages from `start` on.
+fn next_with_date_of(named: Int, start: Int) -> Int {
+  var day = start
+  while (date_of(day).month, date_of(day).day) != (date_of(named).month, date_of(named).day) {
+    day += 1
+  }
+
+  day
+}
+
+test "a date with no year is the day that a slow model finds, with any weekday or none" (
+  hour: HourFrom2027,
+  drawn: i8,
+  city: City,
+) {
+  set_time_limit(120s)
+  now = new_year + 60 * hour
+  today = (now + city.offset_at(now)) / 1440
+  offices = read_setup(pacific).offices
+  for named in [today + drawn, today - 61, today - 60, today - 1, today] {
+    candidates = [today - 60, today].map(start => next_with_date_of(named, start))
+    for number, weekday in ["", "Mon", "Tue", "Wed", "Thu", "Fri", "Sat", "Sun"] {
+      meant = candidates.first_where(day => number == 0 or date_of(day).weekday() == number)
+      line = "{weekday} {date_text(named)} noon in {city.name}"
+      expect (line, reply_to_all(line, offices, now)[0].answer()?.outcome)
+        == (line, meant.map(day => Outcome.moment(city.instant_showing(day * 1440 + 720))))
+    }
+  }
 }

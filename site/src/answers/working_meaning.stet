@@ -10,7 +10,7 @@ import ../rules/moments { Day, Instant, Span, minutes_per_day }
 import ../rules/office { Office }
 import ../rules/working_time { is_within_years, worked }
 import ./answer { Answer }
-import ./meaning { Meaning, day_named, meaning_of, office_at, said }
+import ./meaning { Meaning, date_from, day_named, meaning_of, office_at, said }
 import ./walk { Context }
 
 part working_promises
@@ -92,7 +92,7 @@ pub spec fn start_meant(measuring: Measuring, context: Context, place: Place) ->
     some(:coming(weekday)) => on_day(phrase, day_named(:last(weekday), today + 1), today)
     some(:date(date, weekday)) if date.year is none => {
       latest = date.days().last_where(day => day <= today) else fail :refused
-      on_day(phrase, day_named(:date(date, weekday), latest), today)
+      on_day(phrase, date_from(date, weekday, latest), today)
     }
     else => phrase
   }
@@ -122,7 +122,12 @@ pub spec fn end_meant(
     day_at(phrase, context, place, span.from)
   }
 
-  found = if phrase.day is some(words) { day_named(words, first) } else { some(first) }
+  found = match phrase.day {
+    some(:date(date, weekday)) => date_from(date, weekday, first)
+    some(words) => day_named(words, first)
+    none => some(first)
+  }
+
   on_day(phrase, found, day_at(phrase, context, place, context.now))
 }
 

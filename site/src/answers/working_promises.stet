@@ -2,7 +2,9 @@
 part of working_meaning
 
 import ../reading/phrases { Move }
+import ../rules/dates { DateRule, YearlyDay, first_year, last_year }
 import ../rules/working_time { worked_grows }
+import ./meaning { only_the_day_matters }
 
 // Say that one line gives a moment, and the next counts working time from "that". Then there's
 // exactly that much between the moment and the count's answer, and less up to any nearer one.
@@ -50,6 +52,36 @@ pub proof fn measure_is_the_working_time(
     and answer.outcome is :length(minutes, span)
     and span.from <= span.until
     and minutes == worked_between(context.offices[answer.place], span.from, span.until)
+}
+
+// "Since" has its own way to find a date's year, but for today and the last 60 days it too gives
+// just what typing that year would.
+pub proof fn since_needs_no_year(
+  measuring: Measuring,
+  choices: [Choice],
+  context: Context,
+  place: Place,
+  yearly: YearlyDay,
+  year: Int,
+) {
+  spec phrase = measuring.start
+  spec read_in = phrase.first_place() else place
+
+  require measuring.dating == :start_looks_back
+  require phrase.origin is none and read_in < context.offices.size
+
+  spec today = context.offices[read_in].clock.local(context.now).day
+
+  require phrase.day == :date(DateRule { yearly }, none) and first_year <= year <= last_year
+  require yearly.in_year(year) is some(day) and is_in_range(day) and today - 60 <= day <= today
+
+  spec with_year = Phrase { ..phrase, day: :date(DateRule { yearly, year }, none) }
+  claim start_meant(measuring, context, place) returns start
+    and meaning_of(start, choices, context, place) == meaning_of(with_year, choices, context, place)
+
+  if start_meant(measuring, context, place) returns start {
+    only_the_day_matters(start, with_year.day else never, choices, context, place)
+  }
 }
 
 // If a line makes no choice, neither end of a measure is ever taken for one of two times, or for

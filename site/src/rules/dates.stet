@@ -1,5 +1,5 @@
 // Weekdays, dates, and the rules by which a day comes round each year.
-import time { Date }
+import time { Date, Month }
 import ./moments { Day }
 
 // The notepad answers for these years.
@@ -35,11 +35,13 @@ pub fn date_of(day: Day) -> Date { Date.from_day_number(day) }
 
 pub fn day_of(year: Int, month: Int, day: Int) -> Day? { Date.of(year, month, day)?.day_number() }
 
+type WeekOfMonth = Int where 1 <= it <= 4
+
 pub type YearlyDay =
   | fixed(month: Int, day: Int)
-  | nth(count: Int, weekday: Weekday, month: Int)
-  | last(weekday: Weekday, month: Int)
-  | easter(days_after: Int)
+  | nth(count: WeekOfMonth, weekday: Weekday, month: Month)
+  | last(weekday: Weekday, month: Month)
+  | easter(days_after: i8)
 
 // This is none in a year that has no such day, as for 29 February.
 pub fn YearlyDay.in_year(self, year: Int) -> Day? {
@@ -60,7 +62,8 @@ pub fn YearlyDay.is_in_month_before(self, other: YearlyDay) -> Bool {
 // The first and last months that it can fall in.
 fn YearlyDay.months(self) -> (Int, Int) {
   match self {
-    :fixed(month, _) | :nth(_, _, month) | :last(_, month) => (month, month)
+    :fixed(month, _) => (month, month)
+    :nth(_, _, month) | :last(_, month) => (month, month)
     :easter(_) => (3, 4)
   }
 }
@@ -71,12 +74,54 @@ pub data DateRule { yearly: YearlyDay, year: Int? = none }
 // Every day that the rule gives. That includes a year on each side of the notepad's range, since a
 // season or a holiday can run over New Year.
 pub fn DateRule.days(self) -> List<Day> {
+  claim never panics
+  claim if @year is some(only) { result.first() == @yearly.in_year(only) }
+  claim every year in first_year..=last_year {
+    if @year is none and @yearly.in_year(year) is some(day) { result.has(day) }
+  }
+
+  // They're in order, and a date never comes round twice in 60 days.
+  claim every later in 0..result.size {
+    every earlier in 0..later { result[earlier] + 60 < result[later] }
+  }
+
   var days = List<Day>()
   for year in (@year else first_year - 1)..=(@year else last_year + 1) {
+    invariant every done in first_year..min(year, last_year + 1) {
+      if @year is none and @yearly.in_year(done) is some(day) { days.has(day) }
+    }
+
+    invariant every later in 0..days.size {
+      every earlier in 0..later { days[earlier] + 60 < days[later] }
+    }
+
+    invariant if @year is some(only) {
+      days.first() == if year > only { @yearly.in_year(only) } else { none }
+    }
+
+    invariant every day in days {
+      any done in (@year else first_year - 1)..year { @yearly.in_year(done) == day }
+    }
+
+    prove every done in first_year - 1..year { are_apart(@yearly, done, year) } by {
+      years_are_apart(@yearly, done, year)
+    }
+
     if @yearly.in_year(year) is some(day) { days.push(day) }
   }
 
   days
+}
+
+spec fn are_apart(yearly: YearlyDay, earlier: Int, later: Int) -> Bool {
+  one = yearly.in_year(earlier) else return true
+  other = yearly.in_year(later) else return true
+  one + 60 < other
+}
+
+proof fn years_are_apart(yearly: YearlyDay, earlier: Int, later: Int) {
+  require earlier < later
+  claim are_apart(yearly, earlier, later)
 }
 
 pub fn DateRule.first_from(self, start: Day) -> Day? { @days().first_where(day => day >= start) }
