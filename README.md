@@ -26,6 +26,13 @@ Then type questions below, one to a line. "What can I type?" has more of them.
     shared hours with Seattle next week
     What time is it in Honolulu when it's Monday 9am in Apia?
 
+**A date with no year** is its first occurrence from 60 days before today on, so add the year for
+anything older. Today is that of the place where the date is read. On 8 January 2027, "9 Nov" is in
+2026, and "8 Nov" is in 2027. That goes for "Easter" and "first Sunday of April" too, in every
+question, though a measure has its own rules after "since", "and" and "to". A weekday beside the
+date has to match. If it only matches the next occurrence from today on, that one is meant, and if
+it matches neither, the line is refused.
+
 These all ask for the time in A, and have the same answer as the rest of the line followed by "to
 A". With no other words, it's the time there now.
 
@@ -123,6 +130,12 @@ with no time of day may be refused instead, as may a moment outside the notepad'
 that's just "that to A" is only proved after a single moment. After a slot or a morning it gives the
 start, which is tested.
 
+**A date from today or the last 60 days, typed with no weekday, gives the same answer with or
+without its year, except as the end after "and" or "to".** It's proved that its phrase means the
+same either way, flags included, whatever moves and conversions follow, and after "since" too. The
+working may differ, since only a date with no year needs to know what day it is. Drawn tests compare
+the answers to each kind of question, and hold any date and weekday to a slow model.
+
 **Working days follow the calendar of the place named in the phrase.** It's proved that each count
 is made in the place that's named beside it, or else the one that the phrase starts from. A count of
 n ends on the nth working day there, so never on one of its holidays or weekly days off, and only
@@ -199,8 +212,7 @@ only tested:
 ## Where the brief was silent
 
 - A day is counted from today in the phrase's place, so answers move on with the clock. "Friday" may
-  be today, and "next Friday" is the first one after today. A date with no year is its next
-  occurrence. A week starts on Monday.
+  be today, and "next Friday" is the first one after today. A week starts on Monday.
 - A count of working days leaves out its starting day, and keeps the time on the clock, even outside
   working hours. Each count is made in the place that's next to its "working days", as in "2
   Honolulu working days" or "2 working days in Honolulu". A count with no place beside it is made
@@ -220,7 +232,8 @@ only tested:
 - If a measure's ends are in two places, X's day is the one that Y's clock shows as X begins. So
   from Monday 9am in Apia, "5pm in Honolulu" is Sunday's. A whole day keeps its own date.
 - A time is still alone if it's only moved by hours or minutes, as in "and 1 hour before closing".
-  "This afternoon" and "this Friday" after "and" or "to" are counted from today.
+  "This afternoon" and "this Friday" after "and" or "to" are counted from today, and a date in such
+  an end is found as it is in any other question.
 - A day that ends just as a measure starts is before it, so "from tomorrow to today" is refused.
 - "(earlier)" and "(later)" settle a measure's ends in order, the start first, wherever they stand.
   But one that's written before "and" or "to" never settles the end.

@@ -40,10 +40,11 @@ test "two tabs that edit different texts keep each other's work" {
 
 test "answers follow the clock, and give the year if it isn't this one" {
   tab = open_tab("/")
-  tab.type("Question lines", "now\n\n# Plans\n1 Feb")
+  tab.type("Question lines", "now\n\n# Plans\n1 Feb 2028\n1 Feb\n31 Dec")
   wait(65s)
-  expect tab.texts(css(".reply strong")) == ["Monday 1 Mar, 22:01", "Tuesday 1 Feb"]
-  expect tab.texts(css(".reply small")) == ["Apia", "Apia, 2028"]
+  expect tab.texts(css(".reply strong"))
+    == ["Monday 1 Mar, 22:01", "Tuesday 1 Feb", "Monday 1 Feb", "Thursday 31 Dec"]
+  expect tab.texts(css(".reply small")) == ["Apia", "Apia, 2028", "Apia", "Apia, 2026"]
 }
 
 test "mistakes are explained where they're made" {

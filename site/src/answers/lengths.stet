@@ -10,7 +10,7 @@ import ./meaning { said }
 import ./positions { check_has_hours, check_range, check_within_years, out_of_range }
 import ./summary { summary_of }
 import ./tallies { tally_of, tally_reasons }
-import ./walk { Context, answer_part, day_meant }
+import ./walk { Context, answer_part, date_meant, day_meant }
 import ./wording { day_text, year_at }
 import ./working_meaning { choices_needed, end_meant, is_length_of, part_meant, start_meant }
 
@@ -144,7 +144,12 @@ fn leaves_its_day_open(phrase: Phrase) -> Bool {
 
 // The phrase, with its day looked for from `first` on.
 fn dated_from(phrase: Phrase, first: Day, today: Day) -> Phrase {
-  day = if phrase.day is some(words) { day_meant(words, first) } else { first }
+  day = match phrase.day {
+    some(:date(date, weekday)) => date_meant(date, weekday, first, first)
+    some(words) => day_meant(words, first)
+    none => first
+  }
+
   check_range(day)
   Phrase { ..phrase, day: :from_today(day - today) }
 }

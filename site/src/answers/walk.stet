@@ -2,12 +2,12 @@
 import ../reading/choices { Choice }
 import ../reading/phrases { DayWords, Move, Phrase }
 import ../reading/places { Place, home }
-import ../rules/dates { date_of, monday_of, on_or_after, weekday_of }
+import ../rules/dates { DateRule, Weekday, date_of, monday_of, on_or_after, weekday_of }
 import ../rules/moments { Day, Instant, minute_at, span_between }
 import ../rules/office { Office }
 import ../rules/working_time { all_years, count_working_minutes }
 import ./answer { Answer, Outcome, Unanswerable, holiday_reasons, unanswerable }
-import ./meaning { day_named, meaning_of, said, starting_spot, told }
+import ./meaning { date_from, day_named, meaning_of, said, starting_spot, told }
 import ./positions { Flagged, Position, check_range, check_within_years, out_of_range }
 import ./tallies { tally_of, tally_reasons }
 import ./wording { day_text, duration_text, list_text, local_text, long_day_text }
@@ -145,6 +145,9 @@ fn place_of(move: Move, phrase: Phrase) -> Place? {
   move.place else phrase.first_place()
 }
 
+// A date with no year may have passed this many days ago.
+pub const days_looked_back = 60
+
 pub fn day_meant(words: DayWords, today: Day) -> Day {
   claim day_named(words, today) == if succeeds { some(result) } else { none }
   claim if succeeds {
@@ -156,7 +159,7 @@ pub fn day_meant(words: DayWords, today: Day) -> Day {
       :in_week(weekday, weeks) =>
         result == today - Int(weekday_of(today)) + 7 * weeks + Int(weekday)
       :date(date, weekday) => (weekday is none or weekday == weekday_of(result))
-        and (date.year is not none or result >= today)
+        and (date.year is not none or result >= today - 60)
     }
   }
 
@@ -166,18 +169,36 @@ pub fn day_meant(words: DayWords, today: Day) -> Day {
     :next(weekday) => on_or_after(today + 1, weekday)
     :last(weekday) => on_or_after(today - 7, weekday)
     :in_week(weekday, weeks) => on_or_after(monday_of(today) + 7 * weeks, weekday)
-    :date(date, weekday) => {
-      found = if date.year is none { date.first_from(today) } else { date.days().first() }
-      day = found else fail unanswerable("That date doesn’t come round again.")
-      if weekday is some(written) and written != weekday_of(day) {
-        fail unanswerable(
-          "In {date_of(day).year} that date is a {weekday_of(day).title}, not a {written.title}."
-        )
-      }
-
-      day
-    }
+    :date(date, weekday) => date_meant(date, weekday, today - days_looked_back, today)
   }
+}
+
+// A date with no year is its first from `earliest` on. If the weekday beside it doesn't match that,
+// it's the first from `today` on.
+pub fn date_meant(date: DateRule, weekday: Weekday?, earliest: Day, today: Day) -> Day {
+  require earliest <= today
+  claim (date_from(date, weekday, earliest) else date_from(date, weekday, today))
+    == if succeeds { some(result) } else { none }
+
+  first =
+    occurrence_from(date, earliest) else fail unanswerable("That date doesn’t come round again.")
+  written = weekday else return first
+  if written == weekday_of(first) { return first }
+  coming = occurrence_from(date, today) else first
+  if written == weekday_of(coming) { return coming }
+
+  (year, title) = (date_of(first).year, weekday_of(first).title)
+  if coming == first {
+    fail unanswerable("In {year} that date is a {title}, not a {written.title}.")
+  }
+
+  fail unanswerable(
+    "That date is a {title} in {year} and a {weekday_of(coming).title} in {date_of(coming).year}, not a {written.title}."
+  )
+}
+
+fn occurrence_from(date: DateRule, start: Day) -> Day? {
+  if date.year is none { date.first_from(start) } else { date.days().first() }
 }
 
 fn way_of(move: Move) -> Str {

@@ -86,7 +86,7 @@ test "a period that's over has no next slot, and the working says why" {
 test "a list's only stretch has its own year, and not that of the period's start" {
   tab = open_tab("/")
   tab.paste("Office lines", "\nApia closes 24 Dec to 5 Jan")
-  tab.type("Question lines", "shared hours with Auckland from 31 Dec")
+  tab.type("Question lines", "shared hours with Auckland from 31 Dec 2027")
   expect tab.texts(css(".panel h2")) == ["Thursday 6 Jan, 09:00–16:30 in Apia, 2028"]
   expect tab.texts(css(".reply small")) == ["Apia, 2028"]
 }
@@ -98,9 +98,10 @@ test "around New Year, each kind of answer has the year of the date that it show
   (line, date, year) = each(
     ("1 Jan 2028 9am", "Saturday 1 Jan", 2028),
     ("1 Jan 2028 9am to B", "Friday 31 Dec", 2027),
-    ("31 Dec 24:00", "Saturday 1 Jan", 2028),
-    ("31 Dec", "Friday 31 Dec", 2027),
-    ("31 Dec evening + 1 day", "Saturday 1 Jan", 2028),
+    ("31 Dec 2027 24:00", "Saturday 1 Jan", 2028),
+    ("31 Dec 2027", "Friday 31 Dec", 2027),
+    ("31 Dec", "Thursday 31 Dec", 2026),
+    ("31 Dec 2027 evening + 1 day", "Saturday 1 Jan", 2028),
     ("next shared hour from 28 Dec", "Monday 3 Jan", 2028),
     ("shared hours from 27 Dec", "Monday 27 Dec", 2027),
     ("shared hours from 28 Dec", "Monday 3 Jan", 2028),
@@ -138,7 +139,7 @@ test "a length, or a plain “Open”, has its office but no year" {
   tab.paste("Office lines", "\nSuva is UTC+12\nSuva works daily 0:00-24:00")
   tab.type(
     "Question lines",
-    "Is Seattle open?\nIs Suva open 1 Jan noon?\nworking hours from 1 Jan to 4 Jan",
+    "Is Seattle open?\nIs Suva open 1 Jan 2028 noon?\nworking hours from 1 Jan 2028 to 4 Jan",
   )
   expect tab.texts(css(".reply strong")) == ["Closed until Monday 1 Mar, 09:00", "Open", "17 hours"]
   expect tab.texts(css(".reply small")) == ["Seattle", "Suva", "Apia"]

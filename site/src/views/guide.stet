@@ -1,5 +1,6 @@
 // What can be typed, by example.
 import widgets/dialog
+import ../answers/walk { days_looked_back }
 import ../notepad
 import ./pad { ColoredLine }
 
@@ -20,6 +21,10 @@ fn example_questions(near: Str, far: Str) -> List<Example> {
     Example(
       "15 June noon in {near} + 36 hours",
       "Hours really pass, and days keep the clock time.",
+    ),
+    Example(
+      "7 Jan 3pm in {near}",
+      "A date may be up to {days_looked_back} days ago. Add the year for anything older.",
     ),
     Example("5 working days before 25 Dec in {near}", "Counted on that place’s calendar."),
     Example(

@@ -44,3 +44,11 @@ test "the guide has an example of each question about working time" with test_ta
   tab.click(css(".example .ink", text: example))
   expect tab.texts(css(".panel h2")) == [heading]
 }
+
+test "the guide says how far back a date with no year can be" with test_tabs {
+  tab = open_tab("/")
+  tab.click("What can I type?")
+  expect tab.is_visible("A date may be up to 60 days ago. Add the year for anything older.")
+  tab.click(css(".example .ink", text: "7 Jan 3pm in Auckland"))
+  expect tab.texts(css(".panel h2")) == ["Thursday 7 Jan, 15:00 in Auckland, 2027"]
+}
