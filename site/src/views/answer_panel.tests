@@ -134,7 +134,7 @@ test "a copied date has its year, unless that's the current one" {
     """
 }
 
-test "a length, or a plain “Open”, has its office but no year" {
+test "a length has its office and the year of its start, but a plain “Open” has no year" {
   tab = open_tab("/")
   tab.paste("Office lines", "\nSuva is UTC+12\nSuva works daily 0:00-24:00")
   tab.type(
@@ -142,8 +142,8 @@ test "a length, or a plain “Open”, has its office but no year" {
     "Is Seattle open?\nIs Suva open 1 Jan 2028 noon?\nworking hours from 1 Jan 2028 to 4 Jan",
   )
   expect tab.texts(css(".reply strong")) == ["Closed until Monday 1 Mar, 09:00", "Open", "17 hours"]
-  expect tab.texts(css(".reply small")) == ["Seattle", "Suva", "Apia"]
-  expect tab.texts(css(".panel h2")) == ["17 hours in Apia"]
+  expect tab.texts(css(".reply small")) == ["Seattle", "Suva", "Apia, 2028"]
+  expect tab.texts(css(".panel h2")) == ["17 hours in Apia, 2028"]
   expect tab.texts(css(".verdict"))
     == ["From Saturday 1 January 2028, 00:00 to Wednesday 5 January 2028, 00:00."]
   expect tab.texts(css(".line-number.used")) == ["1", "2"]
