@@ -149,6 +149,28 @@ test "a length has its office and the year of its start, but a plain “Open” 
   expect tab.texts(css(".line-number.used")) == ["1", "2"]
 }
 
+test "a length has a year just if it starts outside this one, on its office's clock" {
+  set_time_limit(120s)
+  tab = open_tab("/")
+  for (ends, beside) in [
+    ("between 7 Jan 3pm and 8 Jan 10am", "Apia"),
+    ("between 31 Dec and 5 Jan", "Apia, 2026"),
+    ("since 1 Sep", "Apia, 2026"),
+    ("since 1 Jan", "Apia"),
+    ("until 5 Jan 2028", "Apia"),
+    ("from 3 Jan 2028 to 7 Jan", "Apia, 2028"),
+    ("from 1 Sep to 30 Sep", "Apia"),
+    ("in Honolulu since 1 Jan 9am in Apia", "Honolulu, 2026"),
+    ("in Apia since 31 Dec 9am in Honolulu", "Apia"),
+    ("in Honolulu from 1 Jan 2028 9am in Apia to 5 Jan", "Honolulu"),
+    ("in Apia from 31 Dec 2027 9am in Honolulu to 5 Jan", "Apia, 2028"),
+  ] {
+    tab.type("Question lines", "working hours {ends}")
+    expect (ends, tab.texts(css(".reply small"))) == (ends, [beside])
+    expect (ends, tab.texts(css(".panel h2 small"))) == (ends, ["in {beside}"])
+  }
+}
+
 test "the buttons settle a measure's two repeated ends, one after the other" {
   tab = open_tab("/")
   tab.paste("Office lines", "\nAuckland works Sun 0:00-6:00")
