@@ -79,7 +79,8 @@ time, or opening time in a count back. In a repeated hour it has the usual note,
 is refused.
 
 **A measure** is "working hours between X and Y", "from X to Y", "until Y" or "since X", and gives a
-length. "Until" starts now, and "since" ends now. "That" is refused after a length.
+length. "Until" starts now, and "since" ends now. "That" is refused after a length. It has the year
+of its start beside it, if that isn't the current year in its office.
 
 - The office is the one beside "working hours", or else the first that the line names. With none,
   it's home, or the place of the line above for "that".

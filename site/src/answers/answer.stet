@@ -26,8 +26,8 @@ pub fn Outcome.extent(self) -> Span {
   }
 }
 
-// A length has no date to go with a year, and nor has a plain "Open" or "Closed".
-pub fn Outcome.has_date(self) -> Bool { self is not :length(_, _) | :status(_, _, none) }
+// A plain "Open" or "Closed" has no date to go with a year.
+pub fn Outcome.has_year(self) -> Bool { self is not :status(_, _, none) }
 
 // What "that" stands for on the next line.
 pub fn Outcome.as_that(self) -> Outcome {

@@ -26,7 +26,8 @@ pub fn summary_of(outcome: Outcome, clock: WallClock, this_year: Int? = none) ->
   }
 }
 
-// The year that goes with that summary. A list's is that of its first stretch.
+// The year that goes with that summary. A list's is that of its first stretch, and a length's that
+// of its start.
 pub fn year_of(outcome: Outcome, clock: WallClock) -> Int {
   day = match outcome {
     :skipped(time, _) => time.day

@@ -89,6 +89,6 @@ view Summary(answer: Answer) {
   </strong>
   <small class="ink-place place-{color_of(answer.place)}">
     {office.name}
-    if year != this_year and answer.outcome.has_date() { ", {year}" }
+    if year != this_year and answer.outcome.has_year() { ", {year}" }
   </small>
 }
