@@ -15,6 +15,66 @@ test ask_sample {
   "Monday 9am\nIs Honolulu open at that time?" => "Honolulu: Closed until Monday 11 Jan, 08:00"
 }
 
+test "“Is it open” asks about the first office that its line names, or else home" {
+  (rest, reply) = each(
+    ("in Seattle", "Seattle: Closed until Friday 8 Jan, 09:00"),
+    ("in Seattle now", "Seattle: Closed until Friday 8 Jan, 09:00"),
+    ("(Seattle)", "Seattle: Closed until Friday 8 Jan, 09:00"),
+    ("at 3pm in Seattle", "Seattle: Open until Thursday 7 Jan, 17:00"),
+    ("at 3pm Seattle time", "Seattle: Open until Thursday 7 Jan, 17:00"),
+    ("in Seattle at 9am Monday in Apia", "Seattle: Closed until Monday 11 Jan, 09:00"),
+    ("in Seattle when it's 9am Monday in Apia", "Seattle: Closed until Monday 11 Jan, 09:00"),
+    ("on Monday in Seattle at 9am Apia time", "Seattle: Closed until Monday 11 Jan, 09:00"),
+    ("in 2 hours in Honolulu", "Honolulu: Closed until Friday 8 Jan, 08:00"),
+    ("", "Apia: Open until Friday 8 Jan, 16:30"),
+    ("at 5pm", "Apia: Closed until Monday 11 Jan, 08:00"),
+    ("in Auckland 26 Sep 2:30", "Auckland: 02:30 never happens"),
+  )
+  expect ask_sample("Is it open {rest}?") == reply
+}
+
+test "an office that “Is it open” names in a move is still the one that's counted in" {
+  // Counted in Apia, this would be Monday noon there, and Sunday in Honolulu.
+  expect ask_sample("Is it open 1 Honolulu working day after 16 Jan noon in Apia?")
+    == "Honolulu: Open until Tuesday 19 Jan, 17:00"
+}
+
+test "with no office named, “Is it open” at “that” asks about the place of the line above" {
+  above = "Friday 4pm in Seattle"
+  expect ask_sample("{above}\nIs it open at that time?")
+    == "Seattle: Open until Friday 8 Jan, 17:00"
+  expect ask_sample("{above}\nIs it open 1 hour after that?")
+    == "Seattle: Closed until Monday 11 Jan, 09:00"
+  expect ask_sample("{above}\nIs it open at that time in Honolulu?")
+    == "Honolulu: Open until Friday 8 Jan, 17:00"
+  expect ask_sample("{above}\nIs it open?") == "Apia: Open until Friday 8 Jan, 16:30"
+  expect ask_sample("Is it open at that time?") == "“That” needs an answer on the line above."
+}
+
+test "“Is it open” on a day with no time still gives that day's opening time" {
+  expect ask_sample("Is it open {each("in Seattle Friday", "Friday in Seattle")}?")
+    == "Seattle: Friday 8 Jan, 09:00"
+  expect ask_sample("Is it open Monday?") == "Apia: Monday 11 Jan, 08:00"
+  expect ask_sample("Is it open Monday to Seattle?") == "Seattle: Sunday 10 Jan, 11:00"
+  expect ask_sample("Monday in Seattle\nIs it open on that?") == "Seattle: Monday 11 Jan, 09:00"
+}
+
+test "“Is it open” names no office with “to”, or with a name that isn't one" {
+  expect ask_sample("Is it open {each("", "at noon")} to Seattle?")
+    .starts_with("This can’t be converted to another place.")
+  expect ask_sample("Is it open in Oslo?").starts_with("“Oslo” isn’t one of your offices.")
+}
+
+test "other wordings give today's opening time" {
+  line = each("Seattle open", "When is Seattle open?", "When is it open in Seattle?")
+  expect ask_sample(line) == "Seattle: Thursday 7 Jan, 09:00"
+}
+
+test "an office that's called IT is the first that “Is IT open” names" {
+  expect ask_with("{sample_rules}\nIT is UTC\nIT works daily 9:00-17:00", "Is IT open?")
+    == "IT: Closed until Friday 8 Jan, 09:00"
+}
+
 test "“that” is the time after “until”" {
   expect ask_sample("Is Seattle open?\nthat to Apia") == "Apia: Saturday 9 Jan, 06:00"
   expect ask_sample("Is Seattle open?\nthat") == "Seattle: Friday 8 Jan, 09:00"
