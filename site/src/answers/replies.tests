@@ -370,7 +370,8 @@ fn jumble(picks: [u8]) -> Text {
 test "no jumble of words makes it panic" (picks: List<u8>) { _ = last_reply(jumble(picks)) }
 
 test "no jumble of words after a question about working time makes it panic" (picks: List<u8>) {
-  start = each("working hours since", "working hours from Friday to", "is Auckland open")
+  start =
+    each("working hours since", "working hours from Friday to", "is Auckland open", "is it open")
   _ = last_reply("{start} {jumble(picks)}")
 }
 
@@ -765,4 +766,55 @@ test "a date with no year is the day that a slow model finds, with any weekday o
         == (line, meant.map(day => Outcome.moment(city.instant_showing(day * 1440 + 720))))
     }
   }
+}
+
+test "wherever “Is it open” names its office, the reply is that of “Is A open”, flags included" (
+  count: Count,
+  landmark: Landmark,
+  shift: i8,
+  asked: City,
+  other: City,
+) {
+  set_time_limit(120s)
+
+  // In Auckland, these times fall in and around the skipped and repeated hours.
+  reading = utc(landmark.start) + 720 + shift
+  (day, time) = ("{date_of(reading / 1440)}", time_text(reading % 1440))
+  offices = read_setup(busy_desks).offices
+  above = "Friday noon in {other.name}"
+
+  // The office is named at each "_" in turn.
+  for gapped in [
+    "_",
+    "_ now _",
+    "_ on {day} _ at {time} _",
+    "_ {day} {time} _ (later) _",
+    "_ {day} _ {time} in Auckland",
+    "_ when it's {day} {time} in {other.name}",
+    "_ {count} working hours after _ {day} {time} _",
+    "_ {count} {other.name} working days before {day} {time}",
+    "_ at closing _ next working day",
+    "_ {count} hours after that _",
+    "_ {day} _",
+    "_ {day} _ to {other.name}",
+  ] {
+    pieces = gapped.split('_').list()
+    meant = reply_to_all("{above}\nIs {asked.name} open {pieces.join("")}?", offices, new_year)[1]
+    for gap in 1..pieces.size {
+      line = "Is it open {pieces[..gap].join("")} in {asked.name} {pieces[gap..].join("")}?"
+      expect (line, reply_to_all("{above}\n{line}", offices, new_year)[1]) == (line, meant)
+    }
+  }
+}
+
+test "whatever follows “Is it open in A” has the reply that it has after “Is A open”" (
+  picks: List<u8>,
+  asked: City,
+) {
+  set_time_limit(120s)
+  above = each("Monday", "4 April 2:30 in Auckland (later)")
+  rest = "{each("", "Friday", "26 Sep 2:30", "that")} {jumble(picks)}"
+  offices = read_setup(pacific).offices
+  expect reply_to_all("{above}\nIs it open in {asked.name} {rest}", offices, new_year)
+    == reply_to_all("{above}\nIs {asked.name} open {rest}", offices, new_year)
 }
