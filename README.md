@@ -93,7 +93,12 @@ of its start beside it, if that isn't the current year in its office.
 "that" on the next line is that time. Hours that touch are one stretch, and at closing time the
 office is closed. A moment may follow, read in Seattle unless it names another place. If nothing
 changes for 366 days, the answer is just "Open" or "Closed", and "that" is refused. A day with no
-time, as in "Is Seattle open Friday?", gives that day's opening time.
+time, as in "Is Seattle open Friday?", gives that day's opening time. "Seattle open" and "When is
+Seattle open?" give today's opening time.
+
+**A line that begins "Is it open"** asks the same about the first office that it names. With none,
+it's home, or the place of the line above for "that". The rest is read as it is after "Is Seattle
+open", so "Is it open in Seattle at 9am Monday in Apia?" is about Seattle at Apia's 9am.
 
 Clicking a count or a measure shows its start and end on every strip, and picks out the counted
 stretches on its office's. If both ends fit in a week, both are in view. The working gives both ends
@@ -165,6 +170,10 @@ turning a date into a day.
 **"Open until" and "Closed until" give the very next change.** It's proved that the office is open
 or closed as the answer says, for every minute up to that time and not at it, or for all of 366 days
 if there's no "until". Telling a moment from a day with no time is only tested.
+
+**"Is it open in A" and "Is A open" give the same answer, flags included.** The two are read as one
+question. This is only tested, on generated lines, with the office named at several points in them.
+It's proved that a line which is read as naming no office is about home, or where "that" is.
 
 **Shared hours are real.** It's proved that a list of shared hours holds exactly those minutes of
 its period when all the offices in the question are open.
@@ -242,6 +251,9 @@ only tested:
   "2 days from now" are moments, and a part of a day is refused. A closing at 24:00 is shown under
   the next day's date. If the years run out before the office opens or closes, and before 366 days
   are up, the line is refused.
+- After "Is it open", the first office's name is taken out of the line, unless it belongs to a move,
+  as in "2 Honolulu working days". So "Is it open at 9am in Apia in Seattle?" is about Apia, at
+  Seattle's 9am. If you have an office called IT, it's the first that such a line names.
 - If a count's ends don't both fit on the strips, they show its answer. For a measure, they show the
   start. Up to five stretches are listed in the working. With more, it's the first and the last.
 - "What time is it in Honolulu tomorrow?" asks for a time of day, since a whole day can't be

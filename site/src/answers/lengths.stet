@@ -2,7 +2,7 @@
 import ../reading/choices { Choice }
 import ../reading/measuring { Measuring }
 import ../reading/phrases { Phrase }
-import ../reading/places { Place, home }
+import ../reading/places { Place }
 import ../rules/moments { Day, Span, minute_at }
 import ../rules/working_time { total_minutes }
 import ./answer { Answer, Reason, unanswerable }
@@ -17,7 +17,8 @@ import ./working_meaning { choices_needed, end_meant, is_length_of, part_meant, 
 pub fn answer_measuring(measuring: Measuring, choices: [Choice], context: Context) -> Answer {
   claim is_length_of(measuring, choices, context, if succeeds { some(result) } else { none })
 
-  place = measured_place(measuring, context)
+  has_that = measuring.start.origin == :that or measuring.end.origin == :that
+  place = measuring.place else context.usual_place(has_that)
   (start, choices_used) =
     answer_start(start_phrase(measuring, context, place), choices, context, place)
   if start.is_flagged() { return start }
@@ -52,12 +53,6 @@ pub fn answer_measuring(measuring: Measuring, choices: [Choice], context: Contex
     reasons,
     tallies: [tally],
   }
-}
-
-fn measured_place(measuring: Measuring, context: Context) -> Place {
-  if measuring.place is some(named) { return named }
-  has_that = measuring.start.origin == :that or measuring.end.origin == :that
-  if has_that and context.above is some(above) { above.place } else { home }
 }
 
 // The start takes as many of the line's choices as it needs, and leaves the rest for the end.

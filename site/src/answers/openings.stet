@@ -16,7 +16,7 @@ const days_watched = 366
 pub fn answer_opening(opening: Opening, choices: [Choice], context: Context) -> Answer {
   claim is_status_of(opening, choices, context, if succeeds { some(result) } else { none })
 
-  place = opening.place
+  place = opening.place else context.usual_place(opening.moment.origin == :that)
   asked = answer_part(opening.moment, choices, context, place)
   if asked.is_flagged() { return asked }
   :moment(at) = asked.outcome else fail needs_a_time()

@@ -122,7 +122,7 @@ fn read_question(line: Str, places: Places, is_that_a_day: Bool) -> Question? {
     return :measuring(measuring, choices)
   }
 
-  if read_opening(edit reader, places, is_that_a_day) is some(opening) {
+  if read_opening(reader, places, is_that_a_day) is some(opening) {
     return :opening(opening, choices)
   }
 

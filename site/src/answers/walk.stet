@@ -18,6 +18,11 @@ pub data Context { offices: [Office], now: Instant, above: Answer? = none }
 
 pub fn Context.is_that_a_day(self) -> Bool { @above?.outcome is some(:whole_day(_)) }
 
+// The office that a question about working time is about, if it names none.
+pub fn Context.usual_place(self, has_that: Bool) -> Place {
+  if has_that and @above is some(above) { above.place } else { home }
+}
+
 // The phrase is read in `usual_place` if it doesn't name one.
 pub fn answer_phrase(
   phrase: Phrase,

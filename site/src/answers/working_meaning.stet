@@ -173,6 +173,10 @@ pub spec fn is_length_of(
     and minutes == worked(office.clock, office.calendar, span.from, span.until)
 }
 
+spec fn office_asked(opening: Opening, context: Context) -> Place {
+  opening.place else (if opening.moment.origin == :that { context.above?.place } else { none }) else home
+}
+
 // Whether the office is open, or closed, all the way from `at` to `until`.
 spec fn is_unchanged(office: Office, at: Instant, until: Int) -> Bool {
   every t: Instant {
@@ -188,10 +192,11 @@ pub spec fn is_status_of(
   given: Answer?,
 ) -> Bool {
   opaque
-  asked = part_meant(opening.moment, choices, context, opening.place)
+  place = office_asked(opening, context)
+  asked = part_meant(opening.moment, choices, context, place)
   if asked is :skipped(_, _) | :repeated(_, _, _, _) { return stops_with(asked, given) }
   :moment(_, at) = asked else return given is none
-  office = office_with_hours(context, opening.place) catch _ { return given is none }
+  office = office_with_hours(context, place) catch _ { return given is none }
   limit = at + 366 * minutes_per_day
 
   // It's only refused if the years run out before anything changes.
@@ -200,7 +205,7 @@ pub spec fn is_status_of(
   }
 
   :status(is_open, told_at, until) = answer.outcome else return false
-  answer.place == opening.place
+  answer.place == place
     and told_at == at
     and is_open == office.is_open(at)
     and is_unchanged(office, at, until else limit)

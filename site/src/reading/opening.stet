@@ -1,22 +1,25 @@
-// Reads a question about whether an office is open, such as "Is Seattle open at 9am?"
-import ./phrases { Phrase, only_counts_convert, read_phrase }
+// Reads a question about whether an office is open, such as "Is Seattle open at 9am?" or "Is it
+// open in Seattle?"
+import ./phrases { Phrase, only_counts_convert, read_phrase, take_first_place }
 import ./places { Place, Places }
 import ./reader { Reader }
 
-pub data Opening { place: Place, moment: Phrase }
+pub data Opening {
+  place: Place?,  // This is none if the line names no office.
+  moment: Phrase,
+}
 
 // This is none if the line asks something else. With a day and no time, it asks when the office
 // opens on that day. `is_that_a_day` says whether the line above gives one.
-pub fn read_opening(edit reader: Reader, places: Places, is_that_a_day: Bool) -> Opening? {
-  reader.attempt(rest => {
-    if not rest.eat(["is"]) { return none }
-    place = try places.eat_named(edit rest)
-    if not rest.eat(["open"]) { return none }
-    moment = if rest.is_done() { Phrase { origin: :now } } else { read_phrase(edit rest, places) }
-    if has_day_but_no_time(moment, is_that_a_day) { return none }
-    if moment.shown_in is not none { fail only_counts_convert() }
-    Opening { place, moment }
-  })
+pub fn read_opening(take reader: Reader, places: Places, is_that_a_day: Bool) -> Opening? {
+  if not reader.eat(["is"]) { return none }
+  var place = places.eat_named(edit reader)
+  if not reader.eat([if place is none { "it open" } else { "open" }]) { return none }
+  if place is none { place = take_first_place(edit reader, places) }
+  moment = if reader.is_done() { Phrase { origin: :now } } else { read_phrase(edit reader, places) }
+  if has_day_but_no_time(moment, is_that_a_day) { return none }
+  if moment.shown_in is not none { fail only_counts_convert() }
+  Opening { place, moment }
 }
 
 // "In 2 days" names a day, but "in 2 hours" and "2 days from now" name a moment.

@@ -123,6 +123,27 @@ pub fn read_phrase(edit reader: Reader, places: Places, up_to: Str? = none) -> P
   phrase
 }
 
+// Finds the first place that the rest of the line names, which isn't one after "to". Unless that
+// belongs to a move, the reader goes on as if it had never been typed.
+pub fn take_first_place(edit reader: Reader, places: Places) -> Place? {
+  start = reader.position
+  var found: Place? = none, passed = Phrase {}
+  while found is none {
+    part_start = reader.position
+    if eat_move(edit reader, places) is some(written) {
+      found = written.move.place
+    } else if places.eat_named(edit reader) is some(place) {
+      found = place
+      reader.drop_since(part_start)
+    } else if places.eat_after(edit reader, ["to"]) is none and not passed.eat_when(edit reader) {
+      if not reader.eat(fillers) { break }
+    }
+  }
+
+  reader.position = start
+  found
+}
+
 // After "when it is", the question can be in other words, such as "what is Honolulu time". This
 // gives its place.
 fn eat_closing_question(edit reader: Reader, places: Places) -> Place? {

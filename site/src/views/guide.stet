@@ -41,6 +41,7 @@ fn example_questions(near: Str, far: Str) -> List<Example> {
       "Or “from” and “to”, “until Friday” or “since Monday”.",
     ),
     Example("Is {far} open?", "Says until when. A time may follow, as in “at 4pm”."),
+    Example("Is it open at 3pm in {far}?", "About the first office that you name, or else home."),
     Example("next shared 90 minutes with {near}", "“With” includes home, and “between” doesn’t."),
     Example("next shared hour with {far} after that", "“That” is the answer on the line above."),
     Example("first shared hour with {near} this week", "“First” may have gone by, unlike “next”."),

@@ -38,6 +38,7 @@ test "the guide has an example of each question about working time" with test_ta
     ("4 working hours after Friday 3pm in Honolulu", "Monday 8 Mar, 10:00 in Honolulu, 2027"),
     ("Honolulu working hours between Monday 3pm and Wednesday 10am", "13 hours in Honolulu"),
     ("Is Honolulu open?", "Closed until Monday 1 Mar, 08:00 in Honolulu, 2027"),
+    ("Is it open at 3pm in Honolulu?", "Closed until Monday 1 Mar, 08:00 in Honolulu, 2027"),
   )
   tab = open_tab("/")
   tab.click("What can I type?")
