@@ -272,3 +272,19 @@ test "a count that ends in a flag is drawn as that flag alone" {
   expect tab.count(css(".place-0 .doubtful")) == 2 and tab.count(css(".place-0 .mark")) == 2
   expect tab.count(css(".counted")) == 0
 }
+
+test "on a phone, a count's deadline stands out from its start, and neither is split between rows" {
+  set_time_limit(120s)
+  tab = open_tab("/")
+  tab.resize(390, 800)
+  tab.type("Question lines", "4 working hours after Friday 3pm in Honolulu")
+  tab.click(css(".reply"))
+  expect tab.texts(css(".place-0 .reading"))
+    == ["Tuesday 9 Mar, 09:00, counted from Saturday 6 Mar, 14:00"]
+  expect tab.texts(css(".place-0 .reading small")) == ["counted from Saturday 6 Mar, 14:00"]
+
+  parts = css(".place-0 .reading span")
+  expect tab.texts(parts) == ["Tuesday 9 Mar, 09:00,", "counted from", "Saturday 6 Mar, 14:00"]
+  [deadline, _, start] = tab.bounding_boxes(parts) else panic("it has three parts")
+  expect start.height < deadline.height < 30.0
+}
