@@ -288,3 +288,32 @@ test "on a phone, a count's deadline stands out from its start, and neither is s
   [deadline, _, start] = tab.bounding_boxes(parts) else panic("it has three parts")
   expect start.height < deadline.height < 30.0
 }
+
+test "at any width, every kind of reading has each date and its time on one row" {
+  set_time_limit(120s)
+  tab = open_tab("/")
+
+  // Wednesday has the longest name.
+  (line, parts) = each(
+    (
+      "1 working hour after 24 Mar 10am",
+      "Wednesday 24 Mar, 11:00,|counted from|Wednesday 24 Mar, 10:00",
+    ),
+    (
+      "working hours between 17 Mar 10am and 24 Mar 10am",
+      "Wednesday 17 Mar, 10:00 to|Wednesday 24 Mar, 10:00",
+    ),
+    ("Is it open 24 Mar 3am?", "Closed until|Wednesday 24 Mar, 08:00"),
+    ("23 Mar in Honolulu", "Tuesday 23 Mar, 23:00 to|Wednesday 23:00"),
+    ("shared hours with Auckland from 17 Mar", "Wednesday 17 Mar to|Tuesday 23 Mar"),
+    ("4 Apr 2:30 in Auckland", "Sunday 4 Apr, 02:30 or 03:30"),
+  )
+  tab.type("Question lines", line)
+  expect tab.texts(css(".place-0 .reading span")).join("|") == parts
+  for width in [320, 390, 1024, 1440] {
+    tab.resize(width, 900)
+    expect (width, tab.bounding_boxes(css(".reading span")).all(box => box.height < 30.0))
+      == (width, true)
+    expect not tab.overflows_horizontally(css("html, .office header"))
+  }
+}
