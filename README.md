@@ -103,7 +103,8 @@ open", so "Is it open in Seattle at 9am Monday in Apia?" is about Seattle at Api
 Clicking a count or a measure shows its start and end on every strip, and picks out the counted
 stretches on its office's. If both ends fit in a week, both are in view. The working gives both ends
 in full, the stretches and the holidays in the way. Copy gives a measure's length, and both ends for
-each office.
+each office. Above each strip, a count's answer is in bold, "counted from" its start is quieter, and
+each date stays on one row with its time.
 
 ## The rules that it keeps
 

@@ -39,7 +39,11 @@
   background: rgb(255 255 255 / 0.12);
 }
 
-.reading { margin-left: auto; font-weight: 600; font-variant-numeric: tabular-nums }
+.reading { margin-left: auto; font-weight: 600; font-variant-numeric: tabular-nums; text-align: right }
+
+/* Each part goes to the next row whole, and only wraps if it's wider than a row. */
+.reading :is(span, small) { display: inline-block }
+.reading small { font-size: 0.8125rem; font-weight: 400 }
 
 /* The names and hours take the top of a strip, and the markers have a lane below those words. */
 .strip {

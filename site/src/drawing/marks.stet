@@ -4,6 +4,7 @@ import ../answers/meetings { places_with_hours }
 import ../answers/summary { summary_of }
 import ../answers/wording { clock_text, day_text, duration_text, moment_text, span_text, year_at }
 import ../reading/places { Place, home }
+import ../rules/dates { Weekday }
 import ../rules/moments { Instant, Span, minutes_per_hour }
 import ../rules/office { Office }
 import ./strips { Zoom }
@@ -107,9 +108,27 @@ pub fn reading_in(office: Office, place: Place, answer: Answer, this_year: Int? 
     else => {
       summary = summary_of(answer.outcome, clock, this_year: this_year)
       start = answer.tallies.first()?.start else return summary
-      "{summary}, counted from {moment_text(clock, start, this_year: this_year)}"
+      "{summary}, {counted_from} {moment_text(clock, start, this_year: this_year)}"
     }
   }
+}
+
+// The words between a count's answer and its start.
+pub const counted_from = "counted from"
+
+// Cuts a reading wherever a new row may start. Each date begins with its weekday, so that's just
+// before one.
+pub fn unbroken_parts(reading: Str) -> List<Text> {
+  var parts = List<Text>()
+  for word in reading.words() {
+    if parts.is_empty() or Weekday.all.any(day => day.title == word) {
+      parts.push(word)
+    } else {
+      parts[parts.size - 1] += " {word}"
+    }
+  }
+
+  parts
 }
 
 // The answer for an email, with a line for each office. Its reader takes a date to be this year's.

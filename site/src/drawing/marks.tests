@@ -1,6 +1,7 @@
-import ../answers/helpers { last_reply, usual_now, utc }
+import ../answers/helpers { last_reply, sample_answer, usual_now, utc }
 import ../reading/setup { read_setup }
 import ../rules/dates { day_of, weekday_of }
+import ../sample { sample_rules }
 import ./strips { window_around }
 
 // It's midnight in Praia when Lisbon's clocks change.
@@ -138,4 +139,11 @@ test "a copy has a measure's length, and both ends of a measure or a count for e
 test "only the office that was asked about is called open or closed" {
   expect copied("Is Lisbon open?")
     == ["Lisbon: Closed until Monday 11 Jan, 09:00", "Praia: Monday 11 Jan, 08:00"]
+}
+
+test "a reading is only cut before a date" {
+  apia = copy read_setup(sample_rules).offices[0]
+  answer = sample_answer("4 working hours after Friday 3pm in Honolulu")
+  expect unbroken_parts(reading_in(apia, 0, answer))
+    == ["Tuesday 12 Jan, 09:00, counted from", "Saturday 9 Jan, 14:00"]
 }

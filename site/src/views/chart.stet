@@ -4,7 +4,8 @@ import ../answers/answer { Answer }
 import ../answers/meetings { places_with_hours }
 import ../answers/wording { moment_text, offset_text }
 import ../drawing/marks {
-  all_marks, counted_in, day_gap, marks_of, reading_in, subject_of, usual_zoom, usually_compared,
+  all_marks, counted_from, counted_in, day_gap, marks_of, reading_in, subject_of, unbroken_parts,
+  usual_zoom, usually_compared,
 }
 import ../drawing/strips { Zoom, instant_across, open_spans, window_around }
 import ../notepad
@@ -118,11 +119,26 @@ view Reading(answer: Answer, offices: [Office], place: Place) {
   office = offices.get(place) else return
 
   start = (marks_of(answer.outcome).first() else answer.outcome.extent()).from
+  reading = reading_in(office, place, answer)
+  (answer_words, start_words) = reading.cut_text(counted_from)
 
   <small class="offset">{offset_text(office.clock.offset_at(start))}</small>
   for line in office.clock.lines_during(minute_at(start)) { <LineButton line={line}/> }
   if day_gap(offices, place, answer) is some(gap) { <small class="day-gap">{gap}</small> }
-  <span class="reading">{reading_in(office, place, answer)}</span>
+  <span class="reading">
+    <Unbroken text={answer_words}/>
+    if start_words is some(words) {
+      " "
+      <small><Unbroken text="{counted_from}{words}"/></small>
+    }
+  </span>
+}
+
+view Unbroken(text: Str) {
+  for index, part in unbroken_parts(text) key index {
+    if index > 0 { " " }
+    <span>{part}</span>
+  }
 }
 
 view Marks(answer: Answer, window: Span) {
