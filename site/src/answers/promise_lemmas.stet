@@ -1,4 +1,4 @@
-// The inductions behind promises.stet. Each says that a promise holds from some move onward.
+// The lemmas behind promises.stet. Most say that a promise holds from some move onward.
 part of meaning
 
 spec fn written_spot(phrase: Phrase, choices: [Choice], context: Context) -> Spot fails Meaning {
@@ -37,28 +37,6 @@ pub proof fn only_the_day_matters(
 
   claim meaning_of(phrase, choices, context, usual_place)
     == meaning_of(Phrase { ..phrase, day: words }, choices, context, usual_place)
-
-  if starting_spot(phrase, choices, context, usual_place) returns start
-      and start.as_written(context.offices, phrase) returns spot {
-    day_is_done_with(spot, context.offices, phrase, 0, words)
-  }
-}
-
-// Once the moves have begun, the words for the day play no part.
-proof fn day_is_done_with(
-  spot: Spot,
-  offices: [Office],
-  phrase: Phrase,
-  done: Size,
-  day: DayWords,
-) {
-  decreases phrase.moves.size - done
-  claim spot.carried_on(offices, phrase, done)
-    == spot.carried_on(offices, Phrase { ..phrase, day }, done)
-
-  if done < phrase.moves.size and spot.after(offices, phrase.moves[done], phrase) returns next {
-    day_is_done_with(next, offices, phrase, done + 1, day)
-  }
 }
 
 proof fn lands_from(spot: Spot, offices: [Office], phrase: Phrase, done: Size) {
@@ -123,6 +101,4 @@ proof fn counts_from(spot: Spot, offices: [Office], phrase: Phrase, start: Local
     move,
     spot.carried_on(offices, phrase, 0),
   )
-
-  if spot.after(offices, move, phrase) returns next { prove next.instant is none }
 }

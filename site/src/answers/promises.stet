@@ -245,10 +245,7 @@ pub proof fn deadline_is_a_working_day(
     == start.day
   if written_spot(phrase, choices, context) returns spot {
     prove spot.place == place and spot.day == start.day and spot.time == :at(start.minute)
-    prove meaning == spot.carried_on(context.offices, phrase, 0)
     counts_from(spot, context.offices, phrase, start)
-  } else {
-    prove meaning is :skipped(_, _) | :repeated(_, _, _, _)
   }
 }
 

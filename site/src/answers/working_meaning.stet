@@ -174,7 +174,9 @@ pub spec fn is_length_of(
 }
 
 spec fn office_asked(opening: Opening, context: Context) -> Place {
-  opening.place else (if opening.moment.origin == :that { context.above?.place } else { none }) else home
+  opening.place
+    else (if opening.moment.origin == :that { context.above?.place } else { none })
+    else home
 }
 
 // Whether the office is open, or closed, all the way from `at` to `until`.

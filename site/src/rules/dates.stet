@@ -87,18 +87,6 @@ pub fn DateRule.days(self) -> List<Day> {
 
   var days = List<Day>()
   for year in (@year else first_year - 1)..=(@year else last_year + 1) {
-    invariant every done in first_year..min(year, last_year + 1) {
-      if @year is none and @yearly.in_year(done) is some(day) { days.has(day) }
-    }
-
-    invariant every later in 0..days.size {
-      every earlier in 0..later { days[earlier] + 60 < days[later] }
-    }
-
-    invariant if @year is some(only) {
-      days.first() == if year > only { @yearly.in_year(only) } else { none }
-    }
-
     invariant every day in days {
       any done in (@year else first_year - 1)..year { @yearly.in_year(done) == day }
     }

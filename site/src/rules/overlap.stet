@@ -27,6 +27,7 @@ pub fn shared_spans(offices: [Office], window: Span) -> List<Span> {
       are_all_open(offices, t) == (any span in spans { span.has(t) })
     }
 
+    // No stretch so far has been cut short.
     invariant every span in spans {
       span.until == window.until or not are_all_open(offices, span.until)
     }
