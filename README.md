@@ -33,8 +33,8 @@ question, though a measure has its own rules after "since", "and" and "to". A we
 date has to match. If it only matches the next occurrence from today on, that one is meant, and if
 it matches neither, the line is refused.
 
-These all ask for the time in A, and have the same answer as the rest of the line followed by "to
-A". With no other words, it's the time there now.
+The wordings below all ask for the time in A, and have the same answer as the rest of the line
+followed by "to A". With no other words, it's the time there now.
 
 - A line that has "what time is it in A", "what's the time in A", "what is the time in A" or "what
   time in A", whether at its start, in its middle or at its end.
@@ -79,8 +79,8 @@ time, or opening time in a count back. In a repeated hour it has the usual note,
 is refused.
 
 **A measure** is "working hours between X and Y", "from X to Y", "until Y" or "since X", and gives a
-length. "Until" starts now, and "since" ends now. "That" is refused after a length. It has the year
-of its start beside it, if that isn't the current year in its office.
+length. "Until" starts now, and "since" ends now. A length has the year of its start beside it, if
+that isn't the current year in its office. "That" is refused after a length.
 
 - The office is the one beside "working hours", or else the first that the line names. With none,
   it's home, or the place of the line above for "that".
