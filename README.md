@@ -62,6 +62,25 @@ isn't the current year in its office.
 **The page only knows what its lines say.** The sample has just a few of each place's holidays, and
 a city that you add has none, with 9:00 to 17:00 as a starting point for its hours.
 
+## On the hour
+
+    next shared hour with Auckland on the half hour
+    first shared 45 minutes with Seattle on the hour next week
+
+With "on the hour", a "next" or "first" shared slot starts at :00, and with "on the half hour" at
+:00 or :30. It keeps its length, so if it no longer fits in a shared stretch, the search goes on
+through the rest of its period. A start that's already on the mark is kept, even if it's this
+minute. The working says which starts were allowed.
+
+The words stand at the end of the line, where only "to A" may follow them, or just before its
+period. They're refused anywhere else, twice in a line, in a list of "shared hours" and in any other
+question. As in a length, "half-hour" is the same as "half hour".
+
+**The marks are on the clock of the search's first office,** which is the one that it's answered in.
+That's home, unless the line says "between" or "for". "To A" still only converts the answer, so a
+slot on Apia's hour is at half past when it's shown in Mumbai. For one on Mumbai's hour, ask
+"between Mumbai and Apia".
+
 ## Working time
 
 Working time is the minutes that really pass while an office is open, as its bars show them.
