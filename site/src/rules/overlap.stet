@@ -2,6 +2,7 @@
 // to the next, and their claims say that this misses no minute.
 import ./moments { Instant, Span }
 import ./office { Office }
+import ./starts { Starts }
 
 pub fn are_all_open(offices: [Office], instant: Instant) -> Bool {
   offices.all(office => office.is_open(instant))
@@ -41,25 +42,40 @@ pub fn shared_spans(offices: [Office], window: Span) -> List<Span> {
 }
 
 // The earliest start, within `window`, of so many minutes in a row when all the offices are open.
-pub fn first_shared(offices: [Office], window: Span, minutes: Int) -> Instant? {
-  require minutes > 0
+// It's one of `starts` on the first office's clock.
+pub fn first_shared(
+  offices: [Office],
+  window: Span,
+  minutes: Int,
+  starts: Starts = :any_minute,
+) -> Instant? {
+  require minutes > 0 and offices.size > 0
   claim if result is some(start) {
     window.from <= start and start + minutes <= window.until and stay_open(offices, start, minutes)
   }
 
+  claim if result is some(start) { starts.allow(offices[0].clock, start) }
   claim every start in window.from..(result else window.until) {
-    start + minutes > window.until or not stay_open(offices, start, minutes)
+    start + minutes > window.until
+      or not stay_open(offices, start, minutes)
+      or not starts.allow(offices[0].clock, start)
   }
 
   var from = window.from
   while from < window.until {
     // Every start before `from` has been ruled out.
     invariant every start in window.from..from {
-      start + minutes > window.until or not stay_open(offices, start, minutes)
+      start + minutes > window.until
+        or not stay_open(offices, start, minutes)
+        or not starts.allow(offices[0].clock, start)
     }
 
     until = end_of_stretch(offices, from, window.until)
-    if are_all_open(offices, from) and until - from >= minutes { return from }
+    if are_all_open(offices, from) {
+      usable = starts.trim(offices[0].clock, Span { from, until })
+      if usable.minutes() >= minutes { return usable.from }
+    }
+
     from = until
   }
 

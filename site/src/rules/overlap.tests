@@ -31,6 +31,21 @@ test "a meeting has to fit before the first office closes" {
   expect first_shared(offices, week, 421) is none
 }
 
+test "a meeting that waits for a mark keeps its length, and may have to wait for another day" {
+  offices = [nine_to_five(780), nine_to_five(-600)]
+  late = Span { ..week, from: utc(5, 1) + 7 }
+  expect first_shared(offices, late, 90, starts: :on_the_half_hour) == utc(5, 1) + 30
+  expect first_shared(offices, late, 60, starts: :on_the_hour) == utc(5, 2)
+  expect first_shared(offices, late, 61, starts: :on_the_hour) == utc(5, 20)
+}
+
+test "the marks are on the first office's clock" {
+  (london, mumbai) = (nine_to_five(0), nine_to_five(330))
+  expect first_shared([london, mumbai], week, 60, starts: :on_the_hour) == utc(4, 9)
+  expect first_shared([mumbai, london], week, 60, starts: :on_the_hour) == utc(4, 9) + 30
+  expect first_shared([mumbai, london], week, 121, starts: :on_the_hour) is none
+}
+
 test "a clock change in the middle of a shift shortens it" {
   var office = nine_to_five(0)
   office.clock.seasons.push(Season { span: Span { ..week, from: utc(4, 12) }, offset: 60, line: 3 })
