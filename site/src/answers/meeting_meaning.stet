@@ -9,6 +9,7 @@ import ../rules/dates { first_day, is_in_range, last_day, weekday_of }
 import ../rules/moments { Instant, Span, minutes_per_day }
 import ../rules/office { Office }
 import ../rules/overlap { are_all_open, stay_open }
+import ../rules/starts { Starts }
 import ./answer { Answer, Outcome }
 import ./meaning { Meaning, meaning_of, said, when_reading }
 import ./walk { Context }
@@ -75,15 +76,16 @@ pub spec fn period_from(sharing: Sharing, start: Meaning, clock: WallClock, now:
 spec fn with_no_end(from: Instant, wanted: Wanted, now: Instant) -> Span? {
   until = match wanted {
     :every_stretch => from + 7 * minutes_per_day
-    :first(_) => from + 366 * minutes_per_day
-    :next(_) => max(from, now) + 366 * minutes_per_day
+    :first(_, _) => from + 366 * minutes_per_day
+    :next(_, _) => max(from, now) + 366 * minutes_per_day
   }
 
   Span { from, until: try Instant.of(until) }
 }
 
-// A slot is the earliest that fits in its period, and is found if there is one. Only the next slot
-// has to wait for now. A list has just the minutes of the period in which everyone's open.
+// A slot is the earliest that starts when it may on the host's clock and fits in its period, and is
+// found if there is one. Only the next slot has to wait for now. A list has just the minutes of the
+// period in which everyone's open.
 pub spec fn is_found(
   offices: [Office],
   period: Span,
@@ -93,29 +95,29 @@ pub spec fn is_found(
 ) -> Bool {
   opaque
   match wanted {
-    :next(length) =>
-      is_earliest(offices, Span { ..period, from: max(period.from, now) }, length, outcome)
-    :first(length) => is_earliest(offices, period, length, outcome)
+    :next(length, starts) =>
+      is_earliest(offices, Span { ..period, from: max(period.from, now) }, length, starts, outcome)
+    :first(length, starts) => is_earliest(offices, period, length, starts, outcome)
     :every_stretch => outcome is :shared(spans, _) and every t: Instant {
       (period.has(t) and are_all_open(offices, t)) == (any span in spans { span.has(t) })
     }
   }
 }
 
-spec fn is_earliest(offices: [Office], period: Span, length: Int, outcome: Outcome) -> Bool {
+spec fn is_earliest(offices: [Office], period: Span, length: Int, starts: Starts, outcome: Outcome) -> Bool {
   match outcome {
     :stretch(slot) => slot.until == slot.from + length
-      and fits(offices, period, slot.from, length)
+      and fits(offices, period, slot.from, length, starts)
       and every start: Instant {
-        if start < slot.from { not fits(offices, period, start, length) }
+        if start < slot.from { not fits(offices, period, start, length, starts) }
       }
-    :shared([], _) => every start: Instant { not fits(offices, period, start, length) }
+    :shared([], _) => every start: Instant { not fits(offices, period, start, length, starts) }
     else => false
   }
 }
 
-spec fn fits(offices: [Office], period: Span, start: Instant, length: Int) -> Bool {
-  period.from <= start and start + length <= period.until and stay_open(offices, start, length)
+spec fn fits(offices: [Office], period: Span, start: Instant, length: Int, starts: Starts) -> Bool {
+  period.from <= start and start + length <= period.until and stay_open(offices, start, length) and starts.allow(offices[0].clock, start)
 }
 
 // Whether this is the right answer to the question, where none is a refusal.

@@ -22,8 +22,18 @@ pub fn answer_sharing(sharing: Sharing, choices: [Choice], context: Context) -> 
   claim is_answer_to(sharing, choices, context, if succeeds { some(result) } else { none })
 
   // However the period is named, the next slot is never one that has already begun.
-  claim if succeeds and sharing.wanted is :next(_) and result.outcome is :stretch(slot) {
+  claim if succeeds and sharing.wanted is :next(_, _) and result.outcome is :stretch(slot) {
     slot.from >= context.now
+  }
+
+  // A slot that's asked for on a mark never reads as 15:07, unless "to" shows it on another clock.
+  claim if succeeds and result.outcome is :stretch(slot) and sharing.period.shown_in() is none {
+    shown = context.offices[result.place].clock.local(slot.from)
+    match sharing.wanted.starts() {
+      :any_minute => true
+      :on_the_half_hour => shown.minute % 30 == 0
+      :on_the_hour => shown.minute % 60 == 0
+    }
   }
 
   party = if sharing.places.is_empty() {
@@ -116,7 +126,7 @@ fn open_ended(from: Instant, wanted: Wanted, now: Instant) -> Span {
 }
 
 fn soonest_start(from: Instant, wanted: Wanted, now: Instant) -> Instant {
-  if wanted is :next(_) { max(from, now) } else { from }
+  if wanted is :next(_, _) { max(from, now) } else { from }
 }
 
 // This has no minutes in it if the period is over.
@@ -125,16 +135,18 @@ fn part_to_search(period: Span, wanted: Wanted, now: Instant) -> Span {
 }
 
 fn search(offices: [Office], period: Span, wanted: Wanted, now: Instant) -> Outcome {
+  proved require offices.size > 0
   claim is_found(offices, period, wanted, now, result)
   claim if result is :stretch(slot) {
     period.from <= slot.from < slot.until <= period.until
-      and if wanted is :next(_) { now <= slot.from }
+      and if wanted is :next(_, _) { now <= slot.from }
   }
 
   window = part_to_search(period, wanted, now)
   if window.minutes() == 0 { return :shared([], period) }
   minutes = wanted.minutes() else return :shared(shared_spans(offices, window), window)
-  from = first_shared(offices, window, minutes) else return :shared([], window)
+  from =
+    first_shared(offices, window, minutes, starts: wanted.starts()) else return :shared([], window)
   :stretch(Span { from, until: from + minutes })
 }
 

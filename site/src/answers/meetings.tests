@@ -1,5 +1,6 @@
 import tzdata
 import ../reading/setup { read_setup }
+import ../sample { sample_rules }
 import ./helpers { ask, ask_sample, last_reply, lines_used, pacific, sample_answer, utc }
 import ./replies { reply_to_all }
 
@@ -372,4 +373,103 @@ test "a search “after that” passes over the slot above, wherever it's shown"
   lines = "next shared hour with Auckland from Monday\nnext shared hour with Auckland after that"
   expect ask_sample(lines) == "Apia: Monday 11 Jan, 10:00–11:00"
   expect ask_sample("{lines} to Honolulu") == "Honolulu: Sunday 10 Jan, 11:00–12:00"
+}
+
+// It's Friday 8 January at 15:07 in Apia.
+const seven_past = "2027-01-08T02:07"
+
+const with_mumbai = "{sample_rules}\nMumbai is UTC+5:30\nMumbai works Mon-Fri 7:00-15:00"
+
+fn ask_at_seven_past(lines: Str, rules: Str = sample_rules) -> Text {
+  ask(lines, rules: rules, now: seven_past)
+}
+
+test "a slot on the half hour waits for it, and “that” is its start" {
+  line = "next shared hour with Auckland on the {each("half hour", "Half-Hour")}"
+  expect ask_at_seven_past(line) == "Apia: Friday 8 Jan, 15:30–16:30"
+  expect ask_at_seven_past("{line}\n30 minutes before that") == "Apia: Friday 8 Jan, 15:00"
+}
+
+test "a line without the words is answered as before" {
+  expect ask_at_seven_past(
+    "next shared hour with Auckland{each("", " (on the hour)", " # on the hour")}"
+  ) == "Apia: Friday 8 Jan, 15:07–16:07"
+  expect ask_at_seven_past("the half hour after Friday 3:10pm") == "Apia: Friday 8 Jan, 15:40"
+}
+
+test "a slot on the hour keeps its length, so it may have to wait for a later stretch" {
+  expect ask_at_seven_past("next shared hour with Auckland on the hour")
+    == "Apia: Monday 11 Jan, 09:00–10:00"
+  expect ask_at_seven_past("next shared 30 minutes with Auckland on the hour")
+    == "Apia: Friday 8 Jan, 16:00–16:30"
+}
+
+test "a slot on the hour has to fit in its period, which may stand on either side of the words" {
+  words = each("today on the hour", "on the hour today", "on the hour, on Friday")
+  expect ask_at_seven_past("next shared hour with Auckland {words}") == "Apia: No shared time"
+  expect ask_at_seven_past("first shared hour with Auckland {words}")
+    == "Apia: Friday 8 Jan, 09:00–10:00"
+}
+
+test "a start that's already on the mark is kept, even if it's this minute" {
+  line = "next shared 45 minutes with Seattle after Tuesday"
+  expect ask_at_seven_past("{line} 9:10 on the hour") == "Apia: Tuesday 12 Jan, 10:00–10:45"
+  expect ask_at_seven_past("{line} 9:10 on the half hour") == "Apia: Tuesday 12 Jan, 09:30–10:15"
+  for words in ["on the hour", "on the half hour"] {
+    expect ask_at_seven_past("{line} 9:00 {words}") == "Apia: Tuesday 12 Jan, 09:00–09:45"
+    expect ask_sample("next shared hour with Auckland {words}") == "Apia: Friday 8 Jan, 15:00–16:00"
+  }
+}
+
+test "“on the half hour after” a time isn't a move of 30 minutes" {
+  line = "next shared 30 minutes between Honolulu and Seattle"
+  expect ask_at_seven_past("{line} on the half hour after Friday 2:10pm")
+    == "Honolulu: Friday 8 Jan, 14:30–15:00"
+  expect ask_at_seven_past("{line} on the hour after Friday 2:10pm")
+    == "Honolulu: Monday 11 Jan, 08:00–08:30"
+}
+
+test "the marks are on the clock of the office that the search is answered in" {
+  expect ask_at_seven_past("next shared hour with Mumbai on Monday on the hour", rules: with_mumbai)
+    == "Apia: Monday 11 Jan, 15:00–16:00"
+  expect ask_at_seven_past(
+    "next shared hour between Mumbai and Apia on Monday on the hour",
+    rules: with_mumbai,
+  ) == "Mumbai: Monday 11 Jan, 07:00–08:00"
+}
+
+test "“to” a place only converts a slot on the hour, and never moves it" {
+  line = each(
+    "next shared hour with Mumbai after Monday noon on the hour to Mumbai",
+    "next shared hour with Mumbai after Monday noon to Mumbai on the hour",
+    "next shared hour with Mumbai on the hour after Monday noon to Mumbai",
+    "time in Mumbai next shared hour with Mumbai after Monday noon on the hour",
+  )
+  expect ask_at_seven_past(line, rules: with_mumbai) == "Mumbai: Monday 11 Jan, 07:30–08:30"
+}
+
+test "a search of every office takes the words too" {
+  line =
+    "next shared hour {each("on the hour", "with everyone on the hour", "on the hour next week")}"
+  expect ask_at_seven_past(line) == "Apia: Tuesday 12 Jan, 09:00–10:00"
+}
+
+test "the words are refused anywhere else, and the message says where they can be used" {
+  line = each(
+    "shared hours with Auckland _",
+    "overlap with Auckland _ today",
+    "Friday 3:10pm _",
+    "_ after Friday 3:10pm",
+    "_",
+    "Is Seattle open _?",
+    "working hours until Monday _",
+    "What time is it in Seattle _?",
+    "next shared hour with Auckland on the hour _",
+    "next shared hour with Auckland _ today on the half hour",
+    "_ next shared hour with Auckland",
+    "next shared hour _ with Auckland",
+    "next shared hour with Auckland after Monday _ in Honolulu",
+  )
+  expect ask_at_seven_past(line.replace("_", each("on the hour", "on the half hour")))
+    == "Use “on the hour” or “on the half hour” just once, in a search for a “next” or “first” shared slot, at the end of the line or just before its period."
 }

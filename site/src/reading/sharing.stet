@@ -1,8 +1,9 @@
 // Reads a question about shared working hours, such as "next shared hour with Auckland".
 import ../rules/moments { minutes_per_hour }
+import ../rules/starts { Starts }
 import ./phrases { Phrase, eat_week, read_phrase, unknown_place }
 import ./places { Place, Places, home }
-import ./reader { Reader, unreadable }
+import ./reader { Reader, Unreadable, unreadable }
 import ./times { eat_count_of, eat_duration }
 
 pub type Period = ahead | week(from_this: Int) | on(Phrase) | from(Phrase) | after(Phrase)
@@ -14,13 +15,20 @@ pub fn Period.shown_in(self) -> Place? {
 pub type SlotLength = Int where it > 0
 
 // The next slot is one that can still be booked, and the first may have gone by.
-pub type Wanted = every_stretch | next(minutes: SlotLength) | first(minutes: SlotLength)
+pub type Wanted =
+  | every_stretch
+  | next(minutes: SlotLength, starts: Starts)
+  | first(minutes: SlotLength, starts: Starts)
 
 pub fn Wanted.minutes(self) -> Int? {
   match self {
     :every_stretch => none
-    :next(minutes) | :first(minutes) => minutes
+    :next(minutes, _) | :first(minutes, _) => minutes
   }
+}
+
+pub fn Wanted.starts(self) -> Starts {
+  if self is :next(_, starts) | :first(_, starts) { starts } else { :any_minute }
 }
 
 pub data Sharing {
@@ -29,26 +37,76 @@ pub data Sharing {
   period: Period,
 }
 
-// This is none if the line asks something else.
+// This is none if the line asks something else, though any question but a slot's is refused here if
+// it says "on the hour" or "on the half hour".
 pub fn read_sharing(edit reader: Reader, places: Places) -> Sharing? {
-  wanted: Wanted = if reader.eat(["shared hours", "shared time", "overlap"]) {
+  written = take_starts(edit reader)
+  wanted: Wanted? = if reader.eat(["shared hours", "shared time", "overlap"]) {
     :every_stretch
   } else {
-    try reader.attempt(rest => eat_slot(edit rest))
+    reader.attempt(rest => eat_slot(edit rest, written?.starts else :any_minute))
   }
 
+  if written is not none and wanted?.minutes() is none { fail misplaced_starts() }
+  asked = try wanted
   named = read_party(edit reader, places)
-  Sharing { wanted, places: named, period: read_period(edit reader, places) }
+  if written is some(words) and words.position != reader.position {
+    if not is_at_end(reader, words.position, places) { fail misplaced_starts() }
+  }
+
+  Sharing { wanted: asked, places: named, period: read_period(edit reader, places) }
+}
+
+// `position` is that of the token which followed the words.
+data WrittenStarts { starts: Starts, position: Size }
+
+// Takes "on the hour" or "on the half hour" out of the line before the rest is read, or else "on
+// the half hour after 2pm" would be read as 2:30pm.
+fn take_starts(edit reader: Reader) -> WrittenStarts? {
+  line_start = reader.position
+  var found: WrittenStarts? = none
+  while not reader.is_done() {
+    position = reader.position
+    if eat_starts(edit reader) is some(starts) {
+      if found is not none { fail misplaced_starts() }
+      found = WrittenStarts { starts, position }
+      reader.drop_since(position)
+    } else {
+      reader.position += 1
+    }
+  }
+
+  reader.position = line_start
+  found
+}
+
+fn eat_starts(edit reader: Reader) -> Starts? {
+  if reader.peek() != "on" { return none }
+  if reader.eat(["on the hour"]) { return :on_the_hour }
+  if reader.eat(["on the half hour", "on the half - hour"]) { :on_the_half_hour } else { none }
+}
+
+// "To" and a place may still follow, since that converts whatever line it's added to.
+fn is_at_end(take reader: Reader, position: Size, places: Places) -> Bool {
+  reader.position = position
+  _ = places.eat_after(edit reader, ["to"])
+  reader.is_done()
+}
+
+fn misplaced_starts() -> Unreadable {
+  unreadable(
+    "Use “on the hour” or “on the half hour” just once, in a search for a “next” or “first” shared slot, at the end of the line or just before its period."
+  )
 }
 
 // Reads "next shared hour", "shared 90 minutes" or "the first two shared hours".
-fn eat_slot(edit reader: Reader) -> Wanted? {
+fn eat_slot(edit reader: Reader, starts: Starts) -> Wanted? {
   reader.eat(["when is the", "the"])
   says_first = reader.peek() == "first"
   reader.eat(["next", "first"])
   minutes = SlotLength.of(try eat_meeting_length(edit reader))
     else fail unreadable("Ask for at least one minute.")
-  if says_first { :first(minutes) } else { :next(minutes) }
+  if says_first { :first(minutes, starts) } else { :next(minutes, starts) }
 }
 
 fn eat_meeting_length(edit reader: Reader) -> Int? {
