@@ -7,6 +7,7 @@ import ../rules/calendar { Calendar }
 import ../rules/moments { Day, Instant, Span, minute_at, minutes_per_day }
 import ../rules/office { Office }
 import ../rules/overlap { first_shared, shared_spans }
+import ../rules/starts { Starts }
 import ./answer { Answer, Outcome, Reason, holiday_reasons, unanswerable }
 import ./meaning { said }
 import ./meeting_meaning { is_answer_to, is_found, monday_is_a_phrase, period_from, start_meant }
@@ -157,8 +158,11 @@ fn search_reasons(
   wanted: Wanted,
   now: Instant,
 ) -> List<Reason> {
-  if searched.minutes() == 0 { return [wholly_over(offices, period)] }
-  reasons = reasons_for(offices, searched, wanted.minutes())
+  if searched.minutes() == 0 {
+    return starts_reasons(offices[0], wanted.starts()) + [wholly_over(offices, period)]
+  }
+
+  reasons = reasons_for(offices, searched, wanted.minutes(), wanted.starts())
   if searched.from == period.from { reasons } else { [partly_over(offices[0], now)] + reasons }
 }
 
@@ -177,7 +181,7 @@ fn wholly_over(offices: [Office], period: Span) -> Reason {
   )
 }
 
-fn reasons_for(offices: [Office], searched: Span, minutes: Int?) -> List<Reason> {
+fn reasons_for(offices: [Office], searched: Span, minutes: Int?, starts: Starts) -> List<Reason> {
   wanted = if minutes is some(length) {
     "{duration_text(length)} in a row"
   } else {
@@ -195,14 +199,27 @@ fn reasons_for(offices: [Office], searched: Span, minutes: Int?) -> List<Reason>
     ),
   ]
 
+  reasons += starts_reasons(offices[0], starts)
+
   // A holiday only counts as used if it spoils a stretch that would otherwise have done.
   usual = shared_spans(offices.map(without_holidays), searched)
+    .map(span => starts.trim(offices[0].clock, span))
     .filter(span => span.minutes() >= (minutes else 1))
   for office in offices {
     reasons += holiday_reasons(office, holidays_spoiling(office, usual))
   }
 
   reasons
+}
+
+fn starts_reasons(host: Office, starts: Starts) -> List<Reason> {
+  marks = match starts {
+    :any_minute => return []
+    :on_the_half_hour => ":00 or :30"
+    :on_the_hour => ":00"
+  }
+
+  [Reason("Only allow a start at {marks} on {host.name}’s clock.", [])]
 }
 
 fn shown_on_clock(office: Office, span: Span) -> Reason {

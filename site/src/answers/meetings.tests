@@ -1,7 +1,9 @@
 import tzdata
 import ../reading/setup { read_setup }
 import ../sample { sample_rules }
-import ./helpers { ask, ask_sample, last_reply, lines_used, pacific, sample_answer, utc }
+import ./helpers {
+  ask, ask_sample, last_reply, lines_used, pacific, sample_answer, utc, working_of,
+}
 import ./replies { reply_to_all }
 
 test "the next shared hour starts when the later office opens, or now if both are open" {
@@ -472,4 +474,25 @@ test "the words are refused anywhere else, and the message says where they can b
   )
   expect ask_at_seven_past(line.replace("_", each("on the hour", "on the half hour")))
     == "Use “on the hour” or “on the half hour” just once, in a search for a “next” or “first” shared slot, at the end of the line or just before its period."
+}
+
+test "the working says which starts were allowed, whether or not a slot is found" {
+  (line, allowed) = each(
+    ("hour with Auckland", none),
+    ("hour with Auckland on the hour", some(":00 on Apia’s")),
+    ("hour between Seattle and Apia on the half hour", some(":00 or :30 on Seattle’s")),
+    ("hour with Auckland after noon on the hour to Seattle", some(":00 on Apia’s")),
+    ("2 hours with Auckland today on the hour", some(":00 on Apia’s")),
+    ("hour with Auckland yesterday on the hour", some(":00 on Apia’s")),
+  )
+  expect working_of("next shared {line}").filter(text => text.starts_with("Only"))
+    == if allowed is some(marks) { ["Only allow a start at {marks} clock."] } else { [] }
+}
+
+test "a holiday isn't in the way if no slot on the mark would have fitted in it" {
+  // Apia's Tuesday 19 January is King Day in Honolulu, and their shared hours end at 16:00.
+  line = "next shared 45 minutes with Honolulu after 19 Jan 15:07"
+  expect lines_used(line) == [1, 2, 8, 9, 10]
+  expect lines_used("{line} on the half hour") == [1, 2, 8, 9]
+  expect lines_used("{line.replace("45", "30")} on the half hour") == [1, 2, 8, 9, 10]
 }

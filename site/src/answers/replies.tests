@@ -43,6 +43,7 @@ type Shape =
   | open_or_closed
   | meeting
   | meeting_on_a_day
+  | meeting_on_a_mark
   | overlap
 
 fn written(minutes: Int) -> Text { "{date_of(minutes / 1440)} {time_text(minutes % 1440)}" }
@@ -321,6 +322,8 @@ fn question(shape: Shape, count: Count, start: Str, other: City) -> Text {
     :open_or_closed => "Is {other.name} open {start}?"
     :meeting => "next shared {count * 40} minutes with {other.name} after {start}"
     :meeting_on_a_day => "next shared hour with {other.name} on {count} April 2027"
+    :meeting_on_a_mark =>
+      "next shared {count * 40} minutes with {other.name} on the hour after {start}"
     :overlap => "shared hours with {other.name} from {start}"
   }
 }
