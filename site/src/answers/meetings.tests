@@ -153,12 +153,19 @@ fn model_is_shared(minute: Int) -> Bool {
   day.floor_mod(7) is 1..=4 and day != 8 and 480 <= minute.floor_mod(1440) < 960
 }
 
+table Marks | words: Str         | apart: Int {
+  unsaid    | ""                 | 1
+  halves    | "on the half hour" | 30
+  hours     | "on the hour"      | 60
+}
+
 // A length that doesn't fit in three weeks never will.
-fn model_slot(from: Int, until: Int?, length: Int) -> Int? {
+fn model_slot(from: Int, until: Int?, length: Int, marks: Marks) -> Int? {
   var in_a_row = 0
   for minute in from..(until else (from + 3 * model_week)) {
     in_a_row = if model_is_shared(minute) { in_a_row + 1 } else { 0 }
-    if in_a_row == length { return minute + 1 - length }
+    start = minute + 1 - length
+    if in_a_row >= length and start % marks.apart == 0 { return start }
   }
 
   none
@@ -192,13 +199,16 @@ test "a slot is the earliest that fits in its period, and only the first can be 
   minute: u16,
   length: Length,
 ) {
+  set_time_limit(120s)
   offices = read_setup(pacific).offices
+  marks = each(Marks.all)
   (zero, now) = (utc(model_monday), Int(day) % 14 * 1440 + (600 + Int(minute)) % 1440)
   for (words, from, until) in model_periods(now) {
     for (which, soonest) in [("next", max(from, now)), ("first", from)] {
-      line = "{which} shared {length} minutes with Honolulu {words}"
+      ending = if day % 2 == 0 { "{words} {marks.words}" } else { "{marks.words} {words}" }
+      line = "{which} shared {length} minutes with Honolulu {ending}"
       outcome = reply_to_all(line, offices, zero + now)[0].answer()?.outcome
-      if model_slot(soonest, until, length) is some(start) {
+      if model_slot(soonest, until, length, marks) is some(start) {
         expect outcome == :stretch(Span { from: zero + start, until: zero + start + length })
       } else {
         expect outcome is some(:shared([], _))
@@ -332,6 +342,73 @@ test "periods, slots and lists agree with the time zone database around each clo
         expect outcome == :stretch(Span { ..span, until: span.from + length })
       } else {
         expect until is not none and outcome is some(:shared([], _))
+      }
+    }
+  }
+}
+
+// A third model has clocks whose marks fall apart. Lord Howe Island's changes by half an hour, and
+// Kathmandu's is a quarter of an hour from it. Each works in the early hours of Lord Howe's Sunday.
+const odd_desks = """
+  Howe is UTC+10:30
+  Howe is UTC+11 from first Sun of Oct 2:00 to first Sun of Apr 2:00
+  Howe works Sun 0:10-2:50, 3:05-5:20
+  Kathmandu is UTC+5:45
+  Kathmandu works Sat 19:40-24:00
+  """
+
+table OddDesk | zone: Str {
+  howe        | "Australia/Lord_Howe"
+  kathmandu   | "Asia/Kathmandu"
+}
+
+// What both clocks show at each minute that the desks share, in the 53 Saturday nights from this
+// one. Those are all that a search of 366 days takes in, and the last has a clock change again.
+fn odd_shared_minutes(saturday: Str) -> List<Glance> {
+  zones = OddDesk.all.map(desk => tzdata.load(desk.zone) else panic("that's a zone"))
+  noon = utc("{saturday}T12:00")
+  List
+    .filled_by(53 * 480, index => {
+      at = noon + index / 480 * model_week + index % 480
+      moment = Moment.checked_from_ms(at * 60_000) else panic("that's a moment")
+      Glance {
+        at,
+        readings: zones.map(zone => at + zone.offset_at(moment).seconds / 60 - 4 * 1440),
+      }
+    })
+    .filter(glance => {
+      sunday = glance.readings[0] % model_week - 6 * 1440
+      (10 <= sunday < 170 or 185 <= sunday < 320)
+        and 1180 <= glance.readings[1] % model_week - 5 * 1440 < 1440
+    })
+}
+
+type ShortLength = Int where 1 <= it <= 200
+
+test "a slot on a mark is the earliest that fits, on clocks that are parts of an hour apart" (
+  shift: i8,
+  length: ShortLength,
+  host: OddDesk,
+) {
+  set_time_limit(120s)
+  offices = read_setup(odd_desks).offices
+  saturday = each("2027-04-03", "2027-10-02")
+  now = utc("{saturday}T15:00") + shift
+  shared = odd_shared_minutes(saturday).filter(glance => glance.at >= now)
+  fitting = List
+    .filled_by(shared.size - length + 1, index => index)
+    .filter(index => shared[index + length - 1].at == shared[index].at + length - 1)
+    .map(index => shared[index])
+  other = OddDesk.all[1 - Int(host)]
+  for marks in Marks.all {
+    first = fitting.first_where(glance => glance.readings[Int(host)] % marks.apart == 0)
+    line = "next shared {length} min between {host.name} and {other.name} from now {marks.words}"
+    for typed in [line, "{line} to {other.name}"] {
+      outcome = reply_to_all(typed, offices, now)[0].answer()?.outcome
+      if first is some(start) {
+        expect outcome == :stretch(Span { from: start.at, until: start.at + length })
+      } else {
+        expect outcome is some(:shared([], _))
       }
     }
   }

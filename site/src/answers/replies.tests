@@ -293,6 +293,7 @@ test "a time in doubt is flagged through each kind of move, conversion and searc
       phrase,
       "{phrase} to {other.name}",
       "next shared hour with Auckland after {phrase}",
+      "next shared hour with Auckland on the half hour after {phrase}",
       "{other.name} working hours until {phrase}",
       "{other.name} working hours from {phrase} to 1 Jan 2028",
       "{other.name} working hours between 1 Jan 2027 and {phrase}",
@@ -363,7 +364,8 @@ const vocabulary: [Str] = [
   "2", "0", "99999999", "9223372036854775807", "working days", "days", "hours", "weeks", "ago", "+",
   "-", "Friday", "last", "next", "week", "Jan", "31 Dec 2099", "1 Jan 1970", "24:00", "2:30", ":",
   "pm", "morning", "closing", "that", "now", "(later)", "(", "\n", "é",
-  "working hours", "between", "and", "from", "until", "since", "is Auckland open",
+  "working hours", "between", "and", "from", "until", "since", "is Auckland open", "on the hour",
+  "on the half hour",
 ]
 
 fn jumble(picks: [u8]) -> Text {
@@ -491,6 +493,7 @@ test "wherever a line asks for the time in a place, its reply is the rest of it 
     "{time} + {count} hours in {other.name}",
     "{count} days after that",
     "next shared hour with Honolulu after {time} in Auckland",
+    "next shared hour with Honolulu after {time} on the half hour",
   ] {
     converted = reply_to_all("{above}\n{rest} to {asked.name}", offices, new_year)[1]
     expect converted is :answered(_)
