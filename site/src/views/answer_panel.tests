@@ -180,3 +180,21 @@ test "the buttons settle a measure's two repeated ends, one after the other" {
   tab.click("The later, at UTC+12")
   expect tab.texts(css(".panel h2")) == ["1 hour 30 minutes in Auckland"]
 }
+
+test "a slot on the half hour is drawn and copied as any other, and its working gives the marks" {
+  tab = open_tab("/")
+  tab.type("Question lines", "next shared hour with Auckland after Tuesday 15:30")
+  (readings, mark) = (tab.texts(css(".reading")), tab.attribute(css(".place-0 .mark"), "style"))
+  tab.type("Question lines", "next shared hour with Auckland after Tuesday 15:07 on the half hour")
+  expect tab.texts(css(".panel h2")) == ["Tuesday 2 Mar, 15:30–16:30 in Apia, 2027"]
+  expect tab.texts(css(".reading")) == readings
+  expect mark is not none and tab.attribute(css(".place-0 .mark"), "style") == mark
+  expect tab.is_visible("Only allow a start at :00 or :30 on Apia’s clock.")
+  tab.click("Copy")
+  expect tab.copied() == """
+    Apia: Tuesday 2 Mar, 15:30–16:30
+    Auckland: Tuesday 2 Mar, 15:30–16:30
+    Honolulu: Monday 1 Mar, 16:30–17:30
+    Seattle: Monday 1 Mar, 18:30–19:30
+    """
+}

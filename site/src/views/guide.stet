@@ -45,6 +45,10 @@ fn example_questions(near: Str, far: Str) -> List<Example> {
     Example("next shared 90 minutes with {near}", "“With” includes home, and “between” doesn’t."),
     Example("next shared hour with {far} after that", "“That” is the answer on the line above."),
     Example("first shared hour with {near} this week", "“First” may have gone by, unlike “next”."),
+    Example(
+      "next shared hour with {near} on the half hour",
+      "Starts at :00 or :30. Or “on the hour”.",
+    ),
     Example("shared hours with everyone next week", "Or “on Tuesday”, or “from 1 May”."),
   ]
 }

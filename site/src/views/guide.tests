@@ -53,3 +53,11 @@ test "the guide says how far back a date with no year can be" with test_tabs {
   tab.click(css(".example .ink", text: "7 Jan 3pm in Auckland"))
   expect tab.texts(css(".panel h2")) == ["Thursday 7 Jan, 15:00 in Auckland, 2027"]
 }
+
+test "the guide shows how to ask for a slot on the half hour" with test_tabs {
+  tab = open_tab("/")
+  tab.type("Office lines", "Suva is UTC+12\nSuva works Tue 9:10-17:00")
+  tab.click("What can I type?")
+  tab.click(css(".example .ink", text: "next shared hour with Suva on the half hour"))
+  expect tab.texts(css(".panel h2")) == ["Tuesday 2 Mar, 09:30–10:30 in Suva, 2027"]
+}
