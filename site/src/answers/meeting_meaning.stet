@@ -104,7 +104,13 @@ pub spec fn is_found(
   }
 }
 
-spec fn is_earliest(offices: [Office], period: Span, length: Int, starts: Starts, outcome: Outcome) -> Bool {
+spec fn is_earliest(
+  offices: [Office],
+  period: Span,
+  length: Int,
+  starts: Starts,
+  outcome: Outcome,
+) -> Bool {
   match outcome {
     :stretch(slot) => slot.until == slot.from + length
       and fits(offices, period, slot.from, length, starts)
@@ -117,7 +123,10 @@ spec fn is_earliest(offices: [Office], period: Span, length: Int, starts: Starts
 }
 
 spec fn fits(offices: [Office], period: Span, start: Instant, length: Int, starts: Starts) -> Bool {
-  period.from <= start and start + length <= period.until and stay_open(offices, start, length) and starts.allow(offices[0].clock, start)
+  period.from <= start
+    and start + length <= period.until
+    and stay_open(offices, start, length)
+    and starts.allow(offices[0].clock, start)
 }
 
 // Whether this is the right answer to the question, where none is a refusal.
