@@ -550,7 +550,7 @@ test "the words are refused anywhere else, and the message says where they can b
     "next shared hour with Auckland after Monday _ in Honolulu",
   )
   expect ask_at_seven_past(line.replace("_", each("on the hour", "on the half hour")))
-    == "Use “on the hour” or “on the half hour” just once, in a search for a “next” or “first” shared slot, at the end of the line or just before its period."
+    == "Only a “next” or “first” shared slot can be “on the hour” or “on the half hour”. Say one of them once, at the end of the line or just before its period."
 }
 
 test "the working says which starts were allowed, whether or not a slot is found" {

@@ -95,7 +95,7 @@ fn is_at_end(take reader: Reader, position: Size, places: Places) -> Bool {
 
 fn misplaced_starts() -> Unreadable {
   unreadable(
-    "Use “on the hour” or “on the half hour” just once, in a search for a “next” or “first” shared slot, at the end of the line or just before its period."
+    "Only a “next” or “first” shared slot can be “on the hour” or “on the half hour”. Say one of them once, at the end of the line or just before its period."
   )
 }
 

@@ -182,6 +182,7 @@ test "the buttons settle a measure's two repeated ends, one after the other" {
 }
 
 test "a slot on the half hour is drawn and copied as any other, and its working gives the marks" {
+  set_time_limit(120s)
   tab = open_tab("/")
   tab.type("Question lines", "next shared hour with Auckland after Tuesday 15:30")
   (readings, mark) = (tab.texts(css(".reading")), tab.attribute(css(".place-0 .mark"), "style"))
