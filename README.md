@@ -206,6 +206,13 @@ A search is only refused if its starting phrase is, if it's "on" a single moment
 no hours, or if its period leaves the notepad's years. Two slow models test the same from the typed
 words, one of them through Auckland's and Seattle's clock changes.
 
+**A slot "on the hour" or "on the half hour" is the earliest that starts on such a mark and fits.**
+All that's proved of a slot above holds with just those starts allowed, so it keeps its length, and
+there's "No shared time" only if no slot on a mark fits. The marks are proved to be those of the
+first office's clock, whatever its offset and changes, and "to A" is proved not to move the slot.
+Reading the words and refusing them are only tested. Two slow models test the slot from the typed
+words, one of them in Kathmandu and through Lord Howe Island's clock changes of half an hour.
+
 **A strip shows each minute as it is in that office.** It's proved that every minute lies under its
 own day, with that day's holiday, and has a bar just if the office is open, or a gold one just if
 all the compared offices are. A bar runs from a real opening to a real closing, or for a week beyond
@@ -289,6 +296,8 @@ only tested:
 - If a period has no end, a slot is looked for through 366 days from where the search starts, so
   "next shared hour from 1 Jan 2020" looks a year ahead from now. A list covers seven days. With no
   places named, both are about every office with hours.
+- A holiday is only in the way of a slot "on the hour" or "on the half hour" if it spoils a stretch
+  in which one on the mark would have fitted.
 - A closure or a season only runs over New Year if it ends in an earlier month than it starts, or
   both of its years are given. If it would end before it starts in any year, its line is left out.
 - A bar on a strip gives its true opening and closing times. One that goes on for a week beyond the
@@ -309,7 +318,7 @@ only tested:
 
 | In `site/src` | What it does |
 |-|-|
-| `rules/` | Clocks, calendars, overlaps and working time, with their claims |
+| `rules/` | Clocks, calendars, overlaps, a slot's starts and working time, with their claims |
 | `reading/` | Turns lines into offices and phrases |
 | `answers/` | Works out each answer and its reasons, and says for the proofs what it should be |
 | `drawing/` | Works out what goes where on the strips |
