@@ -127,24 +127,35 @@ each date stays on one row with its time.
 
 ## The rules that it keeps
 
-The proofs about a question start from what its words are read as, and end at the line's reply.
-Reading the words is only tested, and that includes the order of a line's moves and the part that
-each place plays. So is putting the reply into words and onto the page.
+The proofs start once your lines have been read, and end before an answer is put into words. So a
+line that's misread gets the right answer to another question, which its working will show.
+REVIEWS.md lists the known cases. For all the rules below, these parts are only tested:
 
-**Converting a moment to another place and back returns the same minute.** It's proved that "that
-in A" keeps the minute of the line above, if that's a single moment, even in a repeated hour. It's
-also proved that a place's full date and time, typed back in and converted, give the minute that
-they were read at. The one exception is a time that the clock shows more than once, which is
-flagged. Both hold if the moment is within the years 1970 to 2099 in the places named. Typing an
-answer's own words back in is only tested.
+- Reading the words. That includes which question a line asks, the part that each place plays, the
+  order of its moves, the hours of "morning", and an answer that you type back in.
+- Reading the lines at the top, and turning their dates into seasons and holidays. The clocks of the
+  sample and the forty cities are compared with the IANA database, for 2027 to 2036.
+- Which day a date or "Easter" is, and which weekday that is.
+- The working, and which lines an answer used. A generated test deletes the others, and expects the
+  same answer.
+- Saving, copying, and everything that the page shows.
+
+**Converting a moment to another place and back returns the same minute.** It's proved that "that in
+A" keeps the minute of the line above, if that's a single moment, even in a repeated hour. It's also
+proved that a place's full date and time, typed back in and converted, give the minute that they
+were read at. The one exception is a time that the clock shows more than once, which is flagged.
+Both hold if the moment is within the years 1970 to 2099 in the places named.
 
 **A local time that a clock change skips or repeats is flagged, and never guessed.** It's proved
-that a time only becomes an instant if the clock shows it exactly once, or if it's repeated and the
-line says which is meant. That goes for a time that's typed, landed on or used to start a search,
-and the flag becomes the line's reply, whatever moves and conversions follow. "That" is refused
-after a flag. It's also proved that each flag has a clock change to explain it. To settle a repeated
-time, add `(earlier)` or `(later)` to the line, or press the button that does so. An answer that
-falls in a repeated hour has the same note after its time.
+that a time which you type, or reach by moving days, is only taken for a moment if the clock shows
+it exactly once, or if it's repeated and the line says which is meant. Otherwise the line's reply is
+a flag, and "that" is refused after it. It's also proved that each flag has a clock change to
+explain it. But a time that's only passed on the way to another day isn't flagged, unless you typed
+both its day and its time. So "13 Mar 2027 2:30 in Seattle + 1 day" is flagged, and with a second "+
+1 day" it gives Monday's 02:30.
+
+To settle a repeated time, add `(earlier)` or `(later)` to the line, or press the button that does
+so. An answer that falls in a repeated hour has the same note after its time.
 
 **Asking for the time in A, in one of the ways listed above, gives just what converting the rest of
 the line to A gives, flags included.** The line is read as that conversion. This is only tested, on
@@ -157,61 +168,60 @@ that's just "that to A" is only proved after a single moment. After a slot or a 
 start, which is tested.
 
 **A date from today or the last 60 days, typed with no weekday, gives the same answer with or
-without its year, except as the end after "and" or "to".** It's proved that its phrase means the
-same either way, flags included, whatever moves and conversions follow, and after "since" too. The
-working may differ, since only a date with no year needs to know what day it is. Drawn tests compare
-the answers to each kind of question, and hold any date and weekday to a slow model.
+without its year, except as the end after "and" or "to".** That's proved, flags included, whatever
+moves and conversions follow, and after "since" too. The working may differ, since only a date with
+no year needs to know what day it is. Other dates, and those with a weekday, are tested against a
+slow model.
 
 **Working days follow the calendar of the place named in the phrase.** It's proved that each count
 is made in the place that's named beside it, or else the one that the phrase starts from. A count of
 n ends on the nth working day there, so never on one of its holidays or weekly days off, and only
 fails if the place has no hours or the years run out. That day's 24:00, or the end of its night
-shift, is shown under the next day's date. If a phrase names one place, no other office's hours or
-holidays can change its answer, not even those of the place after "to".
+shift, is shown under the next day's date. If a phrase names one place and doesn't start from
+"that", no other office's hours or holidays can change its answer, not even those of the place after
+"to".
 
 **Measuring between a count's start and its answer gives exactly the length counted, and no nearer
 answer would.** It's proved that a count of working time ends at the nearest moment with that many
 open minutes between it and the start, on any clock, and that a measure gives the open minutes
 between its two ends. Once its start is settled, a count is only refused if the office has no hours
-or the years run out. Typing the answer's own words back in as an end is only tested, against a slow
-model that goes minute by minute. So is telling whether an end is within the notepad's years.
+or the years run out. Telling whether an end is within the notepad's years is only tested.
 
 **Only an office's own clock, hours and holidays decide its working time.** That's proved for a
-count, for a measure and for "Is it open?". It's also proved that a count is made in the office that
-working days would be, and that a measure is made in the office that its line is read as naming, or
-else at home or where "that" is. Finding the first office that a line names is only tested.
+count, for a measure and for "Is it open?". It's also proved that a count of hours uses the same
+office as a count of working days would, and that a measure uses the office that it names. With
+none, that's home, or the place of the line above for "that".
 
 **A skipped or repeated time is flagged at either end of a measure, and in "Is it open?".** It's
-proved that each of these phrases is flagged just as any other is, once its place and day are found,
-and that its flag becomes the line's reply. The start goes first, so if that's refused or flagged,
-the end isn't looked at. Finding an end's day after "since", "and" or "to" is proved too, apart from
-turning a date into a day.
+proved that these are flagged as any other phrase is, and that the flag is the line's reply. If a
+measure's start is refused or flagged, its end isn't looked at. The rules for a weekday, a date with
+no year or a time alone after "since", "and" or "to" are proved too.
 
 **"Open until" and "Closed until" give the very next change.** It's proved that the office is open
 or closed as the answer says, for every minute up to that time and not at it, or for all of 366 days
 if there's no "until". Telling a moment from a day with no time is only tested.
 
-**"Is it open in A" and "Is A open" give the same answer, flags included.** The two are read as one
-question. This is only tested, on generated lines, with the office named at several points in them.
-It's proved that a line which is read as naming no office is about home, or where "that" is.
+**"Is it open in A" and "Is A open" give the same answer, flags included.** This is only tested, on
+generated lines, and REVIEWS.md has a line on which they differ. It's proved that a question about a
+moment that names no office is about home, or the place of the line above for "that".
 
 **Shared hours are real.** It's proved that a list of shared hours holds exactly those minutes of
 its period when all the offices in the question are open.
 
 **The next shared slot never starts before now, and no earlier one from now on fits in its period.**
-It's proved that it's the earliest such slot, and that there's "No shared time" only if none fits.
-So is a "first" slot, from the start of its period. The period is proved too, on any clock: a day or
-part of one, a week from Monday to Sunday in the first office, or the time from or after a phrase.
-A search is only refused if its starting phrase is, if it's "on" a single moment, if an office has
-no hours, or if its period leaves the notepad's years. Two slow models test the same from the typed
-words, one of them through Auckland's and Seattle's clock changes.
+That's proved, and so is that there's "No shared time" only if none fits in the period. The same
+goes for a "first" slot, from the start of its period. The period is proved too, on any clock: a day
+or part of one, a week from Monday to Sunday in the first office, or 366 days if it has no end. A
+search that can be read is only refused if its starting phrase is, if it's "on" a single moment, if
+an office has no hours, or if its period leaves the notepad's years. Two slow models test the same
+from the typed words, one of them through Auckland's and Seattle's clock changes.
 
 **A slot "on the hour" or "on the half hour" is the earliest that starts on such a mark and fits.**
 All that's proved of a slot above holds with just those starts allowed, so it keeps its length, and
 there's "No shared time" only if no slot on a mark fits. The marks are proved to be those of the
-first office's clock, whatever its offset and changes, and "to A" is proved not to move the slot.
-Reading the words and refusing them are only tested. Two slow models test the slot from the typed
-words, one of them in Kathmandu and through Lord Howe Island's clock changes of half an hour.
+first office's clock, whatever its offset and changes, and "to A" is proved not to move the slot. So
+in A it may be off the mark. Two slow models test the slot from the typed words, one of them in
+Kathmandu and through Lord Howe Island's clock changes of half an hour.
 
 **A strip shows each minute as it is in that office.** It's proved that every minute lies under its
 own day, with that day's holiday, and has a bar just if the office is open, or a gold one just if
@@ -224,27 +234,21 @@ two of its own stretches share a minute of the week, night shifts included, or i
 twice, as "Mon-Fri, Wed 9:00-17:00" does. The page names a day on which they overlap, and says to
 give that day's hours only once. Otherwise, a line is left out if it shares a minute with an earlier
 line that's in use, and the page names that line and the day to take out of it. Hours that only
-touch, or lie apart, add up in any order. It's proved that no two stretches in use overlap, on one
-line or on two, and that the check only refuses hours that do. It's also proved that the day found
-within a line has a minute that's given twice. Reading the hours, the order of the lines and the
-messages are only tested.
+touch, or lie apart, add up in any order.
+
+It's proved that no two stretches in use overlap, on one line or on two, and that the check only
+refuses hours that do. It's also proved that when a line overlaps itself, it really does so on the
+day that's named. Which of two lines is left out is only tested.
 
 **A line at the top only changes the office that it names.** That's proved, and so is that a line
 which is left out changes nothing, and that no clock has two seasons at once. Which other lines are
-left out is only tested.
+left out is only tested. So is which office is home, and that changes the answer to a question that
+names no place.
 
-`site/src/answers/meaning.stet`, `meeting_meaning.stet` and `working_meaning.stet` say what a
-question means, and the code is proved to match them. Beside them, `promises.stet` proves the
-brief's three rules from that, and `working_promises.stet` those of working time. The claims cover
-calls that return. An index or a sum that isn't proved safe is checked as the page runs. These are
-only tested:
-
-- Reading the lines, which includes the hours of "morning" and the other parts of a day.
-- Which weekday a day is, and turning yearly rules into days, seasons and holidays. The clocks of
-  the sample and the forty cities are compared with the IANA database, for 2027 to 2036.
-- The working, and which lines an answer used. A generated test deletes the others, and expects the
-  same answer.
-- Saving, copying, and everything that the page shows.
+For programmers, `site/src/answers/meaning.stet`, `meeting_meaning.stet` and `working_meaning.stet`
+say what a question means, and the code is proved to match them. Beside them, `promises.stet` proves
+the brief's three rules from that, and `working_promises.stet` those of working time. The claims
+cover calls that return. An index or a sum that isn't proved safe is checked as the page runs.
 
 ## Where the brief was silent
 
