@@ -75,6 +75,13 @@ pub const night_desk = sample_rules.replace(
 
 pub fn ask_with(rules: Str, lines: Str) -> Text { ask(lines, rules: rules, now: friday_afternoon) }
 
+// It's Friday 8 January at 15:07 in Apia.
+pub const seven_past = "2027-01-08T02:07"
+
+pub fn ask_at_seven_past(lines: Str, rules: Str = sample_rules) -> Text {
+  ask(lines, rules: rules, now: seven_past)
+}
+
 pub fn working_of(lines: Str) -> List<Text> { sample_answer(lines).reasons.map(it => it.text) }
 
 pub const out_of_years = "That falls outside the notepad’s years, 1970 to 2099."

@@ -2,7 +2,7 @@ import tzdata
 import ../reading/setup { read_setup }
 import ../sample { sample_rules }
 import ./helpers {
-  ask, ask_sample, last_reply, lines_used, pacific, sample_answer, utc, working_of,
+  ask, ask_at_seven_past, ask_sample, last_reply, lines_used, pacific, sample_answer, utc, working_of,
 }
 import ./replies { reply_to_all }
 
@@ -454,14 +454,7 @@ test "a search “after that” passes over the slot above, wherever it's shown"
   expect ask_sample("{lines} to Honolulu") == "Honolulu: Sunday 10 Jan, 11:00–12:00"
 }
 
-// It's Friday 8 January at 15:07 in Apia.
-const seven_past = "2027-01-08T02:07"
-
 const with_mumbai = "{sample_rules}\nMumbai is UTC+5:30\nMumbai works Mon-Fri 7:00-15:00"
-
-fn ask_at_seven_past(lines: Str, rules: Str = sample_rules) -> Text {
-  ask(lines, rules: rules, now: seven_past)
-}
 
 test "a slot on the half hour waits for it, and “that” is its start" {
   line = "next shared hour with Auckland on the {each("half hour", "Half-Hour")}"

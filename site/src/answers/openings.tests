@@ -1,6 +1,7 @@
 import ../sample { sample_rules }
 import ./helpers {
-  ask, ask_sample, ask_with, night_desk, out_of_years, sample_answer, with_suva, working_of,
+  ask, ask_at_seven_past, ask_sample, ask_with, night_desk, out_of_years, sample_answer, with_suva,
+  working_of,
 }
 
 test ask_sample {
@@ -141,4 +142,35 @@ test "the working says when the office next opens, and names a holiday in the wa
     "Pass over Monday 18 Jan (MLK Day), when Honolulu is closed.",
   ]
   expect sample_answer(line).lines_used() == [1, 8, 9, 10]
+}
+
+test "after “when it's”, the time is home's" {
+  (line, reply) = each(
+    ("Is Seattle open when it's Monday 9am?", "Seattle: Closed until Monday 11 Jan, 09:00"),
+    ("Is it open in Seattle when it's Monday 9am?", "Seattle: Closed until Monday 11 Jan, 09:00"),
+    ("Is Seattle open on Monday when it’s 9am?", "Seattle: Closed until Monday 11 Jan, 09:00"),
+    ("Is Honolulu open when it is Saturday 9am?", "Honolulu: Open until Friday 8 Jan, 17:00"),
+    ("Is Auckland open when it's 26 Sep 2:30?", "Auckland: Closed until Monday 27 Sep, 09:00"),
+    ("Is Seattle open when it's next working day?", "Seattle: Closed until Monday 11 Jan, 09:00"),
+  )
+  expect ask_at_seven_past(line) == reply
+}
+
+test "after “when it's”, a day with no time is refused" {
+  asking = each("Is Seattle open", "Is Apia open", "Is it open in Seattle", "Is it open")
+  expect ask_at_seven_past("Monday\n{asking} when it's {each("Monday", "that")}?")
+    == "This needs a time of day, such as noon or 9:00."
+}
+
+test "a place or “that” after “when it's” is where the time is read, even in the office asked about" {
+  line = each(
+    "Is Seattle open at 9am Monday?",
+    "Is Seattle open when it's Monday 9am in Seattle?",
+    "Is it open when it's Monday 9am in Seattle?",
+    "Is it open when it is Monday 9am (Seattle)?",
+    "Monday in Seattle\nIs Seattle open when it's 9am on that?",
+  )
+  expect ask_at_seven_past(line) == "Seattle: Open until Monday 11 Jan, 17:00"
+  expect ask_at_seven_past("Is {each("Auckland", "it")} open when it's 26 Sep 2:30 in Auckland?")
+    == "Auckland: 02:30 never happens"
 }
