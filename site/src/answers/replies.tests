@@ -5,7 +5,7 @@ import ../reading/setup { read_setup }
 import ../rules/dates { date_of }
 import ../rules/moments { Span }
 import ./answer { Outcome }
-import ./helpers { last_reply, pacific, usual_now, utc }
+import ./helpers { last_reply, out_of_years, pacific, usual_now, utc }
 import ./summary { summary_of }
 import ./wording { date_text, local_text, time_text }
 
@@ -823,4 +823,70 @@ test "whatever follows “Is it open in A” has the reply that it has after “
   offices = read_setup(pacific).offices
   expect reply_to_all("{above}\nIs it open in {asked.name} {rest}", offices, new_year)
     == reply_to_all("{above}\nIs {asked.name} open {rest}", offices, new_year)
+}
+
+// The minute that a reply is about, or else its flag.
+fn minute_or_flag(reply: Reply) -> (Int, Outcome)? {
+  answer = try reply.answer()
+  match answer.outcome {
+    :moment(at) | :status(_, at, _) => (answer.place, Outcome.moment(at))
+    else => if answer.is_flagged() { (answer.place, answer.outcome) } else { none }
+  }
+}
+
+test "“Is A open when it's” is about the minute that “A when it's” gives, or has its flag" (
+  link: Link,
+  count: Count,
+  landmark: Landmark,
+  shift: i8,
+  asked: City,
+  other: City,
+) {
+  set_time_limit(120s)
+
+  // In Auckland, these times fall in and around the skipped and repeated hours.
+  reading = utc(landmark.start) + 720 + shift
+  (day, time) = ("{date_of(reading / 1440)}", time_text(reading % 1440))
+
+  // The second of these makes Auckland home.
+  rules = each(pacific, (pacific.lines()[3..] + pacific.lines()[..3]).join("\n"))
+  offices = read_setup(rules).offices
+  above = each("Friday noon in {other.name}", "Friday in {other.name}", "Friday morning")
+  for rest in [
+    "~ {day} {time}",
+    "~ {day} {time} (later)",
+    "on {day} ~ {time}",
+    "~ {day} {time} in {other.name}",
+    "~ {day} {time} in {asked.name}",
+    "~ {day} {time} in Auckland",
+    "~ {count} working hours after {day} {time}",
+    "~ {count} {other.name} working days before {day} {time}",
+    "~ closing next working day",
+    "~ in {count} days",
+    "~ now",
+    "~ that",
+    "~ {count} working days after that at {time}",
+    "~ {day}",
+    "~ {day} morning",
+  ].map(it => it.replace("~", link.words)) {
+    meant = minute_or_flag(reply_to_all("{above}\n{asked.name} {rest}", offices, new_year)[1])
+    for line in ["Is {asked.name} open {rest}?", "Is it open in {asked.name} {rest}?"] {
+      reply = reply_to_all("{above}\n{line}", offices, new_year)[1]
+      expect (line, minute_or_flag(reply)) == (line, meant)
+      expect (line, reply is :refused(_)) == (line, meant is none)
+    }
+  }
+}
+
+test "whatever follows “Is A open when it is” is read as it is after “A when it is”" (
+  picks: List<u8>,
+  asked: City,
+) {
+  set_time_limit(120s)
+  rest = "{each("9am", "Friday", "that")} {jumble(picks).replace("\n", "")}"
+  reply = last_reply("noon in Riyadh\nIs {asked.name} open when it is {rest}")
+  meant = minute_or_flag(last_reply("noon in Riyadh\n{asked.name} when it is {rest}"))
+
+  // The years may run out before the office next opens or closes.
+  expect minute_or_flag(reply) == meant or reply == :refused(out_of_years)
 }
