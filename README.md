@@ -119,6 +119,11 @@ Seattle open?" give today's opening time.
 it's home, or the place of the line above for "that". The rest is read as it is after "Is Seattle
 open", so "Is it open in Seattle at 9am Monday in Apia?" is about Seattle at Apia's 9am.
 
+**With "when it's" or "when it is",** either question reads its moment as "Seattle when it's …" does.
+So it's home's time unless it names a place or uses "that", and a day with no time is refused. "Is
+Seattle open when it's Monday 9am?" is about Seattle's Sunday noon. A place that's named after those
+words is where the time is read, even if it's also the office that "Is it open" asks about.
+
 Clicking a count or a measure shows its start and end on every strip, and picks out the counted
 stretches on its office's. If both ends fit in a week, both are in view. The working gives both ends
 in full, the stretches and the holidays in the way. Copy gives a measure's length, and both ends for
@@ -201,6 +206,9 @@ no year or a time alone after "since", "and" or "to" are proved too.
 or closed as the answer says, for every minute up to that time and not at it, or for all of 366 days
 if there's no "until". Telling a moment from a day with no time is only tested.
 
+**"Is A open when it's …" is about the very minute that "A when it's …" gives, and is flagged if
+that is.** That's proved once both are read as the same phrase, which is tested on generated lines.
+
 **"Is it open in A" and "Is A open" give the same answer, flags included.** This is only tested, on
 generated lines, and REVIEWS.md has a line on which they differ. It's proved that a question about a
 moment that names no office is about home, or the place of the line above for "that".
@@ -279,12 +287,14 @@ cover calls that return. An index or a sum that isn't proved safe is checked as 
 - "(earlier)" and "(later)" settle a measure's ends in order, the start first, wherever they stand.
   But one that's written before "and" or "to" never settles the end.
 - "Is Seattle open next working day?" and "in 2 days" ask about a day with no time. "In 2 hours" and
-  "2 days from now" are moments, and a part of a day is refused. A closing at 24:00 is shown under
-  the next day's date. If the years run out before the office opens or closes, and before 366 days
-  are up, the line is refused.
-- After "Is it open", the first office's name is taken out of the line, unless it belongs to a move,
-  as in "2 Honolulu working days". So "Is it open at 9am in Apia in Seattle?" is about Apia, at
-  Seattle's 9am. If you have an office called IT, it's the first that such a line names.
+  "2 days from now" are moments, and a part of a day is refused. After "when it's", the first two
+  keep the present time of day, as they do in "Seattle when it's …". A closing at 24:00 is shown
+  under the next day's date. If the years run out before the office opens or closes, and before 366
+  days are up, the line is refused.
+- After "Is it open", the first office's name is taken out of the line, unless it follows "when
+  it's" or belongs to a move, as in "2 Honolulu working days". So "Is it open at 9am in Apia in
+  Seattle?" is about Apia, at Seattle's 9am. If you have an office called IT, it's the first that
+  such a line names.
 - If a count's ends don't both fit on the strips, they show its answer. For a measure, they show the
   start. Up to five stretches are listed in the working. With more, it's the first and the last.
 - "What time is it in Honolulu tomorrow?" asks for a time of day, since a whole day can't be

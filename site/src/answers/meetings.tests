@@ -2,7 +2,8 @@ import tzdata
 import ../reading/setup { read_setup }
 import ../sample { sample_rules }
 import ./helpers {
-  ask, ask_at_seven_past, ask_sample, last_reply, lines_used, pacific, sample_answer, utc, working_of,
+  ask, ask_at_seven_past, ask_sample, last_reply, lines_used, pacific, sample_answer, utc,
+  working_of,
 }
 import ./replies { reply_to_all }
 

@@ -1,6 +1,7 @@
 // Answers whether an office is open, and until when.
 import ../reading/choices { Choice }
 import ../reading/opening { Opening }
+import ../reading/places { home }
 import ../rules/moments { Span, minutes_per_day }
 import ../rules/overlap { end_of_stretch }
 import ./answer { Answer, Reason }
@@ -17,7 +18,8 @@ pub fn answer_opening(opening: Opening, choices: [Choice], context: Context) -> 
   claim is_status_of(opening, choices, context, if succeeds { some(result) } else { none })
 
   place = opening.place else context.usual_place(opening.moment.origin == :that)
-  asked = answer_part(opening.moment, choices, context, place)
+  read_in = if opening.says_when_it_is { home } else { place }
+  asked = answer_part(opening.moment, choices, context, read_in)
   if asked.is_flagged() { return asked }
   :moment(at) = asked.outcome else fail needs_a_time()
 

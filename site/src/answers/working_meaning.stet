@@ -195,7 +195,8 @@ pub spec fn is_status_of(
 ) -> Bool {
   opaque
   place = office_asked(opening, context)
-  asked = part_meant(opening.moment, choices, context, place)
+  asked =
+    part_meant(opening.moment, choices, context, if opening.says_when_it_is { home } else { place })
   if asked is :skipped(_, _) | :repeated(_, _, _, _) { return stops_with(asked, given) }
   :moment(_, at) = asked else return given is none
   office = office_with_hours(context, place) catch _ { return given is none }

@@ -4,7 +4,7 @@ part of working_meaning
 import ../reading/phrases { Move }
 import ../rules/dates { DateRule, YearlyDay, first_year, last_year }
 import ../rules/working_time { worked_grows }
-import ./meaning { only_the_day_matters }
+import ./meaning { converting_changes_nothing, only_the_day_matters }
 
 // Say that one line gives a moment, and the next counts working time from "that". Then there's
 // exactly that much between the moment and the count's answer, and less up to any nearer one.
@@ -111,4 +111,27 @@ pub proof fn neither_end_is_guessed(measuring: Measuring, context: Context, give
 spec fn is_flag_kept(meaning: Meaning, given: Answer?) -> Bool {
   meaning is not :skipped(_, _) | :repeated(_, _, _, _)
     or (given is some(answer) and answer.is_flagged() and said(answer) == meaning)
+}
+
+// "Is A open when it's …" is about the very minute that "A when it's …" gives, and has its flag.
+// That line is the same phrase, shown in A.
+pub proof fn opening_is_at_the_converted_minute(
+  opening: Opening,
+  choices: [Choice],
+  context: Context,
+  place: Place,
+  given: Answer?,
+) {
+  require opening.says_when_it_is and opening.place == place and opening.moment.shown_in is none
+  require is_status_of(opening, choices, context, given)
+
+  spec converted = meaning_of(Phrase { ..opening.moment, shown_in: place }, choices, context, home)
+  claim is_flag_kept(converted, given)
+  claim if converted is :moment(_, minute) and given is some(answer) {
+    answer.outcome is :status(_, at, _) and at == minute
+  }
+
+  if opening.moment != Phrase { origin: :that } {
+    converting_changes_nothing(opening.moment, choices, context, place)
+  }
 }

@@ -1,25 +1,28 @@
 // Reads a question about whether an office is open, such as "Is Seattle open at 9am?" or "Is it
 // open in Seattle?"
-import ./phrases { Phrase, only_counts_convert, read_phrase, take_first_place }
+import ./phrases { Phrase, only_counts_convert, read_phrase, take_first_place, when_it_is }
 import ./places { Place, Places }
 import ./reader { Reader }
 
 pub data Opening {
   place: Place?,  // This is none if the line names no office.
   moment: Phrase,
+  says_when_it_is: Bool,  // If so, a moment that names no place is home's, and not that office's.
 }
 
 // This is none if the line asks something else. With a day and no time, it asks when the office
-// opens on that day. `is_that_a_day` says whether the line above gives one.
+// opens on that day, unless it says "when it is". `is_that_a_day` says whether the line above gives
+// such a day.
 pub fn read_opening(take reader: Reader, places: Places, is_that_a_day: Bool) -> Opening? {
   if not reader.eat(["is"]) { return none }
   var place = places.eat_named(edit reader)
   if not reader.eat([if place is none { "it open" } else { "open" }]) { return none }
   if place is none { place = take_first_place(edit reader, places) }
+  says_when_it_is = reader.has_ahead(when_it_is)
   moment = if reader.is_done() { Phrase { origin: :now } } else { read_phrase(edit reader, places) }
-  if has_day_but_no_time(moment, is_that_a_day) { return none }
+  if not says_when_it_is and has_day_but_no_time(moment, is_that_a_day) { return none }
   if moment.shown_in is not none { fail only_counts_convert() }
-  Opening { place, moment }
+  Opening { place, moment, says_when_it_is }
 }
 
 // "In 2 days" names a day, but "in 2 hours" and "2 days from now" name a moment.

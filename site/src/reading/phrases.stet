@@ -54,7 +54,7 @@ pub fn Phrase.names(self, place: Place) -> Bool {
 }
 
 // A token's key has no apostrophe, so "when its" matches "when it's", and "whats" matches "what's".
-const when_it_is: [Str] = ["when it is", "when its"]
+pub const when_it_is: [Str] = ["when it is", "when its"]
 
 const what_time_is_it_in: [Str] = [
   "what time is it in",
@@ -124,7 +124,7 @@ pub fn read_phrase(edit reader: Reader, places: Places, up_to: Str? = none) -> P
 }
 
 // Finds the first place that the rest of the line names, which isn't one after "to". Unless that
-// belongs to a move, the reader goes on as if it had never been typed.
+// belongs to a move or follows "when it is", the reader goes on as if it had never been typed.
 pub fn take_first_place(edit reader: Reader, places: Places) -> Place? {
   start = reader.position
   var found: Place? = none, passed = Phrase {}
@@ -134,7 +134,7 @@ pub fn take_first_place(edit reader: Reader, places: Places) -> Place? {
       found = written.move.place
     } else if places.eat_named(edit reader) is some(place) {
       found = place
-      reader.drop_since(part_start)
+      if not reader.has_eaten(when_it_is) { reader.drop_since(part_start) }
     } else if places.eat_after(edit reader, ["to"]) is none and not passed.eat_when(edit reader) {
       if not reader.eat(fillers) { break }
     }
