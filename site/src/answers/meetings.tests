@@ -567,3 +567,29 @@ test "a holiday isn't in the way if no slot on the mark would have fitted in it"
   expect lines_used("{line} on the half hour") == [1, 2, 8, 9]
   expect lines_used("{line.replace("45", "30")} on the half hour") == [1, 2, 8, 9, 10]
 }
+
+const no_deadline =
+  "A search can’t say “by”: “on” picks a day, and a “next” slot is already the earliest."
+
+test "a search or a list “by” some time is refused" {
+  line = each(
+    "next shared hour with Auckland by tomorrow",
+    "next shared hour with Auckland by Wednesday",
+    "next shared hour with Auckland after Monday by noon",
+    "shared hours with Auckland by Wednesday",
+  )
+  expect ask_at_seven_past(line) == no_deadline
+}
+
+test "“by” is still read in other questions, and is no word of a search in a name or a remark" {
+  rules = "{sample_rules}\nStoke by Nayland is UTC+13\nStoke by Nayland works daily 9:00-17:00"
+  (line, reply) = each(
+    ("next shared hour with Auckland on Wednesday", "Apia: Wednesday 13 Jan, 09:00–10:00"),
+    ("next shared hour with Stoke by Nayland", "Apia: Friday 8 Jan, 15:07–16:07"),
+    ("next shared hour with Auckland (by phone) # by Monday", "Apia: Friday 8 Jan, 15:07–16:07"),
+    ("2 working days after Friday by noon", "Apia: Tuesday 12 Jan, 12:00"),
+    ("Is Apia open by 9am Monday?", "Apia: Open until Monday 11 Jan, 16:30"),
+    ("working hours until Monday by noon", "Apia: 5 hours 23 minutes"),
+  )
+  expect ask_at_seven_past(line, rules: rules) == reply
+}
