@@ -2,10 +2,10 @@ import tzdata
 import ../reading/setup { read_setup }
 import ../sample { sample_rules }
 import ./helpers {
-  ask, ask_at_seven_past, ask_sample, last_reply, lines_used, pacific, sample_answer, utc,
-  working_of,
+  ask, ask_at_seven_past, ask_sample, last_reply, lines_used, pacific, sample_answer, seven_past,
+  utc, working_of,
 }
-import ./replies { reply_to_all }
+import ./replies { Reply, reply_to_all }
 
 test "the next shared hour starts when the later office opens, or now if both are open" {
   expect ask("next shared hour with Auckland", now: "2027-01-07T19:15")
@@ -592,4 +592,31 @@ test "“by” is still read in other questions, and is no word of a search in a
     ("working hours until Monday by noon", "Apia: 5 hours 23 minutes"),
   )
   expect ask_at_seven_past(line, rules: rules) == reply
+}
+
+test "wherever a search or a list has a word for a deadline, it's never taken for its period" {
+  asking = each("next shared hour", "first two shared hours", "shared hours", "overlap")
+  party = each("", "with Auckland", "between Honolulu and Seattle")
+  period = each(
+    "",
+    "tomorrow",
+    "on Wednesday morning",
+    "next week",
+    "after Monday noon to Seattle",
+    "from 2 working days after 15 Jan",
+  )
+  offices = read_setup(sample_rules).offices
+  words = [asking] + "{party} {period}".words().list()
+  expect reply_to_all(words.join(" "), offices, utc(seven_past))[0] is :answered(_)
+  for at in 0..=words.size {
+    for deadline in ["by", "before", "until", "till", "no later than"] {
+      line = "{words[..at].join(" ")} {deadline} {words[at..].join(" ")}"
+      reply = reply_to_all(line, offices, utc(seven_past))[0]
+
+      // After a length, "before" is part of a move.
+      if deadline == "before" and at > 0 and words[at - 1] == "days" { continue }
+      expect (line, reply is :refused(_)) == (line, true)
+      if deadline == "by" { expect (line, reply) == (line, Reply.refused(no_deadline)) }
+    }
+  }
 }
