@@ -54,6 +54,10 @@ Honolulu's noon. A place after "to" is where the answer is shown, and isn't one 
 names, so "Monday 9am to Honolulu (Honolulu time)" is Honolulu's 9am too. A search only takes "to"
 after a day or a time, as in "next shared hour with Auckland after noon to Honolulu".
 
+**A search or a list of shared hours has no deadline,** so "by" is refused anywhere in one, unless
+it's part of an office's name. "On" picks a day, and a "next" slot is already the earliest. Other
+questions take "by", as in "2 working days after Friday by noon".
+
 Click an answer to see it on the day strips, with how it was worked out. The lines that it used
 light up. Tick offices to choose whose overlap is drawn in gold, point at a strip to read that
 moment everywhere, or press Copy for a line per office. A copied date has its year whenever that

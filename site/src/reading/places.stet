@@ -40,6 +40,18 @@ pub fn Places.words_for_note(self, note: Str) -> Text? {
 
 pub fn Places.is_next(self, take reader: Reader) -> Bool { @eat(edit reader) is not none }
 
+// Whether the rest of the line has one of these words, other than in a place's name.
+pub fn Places.has_outside_names(self, take reader: Reader, words: [Str]) -> Bool {
+  if not reader.has_ahead(words) { return false }
+  while not reader.is_done() {
+    if @eat(edit reader) is not none { continue }
+    if reader.eat(words) { return true }
+    reader.position += 1
+  }
+
+  false
+}
+
 pub fn Places.was_just_eaten(self, reader: Reader) -> Bool {
   @keys.any(name => reader.has_just_eaten(name))
 }
