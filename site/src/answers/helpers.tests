@@ -67,6 +67,10 @@ pub fn ask_with_year(lines: Str) -> (Text, Int) {
 // The sample with one more office, which has a lunch break.
 pub const with_suva = "{sample_rules}\nSuva is UTC+12\nSuva works Mon-Fri 9:00-12:00, 13:00-17:00"
 
+// The sample with one more office, which shuts at noon on Fridays.
+pub const short_fridays =
+  "{sample_rules}\nSuva is UTC+12\nSuva works Mon-Thu 9:00-17:00, Fri 9:00-12:00"
+
 // Auckland's clocks change during this shift, on 4 April and 26 September.
 pub const night_desk = sample_rules.replace(
   "Auckland works Mon-Fri 9:00-17:00",

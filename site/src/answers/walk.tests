@@ -1,7 +1,8 @@
 import ../reading/setup { read_setup }
 import ../sample { sample_rules }
 import ./helpers {
-  ask, ask_sample, ask_with_year, friday_afternoon, last_reply, lines_used, pacific, sample_answer,
+  ask, ask_at_seven_past, ask_sample, ask_with_year, friday_afternoon, last_reply, lines_used,
+  pacific, sample_answer, short_fridays,
 }
 
 test "Monday morning in Apia is Sunday in Honolulu" {
@@ -418,3 +419,39 @@ test "other questions that begin “what's” are read in the place that they na
 }
 
 expect ask_sample("Monday 9am to Honolulu (Honolulu time)") == "Honolulu: Monday 11 Jan, 09:00"
+
+test "hours before closing that follow a day are counted from the closing of the day that's reached" {
+  (line, reply) = each(
+    ("1 working day after Thursday in Suva, 1 hour before closing", "Friday 15 Jan, 11:00"),
+    ("1 working day after Thursday in Suva, 1 working hour before closing", "Friday 15 Jan, 11:00"),
+    ("Thursday in Suva + 1 day, 1 hour before closing", "Friday 15 Jan, 11:00"),
+    ("2 working days after Friday in Suva, 1 hour before closing", "Tuesday 12 Jan, 16:00"),
+    ("next working day after Thursday 1 hour before the Suva close", "Friday 15 Jan, 11:00"),
+    ("Thursday in Suva, the day after, 1 hour before closing", "Friday 15 Jan, 11:00"),
+    ("Thursday in Suva + 1 day, 10 minutes after 1 hour before closing", "Friday 15 Jan, 11:10"),
+    ("Wednesday in Suva + 2 days, 1 hour before closing + 3 days", "Monday 18 Jan, 11:00"),
+    (
+      "2 working hours after Thursday in Suva + 1 day, 1 hour after closing",
+      "Monday 18 Jan, 11:00",
+    ),
+  )
+  expect ask_at_seven_past(line, rules: short_fridays) == "Suva: {reply}"
+}
+
+test "with such hours, it doesn't matter that the starting day is closed" {
+  (hours, time) = each(("1 hour before closing", "15:30"), ("1 hour after opening", "09:00"))
+  expect ask_at_seven_past("2 working days after Saturday, {hours}")
+    == "Apia: Tuesday 12 Jan, {time}"
+}
+
+test "hours before closing that start a count are counted from the starting day's closing" {
+  (line, reply) = each(
+    ("1 working day after 1 hour before closing Thursday in Suva", "Friday 15 Jan, 16:00"),
+    ("1 working day after 1 hour before closing in Suva", "Monday 11 Jan, 11:00"),
+    ("Thursday in Suva, 1 working day after 1 hour before closing", "Friday 15 Jan, 16:00"),
+    ("Thursday in Suva, 1 hour before closing + 1 working day", "Friday 15 Jan, 16:00"),
+    ("+ 1 working day, 1 hour before closing Thursday in Suva", "Friday 15 Jan, 16:00"),
+    ("4 working hours after Thursday in Suva, 1 hour after closing", "Monday 18 Jan, 10:00"),
+  )
+  expect ask_at_seven_past(line, rules: short_fridays) == "Suva: {reply}"
+}
