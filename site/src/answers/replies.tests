@@ -890,3 +890,65 @@ test "whatever follows “Is A open when it is” is read as it is after “A wh
   // The years may run out before the office next opens or closes.
   expect minute_or_flag(reply) == meant or reply == :refused(out_of_years)
 }
+
+// No two days of Riyadh's week have the same hours, and Auckland's Sunday opens as its clocks
+// change.
+const uneven_weeks = """
+  {pacific}
+  Auckland works Sun 2:30-12:00, Sat 22:00-2:15 overnight
+  Honolulu works Fri 17:00-19:30, Mon 6:00-8:00
+  Riyadh works Sun 7:00-8:00, Mon 16:00-17:00, Tue 5:00-6:00, Wed 22:00-3:00 overnight
+  """
+
+// Each way to go on from a day, "_", to another. "#" is a number.
+table DayMove  | words: Str {
+  after        | "# working days after _"
+  before       | "# days before _"
+  next_after   | "next working day after _"
+  plus         | "_ + # days"
+  minus        | "_ minus # working days"
+  later        | "_, # days later"
+  within       | "_ in # weeks"
+  next_working | "_, next working day"
+  day_after    | "_, the day after"
+}
+
+type DayMoves = List<(DayMove, Count)> where it.size <= 3
+
+table Edge          | words: Str {
+  closing           | "closing"
+  closing_time      | "closing time"
+  close             | "the close"
+  cob               | "COB"
+  close_of_business | "close of business"
+  end_of_business   | "the end of business"
+  opening           | "opening"
+  open              | "open"
+  start_of_business | "start of business"
+}
+
+test "hours before or after a day's opening or closing are counted from that day “at” it" (
+  landmark: Landmark,
+  nudge: Nudge,
+  moves: DayMoves,
+  count: Count,
+  is_back: Bool,
+  edge: Edge,
+  city: City,
+) {
+  set_time_limit(120s)
+  date = "{date_of(utc(landmark.start) / 1440 + nudge)}"
+  var day = each("{date} in {city.name}", "that", "next working day in {city.name}")
+  for (move, number) in moves { day = move.words.replace("#", "{number}").replace("_", day) }
+
+  offices = read_setup(uneven_weeks).offices
+  above = "{date} in {city.name}"
+  for unit in ["hours", "minutes", "working hours", "business minutes"] {
+    amount = "{count} {unit} {if is_back { "before" } else { "after" }}"
+    line = "{day}, {amount} {edge.words}"
+    replies = reply_to_all("{above}\n{day}, at {edge.words}\n{amount} that", offices, new_year)
+    meant = if replies[1].answer()?.is_flagged() == true { replies[1] } else { replies[2] }
+    reply = reply_to_all("{above}\n{line}", offices, new_year)[1]
+    expect (line, minute_or_flag(reply)) == (line, minute_or_flag(meant))
+  }
+}
