@@ -54,6 +54,12 @@ Honolulu's noon. A place after "to" is where the answer is shown, and isn't one 
 names, so "Monday 9am to Honolulu (Honolulu time)" is Honolulu's 9am too. A search only takes "to"
 after a day or a time, as in "next shared hour with Auckland after noon to Honolulu".
 
+**"1 hour before closing" after a day** is counted from the closing of the day that's reached, as in
+"1 working day after Thursday, 1 hour before closing", even if the starting day is closed. That goes
+for any hours or minutes, working or not, before or after any wording of opening or closing. Where a
+count starts from them, as in "1 working day after 1 hour before closing Thursday" or "Thursday, 1
+hour before closing + 1 day", it's the starting day's closing.
+
 **A search or a list of shared hours has no deadline,** so "by" is refused anywhere in one, unless
 it's part of an office's name. "On" picks a day, and a "next" slot is already the earliest. Other
 questions take "by", as in "2 working days after Friday by noon".
@@ -190,6 +196,9 @@ shift, is shown under the next day's date. If a phrase names one place and doesn
 "that", no other office's hours or holidays can change its answer, not even those of the place after
 "to".
 
+**A day followed by "1 hour before closing" is an hour before that day followed by "at closing".**
+This is only tested, on generated lines, in offices whose hours differ from day to day.
+
 **Measuring between a count's start and its answer gives exactly the length counted, and no nearer
 answer would.** It's proved that a count of working time ends at the nearest moment with that many
 open minutes between it and the start, on any clock, and that a measure gives the open minutes
@@ -276,6 +285,8 @@ cover calls that return. An index or a sum that isn't proved safe is checked as 
 - "Before" and "after" count from the day that follows them, even if that's "next working day", "in
   2 weeks" or "3 days ago". Other moves, such as "+ 2 days", are then made from left to right. So is
   "next working day" after a day that's named, as in "30 days after Friday, next working day".
+- A count whose "after" is followed by a comma, "at" or "by" doesn't start from the time that comes
+  next. So "Thursday, the day after, 1 hour before closing" goes by Friday's closing.
 - Days and weeks keep the time on the clock. Hours and minutes are time that passes.
 - A day with no time is the whole day. Morning, afternoon and evening start at 6:00, 12:00 and
   18:00. Such a stretch grows or shrinks with a clock change, and is flagged only if it vanishes.

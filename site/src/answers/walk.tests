@@ -431,7 +431,7 @@ test "hours before closing that follow a day are counted from the closing of the
     ("Thursday in Suva + 1 day, 10 minutes after 1 hour before closing", "Friday 15 Jan, 11:10"),
     ("Wednesday in Suva + 2 days, 1 hour before closing + 3 days", "Monday 18 Jan, 11:00"),
     (
-      "2 working hours after Thursday in Suva + 1 day, 1 hour after closing",
+      "2 working hours after 1 day after Thursday in Suva, 1 hour after closing",
       "Monday 18 Jan, 11:00",
     ),
   )

@@ -53,6 +53,8 @@ pub fn Phrase.names(self, place: Place) -> Bool {
   @place == place or @moves.any(move => move.place == place)
 }
 
+fn Phrase.has_day(self) -> Bool { @day is not none or @origin is not none }
+
 // A token's key has no apostrophe, so "when its" matches "when it's", and "whats" matches "what's".
 pub const when_it_is: [Str] = ["when it is", "when its"]
 
@@ -104,7 +106,12 @@ pub fn read_phrase(edit reader: Reader, places: Places, up_to: Str? = none) -> P
     if reader.attempt(rest => eat_closing_question(edit rest, places)) is some(asked) {
       phrase.show_in(asked)
     } else if eat_move(edit reader, places) is some(move) {
-      written.push(move)
+      written.push(WrittenMove {
+        ..move,
+        follows_day: phrase.has_day(),
+        follows_time: phrase.time is not none,
+        is_set_off: is_at_pause(edit reader, places),
+      })
 
       // In "+ 2 hours in Honolulu in Apia", the move has the first of the two places.
       if places.was_just_eaten(reader) and places.eat_after(edit reader, ["in"]) is some(second) {
@@ -115,8 +122,8 @@ pub fn read_phrase(edit reader: Reader, places: Places, up_to: Str? = none) -> P
     }
   }
 
-  has_day = phrase.day is not none or phrase.origin is not none
-  phrase.moves = in_order_made(written, has_day)
+  if phrase.time is some(:opening | :closing) { mark_offsets(edit written, phrase.has_day()) }
+  phrase.moves = in_order_made(written, phrase.has_day())
   if phrase == Phrase {} { fail reader.expected("a day or a time") }
   if phrase.origin is not none and phrase.day is not none { fail named_twice("days") }
   if phrase.origin == :now and phrase.time is not none { fail named_twice("times") }
@@ -253,7 +260,42 @@ type Wording =
   | step      // "2 days later", "2 days earlier" or "next working day"
   | sum       // "+ 2 days" or "minus 2 days"
 
-data WrittenMove { move: Move, wording: Wording }
+data WrittenMove {
+  move: Move,
+  wording: Wording,
+  follows_day: Bool = false,
+  follows_time: Bool = false,
+  is_set_off: Bool = false,  // As in "the day after, at noon", it doesn't count from what follows.
+  is_offset: Bool = false,  // It's the hour in "Thursday + 1 day, 1 hour before closing".
+}
+
+// Whether a comma, "at" or "by" comes next, or does after a place.
+fn is_at_pause(edit reader: Reader, places: Places) -> Bool {
+  start = reader.position
+  if not reader.is_at_comma() { _ = places.eat_named(edit reader) }
+  is_pause = reader.is_at_comma() or reader.peek() is "at" | "by"
+  reader.position = start
+  is_pause
+}
+
+// Marks the hours and minutes that lead up to an opening or a closing, if they follow the day. They
+// aren't marked if a count starts from them, as in "1 working day after 1 hour before closing".
+fn mark_offsets(edit written: List<WrittenMove>, has_day: Bool) {
+  after_day = if has_day { written.count(it => not it.follows_day) } else { 0 }
+  before_time = written.count(it => not it.follows_time)
+  var first = before_time
+  while first > after_day and written[first - 1].wording == :leading {
+    previous = written[first - 1]
+    if not previous.move.is_of_time() {
+      if previous.is_set_off { break }
+      return
+    }
+
+    first -= 1
+  }
+
+  for index in first..before_time { written[index].is_offset = true }
+}
 
 // A leading move counts from the day that follows it, so it waits for any moves that name that day,
 // as in "the day before next working day". A step only names the day if no other words do. In "2
@@ -264,7 +306,12 @@ fn in_order_made(written: [WrittenMove], has_day: Bool) -> List<Move> {
   last_naming =
     others.find_last_where(it => it.wording == :from_now or (it.wording == :step and not has_day))
   named = (last_naming else -1) + 1
-  (others[..named] + leading.reversed() + others[named..]).map(it => it.move)
+  var made = others[..named] + leading.reversed() + others[named..]
+
+  // Closing time differs from day to day, so its offsets wait for the days typed in front of them.
+  reached = (made.find_last_where(it => not it.follows_time and not it.move.is_of_time()) else -1) + 1
+  made[..reached].sort_by(it => it.is_offset)
+  made.map(it => it.move)
 }
 
 fn eat_move(edit reader: Reader, places: Places) -> WrittenMove? {

@@ -63,6 +63,11 @@ pub fn Reader.has_just_eaten(self, choice: Str) -> Bool {
     and @tokens[@position - count..@position].map(token => token.key).join(" ") == choice
 }
 
+// Whether a comma was typed just after the last token eaten, even if commas are ignored.
+pub fn Reader.is_at_comma(self) -> Bool {
+  @position > 0 and @line[@tokens[@position - 1].end..].trim_start().starts_with(",")
+}
+
 // Digits from other keyboards make a word, whose key can gain a sign or lose a point. So this goes
 // by what was typed.
 pub fn Reader.peek_number(self) -> Int? { text_search.fold(@next_as_typed()).parse_digits(10) }
