@@ -1,5 +1,6 @@
 import ./helpers {
-  ask, ask_sample, ask_with, ask_with_year, night_desk, out_of_years, sample_answer, working_of,
+  ask, ask_at_seven_past, ask_sample, ask_with, ask_with_year, night_desk, out_of_years,
+  sample_answer, working_of,
 }
 
 test ask_sample {
@@ -191,4 +192,39 @@ test "a choice beside the start never settles the end" {
   line = "working hours in Auckland between 4 Apr 1:30 (earlier) and 2:30"
   expect ask_with(night_desk, line) == "Auckland: 02:30 happens twice"
   expect ask_with(night_desk, "{line} (later)") == "Auckland: 2 hours"
+}
+
+test "an end that says “later”, or “after” with nothing to count from, counts from the start" {
+  (ends, length) = each(
+    ("from Monday 9am to 2 weeks later", "85 hours"),
+    ("between Monday 9am and 3 days later", "25 hours 30 minutes"),
+    ("between Monday and 2 working days later", "25 hours 30 minutes"),
+    ("between 4 Jan 9am and the day after", "8 hours 30 minutes"),
+    ("between Monday 3pm and 4 working hours later", "4 hours"),
+    ("between Monday 9am and the next working day after", "8 hours 30 minutes"),
+    ("between Monday 9am and 1 hour before 2 days later", "16 hours"),
+    ("between Monday 9am and noon the day after", "11 hours 30 minutes"),
+    ("between Monday 9am and the day after at noon", "11 hours 30 minutes"),
+    ("between Monday 9am and 1 day later, 1 hour before closing", "15 hours"),
+    ("between Monday 9am and the day after, 1 hour before closing", "15 hours"),
+  )
+  expect ask_at_seven_past("working hours {ends}") == "Apia: {length}"
+}
+
+test "any other end with a move is counted from its own day, or from now" {
+  (end, length) = each(
+    ("3 days from now", "6 hours 7 minutes"),
+    ("in 3 days", "6 hours 7 minutes"),
+    ("in 3 days, 1 hour later", "7 hours 7 minutes"),
+    ("1 hour after next working day", "7 hours 7 minutes"),
+    ("next working day, 1 hour later", "7 hours 7 minutes"),
+    ("Wednesday 9am, 3 days later", "41 hours 30 minutes"),
+    ("tomorrow noon, 2 days later", "3 hours"),
+    ("this morning, 3 days later", "3 hours"),
+    ("2 hours after noon", "5 hours"),
+    ("3 days after noon", "3 hours"),
+  )
+  expect ask_at_seven_past("working hours between Monday 9am and {end}") == "Apia: {length}"
+  expect ask_at_seven_past("working hours between today 9am and 2 hours ago")
+    == "Apia: 4 hours 7 minutes"
 }
