@@ -952,3 +952,51 @@ test "hours before or after a day's opening or closing are counted from that day
     expect (line, minute_or_flag(reply)) == (line, minute_or_flag(meant))
   }
 }
+
+// Each end that counts on from a measure's start, with "_" for its amount and "@" for a place.
+// `spelled_out` says the same from "that".
+table OnwardEnd | words: Str                       | spelled_out: Str {
+  later         | "_ later"                        | "_ after that"
+  after         | "_ after"                        | "_ after that"
+  day_after     | "the day after"                  | "the day after that"
+  next_working  | "next working day after"         | "next working day after that"
+  there         | "_ in @ later"                   | "_ in @ after that"
+  read_there    | "_ later in @"                   | "_ after that in @"
+  timed         | "2:30 _ later"                   | "_ after that at 2:30"
+  timed_after   | "_ after at closing"             | "_ after that at closing"
+  two_moves     | "1 hour before _ later"          | "1 hour before _ after that"
+  summed        | "_ after + 1 week"               | "_ after that + 1 week"
+  offset        | "_ later, 1 hour before closing" | "that + _, 1 hour before closing"
+}
+
+test "an end that counts on from a measure's start is what “that” gives on a line under the start" (
+  landmark: Landmark,
+  nudge: Nudge,
+  onward: OnwardEnd,
+  count: Count,
+  city: City,
+  other: City,
+) {
+  set_time_limit(120s)
+  day = "{date_of(utc(landmark.start) / 1440 + nudge)}"
+  start = "{day} {each("", "morning", "2:30", "15:07", "24:00")} in {city.name}"
+  offices = read_setup(busy_desks).offices
+  for unit in ["hours", "days", "weeks", "working days", "working hours"] {
+    end = onward.words.replace("_", "{count} {unit}").replace("@", other.name)
+    spelled_out = onward.spelled_out.replace("_", "{count} {unit}").replace("@", other.name)
+    replies = reply_to_all("{start}\n{spelled_out}", offices, new_year)
+    from = (replies[0].answer() else panic("it has an answer")).outcome.extent().from
+    span = replies[1].answer().map(it => Span { from, until: it.outcome.extent().until })
+    flag = replies.filter_map(it => it.answer()).first_where(it => it.is_flagged())?.outcome
+    for ends in ["between {start} and {end}", "from {start} to {end}"] {
+      line = "{other.name} working hours {ends}"
+      outcome = reply_to_all("noon in Niue\n{line}", offices, new_year)[1].answer()?.outcome
+      if flag is not none {
+        expect (line, outcome) == (line, flag)
+      } else {
+        measured = if span is some(it) and it.from <= it.until { span } else { none }
+        expect (line, outcome.map(it => it.extent())) == (line, measured)
+      }
+    }
+  }
+}
