@@ -117,6 +117,9 @@ that isn't the current year in its office. "That" is refused after a length.
   one, is included whole. If Y is before X, the line is refused, and the message gives both.
 - After "since", a weekday or a date with no year is the latest one up to today. After "and" or
   "to", it's the first from X's day on, and a time alone is on X's day.
+- After "and" or "to", a Y that says "later", or "after" with nothing to count from, counts from X.
+  So "to 2 weeks later" is what "2 weeks after that" gives on a line under X, in X's place. That's
+  not so if Y names its own day, as "3 days from now", "in 3 days" and "2 hours ago" do.
 
 **"Is Seattle open?"** gives "Open until" its next closing, or "Closed until" its next opening, and
 "that" on the next line is that time. Hours that touch are one stretch, and at closing time the
@@ -215,6 +218,9 @@ proved that these are flagged as any other phrase is, and that the flag is the l
 measure's start is refused or flagged, its end isn't looked at. The rules for a weekday, a date with
 no year or a time alone after "since", "and" or "to" are proved too.
 
+**An end such as "2 weeks later" is what "2 weeks after that" gives on a line under the start.**
+That's proved, flags included. Telling such an end by its words is only tested.
+
 **"Open until" and "Closed until" give the very next change.** It's proved that the office is open
 or closed as the answer says, for every minute up to that time and not at it, or for all of 366 days
 if there's no "until". Telling a moment from a day with no time is only tested.
@@ -286,7 +292,8 @@ cover calls that return. An index or a sum that isn't proved safe is checked as 
   2 weeks" or "3 days ago". Other moves, such as "+ 2 days", are then made from left to right. So is
   "next working day" after a day that's named, as in "30 days after Friday, next working day".
 - A count whose "after" is followed by a comma, "at" or "by" doesn't start from the time that comes
-  next. So "Thursday, the day after, 1 hour before closing" goes by Friday's closing.
+  next. So "Thursday, the day after, 1 hour before closing" goes by Friday's closing, and a measure
+  "to the day after at noon" ends on the day after its start.
 - Days and weeks keep the time on the clock. Hours and minutes are time that passes.
 - A day with no time is the whole day. Morning, afternoon and evening start at 6:00, 12:00 and
   18:00. Such a stretch grows or shrinks with a clock change, and is flagged only if it vanishes.

@@ -10,7 +10,7 @@ import ./meaning { said }
 import ./positions { check_has_hours, check_range, check_within_years, out_of_range }
 import ./summary { summary_of }
 import ./tallies { tally_of, tally_reasons }
-import ./walk { Context, answer_part, date_meant, day_meant }
+import ./walk { Context, answer_from_start, answer_part, date_meant, day_meant }
 import ./wording { day_text, year_at }
 import ./working_meaning { choices_needed, end_meant, is_length_of, part_meant, start_meant }
 
@@ -27,7 +27,12 @@ pub fn answer_measuring(measuring: Measuring, choices: [Choice], context: Contex
 
   // A choice that's written beside the start never settles the end, even if the start needs none.
   end_choices = choices[min(max(choices_used, measuring.start_choices), choices.size)..]
-  end = answer_part(phrase, end_choices, context, place)
+  end = if measuring.dating == :end_counts_from_start {
+    answer_from_start(start, phrase, end_choices, context.offices)
+  } else {
+    answer_part(phrase, end_choices, context, place)
+  }
+
   if end.is_flagged() { return end }
 
   // A day that ends just as the measure starts is still wholly before it.

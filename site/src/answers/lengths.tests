@@ -228,3 +228,24 @@ test "any other end with a move is counted from its own day, or from now" {
   expect ask_at_seven_past("working hours between today 9am and 2 hours ago")
     == "Apia: 4 hours 7 minutes"
 }
+
+test "such an end keeps to the start's place and calendar, and the working says so" {
+  // Monday 18 January is a holiday in Honolulu, but not in Apia.
+  line = "Apia working hours from 15 Jan noon in Honolulu to 1 working day later"
+  expect ends_of(line) == "Apia, from Saturday 16 Jan, 11:00 to Wednesday 20 Jan, 11:00."
+  expect working_of(line).has("Count the end from the start, Friday 15 Jan, 12:00 in Honolulu.")
+  expect sample_answer(line).lines_used() == [1, 2, 8, 9, 10]
+}
+
+test "such an end doesn't bring in the line above, and needs a time of day for its hours" {
+  expect ask_sample("noon in Seattle\nworking hours from Monday to 1 day later") == "Apia: 17 hours"
+  expect ask_sample("noon in Seattle\nworking hours from that to 1 day later") == "Seattle: 8 hours"
+  expect ask_sample("working hours from Monday to 2 hours later")
+    == "This needs a time of day, such as noon or 9:00."
+}
+
+test "such an end is flagged if it's in doubt, and can be settled" {
+  line = "working hours in Auckland from 3 Apr 2:30 to 1 day later"
+  expect ask_with(night_desk, line) == "Auckland: 02:30 happens twice"
+  expect ask_with(night_desk, "{line} (later)") == "Auckland: 5 hours 30 minutes"
+}

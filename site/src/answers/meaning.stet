@@ -306,6 +306,18 @@ pub spec fn spot_of(offices: [Office], above: Meaning, choices: [Choice]) -> Spo
   }
 }
 
+// What a phrase means if it goes on from an earlier one, and not from now.
+pub spec fn counted_from(
+  start: Meaning,
+  phrase: Phrase,
+  choices: [Choice],
+  offices: [Office],
+) -> Meaning {
+  opaque
+  spot = spot_of(offices, start, choices) catch stop { return stop }
+  spot.through(offices, phrase)
+}
+
 pub spec fn said(answer: Answer) -> Meaning { told(answer.place, answer.outcome) }
 
 // After "open until" or "closed until", "that" is the time that follows those words.

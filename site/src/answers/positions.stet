@@ -51,11 +51,13 @@ pub fn Position.new(
   }
 }
 
-// Goes on from an earlier answer, or from the start of one that's a stretch of time.
+// Goes on from an earlier answer, or from the start of one that's a stretch of time. `how` begins
+// the sentence that explains it.
 pub fn Position.of_answer(
   above: Answer,
   offices: [Office],
   take choices: List<Choice>,
+  how: Str,
 ) -> Position {
   start = match above.outcome.as_that() {
     :moment(instant) => instant
@@ -70,7 +72,7 @@ pub fn Position.of_answer(
   is_whole_day = above.outcome is :whole_day(_)
   if is_whole_day { position.set_time(:during(:whole)) }
   when = if is_whole_day { day_text(local.day) } else { local_text(local) }
-  position.note("The line above gives {when} in {office.name}.", above.lines_used())
+  position.note("{how} {when} in {office.name}.", above.lines_used())
   position
 }
 

@@ -966,7 +966,7 @@ table OnwardEnd | words: Str                       | spelled_out: Str {
   timed_after   | "_ after at closing"             | "_ after that at closing"
   two_moves     | "1 hour before _ later"          | "1 hour before _ after that"
   summed        | "_ after + 1 week"               | "_ after that + 1 week"
-  offset        | "_ later, 1 hour before closing" | "that + _, 1 hour before closing"
+  offset        | "_ later, 1 hour before closing" | "1 hour before _ after that at closing"
 }
 
 test "an end that counts on from a measure's start is what “that” gives on a line under the start" (

@@ -7,7 +7,7 @@ import ../rules/moments { Day, Instant, minute_at, span_between }
 import ../rules/office { Office }
 import ../rules/working_time { all_years, count_working_minutes }
 import ./answer { Answer, Outcome, Unanswerable, holiday_reasons, unanswerable }
-import ./meaning { date_from, day_named, meaning_of, said, starting_spot, told }
+import ./meaning { counted_from, date_from, day_named, meaning_of, said, starting_spot, told }
 import ./positions { Flagged, Position, check_range, check_within_years, out_of_range }
 import ./tallies { tally_of, tally_reasons }
 import ./wording { day_text, duration_text, list_text, local_text, long_day_text }
@@ -59,6 +59,23 @@ pub fn answer_part(phrase: Phrase, choices: [Choice], context: Context, place: P
   answer
 }
 
+// Answers a measure's end that counts from its start, as "that" would on a line under the start.
+pub fn answer_from_start(
+  start: Answer,
+  end: Phrase,
+  choices: [Choice],
+  offices: [Office],
+) -> Answer {
+  proved require start.outcome is :moment(_) | :whole_day(_) | :stretch(_)
+  claim counted_from(said(start), end, choices, offices)
+    == if succeeds { said(result) } else { :refused }
+  claim if succeeds { said(result) != :refused }
+
+  var position = Position.of_answer(start, offices, choices, "Count the end from the start,")
+  outcome = follow(end, edit position) catch Flagged(flagged) { flagged.outcome }
+  position.answer(outcome)
+}
+
 fn starting_position(
   phrase: Phrase,
   choices: [Choice],
@@ -71,7 +88,7 @@ fn starting_position(
 
   if phrase.origin == :that {
     above = context.above else fail unanswerable("“That” needs an answer on the line above.")
-    return Position.of_answer(above, context.offices, choices)
+    return Position.of_answer(above, context.offices, choices, "The line above gives")
   }
 
   place = phrase.first_place() else usual_place

@@ -10,7 +10,7 @@ import ../rules/moments { Day, Instant, Span, minutes_per_day }
 import ../rules/office { Office }
 import ../rules/working_time { is_within_years, worked }
 import ./answer { Answer }
-import ./meaning { Meaning, date_from, day_named, meaning_of, office_at, said }
+import ./meaning { Meaning, counted_from, date_from, day_named, meaning_of, office_at, said }
 import ./walk { Context }
 
 part working_promises
@@ -141,7 +141,12 @@ spec fn span_measured(measuring: Measuring, choices: [Choice], context: Context)
   from = bounds_of(start).1.from
   spent = max(used, measuring.start_choices)
   left = if spent < choices.size { choices[spent..] } else { [] }
-  end = part_meant(end_meant(measuring, start, context, place), left, context, place)
+  end = if measuring.dating == :end_counts_from_start {
+    counted_from(start, measuring.end, left, context.offices)
+  } else {
+    part_meant(end_meant(measuring, start, context, place), left, context, place)
+  }
+
   until = bounds_of(end).1.until
   last_minute = if end is :moment(_, _) { until } else { until - 1 }
   if last_minute < from { fail :refused }

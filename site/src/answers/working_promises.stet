@@ -94,7 +94,24 @@ pub proof fn neither_end_is_guessed(measuring: Measuring, context: Context, give
     is_flag_kept(meaning_of(start_phrase, [], context, place), given)
   }
 
-  claim if start_meant(measuring, context, place) returns start_phrase
+  claim if measuring.dating == :end_counts_from_start
+      and start_meant(measuring, context, place) returns start_phrase
+      and part_meant(start_phrase, [], context, place) is :moment(_, _)
+        | :whole_day(_, _)
+        | :stretch(_, _) {
+    is_flag_kept(
+      counted_from(
+        part_meant(start_phrase, [], context, place),
+        measuring.end,
+        [],
+        context.offices,
+      ),
+      given,
+    )
+  }
+
+  claim if measuring.dating != :end_counts_from_start
+      and start_meant(measuring, context, place) returns start_phrase
       and part_meant(start_phrase, [], context, place) is :moment(_, _)
         | :whole_day(_, _)
         | :stretch(_, _)
@@ -111,6 +128,20 @@ pub proof fn neither_end_is_guessed(measuring: Measuring, context: Context, give
 spec fn is_flag_kept(meaning: Meaning, given: Answer?) -> Bool {
   meaning is not :skipped(_, _) | :repeated(_, _, _, _)
     or (given is some(answer) and answer.is_flagged() and said(answer) == meaning)
+}
+
+// An end that counts from a measure's start is what its moves give from "that", on a line under the
+// start. So it doesn't move with the present moment.
+pub proof fn end_is_that_under_the_start(
+  start: Answer,
+  end: Phrase,
+  choices: [Choice],
+  context: Context,
+) {
+  require start.outcome is :moment(_) | :whole_day(_) | :stretch(_) and not end.moves.is_empty()
+  require context.above is some(above) and identical(above, start)
+  claim counted_from(said(start), end, choices, context.offices)
+    == meaning_of(Phrase { ..end, origin: :that }, choices, context, home)
 }
 
 // "Is A open when it's …" is about the very minute that "A when it's …" gives, and has its flag.

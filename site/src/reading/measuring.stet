@@ -1,11 +1,11 @@
 // Reads a question about a length of working time, such as "working hours since Monday 9am".
 import ./choices { choice_in }
-import ./phrases { Phrase, only_counts_convert, read_phrase, unknown_place }
+import ./phrases { Phrase, WordedPhrase, only_counts_convert, read_worded_phrase, unknown_place }
 import ./places { Place, Places }
 import ./reader { Reader, unreadable }
 
 // Which end, if either, doesn't find its day in the usual way, from today on.
-pub type Dating = as_usual | start_looks_back | end_follows_start
+pub type Dating = as_usual | start_looks_back | end_follows_start | end_counts_from_start
 
 pub data Measuring {
   place: Place?,  // This is none if the line names no office.
@@ -42,13 +42,13 @@ fn read_ends(edit reader: Reader, places: Places) -> Measuring {
     return Measuring {
       place: none,
       start: now,
-      end: read_end(edit reader, places),
+      end: read_end(edit reader, places).phrase,
       dating: :as_usual,
     }
   }
 
   if reader.eat(["since"]) {
-    start = read_end(edit reader, places)
+    start = read_end(edit reader, places).phrase
     return Measuring { place: none, start, end: now, dating: :start_looks_back }
   }
 
@@ -60,20 +60,30 @@ fn read_ends(edit reader: Reader, places: Places) -> Measuring {
     fail reader.expected("“between”, “from”, “until” or “since”")
   }
 
-  start = read_end(edit reader, places, up_to: link)
+  start = read_end(edit reader, places, up_to: link).phrase
   start_choices = reader.notes_passed().count(note => choice_in(note) is not none)
   if not reader.eat([link]) { fail reader.expected("“{link}” and an end") }
 
   // "This afternoon" is today's, whichever day the measure starts on.
-  dating: Dating = if reader.has_ahead(["this"]) { :as_usual } else { :end_follows_start }
-  Measuring { place: none, start, end: read_end(edit reader, places), dating, start_choices }
+  says_this = reader.has_ahead(["this"])
+  end = read_end(edit reader, places)
+  dating: Dating = if says_this {
+    :as_usual
+  } else if end.counts_on {
+    :end_counts_from_start
+  } else {
+    :end_follows_start
+  }
+
+  Measuring { place: none, start, end: end.phrase, dating, start_choices }
 }
 
-fn read_end(edit reader: Reader, places: Places, up_to: Str? = none) -> Phrase {
-  phrase = read_phrase(edit reader, places, up_to: up_to)
+fn read_end(edit reader: Reader, places: Places, up_to: Str? = none) -> WordedPhrase {
+  worded = read_worded_phrase(edit reader, places, up_to: up_to)
+  phrase = worded.phrase
   if phrase.shown_in is not none { fail only_counts_convert() }
   if phrase == Phrase { place: phrase.place } { fail reader.expected("a day or a time") }
-  phrase
+  worded
 }
 
 // A phrase doesn't keep its places in the order that they were typed, so this looks for them again.

@@ -99,8 +99,17 @@ const fillers: [Str] = [
   "at", "on", "by", "the", "what", "whats", "when its", "when", "time", "is", "it",
 ]
 
+pub data WordedPhrase {
+  phrase: Phrase,
+  counts_on: Bool,  // Like "2 days later" and "the day after", it doesn't say what it counts from.
+}
+
+pub fn read_phrase(edit reader: Reader, places: Places) -> Phrase {
+  read_worded_phrase(edit reader, places).phrase
+}
+
 // Reads the rest of the line, or as far as the word `up_to`. Its parts can come in any order.
-pub fn read_phrase(edit reader: Reader, places: Places, up_to: Str? = none) -> Phrase {
+pub fn read_worded_phrase(edit reader: Reader, places: Places, up_to: Str? = none) -> WordedPhrase {
   var phrase = Phrase {}, written = List<WrittenMove>()
   while not reader.is_done() and up_to != reader.peek() {
     if reader.attempt(rest => eat_closing_question(edit rest, places)) is some(asked) {
@@ -127,7 +136,7 @@ pub fn read_phrase(edit reader: Reader, places: Places, up_to: Str? = none) -> P
   if phrase == Phrase {} { fail reader.expected("a day or a time") }
   if phrase.origin is not none and phrase.day is not none { fail named_twice("days") }
   if phrase.origin == :now and phrase.time is not none { fail named_twice("times") }
-  phrase
+  WordedPhrase { phrase, counts_on: not phrase.has_day() and counts_on(written) }
 }
 
 // Finds the first place that the rest of the line names, which isn't one after "to". Unless that
@@ -255,10 +264,18 @@ pub fn eat_week(edit reader: Reader) -> Int? {
 
 // How a move is worded, which decides when it's made.
 type Wording =
-  | leading   // "2 days after" or "2 days before"
+  | after
+  | before
+  | from
+  | later
+  | earlier
+  | nearest   // "next working day" or "previous working day"
   | from_now  // "in 2 days" or "2 days ago"
-  | step      // "2 days later", "2 days earlier" or "next working day"
   | sum       // "+ 2 days" or "minus 2 days"
+
+fn Wording.is_leading(self) -> Bool { self is :after | :before | :from }
+
+fn Wording.is_step(self) -> Bool { self is :later | :earlier | :nearest }
 
 data WrittenMove {
   move: Move,
@@ -266,16 +283,31 @@ data WrittenMove {
   follows_day: Bool = false,
   follows_time: Bool = false,
   is_set_off: Bool = false,  // As in "the day after, at noon", it doesn't count from what follows.
-  is_offset: Bool = false,  // It's the hour in "Thursday + 1 day, 1 hour before closing".
+  is_offset: Bool = false,   // It's the hour in "Thursday + 1 day, 1 hour before closing".
 }
 
-// Whether a comma, "at" or "by" comes next, or does after a place.
+// Whether the line ends here, or goes on with a comma, "at", "by" or a sum. Places and other
+// fillers are looked past.
 fn is_at_pause(edit reader: Reader, places: Places) -> Bool {
   start = reader.position
-  if not reader.is_at_comma() { _ = places.eat_named(edit reader) }
-  is_pause = reader.is_at_comma() or reader.peek() is "at" | "by"
+  var is_pause = true
+  while not reader.is_done() and not reader.is_at_comma() and not reader.eat(pauses) {
+    if places.eat_named(edit reader) is none and not reader.eat(fillers) {
+      is_pause = false
+      break
+    }
+  }
+
   reader.position = start
   is_pause
+}
+
+const pauses: [Str] = ["at", "by", "plus", "+", "minus", "-"]
+
+// Whether the moves say "later", or "after" with nothing to count from, and none names a day.
+fn counts_on(written: [WrittenMove]) -> Bool {
+  written.any(it => it.wording == :later or (it.wording == :after and it.is_set_off))
+    and not written.any(it => it.wording is :from_now | :nearest)
 }
 
 // Marks the hours and minutes that lead up to an opening or a closing, if they follow the day. They
@@ -284,7 +316,7 @@ fn mark_offsets(edit written: List<WrittenMove>, has_day: Bool) {
   after_day = if has_day { written.count(it => not it.follows_day) } else { 0 }
   before_time = written.count(it => not it.follows_time)
   var first = before_time
-  while first > after_day and written[first - 1].wording == :leading {
+  while first > after_day and written[first - 1].wording.is_leading() {
     previous = written[first - 1]
     if not previous.move.is_of_time() {
       if previous.is_set_off { break }
@@ -301,15 +333,16 @@ fn mark_offsets(edit written: List<WrittenMove>, has_day: Bool) {
 // as in "the day before next working day". A step only names the day if no other words do. In "2
 // hours before 3 days after Friday", the move that's nearest to Friday is made first.
 fn in_order_made(written: [WrittenMove], has_day: Bool) -> List<Move> {
-  leading = written.filter(it => it.wording == :leading)
-  others = written.filter(it => it.wording != :leading)
+  leading = written.filter(it => it.wording.is_leading())
+  others = written.filter(it => not it.wording.is_leading())
   last_naming =
-    others.find_last_where(it => it.wording == :from_now or (it.wording == :step and not has_day))
+    others.find_last_where(it => it.wording == :from_now or (it.wording.is_step() and not has_day))
   named = (last_naming else -1) + 1
   var made = others[..named] + leading.reversed() + others[named..]
 
   // Closing time differs from day to day, so its offsets wait for the days typed in front of them.
-  reached = (made.find_last_where(it => not it.follows_time and not it.move.is_of_time()) else -1) + 1
+  reached =
+    (made.find_last_where(it => not it.follows_time and not it.move.is_of_time()) else -1) + 1
   made[..reached].sort_by(it => it.is_offset)
   made.map(it => it.move)
 }
@@ -317,16 +350,17 @@ fn in_order_made(written: [WrittenMove], has_day: Bool) -> List<Move> {
 fn eat_move(edit reader: Reader, places: Places) -> WrittenMove? {
   if reader.attempt(rest => eat_signed_move(edit rest, places)) is some(signed) { return signed }
   if reader.attempt(rest => eat_nearest_working_day(edit rest, places)) is some(move) {
-    is_leading = reader.eat([if move.direction == :forward { "after" } else { "before" }])
-    return move.worded(if is_leading { :leading } else { :step })
+    leading: Wording = if move.direction == :forward { :after } else { :before }
+    return move.worded(if reader.eat([leading.name]) { leading } else { :nearest })
   }
 
   amount = try eat_amount(edit reader, places)
   written = match reader.peek() {
-    "after" | "from" => amount.worded(:leading)
-    "before" => amount.reversed().worded(:leading)
-    "later" => amount.worded(:step)
-    "earlier" => amount.reversed().worded(:step)
+    "after" => amount.worded(:after)
+    "from" => amount.worded(:from)
+    "before" => amount.reversed().worded(:before)
+    "later" => amount.worded(:later)
+    "earlier" => amount.reversed().worded(:earlier)
     "ago" => amount.reversed().worded(:from_now)
     else => fail reader.expected("“after”, “before” or “ago”")
   }
