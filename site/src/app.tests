@@ -72,3 +72,18 @@ test "random clicking and typing never breaks the page" {
   set_time_limit(120s)
   open_tab("/").run_random_steps(60)
 }
+
+test "the place that the lines in use name first is home, and has the top strip" {
+  tab = open_tab("/")
+  rules = "Apia works Mon-Fri 8:00-16:30\nHonolulu is UTC-10\nApia is UTC+13"
+  tab.type("Office lines", rules)
+  tab.type("Question lines", "11 Jan 9am\n11 Jan 9am to Honolulu")
+  expect tab.texts(css(".reply strong")) == ["Monday 11 Jan, 09:00", "Sunday 10 Jan, 10:00"]
+  expect tab.texts(css(".reply small")) == ["Apia", "Honolulu"]
+  expect tab.texts(css(".office label")) == ["Apia", "Honolulu"]
+
+  // This line is left out.
+  tab.type("Office lines", rules.replace("Mon-Fri", "Mon-Fri, Wed"))
+  expect tab.texts(css(".reply small")) == ["Honolulu", "Honolulu"]
+  expect tab.texts(css(".office label")) == ["Honolulu", "Apia"]
+}

@@ -227,3 +227,9 @@ test "a line whose own hours overlap is left out, and a day on which they do is 
     == [Problem { line: 2, message: "These hours overlap on {day}. Give {day}’s hours only once." }]
   expect not setup.offices[0].has_hours()
 }
+
+test "the first place is home, even if its offset comes below another's" {
+  (hours, order) = each(("Mon-Fri", "Apia, Honolulu"), ("Mon-Fri, Wed", "Honolulu, Apia"))
+  setup = read_setup("Apia works {hours} 8:00-16:30\nHonolulu is UTC-10\nApia is UTC+13")
+  expect setup.offices.map(office => office.name).join(", ") == order
+}
