@@ -233,3 +233,34 @@ test "the first place is home, even if its offset comes below another's" {
   setup = read_setup("Apia works {hours} 8:00-16:30\nHonolulu is UTC-10\nApia is UTC+13")
   expect setup.offices.map(office => office.name).join(", ") == order
 }
+
+type Town = ash | birch | cedar
+
+// Whether each of these is left out depends on the others, except for the last two.
+table Saying | words: Str {
+  offset     | "is UTC+1"
+  season     | "is UTC+2 from 1 Mar 2027 1:00 to 1 Oct 2:00"
+  hours      | "works Mon-Fri 9:00-17:00"
+  holiday    | "closes 25 Dec 2027"
+  twice      | "works Mon-Fri, Wed 9:00-17:00"
+  nonsense   | "opens"
+}
+
+test "the offices are in the order that the lines in use first name them" (
+  said: List<(Town, Saying, Bool)>,
+) {
+  lines = said.map(((town, saying, is_loud)) => {
+    "{if is_loud { town.name.upper_ascii() } else { town.name }} {saying.words}"
+  })
+
+  setup = read_setup(lines.join("\n"))
+  var named = List<Text>(), in_use = ""
+  for index, (town, _, _) in said {
+    is_left_out = setup.problems.any(problem => problem.line == index + 1)
+    in_use.add(if is_left_out { "\n" } else { "{lines[index]}\n" })
+    if not is_left_out and not named.has(town.name) { named.push(town.name) }
+  }
+
+  expect (lines, setup.offices.map(office => office.name.lower_ascii())) == (lines, named)
+  expect read_setup(in_use).offices == setup.offices
+}
