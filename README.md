@@ -11,7 +11,8 @@ there. It's written in Stet, whose pages are experimental, and has only been tri
 
 ## Using it
 
-Describe your offices at the top, or pick them from "Add a city". The first one is home.
+Describe your offices at the top, or pick them from "Add a city". They're in the order in which the
+lines in use first name them, whatever those lines say. The first is home, and has the top strip.
 
     Auckland is UTC+12
     Auckland is UTC+13 from last Sun of Sep 2:00 to first Sun of Apr 3:00
@@ -267,10 +268,11 @@ It's proved that no two stretches in use overlap, on one line or on two, and tha
 refuses hours that do. It's also proved that when a line overlaps itself, it really does so on the
 day that's named. Which of two lines is left out is only tested.
 
-**A line at the top only changes the office that it names.** That's proved, and so is that a line
-which is left out changes nothing, and that no clock has two seasons at once. Which other lines are
-left out is only tested. So is which office is home, and that changes the answer to a question that
-names no place.
+**A line at the top only changes the clock, hours and holidays of the office that it names.** That's
+proved, and so is that a line which is left out changes none of them, and that no clock has two
+seasons at once. Which other lines are left out is only tested. So is the order of the offices, and
+that a line which is left out has no say in it. That order decides which is home, and so the answer
+to a question that names no place.
 
 For programmers, `site/src/answers/meaning.stet`, `meeting_meaning.stet` and `working_meaning.stet`
 say what a question means, and the code is proved to match them. Beside them, `promises.stet` proves
@@ -343,7 +345,8 @@ cover calls that return. An index or a sum that isn't proved safe is checked as 
 - A holiday on a weekend isn't moved, so add the day that's observed. Easter is the Western one.
 - A season counts as used if it's in force at a time that the working looks at, which includes now.
   A holiday counts if it was in the way. Each strip has the numbers of the lines that set its clock.
-  A question about working time uses the lines whose hours fall within it, or else all of them.
+  A question about working time uses the lines whose hours fall within it, or else all of them. A
+  line doesn't count as used just for making its office home.
 - A line at the top that can't be read, or that contradicts another, is left out. The page says
   why, and warns of it above the strips.
 - `#` starts a comment. In a question, "(Honolulu)" and "(Honolulu time)" read as "in Honolulu",

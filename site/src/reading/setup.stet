@@ -13,7 +13,7 @@ import ./tokens { place_key }
 // A line that has a problem is left out as a whole.
 pub data Problem { key line: Int, message: Text }
 
-// The first office is home.
+// The offices are in the order that the lines in use first name them, and the first is home.
 pub data Setup { offices: List<Office> = [], problems: List<Problem> = [] }
 
 const days_per_leap_year = 366
@@ -34,12 +34,18 @@ pub fn read_setup(text: Str) -> Setup {
 
   // A place exists once it has an offset, and its other lines may stand above that one.
   numbered.sort_by(((_, statement)) => statement.fact is not :standard(_))
+  var first_lines = Map<Text, Int>()
   for (line, statement) in numbered {
     setup.apply(statement, line) catch e {
       setup.problems.push(Problem { line, message: e.message })
+      continue
     }
+
+    edit first = first_lines.get_or_insert(place_key(statement.place), line)
+    first = min(first, line)
   }
 
+  setup.offices.sort_by(office => first_lines[place_key(office.name)])
   setup.problems.sort_by(problem => problem.line)
   setup
 }
