@@ -199,3 +199,21 @@ test "a slot on the half hour is drawn and copied as any other, and its working 
     Seattle: Monday 1 Mar, 18:30–19:30
     """
 }
+
+test "the panel tells an opening at home's time, a closing on the day reached, and a later end" {
+  (line, heading) = each(
+    ("Is Seattle open when it's 8 March 9am?", "Closed until Monday 8 Mar, 09:00 in Seattle, 2027"),
+    ("2 working days after Saturday, 1 hour before closing", "Tuesday 9 Mar, 15:30 in Apia, 2027"),
+    ("working hours from 8 March 9am to 2 weeks later", "85 hours in Apia"),
+  )
+  tab = open_tab("/")
+  tab.type("Question lines", line)
+  expect tab.texts(css(".panel h2")) == [heading]
+}
+
+test "a search “by” a day is refused, with what to say instead" {
+  tab = open_tab("/")
+  tab.type("Question lines", "next shared hour with Auckland by tomorrow")
+  expect tab.texts(css(".verdict"))
+    == ["A search can’t say “by”: “on” picks a day, and a “next” slot is already the earliest."]
+}
