@@ -133,10 +133,10 @@ Seattle open?" give today's opening time.
 it's home, or the place of the line above for "that". The rest is read as it is after "Is Seattle
 open", so "Is it open in Seattle at 9am Monday in Apia?" is about Seattle at Apia's 9am.
 
-**With "when it's" or "when it is",** either question reads its moment as "Seattle when it's …" does.
-So it's home's time unless it names a place or uses "that", and a day with no time is refused. "Is
-Seattle open when it's Monday 9am?" is about Seattle's Sunday noon. A place that's named after those
-words is where the time is read, even if it's also the office that "Is it open" asks about.
+**With "when it's" or "when it is",** either question reads its moment as "Seattle when it's …"
+does. So it's home's time unless it names a place or uses "that", and a day with no time is refused.
+"Is Seattle open when it's Monday 9am?" is about Seattle's Sunday noon. A place that's named after
+those words is where the time is read, even if it's also the office that "Is it open" asks about.
 
 Clicking a count or a measure shows its start and end on every strip, and picks out the counted
 stretches on its office's. If both ends fit in a week, both are in view. The working gives both ends
@@ -148,7 +148,7 @@ each date stays on one row with its time.
 
 The proofs start once your lines have been read, and end before an answer is put into words. So a
 line that's misread gets the right answer to another question, which its working will show.
-REVIEWS.md lists the known cases. For all the rules below, these parts are only tested:
+"Known limits" lists the known cases. For all the rules below, these parts are only tested:
 
 - Reading the words. That includes which question a line asks, the part that each place plays, the
   order of its moves, the hours of "morning", and an answer that you type back in.
@@ -228,10 +228,11 @@ if there's no "until". Telling a moment from a day with no time is only tested.
 
 **"Is A open when it's …" is about the very minute that "A when it's …" gives, and is flagged if
 that is.** That's proved once both are read as the same phrase, which is tested on generated lines.
+It's still refused if A has no hours, or if the years run out before A opens or closes.
 
 **"Is it open in A" and "Is A open" give the same answer, flags included.** This is only tested, on
-generated lines, and REVIEWS.md has a line on which they differ. It's proved that a question about a
-moment that names no office is about home, or the place of the line above for "that".
+generated lines, and "Known limits" has a line on which they differ. It's proved that a question
+about a moment that names no office is about home, or the place of the line above for "that".
 
 **Shared hours are real.** It's proved that a list of shared hours holds exactly those minutes of
 its period when all the offices in the question are open.
@@ -278,6 +279,37 @@ For programmers, `site/src/answers/meaning.stet`, `meeting_meaning.stet` and `wo
 say what a question means, and the code is proved to match them. Beside them, `promises.stet` proves
 the brief's three rules from that, and `working_promises.stet` those of working time. The claims
 cover calls that return. An index or a sum that isn't proved safe is checked as the page runs.
+
+## Known limits
+
+These can mislead, and none gives a warning. REVIEWS.md has the details.
+
+- **A slot's marks** are on the clock of the search's first office, so "on the hour to Mumbai" can
+  give 07:30. "On the half hour" allows :00 too.
+- **A search "from next working day"** keeps the present time of day. "30 minutes after that" under
+  a slot counts from its start.
+- **"Is Seattle open" on a day with no time** gives an opening time, which can be another office's,
+  as in "On Monday in Apia, is Seattle open?" or "Is it open 2 Honolulu working days after Monday in
+  Apia?" Give a time of day.
+- **A wording that isn't listed can convert backwards.** "What is Honolulu time at 9am Monday in
+  Apia?" starts from Honolulu's 9am.
+- **Parentheses with anything but an office's name are ignored,** so "9am (UTC)", "(PST)" and "(in
+  Honolulu)" are home's 9am, and "Nadi is GMT (+12)" is on UTC. A missing ")" hides the next
+  holiday.
+- **An office called IT** is taken for the "it" of "when it is". Write "when it's".
+- **A day or a year that's written once in a measure** belongs to just that end, so "between 9am and
+  5pm on Monday" starts today. A lone "(later)" settles the start if both ends are repeated. An end
+  such as "+ 2 days", "2 days earlier" or "2 days after noon" counts from today.
+- **"Closing" moves with the day,** so "3 days after closing Friday" is Monday's closing. After
+  midnight in a night shift, it's the next shift's.
+- **A skipped time that's only passed on the way isn't flagged,** as in "that at 2:30 + 1 day".
+- **Hours with no "pm" are on the 24-hour clock,** so "1:00-5:00" is at night. "Closes 29 Feb to 3
+  Mar" only counts in leap years.
+- **Saved answers move with the clock,** so a deadline from "Friday" jumps a week once that has gone
+  by. Saved notes that can't be read give way to the sample.
+- **Undo can't bring back deleted lines** once a button has added to that text.
+- **The strips stay moved and ticked** if you click another line with the same words, and can miss
+  its answer. A long answer may be cut short beside its line, so click it to see it whole.
 
 ## Where the brief was silent
 

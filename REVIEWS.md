@@ -1,5 +1,8 @@
 # Reviews
 
+The first review's bugs 1, 2 and 4 have been fixed, as have the second's bug 1 and its first case
+for the owner. The owner has let the other cases stand, and README.md gives them as known limits.
+
 ## 8 January 2027, at edce4e8
 
 Unless it says otherwise, each case has the sample's offices, on Friday 8 January 2027 at 15:07 in
