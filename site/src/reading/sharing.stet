@@ -40,7 +40,6 @@ pub data Sharing {
 // This is none if the line asks something else, though any question but a slot's is refused here if
 // it says "on the hour" or "on the half hour".
 pub fn read_sharing(edit reader: Reader, places: Places) -> Sharing? {
-  says_by = places.has_outside_names(reader, ["by"])
   written = take_starts(edit reader)
   wanted: Wanted? = if reader.eat(["shared hours", "shared time", "overlap"]) {
     :every_stretch
@@ -50,7 +49,8 @@ pub fn read_sharing(edit reader: Reader, places: Places) -> Sharing? {
 
   // A phrase would pass over "by", and so take a deadline for the only day to look at. A line that
   // begins with its deadline isn't read as a search, but needs the same advice.
-  if says_by and (wanted is not none or places.has_outside_names(reader, ["shared", "overlap"])) {
+  is_search = wanted is not none or places.has_outside_names(reader, ["shared", "overlap"])
+  if is_search and places.has_outside_names(reader, ["by"]) {
     fail unreadable(
       "A search can’t say “by”: “on” picks a day, and a “next” slot is already the earliest."
     )
