@@ -2,7 +2,7 @@
 import ../reading/choices { Choice }
 import ../reading/opening { Opening }
 import ../reading/places { home }
-import ../rules/moments { Span, minutes_per_day }
+import ../rules/moments { Instant, Span, minutes_per_day }
 import ../rules/overlap { end_of_stretch }
 import ./answer { Answer, Reason }
 import ./positions { check_has_hours, check_within_years, needs_a_time }
@@ -27,6 +27,10 @@ pub fn answer_opening(opening: Opening, choices: [Choice], context: Context) -> 
   check_has_hours(office)
   limit = at + days_watched * minutes_per_day
   end = end_of_stretch([office], at, limit)
+  prove every t: Instant {
+    if at <= t < end { office.is_open(t) == office.is_open(at) }
+  }
+
   until = if end < limit { some(end) } else { none }
   watched = Span { from: at, until: min(end + 1, limit) }
   check_within_years(office, watched)
