@@ -275,9 +275,9 @@ seasons at once. Which other lines are left out is only tested. So is the order 
 that a line which is left out has no say in it. That order decides which is home, and so the answer
 to a question that names no place.
 
-For programmers, `site/src/answers/meaning.stet`, `meeting_meaning.stet` and `working_meaning.stet`
+For programmers, `site/src/answers/meaning.stet`, `meeting_meaning.stet` and `working_time_meaning.stet`
 say what a question means, and the code is proved to match them. Beside them, `promises.stet` proves
-the brief's three rules from that, and `working_promises.stet` those of working time. The claims
+the brief's three rules from that, and `working_time_promises.stet` those of working time. The claims
 cover calls that return. An index or a sum that isn't proved safe is checked as the page runs.
 
 ## Known limits
@@ -389,7 +389,7 @@ These can mislead, and none gives a warning. REVIEWS.md has the details.
 
 | In `site/src` | What it does |
 |-|-|
-| `rules/` | Clocks, calendars, overlaps, a slot's starts and working time, with their claims |
+| `timekeeping/` | Clocks, calendars, overlaps, a slot's starts and working time, with their claims |
 | `reading/` | Turns lines into offices and phrases |
 | `answers/` | Works out each answer and its reasons, and says for the proofs what it should be |
 | `drawing/` | Works out what goes where on the strips |

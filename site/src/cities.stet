@@ -2,7 +2,7 @@
 import ./answers/wording { offset_text }
 import ./reading/setup { Setup }
 import ./reading/tokens { place_key }
-import ./rules/moments { Offset, minutes_per_hour }
+import ./timekeeping/moments { Offset, minutes_per_hour }
 
 // When clocks are an hour ahead. Europe changes at one instant, so its local times differ.
 pub table Summer | dates: Str {

@@ -1,9 +1,9 @@
 import tzdata
 import ./answers/helpers { utc }
 import ./reading/setup { read_setup }
-import ./rules/clock { ClockChange }
-import ./rules/moments { Span }
 import ./sample { sample_rules }
+import ./timekeeping/clock { ClockChange }
+import ./timekeeping/moments { Span }
 
 const decade = Span { from: utc("2027-01-01T00:00"), until: utc("2037-01-01T00:00") }
 

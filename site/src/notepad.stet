@@ -6,9 +6,10 @@ import ./reading/choices { Choice }
 import ./reading/editing { line_at, with_lines_added, with_note }
 import ./reading/places { Places }
 import ./reading/setup { read_setup }
-import ./rules/moments { Instant }
 import ./sample { sample_questions, sample_rules }
+import ./timekeeping/moments { Instant }
 
+// The rules are the office lines at the top of the page. They're saved under that name.
 data Notes { rules: Text, questions: Text }
 Notes is Json
 

@@ -1,8 +1,8 @@
 // What the notepad says about a line, and why.
 import ../reading/places { Place }
-import ../rules/clock { ClockChange }
-import ../rules/moments { Day, Instant, LocalTime, Span, span_between }
-import ../rules/office { Office }
+import ../timekeeping/clock { ClockChange }
+import ../timekeeping/moments { Day, Instant, LocalTime, Span, span_between }
+import ../timekeeping/office { Office }
 import ./wording { day_text, list_text }
 
 pub type Outcome =

@@ -1,7 +1,7 @@
 import time
 import ../reading/setup { read_setup }
-import ../rules/moments { Instant }
 import ../sample { sample_rules }
+import ../timekeeping/moments { Instant }
 import ./answer { Answer }
 import ./replies { Reply, reply_to_all }
 import ./summary { summary_of, year_of }

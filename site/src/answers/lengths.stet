@@ -3,8 +3,8 @@ import ../reading/choices { Choice }
 import ../reading/measuring { Measuring }
 import ../reading/phrases { Phrase }
 import ../reading/places { Place }
-import ../rules/moments { Day, Span, minute_at }
-import ../rules/working_time { total_minutes }
+import ../timekeeping/moments { Day, Span, minute_at }
+import ../timekeeping/working_time { total_minutes }
 import ./answer { Answer, Reason, unanswerable }
 import ./meaning { said }
 import ./positions { check_has_hours, check_range, check_within_years, out_of_range }
@@ -12,7 +12,9 @@ import ./summary { summary_of }
 import ./tallies { tally_of, tally_reasons }
 import ./walk { Context, answer_from_start, answer_part, date_meant, day_meant }
 import ./wording { day_text, year_at }
-import ./working_meaning { choices_needed, end_meant, is_length_of, part_meant, start_meant }
+import ./working_time_meaning {
+  choices_needed, end_phrase_meant, is_length_of, part_meant, start_phrase_meant,
+}
 
 pub fn answer_measuring(measuring: Measuring, choices: [Choice], context: Context) -> Answer {
   claim is_length_of(measuring, choices, context, if succeeds { some(result) } else { none })
@@ -85,7 +87,7 @@ fn answer_start(
 
 // After "since", a weekday or a date with no year is the latest one up to today.
 fn start_phrase(measuring: Measuring, context: Context, place: Place) -> Phrase {
-  spec meant = start_meant(measuring, context, place)
+  spec meant = start_phrase_meant(measuring, context, place)
   claim if succeeds { meant == result } else { meant fails :refused }
 
   phrase = measuring.start
@@ -110,7 +112,7 @@ fn end_phrase(
   place: Place,
 ) -> (Phrase, List<Reason>) {
   proved require start.outcome is :moment(_) | :whole_day(_) | :stretch(_)
-  spec meant = end_meant(measuring, said(start), context, place)
+  spec meant = end_phrase_meant(measuring, said(start), context, place)
   claim if succeeds { meant == result.0 } else { meant fails :refused }
 
   phrase = measuring.end

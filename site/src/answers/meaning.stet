@@ -3,12 +3,12 @@
 import ../reading/choices { Choice }
 import ../reading/phrases { DayWords, Move, Phrase, TimeWords }
 import ../reading/places { Place }
-import ../rules/calendar { Calendar }
-import ../rules/clock { WallClock }
-import ../rules/dates { DateRule, Weekday, first_day, last_day, weekday_of }
-import ../rules/moments { Day, Instant, Span, max_offset, minutes_per_day, span_between }
-import ../rules/office { Office }
-import ../rules/working_time { all_years, ends_count, is_within_years }
+import ../timekeeping/calendar { Calendar }
+import ../timekeeping/clock { WallClock }
+import ../timekeeping/dates { DateRule, Weekday, first_day, last_day, weekday_of }
+import ../timekeeping/moments { Day, Instant, Span, max_offset, minutes_per_day, span_between }
+import ../timekeeping/office { Office }
+import ../timekeeping/working_time { all_years, ends_count, is_within_years }
 import ./answer { Answer, Outcome }
 import ./walk { Context }
 
@@ -307,7 +307,7 @@ pub spec fn spot_of(offices: [Office], above: Meaning, choices: [Choice]) -> Spo
 }
 
 // What a phrase means if it goes on from an earlier one, and not from now.
-pub spec fn counted_from(
+pub spec fn meaning_from(
   start: Meaning,
   phrase: Phrase,
   choices: [Choice],

@@ -4,12 +4,12 @@ import ../reading/choices { Choice }
 import ../reading/phrases { Phrase }
 import ../reading/places { Place }
 import ../reading/sharing { Period, Sharing, Wanted }
-import ../rules/clock { WallClock }
-import ../rules/dates { first_day, is_in_range, last_day, weekday_of }
-import ../rules/moments { Instant, Span, minutes_per_day }
-import ../rules/office { Office }
-import ../rules/overlap { are_all_open, stay_open }
-import ../rules/starts { Starts }
+import ../timekeeping/clock { WallClock }
+import ../timekeeping/dates { first_day, is_in_range, last_day, weekday_of }
+import ../timekeeping/moments { Instant, Span, minutes_per_day }
+import ../timekeeping/office { Office }
+import ../timekeeping/overlap { are_all_open, stay_open }
+import ../timekeeping/starts { Starts }
 import ./answer { Answer, Outcome }
 import ./meaning { Meaning, meaning_of, said, when_reading }
 import ./walk { Context }
@@ -21,7 +21,7 @@ pub spec fn party_of(sharing: Sharing, offices: [Office]) -> [Place] {
 }
 
 // What a period is measured from. A week is measured from its Monday on the host's clock.
-pub spec fn start_meant(
+pub spec fn period_start_meant(
   period: Period,
   choices: [Choice],
   context: Context,
@@ -138,7 +138,7 @@ pub spec fn is_answer_to(
 ) -> Bool {
   party = party_of(sharing, context.offices)
   host = party.first() else return given is none
-  start = start_meant(sharing.period, choices, context, host)
+  start = period_start_meant(sharing.period, choices, context, host)
   if start is :skipped(_, _) | :repeated(_, _, _, _) {
     return given is some(flag) and said(flag) == start
   }
@@ -200,6 +200,6 @@ pub spec fn leaves_the_years(clock: WallClock, period: Span) -> Bool {
 // The code finds a week by answering the phrase "Monday this week", or last week or next.
 pub proof fn monday_is_a_phrase(weeks: Int, choices: [Choice], context: Context, host: Place) {
   spec phrase = Phrase { day: :in_week(:monday, weeks) }
-  claim start_meant(:week(weeks), choices, context, host)
+  claim period_start_meant(:week(weeks), choices, context, host)
     == meaning_of(phrase, choices, context, host)
 }

@@ -3,14 +3,16 @@ import ../reading/choices { Choice }
 import ../reading/phrases { Phrase }
 import ../reading/places { Place }
 import ../reading/sharing { Sharing, Wanted }
-import ../rules/calendar { Calendar }
-import ../rules/moments { Day, Instant, Span, minute_at, minutes_per_day }
-import ../rules/office { Office }
-import ../rules/overlap { first_shared, shared_spans }
-import ../rules/starts { Starts }
+import ../timekeeping/calendar { Calendar }
+import ../timekeeping/moments { Day, Instant, Span, minute_at, minutes_per_day }
+import ../timekeeping/office { Office }
+import ../timekeeping/overlap { first_shared, shared_spans }
+import ../timekeeping/starts { Starts }
 import ./answer { Answer, Outcome, Reason, holiday_reasons, unanswerable }
 import ./meaning { said }
-import ./meeting_meaning { is_answer_to, is_found, monday_is_a_phrase, period_from, start_meant }
+import ./meeting_meaning {
+  is_answer_to, is_found, monday_is_a_phrase, period_from, period_start_meant,
+}
 import ./positions { check_has_hours, check_range }
 import ./walk { Context, answer_phrase }
 import ./wording { duration_text, list_text, local_text, offset_text }
@@ -85,7 +87,7 @@ pub fn places_with_hours(offices: [Office]) -> List<Place> {
 
 // Answers the words that say when the period starts.
 fn start_of_period(sharing: Sharing, choices: [Choice], context: Context, host: Place) -> Answer {
-  claim start_meant(sharing.period, choices, context, host)
+  claim period_start_meant(sharing.period, choices, context, host)
     == if succeeds { said(result) } else { :refused }
   claim if succeeds { said(result) != :refused }
 

@@ -2,14 +2,14 @@
 import ../reading/choices { Choice }
 import ../reading/opening { Opening }
 import ../reading/places { home }
-import ../rules/moments { Instant, Span, minutes_per_day }
-import ../rules/overlap { end_of_stretch }
+import ../timekeeping/moments { Instant, Span, minutes_per_day }
+import ../timekeeping/overlap { end_of_stretch }
 import ./answer { Answer, Reason }
 import ./positions { check_has_hours, check_within_years, needs_a_time }
 import ./tallies { holidays_during, hours_lines_during }
 import ./walk { Context, answer_part }
 import ./wording { long_moment_text }
-import ./working_meaning { is_status_of }
+import ./working_time_meaning { is_status_of }
 
 // An office that doesn't open or close for this long is just open or closed.
 const days_watched = 366

@@ -3,11 +3,13 @@
 import ../reading/choices { Choice }
 import ../reading/phrases { DayPart, TimeWords }
 import ../reading/places { Place }
-import ../rules/clock { ClockChange }
-import ../rules/dates { first_year, is_in_range, last_year }
-import ../rules/moments { Day, Instant, LocalTime, Span, local_time, minute_at, minutes_per_day }
-import ../rules/office { Office }
-import ../rules/working_time { is_within_years }
+import ../timekeeping/clock { ClockChange }
+import ../timekeeping/dates { first_year, is_in_range, last_year }
+import ../timekeeping/moments {
+  Day, Instant, LocalTime, Span, local_time, minute_at, minutes_per_day,
+}
+import ../timekeeping/office { Office }
+import ../timekeeping/working_time { is_within_years }
 import ./answer { Answer, Outcome, Reason, Tally, Unanswerable, unanswerable }
 import ./meaning { Spot, spot_at, spot_of, told }
 import ./wording { change_text, day_text, local_text, offset_text, span_text, time_text }

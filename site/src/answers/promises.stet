@@ -5,8 +5,8 @@ part of meaning
 
 import ../reading/places { home }
 import ../reading/times { ClockTime }
-import ../rules/dates { YearlyDay, date_of, first_year, is_in_range, last_year }
-import ../rules/moments { LocalTime }
+import ../timekeeping/dates { YearlyDay, date_of, first_year, is_in_range, last_year }
+import ../timekeeping/moments { LocalTime }
 
 // Converting the line above never changes its minute, and never flags it, even in a repeated hour.
 // So converting it there and back again returns the same minute.

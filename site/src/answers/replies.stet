@@ -7,8 +7,8 @@ import ../reading/places { Places, home }
 import ../reading/reader { Reader, unreadable }
 import ../reading/sharing { Sharing, read_sharing }
 import ../reading/statements { is_statement }
-import ../rules/moments { Instant }
-import ../rules/office { Office }
+import ../timekeeping/moments { Instant }
+import ../timekeeping/office { Office }
 import ./answer { Answer }
 import ./lengths { answer_measuring }
 import ./meaning { meaning_of, said }
@@ -16,7 +16,7 @@ import ./meeting_meaning { is_answer_to }
 import ./meetings { answer_sharing }
 import ./openings { answer_opening }
 import ./walk { Context, answer_phrase }
-import ./working_meaning { is_length_of, is_status_of }
+import ./working_time_meaning { is_length_of, is_status_of }
 
 pub type Reply = blank | refused(Text) | answered(Answer)
 

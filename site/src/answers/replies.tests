@@ -2,8 +2,8 @@
 import tzdata
 import zone { Zone }
 import ../reading/setup { read_setup }
-import ../rules/dates { date_of }
-import ../rules/moments { Span }
+import ../timekeeping/dates { date_of }
+import ../timekeeping/moments { Span }
 import ./answer { Outcome }
 import ./helpers { last_reply, out_of_years, pacific, usual_now, utc }
 import ./summary { summary_of }

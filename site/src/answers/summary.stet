@@ -1,7 +1,7 @@
 // An answer in a few words, as one office would put it.
-import ../rules/clock { WallClock }
-import ../rules/dates { date_of }
-import ../rules/moments { LocalTime, Span, minutes_per_day }
+import ../timekeeping/clock { WallClock }
+import ../timekeeping/dates { date_of }
+import ../timekeeping/moments { LocalTime, Span, minutes_per_day }
 import ./answer { Outcome }
 import ./wording { day_text, duration_text, moment_text, span_text, time_text }
 

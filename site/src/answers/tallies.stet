@@ -1,9 +1,9 @@
 // The stretches of working time that a count or a measure takes in, and the reasons for them.
 import ../reading/places { Place }
-import ../rules/dates { weekday_of }
-import ../rules/moments { Day, Instant, Span, span_between }
-import ../rules/office { Office }
-import ../rules/working_time { working_spans }
+import ../timekeeping/dates { weekday_of }
+import ../timekeeping/moments { Day, Instant, Span, span_between }
+import ../timekeeping/office { Office }
+import ../timekeeping/working_time { working_spans }
 import ./answer { Reason, Tally, holiday_reasons }
 import ./wording { list_text, long_moment_text, span_text }
 

@@ -2,16 +2,16 @@
 import ../reading/choices { Choice }
 import ../reading/phrases { DayWords, Move, Phrase }
 import ../reading/places { Place, home }
-import ../rules/dates { DateRule, Weekday, date_of, monday_of, on_or_after, weekday_of }
-import ../rules/moments { Day, Instant, minute_at, span_between }
-import ../rules/office { Office }
-import ../rules/working_time { all_years, count_working_minutes }
+import ../timekeeping/dates { DateRule, Weekday, date_of, monday_of, on_or_after, weekday_of }
+import ../timekeeping/moments { Day, Instant, minute_at, span_between }
+import ../timekeeping/office { Office }
+import ../timekeeping/working_time { all_years, count_working_minutes }
 import ./answer { Answer, Outcome, Unanswerable, holiday_reasons, unanswerable }
-import ./meaning { counted_from, date_from, day_named, meaning_of, said, starting_spot, told }
+import ./meaning { date_from, day_named, meaning_from, meaning_of, said, starting_spot, told }
 import ./positions { Flagged, Position, check_range, check_within_years, out_of_range }
 import ./tallies { tally_of, tally_reasons }
 import ./wording { day_text, duration_text, list_text, local_text, long_day_text }
-import ./working_meaning { part_meant }
+import ./working_time_meaning { part_meant }
 
 // `above` is the answer that "that" refers to.
 pub data Context { offices: [Office], now: Instant, above: Answer? = none }
@@ -67,7 +67,7 @@ pub fn answer_from_start(
   offices: [Office],
 ) -> Answer {
   proved require start.outcome is :moment(_) | :whole_day(_) | :stretch(_)
-  claim counted_from(said(start), end, choices, offices)
+  claim meaning_from(said(start), end, choices, offices)
     == if succeeds { said(result) } else { :refused }
   claim if succeeds { said(result) != :refused }
 

@@ -1,8 +1,8 @@
 // How days, times and lengths are written. A weekday is always spelled out.
 import time
-import ../rules/clock { ClockChange, WallClock }
-import ../rules/dates { date_of, weekday_of }
-import ../rules/moments {
+import ../timekeeping/clock { ClockChange, WallClock }
+import ../timekeeping/dates { date_of, weekday_of }
+import ../timekeeping/moments {
   Day, Instant, LocalTime, Offset, Span, local_time, minutes_per_day, minutes_per_hour,
 }
 

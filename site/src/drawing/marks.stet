@@ -4,9 +4,9 @@ import ../answers/meetings { places_with_hours }
 import ../answers/summary { summary_of }
 import ../answers/wording { clock_text, day_text, duration_text, moment_text, span_text, year_at }
 import ../reading/places { Place, home }
-import ../rules/dates { Weekday }
-import ../rules/moments { Instant, Span, minutes_per_hour }
-import ../rules/office { Office }
+import ../timekeeping/dates { Weekday }
+import ../timekeeping/moments { Instant, Span, minutes_per_hour }
+import ../timekeeping/office { Office }
 import ./strips { Zoom }
 
 // A span that's empty is drawn as a line.

@@ -1,7 +1,7 @@
 import ../answers/helpers { last_reply, sample_answer, usual_now, utc }
 import ../reading/setup { read_setup }
-import ../rules/dates { day_of, weekday_of }
 import ../sample { sample_rules }
+import ../timekeeping/dates { day_of, weekday_of }
 import ./strips { window_around }
 
 // It's midnight in Praia when Lisbon's clocks change.

@@ -1,11 +1,11 @@
 // What goes on an office's day strip. All the strips cover the same window of time.
 import ../answers/wording { end_text, moment_text }
-import ../rules/clock { ClockChange, WallClock }
-import ../rules/moments {
+import ../timekeeping/clock { ClockChange, WallClock }
+import ../timekeeping/moments {
   Day, Instant, Span, local_time, max_offset, minutes_per_day, minutes_per_hour,
 }
-import ../rules/office { Office }
-import ../rules/overlap { are_all_open, shared_spans }
+import ../timekeeping/office { Office }
+import ../timekeeping/overlap { are_all_open, shared_spans }
 
 // A week is drawn with half a day to spare on each side.
 pub table Zoom | title: Str | days: Int | hours_per_tick: Int {

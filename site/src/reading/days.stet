@@ -1,6 +1,6 @@
 // Reads weekdays and dates.
 import time
-import ../rules/dates { DateRule, Weekday, YearlyDay, first_year, last_year }
+import ../timekeeping/dates { DateRule, Weekday, YearlyDay, first_year, last_year }
 import ./reader { Reader, unreadable }
 
 // Any start of a name will do, so long as it has three letters, as "Sept" and "Thurs" do.

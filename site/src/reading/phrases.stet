@@ -1,7 +1,7 @@
 // Reads a phrase that names a time, such as "two working days after Friday noon in Honolulu".
-import ../rules/calendar { Direction }
-import ../rules/dates { DateRule, Weekday }
-import ../rules/moments { minutes_per_hour }
+import ../timekeeping/calendar { Direction }
+import ../timekeeping/dates { DateRule, Weekday }
+import ../timekeeping/moments { minutes_per_hour }
 import ./days { eat_date, eat_weekday }
 import ./places { Place, Places }
 import ./reader { Reader, Unreadable, unreadable }

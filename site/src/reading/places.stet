@@ -1,5 +1,5 @@
 // Finds the names of places in a line.
-import ../rules/office { Office }
+import ../timekeeping/office { Office }
 import ./choices { choice_in }
 import ./reader { Reader }
 import ./tokens { place_key }

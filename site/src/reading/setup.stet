@@ -1,11 +1,11 @@
 // Builds the offices from the lines at the top of the notepad.
-import ../rules/calendar {
+import ../timekeeping/calendar {
   Calendar, Holiday, Shift, are_shifts_apart, day_given_twice, share_a_minute,
 }
-import ../rules/clock { Season, WallClock, are_apart }
-import ../rules/dates { DateRule, date_of, last_day }
-import ../rules/moments { Day, Offset, Span, minutes_per_day }
-import ../rules/office { Office }
+import ../timekeeping/clock { Season, WallClock, are_seasons_apart }
+import ../timekeeping/dates { DateRule, date_of, last_day }
+import ../timekeeping/moments { Day, Offset, Span, minutes_per_day }
+import ../timekeeping/office { Office }
 import ./reader { unreadable }
 import ./statements { Change, Closure, Hours, Statement, read_statement }
 import ./tokens { place_key }
@@ -51,7 +51,7 @@ pub fn read_setup(text: Str) -> Setup {
 }
 
 spec fn have_one_offset(offices: [Office]) -> Bool {
-  every office in offices { are_apart(office.clock.seasons) }
+  every office in offices { are_seasons_apart(office.clock.seasons) }
 }
 
 spec fn have_hours_apart(offices: [Office]) -> Bool {
@@ -133,7 +133,7 @@ fn add_shifts(edit calendar: Calendar, added: [Shift]) {
 
 fn add_seasons(edit clock: WallClock, offset: Offset, start: Change, end: Change?, line: Int) {
   claim if fails { identical(clock, old clock) }
-  claim if are_apart(old clock.seasons) { are_apart(clock.seasons) }
+  claim if are_seasons_apart(old clock.seasons) { are_seasons_apart(clock.seasons) }
 
   var seasons = copy clock.seasons
   for span in season_spans(clock.standard, offset, start, end) {

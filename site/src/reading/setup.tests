@@ -1,4 +1,4 @@
-import ../rules/dates { Weekday, YearlyDay, date_of, day_of }
+import ../timekeeping/dates { Weekday, YearlyDay, date_of, day_of }
 
 fn utc(year: Int, month: Int, day: Int, hour: Int) -> Int {
   (day_of(year, month, day) else panic("that's a date")) * 1440 + hour * 60

@@ -1,6 +1,6 @@
 // Reads a question about shared working hours, such as "next shared hour with Auckland".
-import ../rules/moments { minutes_per_hour }
-import ../rules/starts { Starts }
+import ../timekeeping/moments { minutes_per_hour }
+import ../timekeeping/starts { Starts }
 import ./phrases { Phrase, eat_week, read_phrase, unknown_place }
 import ./places { Place, Places, home }
 import ./reader { Reader, Unreadable, unreadable }

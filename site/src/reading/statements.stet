@@ -1,6 +1,6 @@
 // Reads the lines at the top of the notepad, each of which states one fact about a place.
-import ../rules/dates { DateRule, Weekday }
-import ../rules/moments { MinuteOfDay, Offset, minutes_per_day, minutes_per_hour }
+import ../timekeeping/dates { DateRule, Weekday }
+import ../timekeeping/moments { MinuteOfDay, Offset, minutes_per_day, minutes_per_hour }
 import ./days { eat_weekday, read_date }
 import ./reader { Reader, unreadable }
 import ./times { ClockTime, read_offset, read_time }

@@ -1,5 +1,5 @@
 // Reads times of day, offsets from UTC and lengths of time.
-import ../rules/moments { Offset, minutes_per_day, minutes_per_hour }
+import ../timekeeping/moments { Offset, minutes_per_day, minutes_per_hour }
 import ./reader { Reader, unreadable }
 
 // Minutes since midnight. It can be 24:00, which is the end of the day.

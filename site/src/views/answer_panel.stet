@@ -10,11 +10,11 @@ import ../drawing/marks { marks_of, text_to_copy }
 import ../notepad
 import ../reading/choices { Choice }
 import ../reading/places { home }
-import ../rules/moments { Instant }
-import ../rules/office { Office }
+import ../timekeeping/moments { Instant }
+import ../timekeeping/office { Office }
 import ./chart { Chart }
 import ./pad { color_of }
-import ./working { Working }
+import ./reasons { Reasons }
 
 pub view AnswerPanel() {
   // While a line has no answer, the strips show the present.
@@ -46,7 +46,7 @@ pub view AnswerPanel() {
     if not notepad.setup.offices.is_empty() {
       <Chart key={notepad.chosen_question} answer={@drawn} offices={notepad.setup.offices}/>
     }
-    if notepad.chosen_reply is :answered(answer) { <Working answer={answer}/> }
+    if notepad.chosen_reply is :answered(answer) { <Reasons answer={answer}/> }
   </section>
 }
 

@@ -10,12 +10,12 @@ import ../drawing/marks {
 import ../drawing/strips { Zoom, instant_across, open_spans, window_around }
 import ../notepad
 import ../reading/places { Place }
-import ../rules/moments { Span, minute_at }
-import ../rules/office { Office }
+import ../timekeeping/moments { Span, minute_at }
+import ../timekeeping/office { Office }
 import ./day_strip { Band, DayStrip, Pin }
 import ./pad { color_of }
+import ./reasons { LineButton }
 import ./shared_list { SharedList }
-import ./working { LineButton }
 
 pub view Chart(answer: Answer, offices: [Office]) {
   var chosen_zoom: Zoom? = none

@@ -1,9 +1,9 @@
 // The parts that a strip is drawn from. Each is placed by where its span lies in the window.
 import ../answers/wording { change_text, date_text, hours_text }
 import ../drawing/strips { DayCell, Zoom, percent_across, strip_of, unending_text }
-import ../rules/dates { date_of, weekday_of }
-import ../rules/moments { Instant, Span }
-import ../rules/office { Office }
+import ../timekeeping/dates { date_of, weekday_of }
+import ../timekeeping/moments { Instant, Span }
+import ../timekeeping/office { Office }
 
 pub view DayStrip(office: Office, window: Span, zoom: Zoom) {
   live strip = strip_of(office, window, zoom)

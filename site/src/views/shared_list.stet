@@ -2,8 +2,8 @@
 import ../answers/wording { duration_text, list_text, span_text }
 import ../drawing/strips { has_both_ends, unending_text }
 import ../reading/places { Place }
-import ../rules/moments { Span }
-import ../rules/office { Office }
+import ../timekeeping/moments { Span }
+import ../timekeeping/office { Office }
 import ./pad { color_of }
 
 pub view SharedList(offices: [Office], compared: [Place], spans: [Span], window: Span) {

@@ -10,7 +10,7 @@ pub data Season { span: Span, offset: Offset, line: Int }
 pub data WallClock { standard: Offset, line: Int, seasons: List<Season> = [] }
 
 // No two seasons overlap, so the clock never has two offsets at once.
-pub spec fn are_apart(seasons: [Season]) -> Bool {
+pub spec fn are_seasons_apart(seasons: [Season]) -> Bool {
   opaque
   every later in 0..seasons.size {
     every earlier in 0..later { not seasons[earlier].span.overlaps(seasons[later].span) }
@@ -218,7 +218,7 @@ pub proof fn round_trip(clock: WallClock, instant: Instant) {
 
 // A clock has a season's offset all through that season, and otherwise its standard one.
 pub proof fn offset_follows_seasons(clock: WallClock, instant: Instant) {
-  require are_apart(clock.seasons)
+  require are_seasons_apart(clock.seasons)
   claim every season in clock.seasons {
     if season.span.from <= instant < season.span.until { clock.offset_at(instant) == season.offset }
   }

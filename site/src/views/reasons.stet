@@ -4,7 +4,7 @@ import ../notepad
 import ../reading/editing { line_at, through_line }
 import ./pad { ColoredLine }
 
-pub view Working(answer: Answer) {
+pub view Reasons(answer: Answer) {
   <section class="working">
     <h3>"How it was worked out"</h3>
     <ol>

@@ -1,9 +1,9 @@
 // What must never go wrong with working time, from the side of the person who types a line.
-part of working_meaning
+part of working_time_meaning
 
 import ../reading/phrases { Move }
-import ../rules/dates { DateRule, YearlyDay, first_year, last_year }
-import ../rules/working_time { worked_grows }
+import ../timekeeping/dates { DateRule, YearlyDay, first_year, last_year }
+import ../timekeeping/working_time { worked_grows }
 import ./meaning { converting_changes_nothing, only_the_day_matters }
 
 // Say that one line gives a moment, and the next counts working time from "that". Then there's
@@ -76,10 +76,10 @@ pub proof fn since_needs_no_year(
   require yearly.in_year(year) is some(day) and is_in_range(day) and today - 60 <= day <= today
 
   spec with_year = Phrase { ..phrase, day: :date(DateRule { yearly, year }, none) }
-  claim start_meant(measuring, context, place) returns start
+  claim start_phrase_meant(measuring, context, place) returns start
     and meaning_of(start, choices, context, place) == meaning_of(with_year, choices, context, place)
 
-  if start_meant(measuring, context, place) returns start {
+  if start_phrase_meant(measuring, context, place) returns start {
     only_the_day_matters(start, with_year.day else never, choices, context, place)
   }
 }
@@ -90,17 +90,17 @@ pub proof fn neither_end_is_guessed(measuring: Measuring, context: Context, give
   require is_length_of(measuring, [], context, given)
 
   spec place = office_measured(measuring, context)
-  claim if start_meant(measuring, context, place) returns start_phrase {
+  claim if start_phrase_meant(measuring, context, place) returns start_phrase {
     is_flag_kept(meaning_of(start_phrase, [], context, place), given)
   }
 
   claim if measuring.dating == :end_counts_from_start
-      and start_meant(measuring, context, place) returns start_phrase
+      and start_phrase_meant(measuring, context, place) returns start_phrase
       and part_meant(start_phrase, [], context, place) is :moment(_, _)
         | :whole_day(_, _)
         | :stretch(_, _) {
     is_flag_kept(
-      counted_from(
+      meaning_from(
         part_meant(start_phrase, [], context, place),
         measuring.end,
         [],
@@ -111,11 +111,11 @@ pub proof fn neither_end_is_guessed(measuring: Measuring, context: Context, give
   }
 
   claim if measuring.dating != :end_counts_from_start
-      and start_meant(measuring, context, place) returns start_phrase
+      and start_phrase_meant(measuring, context, place) returns start_phrase
       and part_meant(start_phrase, [], context, place) is :moment(_, _)
         | :whole_day(_, _)
         | :stretch(_, _)
-      and end_meant(
+      and end_phrase_meant(
         measuring,
         part_meant(start_phrase, [], context, place),
         context,
@@ -140,7 +140,7 @@ pub proof fn end_is_that_under_the_start(
 ) {
   require start.outcome is :moment(_) | :whole_day(_) | :stretch(_) and not end.moves.is_empty()
   require context.above is some(above) and identical(above, start)
-  claim counted_from(said(start), end, choices, context.offices)
+  claim meaning_from(said(start), end, choices, context.offices)
     == meaning_of(Phrase { ..end, origin: :that }, choices, context, home)
 }
 

@@ -91,8 +91,8 @@ pub fn DateRule.days(self) -> List<Day> {
       any done in (@year else first_year - 1)..year { @yearly.in_year(done) == day }
     }
 
-    prove every done in first_year - 1..year { are_apart(@yearly, done, year) } by {
-      years_are_apart(@yearly, done, year)
+    prove every done in first_year - 1..year { are_occurrences_apart(@yearly, done, year) } by {
+      occurrences_are_apart(@yearly, done, year)
     }
 
     if @yearly.in_year(year) is some(day) { days.push(day) }
@@ -101,15 +101,15 @@ pub fn DateRule.days(self) -> List<Day> {
   days
 }
 
-spec fn are_apart(yearly: YearlyDay, earlier: Int, later: Int) -> Bool {
+spec fn are_occurrences_apart(yearly: YearlyDay, earlier: Int, later: Int) -> Bool {
   one = yearly.in_year(earlier) else return true
   other = yearly.in_year(later) else return true
   one + 60 < other
 }
 
-proof fn years_are_apart(yearly: YearlyDay, earlier: Int, later: Int) {
+proof fn occurrences_are_apart(yearly: YearlyDay, earlier: Int, later: Int) {
   require earlier < later
-  claim are_apart(yearly, earlier, later)
+  claim are_occurrences_apart(yearly, earlier, later)
 }
 
 pub fn DateRule.first_from(self, start: Day) -> Day? { @days().first_where(day => day >= start) }

@@ -5,15 +5,15 @@ import ../reading/measuring { Measuring }
 import ../reading/opening { Opening }
 import ../reading/phrases { Phrase }
 import ../reading/places { Place, home }
-import ../rules/dates { first_day, is_in_range, last_day }
-import ../rules/moments { Day, Instant, Span, minutes_per_day }
-import ../rules/office { Office }
-import ../rules/working_time { is_within_years, worked }
+import ../timekeeping/dates { first_day, is_in_range, last_day }
+import ../timekeeping/moments { Day, Instant, Span, minutes_per_day }
+import ../timekeeping/office { Office }
+import ../timekeeping/working_time { is_within_years, worked }
 import ./answer { Answer }
-import ./meaning { Meaning, counted_from, date_from, day_named, meaning_of, office_at, said }
+import ./meaning { Meaning, date_from, day_named, meaning_from, meaning_of, office_at, said }
 import ./walk { Context }
 
-part working_promises
+part working_time_promises
 
 // A phrase within one of these questions. "That" after a slot or a morning is its start.
 pub spec fn part_meant(
@@ -82,7 +82,7 @@ spec fn on_day(phrase: Phrase, found: Int?, today: Day) -> Phrase fails Meaning 
 }
 
 // After "since", a weekday or a date with no year is the latest one up to today.
-pub spec fn start_meant(measuring: Measuring, context: Context, place: Place) -> Phrase
+pub spec fn start_phrase_meant(measuring: Measuring, context: Context, place: Place) -> Phrase
     fails Meaning {
   opaque
   phrase = measuring.start
@@ -99,7 +99,7 @@ pub spec fn start_meant(measuring: Measuring, context: Context, place: Place) ->
 }
 
 // After "and" or "to", it's the first from the start's day on, and a time alone is on that day.
-pub spec fn end_meant(
+pub spec fn end_phrase_meant(
   measuring: Measuring,
   start: Meaning,
   context: Context,
@@ -135,16 +135,16 @@ pub spec fn end_meant(
 spec fn span_measured(measuring: Measuring, choices: [Choice], context: Context) -> Span
     fails Meaning {
   place = office_measured(measuring, context)
-  start_phrase = start_meant(measuring, context, place)
+  start_phrase = start_phrase_meant(measuring, context, place)
   used = choices_needed(start_phrase, choices, context, place, 0)
   start = part_meant(start_phrase, choices[..used], context, place)
   from = bounds_of(start).1.from
   spent = max(used, measuring.start_choices)
   left = if spent < choices.size { choices[spent..] } else { [] }
   end = if measuring.dating == :end_counts_from_start {
-    counted_from(start, measuring.end, left, context.offices)
+    meaning_from(start, measuring.end, left, context.offices)
   } else {
-    part_meant(end_meant(measuring, start, context, place), left, context, place)
+    part_meant(end_phrase_meant(measuring, start, context, place), left, context, place)
   }
 
   until = bounds_of(end).1.until
