@@ -275,7 +275,7 @@ seasons at once. Which other lines are left out is only tested. So is the order 
 that a line which is left out has no say in it. That order decides which is home, and so the answer
 to a question that names no place.
 
-For programmers, `site/src/answers/meaning.stet`, `meeting_meaning.stet` and `working_time_meaning.stet`
+For programmers, `site/src/answers/meaning.stet`, `search_meaning.stet` and `working_time_meaning.stet`
 say what a question means, and the code is proved to match them. Beside them, `promises.stet` proves
 the brief's three rules from that, and `working_time_promises.stet` those of working time. The claims
 cover calls that return. An index or a sum that isn't proved safe is checked as the page runs.

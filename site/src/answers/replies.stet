@@ -1,20 +1,20 @@
 // Answers each line of the notepad's questions.
 import ../reading/choices { Choice, choice_in }
-import ../reading/measuring { Measuring, read_measuring }
+import ../reading/measure { Measure, read_measure }
 import ../reading/opening { Opening, read_opening }
 import ../reading/phrases { Phrase, read_phrase, reword_as_conversion }
 import ../reading/places { Places, home }
 import ../reading/reader { Reader, unreadable }
-import ../reading/sharing { Sharing, read_sharing }
+import ../reading/search { Search, read_search }
 import ../reading/statements { is_statement }
 import ../timekeeping/moments { Instant }
 import ../timekeeping/office { Office }
 import ./answer { Answer }
-import ./lengths { answer_measuring }
 import ./meaning { meaning_of, said }
-import ./meeting_meaning { is_answer_to }
-import ./meetings { answer_sharing }
+import ./measures { answer_measure }
 import ./openings { answer_opening }
+import ./search_meaning { is_answer_to }
+import ./searches { answer_search }
 import ./walk { Context, answer_phrase }
 import ./working_time_meaning { is_length_of, is_status_of }
 
@@ -70,10 +70,10 @@ spec fn Reply.fits(self, line: Str, context: Context) -> Bool {
     some(:phrase(phrase, choices)) => self is not :blank
       and meaning_of(phrase, choices, context, home)
         == if self is :answered(answer) { said(answer) } else { :refused }
-    some(:sharing(sharing, choices)) =>
-      self is not :blank and is_answer_to(sharing, choices, context, @answer())
-    some(:measuring(measuring, choices)) =>
-      self is not :blank and is_length_of(measuring, choices, context, @answer())
+    some(:search(search, choices)) =>
+      self is not :blank and is_answer_to(search, choices, context, @answer())
+    some(:measure(measure, choices)) =>
+      self is not :blank and is_length_of(measure, choices, context, @answer())
     some(:opening(opening, choices)) =>
       self is not :blank and is_status_of(opening, choices, context, @answer())
   }
@@ -90,8 +90,8 @@ fn reply_to(line: Str, places: Places, context: Context) -> Reply {
   match question {
     none => Reply.blank
     some(:phrase(phrase, choices)) => :answered(answer_phrase(phrase, choices, context))
-    some(:sharing(sharing, choices)) => :answered(answer_sharing(sharing, choices, context))
-    some(:measuring(measuring, choices)) => :answered(answer_measuring(measuring, choices, context))
+    some(:search(search, choices)) => :answered(answer_search(search, choices, context))
+    some(:measure(measure, choices)) => :answered(answer_measure(measure, choices, context))
     some(:opening(opening, choices)) => :answered(answer_opening(opening, choices, context))
   } catch e {
     :refused(e.message)
@@ -100,8 +100,8 @@ fn reply_to(line: Str, places: Places, context: Context) -> Reply {
 
 type Question =
   | phrase(phrase: Phrase, choices: List<Choice>)
-  | sharing(sharing: Sharing, choices: List<Choice>)
-  | measuring(measuring: Measuring, choices: List<Choice>)
+  | search(search: Search, choices: List<Choice>)
+  | measure(measure: Measure, choices: List<Choice>)
   | opening(opening: Opening, choices: List<Choice>)
 
 // This is none for a line that's blank, or only a comment.
@@ -117,10 +117,8 @@ fn read_question(line: Str, places: Places, is_that_a_day: Bool) -> Question? {
   if places.is_empty() { fail unreadable("Add an office at the top first.") }
 
   reword_as_conversion(edit reader, places)
-  if read_sharing(edit reader, places) is some(sharing) { return :sharing(sharing, choices) }
-  if read_measuring(edit reader, places) is some(measuring) {
-    return :measuring(measuring, choices)
-  }
+  if read_search(edit reader, places) is some(search) { return :search(search, choices) }
+  if read_measure(edit reader, places) is some(measure) { return :measure(measure, choices) }
 
   if read_opening(reader, places, is_that_a_day) is some(opening) {
     return :opening(opening, choices)

@@ -41,9 +41,9 @@ type Shape =
   | measure_to_a_time
   | measure_since
   | open_or_closed
-  | meeting
-  | meeting_on_a_day
-  | meeting_on_a_mark
+  | slot
+  | slot_on_a_day
+  | slot_on_a_mark
   | overlap
 
 fn written(minutes: Int) -> Text { "{date_of(minutes / 1440)} {time_text(minutes % 1440)}" }
@@ -321,9 +321,9 @@ fn question(shape: Shape, count: Count, start: Str, other: City) -> Text {
     :measure_to_a_time => "{other.name} working hours between {start} and 24:00"
     :measure_since => "{other.name} working hours since {count} Jan"
     :open_or_closed => "Is {other.name} open {start}?"
-    :meeting => "next shared {count * 40} minutes with {other.name} after {start}"
-    :meeting_on_a_day => "next shared hour with {other.name} on {count} April 2027"
-    :meeting_on_a_mark =>
+    :slot => "next shared {count * 40} minutes with {other.name} after {start}"
+    :slot_on_a_day => "next shared hour with {other.name} on {count} April 2027"
+    :slot_on_a_mark =>
       "next shared {count * 40} minutes with {other.name} on the hour after {start}"
     :overlap => "shared hours with {other.name} from {start}"
   }

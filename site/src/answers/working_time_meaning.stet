@@ -1,7 +1,7 @@
 // What a measure and "Is it open?" mean. This is only for claims, and is never run. Keep it apart
-// from lengths.stet and openings.stet, which it checks.
+// from measures.stet and openings.stet, which it checks.
 import ../reading/choices { Choice }
-import ../reading/measuring { Measuring }
+import ../reading/measure { Measure }
 import ../reading/opening { Opening }
 import ../reading/phrases { Phrase }
 import ../reading/places { Place, home }
@@ -45,9 +45,9 @@ spec fn stops_with(stop: Meaning, given: Answer?) -> Bool {
   if given is some(flag) { flag.is_flagged() and said(flag) == stop } else { stop == :refused }
 }
 
-pub spec fn office_measured(measuring: Measuring, context: Context) -> Place {
-  says_that = measuring.start.origin == :that or measuring.end.origin == :that
-  measuring.place else (if says_that { context.above?.place } else { none }) else home
+pub spec fn office_measured(measure: Measure, context: Context) -> Place {
+  says_that = measure.start.origin == :that or measure.end.origin == :that
+  measure.place else (if says_that { context.above?.place } else { none }) else home
 }
 
 // The fewest of the line's choices, from `used` up, that leave a phrase with no repeated time.
@@ -82,11 +82,11 @@ spec fn on_day(phrase: Phrase, found: Int?, today: Day) -> Phrase fails Meaning 
 }
 
 // After "since", a weekday or a date with no year is the latest one up to today.
-pub spec fn start_phrase_meant(measuring: Measuring, context: Context, place: Place) -> Phrase
+pub spec fn start_phrase_meant(measure: Measure, context: Context, place: Place) -> Phrase
     fails Meaning {
   opaque
-  phrase = measuring.start
-  if measuring.dating != :start_looks_back { return phrase }
+  phrase = measure.start
+  if measure.dating != :start_looks_back { return phrase }
   today = day_at(phrase, context, place, context.now)
   match phrase.day {
     some(:coming(weekday)) => on_day(phrase, day_named(:last(weekday), today + 1), today)
@@ -100,20 +100,20 @@ pub spec fn start_phrase_meant(measuring: Measuring, context: Context, place: Pl
 
 // After "and" or "to", it's the first from the start's day on, and a time alone is on that day.
 pub spec fn end_phrase_meant(
-  measuring: Measuring,
+  measure: Measure,
   start: Meaning,
   context: Context,
   place: Place,
 ) -> Phrase fails Meaning {
   opaque
-  phrase = measuring.end
+  phrase = measure.end
   is_bare_day =
     phrase.day is some(:coming(_)) or (phrase.day is some(:date(date, _)) and date.year is none)
   is_time_alone = phrase.time is not none
     and phrase.day is none
     and phrase.origin is none
     and every move in phrase.moves { move.unit is not :days | :working_days }
-  if measuring.dating != :end_follows_start or not (is_bare_day or is_time_alone) { return phrase }
+  if measure.dating != :end_follows_start or not (is_bare_day or is_time_alone) { return phrase }
 
   (told_in, span) = bounds_of(start)
   first = if start is :whole_day(_, _) {
@@ -132,19 +132,18 @@ pub spec fn end_phrase_meant(
 }
 
 // From the start of one end to the end of the other, so that a day or a part of one is whole.
-spec fn span_measured(measuring: Measuring, choices: [Choice], context: Context) -> Span
-    fails Meaning {
-  place = office_measured(measuring, context)
-  start_phrase = start_phrase_meant(measuring, context, place)
+spec fn span_measured(measure: Measure, choices: [Choice], context: Context) -> Span fails Meaning {
+  place = office_measured(measure, context)
+  start_phrase = start_phrase_meant(measure, context, place)
   used = choices_needed(start_phrase, choices, context, place, 0)
   start = part_meant(start_phrase, choices[..used], context, place)
   from = bounds_of(start).1.from
-  spent = max(used, measuring.start_choices)
+  spent = max(used, measure.start_choices)
   left = if spent < choices.size { choices[spent..] } else { [] }
-  end = if measuring.dating == :end_counts_from_start {
-    meaning_from(start, measuring.end, left, context.offices)
+  end = if measure.dating == :end_counts_from_start {
+    meaning_from(start, measure.end, left, context.offices)
   } else {
-    part_meant(end_phrase_meant(measuring, start, context, place), left, context, place)
+    part_meant(end_phrase_meant(measure, start, context, place), left, context, place)
   }
 
   until = bounds_of(end).1.until
@@ -161,14 +160,14 @@ spec fn office_with_hours(context: Context, place: Place) -> Office fails Meanin
 
 // Whether this is the right answer to a measure, where none is a refusal.
 pub spec fn is_length_of(
-  measuring: Measuring,
+  measure: Measure,
   choices: [Choice],
   context: Context,
   given: Answer?,
 ) -> Bool {
   opaque
-  span = span_measured(measuring, choices, context) catch stop { return stops_with(stop, given) }
-  place = office_measured(measuring, context)
+  span = span_measured(measure, choices, context) catch stop { return stops_with(stop, given) }
+  place = office_measured(measure, context)
   office = office_with_hours(context, place) catch _ { return given is none }
   if not is_within_years(office.clock, span) { return given is none }
   given is some(answer)

@@ -41,13 +41,13 @@ spec fn worked_between(office: Office, one: Instant, other: Instant) -> Int {
 // However its ends are worded, a measure between two moments is the same working time that a count
 // goes by. So it gives a count's length back, and no other office has a say in it.
 pub proof fn measure_is_the_working_time(
-  measuring: Measuring,
+  measure: Measure,
   choices: [Choice],
   context: Context,
   answer: Answer,
 ) {
-  require is_length_of(measuring, choices, context, answer) and not answer.is_flagged()
-  claim answer.place == (measuring.place else answer.place)
+  require is_length_of(measure, choices, context, answer) and not answer.is_flagged()
+  claim answer.place == (measure.place else answer.place)
     and answer.place < context.offices.size
     and answer.outcome is :length(minutes, span)
     and span.from <= span.until
@@ -57,17 +57,17 @@ pub proof fn measure_is_the_working_time(
 // "Since" has its own way to find a date's year, but for today and the last 60 days it too gives
 // just what typing that year would.
 pub proof fn since_needs_no_year(
-  measuring: Measuring,
+  measure: Measure,
   choices: [Choice],
   context: Context,
   place: Place,
   yearly: YearlyDay,
   year: Int,
 ) {
-  spec phrase = measuring.start
+  spec phrase = measure.start
   spec read_in = phrase.first_place() else place
 
-  require measuring.dating == :start_looks_back
+  require measure.dating == :start_looks_back
   require phrase.origin is none and read_in < context.offices.size
 
   spec today = context.offices[read_in].clock.local(context.now).day
@@ -76,47 +76,42 @@ pub proof fn since_needs_no_year(
   require yearly.in_year(year) is some(day) and is_in_range(day) and today - 60 <= day <= today
 
   spec with_year = Phrase { ..phrase, day: :date(DateRule { yearly, year }, none) }
-  claim start_phrase_meant(measuring, context, place) returns start
+  claim start_phrase_meant(measure, context, place) returns start
     and meaning_of(start, choices, context, place) == meaning_of(with_year, choices, context, place)
 
-  if start_phrase_meant(measuring, context, place) returns start {
+  if start_phrase_meant(measure, context, place) returns start {
     only_the_day_matters(start, with_year.day else never, choices, context, place)
   }
 }
 
 // If a line makes no choice, neither end of a measure is ever taken for one of two times, or for
 // one that's skipped. The line has no length, and unless its start is refused, it has a flag.
-pub proof fn neither_end_is_guessed(measuring: Measuring, context: Context, given: Answer?) {
-  require is_length_of(measuring, [], context, given)
+pub proof fn neither_end_is_guessed(measure: Measure, context: Context, given: Answer?) {
+  require is_length_of(measure, [], context, given)
 
-  spec place = office_measured(measuring, context)
-  claim if start_phrase_meant(measuring, context, place) returns start_phrase {
+  spec place = office_measured(measure, context)
+  claim if start_phrase_meant(measure, context, place) returns start_phrase {
     is_flag_kept(meaning_of(start_phrase, [], context, place), given)
   }
 
-  claim if measuring.dating == :end_counts_from_start
-      and start_phrase_meant(measuring, context, place) returns start_phrase
+  claim if measure.dating == :end_counts_from_start
+      and start_phrase_meant(measure, context, place) returns start_phrase
       and part_meant(start_phrase, [], context, place) is :moment(_, _)
         | :whole_day(_, _)
         | :stretch(_, _) {
     is_flag_kept(
-      meaning_from(
-        part_meant(start_phrase, [], context, place),
-        measuring.end,
-        [],
-        context.offices,
-      ),
+      meaning_from(part_meant(start_phrase, [], context, place), measure.end, [], context.offices),
       given,
     )
   }
 
-  claim if measuring.dating != :end_counts_from_start
-      and start_phrase_meant(measuring, context, place) returns start_phrase
+  claim if measure.dating != :end_counts_from_start
+      and start_phrase_meant(measure, context, place) returns start_phrase
       and part_meant(start_phrase, [], context, place) is :moment(_, _)
         | :whole_day(_, _)
         | :stretch(_, _)
       and end_phrase_meant(
-        measuring,
+        measure,
         part_meant(start_phrase, [], context, place),
         context,
         place,

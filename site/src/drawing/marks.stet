@@ -1,6 +1,6 @@
 // How an answer appears on the strips.
 import ../answers/answer { Answer, Outcome }
-import ../answers/meetings { places_with_hours }
+import ../answers/searches { places_with_hours }
 import ../answers/summary { summary_of }
 import ../answers/wording { clock_text, day_text, duration_text, moment_text, span_text, year_at }
 import ../reading/places { Place, home }

@@ -24,14 +24,14 @@ test "a holiday on either side removes that day's overlap" {
   expect first_shared([nine_to_five(780), honolulu], week, 60) == utc(5, 20)
 }
 
-test "a meeting has to fit before the first office closes" {
+test "a slot has to fit before the first office closes" {
   offices = [nine_to_five(780), nine_to_five(-600)]
   expect first_shared(offices, Span { ..week, from: utc(5, 2) }, 60) == utc(5, 2)
   expect first_shared(offices, Span { ..week, from: utc(5, 2) + 1 }, 60) == utc(5, 20)
   expect first_shared(offices, week, 421) is none
 }
 
-test "a meeting that waits for a mark keeps its length, and may have to wait for another day" {
+test "a slot that waits for a mark keeps its length, and may have to wait for another day" {
   offices = [nine_to_five(780), nine_to_five(-600)]
   late = Span { ..week, from: utc(5, 1) + 7 }
   expect first_shared(offices, late, 90, starts: :on_the_half_hour) == utc(5, 1) + 30

@@ -1,7 +1,7 @@
 // An answer on parallel day strips, with the hours that the offices share.
 import icons { Icon }
 import ../answers/answer { Answer }
-import ../answers/meetings { places_with_hours }
+import ../answers/searches { places_with_hours }
 import ../answers/wording { moment_text, offset_text }
 import ../drawing/marks {
   all_marks, counted_from, counted_in, day_gap, marks_of, reading_in, subject_of, unbroken_parts,

@@ -31,7 +31,7 @@ pub fn Wanted.starts(self) -> Starts {
   if self is :next(_, starts) | :first(_, starts) { starts } else { :any_minute }
 }
 
-pub data Sharing {
+pub data Search {
   wanted: Wanted,
   places: List<Place>,  // This is empty if the question is about everyone.
   period: Period,
@@ -39,7 +39,7 @@ pub data Sharing {
 
 // This is none if the line asks something else, though any question but a slot's is refused here if
 // it says "on the hour" or "on the half hour".
-pub fn read_sharing(edit reader: Reader, places: Places) -> Sharing? {
+pub fn read_search(edit reader: Reader, places: Places) -> Search? {
   written = take_starts(edit reader)
   wanted: Wanted? = if reader.eat(["shared hours", "shared time", "overlap"]) {
     :every_stretch
@@ -63,7 +63,7 @@ pub fn read_sharing(edit reader: Reader, places: Places) -> Sharing? {
     if not is_at_end(reader, words.position, places) { fail misplaced_starts() }
   }
 
-  Sharing { wanted: asked, places: named, period: read_period(edit reader, places) }
+  Search { wanted: asked, places: named, period: read_period(edit reader, places) }
 }
 
 // `position` is that of the token which followed the words.
@@ -113,12 +113,12 @@ fn eat_slot(edit reader: Reader, starts: Starts) -> Wanted? {
   reader.eat(["when is the", "the"])
   says_first = reader.peek() == "first"
   reader.eat(["next", "first"])
-  minutes = SlotLength.of(try eat_meeting_length(edit reader))
+  minutes = SlotLength.of(try eat_slot_length(edit reader))
     else fail unreadable("Ask for at least one minute.")
   if says_first { :first(minutes, starts) } else { :next(minutes, starts) }
 }
 
-fn eat_meeting_length(edit reader: Reader) -> Int? {
+fn eat_slot_length(edit reader: Reader) -> Int? {
   if eat_count_of(edit reader, ["shared hours", "shared hour"]) is some(hours) {
     return hours * minutes_per_hour
   }

@@ -1,6 +1,6 @@
 // Answers a question about how much working time lies between two ends.
 import ../reading/choices { Choice }
-import ../reading/measuring { Measuring }
+import ../reading/measure { Measure }
 import ../reading/phrases { Phrase }
 import ../reading/places { Place }
 import ../timekeeping/moments { Day, Span, minute_at }
@@ -16,20 +16,20 @@ import ./working_time_meaning {
   choices_needed, end_phrase_meant, is_length_of, part_meant, start_phrase_meant,
 }
 
-pub fn answer_measuring(measuring: Measuring, choices: [Choice], context: Context) -> Answer {
-  claim is_length_of(measuring, choices, context, if succeeds { some(result) } else { none })
+pub fn answer_measure(measure: Measure, choices: [Choice], context: Context) -> Answer {
+  claim is_length_of(measure, choices, context, if succeeds { some(result) } else { none })
 
-  has_that = measuring.start.origin == :that or measuring.end.origin == :that
-  place = measuring.place else context.usual_place(has_that)
+  has_that = measure.start.origin == :that or measure.end.origin == :that
+  place = measure.place else context.usual_place(has_that)
   (start, choices_used) =
-    answer_start(start_phrase(measuring, context, place), choices, context, place)
+    answer_start(start_phrase(measure, context, place), choices, context, place)
   if start.is_flagged() { return start }
 
-  (phrase, dating_reasons) = end_phrase(measuring, start, context, place)
+  (phrase, dating_reasons) = end_phrase(measure, start, context, place)
 
   // A choice that's written beside the start never settles the end, even if the start needs none.
-  end_choices = choices[min(max(choices_used, measuring.start_choices), choices.size)..]
-  end = if measuring.dating == :end_counts_from_start {
+  end_choices = choices[min(max(choices_used, measure.start_choices), choices.size)..]
+  end = if measure.dating == :end_counts_from_start {
     answer_from_start(start, phrase, end_choices, context.offices)
   } else {
     answer_part(phrase, end_choices, context, place)
@@ -86,12 +86,12 @@ fn answer_start(
 }
 
 // After "since", a weekday or a date with no year is the latest one up to today.
-fn start_phrase(measuring: Measuring, context: Context, place: Place) -> Phrase {
-  spec meant = start_phrase_meant(measuring, context, place)
+fn start_phrase(measure: Measure, context: Context, place: Place) -> Phrase {
+  spec meant = start_phrase_meant(measure, context, place)
   claim if succeeds { meant == result } else { meant fails :refused }
 
-  phrase = measuring.start
-  if measuring.dating != :start_looks_back { return phrase }
+  phrase = measure.start
+  if measure.dating != :start_looks_back { return phrase }
   today = context.offices[phrase.first_place() else place].clock.local(context.now).day
   match phrase.day {
     some(:coming(_)) => dated_from(phrase, today - 6, today)
@@ -106,19 +106,17 @@ fn start_phrase(measuring: Measuring, context: Context, place: Place) -> Phrase 
 
 // After "and" or "to", they're the first from the start's day on, and a time alone is on that day.
 fn end_phrase(
-  measuring: Measuring,
+  measure: Measure,
   start: Answer,
   context: Context,
   place: Place,
 ) -> (Phrase, List<Reason>) {
   proved require start.outcome is :moment(_) | :whole_day(_) | :stretch(_)
-  spec meant = end_phrase_meant(measuring, said(start), context, place)
+  spec meant = end_phrase_meant(measure, said(start), context, place)
   claim if succeeds { meant == result.0 } else { meant fails :refused }
 
-  phrase = measuring.end
-  if measuring.dating != :end_follows_start or not leaves_its_day_open(phrase) {
-    return (phrase, [])
-  }
+  phrase = measure.end
+  if measure.dating != :end_follows_start or not leaves_its_day_open(phrase) { return (phrase, []) }
 
   // The start's day is the one that the end's own clock shows, but a whole day can't be converted.
   read_in = context.offices[phrase.first_place() else place]

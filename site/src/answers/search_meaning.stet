@@ -1,9 +1,9 @@
 // What a question about shared hours means. This is only for claims, and is never run. Keep it
-// apart from meetings.stet, which it checks.
+// apart from searches.stet, which it checks.
 import ../reading/choices { Choice }
 import ../reading/phrases { Phrase }
 import ../reading/places { Place }
-import ../reading/sharing { Period, Sharing, Wanted }
+import ../reading/search { Period, Search, Wanted }
 import ../timekeeping/clock { WallClock }
 import ../timekeeping/dates { first_day, is_in_range, last_day, weekday_of }
 import ../timekeeping/moments { Instant, Span, minutes_per_day }
@@ -15,8 +15,8 @@ import ./meaning { Meaning, meaning_of, said, when_reading }
 import ./walk { Context }
 
 // Who the question is about. The first of them is the host, whose days it's asked in.
-pub spec fn party_of(sharing: Sharing, offices: [Office]) -> [Place] {
-  if sharing.places.size > 0 { return sharing.places }
+pub spec fn party_of(search: Search, offices: [Office]) -> [Place] {
+  if search.places.size > 0 { return search.places }
   range_list(0, offices.size).filter(place => offices[place].has_hours())
 }
 
@@ -52,17 +52,17 @@ spec fn monday_meant(clock: WallClock, host: Place, now: Instant, weeks: Int) ->
 }
 
 // The period that the words name, given what they measure it from. It's none if they name none.
-pub spec fn period_from(sharing: Sharing, start: Meaning, clock: WallClock, now: Instant) -> Span? {
+pub spec fn period_from(search: Search, start: Meaning, clock: WallClock, now: Instant) -> Span? {
   named = match start {
     :moment(_, instant) => Span { from: instant, until: instant }
     :whole_day(_, span) | :stretch(_, span) => span
     else => return none
   }
 
-  match sharing.period {
+  match search.period {
     :on(_) => if start is :moment(_, _) { none } else { some(named) }
-    :ahead | :from(_) => with_no_end(named.from, sharing.wanted, now)
-    :after(_) => with_no_end(named.until, sharing.wanted, now)
+    :ahead | :from(_) => with_no_end(named.from, search.wanted, now)
+    :after(_) => with_no_end(named.until, search.wanted, now)
     :week(_) => {
       midnight = clock.local(named.from).day * minutes_per_day
       (_, last) = try when_reading(clock, midnight, midnight + 7 * minutes_per_day)
@@ -131,14 +131,14 @@ spec fn fits(offices: [Office], period: Span, start: Instant, length: Int, start
 
 // Whether this is the right answer to the question, where none is a refusal.
 pub spec fn is_answer_to(
-  sharing: Sharing,
+  search: Search,
   choices: [Choice],
   context: Context,
   given: Answer?,
 ) -> Bool {
-  party = party_of(sharing, context.offices)
+  party = party_of(search, context.offices)
   host = party.first() else return given is none
-  start = period_start_meant(sharing.period, choices, context, host)
+  start = period_start_meant(search.period, choices, context, host)
   if start is :skipped(_, _) | :repeated(_, _, _, _) {
     return given is some(flag) and said(flag) == start
   }
@@ -149,10 +149,10 @@ pub spec fn is_answer_to(
   if any place in party { place >= context.offices.size } { return true }
   offices = party.map(place => context.offices[place])
   if any office in offices { not office.has_hours() } { return given is none }
-  period = period_from(sharing, start, offices[0].clock, context.now) else return given is none
+  period = period_from(search, start, offices[0].clock, context.now) else return given is none
   answer = given else return leaves_the_years(offices[0].clock, period)
-  answer.place == told_in(sharing.period, host)
-    and is_found(offices, period, sharing.wanted, context.now, answer.outcome)
+  answer.place == told_in(search.period, host)
+    and is_found(offices, period, search.wanted, context.now, answer.outcome)
 }
 
 // As in any line, a place after "to" is where the answer is shown.
@@ -166,28 +166,28 @@ spec fn told_in(period: Period, host: Place) -> Place {
 // Adding "to" and a place to a search changes nothing but where its answer is shown. So it finds
 // the same slot or list, and has the same flag or refusal.
 pub proof fn converting_a_search_changes_nothing(
-  sharing: Sharing,
+  search: Search,
   phrase: Phrase,
   to: Place,
   choices: [Choice],
   context: Context,
   given: Answer?,
 ) {
-  require sharing.period == :on(phrase)
-    or sharing.period == :from(phrase)
-    or sharing.period == :after(phrase)
+  require search.period == :on(phrase)
+    or search.period == :from(phrase)
+    or search.period == :after(phrase)
   require phrase.shown_in is none
 
   spec shown = Phrase { ..phrase, shown_in: to }
-  spec period = match sharing.period {
+  spec period = match search.period {
     :on(_) => Period.on(shown)
     :from(_) => Period.from(shown)
     else => Period.after(shown)
   }
 
   spec converted = given.map(it => if it.is_flagged() { it } else { Answer { ..it, place: to } })
-  claim if is_answer_to(sharing, choices, context, given) {
-    is_answer_to(Sharing { ..sharing, period }, choices, context, converted)
+  claim if is_answer_to(search, choices, context, given) {
+    is_answer_to(Search { ..search, period }, choices, context, converted)
   }
 }
 

@@ -7,7 +7,7 @@ import ./reader { Reader, unreadable }
 // Which end, if either, doesn't find its day in the usual way, from today on.
 pub type Dating = as_usual | start_looks_back | end_follows_start | end_counts_from_start
 
-pub data Measuring {
+pub data Measure {
   place: Place?,  // This is none if the line names no office.
   start: Phrase,
   end: Phrase,
@@ -16,7 +16,7 @@ pub data Measuring {
 }
 
 // This is none if the line asks something else.
-pub fn read_measuring(edit reader: Reader, places: Places) -> Measuring? {
+pub fn read_measure(edit reader: Reader, places: Places) -> Measure? {
   line_start = reader.position
   reader.eat(["how many"])
   before = places.eat_named(edit reader)
@@ -32,14 +32,14 @@ pub fn read_measuring(edit reader: Reader, places: Places) -> Measuring? {
   }
 
   rest = copy reader
-  measuring = read_ends(edit reader, places)
-  Measuring { ..measuring, place: before else after else first_named(rest, places, measuring) }
+  measure = read_ends(edit reader, places)
+  Measure { ..measure, place: before else after else first_named(rest, places, measure) }
 }
 
-fn read_ends(edit reader: Reader, places: Places) -> Measuring {
+fn read_ends(edit reader: Reader, places: Places) -> Measure {
   now = Phrase { origin: :now }
   if reader.eat(["until"]) {
-    return Measuring {
+    return Measure {
       place: none,
       start: now,
       end: read_end(edit reader, places).phrase,
@@ -49,7 +49,7 @@ fn read_ends(edit reader: Reader, places: Places) -> Measuring {
 
   if reader.eat(["since"]) {
     start = read_end(edit reader, places).phrase
-    return Measuring { place: none, start, end: now, dating: :start_looks_back }
+    return Measure { place: none, start, end: now, dating: :start_looks_back }
   }
 
   link = if reader.eat(["between"]) {
@@ -75,7 +75,7 @@ fn read_ends(edit reader: Reader, places: Places) -> Measuring {
     :end_follows_start
   }
 
-  Measuring { place: none, start, end: end.phrase, dating, start_choices }
+  Measure { place: none, start, end: end.phrase, dating, start_choices }
 }
 
 fn read_end(edit reader: Reader, places: Places, up_to: Str? = none) -> WordedPhrase {
@@ -87,10 +87,10 @@ fn read_end(edit reader: Reader, places: Places, up_to: Str? = none) -> WordedPh
 }
 
 // A phrase doesn't keep its places in the order that they were typed, so this looks for them again.
-fn first_named(take reader: Reader, places: Places, measuring: Measuring) -> Place? {
+fn first_named(take reader: Reader, places: Places, measure: Measure) -> Place? {
   while not reader.is_done() {
     if places.eat(edit reader) is some(place) {
-      if measuring.start.names(place) or measuring.end.names(place) { return place }
+      if measure.start.names(place) or measure.end.names(place) { return place }
     } else {
       reader.position += 1
     }
