@@ -1,7 +1,7 @@
 import tzdata
-import ./answers/helpers { utc }
 import ./reading/setup { read_setup }
 import ./sample { sample_rules }
+import ./tests/helpers/settings { utc }
 import ./timekeeping/clock { ClockChange }
 import ./timekeeping/moments { Span }
 

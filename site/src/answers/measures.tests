@@ -1,18 +1,23 @@
-import ./helpers {
-  ask, ask_at_seven_past, ask_sample, ask_with, ask_with_year, night_desk, out_of_years,
-  sample_answer, working_of,
+import ../tests/helpers/settings {
+  Setting, night_desk, out_of_years, pacific, sample, sample_at_seven_past,
 }
 
-test ask_sample {
-  "working hours between Friday 3pm and Tuesday 10am in Honolulu"          => "Honolulu: 13 hours"
-  "How many Honolulu working hours from 11 Jan to 22 Jan?"                 => "Honolulu: 81 hours"
-  "working hours between Monday and Friday"                                => "Apia: 42 hours 30 minutes"
-  "working hours between yesterday 9am and 2pm"                            => "Apia: 5 hours"
-  "working hours since Monday 9am"                                         => "Apia: 40 hours"
-  "working hours in Seattle until Monday 9am in Apia"                      => "Seattle: 8 hours"
-  "working hours from Saturday to Sunday"                                  => "Apia: 0 minutes"
-  "4 working hours after Friday 3pm in Honolulu\nworking hours until that" => "Honolulu: 12 hours"
-  "business hours (Seattle) from Monday morning to afternoon"              => "Seattle: 8 hours"
+test "a measure gives the working time between its ends, however they're worded" {
+  (line, reply) = each(
+    ("working hours between Friday 3pm and Tuesday 10am in Honolulu", "Honolulu: 13 hours"),
+    ("How many Honolulu working hours from 11 Jan to 22 Jan?", "Honolulu: 81 hours"),
+    ("working hours between Monday and Friday", "Apia: 42 hours 30 minutes"),
+    ("working hours between yesterday 9am and 2pm", "Apia: 5 hours"),
+    ("working hours since Monday 9am", "Apia: 40 hours"),
+    ("working hours in Seattle until Monday 9am in Apia", "Seattle: 8 hours"),
+    ("working hours from Saturday to Sunday", "Apia: 0 minutes"),
+    (
+      "4 working hours after Friday 3pm in Honolulu\nworking hours until that",
+      "Honolulu: 12 hours",
+    ),
+    ("business hours (Seattle) from Monday morning to afternoon", "Seattle: 8 hours"),
+  )
+  expect sample.ask(line) == reply
 }
 
 test "a measure starts on a date that has just passed, and not on next year's" {
@@ -26,27 +31,27 @@ test "a measure starts on a date that has just passed, and not on next year's" {
     ("from 3 Jan 2028 to 7 Jan", "42 hours 30 minutes", 2028),
     ("from 1 Sep to 30 Sep", "187 hours", 2027),
   )
-  expect ask_with_year("working hours {ends}") == ("Apia: {length}", year)
-  expect sample_answer("working hours from 1 Jan to 31 Jan").lines_used() == [1, 2, 3]
+  expect sample.ask_with_year("working hours {ends}") == ("Apia: {length}", year)
+  expect sample.lines_used("working hours from 1 Jan to 31 Jan") == [1, 2, 3]
 }
 
 test "“until” a date that has just passed ends before it starts" {
-  expect ask_sample("working hours until 7 Jan")
+  expect sample.ask("working hours until 7 Jan")
     == "The end, Thursday 7 Jan in Apia, is before the start, Friday 8 Jan, 15:00 in Apia."
 }
 
 test "a weekday doesn't move a date after “since”, “and” or “to” into another year" {
-  expect ask_sample("working hours since Friday 24 Dec")
+  expect sample.ask("working hours since Friday 24 Dec")
     == "In 2026 that date is a Thursday, not a Friday."
-  expect ask_sample("working hours from 4 Jan to Thursday 24 Dec")
+  expect sample.ask("working hours from 4 Jan to Thursday 24 Dec")
     == "In 2027 that date is a Friday, not a Thursday."
-  expect ask_sample("working hours from 4 Jan to Friday 7 Jan")
+  expect sample.ask("working hours from 4 Jan to Friday 7 Jan")
     == "In 2027 that date is a Thursday, not a Friday."
 }
 
 // Both ends of the measure, on its office's clock.
 fn ends_of(lines: Str) -> Text {
-  line = sample_answer(lines).reasons.first_where(it => it.text.starts_with("Measure"))?.text
+  line = sample.answer(lines).reasons.first_where(it => it.text.starts_with("Measure"))?.text
   (line else "").trim_prefix("Measure the working time in ")
     .replace(" 2027", "")
     .replace("uary", "")
@@ -57,8 +62,8 @@ test "with no office beside “working hours”, it's the first that the line na
     == "Seattle, from Monday 11 Jan, 09:00 to Wednesday 13 Jan, 12:00."
   expect ends_of("working hours until 1 Auckland working day after Monday noon in Honolulu")
     == "Auckland, from Friday 8 Jan, 15:00 to Wednesday 13 Jan, 11:00."
-  expect ask_sample("noon in Seattle\nworking hours between that and 3pm") == "Seattle: 3 hours"
-  expect ask_sample("noon in Seattle\nworking hours until 4pm") == "Apia: 1 hour"
+  expect sample.ask("noon in Seattle\nworking hours between that and 3pm") == "Seattle: 3 hours"
+  expect sample.ask("noon in Seattle\nworking hours until 4pm") == "Apia: 1 hour"
 }
 
 test "after “since”, a weekday or a date with no year is the latest one up to today" {
@@ -94,27 +99,27 @@ test "an end is looked for from the start's day, unless its own words name a day
 }
 
 test "a whole day is the start's day in any place, though it begins on another there" {
-  expect ask_sample("working hours from Monday in Seattle to Sunday in Honolulu")
+  expect sample.ask("working hours from Monday in Seattle to Sunday in Honolulu")
     == "Seattle: 40 hours"
 }
 
 test "“and” or “to” within a name or a length doesn't end the start" {
   rules = "Trinidad and Tobago is UTC-4\nTrinidad and Tobago works daily 9:00-17:00"
   line = "working hours between 1 hour and 30 minutes after noon in Trinidad and Tobago and 3pm"
-  expect ask(line, rules: rules) == "Trinidad and Tobago: 1 hour 30 minutes"
+  expect Setting(rules).ask(line) == "Trinidad and Tobago: 1 hour 30 minutes"
 }
 
 test "“that” is the whole of a day, but the start of a slot or a morning" {
-  expect ask_sample("Monday\nworking hours until that") == "Apia: 10 hours"
-  expect ask_sample("Monday afternoon\nworking hours until that") == "Apia: 5 hours 30 minutes"
-  expect ask_sample("next shared hour with Auckland from Monday\nworking hours until that")
+  expect sample.ask("Monday\nworking hours until that") == "Apia: 10 hours"
+  expect sample.ask("Monday afternoon\nworking hours until that") == "Apia: 5 hours 30 minutes"
+  expect sample.ask("next shared hour with Auckland from Monday\nworking hours until that")
     == "Apia: 2 hours 30 minutes"
 }
 
 test "a shift is longer or shorter when the clocks change during it" {
   asking = "working hours in Auckland between"
-  expect ask_with(night_desk, "{asking} 3 Apr noon and 4 Apr noon") == "Auckland: 9 hours"
-  expect ask_with(night_desk, "{asking} 25 Sep noon and 26 Sep noon") == "Auckland: 7 hours"
+  expect night_desk.ask("{asking} 3 Apr noon and 4 Apr noon") == "Auckland: 9 hours"
+  expect night_desk.ask("{asking} 25 Sep noon and 26 Sep noon") == "Auckland: 7 hours"
 }
 
 test "a time in doubt is flagged at either end, and each end needs its own choice" {
@@ -130,17 +135,17 @@ test "a time in doubt is flagged at either end, and each end needs its own choic
     ("between 4 Apr 2:15 (earlier) and 2:45 (later)", "1 hour 30 minutes"),
     ("between 4 Apr 2:45 and 2:15 (earlier) (later)", "30 minutes"),
   )
-  expect ask_with(night_desk, "working hours in Auckland {ends}") == "Auckland: {reply}"
+  expect night_desk.ask("working hours in Auckland {ends}") == "Auckland: {reply}"
 }
 
 test "an end that's before the start is refused, with both of them" {
-  expect ask_sample("working hours between Monday 3pm and Monday noon")
+  expect sample.ask("working hours between Monday 3pm and Monday noon")
     == "The end, Monday 11 Jan, 12:00 in Apia, is before the start, Monday 11 Jan, 15:00 in Apia."
-  expect ask_sample("working hours until yesterday noon")
+  expect sample.ask("working hours until yesterday noon")
     == "The end, Thursday 7 Jan, 12:00 in Apia, is before the start, Friday 8 Jan, 15:00 in Apia."
-  expect ask_sample("working hours from 1 Jan 2027 to 31 Dec 2026")
+  expect sample.ask("working hours from 1 Jan 2027 to 31 Dec 2026")
     == "The end, Thursday 31 Dec 2026 in Apia, is before the start, Friday 1 Jan in Apia."
-  expect ask_sample("working hours between noon and noon") == "Apia: 0 minutes"
+  expect sample.ask("working hours between noon and noon") == "Apia: 0 minutes"
 }
 
 test "a length can't be converted, or gone on from" {
@@ -150,33 +155,34 @@ test "a length can't be converted, or gone on from" {
     "working hours between Monday noon to Seattle and Friday",
     "What time is it in Seattle working hours until Monday noon?",
   )
-  expect ask_sample(line).starts_with("This can’t be converted to another place.")
-  expect ask_sample(
+  expect sample.ask(line).starts_with("This can’t be converted to another place.")
+  expect sample.ask(
     "working hours until Monday\n{each("that to Apia", "that", "working hours since that")}"
   ) == "“That” needs a time, but the line above gives a length."
 }
 
 test "a measure that can't be read or made says why" {
-  expect ask("working hours in Niue until Monday").starts_with("Niue has no working hours.")
-  expect ask("working hours in Oslo until Monday").starts_with("“Oslo” isn’t one of your offices.")
-  expect ask("Apia working hours in Riyadh until Monday")
+  expect pacific.ask("working hours in Niue until Monday").starts_with("Niue has no working hours.")
+  expect pacific.ask("working hours in Oslo until Monday")
+    .starts_with("“Oslo” isn’t one of your offices.")
+  expect pacific.ask("Apia working hours in Riyadh until Monday")
     == "This line names two offices to measure in."
-  expect ask("working hours").starts_with("The line ends where it needs “between”")
-  expect ask("working hours from Monday") == "The line ends where it needs “to” and an end."
-  expect ask("working hours from Monday noon to Riyadh")
+  expect pacific.ask("working hours").starts_with("The line ends where it needs “between”")
+  expect pacific.ask("working hours from Monday") == "The line ends where it needs “to” and an end."
+  expect pacific.ask("working hours from Monday noon to Riyadh")
     == "The line ends where it needs a day or a time."
 }
 
 test "a measure stays within the notepad's years, on its office's clock" {
-  expect ask_sample("working hours from 31 Dec 2099 to 31 Dec") == "Apia: 8 hours 30 minutes"
-  expect ask_sample("working hours from 31 Dec 2099 to Friday") == out_of_years
-  expect ask_sample("Apia working hours until 31 Dec 2099 noon in Honolulu") == out_of_years
-  expect ask_sample("Honolulu working hours since 1 Jan 1970 in Apia") == out_of_years
+  expect sample.ask("working hours from 31 Dec 2099 to 31 Dec") == "Apia: 8 hours 30 minutes"
+  expect sample.ask("working hours from 31 Dec 2099 to Friday") == out_of_years
+  expect sample.ask("Apia working hours until 31 Dec 2099 noon in Honolulu") == out_of_years
+  expect sample.ask("Honolulu working hours since 1 Jan 1970 in Apia") == out_of_years
 }
 
 test "the working gives both ends of a measure, its stretches and the holidays in the way" {
   line = "How many Honolulu working hours from 11 Jan to 22 Jan?"
-  expect working_of(line) == [
+  expect sample.reasons(line) == [
     "It’s now Thursday 7 Jan, 16:00 in Honolulu.",
     "The whole day is Monday 11 Jan, 00:00–24:00 in Honolulu.",
     "Look for the end from the start’s day, Monday 11 Jan in Honolulu.",
@@ -185,13 +191,13 @@ test "the working gives both ends of a measure, its stretches and the holidays i
     "That takes in 9 stretches. The first is Monday 11 Jan, 08:00–17:00, and the last is Friday 22 Jan, 08:00–17:00.",
     "Pass over Monday 18 Jan (MLK Day), when Honolulu is closed.",
   ]
-  expect sample_answer(line).lines_used() == [8, 9, 10]
+  expect sample.lines_used(line) == [8, 9, 10]
 }
 
 test "a choice beside the start never settles the end" {
   line = "working hours in Auckland between 4 Apr 1:30 (earlier) and 2:30"
-  expect ask_with(night_desk, line) == "Auckland: 02:30 happens twice"
-  expect ask_with(night_desk, "{line} (later)") == "Auckland: 2 hours"
+  expect night_desk.ask(line) == "Auckland: 02:30 happens twice"
+  expect night_desk.ask("{line} (later)") == "Auckland: 2 hours"
 }
 
 test "an end that says “later”, or “after” with nothing to count from, counts from the start" {
@@ -208,7 +214,7 @@ test "an end that says “later”, or “after” with nothing to count from, c
     ("between Monday 9am and 1 day later, 1 hour before closing", "15 hours"),
     ("between Monday 9am and the day after, 1 hour before closing", "15 hours"),
   )
-  expect ask_at_seven_past("working hours {ends}") == "Apia: {length}"
+  expect sample_at_seven_past.ask("working hours {ends}") == "Apia: {length}"
 }
 
 test "any other end with a move is counted from its own day, or from now" {
@@ -224,8 +230,8 @@ test "any other end with a move is counted from its own day, or from now" {
     ("2 hours after noon", "5 hours"),
     ("3 days after noon", "3 hours"),
   )
-  expect ask_at_seven_past("working hours between Monday 9am and {end}") == "Apia: {length}"
-  expect ask_at_seven_past("working hours between today 9am and 2 hours ago")
+  expect sample_at_seven_past.ask("working hours between Monday 9am and {end}") == "Apia: {length}"
+  expect sample_at_seven_past.ask("working hours between today 9am and 2 hours ago")
     == "Apia: 4 hours 7 minutes"
 }
 
@@ -233,19 +239,19 @@ test "such an end keeps to the start's place and calendar, and the working says 
   // Monday 18 January is a holiday in Honolulu, but not in Apia.
   line = "Apia working hours from 15 Jan noon in Honolulu to 1 working day later"
   expect ends_of(line) == "Apia, from Saturday 16 Jan, 11:00 to Wednesday 20 Jan, 11:00."
-  expect working_of(line).has("Count the end from the start, Friday 15 Jan, 12:00 in Honolulu.")
-  expect sample_answer(line).lines_used() == [1, 2, 8, 9, 10]
+  expect sample.reasons(line).has("Count the end from the start, Friday 15 Jan, 12:00 in Honolulu.")
+  expect sample.lines_used(line) == [1, 2, 8, 9, 10]
 }
 
 test "such an end doesn't bring in the line above, and needs a time of day for its hours" {
-  expect ask_sample("noon in Seattle\nworking hours from Monday to 1 day later") == "Apia: 17 hours"
-  expect ask_sample("noon in Seattle\nworking hours from that to 1 day later") == "Seattle: 8 hours"
-  expect ask_sample("working hours from Monday to 2 hours later")
+  expect sample.ask("noon in Seattle\nworking hours from Monday to 1 day later") == "Apia: 17 hours"
+  expect sample.ask("noon in Seattle\nworking hours from that to 1 day later") == "Seattle: 8 hours"
+  expect sample.ask("working hours from Monday to 2 hours later")
     == "This needs a time of day, such as noon or 9:00."
 }
 
 test "such an end is flagged if it's in doubt, and can be settled" {
   line = "working hours in Auckland from 3 Apr 2:30 to 1 day later"
-  expect ask_with(night_desk, line) == "Auckland: 02:30 happens twice"
-  expect ask_with(night_desk, "{line} (later)") == "Auckland: 5 hours 30 minutes"
+  expect night_desk.ask(line) == "Auckland: 02:30 happens twice"
+  expect night_desk.ask("{line} (later)") == "Auckland: 5 hours 30 minutes"
 }

@@ -1,19 +1,21 @@
-import ../sample { sample_rules }
-import ./helpers {
-  ask, ask_at_seven_past, ask_sample, ask_with, night_desk, out_of_years, sample_answer, with_suva,
-  working_of,
+import ../tests/helpers/settings {
+  Setting, friday_afternoon, lunch_break, night_desk, out_of_years, pacific, sample,
+  sample_at_seven_past,
 }
 
-test ask_sample {
-  "Is Seattle open?"                           => "Seattle: Closed until Friday 8 Jan, 09:00"
-  "Is Honolulu open now?"                      => "Honolulu: Open until Thursday 7 Jan, 17:00"
-  "Is Honolulu open at 9am 19 Jan in Apia?"    => "Honolulu: Closed until Tuesday 19 Jan, 08:00"
-  "Is Apia open at 16:29?"                     => "Apia: Open until Friday 8 Jan, 16:30"
-  "Is Apia open at 16:30?"                     => "Apia: Closed until Monday 11 Jan, 08:00"
-  "Is Seattle open Friday 9am?"                => "Seattle: Open until Friday 8 Jan, 17:00"
-  "Is Honolulu open in 2 hours?"               => "Honolulu: Closed until Friday 8 Jan, 08:00"
-  "Is Honolulu open 1 day from now?"           => "Honolulu: Open until Friday 8 Jan, 17:00"
-  "Monday 9am\nIs Honolulu open at that time?" => "Honolulu: Closed until Monday 11 Jan, 08:00"
+test "“Is A open?” gives its next closing, or else its next opening" {
+  (line, reply) = each(
+    ("Is Seattle open?", "Seattle: Closed until Friday 8 Jan, 09:00"),
+    ("Is Honolulu open now?", "Honolulu: Open until Thursday 7 Jan, 17:00"),
+    ("Is Honolulu open at 9am 19 Jan in Apia?", "Honolulu: Closed until Tuesday 19 Jan, 08:00"),
+    ("Is Apia open at 16:29?", "Apia: Open until Friday 8 Jan, 16:30"),
+    ("Is Apia open at 16:30?", "Apia: Closed until Monday 11 Jan, 08:00"),
+    ("Is Seattle open Friday 9am?", "Seattle: Open until Friday 8 Jan, 17:00"),
+    ("Is Honolulu open in 2 hours?", "Honolulu: Closed until Friday 8 Jan, 08:00"),
+    ("Is Honolulu open 1 day from now?", "Honolulu: Open until Friday 8 Jan, 17:00"),
+    ("Monday 9am\nIs Honolulu open at that time?", "Honolulu: Closed until Monday 11 Jan, 08:00"),
+  )
+  expect sample.ask(line) == reply
 }
 
 test "“Is it open” asks about the first office that its line names, or else home" {
@@ -31,117 +33,119 @@ test "“Is it open” asks about the first office that its line names, or else 
     ("at 5pm", "Apia: Closed until Monday 11 Jan, 08:00"),
     ("in Auckland 26 Sep 2:30", "Auckland: 02:30 never happens"),
   )
-  expect ask_sample("Is it open {rest}?") == reply
+  expect sample.ask("Is it open {rest}?") == reply
 }
 
 test "an office that “Is it open” names in a move is still the one that's counted in" {
   // Counted in Apia, this would be Monday noon there, and Sunday in Honolulu.
-  expect ask_sample("Is it open 1 Honolulu working day after 16 Jan noon in Apia?")
+  expect sample.ask("Is it open 1 Honolulu working day after 16 Jan noon in Apia?")
     == "Honolulu: Open until Tuesday 19 Jan, 17:00"
 }
 
 test "with no office named, “Is it open” at “that” asks about the place of the line above" {
   above = "Friday 4pm in Seattle"
-  expect ask_sample("{above}\nIs it open at that time?")
+  expect sample.ask("{above}\nIs it open at that time?")
     == "Seattle: Open until Friday 8 Jan, 17:00"
-  expect ask_sample("{above}\nIs it open 1 hour after that?")
+  expect sample.ask("{above}\nIs it open 1 hour after that?")
     == "Seattle: Closed until Monday 11 Jan, 09:00"
-  expect ask_sample("{above}\nIs it open at that time in Honolulu?")
+  expect sample.ask("{above}\nIs it open at that time in Honolulu?")
     == "Honolulu: Open until Friday 8 Jan, 17:00"
-  expect ask_sample("{above}\nIs it open?") == "Apia: Open until Friday 8 Jan, 16:30"
-  expect ask_sample("Is it open at that time?") == "“That” needs an answer on the line above."
+  expect sample.ask("{above}\nIs it open?") == "Apia: Open until Friday 8 Jan, 16:30"
+  expect sample.ask("Is it open at that time?") == "“That” needs an answer on the line above."
 }
 
 test "“Is it open” on a day with no time still gives that day's opening time" {
-  expect ask_sample("Is it open {each("in Seattle Friday", "Friday in Seattle")}?")
+  expect sample.ask("Is it open {each("in Seattle Friday", "Friday in Seattle")}?")
     == "Seattle: Friday 8 Jan, 09:00"
-  expect ask_sample("Is it open Monday?") == "Apia: Monday 11 Jan, 08:00"
-  expect ask_sample("Is it open Monday to Seattle?") == "Seattle: Sunday 10 Jan, 11:00"
-  expect ask_sample("Monday in Seattle\nIs it open on that?") == "Seattle: Monday 11 Jan, 09:00"
+  expect sample.ask("Is it open Monday?") == "Apia: Monday 11 Jan, 08:00"
+  expect sample.ask("Is it open Monday to Seattle?") == "Seattle: Sunday 10 Jan, 11:00"
+  expect sample.ask("Monday in Seattle\nIs it open on that?") == "Seattle: Monday 11 Jan, 09:00"
 }
 
 test "“Is it open” names no office with “to”, or with a name that isn't one" {
-  expect ask_sample("Is it open {each("", "at noon")} to Seattle?")
+  expect sample.ask("Is it open {each("", "at noon")} to Seattle?")
     .starts_with("This can’t be converted to another place.")
-  expect ask_sample("Is it open in Oslo?").starts_with("“Oslo” isn’t one of your offices.")
+  expect sample.ask("Is it open in Oslo?").starts_with("“Oslo” isn’t one of your offices.")
 }
 
 test "other wordings give today's opening time" {
   line = each("Seattle open", "When is Seattle open?", "When is it open in Seattle?")
-  expect ask_sample(line) == "Seattle: Thursday 7 Jan, 09:00"
+  expect sample.ask(line) == "Seattle: Thursday 7 Jan, 09:00"
 }
 
 test "an office that's called IT is the first that “Is IT open” names" {
-  expect ask_with("{sample_rules}\nIT is UTC\nIT works daily 9:00-17:00", "Is IT open?")
+  expect sample.adding("IT is UTC\nIT works daily 9:00-17:00").ask("Is IT open?")
     == "IT: Closed until Friday 8 Jan, 09:00"
 }
 
 test "“that” is the time after “until”" {
-  expect ask_sample("Is Seattle open?\nthat to Apia") == "Apia: Saturday 9 Jan, 06:00"
-  expect ask_sample("Is Seattle open?\nthat") == "Seattle: Friday 8 Jan, 09:00"
-  expect ask_sample("Is Honolulu open?\nworking hours until that") == "Honolulu: 1 hour"
-  expect ask_sample("Is Seattle open?\nnext shared hour with Seattle after that")
+  expect sample.ask("Is Seattle open?\nthat to Apia") == "Apia: Saturday 9 Jan, 06:00"
+  expect sample.ask("Is Seattle open?\nthat") == "Seattle: Friday 8 Jan, 09:00"
+  expect sample.ask("Is Honolulu open?\nworking hours until that") == "Honolulu: 1 hour"
+  expect sample.ask("Is Seattle open?\nnext shared hour with Seattle after that")
     == "Apia: Tuesday 12 Jan, 08:00–09:00"
 }
 
 test "a day with no time still gives that day's opening time" {
-  expect ask_sample("Is Seattle open {each("Friday", "tomorrow", "next working day", "in 1 day")}?")
+  expect sample.ask("Is Seattle open {each("Friday", "tomorrow", "next working day", "in 1 day")}?")
     == "Seattle: Friday 8 Jan, 09:00"
-  expect ask_sample("Is Seattle open Friday to Apia?") == "Apia: Saturday 9 Jan, 06:00"
-  expect ask_sample("Is Seattle open Sunday?") == "Seattle doesn’t open on Sunday 10 Jan."
-  expect ask_sample("Monday in Seattle\nIs Seattle open on that?")
+  expect sample.ask("Is Seattle open Friday to Apia?") == "Apia: Saturday 9 Jan, 06:00"
+  expect sample.ask("Is Seattle open Sunday?") == "Seattle doesn’t open on Sunday 10 Jan."
+  expect sample.ask("Monday in Seattle\nIs Seattle open on that?")
     == "Seattle: Monday 11 Jan, 09:00"
 }
 
 test "hours that touch are one stretch, but a break isn't" {
-  expect ask_with(with_suva, "Is Suva open Monday 10am?") == "Suva: Open until Monday 11 Jan, 12:00"
-  expect ask_with("{with_suva}\nSuva works Mon 12:00-13:00", "Is Suva open Monday 10am?")
+  expect lunch_break.ask("Is Suva open Monday 10am?") == "Suva: Open until Monday 11 Jan, 12:00"
+  expect lunch_break.adding("Suva works Mon 12:00-13:00").ask("Is Suva open Monday 10am?")
     == "Suva: Open until Monday 11 Jan, 17:00"
-  expect ask_with("Suva is UTC+12\nSuva works Mon-Fri 0:00-24:00", "Is Suva open Monday 10am?")
+  expect Setting("Suva is UTC+12\nSuva works Mon-Fri 0:00-24:00", now: friday_afternoon)
+      .ask("Is Suva open Monday 10am?")
     == "Suva: Open until Saturday 16 Jan, 00:00"
 }
 
-const always_open = "{sample_rules}\nSuva is UTC+12\nSuva works daily 0:00-24:00"
+const always_open = sample.adding("Suva is UTC+12\nSuva works daily 0:00-24:00")
 
 test "if nothing changes for 366 days, it's just open or closed, and “that” is refused" {
-  (rules, state) =
-    each((always_open, "Open"), ("{always_open}\nSuva closes 1 Jan 2027 to 1 Jan 2029", "Closed"))
-  expect ask_with(rules, "Is Suva open?") == "Suva: {state}"
-  expect ask_with(rules, "Is Suva open?\n{each("that", "that to Apia")}")
+  (closures, state) = each(("", "Open"), ("Suva closes 1 Jan 2027 to 1 Jan 2029", "Closed"))
+  setting = always_open.adding(closures)
+  expect setting.ask("Is Suva open?") == "Suva: {state}"
+  expect setting.ask("Is Suva open?\n{each("that", "that to Apia")}")
     == "“That” needs the line above to have one clear time."
 }
 
 test "a change counts if it comes in less than 366 days" {
-  rules = "{always_open}\nSuva closes 11 Jan 2028"
-  expect ask_with(rules, "Is Suva open 10 Jan 0:00?") == "Suva: Open"
-  expect ask_with(rules, "Is Suva open 10 Jan 0:01?") == "Suva: Open until Tuesday 11 Jan, 00:00"
+  setting = always_open.adding("Suva closes 11 Jan 2028")
+  expect setting.ask("Is Suva open 10 Jan 0:00?") == "Suva: Open"
+  expect setting.ask("Is Suva open 10 Jan 0:01?") == "Suva: Open until Tuesday 11 Jan, 00:00"
 }
 
 test "a time in doubt is flagged, and not called open or closed" {
-  expect ask_with(night_desk, "Is Auckland open 26 Sep 2:30?") == "Auckland: 02:30 never happens"
+  expect night_desk.ask("Is Auckland open 26 Sep 2:30?") == "Auckland: 02:30 never happens"
   line = "Is Apia open 4 Apr 2:30 in Auckland?"
-  expect ask_with(night_desk, line) == "Auckland: 02:30 happens twice"
-  expect ask_with(night_desk, "{line} (later)") == "Apia: Closed until Monday 5 Apr, 08:00"
+  expect night_desk.ask(line) == "Auckland: 02:30 happens twice"
+  expect night_desk.ask("{line} (later)") == "Apia: Closed until Monday 5 Apr, 08:00"
 }
 
 test "a question about opening that can't be answered says why" {
-  expect ask("Is Niue open?").starts_with("Niue has no working hours.")
-  expect ask("Is Apia open Friday morning?") == "This needs a time of day, such as noon or 9:00."
-  expect ask("Is Apia open {each("", "at noon")} to Honolulu?")
+  expect pacific.ask("Is Niue open?").starts_with("Niue has no working hours.")
+  expect pacific.ask("Is Apia open Friday morning?")
+    == "This needs a time of day, such as noon or 9:00."
+  expect pacific.ask("Is Apia open {each("", "at noon")} to Honolulu?")
     .starts_with("This can’t be converted to another place.")
-  expect ask_sample("Is Apia open 31 Dec 2099 noon?") == "Apia: Open until Thursday 31 Dec, 16:30"
-  expect ask_sample("Is Apia open 31 Dec 2099 5pm?") == out_of_years
-  expect ask_sample("Is Honolulu open 1 Jan 1970 noon in Apia?") == out_of_years
-  expect ask_with(always_open, "Is Suva open 1 Dec 2099 noon?") == out_of_years
+  expect sample.ask("Is Apia open 31 Dec 2099 noon?") == "Apia: Open until Thursday 31 Dec, 16:30"
+  expect sample.ask("Is Apia open 31 Dec 2099 5pm?") == out_of_years
+  expect sample.ask("Is Honolulu open 1 Jan 1970 noon in Apia?") == out_of_years
+  expect always_open.ask("Is Suva open 1 Dec 2099 noon?") == out_of_years
 }
 
 test "the working says when the office next opens, and names a holiday in the way" {
   line = "Is Honolulu open at 9am 19 Jan in Apia?"
-  expect working_of(line)[2..] == [
+  expect sample.reasons(line)[2..] == [
     "On Monday 18 January 2027, 10:00, Honolulu is closed. It next opens on Tuesday 19 January 2027, 08:00.",
     "Pass over Monday 18 Jan (MLK Day), when Honolulu is closed.",
   ]
-  expect sample_answer(line).lines_used() == [1, 8, 9, 10]
+  expect sample.lines_used(line) == [1, 8, 9, 10]
 }
 
 test "after “when it's”, the time is home's" {
@@ -153,12 +157,12 @@ test "after “when it's”, the time is home's" {
     ("Is Auckland open when it's 26 Sep 2:30?", "Auckland: Closed until Monday 27 Sep, 09:00"),
     ("Is Seattle open when it's next working day?", "Seattle: Closed until Monday 11 Jan, 09:00"),
   )
-  expect ask_at_seven_past(line) == reply
+  expect sample_at_seven_past.ask(line) == reply
 }
 
 test "after “when it's”, a day with no time is refused" {
   asking = each("Is Seattle open", "Is Apia open", "Is it open in Seattle", "Is it open")
-  expect ask_at_seven_past("Monday\n{asking} when it's {each("Monday", "that")}?")
+  expect sample_at_seven_past.ask("Monday\n{asking} when it's {each("Monday", "that")}?")
     == "This needs a time of day, such as noon or 9:00."
 }
 
@@ -170,7 +174,8 @@ test "a place or “that” after “when it's” is where the time is read, eve
     "Is it open when it is Monday 9am (Seattle)?",
     "Monday in Seattle\nIs Seattle open when it's 9am on that?",
   )
-  expect ask_at_seven_past(line) == "Seattle: Open until Monday 11 Jan, 17:00"
-  expect ask_at_seven_past("Is {each("Auckland", "it")} open when it's 26 Sep 2:30 in Auckland?")
-    == "Auckland: 02:30 never happens"
+  expect sample_at_seven_past.ask(line) == "Seattle: Open until Monday 11 Jan, 17:00"
+  expect sample_at_seven_past.ask(
+    "Is {each("Auckland", "it")} open when it's 26 Sep 2:30 in Auckland?"
+  ) == "Auckland: 02:30 never happens"
 }

@@ -1,11 +1,10 @@
 // These tests put whole lines together at random, and hold the answers to the notepad's promises.
 import tzdata
 import zone { Zone }
-import ../reading/setup { read_setup }
+import ../tests/helpers/settings { Setting, friday_morning, new_year, out_of_years, pacific, utc }
 import ../timekeeping/dates { date_of }
 import ../timekeeping/moments { Span }
 import ./answer { Outcome }
-import ./helpers { last_reply, out_of_years, pacific, usual_now, utc }
 import ./summary { summary_of }
 import ./wording { date_text, local_text, time_text }
 
@@ -48,31 +47,25 @@ type Shape =
 
 fn written(minutes: Int) -> Text { "{date_of(minutes / 1440)} {time_text(minutes % 1440)}" }
 
-fn outcome_of(line: Str, rules: Str = pacific, now: Str = usual_now) -> Outcome? {
-  last_reply(line, rules: rules, now: now).answer()?.outcome
-}
-
 test "a time that's converted and then typed back in is the same minute" (
   landmark: Landmark,
   shift: i8,
   city: City,
 ) {
   instant = utc(landmark.start) + shift
-  there = last_reply("{written(instant + 780)} in Apia to {city.name}").answer()
-    else panic("it has an answer")
+  there = pacific.answer("{written(instant + 780)} in Apia to {city.name}")
   expect there.outcome == :moment(instant)
 
-  local = read_setup(pacific).offices[there.place].clock.local(instant)
+  local = pacific.offices[there.place].clock.local(instant)
   back = "{date_of(local.day)} {time_text(local.minute)} in {city.name} to Apia"
   if city == :auckland and landmark == :autumn and -60 <= shift < 60 {
-    expect outcome_of(back) is some(:repeated(_, _, _, _))
-    expect outcome_of("{back} ({if shift < 0 { "earlier" } else { "later" }})") == :moment(instant)
+    expect pacific.outcome(back) is some(:repeated(_, _, _, _))
+    expect pacific.outcome("{back} ({if shift < 0 { "earlier" } else { "later" }})")
+      == :moment(instant)
   } else {
-    expect outcome_of(back) == :moment(instant)
+    expect pacific.outcome(back) == :moment(instant)
   }
 }
-
-const new_year = utc("2027-01-01T00:00")
 
 fn City.offset_at(self, instant: Int) -> Int {
   moment = Moment.checked_from_ms(instant * 60_000) else panic("that's a moment")
@@ -133,9 +126,9 @@ test "however a line names its places, working days are counted on the right cal
     ("{start} in {a.name}\n{days} {word} that to {b.name}", a, a, b),
   ]
 
-  offices = read_setup(pacific).offices
+  setting = pacific.at(new_year)
   for (lines, from, counted_in, told_in) in cases {
-    answer = reply_to_all(lines, offices, new_year).last()?.answer() else panic("it has an answer")
+    answer = setting.answer(lines)
     end = counted_in.working_days_from(from.instant_showing(noon), count, sign)
     expect (lines, answer.place, answer.outcome) == (lines, Int(told_in), Outcome.moment(end))
   }
@@ -171,8 +164,8 @@ test "counting before or after some words is counting from the answer to those w
 ) {
   words = "{base.words.replace("_", "{inner.0} {inner.1.words}")} in {city.name}"
   move = "{outer.0} {outer.1.words} {if is_back { "before" } else { "after" }}"
-  in_two_lines = outcome_of("{words}\n{move} that") else panic("it has an answer")
-  expect (move, words, outcome_of("{move} {words}")) == (move, words, in_two_lines)
+  in_two_lines = pacific.outcome("{words}\n{move} that") else panic("it has an answer")
+  expect (move, words, pacific.outcome("{move} {words}")) == (move, words, in_two_lines)
 }
 
 test "whatever words come first, “in A in B” is “in A to B”" (
@@ -183,9 +176,9 @@ test "whatever words come first, “in A in B” is “in A to B”" (
 ) {
   words = each(base.words, "Monday 9am + _", "{base.words} minus _")
     .replace("_", "{amount.0} {amount.1.words}")
-  converted = last_reply("{words} in {a.name} to {b.name}")
+  converted = pacific.reply("{words} in {a.name} to {b.name}")
   expect converted.answer()?.place == Int(b)
-  expect (words, last_reply("{words} in {a.name} in {b.name}")) == (words, converted)
+  expect (words, pacific.reply("{words} in {a.name} in {b.name}")) == (words, converted)
 }
 
 // Between them, these change by half an hour, at midnight, and on both sides of the date line.
@@ -212,14 +205,14 @@ test "a clock's day and time, typed back in, give its minute or a flag that can 
   to: Far,
   shift: i8,
 ) {
-  offices = read_setup(far_apart).offices
+  setting = Setting(far_apart, now: new_year)
   instant = utc(to.change) + shift
-  shown = local_text(offices[Int(to)].clock.local(instant))
+  shown = local_text(setting.offices[Int(to)].clock.local(instant))
   back = "{shown} in {to.name} to {from.name}"
   choice = if shift < 0 { "earlier" } else { "later" }
   settled = "{back} ({choice})"
   lines = "{back}\n{settled}\nthat in {to.name}\n\nthat to {from.name}"
-  outcomes = reply_to_all(lines, offices, new_year).filter_map(reply => reply.answer()?.outcome)
+  outcomes = setting.replies(lines).filter_map(reply => reply.answer()?.outcome)
   expect outcomes[1..] == List.filled(3, Outcome.moment(instant))
   if -to.back <= shift < to.back {
     first = if shift < 0 { instant } else { instant - to.back }
@@ -236,16 +229,16 @@ test "an answer's own words, typed back in, always give its minute" (
   to: Far,
   shift: i8,
 ) {
-  offices = read_setup(far_apart).offices
+  setting = Setting(far_apart, now: new_year)
   instant = utc(to.change) + shift
-  back = "{summary_of(:moment(instant), offices[Int(to)].clock)} in {to.name} to {from.name}"
-  expect (back, reply_to_all(back, offices, new_year)[0].answer()?.outcome)
-    == (back, Outcome.moment(instant))
+  back =
+    "{summary_of(:moment(instant), setting.offices[Int(to)].clock)} in {to.name} to {from.name}"
+  expect (back, setting.outcome(back)) == (back, Outcome.moment(instant))
 }
 
 test "no two stretches around a clock change read the same" {
   far = each(Far.all)
-  clock = copy read_setup(far_apart).offices[Int(far)].clock
+  clock = copy Setting(far_apart).offices[Int(far)].clock
   var seen = Set<Text>()
   for start in -8..8 {
     from = utc(far.change) + 15 * start
@@ -267,8 +260,7 @@ test "a time in doubt is flagged through each kind of move, conversion and searc
   count: Count,
   other: City,
 ) {
-  rules = "{pacific}\nAuckland works Sun 2:{minute.zero_pad(2)}-9:00"
-  offices = read_setup(rules).offices
+  setting = pacific.at(new_year).adding("Auckland works Sun 2:{minute.zero_pad(2)}-9:00")
   (date, is_skipped) = each(("26 Sep", true), ("4 April", false))
   clock = "2:{minute.zero_pad(2)}"
   typed = "{date} {clock} in Auckland"
@@ -299,9 +291,9 @@ test "a time in doubt is flagged through each kind of move, conversion and searc
       "{other.name} working hours between 1 Jan 2027 and {phrase}",
       "Is {other.name} open {phrase}?",
     ] {
-      replies = reply_to_all("{line}\nthat to Apia", offices, new_year)
+      replies = setting.replies("{line}\nthat to Apia")
       answer = replies[0].answer() else panic("it has an answer")
-      expect (line, answer.place, summary_of(answer.outcome, offices[1].clock))
+      expect (line, answer.place, summary_of(answer.outcome, setting.offices[1].clock))
         == (line, 1, "0{clock} {if is_skipped { "never happens" } else { "happens twice" }}")
       expect replies[1] is :refused(_)
     }
@@ -345,10 +337,10 @@ test "an answer stays the same without the lines that it didn't use" (
   )
 
   // By the second of these, most of the periods have begun or are over.
-  now = each(usual_now, "2027-04-07T00:00")
-  answer = last_reply(line, now: now).answer() else panic("it has an answer")
+  now = each(friday_morning, utc("2027-04-07T00:00"))
+  answer = pacific.at(now).answer(line)
   var kept = ""
-  for index, rule in pacific.lines() {
+  for index, rule in pacific.rules.lines() {
     // A flag stops the working before it reaches the other place, whose name still has to be known.
     names_other = answer.is_flagged()
       and rule.lower_ascii().starts_with("{other.name} is")
@@ -356,7 +348,7 @@ test "an answer stays the same without the lines that it didn't use" (
     kept.add(if answer.lines_used().has(index + 1) or names_other { "{rule}\n" } else { "\n" })
   }
 
-  expect outcome_of(line, rules: kept, now: now) == answer.outcome
+  expect Setting(kept, now: now).outcome(line) == answer.outcome
 }
 
 const vocabulary: [Str] = [
@@ -372,12 +364,12 @@ fn jumble(picks: [u8]) -> Text {
   picks.map(pick => vocabulary[Int(pick) % vocabulary.size]).join(" ")
 }
 
-test "no jumble of words makes it panic" (picks: List<u8>) { _ = last_reply(jumble(picks)) }
+test "no jumble of words makes it panic" (picks: List<u8>) { _ = pacific.reply(jumble(picks)) }
 
 test "no jumble of words after a question about working time makes it panic" (picks: List<u8>) {
   start =
     each("working hours since", "working hours from Friday to", "is Auckland open", "is it open")
-  _ = last_reply("{start} {jumble(picks)}")
+  _ = pacific.reply("{start} {jumble(picks)}")
 }
 
 // Each way to ask for the time in a place, "@", at some time, "_". "~" is "when it is".
@@ -434,13 +426,13 @@ test "asking what time it is in a place gives just what converting to it gives" 
     "closing time next working day in {other.name}",
   )
   above = "{time} in {other.name} (earlier)"
-  offices = read_setup(pacific).offices
-  converted = reply_to_all("{above}\n{rest} to {asked.name}", offices, new_year)[1]
-  follows_a_flag = rest.ends_with("that") and outcome_of(above) is some(:skipped(_, _))
+  setting = pacific.at(new_year)
+  converted = setting.reply("{above}\n{rest} to {asked.name}")
+  follows_a_flag = rest.ends_with("that") and pacific.outcome(above) is some(:skipped(_, _))
   expect (converted is :refused(_)) == follows_a_flag
   for asking in askings {
     line = asking.replace("_", rest).replace("@", asked.name).replace("~", link.words)
-    expect (line, reply_to_all("{above}\n{line}", offices, new_year)[1]) == (line, converted)
+    expect (line, setting.reply("{above}\n{line}")) == (line, converted)
   }
 }
 
@@ -451,8 +443,8 @@ test "whatever follows “time in A” is answered as it would be with “to A�
   // A line break or an open parenthesis would cut “to A” off from the words before it.
   words = jumble(picks).replace("\n", "").replace("(later)", "").replace("(", "")
   rest = "{each("now", "Friday noon", "next shared hour with Auckland after noon")} {words}"
-  expect last_reply("time in {asked.name} {rest}").answer()
-    == last_reply("{rest} to {asked.name}").answer()
+  expect pacific.reply("time in {asked.name} {rest}").answer()
+    == pacific.reply("{rest} to {asked.name}").answer()
 }
 
 table Wording | words: Str {
@@ -481,7 +473,7 @@ test "wherever a line asks for the time in a place, its reply is the rest of it 
 
   // In Auckland, these times fall in and around the skipped and repeated hours.
   time = written(utc(landmark.start) + 720 + shift)
-  offices = read_setup(pacific).offices
+  setting = pacific.at(new_year)
   above = "Friday noon in {other.name}"
   for rest in [
     time,
@@ -495,12 +487,12 @@ test "wherever a line asks for the time in a place, its reply is the rest of it 
     "next shared hour with Honolulu after {time} in Auckland",
     "next shared hour with Honolulu after {time} on the half hour",
   ] {
-    converted = reply_to_all("{above}\n{rest} to {asked.name}", offices, new_year)[1]
+    converted = setting.reply("{above}\n{rest} to {asked.name}")
     expect converted is :answered(_)
     lines = asked_everywhere(rest, "{wording.words} {asked.name},")
       + ["time in {asked.name} {rest}", "The time in {asked.name} {rest}"]
     for line in lines {
-      expect (line, reply_to_all("{above}\n{line}", offices, new_year)[1]) == (line, converted)
+      expect (line, setting.reply("{above}\n{line}")) == (line, converted)
     }
   }
 }
@@ -516,18 +508,18 @@ test "whatever words stand around that question, they're answered as with “to 
   start =
     each("now", "Friday noon", "Riyadh when it's 9am", "the time in Riyadh", "what time in Niue")
   rest = "{start} {words}"
-  offices = read_setup(pacific).offices
-  converted = reply_to_all("{rest} to {asked.name}", offices, new_year)[0].answer()
+  setting = pacific.at(new_year)
+  converted = setting.reply("{rest} to {asked.name}").answer()
   lines = asked_everywhere(rest, "{wording.words} {asked.name}")
   for line in [lines[0], lines[Int(gap) % lines.size], lines[lines.size - 1]] {
-    expect (line, reply_to_all(line, offices, new_year)[0].answer()) == (line, converted)
+    expect (line, setting.reply(line).answer()) == (line, converted)
   }
 }
 
 test "that question by itself is the time there now, by that office's clock alone" {
   asked = each(City.all)
   words = each(Wording.all.map(wording => wording.words) + ["time in", "the time in"])
-  expect last_reply("{words} {asked.name}?") == last_reply("now in {asked.name}")
+  expect pacific.reply("{words} {asked.name}?") == pacific.reply("now in {asked.name}")
 }
 
 // Each kind of answer that "that" can go on from, with "_" for a day.
@@ -547,7 +539,7 @@ test "adding “to” a place keeps any line's answer, and only changes where it
 ) {
   set_time_limit(120s)
   day = "{date_of(utc(landmark.start) / 1440 + nudge)}"
-  offices = read_setup(pacific).offices
+  setting = pacific.at(new_year)
   for line in [
     "close of business next working day",
     "{count} working days {if nudge < 0 { "before" } else { "after" }} {day} 9am",
@@ -561,8 +553,8 @@ test "adding “to” a place keeps any line's answer, and only changes where it
     "shared hours with Riyadh on {day}",
   ] {
     lines = "{above.words.replace("_", day)}\n{line}"
-    plain = reply_to_all(lines, offices, new_year)[1].answer() else panic("it has an answer")
-    converted = reply_to_all("{lines} to {shown.name}", offices, new_year)[1].answer()
+    plain = setting.answer(lines)
+    converted = setting.reply("{lines} to {shown.name}").answer()
     place = if plain.is_flagged() { plain.place } else { Int(shown) }
     expect (line, converted?.outcome, converted?.place) == (line, plain.outcome, place)
   }
@@ -574,13 +566,13 @@ test "whatever follows “A when it is” is answered as it would be with “to 
 ) {
   words = jumble(picks).replace("\n", "").replace("(later)", "").replace("(", "")
   rest = "{each("now", "Friday noon")} {words}"
-  converted = last_reply("{rest} to {asked.name}").answer()
-  expect last_reply("{asked.name} when it is {rest}").answer() == converted
-  expect last_reply("when it is {rest}, what time is it in {asked.name}").answer() == converted
+  converted = pacific.reply("{rest} to {asked.name}").answer()
+  expect pacific.reply("{asked.name} when it is {rest}").answer() == converted
+  expect pacific.reply("when it is {rest}, what time is it in {asked.name}").answer() == converted
 }
 
 const awkward_names = """
-  {pacific}
+  {pacific.rules}
   São Paulo is UTC-3
   São Paulo works Mon-Fri 9:00-17:00
   Auckland Airport is UTC+11
@@ -605,26 +597,26 @@ const gapped_lines: [Str] = [
 ]
 
 test "parentheses with just an office's name read as “in” it, and with more as nothing" {
-  offices = read_setup(awkward_names).offices
+  setting = Setting(awkward_names, now: new_year)
   name = each("Auckland", "honolulu", "sao  Paulo", "Auckland Airport", "Island Time")
   for line in gapped_lines {
-    meant = reply_to_all(line.replace("_", "in {name}"), offices, new_year)
+    meant = setting.replies(line.replace("_", "in {name}"))
     for note in ["({name})", "( {name} )", "({name} time)", "({name} TIME)"] {
       typed = line.replace("_", note)
-      expect (typed, reply_to_all(typed, offices, new_year)) == (typed, meant)
+      expect (typed, setting.replies(typed)) == (typed, meant)
     }
 
-    plain = reply_to_all(line.replace("_", ""), offices, new_year)
+    plain = setting.replies(line.replace("_", ""))
     for remark in ["call {name}", "{name} team", "{name} time zone", "{name} #2", "time", ""] {
       typed = line.replace("_", "({remark})")
-      expect (typed, reply_to_all(typed, offices, new_year)) == (typed, plain)
+      expect (typed, setting.replies(typed)) == (typed, plain)
     }
   }
 }
 
 // Riyadh's two shifts touch, and Auckland's clocks change during its night shift.
 const busy_desks = """
-  {pacific}
+  {pacific.rules}
   Auckland works Sat 22:00-6:00 overnight
   Riyadh works Sun-Thu 16:00-18:00, 19:00-24:00
   """
@@ -669,16 +661,16 @@ test "a count ends where a slow model's does, and measuring back gives its lengt
     end += if is_back { -1 } else { 1 }
   }
 
-  offices = read_setup(busy_desks).offices
+  setting = Setting(busy_desks, now: new_year)
   typed = "{written(start + 780)} in Apia"
   way = if is_back { "before" } else { "after" }
   line = "{count} {city.name} working minutes {way} {typed} to {other.name}"
-  answer = reply_to_all(line, offices, new_year)[0].answer() else panic("it has an answer")
+  answer = setting.answer(line)
   expect answer.outcome == :moment(end)
   expect answer.tallies[0].stretches.sum(span => span.minutes()) == count
 
   // The answer is typed back in its own words, and then a minute nearer to the start.
-  said_as = "{summary_of(answer.outcome, offices[Int(other)].clock)} in {other.name}"
+  said_as = "{summary_of(answer.outcome, setting.offices[Int(other)].clock)} in {other.name}"
   for nearer in 0..=1 {
     ends = if is_back {
       "{said_as} + {nearer} minutes and {typed}"
@@ -686,7 +678,7 @@ test "a count ends where a slow model's does, and measuring back gives its lengt
       "{typed} and {said_as} - {nearer} minutes"
     }
 
-    measured = reply_to_all("{city.name} working hours between {ends}", offices, new_year)[0]
+    measured = setting.reply("{city.name} working hours between {ends}")
     expect measured.answer()?.outcome is some(:length(minutes, _)) and minutes == count - nearer
   }
 }
@@ -700,7 +692,7 @@ test "an office is open or closed for just as long as a slow model says" (
   is_open = city.is_open_at(zone, at)
   var until = at
   while city.is_open_at(zone, until) == is_open { until += 1 }
-  expect outcome_of("Is {city.name} open {written(at + 780)} in Apia?", rules: busy_desks)
+  expect Setting(busy_desks).outcome("Is {city.name} open {written(at + 780)} in Apia?")
     == :status(is_open, at, until)
 }
 
@@ -733,12 +725,12 @@ test "in every question, a date from the last 60 days means the same with or wit
 ) {
   set_time_limit(120s)
   now = new_year + 60 * hour
-  offices = read_setup(pacific).offices
+  setting = pacific.at(now)
   for days_ago in [0, drawn, 60] {
     day = (now + city.offset_at(now)) / 1440 - days_ago
     for line in dated_lines.map(it => it.replace("@", city.name)) {
-      bare = reply_to_all(line.replace("_", date_text(day)), offices, now)[0].answer()
-      full = reply_to_all(line.replace("_", "{date_of(day)}"), offices, now)[0].answer()
+      bare = setting.reply(line.replace("_", date_text(day))).answer()
+      full = setting.reply(line.replace("_", "{date_of(day)}")).answer()
       expect (line, bare?.place, bare?.outcome) == (line, full?.place, full?.outcome)
     }
   }
@@ -762,13 +754,13 @@ test "a date with no year is the day that a slow model finds, with any weekday o
   set_time_limit(120s)
   now = new_year + 60 * hour
   today = (now + city.offset_at(now)) / 1440
-  offices = read_setup(pacific).offices
+  setting = pacific.at(now)
   for named in [today + drawn, today - 61, today - 60, today - 1, today] {
     candidates = [today - 60, today].map(start => next_with_date_of(named, start))
     for number, weekday in ["", "Mon", "Tue", "Wed", "Thu", "Fri", "Sat", "Sun"] {
       meant = candidates.first_where(day => number == 0 or date_of(day).weekday() == number)
       line = "{weekday} {date_text(named)} noon in {city.name}"
-      expect (line, reply_to_all(line, offices, now)[0].answer()?.outcome)
+      expect (line, setting.outcome(line))
         == (line, meant.map(day => Outcome.moment(city.instant_showing(day * 1440 + 720))))
     }
   }
@@ -786,7 +778,7 @@ test "wherever “Is it open” names its office, the reply is that of “Is A o
   // In Auckland, these times fall in and around the skipped and repeated hours.
   reading = utc(landmark.start) + 720 + shift
   (day, time) = ("{date_of(reading / 1440)}", time_text(reading % 1440))
-  offices = read_setup(busy_desks).offices
+  setting = Setting(busy_desks, now: new_year)
   above = "Friday noon in {other.name}"
 
   // The office is named at each "_" in turn.
@@ -805,10 +797,10 @@ test "wherever “Is it open” names its office, the reply is that of “Is A o
     "_ {day} _ to {other.name}",
   ] {
     pieces = gapped.split('_').list()
-    meant = reply_to_all("{above}\nIs {asked.name} open {pieces.join("")}?", offices, new_year)[1]
+    meant = setting.reply("{above}\nIs {asked.name} open {pieces.join("")}?")
     for gap in 1..pieces.size {
       line = "Is it open {pieces[..gap].join("")} in {asked.name} {pieces[gap..].join("")}?"
-      expect (line, reply_to_all("{above}\n{line}", offices, new_year)[1]) == (line, meant)
+      expect (line, setting.reply("{above}\n{line}")) == (line, meant)
     }
   }
 }
@@ -820,9 +812,9 @@ test "whatever follows “Is it open in A” has the reply that it has after “
   set_time_limit(120s)
   above = each("Monday", "4 April 2:30 in Auckland (later)")
   rest = "{each("", "Friday", "26 Sep 2:30", "that")} {jumble(picks)}"
-  offices = read_setup(pacific).offices
-  expect reply_to_all("{above}\nIs it open in {asked.name} {rest}", offices, new_year)
-    == reply_to_all("{above}\nIs {asked.name} open {rest}", offices, new_year)
+  setting = pacific.at(new_year)
+  expect setting.replies("{above}\nIs it open in {asked.name} {rest}")
+    == setting.replies("{above}\nIs {asked.name} open {rest}")
 }
 
 // The minute that a reply is about, or else its flag.
@@ -849,8 +841,8 @@ test "“Is A open when it's” is about the minute that “A when it's” gives
   (day, time) = ("{date_of(reading / 1440)}", time_text(reading % 1440))
 
   // The second of these makes Auckland home.
-  rules = each(pacific, (pacific.lines()[3..] + pacific.lines()[..3]).join("\n"))
-  offices = read_setup(rules).offices
+  lines = pacific.rules.lines()
+  setting = Setting(each(lines, lines[3..] + lines[..3]).join("\n"), now: new_year)
   above = each("Friday noon in {other.name}", "Friday in {other.name}", "Friday morning")
   for rest in [
     "~ {day} {time}",
@@ -869,9 +861,9 @@ test "“Is A open when it's” is about the minute that “A when it's” gives
     "~ {day}",
     "~ {day} morning",
   ].map(it => it.replace("~", link.words)) {
-    meant = minute_or_flag(reply_to_all("{above}\n{asked.name} {rest}", offices, new_year)[1])
+    meant = minute_or_flag(setting.reply("{above}\n{asked.name} {rest}"))
     for line in ["Is {asked.name} open {rest}?", "Is it open in {asked.name} {rest}?"] {
-      reply = reply_to_all("{above}\n{line}", offices, new_year)[1]
+      reply = setting.reply("{above}\n{line}")
       expect (line, minute_or_flag(reply)) == (line, meant)
       expect (line, reply is :refused(_)) == (line, meant is none)
     }
@@ -884,8 +876,8 @@ test "whatever follows “Is A open when it is” is read as it is after “A wh
 ) {
   set_time_limit(120s)
   rest = "{each("9am", "Friday", "that")} {jumble(picks).replace("\n", "")}"
-  reply = last_reply("noon in Riyadh\nIs {asked.name} open when it is {rest}")
-  meant = minute_or_flag(last_reply("noon in Riyadh\n{asked.name} when it is {rest}"))
+  reply = pacific.reply("noon in Riyadh\nIs {asked.name} open when it is {rest}")
+  meant = minute_or_flag(pacific.reply("noon in Riyadh\n{asked.name} when it is {rest}"))
 
   // The years may run out before the office next opens or closes.
   expect minute_or_flag(reply) == meant or reply == :refused(out_of_years)
@@ -894,7 +886,7 @@ test "whatever follows “Is A open when it is” is read as it is after “A wh
 // No two days of Riyadh's week have the same hours, and Auckland's Sunday opens as its clocks
 // change.
 const uneven_weeks = """
-  {pacific}
+  {pacific.rules}
   Auckland works Sun 2:30-12:00, Sat 22:00-2:15 overnight
   Honolulu works Fri 17:00-19:30, Mon 6:00-8:00
   Riyadh works Sun 7:00-8:00, Mon 16:00-17:00, Tue 5:00-6:00, Wed 22:00-3:00 overnight
@@ -941,14 +933,14 @@ test "hours before or after a day's opening or closing are counted from that day
   var day = each("{date} in {city.name}", "that", "next working day in {city.name}")
   for (move, number) in moves { day = move.words.replace("#", "{number}").replace("_", day) }
 
-  offices = read_setup(uneven_weeks).offices
+  setting = Setting(uneven_weeks, now: new_year)
   above = "{date} in {city.name}"
   for unit in ["hours", "minutes", "working hours", "business minutes"] {
     amount = "{count} {unit} {if is_back { "before" } else { "after" }}"
     line = "{day}, {amount} {edge.words}"
-    replies = reply_to_all("{above}\n{day}, at {edge.words}\n{amount} that", offices, new_year)
+    replies = setting.replies("{above}\n{day}, at {edge.words}\n{amount} that")
     meant = if replies[1].answer()?.is_flagged() == true { replies[1] } else { replies[2] }
-    reply = reply_to_all("{above}\n{line}", offices, new_year)[1]
+    reply = setting.reply("{above}\n{line}")
     expect (line, minute_or_flag(reply)) == (line, minute_or_flag(meant))
   }
 }
@@ -980,17 +972,17 @@ test "an end that counts on from a measure's start is what “that” gives on a
   set_time_limit(120s)
   day = "{date_of(utc(landmark.start) / 1440 + nudge)}"
   start = "{day} {each("", "morning", "2:30", "15:07", "24:00")} in {city.name}"
-  offices = read_setup(busy_desks).offices
+  setting = Setting(busy_desks, now: new_year)
   for unit in ["hours", "days", "weeks", "working days", "working hours"] {
     end = onward.words.replace("_", "{count} {unit}").replace("@", other.name)
     spelled_out = onward.spelled_out.replace("_", "{count} {unit}").replace("@", other.name)
-    replies = reply_to_all("{start}\n{spelled_out}", offices, new_year)
+    replies = setting.replies("{start}\n{spelled_out}")
     from = (replies[0].answer() else panic("it has an answer")).outcome.extent().from
     span = replies[1].answer().map(it => Span { from, until: it.outcome.extent().until })
     flag = replies.filter_map(it => it.answer()).first_where(it => it.is_flagged())?.outcome
     for ends in ["between {start} and {end}", "from {start} to {end}"] {
       line = "{other.name} working hours {ends}"
-      outcome = reply_to_all("noon in Niue\n{line}", offices, new_year)[1].answer()?.outcome
+      outcome = setting.outcome("noon in Niue\n{line}")
       if flag is not none {
         expect (line, outcome) == (line, flag)
       } else {

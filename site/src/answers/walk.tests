@@ -1,31 +1,29 @@
 import ../reading/setup { read_setup }
-import ../sample { sample_rules }
-import ./helpers {
-  ask, ask_at_seven_past, ask_sample, ask_with_year, friday_afternoon, last_reply, lines_used,
-  pacific, sample_answer, short_fridays,
+import ../tests/helpers/settings {
+  Setting, pacific, sample, sample_at_seven_past, short_fridays, utc,
 }
 
 test "Monday morning in Apia is Sunday in Honolulu" {
-  expect ask("Monday 9am to Honolulu") == "Honolulu: Sunday 10 Jan, 10:00"
-  expect ask("Monday morning") == "Apia: Monday 11 Jan, 06:00–12:00"
-  expect ask("What time is it in Honolulu?") == "Honolulu: Thursday 7 Jan, 10:30"
+  expect pacific.ask("Monday 9am to Honolulu") == "Honolulu: Sunday 10 Jan, 10:00"
+  expect pacific.ask("Monday morning") == "Apia: Monday 11 Jan, 06:00–12:00"
+  expect pacific.ask("What time is it in Honolulu?") == "Honolulu: Thursday 7 Jan, 10:30"
 }
 
 test "the afternoon and the evening last six hours each" {
-  expect ask("Monday afternoon") == "Apia: Monday 11 Jan, 12:00–18:00"
-  expect ask("Monday evening") == "Apia: Monday 11 Jan, 18:00–24:00"
+  expect pacific.ask("Monday afternoon") == "Apia: Monday 11 Jan, 12:00–18:00"
+  expect pacific.ask("Monday evening") == "Apia: Monday 11 Jan, 18:00–24:00"
 }
 
 test "a day is counted from today in the place that's named" {
-  expect ask("tomorrow") == "Apia: Saturday 9 Jan"
-  expect ask("tomorrow in Honolulu") == "Honolulu: Friday 8 Jan"
-  expect ask("Friday") == "Apia: Friday 8 Jan"
-  expect ask("next Friday") == "Apia: Friday 15 Jan"
-  expect ask("next Friday in Honolulu") == "Honolulu: Friday 8 Jan"
-  expect ask("last Friday") == "Apia: Friday 1 Jan"
-  expect ask("Sunday next week") == "Apia: Sunday 17 Jan"
-  expect ask("7 Jan in Honolulu") == "Honolulu: Thursday 7 Jan"
-  expect ask("Thursday 7 Jan") == "Apia: Thursday 7 Jan"
+  expect pacific.ask("tomorrow") == "Apia: Saturday 9 Jan"
+  expect pacific.ask("tomorrow in Honolulu") == "Honolulu: Friday 8 Jan"
+  expect pacific.ask("Friday") == "Apia: Friday 8 Jan"
+  expect pacific.ask("next Friday") == "Apia: Friday 15 Jan"
+  expect pacific.ask("next Friday in Honolulu") == "Honolulu: Friday 8 Jan"
+  expect pacific.ask("last Friday") == "Apia: Friday 1 Jan"
+  expect pacific.ask("Sunday next week") == "Apia: Sunday 17 Jan"
+  expect pacific.ask("7 Jan in Honolulu") == "Honolulu: Thursday 7 Jan"
+  expect pacific.ask("Thursday 7 Jan") == "Apia: Thursday 7 Jan"
 }
 
 test "a date with no year is its first from 60 days before today, where it's read" {
@@ -43,73 +41,77 @@ test "a date with no year is its first from 60 days before today, where it's rea
     ("next shared hour with Auckland on 7 Jan", "Apia: No shared time", 2027),
     ("Is Seattle open 6 Jan noon?", "Seattle: Open until Wednesday 6 Jan, 17:00", 2027),
   )
-  expect ask_with_year(line) == (reply, year)
+  expect sample.ask_with_year(line) == (reply, year)
 }
 
 test "Easter is the one that has just passed, for 60 days" {
-  expect ask("Easter", now: "2027-05-27T00:00") == "Apia: Sunday 28 Mar"
-  expect ask("Easter", now: "2027-05-28T00:00") == "Apia: Sunday 16 Apr"
+  expect pacific.at(utc("2027-05-27T00:00")).ask("Easter") == "Apia: Sunday 28 Mar"
+  expect pacific.at(utc("2027-05-28T00:00")).ask("Easter") == "Apia: Sunday 16 Apr"
 }
 
 test "a weekday has to match a date that has just passed, or else its next occurrence" {
-  expect ask_with_year("Thursday 24 Dec") == ("Apia: Thursday 24 Dec", 2026)
-  expect ask_with_year("Friday 24 Dec") == ("Apia: Friday 24 Dec", 2027)
-  expect ask_sample("Monday 24 Dec")
+  expect sample.ask_with_year("Thursday 24 Dec") == ("Apia: Thursday 24 Dec", 2026)
+  expect sample.ask_with_year("Friday 24 Dec") == ("Apia: Friday 24 Dec", 2027)
+  expect sample.ask("Monday 24 Dec")
     == "That date is a Thursday in 2026 and a Friday in 2027, not a Monday."
-  expect ask_sample("Friday 24 Dec 2026") == "In 2026 that date is a Thursday, not a Friday."
-  expect ask_sample("Sunday 8 Nov") == "In 2027 that date is a Monday, not a Sunday."
+  expect sample.ask("Friday 24 Dec 2026") == "In 2026 that date is a Thursday, not a Friday."
+  expect sample.ask("Sunday 8 Nov") == "In 2027 that date is a Monday, not a Sunday."
 }
 
 test "working days follow the calendar of the place that's named" {
-  expect ask("two working days after Friday noon in Honolulu") == "Honolulu: Tuesday 12 Jan, 12:00"
-  expect ask("two working days after 15 Jan noon") == "Apia: Tuesday 19 Jan, 12:00"
-  expect ask("two working days after 15 Jan noon in Honolulu")
+  expect pacific.ask("two working days after Friday noon in Honolulu")
+    == "Honolulu: Tuesday 12 Jan, 12:00"
+  expect pacific.ask("two working days after 15 Jan noon") == "Apia: Tuesday 19 Jan, 12:00"
+  expect pacific.ask("two working days after 15 Jan noon in Honolulu")
     == "Honolulu: Wednesday 20 Jan, 12:00"
-  expect ask("two working days in Honolulu after 15 Jan") == "Honolulu: Wednesday 20 Jan"
-  expect ask("two working days after 15 Jan noon in Riyadh") == "Riyadh: Monday 18 Jan, 12:00"
-  expect ask("a working day before 30 March in Auckland") == "Auckland: Thursday 25 Mar"
+  expect pacific.ask("two working days in Honolulu after 15 Jan") == "Honolulu: Wednesday 20 Jan"
+  expect pacific.ask("two working days after 15 Jan noon in Riyadh")
+    == "Riyadh: Monday 18 Jan, 12:00"
+  expect pacific.ask("a working day before 30 March in Auckland") == "Auckland: Thursday 25 Mar"
 }
 
 test "working days can be counted in one place from a time in another" {
   // Saturday noon in Apia is Friday 13:00 in Honolulu, before its long weekend.
-  expect ask("1 Honolulu working day after 16 Jan noon in Apia")
+  expect pacific.ask("1 Honolulu working day after 16 Jan noon in Apia")
     == "Honolulu: Tuesday 19 Jan, 13:00"
-  expect ask("1 working day after 16 Jan noon to Honolulu") == "Honolulu: Sunday 17 Jan, 13:00"
-  expect ask("1 working day after 16 Jan noon in Apia to Honolulu")
+  expect pacific.ask("1 working day after 16 Jan noon to Honolulu")
+    == "Honolulu: Sunday 17 Jan, 13:00"
+  expect pacific.ask("1 working day after 16 Jan noon in Apia to Honolulu")
     == "Honolulu: Sunday 17 Jan, 13:00"
 }
 
 test "a count with no place of its own is made where the phrase starts, wherever it has been" {
   // Monday 18 January is a holiday in Honolulu, and Riyadh doesn't work on Fridays.
-  expect ask("16 Jan noon in Apia + 1 hour in Honolulu + 1 working day")
+  expect pacific.ask("16 Jan noon in Apia + 1 hour in Honolulu + 1 working day")
     == "Apia: Monday 18 Jan, 13:00"
-  expect ask("13 Jan 20:00 in Apia + 1 Riyadh working day + 1 working day")
+  expect pacific.ask("13 Jan 20:00 in Apia + 1 Riyadh working day + 1 working day")
     == "Apia: Friday 15 Jan, 20:00"
 }
 
 test "a single day needs no number" {
-  expect ask("the day after tomorrow") == "Apia: Sunday 10 Jan"
-  expect ask("next working day after 15 Jan in Honolulu") == "Honolulu: Tuesday 19 Jan"
-  expect ask("the working day before Easter in Auckland") == "Auckland: Thursday 25 Mar"
-  expect ask("previous working day at noon in Riyadh") == "Riyadh: Wednesday 6 Jan, 12:00"
+  expect pacific.ask("the day after tomorrow") == "Apia: Sunday 10 Jan"
+  expect pacific.ask("next working day after 15 Jan in Honolulu") == "Honolulu: Tuesday 19 Jan"
+  expect pacific.ask("the working day before Easter in Auckland") == "Auckland: Thursday 25 Mar"
+  expect pacific.ask("previous working day at noon in Riyadh") == "Riyadh: Wednesday 6 Jan, 12:00"
 }
 
 test "working days from “that” follow a place that's named later in the line" {
-  expect ask("16 Jan noon\nthat + 1 working day + 1 hour in Honolulu")
+  expect pacific.ask("16 Jan noon\nthat + 1 working day + 1 hour in Honolulu")
     == "Honolulu: Tuesday 19 Jan, 14:00"
 }
 
 test "closing time and the end of a day move along with the day" {
-  expect ask("1 working day after Friday 24:00") == "Apia: Tuesday 12 Jan, 00:00"
-  expect ask("close of business 1 working day after Saturday") == "Apia: Monday 11 Jan, 16:30"
-  expect ask("opening next working day in Riyadh") == "Riyadh: Sunday 10 Jan, 08:00"
-  expect ask("opening tomorrow") == "Apia doesn’t open on Saturday 9 Jan."
+  expect pacific.ask("1 working day after Friday 24:00") == "Apia: Tuesday 12 Jan, 00:00"
+  expect pacific.ask("close of business 1 working day after Saturday")
+    == "Apia: Monday 11 Jan, 16:30"
+  expect pacific.ask("opening next working day in Riyadh") == "Riyadh: Sunday 10 Jan, 08:00"
+  expect pacific.ask("opening tomorrow") == "Apia doesn’t open on Saturday 9 Jan."
 }
 
 test "over a clock change, a day keeps the time and 24 hours don't" {
-  expect ask("3 April noon in Auckland + 1 day") == "Auckland: Sunday 4 Apr, 12:00"
-  expect ask("3 April noon in Auckland + 24 hours") == "Auckland: Sunday 4 Apr, 11:00"
-  expect ask("90 minutes ago") == "Apia: Friday 8 Jan, 08:00"
+  expect pacific.ask("3 April noon in Auckland + 1 day") == "Auckland: Sunday 4 Apr, 12:00"
+  expect pacific.ask("3 April noon in Auckland + 24 hours") == "Auckland: Sunday 4 Apr, 11:00"
+  expect pacific.ask("90 minutes ago") == "Apia: Friday 8 Jan, 08:00"
 }
 
 test "a skipped time is flagged, whether it's written, started from or landed on" {
@@ -120,69 +122,72 @@ test "a skipped time is flagged, whether it's written, started from or landed on
     "2 days after 26 Sep 2:30 in Auckland",
     "a week after 19 Sep 2:30 in Auckland",
   )
-  expect ask(line) == "Auckland: 02:30 never happens"
+  expect pacific.ask(line) == "Auckland: 02:30 never happens"
 }
 
 test "a repeated time is flagged until the line says which is meant" {
-  expect ask("4 April 2:30 in Auckland to Apia") == "Auckland: 02:30 happens twice"
-  expect ask("4 April 2:30 in Auckland to Apia (earlier)") == "Apia: Sunday 4 Apr, 02:30"
-  expect ask("4 April 2:30 (Later) in Auckland to Apia") == "Apia: Sunday 4 Apr, 03:30"
+  expect pacific.ask("4 April 2:30 in Auckland to Apia") == "Auckland: 02:30 happens twice"
+  expect pacific.ask("4 April 2:30 in Auckland to Apia (earlier)") == "Apia: Sunday 4 Apr, 02:30"
+  expect pacific.ask("4 April 2:30 (Later) in Auckland to Apia") == "Apia: Sunday 4 Apr, 03:30"
 
   // This lands on the next year's repeated hour, which needs a choice of its own.
-  expect ask("52 weeks after 4 April 2:30 in Auckland (later)") == "Auckland: 02:30 happens twice"
+  expect pacific.ask("52 weeks after 4 April 2:30 in Auckland (later)")
+    == "Auckland: 02:30 happens twice"
 }
 
 test "two choices settle two repeated times, in the order that they're met" {
   line = "52 weeks after 4 April 2:30 in Auckland to Apia"
-  expect ask("{line} (earlier) (later)") == "Apia: Sunday 2 Apr, 03:30"
-  expect ask("{line} (later) (earlier)") == "Apia: Sunday 2 Apr, 02:30"
+  expect pacific.ask("{line} (earlier) (later)") == "Apia: Sunday 2 Apr, 03:30"
+  expect pacific.ask("{line} (later) (earlier)") == "Apia: Sunday 2 Apr, 02:30"
 }
 
 test "the present is never in doubt, even in a repeated hour" {
-  expect ask("now in Auckland to Apia", now: "2027-04-03T14:30") == "Apia: Sunday 4 Apr, 03:30"
+  expect pacific.at(utc("2027-04-03T14:30")).ask("now in Auckland to Apia")
+    == "Apia: Sunday 4 Apr, 03:30"
 }
 
 test "the day that Samoa skipped is flagged" {
   rules = "Apia is UTC-10\nApia is UTC+14 from 30 Dec 2011 0:00"
-  expect ask("30 Dec 2011 noon", rules: rules) == "Apia: 12:00 never happens"
-  expect ask("30 Dec 2011", rules: rules) == "Apia: 00:00 never happens"
-  expect ask("29 Dec 2011 23:59 + 1 minute", rules: rules) == "Apia: Saturday 31 Dec, 00:00"
+  expect Setting(rules).ask("30 Dec 2011 noon") == "Apia: 12:00 never happens"
+  expect Setting(rules).ask("30 Dec 2011") == "Apia: 00:00 never happens"
+  expect Setting(rules).ask("29 Dec 2011 23:59 + 1 minute") == "Apia: Saturday 31 Dec, 00:00"
 }
 
 test "“that” goes on from the line above, but not from one that's in doubt" {
-  expect ask("Friday noon in Honolulu\n\n# then\n2 hours after that")
+  expect pacific.ask("Friday noon in Honolulu\n\n# then\n2 hours after that")
     == "Honolulu: Friday 8 Jan, 14:00"
-  expect ask("Monday in Honolulu\nthat at 9am") == "Honolulu: Monday 11 Jan, 09:00"
-  expect ask("Monday in Honolulu\nthat in Apia")
+  expect pacific.ask("Monday in Honolulu\nthat at 9am") == "Honolulu: Monday 11 Jan, 09:00"
+  expect pacific.ask("Monday in Honolulu\nthat in Apia")
     == "This needs a time of day, such as noon or 9:00."
-  expect ask("4 April 2:30 in Auckland\nthat")
+  expect pacific.ask("4 April 2:30 in Auckland\nthat")
     == "“That” needs the line above to have one clear time."
-  expect ask("noon\nnonsense\nthat") == "“That” needs an answer on the line above."
+  expect pacific.ask("noon\nnonsense\nthat") == "“That” needs an answer on the line above."
 }
 
 test "a line that can't be answered says why" {
-  expect ask("noon in Oslo") == "“Oslo” isn’t one of your offices. You can add it at the top."
-  expect ask("next working day in Niue").starts_with("Niue has no working hours.")
-  expect ask("Oslo is UTC+1") == "This line describes an office, so it belongs at the top."
-  expect ask("noon", rules: "") == "Add an office at the top first."
-  expect ask("in 99999999 {each("hours", "weeks", "working days")}")
+  expect pacific.ask("noon in Oslo")
+    == "“Oslo” isn’t one of your offices. You can add it at the top."
+  expect pacific.ask("next working day in Niue").starts_with("Niue has no working hours.")
+  expect pacific.ask("Oslo is UTC+1") == "This line describes an office, so it belongs at the top."
+  expect Setting("").ask("noon") == "Add an office at the top first."
+  expect pacific.ask("in 99999999 {each("hours", "weeks", "working days")}")
     == "That falls outside the notepad’s years, 1970 to 2099."
 }
 
 test "an answer names the lines that it used, and no others" {
-  expect lines_used("two working days after Friday noon in Honolulu") == [8, 9]
-  expect lines_used("two working days after 15 Jan noon in Honolulu\nthat in Apia") == [1, 8, 9, 10]
-  expect lines_used("1 July 2027 noon in Auckland") == [4]
+  expect pacific.lines_used("two working days after Friday noon in Honolulu") == [8, 9]
+  expect pacific.lines_used("two working days after 15 Jan noon in Honolulu\nthat in Apia")
+    == [1, 8, 9, 10]
+  expect pacific.lines_used("1 July 2027 noon in Auckland") == [4]
 
   // Waitangi Day is a Saturday that year, so it makes no difference.
-  expect lines_used("1 working day after 5 Feb 2027 in Auckland") == [4, 5, 6]
+  expect pacific.lines_used("1 working day after 5 Feb 2027 in Auckland") == [4, 5, 6]
 }
 
 test "a long run of holidays is cut short in the working, but all of their lines are used" {
   rules =
     "Suva is UTC+12\nSuva works daily 9am-5pm\nSuva closes 11 Jan to 15 Jan\nSuva closes 16 Jan"
-  answer =
-    last_reply("1 working day after 10 Jan", rules: rules).answer() else panic("it has an answer")
+  answer = Setting(rules).answer("1 working day after 10 Jan")
   expect answer.lines_used() == [1, 2, 3, 4]
   expect answer.reasons.any(
     reason => reason.text.contains("Thursday 14 Jan (Holiday) and 2 more days,")
@@ -190,7 +195,7 @@ test "a long run of holidays is cut short in the working, but all of their lines
 }
 
 test "the reasons tell the whole story" {
-  answer = last_reply("two working days after 15 Jan noon in Honolulu to Apia").answer()
+  answer = pacific.reply("two working days after 15 Jan noon in Honolulu to Apia").answer()
   expect answer?.reasons.map(reason => reason.text) == [
     "It’s now Thursday 7 Jan, 10:30 in Honolulu.",
     "On Friday 15 Jan, 12:00, Honolulu is at UTC−10.",
@@ -203,8 +208,8 @@ test "the reasons tell the whole story" {
 
 test "a day opens with its first shift and closes with its last, even after midnight" {
   rules = "Manila is UTC+8\nManila works Mon 22:00-6:00 overnight, 9:00-12:00"
-  expect ask("Monday opening", rules: rules) == "Manila: Monday 11 Jan, 09:00"
-  expect ask("Monday closing", rules: rules) == "Manila: Tuesday 12 Jan, 06:00"
+  expect Setting(rules).ask("Monday opening") == "Manila: Monday 11 Jan, 09:00"
+  expect Setting(rules).ask("Monday closing") == "Manila: Tuesday 12 Jan, 06:00"
 }
 
 test "“what time is it in” names where the answer is shown" {
@@ -214,28 +219,28 @@ test "“what time is it in” names where the answer is shown" {
     "What time is it in Honolulu when it’s Monday 9am?",
     "time in Honolulu, Monday 9am # the weekly call",
   )
-  expect ask_sample(line) == "Honolulu: Sunday 10 Jan, 10:00"
-  expect ask_sample("What time in Auckland is Friday noon in Honolulu?")
+  expect sample.ask(line) == "Honolulu: Sunday 10 Jan, 10:00"
+  expect sample.ask("What time in Auckland is Friday noon in Honolulu?")
     == "Auckland: Saturday 9 Jan, 11:00"
 }
 
 test "“what time is it in” flags a time that the other place skips or repeats" {
   asking = "What time is it in Apia when it is"
-  expect ask_sample("{asking} 26 Sep 2:30 in Auckland?") == "Auckland: 02:30 never happens"
-  expect ask_sample("{asking} 4 April 2:30 in Auckland?") == "Auckland: 02:30 happens twice"
-  expect ask_sample("{asking} 4 April 2:30 in Auckland? (later)") == "Apia: Sunday 4 Apr, 03:30"
+  expect sample.ask("{asking} 26 Sep 2:30 in Auckland?") == "Auckland: 02:30 never happens"
+  expect sample.ask("{asking} 4 April 2:30 in Auckland?") == "Auckland: 02:30 happens twice"
+  expect sample.ask("{asking} 4 April 2:30 in Auckland? (later)") == "Apia: Sunday 4 Apr, 03:30"
 }
 
 test "“what time is it in” counts working days in the place that they start from" {
   line = "What time is it in Apia two working days after 15 Jan noon in Honolulu?"
-  expect ask_sample(line) == "Apia: Thursday 21 Jan, 11:00"
-  expect sample_answer(line).lines_used() == [1, 8, 9, 10]
+  expect sample.ask(line) == "Apia: Thursday 21 Jan, 11:00"
+  expect sample.lines_used(line) == [1, 8, 9, 10]
 }
 
 test "with nothing after the place, it's the time there now" {
   line = each("What time is it in Honolulu?", "time in Honolulu (head office) # now")
-  expect ask_sample(line) == "Honolulu: Thursday 7 Jan, 16:00"
-  expect sample_answer(line).lines_used() == [8]
+  expect sample.ask(line) == "Honolulu: Thursday 7 Jan, 16:00"
+  expect sample.lines_used(line) == [8]
 }
 
 test "in any other line, the first place is where the time is read" {
@@ -244,65 +249,65 @@ test "in any other line, the first place is where the time is read" {
     "what time is Monday 9am in Honolulu in Apia",
     "Monday 9am Honolulu time in Apia",
   )
-  expect ask_sample(line) == "Apia: Tuesday 12 Jan, 08:00"
-  expect ask_sample("What time is it in 2 hours in Honolulu?") == "Honolulu: Thursday 7 Jan, 18:00"
+  expect sample.ask(line) == "Apia: Tuesday 12 Jan, 08:00"
+  expect sample.ask("What time is it in 2 hours in Honolulu?") == "Honolulu: Thursday 7 Jan, 18:00"
 }
 
 test "a “what time is it in” that can't be read is refused in the words that were typed" {
-  expect ask("What time is it in Honolulu when it's 9am in")
+  expect pacific.ask("What time is it in Honolulu when it's 9am in")
     == "The line ends where it needs a place."
-  expect ask("time in Honolulu 3 days")
+  expect pacific.ask("time in Honolulu 3 days")
     == "The line ends where it needs “after”, “before” or “ago”."
-  expect ask("shared hours with Auckland next week, what time in Honolulu?")
+  expect pacific.ask("shared hours with Auckland next week, what time in Honolulu?")
     == "A week can’t be converted. Start from a day, as in “from Monday”."
-  expect ask("time in Honolulu 9am to Auckland")
+  expect pacific.ask("time in Honolulu 9am to Auckland")
     == "This line names two places to show the answer in."
-  expect ask("What time is it in Oslo when it's 9am?")
+  expect pacific.ask("What time is it in Oslo when it's 9am?")
     .starts_with("“Oslo” isn’t one of your offices.")
 }
 
 test "“before” and “after” count from a day that's itself named by a move" {
-  expect ask_sample("the day before next working day") == "Apia: Sunday 10 Jan, 15:00"
-  expect ask_sample("1 working day after 2 days ago") == "Apia: Thursday 7 Jan, 15:00"
-  expect ask_sample("1 working day after Friday in 1 week in Honolulu")
+  expect sample.ask("the day before next working day") == "Apia: Sunday 10 Jan, 15:00"
+  expect sample.ask("1 working day after 2 days ago") == "Apia: Thursday 7 Jan, 15:00"
+  expect sample.ask("1 working day after Friday in 1 week in Honolulu")
     == "Honolulu: Tuesday 19 Jan"
 
   // Today is a short Friday, and its closing time has nothing to do with Monday's.
   rules = "Apia is UTC+13\nApia works Mon-Thu 8:00-16:30, Fri 8:00-12:00"
-  expect ask("1 hour before close of business next working day", rules: rules)
+  expect Setting(rules).ask("1 hour before close of business next working day")
     == "Apia: Monday 11 Jan, 15:30"
 }
 
 test "the second of two places in a row is where the answer is shown, even after a move" {
-  expect ask_sample("Monday 9am + 2 hours in Honolulu in Apia") == "Apia: Tuesday 12 Jan, 10:00"
-  expect ask_sample("Friday noon + 2 working days in Honolulu in Apia")
+  expect sample.ask("Monday 9am + 2 hours in Honolulu in Apia") == "Apia: Tuesday 12 Jan, 10:00"
+  expect sample.ask("Friday noon + 2 working days in Honolulu in Apia")
     == "Apia: Wednesday 13 Jan, 11:00"
 }
 
 test "wide or Arabic digits are a number, but not with a sign or a point among them" {
-  expect ask_sample("{each("５", "٥")} working days after noon") == "Apia: Friday 15 Jan, 12:00"
+  expect sample.ask("{each("５", "٥")} working days after noon") == "Apia: Friday 15 Jan, 12:00"
   line = each("－５ working days after noon", "１.５ hours after noon", "١.٥ hours ago", "9:－５")
-  expect last_reply(line) is :refused(_)
+  expect pacific.reply(line) is :refused(_)
 }
 
 test "“to” a place doesn't choose whose working days are counted, though “in” does" {
   line = "close of business next working day"
-  expect ask_sample("{line} to Honolulu") == "Honolulu: Sunday 10 Jan, 17:30"
-  expect sample_answer("{line} to Honolulu").lines_used() == [1, 2, 8]
-  expect ask_sample("{line} in Honolulu") == "Honolulu: Friday 8 Jan, 17:00"
+  expect sample.ask("{line} to Honolulu") == "Honolulu: Sunday 10 Jan, 17:30"
+  expect sample.lines_used("{line} to Honolulu") == [1, 2, 8]
+  expect sample.ask("{line} in Honolulu") == "Honolulu: Friday 8 Jan, 17:00"
 }
 
 test "a count from “that” is made where the line above is, whichever place follows “to”" {
   lines = "Friday noon in Auckland\nthat + 1 working day"
-  expect ask_sample("{lines} to Honolulu") == "Honolulu: Sunday 10 Jan, 13:00"
-  expect ask_sample("{lines} in Honolulu") == "Honolulu: Friday 8 Jan, 13:00"
+  expect sample.ask("{lines} to Honolulu") == "Honolulu: Sunday 10 Jan, 13:00"
+  expect sample.ask("{lines} in Honolulu") == "Honolulu: Friday 8 Jan, 13:00"
 }
 
 test "“that” after a slot or a morning is its start" {
   above = each("Monday morning", "next shared hour with Auckland from Monday")
-  start = sample_answer(above).outcome.extent().from
-  expect sample_answer("{above}\nthat to Honolulu").outcome == :moment(start)
-  expect sample_answer("{above}\n30 minutes after that").outcome == :moment(start + 30)
+  start = sample.answer(above).outcome.extent().from
+  expect sample.answer("{above}\nthat to Honolulu").outcome == :moment(start)
+  expect sample.answer("{above}\n30 minutes after that").outcome == :moment(start + 30)
 }
 
 test "a place before “when it is”, or in a question that ends the line, shows the answer" {
@@ -313,18 +318,18 @@ test "a place before “when it is”, or in a question that ends the line, show
     "When it's Monday 9am, what time is it in Honolulu?",
     "When it's Monday 9am, what's the time in Honolulu?",
   )
-  expect ask_sample(line) == "Honolulu: Sunday 10 Jan, 10:00"
-  expect ask_sample("Apia when it is 26 Sep 2:30 in Auckland") == "Auckland: 02:30 never happens"
+  expect sample.ask(line) == "Honolulu: Sunday 10 Jan, 10:00"
+  expect sample.ask("Apia when it is 26 Sep 2:30 in Auckland") == "Auckland: 02:30 never happens"
 }
 
 test "“what's” reads as “what is”" {
   line = "{each("What is", "What's", "what’s")} the time in Honolulu?"
-  expect ask_sample(line) == "Honolulu: Thursday 7 Jan, 16:00"
+  expect sample.ask(line) == "Honolulu: Thursday 7 Jan, 16:00"
 }
 
 test "a place that belongs to a count is still counted in, even before “when it is”" {
   count = each("1 Honolulu working day", "1 working day in Honolulu")
-  expect ask_sample("{count} after when it's 16 Jan noon in Apia")
+  expect sample.ask("{count} after when it's 16 Jan noon in Apia")
     == "Honolulu: Tuesday 19 Jan, 13:00"
 }
 
@@ -335,28 +340,28 @@ test "a line can't ask for the time in two places" {
     "Honolulu when it's 9am, what time is it in Auckland?",
     "9am, what time is it in Honolulu to Auckland",
   )
-  expect ask_sample(line) == "This line names two places to show the answer in."
+  expect sample.ask(line) == "This line names two places to show the answer in."
 }
 
 test "an office's name in parentheses is where the time is read, but another remark is ignored" {
-  expect ask_sample("Friday noon ({each("Honolulu", "Honolulu time")})")
+  expect sample.ask("Friday noon ({each("Honolulu", "Honolulu time")})")
     == "Honolulu: Friday 8 Jan, 12:00"
-  expect ask_sample("Friday noon (call Honolulu)") == "Apia: Friday 8 Jan, 12:00"
-  expect ask_sample("4 Apr 2:30 (Auckland)") == "Auckland: 02:30 happens twice"
-  expect ask_sample("4 Apr 2:30 (Auckland) (later)") == "Auckland: Sunday 4 Apr, 02:30 (later)"
+  expect sample.ask("Friday noon (call Honolulu)") == "Apia: Friday 8 Jan, 12:00"
+  expect sample.ask("4 Apr 2:30 (Auckland)") == "Auckland: 02:30 happens twice"
+  expect sample.ask("4 Apr 2:30 (Auckland) (later)") == "Auckland: Sunday 4 Apr, 02:30 (later)"
 }
 
 test "“(later)” settles a repeated time, even if an office has that name" {
-  expect ask("4 Apr 2:30 in Auckland (later)", rules: "{pacific}\nLater is UTC")
+  expect pacific.adding("Later is UTC").ask("4 Apr 2:30 in Auckland (later)")
     == "Auckland: Sunday 4 Apr, 02:30 (later)"
 }
 
 test "a short day has a line of its own, and hours that touch it add to it" {
-  rules = "{sample_rules}\nSuva is UTC+12\nSuva works Mon-Thu 9:00-17:00\nSuva works Fri 9:00-12:00"
+  setting =
+    sample.adding("Suva is UTC+12\nSuva works Mon-Thu 9:00-17:00\nSuva works Fri 9:00-12:00")
   line = "closing Friday in Suva"
-  expect ask(line, rules: rules, now: friday_afternoon) == "Suva: Friday 8 Jan, 12:00"
-  expect ask(line, rules: "{rules}\nSuva works Fri 12:00-14:00", now: friday_afternoon)
-    == "Suva: Friday 8 Jan, 14:00"
+  expect setting.ask(line) == "Suva: Friday 8 Jan, 12:00"
+  expect setting.adding("Suva works Fri 12:00-14:00").ask(line) == "Suva: Friday 8 Jan, 14:00"
 }
 
 test "a line's own stretches add up if they touch or lie apart, in any order" {
@@ -365,17 +370,17 @@ test "a line's own stretches add up if they touch or lie apart, in any order" {
     ("Mon-Fri 12:00-17:00, 9:00-12:00", "Friday 8 Jan, 17:00"),
     ("daily 9:00-9:00 overnight", "Saturday 9 Jan, 09:00"),
   )
-  rules = "{sample_rules}\nSuva is UTC+12\nSuva works {hours}"
-  expect read_setup(rules).problems.is_empty()
-  expect ask("closing Friday in Suva", rules: rules, now: friday_afternoon) == "Suva: {closing}"
+  setting = sample.adding("Suva is UTC+12\nSuva works {hours}")
+  expect read_setup(setting.rules).problems.is_empty()
+  expect setting.ask("closing Friday in Suva") == "Suva: {closing}"
 }
 
 test "a weekday that a clock skips altogether is still counted" {
   rules = "Apia is UTC-10\nApia is UTC+14 from 30 Dec 2011 0:00\nApia works Mon-Fri 8:00-16:30"
-  expect ask("2 working days after 29 Dec 2011 noon", rules: rules) == "Apia: Monday 2 Jan, 12:00"
+  expect Setting(rules).ask("2 working days after 29 Dec 2011 noon") == "Apia: Monday 2 Jan, 12:00"
 }
 
-expect ask("What time is it in Honolulu tomorrow?")
+expect pacific.ask("What time is it in Honolulu tomorrow?")
   == "This needs a time of day, such as noon or 9:00."
 
 test "“what's the time in” at the start of a line converts the rest of it" {
@@ -384,8 +389,8 @@ test "“what's the time in” at the start of a line converts the rest of it" {
     "What is the time in Honolulu at 9am Monday (Apia time)?",
     "the time in Honolulu at 9am Monday",
   )
-  expect ask_sample(line) == "Honolulu: Sunday 10 Jan, 10:00"
-  expect ask_sample("What's the time in Honolulu at noon?") == "Honolulu: Thursday 7 Jan, 13:00"
+  expect sample.ask(line) == "Honolulu: Sunday 10 Jan, 10:00"
+  expect sample.ask("What's the time in Honolulu at noon?") == "Honolulu: Thursday 7 Jan, 13:00"
 }
 
 test "asking for the time in a place converts from the middle or the end of a line too" {
@@ -395,30 +400,30 @@ test "asking for the time in a place converts from the middle or the end of a li
     "On Monday, what is the time in Seattle at 9am?",
     "On Monday, what time is it in Seattle at 9am?",
   )
-  expect ask_sample(line) == "Seattle: Sunday 10 Jan, 12:00"
+  expect sample.ask(line) == "Seattle: Sunday 10 Jan, 12:00"
 }
 
 test "“what's the time in” flags a time that the other place skips or repeats" {
   asking = "What's the time in Apia at 2:30"
-  expect ask_sample("{asking} 26 Sep in Auckland?") == "Auckland: 02:30 never happens"
-  expect ask_sample("{asking} 4 Apr in Auckland?") == "Auckland: 02:30 happens twice"
-  expect ask_sample("{asking} 4 Apr in Auckland? (later)") == "Apia: Sunday 4 Apr, 03:30"
+  expect sample.ask("{asking} 26 Sep in Auckland?") == "Auckland: 02:30 never happens"
+  expect sample.ask("{asking} 4 Apr in Auckland?") == "Auckland: 02:30 happens twice"
+  expect sample.ask("{asking} 4 Apr in Auckland? (later)") == "Apia: Sunday 4 Apr, 03:30"
 }
 
 test "“what's the time in” doesn't choose the calendar, and needs a time of day" {
   line = "What's the time in Honolulu 2 working days after Friday noon?"
-  expect ask_sample(line) == "Honolulu: Monday 11 Jan, 13:00"
-  expect sample_answer(line).lines_used() == [1, 2, 8]
-  expect ask_sample("What's the time in Honolulu tomorrow?")
+  expect sample.ask(line) == "Honolulu: Monday 11 Jan, 13:00"
+  expect sample.lines_used(line) == [1, 2, 8]
+  expect sample.ask("What's the time in Honolulu tomorrow?")
     == "This needs a time of day, such as noon or 9:00."
 }
 
 test "other questions that begin “what's” are read in the place that they name" {
-  expect ask_sample("What is the closing time in Honolulu?") == "Honolulu: Thursday 7 Jan, 17:00"
-  expect ask_sample("What's Monday 9am in Honolulu?") == "Honolulu: Monday 11 Jan, 09:00"
+  expect sample.ask("What is the closing time in Honolulu?") == "Honolulu: Thursday 7 Jan, 17:00"
+  expect sample.ask("What's Monday 9am in Honolulu?") == "Honolulu: Monday 11 Jan, 09:00"
 }
 
-expect ask_sample("Monday 9am to Honolulu (Honolulu time)") == "Honolulu: Monday 11 Jan, 09:00"
+expect sample.ask("Monday 9am to Honolulu (Honolulu time)") == "Honolulu: Monday 11 Jan, 09:00"
 
 test "hours before closing that follow a day are counted from the closing of the day that's reached" {
   (line, reply) = each(
@@ -435,12 +440,12 @@ test "hours before closing that follow a day are counted from the closing of the
       "Monday 18 Jan, 11:00",
     ),
   )
-  expect ask_at_seven_past(line, rules: short_fridays) == "Suva: {reply}"
+  expect short_fridays.ask(line) == "Suva: {reply}"
 }
 
 test "with such hours, it doesn't matter that the starting day is closed" {
   (hours, time) = each(("1 hour before closing", "15:30"), ("1 hour after opening", "09:00"))
-  expect ask_at_seven_past("2 working days after Saturday, {hours}")
+  expect sample_at_seven_past.ask("2 working days after Saturday, {hours}")
     == "Apia: Tuesday 12 Jan, {time}"
 }
 
@@ -453,5 +458,5 @@ test "hours before closing that start a count are counted from the starting day'
     ("+ 1 working day, 1 hour before closing Thursday in Suva", "Friday 15 Jan, 16:00"),
     ("4 working hours after Thursday in Suva, 1 hour after closing", "Monday 18 Jan, 10:00"),
   )
-  expect ask_at_seven_past(line, rules: short_fridays) == "Suva: {reply}"
+  expect short_fridays.ask(line) == "Suva: {reply}"
 }

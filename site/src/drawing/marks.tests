@@ -1,25 +1,17 @@
-import ../answers/helpers { last_reply, sample_answer, usual_now, utc }
-import ../reading/setup { read_setup }
-import ../sample { sample_rules }
+import ../tests/helpers/settings { Setting, sample, utc }
 import ../timekeeping/dates { day_of, weekday_of }
 import ./strips { window_around }
 
 // It's midnight in Praia when Lisbon's clocks change.
-const rules = """
+const atlantic = Setting("""
   Lisbon is UTC
   Lisbon is UTC+1 from last Sun of Mar 1:00 to last Sun of Oct 2:00
   Lisbon works Mon-Tue 9:00-12:00, 18:00-24:00
   Praia is UTC-1
-  """
-
-fn answer_to(line: Str) -> Answer {
-  last_reply(line, rules: rules).answer() else panic("it has an answer")
-}
+  """)
 
 fn copied(line: Str) -> List<Text> {
-  text_to_copy(answer_to(line), read_setup(rules).offices, utc(usual_now))
-    .lines()
-    .map(row => "{row}")
+  text_to_copy(atlantic.answer(line), atlantic.offices, atlantic.now).lines().map(row => "{row}")
 }
 
 test "a flag is copied as a flag, and other offices get both of a repeated time's instants" {
@@ -32,9 +24,9 @@ test "a flag is copied as a flag, and other offices get both of a repeated time'
 }
 
 test "several stretches are read by their first and last days, even if they end at midnight" {
-  lisbon = copy read_setup(rules).offices[0]
-  expect reading_in(lisbon, 0, answer_to("shared hours on Monday")) == "Monday 11 Jan"
-  expect reading_in(lisbon, 0, answer_to("shared hours next week"))
+  lisbon = atlantic.offices[0]
+  expect reading_in(lisbon, 0, atlantic.answer("shared hours on Monday")) == "Monday 11 Jan"
+  expect reading_in(lisbon, 0, atlantic.answer("shared hours next week"))
     == "Monday 11 Jan to Tuesday 12 Jan"
 }
 
@@ -75,10 +67,10 @@ test "every date in a copy reads as the right day, and only has a year if it nee
     ("2028-06-01T00:00", [2028, 2028]),
     ("2029-06-01T00:00", [2029, 2029]),
   )
-  offices = read_setup(date_line).offices
+  setting = Setting(date_line, now: utc(now))
   for line in new_year_lines {
-    answer = last_reply(line, rules: date_line, now: now).answer() else panic("it has an answer")
-    for place, row in text_to_copy(answer, offices, utc(now)).lines() {
+    answer = setting.answer(line)
+    for place, row in text_to_copy(answer, setting.offices, setting.now).lines() {
       words = row.replace(",", " ,").words().list()
       expect words.has("Dec") or words.has("Jan")
       for at, word in words {
@@ -107,7 +99,7 @@ test "both ends of a count or a measure are in view if they fit in a week" (draw
     "{minutes} West working minutes before 1 Feb noon",
     "West working hours between 1 Feb noon and 1 Feb noon + {minutes} minutes",
   )
-  answer = last_reply(line, rules: date_line).answer() else panic("it has an answer")
+  answer = Setting(date_line).answer(line)
   zoom = usual_zoom(answer)
   window = window_around(subject_of(answer, zoom), zoom, 0)
   [one, other] = all_marks(answer) else panic("it has two ends")
@@ -118,7 +110,7 @@ test "both ends of a count or a measure are in view if they fit in a week" (draw
 
 test "if both ends don't fit, the strips show a count's answer, or a measure's start" {
   line = each("in 100 working hours", "100 working hours ago", "working hours until 1 May")
-  answer = answer_to(line)
+  answer = atlantic.answer(line)
   for zoom in Zoom.all {
     expect window_around(subject_of(answer, zoom), zoom, 0).has(answer.outcome.extent().from)
   }
@@ -142,8 +134,8 @@ test "only the office that was asked about is called open or closed" {
 }
 
 test "a reading is only cut before a date" {
-  apia = copy read_setup(sample_rules).offices[0]
-  answer = sample_answer("4 working hours after Friday 3pm in Honolulu")
+  apia = sample.offices[0]
+  answer = sample.answer("4 working hours after Friday 3pm in Honolulu")
   expect unbroken_parts(reading_in(apia, 0, answer))
     == ["Tuesday 12 Jan, 09:00, counted from", "Saturday 9 Jan, 14:00"]
 }

@@ -1,6 +1,6 @@
-import ../answers/helpers { pacific, utc }
 import ../answers/wording { day_text }
 import ../reading/setup { read_setup }
+import ../tests/helpers/settings { pacific, utc }
 
 test "a window centers what fits, and starts with what doesn't" {
   expect window_around(Span { from: 1000, until: 1060 }, :day, 0) == Span { from: 310, until: 1750 }
@@ -16,7 +16,7 @@ test "at every point, a strip shows the day and the doors as they are" (
   pan: i16,
   point: u16,
 ) {
-  auckland = copy read_setup(pacific).offices[1]
+  auckland = pacific.offices[1]
   change = utc(each("2027-04-03T14:00", "2027-09-25T14:00"))
   window = window_around(Span { from: change, until: change }, zoom, Int(pan) / 2)
   strip = strip_of(auckland, window, zoom)

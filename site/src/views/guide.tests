@@ -1,15 +1,11 @@
 import test_tabs { css, open_tab, role }
-import ../answers/helpers { usual_now, utc }
-import ../answers/replies { reply_to_all }
 import ../reading/setup { read_setup }
-import ../sample { sample_rules }
+import ../tests/helpers/settings { friday_morning, sample }
 
 test "every example in the guide works" {
   expect read_setup(example_rules.map(example => example.line).join("\n")).problems.is_empty()
   questions = example_questions("Auckland", "Honolulu").map(example => example.line).join("\n")
-  for reply in reply_to_all(questions, read_setup(sample_rules).offices, utc(usual_now)) {
-    expect reply is :answered(_)
-  }
+  for reply in sample.at(friday_morning).replies(questions) { expect reply is :answered(_) }
 }
 
 test "clicking an example asks it about the person's own offices" with test_tabs {
