@@ -1,8 +1,5 @@
+import ../tests/helpers/settings { utc }
 import ../timekeeping/dates { Weekday, YearlyDay, date_of, day_of }
-
-fn utc(year: Int, month: Int, day: Int, hour: Int) -> Int {
-  (day_of(year, month, day) else panic("that's a date")) * 1440 + hour * 60
-}
 
 fn problem_lines(text: Str) -> List<Int> { read_setup(text).problems.map(problem => problem.line) }
 
@@ -15,24 +12,25 @@ test "a place's lines can come in any order and any case" {
 
 test "a southern summer runs over New Year, and ends by the summer clock" {
   setup = read_setup("A is UTC+12\nA is UTC+13 from last Sun of Sep 2:00 to first Sun of Apr 3:00")
-  summer = Span { from: utc(2026, 9, 26, 14), until: utc(2027, 4, 3, 14) }
+  summer = Span { from: utc("2026-09-26T14:00"), until: utc("2027-04-03T14:00") }
   expect setup.offices[0].clock.seasons.has(Season { span: summer, offset: 780, line: 2 })
 }
 
 test "a season holds to both ends of the notepad's years, and a change for good past them" {
   summer = "A is UTC+12\nA is UTC+13 from last Sun of Sep 2:00 to first Sun of Apr 3:00"
-  at = each(utc(1970, 1, 1, 0), utc(2099, 12, 31, 23))
+  at = each(utc("1970-01-01T00:00"), utc("2099-12-31T23:00"))
   expect read_setup(summer).offices[0].clock.offset_at(at) == 780
   for_good = read_setup("A is UTC-10\nA is UTC-11 from 1 Jan 2030 0:00").offices[0].clock
-  expect for_good.offset_at(utc(2100, 1, 1, 11)) == -660
+  expect for_good.offset_at(utc("2100-01-01T11:00")) == -660
 }
 
 test "a second season is added beside the first" {
   setup = read_setup(
     "A is UTC\nA is UTC+1 from 1 Mar 1:00 to 1 May 2:00\nA is UTC+2 from 1 Jul 1:00 to 1 Sep 2:00"
   )
-  expect [2, 4, 6, 8, 10].map(month => setup.offices[0].clock.offset_at(utc(2027, month, 1, 0)))
-    == [0, 60, 0, 120, 0]
+  expect [2, 4, 6, 8, 10].map(
+    month => setup.offices[0].clock.offset_at(utc("2027-{month.zero_pad(2)}-01T00:00"))
+  ) == [0, 60, 0, 120, 0]
 }
 
 test "a closure has every day between its ends, for its own office alone" {
@@ -43,7 +41,7 @@ test "a closure has every day between its ends, for its own office alone" {
   // A day that's closed twice keeps its first line.
   holidays = copy setup.offices[1].calendar.holidays
   for year in [1969, 2027, 2099] {
-    eve = utc(year, 12, 24, 0) / 1440
+    eve = utc("{year}-12-24T00:00") / 1440
     expect List.filled_by(14, index => holidays.get(eve - 1 + index)?.line else 0)
       == [0, 4, 3, 4, 4, 4, 4, 4, 4, 4, 4, 4, 4, 0]
   }
