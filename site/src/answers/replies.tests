@@ -1,32 +1,13 @@
-// These tests put whole lines together at random, and hold the answers to the notepad's promises.
-import tzdata
-import zone { Zone }
+import ../tests/helpers/generators {
+  Base, Count, Landmark, Length, Link, Nudge, jumble, open_jumble, written,
+}
+import ../tests/helpers/pacific_model { City, busy_desks, next_with_date_of }
 import ../tests/helpers/settings { Setting, friday_morning, new_year, out_of_years, pacific, utc }
 import ../timekeeping/dates { date_of }
 import ../timekeeping/moments { Span }
 import ./answer { Outcome }
 import ./summary { summary_of }
 import ./wording { date_text, local_text, time_text }
-
-// The columns are for a slow model of the offices in `pacific`. Its days count from 1 January 2027,
-// which is a Friday, and only go as far as November.
-table City | zone: Str          | days_off: [Str] | holidays: [Int] {
-  apia     | "Pacific/Apia"     | ["Sat", "Sun"]  | [151]
-  auckland | "Pacific/Auckland" | ["Sat", "Sun"]  | [36, 84, 87]
-  honolulu | "Pacific/Honolulu" | ["Sat", "Sun"]  | [17]
-  riyadh   | "Asia/Riyadh"      | ["Fri", "Sat"]  | []
-}
-
-type Count = Int where 1 <= it <= 12
-
-// Each of these is the day of a holiday or a clock change.
-table Landmark | start: Str {
-  king_day     | "2027-01-18T10:00"
-  easter       | "2027-03-26T00:00"
-  autumn       | "2027-04-03T14:00"
-  independence | "2027-06-01T00:00"
-  spring       | "2027-09-25T14:00"
-}
 
 type Shape =
   | conversion
@@ -44,8 +25,6 @@ type Shape =
   | slot_on_a_day
   | slot_on_a_mark
   | overlap
-
-fn written(minutes: Int) -> Text { "{date_of(minutes / 1440)} {time_text(minutes % 1440)}" }
 
 test "a time that's converted and then typed back in is the same minute" (
   landmark: Landmark,
@@ -66,30 +45,6 @@ test "a time that's converted and then typed back in is the same minute" (
     expect pacific.outcome(back) == :moment(instant)
   }
 }
-
-fn City.offset_at(self, instant: Int) -> Int {
-  moment = Moment.checked_from_ms(instant * 60_000) else panic("that's a moment")
-  (tzdata.load(@zone) else panic("that's a zone")).offset_at(moment).seconds / 60
-}
-
-// This is only right for a time that's more than an hour from a clock change.
-fn City.instant_showing(self, reading: Int) -> Int {
-  reading - @offset_at(reading - @offset_at(reading))
-}
-
-fn City.working_days_from(self, instant: Int, count: Int, sign: Int) -> Int {
-  var reading = instant + @offset_at(instant), left = count
-  while left > 0 {
-    reading += sign * 1440
-    day = (reading - new_year).floor_div(1440)
-    weekday = ["Fri", "Sat", "Sun", "Mon", "Tue", "Wed", "Thu"][day.floor_mod(7)]
-    if not @days_off.has(weekday) and not @holidays.has(day) { left -= 1 }
-  }
-
-  @instant_showing(reading)
-}
-
-type Nudge = Int where -6 <= it <= 6
 
 test "however a line names its places, working days are counted on the right calendar" (
   landmark: Landmark,
@@ -132,27 +87,6 @@ test "however a line names its places, working days are counted on the right cal
     end = counted_in.working_days_from(from.instant_showing(noon), count, sign)
     expect (lines, answer.place, answer.outcome) == (lines, Int(told_in), Outcome.moment(end))
   }
-}
-
-// Each way to name a time by a move, with "_" for its amount.
-table Base     | words: Str {
-  next_working | "next working day"
-  previous     | "previous working day at 1am"
-  within       | "in _"
-  ago          | "_ ago"
-  later        | "23:00 _ later"
-  earlier      | "noon _ earlier"
-  day_within   | "Friday noon in _"
-  day_ago      | "Monday 9am _ ago"
-  two_moves    | "in _ next working day"
-  leading      | "_ after 15 Jan noon"
-}
-
-table Length   | words: Str {
-  hours        | "hours"
-  days         | "days"
-  weeks        | "weeks"
-  working_days | "working days"
 }
 
 test "counting before or after some words is counting from the answer to those words" (
@@ -351,19 +285,6 @@ test "an answer stays the same without the lines that it didn't use" (
   expect Setting(kept, now: now).outcome(line) == answer.outcome
 }
 
-const vocabulary: [Str] = [
-  "next shared", "hour", "shared hours", "with", "Auckland", "Niue", "in", "to", "after", "before",
-  "2", "0", "99999999", "9223372036854775807", "working days", "days", "hours", "weeks", "ago", "+",
-  "-", "Friday", "last", "next", "week", "Jan", "31 Dec 2099", "1 Jan 1970", "24:00", "2:30", ":",
-  "pm", "morning", "closing", "that", "now", "(later)", "(", "\n", "é",
-  "working hours", "between", "and", "from", "until", "since", "is Auckland open", "on the hour",
-  "on the half hour",
-]
-
-fn jumble(picks: [u8]) -> Text {
-  picks.map(pick => vocabulary[Int(pick) % vocabulary.size]).join(" ")
-}
-
 test "no jumble of words makes it panic" (picks: List<u8>) { _ = pacific.reply(jumble(picks)) }
 
 test "no jumble of words after a question about working time makes it panic" (picks: List<u8>) {
@@ -393,12 +314,6 @@ const askings: [Str] = [
   "~ _, what's the time in @?",
   "~ _, what is @ time?",
 ]
-
-table Link    | words: Str {
-  spelled_out | "when it is"
-  straight    | "when it's"
-  curly       | "When it’s"
-}
 
 test "asking what time it is in a place gives just what converting to it gives" (
   link: Link,
@@ -440,8 +355,7 @@ test "whatever follows “time in A” is answered as it would be with “to A�
   picks: List<u8>,
   asked: City,
 ) {
-  // A line break or an open parenthesis would cut “to A” off from the words before it.
-  words = jumble(picks).replace("\n", "").replace("(later)", "").replace("(", "")
+  words = open_jumble(picks)
   rest = "{each("now", "Friday noon", "next shared hour with Auckland after noon")} {words}"
   expect pacific.reply("time in {asked.name} {rest}").answer()
     == pacific.reply("{rest} to {asked.name}").answer()
@@ -504,7 +418,7 @@ test "whatever words stand around that question, they're answered as with “to 
   asked: City,
 ) {
   set_time_limit(120s)
-  words = jumble(picks).replace("\n", "").replace("(later)", "").replace("(", "")
+  words = open_jumble(picks)
   start =
     each("now", "Friday noon", "Riyadh when it's 9am", "the time in Riyadh", "what time in Niue")
   rest = "{start} {words}"
@@ -564,7 +478,7 @@ test "whatever follows “A when it is” is answered as it would be with “to 
   picks: List<u8>,
   asked: City,
 ) {
-  words = jumble(picks).replace("\n", "").replace("(later)", "").replace("(", "")
+  words = open_jumble(picks)
   rest = "{each("now", "Friday noon")} {words}"
   converted = pacific.reply("{rest} to {asked.name}").answer()
   expect pacific.reply("{asked.name} when it is {rest}").answer() == converted
@@ -614,32 +528,6 @@ test "parentheses with just an office's name read as “in” it, and with more 
   }
 }
 
-// Riyadh's two shifts touch, and Auckland's clocks change during its night shift.
-const busy_desks = """
-  {pacific.rules}
-  Auckland works Sat 22:00-6:00 overnight
-  Riyadh works Sun-Thu 16:00-18:00, 19:00-24:00
-  """
-
-// The slow model of those offices, one minute at a time.
-fn City.is_open_at(self, rules: Zone, instant: Int) -> Bool {
-  moment = Moment.checked_from_ms(instant * 60_000) else panic("that's a moment")
-  reading = instant + rules.offset_at(moment).seconds / 60 - new_year
-  (day, minute) = (reading.floor_div(1440), reading.floor_mod(1440))
-  weekday = ["Fri", "Sat", "Sun", "Mon", "Tue", "Wed", "Thu"][day.floor_mod(7)]
-  if self == :auckland and weekday == "Sat" { return minute >= 1320 and not @holidays.has(day) }
-  if self == :auckland and weekday == "Sun" { return minute < 360 and not @holidays.has(day - 1) }
-  if @days_off.has(weekday) or @holidays.has(day) { return false }
-  match self {
-    :apia => 480 <= minute < 990
-    :auckland => 540 <= minute < 1020
-    :honolulu => 480 <= minute < 1020
-    :riyadh => 480 <= minute < 1080 or minute >= 1140
-  }
-}
-
-fn City.zone_rules(self) -> Zone { tzdata.load(@zone) else panic("that's a zone") }
-
 // Half hours make it likely that a count starts or ends just as an office opens or closes.
 type HalfHours = Int where 1 <= it <= 120
 
@@ -661,16 +549,15 @@ test "a count ends where a slow model's does, and measuring back gives its lengt
     end += if is_back { -1 } else { 1 }
   }
 
-  setting = Setting(busy_desks, now: new_year)
   typed = "{written(start + 780)} in Apia"
   way = if is_back { "before" } else { "after" }
   line = "{count} {city.name} working minutes {way} {typed} to {other.name}"
-  answer = setting.answer(line)
+  answer = busy_desks.answer(line)
   expect answer.outcome == :moment(end)
   expect answer.tallies[0].stretches.sum(span => span.minutes()) == count
 
   // The answer is typed back in its own words, and then a minute nearer to the start.
-  said_as = "{summary_of(answer.outcome, setting.offices[Int(other)].clock)} in {other.name}"
+  said_as = "{summary_of(answer.outcome, busy_desks.offices[Int(other)].clock)} in {other.name}"
   for nearer in 0..=1 {
     ends = if is_back {
       "{said_as} + {nearer} minutes and {typed}"
@@ -678,7 +565,7 @@ test "a count ends where a slow model's does, and measuring back gives its lengt
       "{typed} and {said_as} - {nearer} minutes"
     }
 
-    measured = setting.reply("{city.name} working hours between {ends}")
+    measured = busy_desks.reply("{city.name} working hours between {ends}")
     expect measured.answer()?.outcome is some(:length(minutes, _)) and minutes == count - nearer
   }
 }
@@ -692,7 +579,7 @@ test "an office is open or closed for just as long as a slow model says" (
   is_open = city.is_open_at(zone, at)
   var until = at
   while city.is_open_at(zone, until) == is_open { until += 1 }
-  expect Setting(busy_desks).outcome("Is {city.name} open {written(at + 780)} in Apia?")
+  expect busy_desks.at(friday_morning).outcome("Is {city.name} open {written(at + 780)} in Apia?")
     == :status(is_open, at, until)
 }
 
@@ -736,16 +623,6 @@ test "in every question, a date from the last 60 days means the same with or wit
   }
 }
 
-// The slow model of a date with no year, which turns the calendar's pages from `start` on.
-fn next_with_date_of(named: Int, start: Int) -> Int {
-  var day = start
-  while (date_of(day).month, date_of(day).day) != (date_of(named).month, date_of(named).day) {
-    day += 1
-  }
-
-  day
-}
-
 test "a date with no year is the day that a slow model finds, with any weekday or none" (
   hour: HourFrom2027,
   drawn: i8,
@@ -778,7 +655,6 @@ test "wherever “Is it open” names its office, the reply is that of “Is A o
   // In Auckland, these times fall in and around the skipped and repeated hours.
   reading = utc(landmark.start) + 720 + shift
   (day, time) = ("{date_of(reading / 1440)}", time_text(reading % 1440))
-  setting = Setting(busy_desks, now: new_year)
   above = "Friday noon in {other.name}"
 
   // The office is named at each "_" in turn.
@@ -797,10 +673,10 @@ test "wherever “Is it open” names its office, the reply is that of “Is A o
     "_ {day} _ to {other.name}",
   ] {
     pieces = gapped.split('_').list()
-    meant = setting.reply("{above}\nIs {asked.name} open {pieces.join("")}?")
+    meant = busy_desks.reply("{above}\nIs {asked.name} open {pieces.join("")}?")
     for gap in 1..pieces.size {
       line = "Is it open {pieces[..gap].join("")} in {asked.name} {pieces[gap..].join("")}?"
-      expect (line, setting.reply("{above}\n{line}")) == (line, meant)
+      expect (line, busy_desks.reply("{above}\n{line}")) == (line, meant)
     }
   }
 }
@@ -972,17 +848,16 @@ test "an end that counts on from a measure's start is what “that” gives on a
   set_time_limit(120s)
   day = "{date_of(utc(landmark.start) / 1440 + nudge)}"
   start = "{day} {each("", "morning", "2:30", "15:07", "24:00")} in {city.name}"
-  setting = Setting(busy_desks, now: new_year)
   for unit in ["hours", "days", "weeks", "working days", "working hours"] {
     end = onward.words.replace("_", "{count} {unit}").replace("@", other.name)
     spelled_out = onward.spelled_out.replace("_", "{count} {unit}").replace("@", other.name)
-    replies = setting.replies("{start}\n{spelled_out}")
+    replies = busy_desks.replies("{start}\n{spelled_out}")
     from = (replies[0].answer() else panic("it has an answer")).outcome.extent().from
     span = replies[1].answer().map(it => Span { from, until: it.outcome.extent().until })
     flag = replies.filter_map(it => it.answer()).first_where(it => it.is_flagged())?.outcome
     for ends in ["between {start} and {end}", "from {start} to {end}"] {
       line = "{other.name} working hours {ends}"
-      outcome = setting.outcome("noon in Niue\n{line}")
+      outcome = busy_desks.outcome("noon in Niue\n{line}")
       if flag is not none {
         expect (line, outcome) == (line, flag)
       } else {
