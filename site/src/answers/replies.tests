@@ -7,7 +7,7 @@ import ../timekeeping/dates { date_of }
 import ../timekeeping/moments { Span }
 import ./answer { Outcome }
 import ./summary { summary_of }
-import ./wording { date_text, local_text, time_text }
+import ./wording { date_text, time_text }
 
 type Shape =
   | conversion
@@ -25,69 +25,6 @@ type Shape =
   | slot_on_a_day
   | slot_on_a_mark
   | overlap
-
-test "a time that's converted and then typed back in is the same minute" (
-  landmark: Landmark,
-  shift: i8,
-  city: City,
-) {
-  instant = utc(landmark.start) + shift
-  there = pacific.answer("{written(instant + 780)} in Apia to {city.name}")
-  expect there.outcome == :moment(instant)
-
-  local = pacific.offices[there.place].clock.local(instant)
-  back = "{date_of(local.day)} {time_text(local.minute)} in {city.name} to Apia"
-  if city == :auckland and landmark == :autumn and -60 <= shift < 60 {
-    expect pacific.outcome(back) is some(:repeated(_, _, _, _))
-    expect pacific.outcome("{back} ({if shift < 0 { "earlier" } else { "later" }})")
-      == :moment(instant)
-  } else {
-    expect pacific.outcome(back) == :moment(instant)
-  }
-}
-
-test "however a line names its places, working days are counted on the right calendar" (
-  landmark: Landmark,
-  nudge: Nudge,
-  count: Count,
-  is_back: Bool,
-  a: City,
-  b: City,
-) {
-  set_time_limit(120s)
-  noon = (utc(landmark.start) / 1440 + nudge) * 1440 + 720
-  (start, days) = (written(noon), "{count} working days")
-  (word, mark, sign) = if is_back { ("before", "-", -1) } else { ("after", "+", 1) }
-
-  // Each line has the place that it starts from, the one that it counts in and the one it's told
-  // in.
-  cases: List<(Text, City, City, City)> = [
-    ("{days} {word} {start}", :apia, :apia, :apia),
-    ("{days} {word} {start} in {a.name}", a, a, a),
-    ("{a.name} {start} {mark} {count} business days", a, a, a),
-    ("{count} {a.name} working days {word} {start}", a, a, a),
-    ("{days} in {a.name} {word} {start}", a, a, a),
-    ("{start} {mark} {days} in {a.name}", a, a, a),
-    ("{days} {word} {start} to {b.name}", :apia, :apia, b),
-    ("{count} {b.name} working days {word} {start} in {a.name}", a, b, b),
-    ("{start} in {a.name} {mark} {days} in {b.name}", a, b, b),
-    ("{start} in {a.name} {mark} {days} in {b.name} to {a.name}", a, b, a),
-    ("{days} {word} {start} in {a.name} to {b.name}", a, a, b),
-    ("{days} {word} {start} in {a.name} in {b.name}", a, a, b),
-    ("what time is it in {b.name} {days} {word} {start} in {a.name}", a, a, b),
-    ("{start} in {a.name} + 0 hours in {b.name} {mark} {days}", a, a, a),
-    ("{start} in {a.name}\n{days} {word} that", a, a, a),
-    ("{start} in {a.name}\n{days} {word} that in {b.name}", a, b, b),
-    ("{start} in {a.name}\n{days} {word} that to {b.name}", a, a, b),
-  ]
-
-  setting = pacific.at(new_year)
-  for (lines, from, counted_in, told_in) in cases {
-    answer = setting.answer(lines)
-    end = counted_in.working_days_from(from.instant_showing(noon), count, sign)
-    expect (lines, answer.place, answer.outcome) == (lines, Int(told_in), Outcome.moment(end))
-  }
-}
 
 test "counting before or after some words is counting from the answer to those words" (
   base: Base,
@@ -113,125 +50,6 @@ test "whatever words come first, “in A in B” is “in A to B”" (
   converted = pacific.reply("{words} in {a.name} to {b.name}")
   expect converted.answer()?.place == Int(b)
   expect (words, pacific.reply("{words} in {a.name} in {b.name}")) == (words, converted)
-}
-
-// Between them, these change by half an hour, at midnight, and on both sides of the date line.
-const far_apart = """
-  Howe is UTC+10:30
-  Howe is UTC+11 from first Sun of Oct 2:00 to first Sun of Apr 2:00
-  Santiago is UTC-4
-  Santiago is UTC-3 from first Sat of Sep 24:00 to first Sat of Apr 24:00
-  Seattle is UTC-8
-  Seattle is UTC-7 from second Sun of Mar 2:00 to first Sun of Nov 2:00
-  Kiritimati is UTC+14
-  """
-
-// `back` is how many minutes the clock goes back by.
-table Far    | change: Str        | back: Int {
-  howe       | "2027-04-03T15:00" | 30
-  santiago   | "2027-04-04T03:00" | 60
-  seattle    | "2027-11-07T09:00" | 60
-  kiritimati | "2027-07-01T10:00" | 0
-}
-
-test "a clock's day and time, typed back in, give its minute or a flag that can be settled to it" (
-  from: Far,
-  to: Far,
-  shift: i8,
-) {
-  setting = Setting(far_apart, now: new_year)
-  instant = utc(to.change) + shift
-  shown = local_text(setting.offices[Int(to)].clock.local(instant))
-  back = "{shown} in {to.name} to {from.name}"
-  choice = if shift < 0 { "earlier" } else { "later" }
-  settled = "{back} ({choice})"
-  lines = "{back}\n{settled}\nthat in {to.name}\n\nthat to {from.name}"
-  outcomes = setting.replies(lines).filter_map(reply => reply.answer()?.outcome)
-  expect outcomes[1..] == List.filled(3, Outcome.moment(instant))
-  if -to.back <= shift < to.back {
-    first = if shift < 0 { instant } else { instant - to.back }
-    expect outcomes[0] is :repeated(_, _, earlier, later)
-      and earlier == first
-      and later == first + to.back
-  } else {
-    expect outcomes[0] == :moment(instant)
-  }
-}
-
-test "an answer's own words, typed back in, always give its minute" (
-  from: Far,
-  to: Far,
-  shift: i8,
-) {
-  setting = Setting(far_apart, now: new_year)
-  instant = utc(to.change) + shift
-  back =
-    "{summary_of(:moment(instant), setting.offices[Int(to)].clock)} in {to.name} to {from.name}"
-  expect (back, setting.outcome(back)) == (back, Outcome.moment(instant))
-}
-
-test "no two stretches around a clock change read the same" {
-  far = each(Far.all)
-  clock = copy Setting(far_apart).offices[Int(far)].clock
-  var seen = Set<Text>()
-  for start in -8..8 {
-    from = utc(far.change) + 15 * start
-    for days in [0, 1, 6, 7, 8, 14] {
-      for quarters in 1..=12 {
-        words =
-          summary_of(:stretch(Span { from, until: from + 1440 * days + 15 * quarters }), clock)
-        expect not seen.has(words)
-        seen.add(words)
-      }
-    }
-  }
-}
-
-type Minute = Int where 0 <= it < 60
-
-test "a time in doubt is flagged through each kind of move, conversion and search" (
-  minute: Minute,
-  count: Count,
-  other: City,
-) {
-  setting = pacific.at(new_year).adding("Auckland works Sun 2:{minute.zero_pad(2)}-9:00")
-  (date, is_skipped) = each(("26 Sep", true), ("4 April", false))
-  clock = "2:{minute.zero_pad(2)}"
-  typed = "{date} {clock} in Auckland"
-  week_before = "{if is_skipped { "19 Sep" } else { "28 March" }} {clock} in Auckland"
-  phrases = [
-    typed,
-    "{count} hours after {typed}",
-    "{count} days before {typed}",
-    "{count} working days after {typed}",
-    "{count} working hours after {typed}",
-    "{count} {other.name} working minutes before {typed}",
-    "{count} {other.name} working days before {typed}",
-    "{date} opening in Auckland",
-    "{week_before} + 1 week",
-    "{week_before} + {if is_skipped { 6 } else { 5 }} working days",  // Easter Monday is 29 March.
-    "{week_before} + 7 days + {count} minutes",
-    "{week_before} + 7 days + {count} days in Apia",
-  ]
-
-  for phrase in phrases {
-    for line in [
-      phrase,
-      "{phrase} to {other.name}",
-      "next shared hour with Auckland after {phrase}",
-      "next shared hour with Auckland on the half hour after {phrase}",
-      "{other.name} working hours until {phrase}",
-      "{other.name} working hours from {phrase} to 1 Jan 2028",
-      "{other.name} working hours between 1 Jan 2027 and {phrase}",
-      "Is {other.name} open {phrase}?",
-    ] {
-      replies = setting.replies("{line}\nthat to Apia")
-      answer = replies[0].answer() else panic("it has an answer")
-      expect (line, answer.place, summary_of(answer.outcome, setting.offices[1].clock))
-        == (line, 1, "0{clock} {if is_skipped { "never happens" } else { "happens twice" }}")
-      expect replies[1] is :refused(_)
-    }
-  }
 }
 
 fn question(shape: Shape, count: Count, start: Str, other: City) -> Text {

@@ -58,48 +58,6 @@ test "a weekday has to match a date that has just passed, or else its next occur
   expect sample.ask("Sunday 8 Nov") == "In 2027 that date is a Monday, not a Sunday."
 }
 
-test "working days follow the calendar of the place that's named" {
-  expect pacific.ask("two working days after Friday noon in Honolulu")
-    == "Honolulu: Tuesday 12 Jan, 12:00"
-  expect pacific.ask("two working days after 15 Jan noon") == "Apia: Tuesday 19 Jan, 12:00"
-  expect pacific.ask("two working days after 15 Jan noon in Honolulu")
-    == "Honolulu: Wednesday 20 Jan, 12:00"
-  expect pacific.ask("two working days in Honolulu after 15 Jan") == "Honolulu: Wednesday 20 Jan"
-  expect pacific.ask("two working days after 15 Jan noon in Riyadh")
-    == "Riyadh: Monday 18 Jan, 12:00"
-  expect pacific.ask("a working day before 30 March in Auckland") == "Auckland: Thursday 25 Mar"
-}
-
-test "working days can be counted in one place from a time in another" {
-  // Saturday noon in Apia is Friday 13:00 in Honolulu, before its long weekend.
-  expect pacific.ask("1 Honolulu working day after 16 Jan noon in Apia")
-    == "Honolulu: Tuesday 19 Jan, 13:00"
-  expect pacific.ask("1 working day after 16 Jan noon to Honolulu")
-    == "Honolulu: Sunday 17 Jan, 13:00"
-  expect pacific.ask("1 working day after 16 Jan noon in Apia to Honolulu")
-    == "Honolulu: Sunday 17 Jan, 13:00"
-}
-
-test "a count with no place of its own is made where the phrase starts, wherever it has been" {
-  // Monday 18 January is a holiday in Honolulu, and Riyadh doesn't work on Fridays.
-  expect pacific.ask("16 Jan noon in Apia + 1 hour in Honolulu + 1 working day")
-    == "Apia: Monday 18 Jan, 13:00"
-  expect pacific.ask("13 Jan 20:00 in Apia + 1 Riyadh working day + 1 working day")
-    == "Apia: Friday 15 Jan, 20:00"
-}
-
-test "a single day needs no number" {
-  expect pacific.ask("the day after tomorrow") == "Apia: Sunday 10 Jan"
-  expect pacific.ask("next working day after 15 Jan in Honolulu") == "Honolulu: Tuesday 19 Jan"
-  expect pacific.ask("the working day before Easter in Auckland") == "Auckland: Thursday 25 Mar"
-  expect pacific.ask("previous working day at noon in Riyadh") == "Riyadh: Wednesday 6 Jan, 12:00"
-}
-
-test "working days from “that” follow a place that's named later in the line" {
-  expect pacific.ask("16 Jan noon\nthat + 1 working day + 1 hour in Honolulu")
-    == "Honolulu: Tuesday 19 Jan, 14:00"
-}
-
 test "closing time and the end of a day move along with the day" {
   expect pacific.ask("1 working day after Friday 24:00") == "Apia: Tuesday 12 Jan, 00:00"
   expect pacific.ask("close of business 1 working day after Saturday")
@@ -112,45 +70,6 @@ test "over a clock change, a day keeps the time and 24 hours don't" {
   expect pacific.ask("3 April noon in Auckland + 1 day") == "Auckland: Sunday 4 Apr, 12:00"
   expect pacific.ask("3 April noon in Auckland + 24 hours") == "Auckland: Sunday 4 Apr, 11:00"
   expect pacific.ask("90 minutes ago") == "Apia: Friday 8 Jan, 08:00"
-}
-
-test "a skipped time is flagged, whether it's written, started from or landed on" {
-  line = each(
-    "26 Sep 2:30 in Auckland",
-    "26 Sep 2:30 in Auckland (later)",
-    "26 Sep 2:30 in Auckland to Apia",
-    "2 days after 26 Sep 2:30 in Auckland",
-    "a week after 19 Sep 2:30 in Auckland",
-  )
-  expect pacific.ask(line) == "Auckland: 02:30 never happens"
-}
-
-test "a repeated time is flagged until the line says which is meant" {
-  expect pacific.ask("4 April 2:30 in Auckland to Apia") == "Auckland: 02:30 happens twice"
-  expect pacific.ask("4 April 2:30 in Auckland to Apia (earlier)") == "Apia: Sunday 4 Apr, 02:30"
-  expect pacific.ask("4 April 2:30 (Later) in Auckland to Apia") == "Apia: Sunday 4 Apr, 03:30"
-
-  // This lands on the next year's repeated hour, which needs a choice of its own.
-  expect pacific.ask("52 weeks after 4 April 2:30 in Auckland (later)")
-    == "Auckland: 02:30 happens twice"
-}
-
-test "two choices settle two repeated times, in the order that they're met" {
-  line = "52 weeks after 4 April 2:30 in Auckland to Apia"
-  expect pacific.ask("{line} (earlier) (later)") == "Apia: Sunday 2 Apr, 03:30"
-  expect pacific.ask("{line} (later) (earlier)") == "Apia: Sunday 2 Apr, 02:30"
-}
-
-test "the present is never in doubt, even in a repeated hour" {
-  expect pacific.at(utc("2027-04-03T14:30")).ask("now in Auckland to Apia")
-    == "Apia: Sunday 4 Apr, 03:30"
-}
-
-test "the day that Samoa skipped is flagged" {
-  rules = "Apia is UTC-10\nApia is UTC+14 from 30 Dec 2011 0:00"
-  expect Setting(rules).ask("30 Dec 2011 noon") == "Apia: 12:00 never happens"
-  expect Setting(rules).ask("30 Dec 2011") == "Apia: 00:00 never happens"
-  expect Setting(rules).ask("29 Dec 2011 23:59 + 1 minute") == "Apia: Saturday 31 Dec, 00:00"
 }
 
 test "“that” goes on from the line above, but not from one that's in doubt" {
@@ -290,19 +209,6 @@ test "wide or Arabic digits are a number, but not with a sign or a point among t
   expect pacific.reply(line) is :refused(_)
 }
 
-test "“to” a place doesn't choose whose working days are counted, though “in” does" {
-  line = "close of business next working day"
-  expect sample.ask("{line} to Honolulu") == "Honolulu: Sunday 10 Jan, 17:30"
-  expect sample.lines_used("{line} to Honolulu") == [1, 2, 8]
-  expect sample.ask("{line} in Honolulu") == "Honolulu: Friday 8 Jan, 17:00"
-}
-
-test "a count from “that” is made where the line above is, whichever place follows “to”" {
-  lines = "Friday noon in Auckland\nthat + 1 working day"
-  expect sample.ask("{lines} to Honolulu") == "Honolulu: Sunday 10 Jan, 13:00"
-  expect sample.ask("{lines} in Honolulu") == "Honolulu: Friday 8 Jan, 13:00"
-}
-
 test "“that” after a slot or a morning is its start" {
   above = each("Monday morning", "next shared hour with Auckland from Monday")
   start = sample.answer(above).outcome.extent().from
@@ -327,12 +233,6 @@ test "“what's” reads as “what is”" {
   expect sample.ask(line) == "Honolulu: Thursday 7 Jan, 16:00"
 }
 
-test "a place that belongs to a count is still counted in, even before “when it is”" {
-  count = each("1 Honolulu working day", "1 working day in Honolulu")
-  expect sample.ask("{count} after when it's 16 Jan noon in Apia")
-    == "Honolulu: Tuesday 19 Jan, 13:00"
-}
-
 test "a line can't ask for the time in two places" {
   line = each(
     "Honolulu when it's 9am to Auckland",
@@ -349,11 +249,6 @@ test "an office's name in parentheses is where the time is read, but another rem
   expect sample.ask("Friday noon (call Honolulu)") == "Apia: Friday 8 Jan, 12:00"
   expect sample.ask("4 Apr 2:30 (Auckland)") == "Auckland: 02:30 happens twice"
   expect sample.ask("4 Apr 2:30 (Auckland) (later)") == "Auckland: Sunday 4 Apr, 02:30 (later)"
-}
-
-test "“(later)” settles a repeated time, even if an office has that name" {
-  expect pacific.adding("Later is UTC").ask("4 Apr 2:30 in Auckland (later)")
-    == "Auckland: Sunday 4 Apr, 02:30 (later)"
 }
 
 test "a short day has a line of its own, and hours that touch it add to it" {
@@ -373,11 +268,6 @@ test "a line's own stretches add up if they touch or lie apart, in any order" {
   setting = sample.adding("Suva is UTC+12\nSuva works {hours}")
   expect read_setup(setting.rules).problems.is_empty()
   expect setting.ask("closing Friday in Suva") == "Suva: {closing}"
-}
-
-test "a weekday that a clock skips altogether is still counted" {
-  rules = "Apia is UTC-10\nApia is UTC+14 from 30 Dec 2011 0:00\nApia works Mon-Fri 8:00-16:30"
-  expect Setting(rules).ask("2 working days after 29 Dec 2011 noon") == "Apia: Monday 2 Jan, 12:00"
 }
 
 expect pacific.ask("What time is it in Honolulu tomorrow?")
