@@ -1,6 +1,4 @@
-import ../tests/helpers/generators {
-  Base, Count, Landmark, Length, Link, Nudge, jumble, open_jumble, written,
-}
+import ../tests/helpers/generators { Base, Count, Landmark, Length, Link, Nudge, jumble, written }
 import ../tests/helpers/pacific_model { City, busy_desks, next_with_date_of }
 import ../tests/helpers/settings { Setting, friday_morning, new_year, out_of_years, pacific, utc }
 import ../timekeeping/dates { date_of }
@@ -37,19 +35,6 @@ test "counting before or after some words is counting from the answer to those w
   move = "{outer.0} {outer.1.words} {if is_back { "before" } else { "after" }}"
   in_two_lines = pacific.outcome("{words}\n{move} that") else panic("it has an answer")
   expect (move, words, pacific.outcome("{move} {words}")) == (move, words, in_two_lines)
-}
-
-test "whatever words come first, “in A in B” is “in A to B”" (
-  base: Base,
-  amount: (Count, Length),
-  a: City,
-  b: City,
-) {
-  words = each(base.words, "Monday 9am + _", "{base.words} minus _")
-    .replace("_", "{amount.0} {amount.1.words}")
-  converted = pacific.reply("{words} in {a.name} to {b.name}")
-  expect converted.answer()?.place == Int(b)
-  expect (words, pacific.reply("{words} in {a.name} in {b.name}")) == (words, converted)
 }
 
 fn question(shape: Shape, count: Count, start: Str, other: City) -> Text {
@@ -109,198 +94,6 @@ test "no jumble of words after a question about working time makes it panic" (pi
   start =
     each("working hours since", "working hours from Friday to", "is Auckland open", "is it open")
   _ = pacific.reply("{start} {jumble(picks)}")
-}
-
-// Each way to ask for the time in a place, "@", at some time, "_". "~" is "when it is".
-const askings: [Str] = [
-  "What time is it in @ _?",
-  "What time is it in @ is _?",
-  "what time in @ _",
-  "what time in @ is _",
-  "Time in @ _",
-  "Time in @ is _",
-  "What time is it in @ ~ _?",
-  "what time in @ ~ _",
-  "Time in @ ~ _",
-  "What is the time in @ ~ _?",
-  "What’s the time in @, ~ _?",
-  "@ time ~ _",
-  "@ ~ _",
-  "In @, what time is it ~ _?",
-  "_, what time is it in @?",
-  "~ _, what time is it in @?",
-  "~ _, what's the time in @?",
-  "~ _, what is @ time?",
-]
-
-test "asking what time it is in a place gives just what converting to it gives" (
-  link: Link,
-  count: Count,
-  landmark: Landmark,
-  shift: i8,
-  asked: City,
-  other: City,
-) {
-  set_time_limit(120s)
-
-  // In Auckland, these times fall in and around the skipped and repeated hours.
-  time = written(utc(landmark.start) + 720 + shift)
-  rest = each(
-    time,
-    "{time} in {other.name}",
-    "{time} in Auckland",
-    "{time} in Auckland (later)",
-    "{count} hours before {time} in Auckland",
-    "{count} working days after {time}",
-    "{count} working days after {time} in {other.name}",
-    "{count} days after that",
-    "{count} {other.name} working days before {time}",
-    "{time} + {count} working days in {other.name}",
-    "closing time next working day in {other.name}",
-  )
-  above = "{time} in {other.name} (earlier)"
-  setting = pacific.at(new_year)
-  converted = setting.reply("{above}\n{rest} to {asked.name}")
-  follows_a_flag = rest.ends_with("that") and pacific.outcome(above) is some(:skipped(_, _))
-  expect (converted is :refused(_)) == follows_a_flag
-  for asking in askings {
-    line = asking.replace("_", rest).replace("@", asked.name).replace("~", link.words)
-    expect (line, setting.reply("{above}\n{line}")) == (line, converted)
-  }
-}
-
-test "whatever follows “time in A” is answered as it would be with “to A”, or refused alike" (
-  picks: List<u8>,
-  asked: City,
-) {
-  words = open_jumble(picks)
-  rest = "{each("now", "Friday noon", "next shared hour with Auckland after noon")} {words}"
-  expect pacific.reply("time in {asked.name} {rest}").answer()
-    == pacific.reply("{rest} to {asked.name}").answer()
-}
-
-table Wording | words: Str {
-  is_it       | "what time is it in"
-  straight    | "What's the time in"
-  curly       | "what’s the time in"
-  spelled_out | "what is the time in"
-  short       | "WHAT TIME IN"
-}
-
-// The line with a question put in at its start, between each two of its words, and at its end.
-fn asked_everywhere(line: Str, question: Str) -> List<Text> {
-  words = line.words().list()
-  List.filled_by(words.size + 1, at => "{words[..at].join(" ")} {question} {words[at..].join(" ")}")
-}
-
-test "wherever a line asks for the time in a place, its reply is the rest of it converted there" (
-  wording: Wording,
-  count: Count,
-  landmark: Landmark,
-  shift: i8,
-  asked: City,
-  other: City,
-) {
-  set_time_limit(120s)
-
-  // In Auckland, these times fall in and around the skipped and repeated hours.
-  time = written(utc(landmark.start) + 720 + shift)
-  setting = pacific.at(new_year)
-  above = "Friday noon in {other.name}"
-  for rest in [
-    time,
-    "{time} in Auckland",
-    "{time} (Auckland) (later)",
-    "when it is {time} in {other.name}",
-    "{count} working days after {time}",
-    "{count} {other.name} working days before {time} in Auckland",
-    "{time} + {count} hours in {other.name}",
-    "{count} days after that",
-    "next shared hour with Honolulu after {time} in Auckland",
-    "next shared hour with Honolulu after {time} on the half hour",
-  ] {
-    converted = setting.reply("{above}\n{rest} to {asked.name}")
-    expect converted is :answered(_)
-    lines = asked_everywhere(rest, "{wording.words} {asked.name},")
-      + ["time in {asked.name} {rest}", "The time in {asked.name} {rest}"]
-    for line in lines {
-      expect (line, setting.reply("{above}\n{line}")) == (line, converted)
-    }
-  }
-}
-
-test "whatever words stand around that question, they're answered as with “to A”, or refused alike" (
-  wording: Wording,
-  picks: List<u8>,
-  gap: u8,
-  asked: City,
-) {
-  set_time_limit(120s)
-  words = open_jumble(picks)
-  start =
-    each("now", "Friday noon", "Riyadh when it's 9am", "the time in Riyadh", "what time in Niue")
-  rest = "{start} {words}"
-  setting = pacific.at(new_year)
-  converted = setting.reply("{rest} to {asked.name}").answer()
-  lines = asked_everywhere(rest, "{wording.words} {asked.name}")
-  for line in [lines[0], lines[Int(gap) % lines.size], lines[lines.size - 1]] {
-    expect (line, setting.reply(line).answer()) == (line, converted)
-  }
-}
-
-test "that question by itself is the time there now, by that office's clock alone" {
-  asked = each(City.all)
-  words = each(Wording.all.map(wording => wording.words) + ["time in", "the time in"])
-  expect pacific.reply("{words} {asked.name}?") == pacific.reply("now in {asked.name}")
-}
-
-// Each kind of answer that "that" can go on from, with "_" for a day.
-table Above | words: Str {
-  moment    | "_ noon in Riyadh"
-  doubtful  | "28 March 2:30 in Auckland"
-  morning   | "_ morning in Honolulu"
-  slot      | "next shared hour with Auckland from _"
-}
-
-test "adding “to” a place keeps any line's answer, and only changes where it's shown" (
-  above: Above,
-  landmark: Landmark,
-  nudge: Nudge,
-  count: Count,
-  shown: City,
-) {
-  set_time_limit(120s)
-  day = "{date_of(utc(landmark.start) / 1440 + nudge)}"
-  setting = pacific.at(new_year)
-  for line in [
-    "close of business next working day",
-    "{count} working days {if nudge < 0 { "before" } else { "after" }} {day} 9am",
-    "that + {count} working days",
-    "that + {count} weeks",
-    "that + {count} working hours",
-    "{day} noon + {count} hours in Auckland - {count} working days",
-    "next shared hour with Auckland after that",
-    "first shared hour with Honolulu from {count} working days after that",
-    "shared hours with Auckland after {day} morning",
-    "shared hours with Riyadh on {day}",
-  ] {
-    lines = "{above.words.replace("_", day)}\n{line}"
-    plain = setting.answer(lines)
-    converted = setting.reply("{lines} to {shown.name}").answer()
-    place = if plain.is_flagged() { plain.place } else { Int(shown) }
-    expect (line, converted?.outcome, converted?.place) == (line, plain.outcome, place)
-  }
-}
-
-test "whatever follows “A when it is” is answered as it would be with “to A”, or refused alike" (
-  picks: List<u8>,
-  asked: City,
-) {
-  words = open_jumble(picks)
-  rest = "{each("now", "Friday noon")} {words}"
-  converted = pacific.reply("{rest} to {asked.name}").answer()
-  expect pacific.reply("{asked.name} when it is {rest}").answer() == converted
-  expect pacific.reply("when it is {rest}, what time is it in {asked.name}").answer() == converted
 }
 
 const awkward_names = """

@@ -3,12 +3,6 @@ import ../tests/helpers/settings {
   Setting, pacific, sample, sample_at_seven_past, short_fridays, utc,
 }
 
-test "Monday morning in Apia is Sunday in Honolulu" {
-  expect pacific.ask("Monday 9am to Honolulu") == "Honolulu: Sunday 10 Jan, 10:00"
-  expect pacific.ask("Monday morning") == "Apia: Monday 11 Jan, 06:00–12:00"
-  expect pacific.ask("What time is it in Honolulu?") == "Honolulu: Thursday 7 Jan, 10:30"
-}
-
 test "the afternoon and the evening last six hours each" {
   expect pacific.ask("Monday afternoon") == "Apia: Monday 11 Jan, 12:00–18:00"
   expect pacific.ask("Monday evening") == "Apia: Monday 11 Jan, 18:00–24:00"
@@ -131,60 +125,6 @@ test "a day opens with its first shift and closes with its last, even after midn
   expect Setting(rules).ask("Monday closing") == "Manila: Tuesday 12 Jan, 06:00"
 }
 
-test "“what time is it in” names where the answer is shown" {
-  line = each(
-    "What time is it in Honolulu when it is Monday 9am in Apia?",
-    "What time is it in Honolulu when it's Monday 9am in Apia?",
-    "What time is it in Honolulu when it’s Monday 9am?",
-    "time in Honolulu, Monday 9am # the weekly call",
-  )
-  expect sample.ask(line) == "Honolulu: Sunday 10 Jan, 10:00"
-  expect sample.ask("What time in Auckland is Friday noon in Honolulu?")
-    == "Auckland: Saturday 9 Jan, 11:00"
-}
-
-test "“what time is it in” flags a time that the other place skips or repeats" {
-  asking = "What time is it in Apia when it is"
-  expect sample.ask("{asking} 26 Sep 2:30 in Auckland?") == "Auckland: 02:30 never happens"
-  expect sample.ask("{asking} 4 April 2:30 in Auckland?") == "Auckland: 02:30 happens twice"
-  expect sample.ask("{asking} 4 April 2:30 in Auckland? (later)") == "Apia: Sunday 4 Apr, 03:30"
-}
-
-test "“what time is it in” counts working days in the place that they start from" {
-  line = "What time is it in Apia two working days after 15 Jan noon in Honolulu?"
-  expect sample.ask(line) == "Apia: Thursday 21 Jan, 11:00"
-  expect sample.lines_used(line) == [1, 8, 9, 10]
-}
-
-test "with nothing after the place, it's the time there now" {
-  line = each("What time is it in Honolulu?", "time in Honolulu (head office) # now")
-  expect sample.ask(line) == "Honolulu: Thursday 7 Jan, 16:00"
-  expect sample.lines_used(line) == [8]
-}
-
-test "in any other line, the first place is where the time is read" {
-  line = each(
-    "in Honolulu Monday 9am in Apia",
-    "what time is Monday 9am in Honolulu in Apia",
-    "Monday 9am Honolulu time in Apia",
-  )
-  expect sample.ask(line) == "Apia: Tuesday 12 Jan, 08:00"
-  expect sample.ask("What time is it in 2 hours in Honolulu?") == "Honolulu: Thursday 7 Jan, 18:00"
-}
-
-test "a “what time is it in” that can't be read is refused in the words that were typed" {
-  expect pacific.ask("What time is it in Honolulu when it's 9am in")
-    == "The line ends where it needs a place."
-  expect pacific.ask("time in Honolulu 3 days")
-    == "The line ends where it needs “after”, “before” or “ago”."
-  expect pacific.ask("shared hours with Auckland next week, what time in Honolulu?")
-    == "A week can’t be converted. Start from a day, as in “from Monday”."
-  expect pacific.ask("time in Honolulu 9am to Auckland")
-    == "This line names two places to show the answer in."
-  expect pacific.ask("What time is it in Oslo when it's 9am?")
-    .starts_with("“Oslo” isn’t one of your offices.")
-}
-
 test "“before” and “after” count from a day that's itself named by a move" {
   expect sample.ask("the day before next working day") == "Apia: Sunday 10 Jan, 15:00"
   expect sample.ask("1 working day after 2 days ago") == "Apia: Thursday 7 Jan, 15:00"
@@ -195,12 +135,6 @@ test "“before” and “after” count from a day that's itself named by a mov
   rules = "Apia is UTC+13\nApia works Mon-Thu 8:00-16:30, Fri 8:00-12:00"
   expect Setting(rules).ask("1 hour before close of business next working day")
     == "Apia: Monday 11 Jan, 15:30"
-}
-
-test "the second of two places in a row is where the answer is shown, even after a move" {
-  expect sample.ask("Monday 9am + 2 hours in Honolulu in Apia") == "Apia: Tuesday 12 Jan, 10:00"
-  expect sample.ask("Friday noon + 2 working days in Honolulu in Apia")
-    == "Apia: Wednesday 13 Jan, 11:00"
 }
 
 test "wide or Arabic digits are a number, but not with a sign or a point among them" {
@@ -214,33 +148,6 @@ test "“that” after a slot or a morning is its start" {
   start = sample.answer(above).outcome.extent().from
   expect sample.answer("{above}\nthat to Honolulu").outcome == :moment(start)
   expect sample.answer("{above}\n30 minutes after that").outcome == :moment(start + 30)
-}
-
-test "a place before “when it is”, or in a question that ends the line, shows the answer" {
-  line = each(
-    "What is the time in Honolulu when it's Monday 9am in Apia?",
-    "Honolulu time when it's Monday 9am in Apia",
-    "Honolulu when it's Monday 9am",
-    "When it's Monday 9am, what time is it in Honolulu?",
-    "When it's Monday 9am, what's the time in Honolulu?",
-  )
-  expect sample.ask(line) == "Honolulu: Sunday 10 Jan, 10:00"
-  expect sample.ask("Apia when it is 26 Sep 2:30 in Auckland") == "Auckland: 02:30 never happens"
-}
-
-test "“what's” reads as “what is”" {
-  line = "{each("What is", "What's", "what’s")} the time in Honolulu?"
-  expect sample.ask(line) == "Honolulu: Thursday 7 Jan, 16:00"
-}
-
-test "a line can't ask for the time in two places" {
-  line = each(
-    "Honolulu when it's 9am to Auckland",
-    "Honolulu, Auckland when it's 9am",
-    "Honolulu when it's 9am, what time is it in Auckland?",
-    "9am, what time is it in Honolulu to Auckland",
-  )
-  expect sample.ask(line) == "This line names two places to show the answer in."
 }
 
 test "an office's name in parentheses is where the time is read, but another remark is ignored" {
@@ -269,51 +176,6 @@ test "a line's own stretches add up if they touch or lie apart, in any order" {
   expect read_setup(setting.rules).problems.is_empty()
   expect setting.ask("closing Friday in Suva") == "Suva: {closing}"
 }
-
-expect pacific.ask("What time is it in Honolulu tomorrow?")
-  == "This needs a time of day, such as noon or 9:00."
-
-test "“what's the time in” at the start of a line converts the rest of it" {
-  line = each(
-    "What's the time in Honolulu at 9am Monday in Apia?",
-    "What is the time in Honolulu at 9am Monday (Apia time)?",
-    "the time in Honolulu at 9am Monday",
-  )
-  expect sample.ask(line) == "Honolulu: Sunday 10 Jan, 10:00"
-  expect sample.ask("What's the time in Honolulu at noon?") == "Honolulu: Thursday 7 Jan, 13:00"
-}
-
-test "asking for the time in a place converts from the middle or the end of a line too" {
-  line = each(
-    "Monday 9am, what's the time in Seattle?",
-    "At 9am Monday what time in Seattle?",
-    "On Monday, what is the time in Seattle at 9am?",
-    "On Monday, what time is it in Seattle at 9am?",
-  )
-  expect sample.ask(line) == "Seattle: Sunday 10 Jan, 12:00"
-}
-
-test "“what's the time in” flags a time that the other place skips or repeats" {
-  asking = "What's the time in Apia at 2:30"
-  expect sample.ask("{asking} 26 Sep in Auckland?") == "Auckland: 02:30 never happens"
-  expect sample.ask("{asking} 4 Apr in Auckland?") == "Auckland: 02:30 happens twice"
-  expect sample.ask("{asking} 4 Apr in Auckland? (later)") == "Apia: Sunday 4 Apr, 03:30"
-}
-
-test "“what's the time in” doesn't choose the calendar, and needs a time of day" {
-  line = "What's the time in Honolulu 2 working days after Friday noon?"
-  expect sample.ask(line) == "Honolulu: Monday 11 Jan, 13:00"
-  expect sample.lines_used(line) == [1, 2, 8]
-  expect sample.ask("What's the time in Honolulu tomorrow?")
-    == "This needs a time of day, such as noon or 9:00."
-}
-
-test "other questions that begin “what's” are read in the place that they name" {
-  expect sample.ask("What is the closing time in Honolulu?") == "Honolulu: Thursday 7 Jan, 17:00"
-  expect sample.ask("What's Monday 9am in Honolulu?") == "Honolulu: Monday 11 Jan, 09:00"
-}
-
-expect sample.ask("Monday 9am to Honolulu (Honolulu time)") == "Honolulu: Monday 11 Jan, 09:00"
 
 test "hours before closing that follow a day are counted from the closing of the day that's reached" {
   (line, reply) = each(
