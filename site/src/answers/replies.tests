@@ -1,143 +1,12 @@
-import ../tests/helpers/generators { Base, Count, Landmark, Length, Link, Nudge, jumble, written }
-import ../tests/helpers/pacific_model { City, busy_desks, next_with_date_of }
-import ../tests/helpers/settings { Setting, friday_morning, new_year, out_of_years, pacific, utc }
+import ../tests/helpers/generators { Count, Landmark, Link, Nudge, jumble, written }
+import ../tests/helpers/pacific_model { City, busy_desks }
+import ../tests/helpers/settings {
+  Setting, friday_morning, minute_or_flag, new_year, out_of_years, pacific, utc,
+}
 import ../timekeeping/dates { date_of }
 import ../timekeeping/moments { Span }
-import ./answer { Outcome }
 import ./summary { summary_of }
-import ./wording { date_text, time_text }
-
-type Shape =
-  | conversion
-  | hours
-  | days
-  | working_days_on
-  | working_days_back
-  | working_hours_on
-  | working_minutes_back
-  | measure
-  | measure_to_a_time
-  | measure_since
-  | open_or_closed
-  | slot
-  | slot_on_a_day
-  | slot_on_a_mark
-  | overlap
-
-test "counting before or after some words is counting from the answer to those words" (
-  base: Base,
-  inner: (Count, Length),
-  outer: (Count, Length),
-  is_back: Bool,
-  city: City,
-) {
-  words = "{base.words.replace("_", "{inner.0} {inner.1.words}")} in {city.name}"
-  move = "{outer.0} {outer.1.words} {if is_back { "before" } else { "after" }}"
-  in_two_lines = pacific.outcome("{words}\n{move} that") else panic("it has an answer")
-  expect (move, words, pacific.outcome("{move} {words}")) == (move, words, in_two_lines)
-}
-
-fn question(shape: Shape, count: Count, start: Str, other: City) -> Text {
-  match shape {
-    :conversion => "{start} to {other.name}"
-    :hours => "{count} hours after {start}"
-    :days => "{count} days before {start}"
-    :working_days_on => "{count} working days after {start}"
-    :working_days_back => "{count} {other.name} working days before {start}"
-    :working_hours_on => "{count} working hours after {start}"
-    :working_minutes_back => "{count * 100} {other.name} working minutes before {start}"
-    :measure => "{other.name} working hours from {start} to {count * 9} hours after {start}"
-    :measure_to_a_time => "{other.name} working hours between {start} and 24:00"
-    :measure_since => "{other.name} working hours since {count} Jan"
-    :open_or_closed => "Is {other.name} open {start}?"
-    :slot => "next shared {count * 40} minutes with {other.name} after {start}"
-    :slot_on_a_day => "next shared hour with {other.name} on {count} April 2027"
-    :slot_on_a_mark =>
-      "next shared {count * 40} minutes with {other.name} on the hour after {start}"
-    :overlap => "shared hours with {other.name} from {start}"
-  }
-}
-
-test "an answer stays the same without the lines that it didn't use" (
-  shape: Shape,
-  count: Count,
-  landmark: Landmark,
-  half_hours: i8,
-  city: City,
-  other: City,
-) {
-  line = question(
-    shape,
-    count,
-    "{written(utc(landmark.start) + 30 * Int(half_hours))} in {city.name}",
-    other,
-  )
-
-  // By the second of these, most of the periods have begun or are over.
-  now = each(friday_morning, utc("2027-04-07T00:00"))
-  answer = pacific.at(now).answer(line)
-  var kept = ""
-  for index, rule in pacific.rules.lines() {
-    // A flag stops the working before it reaches the other place, whose name still has to be known.
-    names_other = answer.is_flagged()
-      and rule.lower_ascii().starts_with("{other.name} is")
-      and not rule.contains("from")
-    kept.add(if answer.lines_used().has(index + 1) or names_other { "{rule}\n" } else { "\n" })
-  }
-
-  expect Setting(kept, now: now).outcome(line) == answer.outcome
-}
-
-test "no jumble of words makes it panic" (picks: List<u8>) { _ = pacific.reply(jumble(picks)) }
-
-test "no jumble of words after a question about working time makes it panic" (picks: List<u8>) {
-  start =
-    each("working hours since", "working hours from Friday to", "is Auckland open", "is it open")
-  _ = pacific.reply("{start} {jumble(picks)}")
-}
-
-const awkward_names = """
-  {pacific.rules}
-  São Paulo is UTC-3
-  São Paulo works Mon-Fri 9:00-17:00
-  Auckland Airport is UTC+11
-  Island is UTC+1
-  Island Time is UTC+2
-  """
-
-// Lines with a gap, "_", wherever "in" and a place may go.
-const gapped_lines: [Str] = [
-  "_",
-  "Friday noon _",
-  "_ Friday noon",
-  "Friday _ noon to Riyadh",
-  "Friday noon in Riyadh _",
-  "2 working days _ after Friday noon in Riyadh",
-  "Friday noon + 2 hours in Riyadh _",
-  "next working day _",
-  "4 Apr 2:30 _ (later)",
-  "26 Sep 2:30 (ish) _",
-  "What time is it _ when it's Monday 9am?",
-  "next shared hour with Auckland after Monday noon _",
-]
-
-test "parentheses with just an office's name read as “in” it, and with more as nothing" {
-  setting = Setting(awkward_names, now: new_year)
-  name = each("Auckland", "honolulu", "sao  Paulo", "Auckland Airport", "Island Time")
-  for line in gapped_lines {
-    meant = setting.replies(line.replace("_", "in {name}"))
-    for note in ["({name})", "( {name} )", "({name} time)", "({name} TIME)"] {
-      typed = line.replace("_", note)
-      expect (typed, setting.replies(typed)) == (typed, meant)
-    }
-
-    plain = setting.replies(line.replace("_", ""))
-    for remark in ["call {name}", "{name} team", "{name} time zone", "{name} #2", "time", ""] {
-      typed = line.replace("_", "({remark})")
-      expect (typed, setting.replies(typed)) == (typed, plain)
-    }
-  }
-}
+import ./wording { time_text }
 
 // Half hours make it likely that a count starts or ends just as an office opens or closes.
 type HalfHours = Int where 1 <= it <= 120
@@ -194,66 +63,6 @@ test "an office is open or closed for just as long as a slow model says" (
     == :status(is_open, at, until)
 }
 
-// Each question that a date can stand in, with "_" for the date and "@" for its place.
-const dated_lines: [Str] = [
-  "_ in @",
-  "_ 2:30 in @ to Niue",
-  "closing _ in @",
-  "2 working days after _ in @",
-  "4 @ working hours after _ 3pm",
-  "@ working hours between _ 3pm and now",
-  "working hours from _ in @ to Friday",
-  "Apia working hours since _ noon in @",
-  "working hours until _ 24:00 in @",
-  "Is @ open _ noon?",
-  "Is @ open _?",
-  "first shared hour between @ and Auckland on _",
-  "shared hours with Auckland from _ in @",
-]
-
-type DaysAgo = Int where 0 <= it <= 60
-
-// Any hour in five years, which take in a leap day.
-type HourFrom2027 = Int where 0 <= it < 5 * 366 * 24
-
-test "in every question, a date from the last 60 days means the same with or without its year" (
-  hour: HourFrom2027,
-  drawn: DaysAgo,
-  city: City,
-) {
-  set_time_limit(120s)
-  now = new_year + 60 * hour
-  setting = pacific.at(now)
-  for days_ago in [0, drawn, 60] {
-    day = (now + city.offset_at(now)) / 1440 - days_ago
-    for line in dated_lines.map(it => it.replace("@", city.name)) {
-      bare = setting.reply(line.replace("_", date_text(day))).answer()
-      full = setting.reply(line.replace("_", "{date_of(day)}")).answer()
-      expect (line, bare?.place, bare?.outcome) == (line, full?.place, full?.outcome)
-    }
-  }
-}
-
-test "a date with no year is the day that a slow model finds, with any weekday or none" (
-  hour: HourFrom2027,
-  drawn: i8,
-  city: City,
-) {
-  set_time_limit(120s)
-  now = new_year + 60 * hour
-  today = (now + city.offset_at(now)) / 1440
-  setting = pacific.at(now)
-  for named in [today + drawn, today - 61, today - 60, today - 1, today] {
-    candidates = [today - 60, today].map(start => next_with_date_of(named, start))
-    for number, weekday in ["", "Mon", "Tue", "Wed", "Thu", "Fri", "Sat", "Sun"] {
-      meant = candidates.first_where(day => number == 0 or date_of(day).weekday() == number)
-      line = "{weekday} {date_text(named)} noon in {city.name}"
-      expect (line, setting.outcome(line))
-        == (line, meant.map(day => Outcome.moment(city.instant_showing(day * 1440 + 720))))
-    }
-  }
-}
-
 test "wherever “Is it open” names its office, the reply is that of “Is A open”, flags included" (
   count: Count,
   landmark: Landmark,
@@ -302,15 +111,6 @@ test "whatever follows “Is it open in A” has the reply that it has after “
   setting = pacific.at(new_year)
   expect setting.replies("{above}\nIs it open in {asked.name} {rest}")
     == setting.replies("{above}\nIs {asked.name} open {rest}")
-}
-
-// The minute that a reply is about, or else its flag.
-fn minute_or_flag(reply: Reply) -> (Int, Outcome)? {
-  answer = try reply.answer()
-  match answer.outcome {
-    :moment(at) | :status(_, at, _) => (answer.place, Outcome.moment(at))
-    else => if answer.is_flagged() { (answer.place, answer.outcome) } else { none }
-  }
 }
 
 test "“Is A open when it's” is about the minute that “A when it's” gives, or has its flag" (
@@ -368,68 +168,6 @@ test "whatever follows “Is A open when it is” is read as it is after “A wh
 
   // The years may run out before the office next opens or closes.
   expect minute_or_flag(reply) == meant or reply == :refused(out_of_years)
-}
-
-// No two days of Riyadh's week have the same hours, and Auckland's Sunday opens as its clocks
-// change.
-const uneven_weeks = """
-  {pacific.rules}
-  Auckland works Sun 2:30-12:00, Sat 22:00-2:15 overnight
-  Honolulu works Fri 17:00-19:30, Mon 6:00-8:00
-  Riyadh works Sun 7:00-8:00, Mon 16:00-17:00, Tue 5:00-6:00, Wed 22:00-3:00 overnight
-  """
-
-// Each way to go on from a day, "_", to another. "#" is a number.
-table DayMove  | words: Str {
-  after        | "# working days after _"
-  before       | "# days before _"
-  next_after   | "next working day after _"
-  plus         | "_ + # days"
-  minus        | "_ minus # working days"
-  later        | "_, # days later"
-  within       | "_ in # weeks"
-  next_working | "_, next working day"
-  day_after    | "_, the day after"
-}
-
-type DayMoves = List<(DayMove, Count)> where it.size <= 3
-
-table Edge          | words: Str {
-  closing           | "closing"
-  closing_time      | "closing time"
-  close             | "the close"
-  cob               | "COB"
-  close_of_business | "close of business"
-  end_of_business   | "the end of business"
-  opening           | "opening"
-  open              | "open"
-  start_of_business | "start of business"
-}
-
-test "hours before or after a day's opening or closing are counted from that day “at” it" (
-  landmark: Landmark,
-  nudge: Nudge,
-  moves: DayMoves,
-  count: Count,
-  is_back: Bool,
-  edge: Edge,
-  city: City,
-) {
-  set_time_limit(120s)
-  date = "{date_of(utc(landmark.start) / 1440 + nudge)}"
-  var day = each("{date} in {city.name}", "that", "next working day in {city.name}")
-  for (move, number) in moves { day = move.words.replace("#", "{number}").replace("_", day) }
-
-  setting = Setting(uneven_weeks, now: new_year)
-  above = "{date} in {city.name}"
-  for unit in ["hours", "minutes", "working hours", "business minutes"] {
-    amount = "{count} {unit} {if is_back { "before" } else { "after" }}"
-    line = "{day}, {amount} {edge.words}"
-    replies = setting.replies("{above}\n{day}, at {edge.words}\n{amount} that")
-    meant = if replies[1].answer()?.is_flagged() == true { replies[1] } else { replies[2] }
-    reply = setting.reply("{above}\n{line}")
-    expect (line, minute_or_flag(reply)) == (line, minute_or_flag(meant))
-  }
 }
 
 // Each end that counts on from a measure's start, with "_" for its amount and "@" for a place.

@@ -63,6 +63,15 @@ pub fn Setting.ask_with_year(self, lines: Str) -> (Text, Int) {
   (@ask(lines), year_of(answer.outcome, @offices[answer.place].clock))
 }
 
+// The minute that a reply is about, or else its flag.
+pub fn minute_or_flag(reply: Reply) -> (Int, Outcome)? {
+  answer = try reply.answer()
+  match answer.outcome {
+    :moment(at) | :status(_, at, _) => (answer.place, Outcome.moment(at))
+    else => if answer.is_flagged() { (answer.place, answer.outcome) } else { none }
+  }
+}
+
 // Riyadh works on Sundays, and Niue has no hours.
 const pacific_rules = """
   Apia is UTC+13
