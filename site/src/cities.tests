@@ -29,7 +29,7 @@ test "for ten years, each city's lines agree with the time zone database to the 
   for city in City.all { expect_real_clock(city.lines(), city) }
 }
 
-test "so do the sample's" {
+test "for ten years, the sample's clocks agree with the time zone database to the minute" {
   for city in [City.apia, City.auckland, City.honolulu, City.seattle] {
     expect_real_clock(sample_rules, city)
   }

@@ -59,7 +59,7 @@ test "a count from “that” is made where the line above is, whichever place f
   expect sample.ask("{lines} in Honolulu") == "Honolulu: Friday 8 Jan, 13:00"
 }
 
-test "a place that belongs to a count is still counted in, even before “when it is”" {
+test "a place that belongs to a count is counted in, even before “when it is”" {
   count = each("1 Honolulu working day", "1 working day in Honolulu")
   expect sample.ask("{count} after when it's 16 Jan noon in Apia")
     == "Honolulu: Tuesday 19 Jan, 13:00"

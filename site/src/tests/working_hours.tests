@@ -1,4 +1,8 @@
-import ../tests/helpers/settings { Setting, lunch_break, night_desk, out_of_years, pacific, sample }
+// Counts of working hours and minutes, such as “4 working hours after Friday 3pm”.
+import ../answers/summary { summary_of }
+import ./helpers/generators { Landmark, written }
+import ./helpers/pacific_model { City, busy_desks }
+import ./helpers/settings { Setting, lunch_break, night_desk, out_of_years, pacific, sample, utc }
 
 test "working hours are counted across nights, weekends and holidays" {
   start = "after Friday 3pm in Honolulu"
@@ -78,4 +82,46 @@ test "a count only uses the hours and holidays that it meets" {
   rules = "Suva is UTC+12\nSuva works Mon-Thu 9:00-17:00\nSuva works Fri 9:00-12:00"
   expect Setting(rules).lines_used("Monday noon + 8 working hours") == [1, 2]
   expect Setting(rules).lines_used("Friday 9am + 8 working hours") == [1, 2, 3]
+}
+
+// Half hours make it likely that a count starts or ends just as an office opens or closes.
+type HalfHours = Int where 1 <= it <= 120
+
+test "a count ends where a slow model's does, and measuring back gives its length" (
+  landmark: Landmark,
+  half_hours: i8,
+  length: HalfHours,
+  is_odd: Bool,
+  is_back: Bool,
+  city: City,
+  other: City,
+) {
+  set_time_limit(120s)
+  (start, count) = (utc(landmark.start) + 30 * Int(half_hours), 30 * length + Int(is_odd))
+  zone = city.zone_rules()
+  var end = start, left = count
+  while left > 0 {
+    if city.is_open_at(zone, if is_back { end - 1 } else { end }) { left -= 1 }
+    end += if is_back { -1 } else { 1 }
+  }
+
+  typed = "{written(start + 780)} in Apia"
+  way = if is_back { "before" } else { "after" }
+  line = "{count} {city.name} working minutes {way} {typed} to {other.name}"
+  answer = busy_desks.answer(line)
+  expect answer.outcome == :moment(end)
+  expect answer.tallies[0].stretches.sum(span => span.minutes()) == count
+
+  // The answer is typed back in its own words, and then a minute nearer to the start.
+  said_as = "{summary_of(answer.outcome, busy_desks.offices[Int(other)].clock)} in {other.name}"
+  for nearer in 0..=1 {
+    ends = if is_back {
+      "{said_as} + {nearer} minutes and {typed}"
+    } else {
+      "{typed} and {said_as} - {nearer} minutes"
+    }
+
+    measured = busy_desks.reply("{city.name} working hours between {ends}")
+    expect measured.answer()?.outcome is some(:length(minutes, _)) and minutes == count - nearer
+  }
 }

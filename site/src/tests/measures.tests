@@ -1,5 +1,10 @@
-import ../tests/helpers/settings {
-  Setting, night_desk, out_of_years, pacific, sample, sample_at_seven_past,
+// Measures of working time, such as “working hours between Monday and Friday”.
+import ../timekeeping/dates { date_of }
+import ../timekeeping/moments { Span }
+import ./helpers/generators { Count, Landmark, Nudge }
+import ./helpers/pacific_model { City, busy_desks }
+import ./helpers/settings {
+  Setting, night_desk, out_of_years, pacific, sample, sample_at_seven_past, utc,
 }
 
 test "a measure gives the working time between its ends, however they're worded" {
@@ -217,7 +222,7 @@ test "an end that says “later”, or “after” with nothing to count from, c
   expect sample_at_seven_past.ask("working hours {ends}") == "Apia: {length}"
 }
 
-test "any other end with a move is counted from its own day, or from now" {
+test "an end with a move that doesn't count on from the start is counted from its own day, or from now" {
   (end, length) = each(
     ("3 days from now", "6 hours 7 minutes"),
     ("in 3 days", "6 hours 7 minutes"),
@@ -235,7 +240,7 @@ test "any other end with a move is counted from its own day, or from now" {
     == "Apia: 4 hours 7 minutes"
 }
 
-test "such an end keeps to the start's place and calendar, and the working says so" {
+test "a “later” end keeps to the start's place and calendar, and the working says so" {
   // Monday 18 January is a holiday in Honolulu, but not in Apia.
   line = "Apia working hours from 15 Jan noon in Honolulu to 1 working day later"
   expect ends_of(line) == "Apia, from Saturday 16 Jan, 11:00 to Wednesday 20 Jan, 11:00."
@@ -243,15 +248,62 @@ test "such an end keeps to the start's place and calendar, and the working says 
   expect sample.lines_used(line) == [1, 2, 8, 9, 10]
 }
 
-test "such an end doesn't bring in the line above, and needs a time of day for its hours" {
+test "a “later” end doesn't bring in the line above, and needs a time of day for its hours" {
   expect sample.ask("noon in Seattle\nworking hours from Monday to 1 day later") == "Apia: 17 hours"
   expect sample.ask("noon in Seattle\nworking hours from that to 1 day later") == "Seattle: 8 hours"
   expect sample.ask("working hours from Monday to 2 hours later")
     == "This needs a time of day, such as noon or 9:00."
 }
 
-test "such an end is flagged if it's in doubt, and can be settled" {
+test "a “later” end is flagged if it's in doubt, and can be settled" {
   line = "working hours in Auckland from 3 Apr 2:30 to 1 day later"
   expect night_desk.ask(line) == "Auckland: 02:30 happens twice"
   expect night_desk.ask("{line} (later)") == "Auckland: 5 hours 30 minutes"
+}
+
+// Each end that counts on from a measure's start, with "_" for its amount and "@" for a place.
+// `spelled_out` says the same from "that".
+table OnwardEnd | words: Str                       | spelled_out: Str {
+  later         | "_ later"                        | "_ after that"
+  after         | "_ after"                        | "_ after that"
+  day_after     | "the day after"                  | "the day after that"
+  next_working  | "next working day after"         | "next working day after that"
+  there         | "_ in @ later"                   | "_ in @ after that"
+  read_there    | "_ later in @"                   | "_ after that in @"
+  timed         | "2:30 _ later"                   | "_ after that at 2:30"
+  timed_after   | "_ after at closing"             | "_ after that at closing"
+  two_moves     | "1 hour before _ later"          | "1 hour before _ after that"
+  summed        | "_ after + 1 week"               | "_ after that + 1 week"
+  offset        | "_ later, 1 hour before closing" | "1 hour before _ after that at closing"
+}
+
+test "an end that counts on from a measure's start is what “that” gives on a line under the start" (
+  landmark: Landmark,
+  nudge: Nudge,
+  onward: OnwardEnd,
+  count: Count,
+  city: City,
+  other: City,
+) {
+  set_time_limit(120s)
+  day = "{date_of(utc(landmark.start) / 1440 + nudge)}"
+  start = "{day} {each("", "morning", "2:30", "15:07", "24:00")} in {city.name}"
+  for unit in ["hours", "days", "weeks", "working days", "working hours"] {
+    end = onward.words.replace("_", "{count} {unit}").replace("@", other.name)
+    spelled_out = onward.spelled_out.replace("_", "{count} {unit}").replace("@", other.name)
+    replies = busy_desks.replies("{start}\n{spelled_out}")
+    from = (replies[0].answer() else panic("it has an answer")).outcome.extent().from
+    span = replies[1].answer().map(it => Span { from, until: it.outcome.extent().until })
+    flag = replies.filter_map(it => it.answer()).first_where(it => it.is_flagged())?.outcome
+    for ends in ["between {start} and {end}", "from {start} to {end}"] {
+      line = "{other.name} working hours {ends}"
+      outcome = busy_desks.outcome("noon in Niue\n{line}")
+      if flag is not none {
+        expect (line, outcome) == (line, flag)
+      } else {
+        measured = if span is some(it) and it.from <= it.until { span } else { none }
+        expect (line, outcome.map(it => it.extent())) == (line, measured)
+      }
+    }
+  }
 }

@@ -1,6 +1,11 @@
-import ../tests/helpers/settings {
-  Setting, friday_afternoon, lunch_break, night_desk, out_of_years, pacific, sample,
-  sample_at_seven_past,
+// “Is Seattle open?” and “Is it open in Seattle?”
+import ../answers/wording { time_text }
+import ../timekeeping/dates { date_of }
+import ./helpers/generators { Count, Landmark, Link, jumble, written }
+import ./helpers/pacific_model { City, busy_desks }
+import ./helpers/settings {
+  Setting, friday_afternoon, friday_morning, lunch_break, minute_or_flag, new_year, night_desk,
+  out_of_years, pacific, sample, sample_at_seven_past, utc,
 }
 
 test "“Is A open?” gives its next closing, or else its next opening" {
@@ -36,7 +41,7 @@ test "“Is it open” asks about the first office that its line names, or else 
   expect sample.ask("Is it open {rest}?") == reply
 }
 
-test "an office that “Is it open” names in a move is still the one that's counted in" {
+test "an office that “Is it open” names in a move is also the one that's counted in" {
   // Counted in Apia, this would be Monday noon there, and Sunday in Honolulu.
   expect sample.ask("Is it open 1 Honolulu working day after 16 Jan noon in Apia?")
     == "Honolulu: Open until Tuesday 19 Jan, 17:00"
@@ -54,7 +59,7 @@ test "with no office named, “Is it open” at “that” asks about the place 
   expect sample.ask("Is it open at that time?") == "“That” needs an answer on the line above."
 }
 
-test "“Is it open” on a day with no time still gives that day's opening time" {
+test "“Is it open” on a day with no time gives that day's opening time" {
   expect sample.ask("Is it open {each("in Seattle Friday", "Friday in Seattle")}?")
     == "Seattle: Friday 8 Jan, 09:00"
   expect sample.ask("Is it open Monday?") == "Apia: Monday 11 Jan, 08:00"
@@ -68,7 +73,7 @@ test "“Is it open” names no office with “to”, or with a name that isn't 
   expect sample.ask("Is it open in Oslo?").starts_with("“Oslo” isn’t one of your offices.")
 }
 
-test "other wordings give today's opening time" {
+test "“A open” and “When is A open?” give today's opening time" {
   line = each("Seattle open", "When is Seattle open?", "When is it open in Seattle?")
   expect sample.ask(line) == "Seattle: Thursday 7 Jan, 09:00"
 }
@@ -86,7 +91,7 @@ test "“that” is the time after “until”" {
     == "Apia: Tuesday 12 Jan, 08:00–09:00"
 }
 
-test "a day with no time still gives that day's opening time" {
+test "“Is A open” on a day with no time gives that day's opening time" {
   expect sample.ask("Is Seattle open {each("Friday", "tomorrow", "next working day", "in 1 day")}?")
     == "Seattle: Friday 8 Jan, 09:00"
   expect sample.ask("Is Seattle open Friday to Apia?") == "Apia: Saturday 9 Jan, 06:00"
@@ -178,4 +183,124 @@ test "a place or “that” after “when it's” is where the time is read, eve
   expect sample_at_seven_past.ask(
     "Is {each("Auckland", "it")} open when it's 26 Sep 2:30 in Auckland?"
   ) == "Auckland: 02:30 never happens"
+}
+
+test "“Is A open when it's” is about the minute that “A when it's” gives, or has its flag" (
+  link: Link,
+  count: Count,
+  landmark: Landmark,
+  shift: i8,
+  asked: City,
+  other: City,
+) {
+  set_time_limit(120s)
+
+  // In Auckland, these times fall in and around the skipped and repeated hours.
+  reading = utc(landmark.start) + 720 + shift
+  (day, time) = ("{date_of(reading / 1440)}", time_text(reading % 1440))
+
+  // The second of these makes Auckland home.
+  lines = pacific.rules.lines()
+  setting = Setting(each(lines, lines[3..] + lines[..3]).join("\n"), now: new_year)
+  above = each("Friday noon in {other.name}", "Friday in {other.name}", "Friday morning")
+  for rest in [
+    "~ {day} {time}",
+    "~ {day} {time} (later)",
+    "on {day} ~ {time}",
+    "~ {day} {time} in {other.name}",
+    "~ {day} {time} in {asked.name}",
+    "~ {day} {time} in Auckland",
+    "~ {count} working hours after {day} {time}",
+    "~ {count} {other.name} working days before {day} {time}",
+    "~ closing next working day",
+    "~ in {count} days",
+    "~ now",
+    "~ that",
+    "~ {count} working days after that at {time}",
+    "~ {day}",
+    "~ {day} morning",
+  ].map(it => it.replace("~", link.words)) {
+    meant = minute_or_flag(setting.reply("{above}\n{asked.name} {rest}"))
+    for line in ["Is {asked.name} open {rest}?", "Is it open in {asked.name} {rest}?"] {
+      reply = setting.reply("{above}\n{line}")
+      expect (line, minute_or_flag(reply)) == (line, meant)
+      expect (line, reply is :refused(_)) == (line, meant is none)
+    }
+  }
+}
+
+test "whatever follows “Is A open when it is” is read as it is after “A when it is”" (
+  picks: List<u8>,
+  asked: City,
+) {
+  set_time_limit(120s)
+  rest = "{each("9am", "Friday", "that")} {jumble(picks).replace("\n", "")}"
+  reply = pacific.reply("noon in Riyadh\nIs {asked.name} open when it is {rest}")
+  meant = minute_or_flag(pacific.reply("noon in Riyadh\n{asked.name} when it is {rest}"))
+
+  // The years may run out before the office next opens or closes.
+  expect minute_or_flag(reply) == meant or reply == :refused(out_of_years)
+}
+
+test "wherever “Is it open” names its office, the reply is that of “Is A open”, flags included" (
+  count: Count,
+  landmark: Landmark,
+  shift: i8,
+  asked: City,
+  other: City,
+) {
+  set_time_limit(120s)
+
+  // In Auckland, these times fall in and around the skipped and repeated hours.
+  reading = utc(landmark.start) + 720 + shift
+  (day, time) = ("{date_of(reading / 1440)}", time_text(reading % 1440))
+  above = "Friday noon in {other.name}"
+
+  // The office is named at each "_" in turn.
+  for gapped in [
+    "_",
+    "_ now _",
+    "_ on {day} _ at {time} _",
+    "_ {day} {time} _ (later) _",
+    "_ {day} _ {time} in Auckland",
+    "_ when it's {day} {time} in {other.name}",
+    "_ {count} working hours after _ {day} {time} _",
+    "_ {count} {other.name} working days before {day} {time}",
+    "_ at closing _ next working day",
+    "_ {count} hours after that _",
+    "_ {day} _",
+    "_ {day} _ to {other.name}",
+  ] {
+    pieces = gapped.split('_').list()
+    meant = busy_desks.reply("{above}\nIs {asked.name} open {pieces.join("")}?")
+    for gap in 1..pieces.size {
+      line = "Is it open {pieces[..gap].join("")} in {asked.name} {pieces[gap..].join("")}?"
+      expect (line, busy_desks.reply("{above}\n{line}")) == (line, meant)
+    }
+  }
+}
+
+test "whatever follows “Is it open in A” has the reply that it has after “Is A open”" (
+  picks: List<u8>,
+  asked: City,
+) {
+  set_time_limit(120s)
+  above = each("Monday", "4 April 2:30 in Auckland (later)")
+  rest = "{each("", "Friday", "26 Sep 2:30", "that")} {jumble(picks)}"
+  setting = pacific.at(new_year)
+  expect setting.replies("{above}\nIs it open in {asked.name} {rest}")
+    == setting.replies("{above}\nIs {asked.name} open {rest}")
+}
+
+test "an office is open or closed for just as long as a slow model says" (
+  landmark: Landmark,
+  half_hours: i8,
+  city: City,
+) {
+  (at, zone) = (utc(landmark.start) + 30 * Int(half_hours), city.zone_rules())
+  is_open = city.is_open_at(zone, at)
+  var until = at
+  while city.is_open_at(zone, until) == is_open { until += 1 }
+  expect busy_desks.at(friday_morning).outcome("Is {city.name} open {written(at + 780)} in Apia?")
+    == :status(is_open, at, until)
 }
