@@ -76,6 +76,24 @@ test "hours before closing that start a count are counted from the starting day'
   expect short_fridays.ask(line) == "Suva: {reply}"
 }
 
+test "hours before closing wait for their day in every kind of question" {
+  (line, reply) = each(
+    (
+      "Is Suva open 1 working day after Thursday, 1 hour before closing?",
+      "Suva: Open until Friday 15 Jan, 12:00",
+    ),
+    (
+      "working hours in Suva until 1 working day after Thursday, 1 hour before closing",
+      "Suva: 34 hours",
+    ),
+    (
+      "next shared 30 minutes with Suva after 1 working day after Thursday in Suva, 1 hour before closing",
+      "Apia: Friday 15 Jan, 12:00–12:30",
+    ),
+  )
+  expect short_fridays.ask(line) == reply
+}
+
 // No two days of Riyadh's week have the same hours, and Auckland's Sunday opens as its clocks
 // change.
 const uneven_weeks = """

@@ -1,7 +1,7 @@
 // How an answer was worked out, and which lines it used. Each kind of question has more cases.
 import ./helpers/generators { Count, Landmark, written }
 import ./helpers/pacific_model { City }
-import ./helpers/settings { Setting, friday_morning, pacific, utc }
+import ./helpers/settings { Setting, friday_morning, pacific, sample_at_seven_past, utc }
 
 test "an answer names the lines that it used, and no others" {
   expect pacific.lines_used("two working days after Friday noon in Honolulu") == [8, 9]
@@ -11,6 +11,42 @@ test "an answer names the lines that it used, and no others" {
 
   // Waitangi Day is a Saturday that year, so it makes no difference.
   expect pacific.lines_used("1 working day after 5 Feb 2027 in Auckland") == [4, 5, 6]
+}
+
+test "a holiday is only used if it takes time out of what's asked about" {
+  // Kūhiō Day, on line 10, falls on Apia's Saturday.
+  search = "shared hours with Honolulu from 22 March"
+  expect sample_at_seven_past.ask(search) == "Apia: 32 hours in 4 stretches"
+  expect not sample_at_seven_past.lines_used(search).has(10)
+
+  measure = "Honolulu working hours from 22 March to 28 March"
+  expect sample_at_seven_past.ask(measure) == "Honolulu: 36 hours"
+  expect sample_at_seven_past.lines_used(measure).has(10)
+}
+
+test "a holiday is used if the night shift that it cancels would have run into the next day" {
+  setting = sample_at_seven_past.adding(
+    "Manila is UTC+8\nManila works Mon 22:00-6:00 overnight\nManila closes 11 Jan"
+  )
+  (line, reply) = each(
+    ("Manila working hours from 12 Jan 1am to 5am", "Manila: 0 minutes"),
+    ("Is Manila open 12 Jan 2am?", "Manila: Closed until Monday 18 Jan, 22:00"),
+  )
+  expect setting.ask(line) == reply
+  expect setting.lines_used(line) == [15, 16, 17]
+}
+
+test "a measure uses a holiday that the clock goes back out of" {
+  // The first half hour of the holiday comes before the end of 11 January.
+  setting = Setting("""
+    Cove is UTC
+    Cove is UTC+1 from 1 Jan 2027 1:00 to 12 Jan 2027 0:30
+    Cove works daily 0:00-23:45
+    Cove closes 12 Jan
+    """)
+  line = "working hours from 11 Jan 23:00 to 23:45 (later)"
+  expect setting.ask(line) == "Cove: 1 hour"
+  expect setting.lines_used(line) == [1, 2, 3, 4]
 }
 
 test "a long run of holidays is cut short in the working, but all of their lines are used" {

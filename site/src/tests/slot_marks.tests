@@ -98,6 +98,17 @@ test "a mark is refused unless it ends a slot's line or leads up to its period" 
     == "Only a “next” or “first” shared slot can be “on the hour” or “on the half hour”. Say one of them once, at the end of the line or just before its period."
 }
 
+test "a line with both a mark and “by” is refused for “by” just if it's a search with one mark" {
+  (line, start) = each(
+    ("next shared hour by Monday on the hour", "A search can’t say “by”"),
+    ("shared hours by Monday on the hour", "A search can’t say “by”"),
+    ("by Monday next shared hour on the hour", "A search can’t say “by”"),
+    ("Is Seattle open on the hour by Monday?", "Only a “next” or “first” shared slot"),
+    ("next shared hour by Monday on the hour on the hour", "Only a “next” or “first” shared slot"),
+  )
+  expect sample_at_seven_past.ask(line).starts_with(start)
+}
+
 test "the working says which starts were allowed, whether or not a slot is found" {
   (line, allowed) = each(
     ("hour with Auckland", none),

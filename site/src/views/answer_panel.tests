@@ -134,6 +134,46 @@ test "a copied date has its year, unless that's the current one" {
     """
 }
 
+test "“Closed until” has the year of the opening, beside its line, in its heading and in its copy" {
+  tab = open_tab("/")
+  tab.type("Question lines", "Is Seattle open 31 Dec 2027 5pm?")
+  expect tab.texts(css(".reply strong span")) == ["Closed until Monday", "3 Jan, 09:00"]
+  expect tab.texts(css(".reply small")) == ["Seattle, 2028"]
+  expect tab.texts(css(".panel h2")) == ["Closed until Monday 3 Jan, 09:00 in Seattle, 2028"]
+  tab.click("Copy")
+  expect tab.copied() == """
+    Apia: Tuesday 4 Jan 2028, 06:00
+    Auckland: Tuesday 4 Jan 2028, 06:00
+    Honolulu: Monday 3 Jan 2028, 07:00
+    Seattle: Closed until Monday 3 Jan 2028, 09:00
+    """
+}
+
+test "several stretches, or none, have a place and a year beside their line but not in their heading" {
+  (period, heading) = each(
+    ("from 3 Jan 2028", "37 hours 30 minutes in 5 stretches"),
+    ("on 2 Jan 2028", "No shared time"),
+  )
+  tab = open_tab("/")
+  tab.type("Question lines", "shared hours with Auckland {period}")
+  expect tab.texts(css(".reply small")) == ["Apia, 2028"]
+  expect tab.texts(css(".panel h2")) == [heading]
+}
+
+test "a count over New Year has no year above a strip, and each of its dates has its own in a copy" {
+  tab = open_tab("/")
+  tab.type("Question lines", "2 working hours after 31 Dec 2027 4pm in Seattle")
+  expect tab.texts(css(".place-3 .reading"))
+    == ["Monday 3 Jan, 10:00, counted from Friday 31 Dec, 16:00"]
+  tab.click("Copy")
+  expect tab.copied() == """
+    Apia: Tuesday 4 Jan 2028, 07:00, counted from Saturday 1 Jan 2028, 13:00
+    Auckland: Tuesday 4 Jan 2028, 07:00, counted from Saturday 1 Jan 2028, 13:00
+    Honolulu: Monday 3 Jan 2028, 08:00, counted from Friday 31 Dec, 14:00
+    Seattle: Monday 3 Jan 2028, 10:00, counted from Friday 31 Dec, 16:00
+    """
+}
+
 test "a length has its office and the year of its start, but a plain “Open” has no year" {
   tab = open_tab("/")
   tab.paste("Office lines", "\nSuva is UTC+12\nSuva works daily 0:00-24:00")

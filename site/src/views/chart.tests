@@ -289,6 +289,18 @@ test "on a phone, a count's deadline stands out from its start, and neither is s
   expect start.height < deadline.height < 30.0
 }
 
+test "with two counts, the reading is counted from the start of the first" {
+  tab = open_tab("/")
+  tab.type(
+    "Question lines",
+    "2 working hours after 15 Jan 4pm in Honolulu + 2 Auckland working hours",
+  )
+  expect tab.texts(css(".panel h2")) == ["Wednesday 20 Jan, 11:00 in Auckland, 2027"]
+  expect tab.texts(css(".place-2 .reading"))
+    == ["Tuesday 19 Jan, 12:00, counted from Friday 15 Jan, 16:00"]
+  expect tab.texts(css(".place-2 .reading small")) == ["counted from Friday 15 Jan, 16:00"]
+}
+
 test "at any width, every kind of reading has each date and its time on one row" {
   set_time_limit(120s)
   tab = open_tab("/")
