@@ -2,11 +2,13 @@
 import ../reading/choices { Choice, choice_in }
 import ../reading/measure { Measure, read_measure }
 import ../reading/opening { Opening, read_opening }
-import ../reading/phrases { Phrase, read_phrase, reword_as_conversion }
+import ../reading/phrase_reader { read_phrase }
+import ../reading/phrases { Phrase }
 import ../reading/places { Places, home }
 import ../reading/reader { Reader, unreadable }
 import ../reading/search { Search, read_search }
 import ../reading/statements { is_statement }
+import ../reading/time_in { reword_as_conversion }
 import ../timekeeping/moments { Instant }
 import ../timekeeping/office { Office }
 import ./answer { Answer }

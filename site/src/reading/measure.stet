@@ -1,7 +1,8 @@
 // Reads a question about a length of working time, such as "working hours since Monday 9am".
 import ./choices { choice_in }
-import ./phrases { Phrase, WordedPhrase, only_counts_convert, read_worded_phrase, unknown_place }
-import ./places { Place, Places }
+import ./phrase_reader { WordedPhrase, only_counts_convert, read_worded_phrase }
+import ./phrases { Phrase }
+import ./places { Place, Places, unknown_place }
 import ./reader { Reader, unreadable }
 
 // Which end, if either, doesn't find its day in the usual way, from today on.

@@ -1,8 +1,10 @@
 // Reads a question about whether an office is open, such as "Is Seattle open at 9am?" or "Is it
 // open in Seattle?"
-import ./phrases { Phrase, only_counts_convert, read_phrase, take_first_place, when_it_is }
+import ./phrase_reader { only_counts_convert, read_phrase, take_first_place }
+import ./phrases { Phrase }
 import ./places { Place, Places }
 import ./reader { Reader }
+import ./time_in { when_it_is }
 
 pub data Opening {
   place: Place?,  // This is none if the line names no office.

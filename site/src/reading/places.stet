@@ -1,7 +1,7 @@
 // Finds the names of places in a line.
 import ../timekeeping/office { Office }
 import ./choices { choice_in }
-import ./reader { Reader }
+import ./reader { Reader, Unreadable, unreadable }
 import ./tokens { place_key }
 
 // An office's position in the list of offices.
@@ -64,4 +64,9 @@ pub fn Places.eat_named(self, edit reader: Reader) -> Place? {
 // Eats a place only if one of these words leads up to it.
 pub fn Places.eat_after(self, edit reader: Reader, words: [Str]) -> Place? {
   reader.attempt(rest => if rest.eat(words) { @eat(edit rest) } else { none })
+}
+
+pub fn unknown_place(reader: Reader) -> Unreadable {
+  if reader.is_past_typing() { return reader.expected("a place") }
+  unreadable("“{reader.next_as_typed()}” isn’t one of your offices. You can add it at the top.")
 }

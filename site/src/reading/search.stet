@@ -1,8 +1,9 @@
 // Reads a question about shared working hours, such as "next shared hour with Auckland".
 import ../timekeeping/moments { minutes_per_hour }
 import ../timekeeping/starts { Starts }
-import ./phrases { Phrase, eat_week, read_phrase, unknown_place }
-import ./places { Place, Places, home }
+import ./phrase_reader { eat_week, read_phrase }
+import ./phrases { Phrase }
+import ./places { Place, Places, home, unknown_place }
 import ./reader { Reader, Unreadable, unreadable }
 import ./times { eat_count_of, eat_duration }
 

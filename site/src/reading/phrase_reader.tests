@@ -1,3 +1,5 @@
+import ../timekeeping/calendar { Direction }
+import ./phrases { Move, Unit }
 import ./setup { read_setup }
 
 fn phrase_in(line: Str) -> Phrase {
