@@ -1,6 +1,7 @@
 // Reads a question about a length of working time, such as "working hours since Monday 9am".
 import ./choices { choice_in }
-import ./phrase_reader { WordedPhrase, only_counts_convert, read_worded_phrase }
+import ./move_order { moves_among }
+import ./phrase_reader { Draft, only_counts_convert, read_draft }
 import ./phrases { Phrase }
 import ./places { Place, Places, unknown_place }
 import ./reader { Reader, unreadable }
@@ -43,13 +44,13 @@ fn read_ends(edit reader: Reader, places: Places) -> Measure {
     return Measure {
       place: none,
       start: now,
-      end: read_end(edit reader, places).phrase,
+      end: read_end(edit reader, places),
       dating: :as_usual,
     }
   }
 
   if reader.eat(["since"]) {
-    start = read_end(edit reader, places).phrase
+    start = read_end(edit reader, places)
     return Measure { place: none, start, end: now, dating: :start_looks_back }
   }
 
@@ -61,30 +62,42 @@ fn read_ends(edit reader: Reader, places: Places) -> Measure {
     fail reader.expected("“between”, “from”, “until” or “since”")
   }
 
-  start = read_end(edit reader, places, up_to: link).phrase
+  start = read_end(edit reader, places, up_to: link)
   start_choices = reader.notes_passed().count(note => choice_in(note) is not none)
   if not reader.eat([link]) { fail reader.expected("“{link}” and an end") }
 
   // "This afternoon" is today's, whichever day the measure starts on.
   says_this = reader.has_ahead(["this"])
-  end = read_end(edit reader, places)
+  draft = read_draft(edit reader, places)
+  end = as_end(draft, reader)
   dating: Dating = if says_this {
     :as_usual
-  } else if end.counts_on {
+  } else if counts_on(draft) {
     :end_counts_from_start
   } else {
     :end_follows_start
   }
 
-  Measure { place: none, start, end: end.phrase, dating, start_choices }
+  Measure { place: none, start, end: end, dating, start_choices }
 }
 
-fn read_end(edit reader: Reader, places: Places, up_to: Str? = none) -> WordedPhrase {
-  worded = read_worded_phrase(edit reader, places, up_to: up_to)
-  phrase = worded.phrase
+fn read_end(edit reader: Reader, places: Places, up_to: Str? = none) -> Phrase {
+  as_end(read_draft(edit reader, places, up_to: up_to), reader)
+}
+
+fn as_end(draft: Draft, reader: Reader) -> Phrase {
+  phrase = draft.finished(reader)
   if phrase.shown_in is not none { fail only_counts_convert() }
   if phrase == Phrase { place: phrase.place } { fail reader.expected("a day or a time") }
-  worded
+  phrase
+}
+
+// Whether an end says "later", or "after" with nothing to count from, and names no day of its own.
+fn counts_on(end: Draft) -> Bool {
+  moves = moves_among(end.terms)
+  moves.any(it => it.wording == :later or (it.wording == :after and it.is_set_off))
+    and not end.terms.has(:day)
+    and not moves.any(it => it.wording is :from_now | :nearest)
 }
 
 // A phrase doesn't keep its places in the order that they were typed, so this looks for them again.

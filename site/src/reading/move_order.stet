@@ -1,40 +1,86 @@
-// Decides the order in which a phrase's moves are made.
-import ./moves { WrittenMove }
+// Decides the order in which a phrase's moves are made. They go in three rounds:
+//
+// 1. Those that say which day the others count from, from left to right. That's the "next working
+//    day" in "the day before next working day".
+// 2. The leading ones, from right to left, since each counts from what follows it. So "2 hours
+//    before 3 days after Friday" starts with its three days.
+// 3. The rest, from left to right, as in "Friday + 2 days - 1 hour".
+//
+// There's one exception. Closing time differs from day to day, so in "Thursday + 1 day, 1 hour
+// before closing", the hour waits until Friday has been reached. The same goes for an opening.
+import ./moves { Wording, WrittenMove }
 import ./phrases { Move }
 
-// Marks the hours and minutes that lead up to an opening or a closing, if they follow the day. They
-// aren't marked if a count starts from them, as in "1 working day after 1 hour before closing".
-pub fn mark_offsets(edit written: List<WrittenMove>, has_day: Bool) {
-  after_day = if has_day { written.count(it => not it.follows_day) } else { 0 }
-  before_time = written.count(it => not it.follows_time)
-  var first = before_time
-  while first > after_day and written[first - 1].wording.is_leading() {
-    previous = written[first - 1]
-    if not previous.move.is_of_time() {
-      if previous.is_set_off { break }
-      return
-    }
+// What the order depends on, as it's met along the line. An edge is an opening or a closing.
+pub type Term = move(WrittenMove) | day | edge
 
-    first -= 1
-  }
-
-  for index in first..before_time { written[index].is_offset = true }
+pub fn moves_among(terms: [Term]) -> List<WrittenMove> {
+  terms.filter_map(term => if term is :move(written) { some(written) } else { none })
 }
 
-// A leading move counts from the day that follows it, so it waits for any moves that name that day,
-// as in "the day before next working day". A step only names the day if no other words do. In "2
-// hours before 3 days after Friday", the move that's nearest to Friday is made first.
-pub fn in_order_made(written: [WrittenMove], has_day: Bool) -> List<Move> {
-  leading = written.filter(it => it.wording.is_leading())
-  others = written.filter(it => not it.wording.is_leading())
-  last_naming =
-    others.find_last_where(it => it.wording == :from_now or (it.wording.is_step() and not has_day))
-  named = (last_naming else -1) + 1
-  var made = others[..named] + leading.reversed() + others[named..]
+pub fn in_order_made(terms: [Term]) -> List<Move> {
+  holding_back_edge_hours(in_rounds(steps_of(terms), terms.has(:day))).map(step => step.move)
+}
 
-  // Closing time differs from day to day, so its offsets wait for the days typed in front of them.
-  reached =
-    (made.find_last_where(it => not it.follows_time and not it.move.is_of_time()) else -1) + 1
-  made[..reached].sort_by(it => it.is_offset)
-  made.map(it => it.move)
+data Step { move: Move, wording: Wording, role: Role }
+
+// A move's part in the exception. In its example, "+ 1 day" reaches the day, and "1 hour before" is
+// the edge hours.
+type Role = reaches_the_day | edge_hours | neither
+
+fn in_rounds(steps: [Step], has_day: Bool) -> List<Step> {
+  leading = steps.filter(step => step.wording.is_leading())
+  others = steps.filter(step => not step.wording.is_leading())
+  (naming, trailing) = cut_after_last(others, step => names_the_day(step.wording, has_day))
+  naming + leading.reversed() + trailing
+}
+
+// "In 2 weeks" always does, but "next working day" and "2 days later" only if no other words do.
+fn names_the_day(wording: Wording, has_day: Bool) -> Bool {
+  wording == :from_now or (wording is :later | :earlier | :nearest and not has_day)
+}
+
+fn holding_back_edge_hours(steps: [Step]) -> List<Step> {
+  (on_the_way, afterward) = cut_after_last(steps, step => step.role == :reaches_the_day)
+  on_the_way.filter(step => step.role != :edge_hours)
+    + on_the_way.filter(step => step.role == :edge_hours)
+    + afterward
+}
+
+// The edge hours lead straight up to the edge, and any days in front of them reach its day. There's
+// no exception if the day is only named after the edge, or if a count starts from those hours.
+fn steps_of(terms: [Term]) -> List<Step> {
+  edge = terms.find(:edge) else return with_role(terms, :neither)
+  (in_front, hours) = cut_after_last(terms[..edge], term => not is_leading_hours(term))
+  behind = terms[edge..]
+  if behind.has(:day) or ends_with_a_count(in_front) { return with_role(terms, :neither) }
+
+  earlier_steps = moves_among(in_front).map(written => {
+    Step(written, if written.move.is_of_time() { :neither } else { :reaches_the_day })
+  })
+
+  earlier_steps + with_role(hours, :edge_hours) + with_role(behind, :neither)
+}
+
+fn is_leading_hours(term: Term) -> Bool {
+  term is :move(written) and written.wording.is_leading() and written.move.is_of_time()
+}
+
+// Whether the last term counts from what follows, as in "1 day after 1 hour before closing".
+fn ends_with_a_count(terms: [Term]) -> Bool {
+  terms.last() is some(:move(written)) and written.wording.is_leading() and not written.is_set_off
+}
+
+fn with_role(terms: [Term], role: Role) -> List<Step> {
+  moves_among(terms).map(written => Step(written, role))
+}
+
+fn Step.new(written: WrittenMove, role: Role) -> Step {
+  Step { move: written.move, wording: written.wording, role }
+}
+
+// The items up to and including the last that matches, and then the rest.
+fn cut_after_last<T>(items: [T], matches: fn(T) -> Bool) -> ([T], [T]) {
+  last = items.find_last_where(matches) else return (items[..0], items)
+  (items[..=last], items[last + 1..])
 }

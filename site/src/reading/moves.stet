@@ -18,20 +18,24 @@ pub type Wording =
   | from_now  // "in 2 days" or "2 days ago"
   | sum       // "+ 2 days" or "minus 2 days"
 
+// A leading move stands in front of what it counts from.
 pub fn Wording.is_leading(self) -> Bool { self is :after | :before | :from }
-
-pub fn Wording.is_step(self) -> Bool { self is :later | :earlier | :nearest }
 
 pub data WrittenMove {
   move: Move,
   wording: Wording,
-  follows_day: Bool = false,
-  follows_time: Bool = false,
-  is_set_off: Bool = false,  // As in "the day after, at noon", it doesn't count from what follows.
-  is_offset: Bool = false,   // It's the hour in "Thursday + 1 day, 1 hour before closing".
+  is_set_off: Bool = false,  // As in "the day after, at noon", it leads up to nothing but a pause.
 }
 
 pub fn eat_move(edit reader: Reader, places: Places) -> WrittenMove? {
+  written = try eat_move_words(edit reader, places)
+  WrittenMove {
+    ..written,
+    is_set_off: written.wording.is_leading() and is_at_pause(edit reader, places),
+  }
+}
+
+fn eat_move_words(edit reader: Reader, places: Places) -> WrittenMove? {
   if reader.attempt(rest => eat_signed_move(edit rest, places)) is some(signed) { return signed }
   if reader.attempt(rest => eat_nearest_working_day(edit rest, places)) is some(move) {
     leading: Wording = if move.direction == :forward { :after } else { :before }
@@ -134,7 +138,7 @@ fn eat_working_time(edit reader: Reader, places: Places) -> Move? {
 
 // Whether the line ends here, or goes on with a comma, "at", "by" or a sum. Places and other
 // fillers are looked past.
-pub fn is_at_pause(edit reader: Reader, places: Places) -> Bool {
+fn is_at_pause(edit reader: Reader, places: Places) -> Bool {
   start = reader.position
   var is_pause = true
   while not reader.is_done() and not reader.is_at_comma() and not reader.eat(pauses) {

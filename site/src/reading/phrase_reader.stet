@@ -1,60 +1,57 @@
 // Reads a phrase from its places, its day, its time and its moves.
 import ./days { eat_date, eat_weekday }
 import ./fillers { fillers }
-import ./move_order { in_order_made, mark_offsets }
-import ./moves { WrittenMove, eat_move, is_at_pause }
+import ./move_order { Term, in_order_made }
+import ./moves { eat_move }
 import ./phrases { DayPart, DayWords, Origin, Phrase, TimeWords }
 import ./places { Place, Places, unknown_place }
 import ./reader { Reader, Unreadable, unreadable }
 import ./time_in { eat_closing_question, when_it_is }
 import ./times { eat_time }
 
-pub data WordedPhrase {
-  phrase: Phrase,
-  counts_on: Bool,  // Like "2 days later" and "the day after", it doesn't say what it counts from.
-}
+// A phrase that's being read. Its moves are kept among its terms, as they were written, since their
+// order can't be known until it's finished.
+pub type Draft { phrase: Phrase = Phrase {}, pub readonly terms: List<Term> = [] }
 
 pub fn read_phrase(edit reader: Reader, places: Places) -> Phrase {
-  read_worded_phrase(edit reader, places).phrase
+  read_draft(edit reader, places).finished(reader)
 }
 
 // Reads the rest of the line, or as far as the word `up_to`. Its parts can come in any order.
-pub fn read_worded_phrase(edit reader: Reader, places: Places, up_to: Str? = none) -> WordedPhrase {
-  var phrase = Phrase {}, written = List<WrittenMove>()
+pub fn read_draft(edit reader: Reader, places: Places, up_to: Str? = none) -> Draft {
+  var draft = Draft {}
   while not reader.is_done() and up_to != reader.peek() {
     if reader.attempt(rest => eat_closing_question(edit rest, places)) is some(asked) {
-      show_in(edit phrase, asked)
+      draft.show_in(asked)
     } else if eat_move(edit reader, places) is some(move) {
-      written.push(WrittenMove {
-        ..move,
-        follows_day: phrase.has_day(),
-        follows_time: phrase.time is not none,
-        is_set_off: is_at_pause(edit reader, places),
-      })
+      draft.terms.push(:move(move))
 
       // In "+ 2 hours in Honolulu in Apia", the move has the first of the two places.
       if places.was_just_eaten(reader) and places.eat_after(edit reader, ["in"]) is some(second) {
-        show_in(edit phrase, second)
+        draft.show_in(second)
       }
-    } else if not eat_place(edit phrase, edit reader, places)
-        and not eat_when(edit phrase, edit reader) {
+    } else if not draft.eat_place(edit reader, places) and not draft.eat_when(edit reader) {
       if not reader.eat(fillers) { fail puzzled(edit reader) }
     }
   }
 
-  if phrase.time is some(:opening | :closing) { mark_offsets(edit written, phrase.has_day()) }
-  phrase.moves = in_order_made(written, phrase.has_day())
+  draft
+}
+
+// The reader is where the draft ended, so that a refusal can say what was found there.
+pub fn Draft.finished(self, reader: Reader) -> Phrase {
+  phrase = Phrase { ..@phrase, moves: in_order_made(@terms) }
   if phrase == Phrase {} { fail reader.expected("a day or a time") }
   if phrase.origin is not none and phrase.day is not none { fail named_twice("days") }
   if phrase.origin == :now and phrase.time is not none { fail named_twice("times") }
-  WordedPhrase { phrase, counts_on: not phrase.has_day() and counts_on(written) }
+  phrase
 }
 
 // Finds the first place that the rest of the line names, which isn't one after "to". Unless that
 // belongs to a move or follows "when it is", the reader goes on as if it had never been typed.
 pub fn take_first_place(edit reader: Reader, places: Places) -> Place? {
   start = reader.position
-  var found: Place? = none, passed = Phrase {}
+  var found: Place? = none, passed = Draft {}
   while found is none {
     part_start = reader.position
     if eat_move(edit reader, places) is some(written) {
@@ -62,8 +59,7 @@ pub fn take_first_place(edit reader: Reader, places: Places) -> Place? {
     } else if places.eat_named(edit reader) is some(place) {
       found = place
       if not reader.has_eaten(when_it_is) { reader.drop_since(part_start) }
-    } else if places.eat_after(edit reader, ["to"]) is none
-        and not eat_when(edit passed, edit reader) {
+    } else if places.eat_after(edit reader, ["to"]) is none and not passed.eat_when(edit reader) {
       if not reader.eat(fillers) { break }
     }
   }
@@ -96,26 +92,29 @@ fn set_once<T>(edit part: T?, take value: T, things: Str) {
 
 // The first place is where the phrase is read, and a second is where its answer is shown. So is one
 // that follows "to", or comes before "when it is".
-fn eat_place(edit phrase: Phrase, edit reader: Reader, places: Places) -> Bool {
+fn Draft.eat_place(edit self, edit reader: Reader, places: Places) -> Bool {
   target = places.eat_after(edit reader, ["to"])
   place = target else places.eat_named(edit reader) else return false
-  is_shown = target is not none or phrase.place is not none or reader.has_ahead(when_it_is)
-  if is_shown { show_in(edit phrase, place) } else { phrase.place = place }
+  is_shown = target is not none or @phrase.place is not none or reader.has_ahead(when_it_is)
+  if is_shown { @show_in(place) } else { @phrase.place = place }
   true
 }
 
-fn show_in(edit phrase: Phrase, place: Place) {
-  set_once(edit phrase.shown_in, place, "places to show the answer in")
+fn Draft.show_in(edit self, place: Place) {
+  set_once(edit @phrase.shown_in, place, "places to show the answer in")
 }
 
-fn eat_when(edit phrase: Phrase, edit reader: Reader) -> Bool {
+fn Draft.eat_when(edit self, edit reader: Reader) -> Bool {
   if Origin.from_name(reader.peek()) is some(origin) {
     reader.position += 1
-    set_once(edit phrase.origin, origin, "times")
+    set_once(edit @phrase.origin, origin, "times")
+    @terms.push(:day)
   } else if eat_time_words(edit reader) is some(time) {
-    set_once(edit phrase.time, time, "times")
+    set_once(edit @phrase.time, time, "times")
+    if time is :opening | :closing { @terms.push(:edge) }
   } else {
-    set_once(edit phrase.day, eat_day_words(edit reader) else return false, "days")
+    set_once(edit @phrase.day, eat_day_words(edit reader) else return false, "days")
+    @terms.push(:day)
   }
 
   true
@@ -156,10 +155,4 @@ pub fn eat_week(edit reader: Reader) -> Int? {
   if reader.eat(["last week"]) { return -1 }
   if reader.eat(["this week"]) { return 0 }
   if reader.eat(["next week"]) { 1 } else { none }
-}
-
-// Whether the moves say "later", or "after" with nothing to count from, and none names a day.
-fn counts_on(written: [WrittenMove]) -> Bool {
-  written.any(it => it.wording == :later or (it.wording == :after and it.is_set_off))
-    and not written.any(it => it.wording is :from_now | :nearest)
 }

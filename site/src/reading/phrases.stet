@@ -49,5 +49,3 @@ pub fn Phrase.first_place(self) -> Place? {
 pub fn Phrase.names(self, place: Place) -> Bool {
   @place == place or @moves.any(move => move.place == place)
 }
-
-pub fn Phrase.has_day(self) -> Bool { @day is not none or @origin is not none }
