@@ -1,14 +1,6 @@
 // Answers each line of the notepad's questions.
-import ../reading/choices { Choice, choice_in }
-import ../reading/measure { Measure, read_measure }
-import ../reading/opening { Opening, read_opening }
-import ../reading/phrase_reader { read_phrase }
-import ../reading/phrases { Phrase }
 import ../reading/places { Places, home }
-import ../reading/reader { Reader, unreadable }
-import ../reading/search { Search, read_search }
-import ../reading/statements { is_statement }
-import ../reading/time_in { reword_as_conversion }
+import ../reading/questions { read_question }
 import ../timekeeping/moments { Instant }
 import ../timekeeping/office { Office }
 import ./answer { Answer }
@@ -100,31 +92,4 @@ fn reply_to(line: Str, places: Places, context: Context) -> Reply {
   }
 }
 
-type Question =
-  | phrase(phrase: Phrase, choices: List<Choice>)
-  | search(search: Search, choices: List<Choice>)
-  | measure(measure: Measure, choices: List<Choice>)
-  | opening(opening: Opening, choices: List<Choice>)
 
-// This is none for a line that's blank, or only a comment.
-fn read_question(line: Str, places: Places, is_that_a_day: Bool) -> Question? {
-  var reader = Reader(line, ignored: [",", "?"])
-  reader.spell_out_notes(note => places.words_for_note(note))
-  choices = reader.take_notes().filter_map(choice_in)
-  if reader.is_done() { return none }
-  if is_statement(line) {
-    fail unreadable("This line describes an office, so it belongs at the top.")
-  }
-
-  if places.is_empty() { fail unreadable("Add an office at the top first.") }
-
-  reword_as_conversion(edit reader, places)
-  if read_search(edit reader, places) is some(search) { return :search(search, choices) }
-  if read_measure(edit reader, places) is some(measure) { return :measure(measure, choices) }
-
-  if read_opening(reader, places, is_that_a_day) is some(opening) {
-    return :opening(opening, choices)
-  }
-
-  :phrase(read_phrase(edit reader, places), choices)
-}

@@ -17,15 +17,10 @@ pub data Measure {
   start_choices: Size = 0,  // How many times "(earlier)" or "(later)" stands before "and" or "to".
 }
 
-// This is none if the line asks something else.
-pub fn read_measure(edit reader: Reader, places: Places) -> Measure? {
-  line_start = reader.position
+pub fn read_measure(take reader: Reader, places: Places) -> Measure? {
   reader.eat(["how many"])
   before = places.eat_named(edit reader)
-  if not reader.eat(["working hours", "business hours"]) {
-    reader.position = line_start
-    return none
-  }
+  if not reader.eat(["working hours", "business hours"]) { return none }
 
   after = places.eat_named(edit reader)
   if after is none and reader.eat(["in"]) { fail unknown_place(reader) }

@@ -12,9 +12,8 @@ pub data Opening {
   says_when_it_is: Bool,  // If so, a moment that names no place is home's, and not that office's.
 }
 
-// This is none if the line asks something else. With a day and no time, it asks when the office
-// opens on that day, unless it says "when it is". `is_that_a_day` says whether the line above gives
-// such a day.
+// A line with a day and no time isn't this question, unless it says "when it is". It's a phrase for
+// that day's opening time. `is_that_a_day` says whether the line above gives such a day.
 pub fn read_opening(take reader: Reader, places: Places, is_that_a_day: Bool) -> Opening? {
   if not reader.eat(["is"]) { return none }
   var place = places.eat_named(edit reader)

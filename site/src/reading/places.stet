@@ -41,12 +41,13 @@ pub fn Places.words_for_note(self, note: Str) -> Text? {
 pub fn Places.is_next(self, take reader: Reader) -> Bool { @eat(edit reader) is not none }
 
 // Whether the rest of the line has one of these words, other than in a place's name.
-pub fn Places.has_outside_names(self, take reader: Reader, words: [Str]) -> Bool {
+pub fn Places.has_outside_names(self, reader: Reader, words: [Str]) -> Bool {
   if not reader.has_ahead(words) { return false }
-  while not reader.is_done() {
-    if @eat(edit reader) is not none { continue }
-    if reader.eat(words) { return true }
-    reader.position += 1
+  var rest = copy reader
+  while not rest.is_done() {
+    if @eat(edit rest) is not none { continue }
+    if rest.eat(words) { return true }
+    rest.position += 1
   }
 
   false

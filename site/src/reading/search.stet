@@ -4,7 +4,8 @@ import ../timekeeping/starts { Starts }
 import ./phrase_reader { eat_week, read_phrase }
 import ./phrases { Phrase }
 import ./places { Place, Places, home, unknown_place }
-import ./reader { Reader, Unreadable, unreadable }
+import ./reader { Reader, unreadable }
+import ./search_words { WrittenStarts, misplaced_starts, refuse_deadline }
 import ./times { eat_count_of, eat_duration }
 
 pub type Period = ahead | week(from_this: Int) | on(Phrase) | from(Phrase) | after(Phrase)
@@ -38,62 +39,22 @@ pub data Search {
   period: Period,
 }
 
-// This is none if the line asks something else, though any question but a slot's is refused here if
-// it says "on the hour" or "on the half hour".
-pub fn read_search(edit reader: Reader, places: Places) -> Search? {
-  written = take_starts(edit reader)
-  wanted: Wanted? = if reader.eat(["shared hours", "shared time", "overlap"]) {
+// `written` is any "on the hour" that has been taken out of the line.
+pub fn read_search(take reader: Reader, places: Places, written: WrittenStarts?) -> Search? {
+  wanted: Wanted = if reader.eat(["shared hours", "shared time", "overlap"]) {
     :every_stretch
   } else {
-    reader.attempt(rest => eat_slot(edit rest, written?.starts else :any_minute))
+    try eat_slot(edit reader, written?.starts else :any_minute)
   }
 
-  // A phrase would pass over "by", and so take a deadline for the only day to look at. A line that
-  // begins with its deadline isn't read as a search, but needs the same advice.
-  is_search = wanted is not none or places.has_outside_names(reader, ["shared", "overlap"])
-  if is_search and places.has_outside_names(reader, ["by"]) {
-    fail unreadable(
-      "A search can’t say “by”: “on” picks a day, and a “next” slot is already the earliest."
-    )
-  }
-
-  if written is not none and wanted?.minutes() is none { fail misplaced_starts() }
-  asked = try wanted
+  refuse_deadline(reader, places)
+  if written is not none and wanted == :every_stretch { fail misplaced_starts() }
   named = read_party(edit reader, places)
   if written is some(words) and words.position != reader.position {
     if not is_at_end(reader, words.position, places) { fail misplaced_starts() }
   }
 
-  Search { wanted: asked, places: named, period: read_period(edit reader, places) }
-}
-
-// `position` is that of the token which followed the words.
-data WrittenStarts { starts: Starts, position: Size }
-
-// Takes "on the hour" or "on the half hour" out of the line before the rest is read, or else "on
-// the half hour after 2pm" would be read as 2:30pm.
-fn take_starts(edit reader: Reader) -> WrittenStarts? {
-  line_start = reader.position
-  var found: WrittenStarts? = none
-  while not reader.is_done() {
-    position = reader.position
-    if eat_starts(edit reader) is some(starts) {
-      if found is not none { fail misplaced_starts() }
-      found = WrittenStarts { starts, position }
-      reader.drop_since(position)
-    } else {
-      reader.position += 1
-    }
-  }
-
-  reader.position = line_start
-  found
-}
-
-fn eat_starts(edit reader: Reader) -> Starts? {
-  if reader.peek() != "on" { return none }
-  if reader.eat(["on the hour"]) { return :on_the_hour }
-  if reader.eat(["on the half hour", "on the half - hour"]) { :on_the_half_hour } else { none }
+  Search { wanted, places: named, period: read_period(edit reader, places) }
 }
 
 // "To" and a place may still follow, since that converts whatever line it's added to.
@@ -101,12 +62,6 @@ fn is_at_end(take reader: Reader, position: Size, places: Places) -> Bool {
   reader.position = position
   _ = places.eat_after(edit reader, ["to"])
   reader.is_done()
-}
-
-fn misplaced_starts() -> Unreadable {
-  unreadable(
-    "Only a “next” or “first” shared slot can be “on the hour” or “on the half hour”. Say one of them once, at the end of the line or just before its period."
-  )
 }
 
 // Reads "next shared hour", "shared 90 minutes" or "the first two shared hours".
