@@ -1,9 +1,7 @@
 // What the notepad says about a line, and why.
 import ../reading/places { Place }
 import ../timekeeping/clock { ClockChange }
-import ../timekeeping/moments { Day, Instant, LocalTime, Span, span_between }
-import ../timekeeping/office { Office }
-import ./wording { day_text, list_text }
+import ../timekeeping/moments { Instant, LocalTime, Span, span_between }
 
 pub type Outcome =
   | moment(Instant)
@@ -70,19 +68,3 @@ pub fn in_order(lines: [Int]) -> List<Int> {
 pub data Unanswerable { message: Text }
 
 pub fn unanswerable(message: Str) -> Unanswerable { Unanswerable { message } }
-
-const most_holidays_listed = 4
-
-// Says which of these days were passed over as the office's holidays, if any were.
-pub fn holiday_reasons(office: Office, days: [Day]) -> List<Reason> {
-  closed = days.filter(day => office.calendar.holidays.has(day))
-  if closed.is_empty() { return [] }
-  listed = closed[..min(closed.size, most_holidays_listed)]
-  var names = listed.map(day => "{day_text(day)} ({office.calendar.holidays[day].name})")
-  if closed.size > listed.size {
-    names.push((closed.size - listed.size).with_noun("more day", "more days"))
-  }
-
-  lines = closed.map(day => office.calendar.holidays[day].line)
-  [Reason("Pass over {list_text(names)}, when {office.name} is closed.", lines)]
-}

@@ -5,8 +5,9 @@ import ../reading/places { home }
 import ../timekeeping/moments { Instant, Span, minutes_per_day }
 import ../timekeeping/overlap { end_of_stretch }
 import ./answer { Answer, Reason }
+import ./holidays { holidays_in_the_way }
 import ./positions { check_has_hours, check_within_years, needs_a_time }
-import ./tallies { holidays_during, hours_lines_during }
+import ./tallies { hours_lines_during }
 import ./walk { Context, answer_part }
 import ./wording { long_moment_text }
 import ./working_time_meaning { is_status_of }
@@ -52,6 +53,6 @@ pub fn answer_opening(opening: Opening, choices: [Choice], context: Context) -> 
     outcome: :status(is_open, at, until),
     place,
     involved: [place] + asked.involved,
-    reasons: asked.reasons + [reason] + holidays_during(office, watched),
+    reasons: asked.reasons + [reason] + holidays_in_the_way(office, [watched]),
   }
 }

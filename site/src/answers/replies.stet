@@ -91,5 +91,3 @@ fn reply_to(line: Str, places: Places, context: Context) -> Reply {
     :refused(e.message)
   }
 }
-
-

@@ -1,21 +1,19 @@
-// Answers a question about shared working hours.
+// Answers a question about shared working hours. search_reasons.stet explains the answer.
 import ../reading/choices { Choice }
 import ../reading/phrases { Phrase }
-import ../reading/places { Place }
-import ../reading/search as search { Search, Wanted }
-import ../timekeeping/calendar { Calendar }
-import ../timekeeping/moments { Day, Instant, Span, minute_at, minutes_per_day }
+import ../reading/places { Place, places_with_hours }
+import ../reading/search { Search, Wanted }
+import ../timekeeping/moments { Instant, Span, minutes_per_day }
 import ../timekeeping/office { Office }
 import ../timekeeping/overlap { first_shared, shared_spans }
-import ../timekeeping/starts { Starts }
-import ./answer { Answer, Outcome, Reason, holiday_reasons, unanswerable }
+import ./answer { Answer, Outcome, unanswerable }
 import ./meaning { said }
 import ./positions { check_has_hours, check_range }
 import ./search_meaning {
   is_answer_to, is_found, monday_is_a_phrase, period_from, period_start_meant,
 }
+import ./search_reasons { search_reasons, shown_on_clock }
 import ./walk { Context, answer_phrase }
-import ./wording { duration_text, list_text, local_text, offset_text }
 
 // With no end given, a slot is looked for through every season, and a list covers a week.
 const days_searched = 366
@@ -64,17 +62,6 @@ pub fn answer_search(search: Search, choices: [Choice], context: Context) -> Ans
   }
 
   Answer { outcome, place, involved: party, reasons }
-}
-
-pub fn places_with_hours(offices: [Office]) -> List<Place> {
-  claim result == range_list(0, offices.size).filter(place => offices[place].has_hours())
-
-  var places = List<Place>()
-  for place, office in offices {
-    if office.has_hours() { places.push(place) }
-  }
-
-  places
 }
 
 // Answers the words that say when the period starts.
@@ -143,110 +130,4 @@ fn find_wanted(offices: [Office], period: Span, wanted: Wanted, now: Instant) ->
   from =
     first_shared(offices, window, minutes, starts: wanted.starts()) else return :shared([], window)
   :stretch(Span { from, until: from + minutes })
-}
-
-fn search_reasons(
-  offices: [Office],
-  period: Span,
-  searched: Span,
-  wanted: Wanted,
-  now: Instant,
-) -> List<Reason> {
-  if searched.minutes() == 0 {
-    return starts_reasons(offices[0], wanted.starts()) + [wholly_over(offices, period)]
-  }
-
-  reasons = reasons_for(offices, searched, wanted.minutes(), wanted.starts())
-  if searched.from == period.from { reasons } else { [partly_over(offices[0], now)] + reasons }
-}
-
-fn partly_over(host: Office, now: Instant) -> Reason {
-  Reason(
-    "The period is partly over, so start from now, {local_text(host.clock.local(now))} in {host.name}.",
-    host.clock.lines_during(minute_at(now)),
-  )
-}
-
-fn wholly_over(offices: [Office], period: Span) -> Reason {
-  Reason(
-    "The period is over, so no working hours are left in it for {names_of(offices)}.",
-    offices[0].clock.lines_during(period)
-      + offices.flat_map(office => [office.clock.line] + hours_lines(office)),
-  )
-}
-
-fn reasons_for(offices: [Office], searched: Span, minutes: Int?, starts: Starts) -> List<Reason> {
-  wanted = if minutes is some(length) {
-    "{duration_text(length)} in a row"
-  } else {
-    "every stretch"
-  }
-
-  var reasons: List<Reason> = [
-    Reason(
-      "Line up the clocks: {list_text(offices.map(office => offsets_text(office, searched)))}.",
-      offices.flat_map(office => office.clock.lines_during(searched)),
-    ),
-    Reason(
-      "Look for {wanted} within the working hours of {names_of(offices)}.",
-      offices.flat_map(hours_lines),
-    ),
-  ]
-
-  reasons += starts_reasons(offices[0], starts)
-
-  // A holiday only counts as used if it spoils a stretch that would otherwise have done.
-  usual = shared_spans(offices.map(without_holidays), searched)
-    .map(span => starts.trim(offices[0].clock, span))
-    .filter(span => span.minutes() >= (minutes else 1))
-  for office in offices {
-    reasons += holiday_reasons(office, holidays_spoiling(office, usual))
-  }
-
-  reasons
-}
-
-fn starts_reasons(host: Office, starts: Starts) -> List<Reason> {
-  marks = match starts {
-    :any_minute => return []
-    :on_the_half_hour => ":00 or :30"
-    :on_the_hour => ":00"
-  }
-
-  [Reason("Only allow a start at {marks} on {host.name}’s clock.", [])]
-}
-
-fn shown_on_clock(office: Office, span: Span) -> Reason {
-  Reason("Show it on the clock of {offsets_text(office, span)}.", office.clock.lines_during(span))
-}
-
-fn names_of(offices: [Office]) -> Text { list_text(offices.map(office => office.name)) }
-
-fn hours_lines(office: Office) -> List<Int> { office.calendar.shifts.map(shift => shift.line) }
-
-fn offsets_text(office: Office, span: Span) -> Text {
-  later = office.clock.changes_in(Span { from: span.from + 1, until: span.until - 1 })
-  offsets = [office.clock.offset_at(span.from)] + later.map(change => change.after)
-  "{office.name} at {offsets.map(offset_text).join(" then ")}"
-}
-
-fn without_holidays(office: Office) -> Office {
-  Office {
-    name: office.name,
-    clock: office.clock,
-    calendar: Calendar { shifts: office.calendar.shifts },
-  }
-}
-
-fn holidays_spoiling(office: Office, spans: [Span]) -> List<Day> {
-  var days = List<Day>()
-  for span in spans {
-    // A night shift may have opened on the day before.
-    for day in office.clock.local(span.from).day - 1..=office.clock.local(span.until).day {
-      if not office.calendar.holidays.has(day) or days.has(day) { continue }
-      if office.usual_hours(day).any(hours => hours.overlaps(span)) { days.push(day) }
-    }
-  }
-
-  days
 }

@@ -1,10 +1,11 @@
 // The stretches of working time that a count or a measure takes in, and the reasons for them.
 import ../reading/places { Place }
 import ../timekeeping/dates { weekday_of }
-import ../timekeeping/moments { Day, Instant, Span, span_between }
+import ../timekeeping/moments { Instant, Span, span_between }
 import ../timekeeping/office { Office }
 import ../timekeeping/working_time { working_spans }
-import ./answer { Reason, Tally, holiday_reasons }
+import ./answer { Reason, Tally }
+import ./holidays { days_around, holidays_in_the_way }
 import ./wording { list_text, long_moment_text, span_text }
 
 pub fn tally_of(office: Office, place: Place, start: Instant, end: Instant) -> Tally {
@@ -31,7 +32,7 @@ pub fn tally_reasons(office: Office, tally: Tally, task: Str) -> List<Reason> {
       until: span.until + 1,
     })),
     Reason(taken, hours_lines_during(office, span)),
-  ] + holidays_during(office, span)
+  ] + holidays_in_the_way(office, [span])
 }
 
 // The lines with hours that fall in the span. If there are none, it takes all of them to say so.
@@ -43,19 +44,4 @@ pub fn hours_lines_during(office: Office, span: Span) -> List<Int> {
   }))
 
   (if met.is_empty() { office.calendar.shifts } else { met }).map(shift => shift.line)
-}
-
-// Names the holidays that take working time out of the span.
-pub fn holidays_during(office: Office, span: Span) -> List<Reason> {
-  in_the_way = days_around(office, span).filter(day => {
-    office.calendar.holidays.has(day) and office.usual_hours(day).any(it => it.overlaps(span))
-  })
-
-  holiday_reasons(office, in_the_way)
-}
-
-// A night shift may have opened on the day before, and a clock may go back over midnight.
-fn days_around(office: Office, span: Span) -> List<Day> {
-  first = office.clock.local(span.from).day - 2
-  List.filled_by(office.clock.local(span.until).day + 2 - first, step => first + step)
 }

@@ -6,7 +6,8 @@ import ../timekeeping/dates { DateRule, Weekday, date_of, monday_of, on_or_after
 import ../timekeeping/moments { Day, Instant, minute_at, span_between }
 import ../timekeeping/office { Office }
 import ../timekeeping/working_time { all_years, count_working_minutes }
-import ./answer { Answer, Outcome, Unanswerable, holiday_reasons, unanswerable }
+import ./answer { Answer, Outcome, Unanswerable, unanswerable }
+import ./holidays { holiday_reasons }
 import ./meaning { date_from, day_named, meaning_from, meaning_of, said, starting_spot, told }
 import ./positions { Flagged, Position, check_range, check_within_years, out_of_range }
 import ./tallies { tally_of, tally_reasons }

@@ -1,9 +1,8 @@
 // How an answer appears on the strips.
 import ../answers/answer { Answer, Outcome }
-import ../answers/searches { places_with_hours }
 import ../answers/summary { summary_of }
 import ../answers/wording { clock_text, day_text, duration_text, moment_text, span_text, year_at }
-import ../reading/places { Place, home }
+import ../reading/places { Place, home, places_with_hours }
 import ../timekeeping/dates { Weekday }
 import ../timekeeping/moments { Instant, Span, minutes_per_hour }
 import ../timekeeping/office { Office }

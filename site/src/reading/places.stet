@@ -9,6 +9,17 @@ pub type Place = Size
 
 pub const home: Place = 0
 
+pub fn places_with_hours(offices: [Office]) -> List<Place> {
+  claim result == range_list(0, offices.size).filter(place => offices[place].has_hours())
+
+  var places = List<Place>()
+  for place, office in offices {
+    if office.has_hours() { places.push(place) }
+  }
+
+  places
+}
+
 pub type Places { keys: List<Text> }
 
 pub fn Places.new(offices: [Office]) -> Places {

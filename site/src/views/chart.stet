@@ -1,7 +1,6 @@
 // An answer on parallel day strips, with the hours that the offices share.
 import icons { Icon }
 import ../answers/answer { Answer }
-import ../answers/searches { places_with_hours }
 import ../answers/wording { moment_text, offset_text }
 import ../drawing/marks {
   all_marks, counted_from, counted_in, day_gap, marks_of, reading_in, subject_of, unbroken_parts,
@@ -9,7 +8,7 @@ import ../drawing/marks {
 }
 import ../drawing/strips { Zoom, instant_across, open_spans, window_around }
 import ../notepad
-import ../reading/places { Place }
+import ../reading/places { Place, places_with_hours }
 import ../timekeeping/moments { Span, minute_at }
 import ../timekeeping/office { Office }
 import ./day_strip { Band, DayStrip, Pin }
