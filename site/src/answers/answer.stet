@@ -24,6 +24,11 @@ pub fn Outcome.extent(self) -> Span {
   }
 }
 
+// When the outcome begins. For a list, that's its first stretch, and not the start of its period.
+pub fn Outcome.start(self) -> Instant {
+  if self is :shared([first, ..], _) { first.from } else { @extent().from }
+}
+
 // A plain "Open" or "Closed" has no date to go with a year.
 pub fn Outcome.has_year(self) -> Bool { self is not :status(_, _, none) }
 

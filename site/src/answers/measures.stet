@@ -158,5 +158,5 @@ fn dated_from(phrase: Phrase, first: Day, today: Day) -> Phrase {
 fn end_in_words(end: Answer, context: Context) -> Text {
   office = context.offices[end.place]
   this_year = year_at(office.clock, context.now)
-  "{summary_of(end.outcome, office.clock, this_year: this_year)} in {office.name}"
+  "{summary_of(end.outcome, office.clock, this_year: this_year).text()} in {office.name}"
 }

@@ -10,16 +10,16 @@ pub fn time_text(minute: Int) -> Text {
   "{(minute / minutes_per_hour).zero_pad(2)}:{(minute % minutes_per_hour).zero_pad(2)}"
 }
 
-// "8 Jan"
-pub fn date_text(day: Day) -> Text {
+// "8 Jan". Given `this_year`, a day in any other has its own, as in "1 Jan 2028".
+pub fn date_text(day: Day, this_year: Int? = none) -> Text {
   date = date_of(day)
-  "{date.day} {time.month_names[date.month - 1][..3]}"
+  words = "{date.day} {time.month_names[date.month - 1][..3]}"
+  if this_year is none or this_year == date.year { words } else { "{words} {date.year}" }
 }
 
-// "Friday 8 Jan". Given `this_year`, a day in any other has its own, as in "Saturday 1 Jan 2028".
+// "Friday 8 Jan"
 pub fn day_text(day: Day, this_year: Int? = none) -> Text {
-  (words, year) = ("{weekday_of(day).title} {date_text(day)}", date_of(day).year)
-  if this_year is none or this_year == year { words } else { "{words} {year}" }
+  "{weekday_of(day).title} {date_text(day, this_year: this_year)}"
 }
 
 pub fn year_at(clock: WallClock, instant: Instant) -> Int { date_of(clock.local(instant).day).year }
@@ -53,12 +53,17 @@ pub fn long_moment_text(clock: WallClock, instant: Instant) -> Text {
 // "09:00–10:00", or "23:00 to Sunday 01:00" if it runs into another day. A week on, it has the
 // date.
 pub fn hours_text(clock: WallClock, span: Span, this_year: Int? = none) -> Text {
+  hours_pieces(clock, span, this_year: this_year).join(" ")
+}
+
+// The same words, with an end on another day as a piece of its own.
+pub fn hours_pieces(clock: WallClock, span: Span, this_year: Int? = none) -> List<Text> {
   from = clock_text(clock, span.from)
   (last_day, until) = end_of(clock, span)
   match last_day - clock.local(span.from).day {
-    0 => "{from}–{until}"
-    1..=6 => "{from} to {weekday_of(last_day).title} {until}"
-    else => "{from} to {end_text(clock, span, this_year: this_year)}"
+    0 => ["{from}–{until}"]
+    1..=6 => ["{from} to", "{weekday_of(last_day).title} {until}"]
+    else => ["{from} to", end_text(clock, span, this_year: this_year)]
   }
 }
 

@@ -89,7 +89,7 @@ test "a time in doubt is flagged through each kind of move, conversion and searc
     ] {
       replies = setting.replies("{line}\nthat to Apia")
       answer = replies[0].answer() else panic("it has an answer")
-      expect (line, answer.place, summary_of(answer.outcome, setting.offices[1].clock))
+      expect (line, answer.place, summary_of(answer.outcome, setting.offices[1].clock).text())
         == (line, 1, "0{clock} {if is_skipped { "never happens" } else { "happens twice" }}")
       expect replies[1] is :refused(_)
     }

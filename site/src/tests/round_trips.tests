@@ -78,8 +78,7 @@ test "an answer's own words, typed back in, always give its minute" (
 ) {
   setting = Setting(far_apart, now: new_year)
   instant = utc(to.change) + shift
-  back =
-    "{summary_of(:moment(instant), setting.offices[Int(to)].clock)} in {to.name} to {from.name}"
+  back = "{summary_of(:moment(instant), setting.offices[Int(to)].clock).text()} in {to.name} to {from.name}"
   expect (back, setting.outcome(back)) == (back, Outcome.moment(instant))
 }
 
@@ -91,8 +90,10 @@ test "no two stretches around a clock change read the same" {
     from = utc(far.change) + 15 * start
     for days in [0, 1, 6, 7, 8, 14] {
       for quarters in 1..=12 {
-        words =
-          summary_of(:stretch(Span { from, until: from + 1440 * days + 15 * quarters }), clock)
+        words = summary_of(
+          :stretch(Span { from, until: from + 1440 * days + 15 * quarters }),
+          clock,
+        ).text()
         expect not seen.has(words)
         seen.add(words)
       }

@@ -113,7 +113,8 @@ test "a count ends where a slow model's does, and measuring back gives its lengt
   expect answer.tallies[0].stretches.sum(span => span.minutes()) == count
 
   // The answer is typed back in its own words, and then a minute nearer to the start.
-  said_as = "{summary_of(answer.outcome, busy_desks.offices[Int(other)].clock)} in {other.name}"
+  said_as =
+    "{summary_of(answer.outcome, busy_desks.offices[Int(other)].clock).text()} in {other.name}"
   for nearer in 0..=1 {
     ends = if is_back {
       "{said_as} + {nearer} minutes and {typed}"

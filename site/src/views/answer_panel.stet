@@ -2,11 +2,12 @@
 import icons { Icon }
 import widgets/toasts
 import ../answers/answer { Answer }
+import ../answers/readings { text_to_copy }
 import ../answers/summary { summary_of, year_of }
 import ../answers/wording {
   change_text, days_text, long_day_text, long_moment_text, offset_text, time_text, year_at,
 }
-import ../drawing/marks { marks_of, text_to_copy }
+import ../drawing/marks { marks_of }
 import ../notepad
 import ../reading/choices { Choice }
 import ../reading/places { home }
@@ -70,7 +71,7 @@ view Headline(answer: Answer) {
     <p class="asked">{notepad.chosen_question}</p>
     <h2 class.flag={answer.is_flagged()}>
       if answer.is_flagged() { <Icon name={icons.flag}/> }
-      "{summary_of(answer.outcome, office.clock)} "
+      "{summary_of(answer.outcome, office.clock).text()} "
       if not answer.outcome.has_year() or is_length_from_this_year {
         <small class="ink-place place-{color_of(answer.place)}">"in {office.name}"</small>
       } else if answer.outcome is not :shared(_, _) or marks_of(answer.outcome).size == 1 {

@@ -1,10 +1,10 @@
 // An answer on parallel day strips, with the hours that the offices share.
 import icons { Icon }
 import ../answers/answer { Answer }
+import ../answers/readings { day_gap, reading_in }
 import ../answers/wording { moment_text, offset_text }
 import ../drawing/marks {
-  all_marks, counted_from, counted_in, day_gap, marks_of, reading_in, subject_of, unbroken_parts,
-  usual_zoom, usually_compared,
+  all_marks, counted_in, marks_of, subject_of, usual_zoom, usually_compared,
 }
 import ../drawing/strips { Zoom, instant_across, open_spans, window_around }
 import ../notepad
@@ -53,7 +53,7 @@ pub view Chart(answer: Answer, offices: [Office]) {
             />
             {office.name}
           </label>
-          <Reading answer={answer} offices={offices} place={place}/>
+          <OfficeReading answer={answer} offices={offices} place={place}/>
         </header>
         <div
           class="strip"
@@ -114,29 +114,28 @@ view Controls(zoom: Zoom, edit pan: Int, on.zoom: Zoom) {
   </div>
 }
 
-view Reading(answer: Answer, offices: [Office], place: Place) {
+view OfficeReading(answer: Answer, offices: [Office], place: Place) {
   office = offices.get(place) else return
 
-  start = (marks_of(answer.outcome).first() else answer.outcome.extent()).from
+  start = answer.outcome.start()
   reading = reading_in(office, place, answer)
-  (answer_words, start_words) = reading.cut_text(counted_from)
 
   <small class="offset">{offset_text(office.clock.offset_at(start))}</small>
   for line in office.clock.lines_during(minute_at(start)) { <LineButton line={line}/> }
   if day_gap(offices, place, answer) is some(gap) { <small class="day-gap">{gap}</small> }
   <span class="reading">
-    <Unbroken text={answer_words}/>
-    if start_words is some(words) {
+    <Unbroken pieces={reading.main}/>
+    if not reading.aside.is_empty() {
       " "
-      <small><Unbroken text="{counted_from}{words}"/></small>
+      <small><Unbroken pieces={reading.aside}/></small>
     }
   </span>
 }
 
-view Unbroken(text: Str) {
-  for index, part in unbroken_parts(text) key index {
+view Unbroken(pieces: [Text]) {
+  for index, piece in pieces key index {
     if index > 0 { " " }
-    <span>{part}</span>
+    <span>{piece}</span>
   }
 }
 

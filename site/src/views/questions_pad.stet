@@ -62,30 +62,24 @@ view ReplyButton(index: Int, reply: Reply) {
     match reply {
       :blank => {}
       :refused(message) => <small class="refusal">{message}</small>
-      :answered(answer) => <Summary answer={answer}/>
+      :answered(answer) => <ShortAnswer answer={answer}/>
     }
   </button>
 }
 
-view Summary(answer: Answer) {
+view ShortAnswer(answer: Answer) {
   office = notepad.setup.offices.get(answer.place) else return
   year = year_of(answer.outcome, office.clock)
   this_year = year_at(office.clock, notepad.now)
-
-  // On a phone, the day and the time have a row each. "Closed until Wednesday" fills a row on any
-  // screen, so that's cut after its weekday.
   summary = summary_of(answer.outcome, office.clock)
-  has_until = answer.outcome is :status(_, _, some(_))
-  gap = if has_until { "day " } else { ", " }
-  (day, time) = summary.cut_text(gap)
+  (first_row, second_row) = summary.rows()
 
-  <strong class.flag={answer.is_flagged()} class.two-rows={has_until}>
+  <strong class.flag={answer.is_flagged()} class.two-rows={summary is :until(_, _, _)}>
     <span>
       if answer.is_flagged() { <Icon name={icons.flag}/> }
-      {day}
-      if time is not none { {gap} }
+      {first_row}
     </span>
-    if time is some(words) { <span>{words}</span> }
+    if second_row is some(words) { <span>{words}</span> }
   </strong>
   <small class="ink-place place-{color_of(answer.place)}">
     {office.name}

@@ -52,7 +52,7 @@ pub fn Setting.ask(self, lines: Str) -> Text {
     :refused(message) => message
     :answered(answer) => {
       office = @offices[answer.place]
-      "{office.name}: {summary_of(answer.outcome, office.clock)}"
+      "{office.name}: {summary_of(answer.outcome, office.clock).text()}"
     }
   }
 }
@@ -107,5 +107,22 @@ pub const night_desk = Setting(
   ),
   now: friday_afternoon,
 )
+
+// It's midnight in Praia when Lisbon's clocks change.
+pub const atlantic = Setting("""
+  Lisbon is UTC
+  Lisbon is UTC+1 from last Sun of Mar 1:00 to last Sun of Oct 2:00
+  Lisbon works Mon-Tue 9:00-12:00, 18:00-24:00
+  Praia is UTC-1
+  """)
+
+// It's New Year in West when East's clocks go back.
+pub const date_line = Setting("""
+  East is UTC+12
+  East is UTC+13 from 31 Dec 2:00 to 2 Jan 0:30
+  East works daily 9:00-17:00
+  West is UTC-11
+  West works daily 0:00-24:00
+  """)
 
 pub const out_of_years = "That falls outside the notepad’s years, 1970 to 2099."
