@@ -29,9 +29,6 @@ pub fn Outcome.start(self) -> Instant {
   if self is :shared([first, ..], _) { first.from } else { @extent().from }
 }
 
-// A plain "Open" or "Closed" has no date to go with a year.
-pub fn Outcome.has_year(self) -> Bool { self is not :status(_, _, none) }
-
 // What "that" stands for on the next line.
 pub fn Outcome.as_that(self) -> Outcome {
   if self is :status(_, _, some(until)) { :moment(until) } else { self }

@@ -1,6 +1,6 @@
 // An answer in a few words, as one office would put it.
 import ../timekeeping/clock { WallClock }
-import ../timekeeping/dates { date_of, weekday_of }
+import ../timekeeping/dates { weekday_of }
 import ../timekeeping/moments { LocalTime, Span, minutes_per_day }
 import ./answer { Outcome }
 import ./wording { clock_text, date_text, day_text, duration_text, hours_pieces, time_text }
@@ -59,18 +59,6 @@ pub fn Summary.rows(self) -> (Text, Text?) {
     :timed(day, hours) => ("{day}, ", hours.join(" "))
     :until(lead, weekday, rest) => ("{lead} {weekday} ", rest)
   }
-}
-
-// The year that goes with that summary. A list's is that of its first stretch, and a length's that
-// of its start.
-pub fn year_of(outcome: Outcome, clock: WallClock) -> Int {
-  day = match outcome {
-    :skipped(time, _) => time.day
-    :shared([first, ..], _) => clock.local(first.from).day
-    else => clock.local(outcome.extent().from).day
-  }
-
-  date_of(day).year
 }
 
 // Whether the span runs from 00:00 to 24:00 of one day on this clock.

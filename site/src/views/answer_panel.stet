@@ -3,11 +3,11 @@ import icons { Icon }
 import widgets/toasts
 import ../answers/answer { Answer }
 import ../answers/readings { text_to_copy }
-import ../answers/summary { summary_of, year_of }
+import ../answers/summary { summary_of }
 import ../answers/wording {
-  change_text, days_text, long_day_text, long_moment_text, offset_text, time_text, year_at,
+  change_text, days_text, long_day_text, long_moment_text, offset_text, time_text,
 }
-import ../drawing/marks { marks_of }
+import ../answers/years { place_in_heading }
 import ../notepad
 import ../reading/choices { Choice }
 import ../reading/places { home }
@@ -63,19 +63,14 @@ action copy_answer(answer: Answer) {
 
 view Headline(answer: Answer) {
   office = notepad.setup.offices.get(answer.place) else return
-  year = year_of(answer.outcome, office.clock)
-  is_length_from_this_year =
-    answer.outcome is :length(_, _) and year == year_at(office.clock, notepad.now)
 
   <hgroup>
     <p class="asked">{notepad.chosen_question}</p>
     <h2 class.flag={answer.is_flagged()}>
       if answer.is_flagged() { <Icon name={icons.flag}/> }
       "{summary_of(answer.outcome, office.clock).text()} "
-      if not answer.outcome.has_year() or is_length_from_this_year {
-        <small class="ink-place place-{color_of(answer.place)}">"in {office.name}"</small>
-      } else if answer.outcome is not :shared(_, _) or marks_of(answer.outcome).size == 1 {
-        <small class="ink-place place-{color_of(answer.place)}">"in {office.name}, {year}"</small>
+      if place_in_heading(answer.outcome, office, notepad.now) is some(place) {
+        <small class="ink-place place-{color_of(answer.place)}">"in {place}"</small>
       }
     </h2>
     match answer.outcome {

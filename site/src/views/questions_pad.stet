@@ -2,8 +2,8 @@
 import icons { Icon }
 import ../answers/answer { Answer }
 import ../answers/replies { Reply }
-import ../answers/summary { summary_of, year_of }
-import ../answers/wording { year_at }
+import ../answers/summary { summary_of }
+import ../answers/years { place_beside_line }
 import ../notepad
 import ./pad { Pad, color_of }
 
@@ -69,8 +69,6 @@ view ReplyButton(index: Int, reply: Reply) {
 
 view ShortAnswer(answer: Answer) {
   office = notepad.setup.offices.get(answer.place) else return
-  year = year_of(answer.outcome, office.clock)
-  this_year = year_at(office.clock, notepad.now)
   summary = summary_of(answer.outcome, office.clock)
   (first_row, second_row) = summary.rows()
 
@@ -82,7 +80,6 @@ view ShortAnswer(answer: Answer) {
     if second_row is some(words) { <span>{words}</span> }
   </strong>
   <small class="ink-place place-{color_of(answer.place)}">
-    {office.name}
-    if year != this_year and answer.outcome.has_year() { ", {year}" }
+    {place_beside_line(answer.outcome, office, notepad.now)}
   </small>
 }

@@ -2,11 +2,12 @@
 import time
 import ../../answers/answer { Answer, Outcome }
 import ../../answers/replies { Reply, reply_to_all }
-import ../../answers/summary { summary_of, year_of }
+import ../../answers/summary { summary_of }
+import ../../answers/years { year_of }
 import ../../reading/setup { read_setup }
-import ../../sample as first_visit { sample_rules }
 import ../../timekeeping/moments { Instant }
 import ../../timekeeping/office { Office }
+import ../../sample as first_visit { sample_rules }
 
 pub fn utc(text: Str) -> Instant {
   (time.parse("{text}:00Z") else panic("that's a time")).ms() / 60_000
@@ -60,7 +61,8 @@ pub fn Setting.ask(self, lines: Str) -> Text {
 // The same, with the year that the answer starts in.
 pub fn Setting.ask_with_year(self, lines: Str) -> (Text, Int) {
   answer = @answer(lines)
-  (@ask(lines), year_of(answer.outcome, @offices[answer.place].clock))
+  year = year_of(answer.outcome, @offices[answer.place].clock) else panic("it has a year")
+  (@ask(lines), year)
 }
 
 // The minute that a reply is about, or else its flag.
