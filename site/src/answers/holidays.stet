@@ -19,7 +19,7 @@ pub fn holidays_in_the_way(office: Office, spans: [Span], spare_days: Int = 1) -
 
 // The days whose shifts may run into the span. A night shift may have opened on the day before. The
 // spare days on each side only matter if the clock goes back over midnight, since the span can then
-// take in a day that neither of its ends is on.
+// take in a day before the one that it starts on, or after the one that it ends on.
 pub fn days_around(office: Office, span: Span, spare_days: Int = 1) -> List<Day> {
   first = office.clock.local(span.from).day - 1 - spare_days
   last = office.clock.local(span.until).day + spare_days

@@ -24,7 +24,7 @@ pub fn Wording.is_leading(self) -> Bool { self is :after | :before | :from }
 pub data WrittenMove {
   move: Move,
   wording: Wording,
-  is_set_off: Bool = false,  // As in "the day after, at noon", it leads up to nothing but a pause.
+  is_set_off: Bool = false,  // As in "the day after, at noon", it doesn't count from what follows.
 }
 
 pub fn eat_move(edit reader: Reader, places: Places) -> WrittenMove? {
